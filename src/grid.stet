@@ -1,0 +1,153 @@
+// GridFloat grids. NAME.hdr says where a grid lies, and NAME.flt holds its 32-bit floats, a row at
+// a time from north to south.
+
+pub const bytes_per_pixel = 4
+
+// What the grids that this program writes hold where there's no estimate.
+pub const no_data: F32 = -9999.0
+
+// In meters. No projection of the Earth is wider, and this keeps every volume inside an Int.
+const equator = 40_100_000.0
+
+// In meters. A smaller cell is almost surely in degrees, which would make every volume zero.
+const min_cell_size = 0.01
+
+// Two grids line up if they're nowhere further apart than this share of a cell.
+const alignment_tolerance = 0.01
+
+// A number of columns or rows.
+pub type Extent = Int where 1 <= it <= 1_000_000_000
+
+// Where a grid lies, in meters. `west` and `south` are its outer edges.
+pub data Frame { columns: Extent, rows: Extent, west: F64, south: F64, cell_size: F64 }
+
+pub data Header { frame: Frame, no_data: F32, is_big_endian: Bool }
+
+pub data BadHeader { reason: Text }
+
+BadHeader is Shown {
+  fn text(self) -> Text { @reason }
+}
+
+pub fn Frame.east(self) -> F64 { @west + F64(@columns) * @cell_size }
+pub fn Frame.north(self) -> F64 { @south + F64(@rows) * @cell_size }
+
+// In square meters.
+pub fn Frame.cell_area(self) -> F64 { @cell_size * @cell_size }
+
+// The size of the .flt file.
+pub fn Frame.file_size(self) -> Int { @columns * @rows * bytes_per_pixel }
+
+pub fn Frame.lines_up_with(self, other: Frame) -> Bool {
+  slack = @cell_size * alignment_tolerance
+  @columns == other.columns
+    and @rows == other.rows
+    and (@west - other.west).abs() <= slack
+    and (@east() - other.east()).abs() <= slack
+    and (@south - other.south).abs() <= slack
+    and (@north() - other.north()).abs() <= slack
+}
+
+// The header of a grid that this program writes.
+pub fn Frame.header_text(self) -> Text {
+  """
+    ncols {@columns}
+    nrows {@rows}
+    xllcorner {@west}
+    yllcorner {@south}
+    cellsize {@cell_size}
+    NODATA_value {no_data}
+    byteorder LSBFIRST
+
+    """
+}
+
+// A header's values, by their names in lower case.
+type Fields { values: Map<Text, Text> }
+
+fn Fields.parse(text: Str) -> Fields {
+  var values = Map<Text, Text>()
+  for index, line in text.lines() {
+    if line.is_blank() { continue }
+    [name, value] = line.lower_ascii().words().map(word => copy word)
+      else fail BadHeader { reason: "line {index + 1} isn't a name and a value" }
+
+    if values.has(name) { fail BadHeader { reason: "{name} is given twice" } }
+    values[name] = value
+  }
+
+  Fields { values }
+}
+
+fn Fields.text(self, name: Str) -> Str {
+  @values.get(name) else fail BadHeader { reason: "{name} is missing" }
+}
+
+fn Fields.extent(self, name: Str) -> Extent {
+  if @text(name).to_int() is some(count) and Extent.of(count) is some(extent) { return extent }
+  fail BadHeader { reason: "{name} must be a whole number from 1 to a billion" }
+}
+
+fn Fields.number(self, name: Str) -> F64 {
+  if @text(name).to_float() is some(number) and number.is_finite() { return number }
+  fail BadHeader { reason: "{name} must be a number" }
+}
+
+// The lower edge on the axis "x" or "y". A header gives either that or the first cell's center.
+fn Fields.lower_edge(self, axis: Str, cell_size: F64) -> F64 {
+  center = "{axis}llcenter"
+  if @values.has(center) { @number(center) - cell_size / 2.0 } else { @number("{axis}llcorner") }
+}
+
+fn Fields.frame(self) -> Frame {
+  columns = @extent("ncols")
+  rows = @extent("nrows")
+  cell_size = @number("cellsize")
+  if cell_size <= min_cell_size {
+    fail BadHeader { reason: "cellsize must be in meters, and more than {min_cell_size}" }
+  }
+
+  west = @lower_edge("x", cell_size)
+  south = @lower_edge("y", cell_size)
+  if F64(max(columns, rows)) * cell_size > equator or max(west.abs(), south.abs()) > 2.0 * equator {
+    fail BadHeader { reason: "the grid doesn't fit on the Earth" }
+  }
+
+  Frame { columns, rows, west, south, cell_size }
+}
+
+fn Fields.no_data(self) -> F32 {
+  text = @values.get("nodata_value") else return F32.nan()
+  if text == "nan" { return F32.nan() }
+  text.to_f32() else fail BadHeader { reason: "nodata_value must be a number" }
+}
+
+fn Fields.is_big_endian(self) -> Bool {
+  match @values.get("byteorder") else "lsbfirst" {
+    "lsbfirst" => false
+    "msbfirst" => true
+    else => fail BadHeader { reason: "byteorder must be LSBFIRST or MSBFIRST" }
+  }
+}
+
+pub fn Header.parse(text: Str) -> Header {
+  fields = Fields.parse(text)
+  Header { frame: fields.frame(), no_data: fields.no_data(), is_big_endian: fields.is_big_endian() }
+}
+
+// Converts part of a .flt file to numbers, with NaN for those that it marks as missing.
+pub simd fn Header.decode(self, bytes: [u8]) -> List<F32> {
+  require bytes.size % bytes_per_pixel == 0
+
+  bytes.load_le32s(bits => {
+    value = F32.from_bits(if @is_big_endian { bits.swap_bytes() } else { bits })
+    if value == @no_data { F32.nan() } else { value }
+  })
+}
+
+// Converts numbers to part of a .flt file, whose header is `Frame.header_text`.
+pub simd fn encode(values: [F32]) -> List<u8> {
+  var bytes = List.filled(values.size * bytes_per_pixel, u8(0))
+  for i, value in values { bytes.store_le32(i * bytes_per_pixel, value.bits()) }
+  bytes
+}

@@ -1,0 +1,52 @@
+const sample = "NCOLS 4\r\nnrows\t3\r\n\r\nxllcorner 500000\r\nyllcorner 3.2e6\r\ncellsize 30\r\n"
+const frame = Frame { columns: 4, rows: 3, west: 500_000.0, south: 3_200_000.0, cell_size: 30.0 }
+
+test "a header is read in any case and spacing" {
+  expect Header.parse(sample).frame == frame
+  expect Header.parse(sample.replace("xllcorner 500000", "xllcenter 500015")).frame == frame
+}
+
+test "a written header reads back" {
+  expect Header.parse(frame.header_text()) == Header { frame, no_data, is_big_endian: false }
+}
+
+test "a bad header is refused with its reason" {
+  (good, bad, reason) = each(
+    ("NCOLS 4", "", "ncols is missing"),
+    ("NCOLS 4", "ncols 0", "ncols must be a whole number from 1 to a billion"),
+    ("NCOLS 4", "ncols 4 5", "line 1 isn't a name and a value"),
+    ("NCOLS 4", "nrows 3", "nrows is given twice"),
+    ("NCOLS 4", "ncols 2000000", "the grid doesn't fit on the Earth"),
+    ("3.2e6", "1e300", "the grid doesn't fit on the Earth"),
+    ("3.2e6", "nan", "yllcorner must be a number"),
+    ("cellsize 30", "cellsize 0.00027", "cellsize must be in meters, and more than 0.01"),
+    ("cellsize 30", "cellsize 30\nbyteorder VMS", "byteorder must be LSBFIRST or MSBFIRST"),
+    ("cellsize 30", "cellsize 30\nnodata_value none", "nodata_value must be a number"),
+  )
+  expect Header.parse(sample.replace(good, bad)) fails BadHeader { reason: found }
+    and found == reason
+}
+
+test "grids line up only if they cover the same cells" {
+  expect frame.lines_up_with(Frame { ..frame, west: 500_000.001 })
+  expect not frame.lines_up_with(Frame { ..frame, south: 3_200_015.0 })
+  expect not frame.lines_up_with(Frame { ..frame, cell_size: 31.0 })
+  expect not frame.lines_up_with(Frame { ..frame, columns: 8, rows: 6, cell_size: 15.0 })
+}
+
+test "numbers are decoded in either byte order, and missing ones become NaN" {
+  little = Header.parse("{sample}nodata_value 0").decode([0, 0, 0xc0, 0x3f, 0, 0, 0, 0])
+  expect little[0] == 1.5 and little[1].is_nan()
+  big = Header.parse("{sample}byteorder MSBFIRST").decode([0x3f, 0xc0, 0, 0, 0, 0, 0, 0])
+  expect big == [1.5, 0.0]
+}
+
+test "the lowest float can mark what's missing, as ArcGIS writes it" {
+  header = Header.parse("{sample}NODATA_value -3.4028234663853e+38")
+  expect header.decode(encode([-F32.max_value()]))[0].is_nan()
+}
+
+test "encoded numbers read back" (values: List<F32>) {
+  decoded = Header.parse(sample).decode(encode(values))
+  expect decoded.map(value => value.bits()) == values.map(value => value.bits())
+}
