@@ -1,4 +1,5 @@
 // Inputs that the tests of several modules share.
+import ./surface { Pixel }
 import ./weather { Weather }
 
 // A clear, hot day on an irrigated plain. The air is at 303.15 K.
@@ -13,3 +14,12 @@ pub const summer_json = """
 pub fn summer() -> Weather {
   Weather.parse(summer_json) catch e { panic("{e}") }
 }
+
+pub const summer_air: F32 = 303.15
+
+pub const watered_crop = Pixel { temperature: 300.0, greenness: 0.8, reflectance: 0.2 }
+pub const thirsty_crop = Pixel { temperature: 310.0, greenness: 0.8, reflectance: 0.2 }
+pub const dry_soil = Pixel { temperature: 325.0, greenness: 0.12, reflectance: 0.28 }
+pub const lake = Pixel { temperature: 296.0, greenness: -0.3, reflectance: 0.05 }
+pub const cloud = Pixel { temperature: 275.0, greenness: 0.05, reflectance: 0.7 }
+pub const gap = Pixel { temperature: F32.nan(), greenness: 0.8, reflectance: 0.2 }

@@ -1,0 +1,93 @@
+// What each pixel shows: land, open water, cloud, or nothing that can be used.
+
+// In kelvins. A reading outside this range is a fault, or is in other units.
+pub const min_temperature: F32 = 150.0
+pub const max_temperature: F32 = 400.0
+
+// `temperature` is in kelvins, `greenness` is NDVI and `reflectance` is albedo.
+pub data Pixel { temperature: F32, greenness: F32, reflectance: F32 }
+
+// The pixels of some whole rows, one after another.
+pub data Band { temperature: List<F32>, greenness: List<F32>, reflectance: List<F32> }
+  where greenness.size == temperature.size and reflectance.size == temperature.size
+
+pub fn Band.of(pixels: [Pixel]) -> Band {
+  Band {
+    temperature: pixels.map(pixel => pixel.temperature),
+    greenness: pixels.map(pixel => pixel.greenness),
+    reflectance: pixels.map(pixel => pixel.reflectance),
+  }
+}
+
+pub inline fn Band.size(self) -> Size { @temperature.size }
+
+pub inline fn Band.pixel(self, at: Int) -> Pixel {
+  require 0 <= at < @temperature.size
+
+  Pixel { temperature: @temperature[at], greenness: @greenness[at], reflectance: @reflectance[at] }
+}
+
+// These tests use `&` and `|` so that vector loops can call them without branching.
+
+// A missing number is NaN, which is in no range.
+pub inline fn Pixel.is_measured(self) -> Bool {
+  (@temperature >= min_temperature)
+    & (@temperature < max_temperature)
+    & (@greenness.abs() <= 1.0)
+    & (@reflectance >= 0.0)
+    & (@reflectance <= 1.0)
+}
+
+// A cloud is very bright, or far colder than the air, or fairly bright and no warmer than the air.
+// Pale dry ground is fairly bright too, but it's hot.
+pub inline fn Pixel.is_cloud(self, air_temperature: F32) -> Bool {
+  (@reflectance >= 0.45)
+    | (@temperature <= air_temperature - 15.0)
+    | ((@reflectance >= 0.3) & (@temperature <= air_temperature))
+}
+
+// Clear water has a negative NDVI. Muddy water's is just above zero, but it's darker than soil.
+pub inline fn Pixel.is_water(self) -> Bool {
+  (@greenness < 0.0) | ((@greenness < 0.1) & (@reflectance < 0.1))
+}
+
+pub inline fn Pixel.is_land(self, air_temperature: F32) -> Bool {
+  @is_measured() & (not @is_cloud(air_temperature)) & (not @is_water())
+}
+
+// Returns 1 for each pixel that shows land, and 0 for the others.
+pub simd fn Band.land_mask(self, air_temperature: F32) -> List<u8> {
+  var mask = List.filled(@size(), u8(0))
+  for i in 0..@size() {
+    mask[i] = if @pixel(i).is_land(air_temperature) { 1 } else { 0 }
+  }
+
+  mask
+}
+
+// How many pixels show each thing.
+pub data Census { land: Int = 0, water: Int = 0, cloud: Int = 0, missing: Int = 0 }
+
+pub fn Census.plus(self, other: Census) -> Census {
+  Census {
+    land: @land + other.land,
+    water: @water + other.water,
+    cloud: @cloud + other.cloud,
+    missing: @missing + other.missing,
+  }
+}
+
+// Counts the pixels from `start` up to `end`. A cloud may look like water too, and counts as cloud.
+pub simd fn Band.census(self, start: Size, end: Size, air_temperature: F32) -> Census {
+  require start <= end <= @temperature.size
+
+  var measured = 0, cloud = 0, land = 0
+  for i in start..end {
+    pixel = @pixel(i)
+    measured += Int(pixel.is_measured())
+    cloud += Int(pixel.is_measured() & pixel.is_cloud(air_temperature))
+    land += Int(pixel.is_land(air_temperature))
+  }
+
+  Census { land, water: measured - cloud - land, cloud, missing: end - start - measured }
+}

@@ -1,0 +1,41 @@
+import ./samples { cloud, dry_soil, gap, lake, summer_air, thirsty_crop, watered_crop }
+
+fn census_of(pixel: Pixel) -> Census { Band.of([pixel]).census(0, 1, summer_air) }
+
+test "crops and soil are land, even pale sand and flooded rice" {
+  sand = Pixel { temperature: 322.0, greenness: 0.08, reflectance: 0.4 }
+  rice = Pixel { temperature: 298.0, greenness: 0.3, reflectance: 0.08 }
+  expect census_of(each(watered_crop, thirsty_crop, dry_soil, sand, rice)) == Census { land: 1 }
+}
+
+test "thick, thin and high clouds are cloud, even where a crop shows through" {
+  thin = Pixel { temperature: 297.0, greenness: 0.7, reflectance: 0.33 }
+  high = Pixel { temperature: 285.0, greenness: 0.7, reflectance: 0.22 }
+  warm = Pixel { temperature: 306.0, greenness: -0.02, reflectance: 0.5 }
+  expect census_of(each(cloud, thin, high, warm)) == Census { cloud: 1 }
+}
+
+test "clear and muddy water are water" {
+  muddy = Pixel { temperature: 301.0, greenness: 0.07, reflectance: 0.09 }
+  expect census_of(each(lake, muddy)) == Census { water: 1 }
+}
+
+test "a pixel with any number that's missing or out of range is missing" {
+  pixel = each(
+    gap,
+    Pixel { ..watered_crop, greenness: F32.nan() },
+    Pixel { ..watered_crop, reflectance: F32.nan() },
+    Pixel { ..watered_crop, temperature: 27.0 },
+    Pixel { ..watered_crop, temperature: F32.infinity() },
+    Pixel { ..watered_crop, greenness: 8000.0 },
+    Pixel { ..watered_crop, reflectance: 20.0 },
+    Pixel { ..watered_crop, reflectance: -0.1 },
+  )
+  expect census_of(pixel) == Census { missing: 1 }
+}
+
+test "a band is masked and counted pixel by pixel" {
+  band = Band.of([lake, dry_soil, cloud, watered_crop, gap, lake])
+  expect band.land_mask(summer_air) == [0, 1, 0, 1, 0, 0]
+  expect band.census(1, 6, summer_air) == Census { land: 2, water: 1, cloud: 1, missing: 1 }
+}
