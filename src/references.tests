@@ -1,0 +1,108 @@
+import random
+import ./samples { cloud, dry_soil, gap, lake, summer_air, thirsty_crop, watered_crop }
+
+const columns = 24
+const rows = 16
+
+// The west half is one pixel, and the east half another.
+fn halves(west: Pixel, east: Pixel) -> List<Pixel> {
+  List.filled_by(columns * rows, at => if at % columns < columns / 2 { west } else { east })
+}
+
+fn choose_from(pixels: [Pixel]) -> References {
+  Candidates.of(Band.of(pixels), columns, 0, summer_air).choose()
+}
+
+test "the references are the cool crop and the hot soil" {
+  chosen = choose_from(halves(watered_crop, dry_soil))
+  expect (chosen.wet.pixel, chosen.wet.column, chosen.wet.row) == (watered_crop, 2, 2)
+  expect (chosen.dry.pixel, chosen.dry.column, chosen.dry.row) == (dry_soil, 12, 2)
+}
+
+test "cloud, water, shadow and gaps never stand in for a missing reference" {
+  thin_cloud = Pixel { temperature: 297.0, greenness: 0.7, reflectance: 0.33 }
+  shadow = Pixel { temperature: 295.0, greenness: 0.8, reflectance: 0.07 }
+  warm_water = Pixel { temperature: 312.0, greenness: -0.05, reflectance: 0.15 }
+  other = each(cloud, thin_cloud, shadow, lake, warm_water, gap)
+  expect choose_from(halves(other, dry_soil)) fails Refusal.too_few_wet(0)
+  expect choose_from(halves(watered_crop, other)) fails Refusal.too_few_dry(0)
+}
+
+test "a few faulty pixels don't set the scale" {
+  var pixels = halves(watered_crop, dry_soil)
+  pixels[5 * columns + 5].temperature = 290.0
+  pixels[5 * columns + 15].temperature = 390.0
+  chosen = choose_from(pixels)
+  expect (chosen.wet.pixel, chosen.dry.pixel) == (watered_crop, dry_soil)
+}
+
+test "a contrast of 5 K is enough, and less is refused" {
+  _ = choose_from(halves(watered_crop, Pixel { ..dry_soil, temperature: 305.0 }))
+  expect choose_from(halves(watered_crop, Pixel {
+    ..dry_soil,
+    temperature: 304.75,
+  })) fails Refusal.low_contrast(contrast) and contrast == 4.75
+
+  expect choose_from(halves(thirsty_crop, Pixel {
+    ..dry_soil,
+    temperature: 300.0,
+  })) fails Refusal.low_contrast(contrast) and contrast == -10.0
+}
+
+test "twenty candidates are enough, and nineteen aren't" {
+  var pixels = halves(dry_soil, dry_soil)
+  for column in 2..22 { pixels[8 * columns + column] = watered_crop }
+  expect choose_from(pixels).wet.row == 8
+  pixels[8 * columns + 2] = dry_soil
+  expect choose_from(pixels) fails Refusal.too_few_wet(19)
+}
+
+test "a scene that's too narrow or short for a margin has no candidates" {
+  (width, height) = each((1, 1), (4, 50), (50, 4))
+  band = Band.of(List.filled(width * height, watered_crop))
+  expect Candidates.of(band, width, 0, summer_air).choose() fails Refusal.too_few_wet(0)
+}
+
+// The places of the pixels of one kind that have land all around, from cool to hot.
+fn plain_candidates(pixels: [Pixel], is_kind: fn(Pixel) -> Bool) -> List<Int> {
+  var found = List<Int>()
+  for row in 2..rows - 2 {
+    for column in 2..columns - 2 {
+      at = row * columns + column
+      square = List.filled_by(25, k => pixels[at + (k / 5 - 2) * columns + k % 5 - 2])
+      is_clear = square.all(near => near.temperature > 290.0 and near.greenness > 0.0)
+      if is_clear and is_kind(pixels[at]) { found.push(at) }
+    }
+  }
+
+  found.sorted_by(at => pixels[at].temperature)
+}
+
+test "in overlapping bands, the choice is that of sorting the whole scene" (seed: u64, cut: u8) {
+  var rng = random.new(seed)
+  var pixels = List<Pixel>()
+  for _ in 0..columns * rows {
+    var pixel = [watered_crop, dry_soil][rng.below(2)]
+    pixel.temperature += F32(rng.below(64)) / 16.0
+    pixels.push(pixel)
+  }
+
+  for blot in [cloud, lake, gap] { pixels[rng.below(pixels.size)] = blot }
+
+  split = margin + Int(cut) % (rows - 2 * margin)
+  var candidates = Candidates.empty()
+  for (top, bottom) in [(0, split + margin), (split - margin, rows)] {
+    band = Band.of(pixels[top * columns..bottom * columns])
+    candidates.add(Candidates.of(band, columns, top, summer_air))
+  }
+
+  chosen = candidates.choose()
+  wet = plain_candidates(pixels, pixel => pixel.greenness > 0.5)
+  dry = plain_candidates(pixels, pixel => pixel.greenness < 0.5).reversed()
+  for (reference, places) in [(chosen.wet, wet), (chosen.dry, dry)] {
+    expected = pixels[places[(places.size + 49) / 50]]
+    expect reference.pixel == expected
+    expect places.filter(at => pixels[at] == expected).min()
+      == reference.row * columns + reference.column
+  }
+}
