@@ -1,0 +1,203 @@
+// Divides each pixel's incoming energy between heating the air and evaporating water, in the way
+// of SEBAL (Bastiaanssen and others, 1998).
+//
+// The air just above a pixel is warmer than the air at 2 m by an amount, its gradient, that's taken
+// to be linear in the pixel's temperature. It's zero at the wet reference. At the dry one, it's
+// what carries off all the available energy. Whatever doesn't heat the air evaporates water, and
+// that share is taken to hold all day.
+//
+// plain.tests has the same physics in its textbook form.
+import ./surface { Band, Pixel }
+import ./vector_math { atan, ln }
+import ./weather { Weather }
+
+const von_karman: F32 = 0.41
+const gravity: F32 = 9.81
+const latent_heat = 2.45  // MJ/kg, which is also MJ/m² for a millimeter of water
+const stefan_boltzmann = F32(weather.stefan_boltzmann)
+const freezing = F32(weather.freezing)
+const blending_height = F32(weather.blending_height)
+
+// In meters. The gradient is between these heights.
+const lower_height: F32 = 0.1
+const upper_height: F32 = 2.0
+
+// The NDVI of bare soil, of the thinnest crop that needs water, and of a closed canopy.
+const bare_greenness: F32 = 0.15
+const crop_greenness: F32 = 0.3
+const full_greenness: F32 = 0.85
+
+// In W/m². A pixel's evaporation is a share of at least this much, so that the share doesn't jump
+// about as its available energy nears zero.
+const min_pixel_energy: F32 = 10.0
+
+// In W/m². With less at the dry reference, it isn't the sun that makes it hot.
+const min_dry_energy: F32 = 50.0
+
+// A day's water, in thousandths of a millimeter. These are whole numbers so that sums are exact.
+pub type Micrometers = u16
+
+// Stands for the water use of cloud, open water or a missing pixel. It's 65 mm, and the most
+// sunlight that the weather may give evaporates 21.
+pub const unseen: Micrometers = 65_535
+
+// For each pixel, what it used, and what its crop would use if it were well watered. `needed` is 0
+// where no crop is seen.
+pub data Estimates { used: List<Micrometers>, needed: List<Micrometers> }
+  where needed.size == used.size
+
+pub data TooLittleSun { available: F32 }
+
+TooLittleSun is Shown {
+  fn text(self) -> Text {
+    "it has too little sun: the dry reference has {@available.to_fixed(0)} W/m2 to heat the air "
+      + "with, and needs {min_dry_energy}"
+  }
+}
+
+// All that the estimate for a pixel needs to know of the scene.
+pub type Balance {
+  air_temperature: F32,
+  sunlight: F32,        // W/m²
+  sky_longwave: F32,    // W/m²
+  heat_transfer: F32,   // the air's heat capacity, times the wind and von Kármán's constant squared
+  buoyancy: F32,        // gravity over the wind squared
+  daily_sunlight: F32,  // as the micrometers that it could evaporate
+  daily_loss: F32,      // likewise
+  wet_temperature: F32,
+  gradient_per_kelvin: F32 = 0.0,
+}
+
+// `min`, `max` and `clamp` take several vector instructions, to pass on a NaN. These take one.
+inline fn at_least(x: F32, low: F32) -> F32 {
+  if x > low { x } else { low }
+}
+
+inline fn at_most(x: F32, high: F32) -> F32 {
+  if x < high { x } else { high }
+}
+
+// The share of the ground that leaves cover.
+inline fn cover(pixel: Pixel) -> F32 {
+  share = (pixel.greenness - bare_greenness) * (1.0 / (full_greenness - bare_greenness))
+  at_most(at_least(share, 0.0), 1.0)
+}
+
+// In meters, from that of bare soil to that of a crop a meter tall.
+inline fn roughness(pixel: Pixel) -> F32 { 0.005 + 0.115 * cover(pixel) }
+
+// The net radiation, less what goes into the soil (Bastiaanssen 2000), in W/m².
+inline fn Balance.available_energy(self, pixel: Pixel) -> F32 {
+  emissivity = 0.95 + 0.03 * cover(pixel)
+  temperature_squared = pixel.temperature * pixel.temperature
+  radiated = stefan_boltzmann * temperature_squared * temperature_squared
+  net = (1.0 - pixel.reflectance) * @sunlight + emissivity * (@sky_longwave - radiated)
+
+  greenness_squared = pixel.greenness * pixel.greenness
+  into_soil = (pixel.temperature - freezing) * (0.0038 + 0.0074 * pixel.reflectance)
+    * (1.0 - 0.98 * greenness_squared * greenness_squared)
+  at_least(net, 0.0) * (1.0 - at_most(at_least(into_soil, 0.0), 0.5))
+}
+
+// These two are the Businger-Dyer profiles of wind and temperature, integrated over height, with
+// their logarithms and arctangents merged. `instability` is -1 over the Obukhov length. Unlike
+// SEBAL's, the first keeps its term for the ground, so it stays positive in a light wind.
+inline fn wind_profile(instability: F32, roughness_length: F32) -> F32 {
+  top_squared = (1.0 + 16.0 * blending_height * instability).sqrt()
+  ground_squared = (1.0 + 16.0 * roughness_length * instability).sqrt()
+  top = top_squared.sqrt()
+  ground = ground_squared.sqrt()
+  above = blending_height * (1.0 + ground) * (1.0 + ground) * (1.0 + ground_squared)
+  below = roughness_length * (1.0 + top) * (1.0 + top) * (1.0 + top_squared)
+  ln(above / below) + 2.0 * atan((top - ground) / (1.0 + top * ground))
+}
+
+inline fn temperature_profile(instability: F32) -> F32 {
+  lower = 1.0 + (1.0 + 16.0 * lower_height * instability).sqrt()
+  upper = 1.0 + (1.0 + 16.0 * upper_height * instability).sqrt()
+  ratio = lower / upper
+  ln(upper_height / lower_height * ratio * ratio)
+}
+
+// The energy that heats the air, in W/m².
+//
+// Heating stirs the air, which carries off more heat, so the instability has to satisfy
+// instability = richardson * wind² / temperature. That last ratio changes little with the
+// instability, so it starts from a fit to the roughness alone. Each correction leaves a tenth of
+// the error, and the third leaves 0.01% of the heating. Two would miss the tolerance.
+inline fn Balance.heating(self, pixel: Pixel, gradient: F32) -> F32 {
+  richardson = @buoyancy * gradient / pixel.temperature
+  roughness_length = roughness(pixel)
+  guess = richardson * (-5.0 - 7.0 * ln(roughness_length))
+  first = corrected(guess, richardson, roughness_length)
+  second = corrected(first, richardson, roughness_length)
+  third = corrected(second, richardson, roughness_length)
+  @heat_transfer * gradient / (wind_profile(third, roughness_length) * temperature_profile(third))
+}
+
+inline fn corrected(instability: F32, richardson: F32, roughness_length: F32) -> F32 {
+  wind = wind_profile(instability, roughness_length)
+  richardson * wind * wind / temperature_profile(instability)
+}
+
+// The gradient at which a pixel evaporates nothing. Heating rises with the gradient, so this halves
+// a range that holds the answer in any weather.
+fn Balance.dry_gradient(self, pixel: Pixel) -> F32 {
+  available = @available_energy(pixel)
+  if available < min_dry_energy { fail TooLittleSun { available } }
+
+  var low: F32 = 0.0, high: F32 = 1024.0
+  for _ in 0..40 {
+    middle = (low + high) / 2.0
+    if @heating(pixel, middle) < available { low = middle } else { high = middle }
+  }
+
+  high
+}
+
+pub fn Balance.calibrate(day: Weather, wet: Pixel, dry: Pixel) -> Balance {
+  require dry.temperature > wet.temperature
+
+  wind = F32(day.wind_at_blending_height())
+  balance = Balance {
+    air_temperature: F32(day.air_temperature()),
+    sunlight: F32(day.overpass.sunlight_w_m2),
+    sky_longwave: F32(day.sky_longwave()),
+    heat_transfer: F32(day.air_heat_capacity()) * wind * von_karman * von_karman,
+    buoyancy: gravity / (wind * wind),
+    daily_sunlight: F32(1000.0 * day.day.sunlight_mj_m2 / latent_heat),
+    daily_loss: F32(1000.0 * day.daily_longwave_loss() / latent_heat),
+    wet_temperature: wet.temperature,
+  }
+
+  gradient_per_kelvin = balance.dry_gradient(dry) / (dry.temperature - wet.temperature)
+  Balance { ..balance, gradient_per_kelvin }
+}
+
+// The share of a pixel's available energy that evaporates water.
+inline fn Balance.evaporative_fraction(self, pixel: Pixel) -> F32 {
+  gradient = @gradient_per_kelvin * at_least(pixel.temperature - @wet_temperature, 0.0)
+  available = @available_energy(pixel)
+  at_least(available - @heating(pixel, gradient), 0.0) / at_least(available, min_pixel_energy)
+}
+
+inline fn rounded(micrometers: F32) -> Micrometers {
+  u16((micrometers + 0.5).to_int_clamped(0, 65_534))
+}
+
+// Every lane does the whole sum, and the answers for pixels that aren't land are thrown away.
+pub simd fn Balance.estimate(self, band: Band) -> Estimates {
+  var used = List.filled(band.size(), unseen), needed = List.filled(band.size(), u16(0))
+  for i in 0..band.size() {
+    pixel = band.pixel(i)
+    is_land = pixel.is_land(@air_temperature)
+    is_crop = is_land & (pixel.greenness >= crop_greenness)
+    daily_energy = at_least((1.0 - pixel.reflectance) * @daily_sunlight - @daily_loss, 0.0)
+    use = rounded(daily_energy * @evaporative_fraction(pixel))
+    need = rounded(daily_energy * cover(pixel))
+    used[i] = if is_land { use } else { unseen }
+    needed[i] = if is_crop { need } else { 0 }
+  }
+
+  Estimates { used, needed }
+}

@@ -1,0 +1,109 @@
+import random
+import ./plain
+import ./samples { cloud, dry_soil, gap, lake, summer, thirsty_crop, watered_crop }
+import ./weather { Day, Overpass }
+
+const tolerance_mm = 0.01
+
+fn summer_estimates(pixels: [Pixel]) -> Estimates {
+  Balance.calibrate(summer(), watered_crop, dry_soil).estimate(Band.of(pixels))
+}
+
+test "the wet reference evaporates all of the day's net radiation, and the dry one nothing" {
+  // By hand, (0.8 * 28.5 MJ - 5.975 MJ of longwave) / 2.45 is 6.867 mm.
+  estimates = summer_estimates([watered_crop, dry_soil])
+  expect 6865 <= estimates.used[0] <= 6869
+  expect estimates.used[1] == 0
+}
+
+test "a watered crop has what it needs, a thirsty one doesn't, and soil needs nothing" {
+  estimates = summer_estimates([watered_crop, thirsty_crop, dry_soil])
+  expect estimates.used[0] >= estimates.needed[0]
+  expect estimates.needed[1] == estimates.needed[0]
+
+  // By hand, about 120 of its 506 W/m² heat the air, which leaves 5.2 of the 6.9 mm.
+  expect 5100 <= estimates.used[1] <= 5400
+  expect estimates.used[1] < estimates.needed[1]
+  expect estimates.needed[2] == 0
+}
+
+test "a warmer crop never uses more water" {
+  used = summer_estimates(List.filled_by(400, i => Pixel {
+    ..watered_crop,
+    temperature: 290.0 + F32(i) / 4.0,
+  })).used
+
+  expect used.reversed().is_sorted()
+}
+
+test "cloud, water and gaps have no estimate, and need nothing" {
+  green_cloud = Pixel { ..cloud, greenness: 0.6 }
+  expect summer_estimates([each(cloud, green_cloud, lake, gap)])
+    == Estimates { used: [unseen], needed: [0] }
+}
+
+test "a scene with the sun too low is refused" {
+  dusk = Weather { ..summer(), overpass: Overpass { ..summer().overpass, sunlight_w_m2: 100.0 } }
+  expect Balance.calibrate(dusk, watered_crop, dry_soil) fails TooLittleSun { .. }
+}
+
+// One draw in three is an end of the range.
+fn draw(edit rng: random.Rng, low: F64, high: F64) -> F64 {
+  low + (high - low) * (1.5 * rng.float() - 0.25).clamp(0.0, 1.0)
+}
+
+fn draw_weather(edit rng: random.Rng) -> Weather {
+  air_c = draw(edit rng, -60.0, 60.0)
+  Weather {
+    ..summer(),
+    elevation_m: draw(edit rng, -500.0, 9000.0),
+    vapor_pressure_kpa: draw(edit rng, 0.01, 8.0),
+    overpass: Overpass {
+      air_c,
+      wind_m_s: draw(edit rng, 0.0, 1.0).powi(3) * 60.0,
+      sunlight_w_m2: draw(edit rng, 0.0, 1500.0),
+    },
+    day: Day { min_c: air_c, max_c: air_c, sunlight_mj_m2: draw(edit rng, 0.1, 50.0) },
+  }
+}
+
+fn draw_pixel(edit rng: random.Rng, coolest: F32, hottest: F32) -> Pixel {
+  Pixel {
+    temperature: F32(draw(edit rng, F64(coolest), F64(hottest))),
+    greenness: F32(draw(edit rng, 0.0, 1.0)),
+    reflectance: F32(draw(edit rng, 0.0, 0.449)),
+  }
+}
+
+test "estimates match the plain version's, in any weather that's accepted" (seed: u64) {
+  var rng = random.new(seed)
+  day = draw_weather(edit rng)
+  air = F32(day.air_temperature())
+  wet = draw_pixel(edit rng, air - 14.0, air + 10.0)
+  dry = Pixel {
+    ..draw_pixel(edit rng, wet.temperature + 5.0, wet.temperature + 50.0),
+    greenness: F32(draw(edit rng, 0.0, 0.25)),
+  }
+
+  balance = Balance.calibrate(day, wet, dry) catch _ {
+    expect plain.available_energy(day, dry) < 50.01
+    return
+  }
+
+  var pixels = List<Pixel>()
+  for i in 0..37 {
+    pixels.push(draw_pixel(edit rng, air - 14.0, if i < 30 { dry.temperature } else { 399.9 }))
+  }
+
+  model = plain.Model.new(day, wet, dry)
+  estimates = balance.estimate(Band.of(pixels))
+  for i, pixel in pixels {
+    if not pixel.is_land(air) {
+      expect estimates.used[i] == unseen
+      continue
+    }
+
+    expect (F64(estimates.used[i]) / 1000.0 - model.used(pixel)).abs() <= tolerance_mm
+    expect (F64(estimates.needed[i]) / 1000.0 - model.needed(pixel)).abs() <= tolerance_mm
+  }
+}
