@@ -34,6 +34,9 @@ const min_pixel_energy: F32 = 10.0
 // In W/m². With less at the dry reference, it isn't the sun that makes it hot.
 const min_dry_energy: F32 = 50.0
 
+// Pixels are worked on this many at a time, which stay in the fastest cache.
+const block_size = 256
+
 // A day's water, in thousandths of a millimeter. These are whole numbers so that sums are exact.
 pub type Micrometers = u16
 
@@ -119,25 +122,47 @@ inline fn temperature_profile(instability: F32) -> F32 {
   ln(upper_height / lower_height * ratio * ratio)
 }
 
-// The energy that heats the air, in W/m².
-//
-// Heating stirs the air, which carries off more heat, so the instability has to satisfy
-// instability = richardson * wind² / temperature. That last ratio changes little with the
-// instability, so it starts from a fit to the roughness alone. Each correction leaves a tenth of
-// the error, and the third leaves 0.01% of the heating. Two would miss the tolerance.
-inline fn Balance.heating(self, pixel: Pixel, gradient: F32) -> F32 {
-  richardson = @buoyancy * gradient / pixel.temperature
-  roughness_length = roughness(pixel)
-  guess = richardson * (-5.0 - 7.0 * ln(roughness_length))
-  first = corrected(guess, richardson, roughness_length)
-  second = corrected(first, richardson, roughness_length)
-  third = corrected(second, richardson, roughness_length)
-  @heat_transfer * gradient / (wind_profile(third, roughness_length) * temperature_profile(third))
+// The air over each pixel of a block, as the heating is worked out.
+type Air {
+  gradient: [F32; block_size] = [0.0; block_size],
+  roughness: [F32; block_size] = [0.0; block_size],
+  richardson: [F32; block_size] = [0.0; block_size],
+  instability: [F32; block_size] = [0.0; block_size],
+  wind: [F32; block_size] = [0.0; block_size],
+  temperature: [F32; block_size] = [0.0; block_size],
 }
 
-inline fn corrected(instability: F32, richardson: F32, roughness_length: F32) -> F32 {
-  wind = wind_profile(instability, roughness_length)
-  richardson * wind * wind / temperature_profile(instability)
+// The first guess at the instability is a fit to the roughness alone.
+inline fn Air.start(edit self, lane: Int, pixel: Pixel, gradient: F32, buoyancy: F32) {
+  require 0 <= lane < block_size
+
+  @gradient[lane] = gradient
+  @roughness[lane] = roughness(pixel)
+  @richardson[lane] = buoyancy * gradient / pixel.temperature
+  @instability[lane] = @richardson[lane] * (-5.0 - 7.0 * ln(@roughness[lane]))
+}
+
+// Heating stirs the air, which carries off more heat, so the instability and the profiles depend
+// on each other. Each round leaves a tenth of the error. Four leave 0.01% of the heating, and three
+// would miss the tolerance.
+//
+// Each profile is a long chain of roots and divisions. In a short loop of its own, the processor
+// overlaps the chains of several vectors, so don't merge these loops.
+inline fn Air.settle(edit self) {
+  for _ in 0..4 {
+    for k in 0..block_size { @wind[k] = wind_profile(@instability[k], @roughness[k]) }
+    for k in 0..block_size {
+      @temperature[k] = temperature_profile(@instability[k])
+      @instability[k] = @richardson[k] * @wind[k] * @wind[k] / @temperature[k]
+    }
+  }
+}
+
+// The energy that heats the air, in W/m², once it has settled.
+inline fn Balance.heating(self, air: Air, lane: Int) -> F32 {
+  require 0 <= lane < block_size
+
+  @heat_transfer * air.gradient[lane] / (air.wind[lane] * air.temperature[lane])
 }
 
 // The gradient at which a pixel evaporates nothing. Heating rises with the gradient, so this halves
@@ -146,10 +171,12 @@ fn Balance.dry_gradient(self, pixel: Pixel) -> F32 {
   available = @available_energy(pixel)
   if available < min_dry_energy { fail TooLittleSun { available } }
 
-  var low: F32 = 0.0, high: F32 = 1024.0
+  var low: F32 = 0.0, high: F32 = 1024.0, air = Air {}
   for _ in 0..40 {
     middle = (low + high) / 2.0
-    if @heating(pixel, middle) < available { low = middle } else { high = middle }
+    air.start(0, pixel, middle, @buoyancy)
+    air.settle()
+    if @heating(air, 0) < available { low = middle } else { high = middle }
   }
 
   high
@@ -174,11 +201,14 @@ pub fn Balance.calibrate(day: Weather, wet: Pixel, dry: Pixel) -> Balance {
   Balance { ..balance, gradient_per_kelvin }
 }
 
+inline fn Balance.gradient(self, pixel: Pixel) -> F32 {
+  @gradient_per_kelvin * at_least(pixel.temperature - @wet_temperature, 0.0)
+}
+
 // The share of a pixel's available energy that evaporates water.
-inline fn Balance.evaporative_fraction(self, pixel: Pixel) -> F32 {
-  gradient = @gradient_per_kelvin * at_least(pixel.temperature - @wet_temperature, 0.0)
+inline fn Balance.evaporative_fraction(self, pixel: Pixel, heating: F32) -> F32 {
   available = @available_energy(pixel)
-  at_least(available - @heating(pixel, gradient), 0.0) / at_least(available, min_pixel_energy)
+  at_least(available - heating, 0.0) / at_least(available, min_pixel_energy)
 }
 
 inline fn rounded(micrometers: F32) -> Micrometers {
@@ -188,15 +218,25 @@ inline fn rounded(micrometers: F32) -> Micrometers {
 // Every lane does the whole sum, and the answers for pixels that aren't land are thrown away.
 pub simd fn Balance.estimate(self, band: Band) -> Estimates {
   var used = List.filled(band.size(), unseen), needed = List.filled(band.size(), u16(0))
-  for i in 0..band.size() {
-    pixel = band.pixel(i)
-    is_land = pixel.is_land(@air_temperature)
-    is_crop = is_land & (pixel.greenness >= crop_greenness)
-    daily_energy = at_least((1.0 - pixel.reflectance) * @daily_sunlight - @daily_loss, 0.0)
-    use = rounded(daily_energy * @evaporative_fraction(pixel))
-    need = rounded(daily_energy * cover(pixel))
-    used[i] = if is_land { use } else { unseen }
-    needed[i] = if is_crop { need } else { 0 }
+  var air = Air {}
+  for start in 0..band.size() by block_size {
+    lanes = min(block_size, band.size() - start)
+    for lane in 0..lanes {
+      pixel = band.pixel(start + lane)
+      air.start(lane, pixel, @gradient(pixel), @buoyancy)
+    }
+
+    air.settle()
+    for lane in 0..lanes {
+      pixel = band.pixel(start + lane)
+      is_land = pixel.is_land(@air_temperature)
+      is_crop = is_land & (pixel.greenness >= crop_greenness)
+      daily_energy = at_least((1.0 - pixel.reflectance) * @daily_sunlight - @daily_loss, 0.0)
+      use = rounded(daily_energy * @evaporative_fraction(pixel, @heating(air, lane)))
+      need = rounded(daily_energy * cover(pixel))
+      used[start + lane] = if is_land { use } else { unseen }
+      needed[start + lane] = if is_crop { need } else { 0 }
+    }
   }
 
   Estimates { used, needed }

@@ -91,8 +91,8 @@ test "estimates match the plain version's, in any weather that's accepted" (seed
   }
 
   var pixels = List<Pixel>()
-  for i in 0..37 {
-    pixels.push(draw_pixel(edit rng, air - 14.0, if i < 30 { dry.temperature } else { 399.9 }))
+  for i in 0..block_size + 37 {
+    pixels.push(draw_pixel(edit rng, air - 14.0, if i % 5 > 0 { dry.temperature } else { 399.9 }))
   }
 
   model = plain.Model.new(day, wet, dry)
