@@ -1,0 +1,100 @@
+// A scene's folder. Its grids are read a band of rows at a time, so they needn't fit in memory.
+import io
+import ./grid { Frame, Header }
+import ./surface { Band }
+import ./weather { Weather }
+
+// A band has about this many pixels. It's enough that the rows which bands share hardly count.
+const band_pixels = 1 << 18
+
+// An input that can't be used, and why. The message starts with the file's name.
+pub data BadInput { message: Text }
+
+BadInput is Shown {
+  fn text(self) -> Text { @message }
+}
+
+// The rows from `start` up to `end`.
+pub data Rows { start: Size, end: Size } where start <= end
+
+type Layer { header: Header, file: io.File }
+
+pub type Scene {
+  pub readonly frame: Frame,
+  pub readonly weather: Weather,
+  temperature: Layer,
+  greenness: Layer,
+  reflectance: Layer,
+}
+
+fn bad_input(name: Str, reason: Str) -> BadInput { BadInput { message: "{name}: {reason}" } }
+
+fn read_file(folder: Path, name: Str) -> List<u8> {
+  io.read("{folder}/{name}") catch e { fail BadInput { message: e.unquoted() } }
+}
+
+fn Layer.open(folder: Path, name: Str) -> Layer {
+  header = Header.parse(read_file(folder, "{name}.hdr").utf8_lossy()) catch grid.BadHeader(e) {
+    fail bad_input("{name}.hdr", "{e}")
+  }
+
+  file = io.open("{folder}/{name}.flt") catch e { fail BadInput { message: e.unquoted() } }
+  size = file.size() catch e { fail BadInput { message: e.unquoted() } }
+  if size != header.frame.file_size() {
+    fail bad_input(
+      "{name}.flt",
+      "it has {size} bytes, and its header calls for {header.frame.file_size()}",
+    )
+  }
+
+  Layer { header, file }
+}
+
+fn Layer.open_matching(folder: Path, name: Str, frame: Frame) -> Layer {
+  layer = Layer.open(folder, name)
+  if not frame.lines_up_with(layer.header.frame) {
+    fail bad_input("{name}.hdr", "it doesn't line up with temperature.hdr")
+  }
+
+  layer
+}
+
+fn Layer.read(self, rows: Rows) -> List<F32> {
+  row_bytes = @header.frame.columns * grid.bytes_per_pixel
+  bytes = @file.read_exact(rows.start * row_bytes, (rows.end - rows.start) * row_bytes) catch e {
+    fail BadInput { message: e.unquoted() }
+  }
+
+  @header.decode(bytes else fail bad_input(@file.name, "it shrank while it was being read"))
+}
+
+pub fn Scene.open(folder: Path) -> Scene {
+  weather_json = read_file(folder, "weather.json")
+  day = Weather.parse(weather_json) catch e { fail bad_input("weather.json", "{e}") }
+  temperature = Layer.open(folder, "temperature")
+  frame = temperature.header.frame
+  Scene {
+    frame,
+    weather: day,
+    temperature,
+    greenness: Layer.open_matching(folder, "greenness", frame),
+    reflectance: Layer.open_matching(folder, "reflectance", frame),
+  }
+}
+
+// Divides the scene's rows, from north to south.
+pub fn Scene.bands(self) -> List<Rows> {
+  height = band_pixels.ceil_div(@frame.columns)
+  List.filled_by(@frame.rows.ceil_div(height), index => Rows {
+    start: index * height,
+    end: min((index + 1) * height, @frame.rows),
+  })
+}
+
+pub fn Scene.read(self, rows: Rows) -> Band {
+  Band {
+    temperature: @temperature.read(rows),
+    greenness: @greenness.read(rows),
+    reflectance: @reflectance.read(rows),
+  }
+}
