@@ -1,4 +1,4 @@
-// fieldwater SCENE
+// fieldwater SCENE OUT
 import cli
 import io
 import ./energy { Balance }
@@ -10,23 +10,36 @@ import ./survey
 // short.
 data Options {
   scene: cli.File,  // the folder with the grids and weather.json
+  out: cli.File,    // the folder for the results
 }
 
-Options is cli.Cli { scene as "SCENE" }
+Options is cli.Cli { scene as "SCENE", out as "OUT" }
 
 // The ways that a run can fail. Each one holds the message for the user.
 type Failure = refused(Text) | write_failed(Text)
+
+fn publish(input: Scene, balance: Balance, out: Path, summary: Str) {
+  io.make_folders(out)
+  io.save_with("{out}/water_use.flt", add => survey.estimate(input, balance, add))
+  io.save("{out}/water_use.hdr", input.frame.header_text())
+  io.with_stdout(add => add(summary))
+}
 
 fn run(options: Options) {
   input = Scene.open(options.scene.path())
   inspection = survey.inspect(input)
   census = report.census_line(inspection.census)
   chosen = inspection.candidates.choose() catch e { fail Failure.refused("{e}\n{census}") }
-  _ = Balance.calibrate(input.weather, chosen.wet.pixel, chosen.dry.pixel) catch e {
+  balance = Balance.calibrate(input.weather, chosen.wet.pixel, chosen.dry.pixel) catch e {
     fail Failure.refused("{e}\n{census}")
   }
 
-  io.with_stdout(add => add(census + report.reference_lines(chosen))) catch e {
+  publish(
+    input,
+    balance,
+    options.out.path(),
+    census + report.reference_lines(chosen),
+  ) catch io.Error(e) {
     fail Failure.write_failed(e.unquoted())
   }
 }

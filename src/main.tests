@@ -1,6 +1,7 @@
 // These tests run the real main on a simulated machine.
-import server/scenarios { CommandResult, run_command, write_file }
+import server/scenarios { CommandResult, read_file, read_file_bytes, run_command, write_file }
 import ./grid { Frame }
+import ./plain
 import ./samples { cloud, dry_soil, gap, lake, summer_json, thirsty_crop, watered_crop }
 import ./surface { Band, Pixel }
 
@@ -33,7 +34,7 @@ fn with_valley(steps: fn()) {
   })
 }
 
-fn run_scene() -> CommandResult { run_command("scene") }
+fn run_scene() -> CommandResult { run_command("scene out") }
 
 test "the report counts the pixels and names the references" with scenarios {
   stdout = """
@@ -45,10 +46,43 @@ test "the report counts the pixels and names the references" with scenarios {
   with_valley(() => { expect run_scene() == CommandResult { stdout } })
 }
 
+// Returns the map's millimeters, with NaN where it has none.
+fn read_map() -> List<F32> {
+  header = grid.Header.parse(read_file("out/water_use.hdr") else panic("there's a header"))
+  header.decode(read_file_bytes("out/water_use.flt") else panic("there's a map"))
+}
+
+test "the map has the plain version's estimate for land, and nothing elsewhere" with scenarios {
+  with_valley(() => {
+    expect run_scene().exit_code == 0
+    expect read_file("out/water_use.hdr") == frame.header_text()
+    map = read_map()
+    expect map.size == 360
+    model = plain.Model.new(samples.summer(), watered_crop, dry_soil)
+    for at, depth in map {
+      if [29, 59, 89].has(at) {
+        expect depth.is_nan()
+      } else {
+        expect F64(depth).is_near(model.used(valley(at % 30, at / 30)), 0.01)
+      }
+    }
+  })
+}
+
+test "output that can't be written has its own exit code" with scenarios {
+  with_valley(() => {
+    write_file("out", "a file is in the way")
+    result = run_scene()
+    expect (result.exit_code, result.stdout) == (3, "")
+    expect result.stderr.starts_with("fieldwater: the output is incomplete: out")
+  })
+}
+
 fn expect_refusal(reason: Str) {
   result = run_scene()
   expect (result.exit_code, result.stdout) == (1, "")
   expect result.stderr.starts_with("fieldwater: the scene is refused, as it has {reason}")
+  expect read_file_bytes("out/water_use.flt") is none
 }
 
 test "a scene without enough contrast is refused" with scenarios {

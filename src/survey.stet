@@ -1,8 +1,14 @@
 // The passes over a scene. Each works on bands, on all cores, and gathers their results in order.
 import cores
+import io
+import ./energy { Balance, Micrometers }
+import ./grid
 import ./references { Candidates, margin }
 import ./scene { Rows, Scene }
 import ./surface { Census }
+
+// The second pass holds this many bands' results, which is enough to keep the cores busy.
+const bands_per_batch = 32
 
 // What the first pass finds.
 pub data Inspection { census: Census, candidates: Candidates }
@@ -29,4 +35,20 @@ pub fn inspect(input: Scene) -> Inspection {
       whole.candidates.add(part.candidates)
     },
   )
+}
+
+simd fn millimeters(used: [Micrometers]) -> List<F32> {
+  used.map(depth => if depth == energy.unseen { grid.no_data } else { F32(depth) / 1000.0 })
+}
+
+fn estimate_band(input: Scene, balance: Balance, rows: Rows) -> List<u8> {
+  estimates = balance.estimate(input.read(rows))
+  grid.encode(millimeters(estimates.used))
+}
+
+// The second pass, which gives the bytes of the map's .flt file to `write`.
+pub fn estimate(input: Scene, balance: Balance, write: fn([u8]) fails io.Error) {
+  for batch in input.bands().chunks(bands_per_batch) {
+    for part in cores.map(batch, rows => estimate_band(input, balance, rows)) { write(part) }
+  }
 }

@@ -5,6 +5,6 @@ set -eu
 "$PROGRAM" --help | grep -q usage
 
 code=0
-"$PROGRAM" missing 2> err || code=$?
+"$PROGRAM" missing out 2> err || code=$?
 test "$code" = 2
 grep -q 'no such file or folder' err
