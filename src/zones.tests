@@ -1,0 +1,84 @@
+const frame = Frame { columns: 8, rows: 6, west: 1000.0, south: 2000.0, cell_size: 10.0 }
+
+// Takes rings in meters from the frame's southwest corner.
+fn district(rings: [List<(Int, Int)>]) -> District {
+  points = rings.map(ring => ring.map(((x, y)) => Point { x: F64(1000 + x), y: F64(2000 + y) }))
+  District { name: "a", canal: "a", reach: :head, polygons: [Polygon { rings: points }] }
+}
+
+fn box(west: Int, south: Int, east: Int, north: Int) -> List<(Int, Int)> {
+  [(west, south), (east, south), (east, north), (west, north)]
+}
+
+fn drawn(all: [District]) -> List<Text> {
+  zones = Zones.of(all, frame)
+  List.filled_by(frame.rows, row => {
+    var line = ""
+    for column in 0..frame.columns {
+      line.add(if zones.district_at(column, row) is some(index) { "{index}" } else { "." })
+    }
+
+    line
+  })
+}
+
+test "holes are left out, the first district wins an overlap, and the frame cuts off the rest" {
+  all = [
+    district([box(10, 20, 40, 50), box(20, 30, 30, 40)]),
+    district([box(-500, 30, 60, 40)]),
+    district([box(65, -500, 900, 25)]),
+    district([box(900, 900, 950, 950)]),
+  ]
+  expect drawn(all) == ["........", ".000....", "101011..", ".000..22", "......22", "......22"]
+  expect Zones.of(all[3..], frame).is_empty()
+}
+
+// These steps of 5 m fall on pixels' centers and edges, and reach beyond the frame.
+type Step = Int where -3 <= it <= 19
+type Ring = List<(Step, Step)> where 3 <= it.size <= 8
+
+// Whether a ray going west from the pixel's center crosses the ring an odd number of times. It's
+// in whole numbers, so it's exact.
+fn holds(ring: [(Int, Int)], column: Int, row: Int) -> Bool {
+  (x, y) = (10 * column + 5, 55 - 10 * row)
+  var is_inside = false
+  for i, a in ring {
+    b = ring[(i + 1) % ring.size]
+    (low, high) = if a.1 < b.1 { (a, b) } else { (b, a) }
+    if low.1 < y <= high.1 and (high.0 - low.0) * (y - low.1) <= (x - low.0) * (high.1 - low.1) {
+      is_inside = not is_inside
+    }
+  }
+
+  is_inside
+}
+
+test "each pixel is in one run of the first district that holds it, and in no other" (
+  shapes: List<Ring>,
+) {
+  rings: List<List<(Int, Int)>> = shapes.map(shape => shape.map(((x, y)) => (5 * x, 5 * y)))
+  zones = Zones.of(rings.map(ring => district([ring])), frame)
+  for row, runs in zones.rows {
+    for column in 0..frame.columns {
+      owners = runs.filter(run => run.start <= column < run.end).map(run => run.district)
+      expected = rings.find_where(ring => holds(ring, column, row))
+      expect owners.size <= 1 and owners.first() == expected
+      expect zones.district_at(column, row) == expected
+    }
+  }
+}
+
+test "two districts that share a crooked boundary leave no pixel between them" (bends: [u16; 5]) {
+  // This frame's numbers aren't exact in binary, so the crossings are rounded.
+  odd = Frame { columns: 9, rows: 9, west: 0.1, south: 0.7, cell_size: 0.3 }
+  line =
+    List.filled_by(5, i => Point { x: 0.1 + 0.15 * F64(bends[i] % 19), y: 0.25 + 0.9 * F64(i) })
+  side = List.filled_by(2, i => {
+    x = [-5.0, 5.0][i]
+    ring = line + [Point { x, y: line[4].y }, Point { x, y: line[0].y }]
+    polygon = Polygon { rings: [if i == 0 { ring } else { ring.reversed() }] }
+    District { name: "a", canal: "a", reach: :head, polygons: [polygon] }
+  })
+
+  for runs in Zones.of(side, odd).rows { expect runs.sum(run => run.end - run.start) == 9 }
+}
