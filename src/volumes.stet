@@ -1,0 +1,85 @@
+// Rounds volumes to whole cubic meters so that the parts still add up to the whole.
+
+pub type Liters = Int where it >= 0
+
+// In cubic meters.
+pub type Rounded { pub readonly parts: List<Int>, pub readonly total: Int }
+  claim @parts.sum() == @total
+
+// Returns the remainder that the last of the `wanted` largest ones has.
+fn cutoff_for(remainders: [Int], wanted: Int) -> Int {
+  proved require every remainder in remainders { remainder < 1000 }
+  proved require 0 <= wanted <= remainders.count(remainder => remainder >= 1)
+  claim result >= 1
+  claim remainders.count(remainder => remainder > result) <= wanted
+  claim wanted <= remainders.count(remainder => remainder >= result)
+
+  var low = 1, high = 999
+  while low < high {
+    invariant 1 <= low <= high
+    invariant remainders.count(remainder => remainder > high) <= wanted
+    invariant wanted <= remainders.count(remainder => remainder >= low)
+
+    middle = (low + high) / 2
+    if remainders.count(remainder => remainder > middle) <= wanted {
+      high = middle
+    } else {
+      low = middle + 1
+    }
+  }
+
+  low
+}
+
+// Each remainder is less than a cubic meter, so there are enough parts to round up.
+proof fn enough_remainders(remainders: [Int]) {
+  require every remainder in remainders { 0 <= remainder < 1000 }
+  claim 0 <= remainders.sum() <= 1000 * remainders.count(remainder => remainder >= 1)
+
+  if remainders.size > 0 { enough_remainders(remainders[..remainders.size - 1]) }
+}
+
+proof fn above_or_tied(remainders: [Int], cutoff: Int) {
+  claim remainders.count(remainder => remainder >= cutoff)
+    == remainders.count(remainder => remainder > cutoff)
+      + remainders.count(remainder => remainder == cutoff)
+
+  if remainders.size > 0 { above_or_tied(remainders[..remainders.size - 1], cutoff) }
+}
+
+// Rounds every part down, and then rounds up those with the largest remainders until the total is
+// met. Of parts with equal remainders, the earlier is rounded up first.
+pub fn round_together(liters: [Liters]) -> Rounded {
+  // The total is the nearest whole cubic meter.
+  claim -500 < 1000 * result.total - liters.sum() <= 500
+
+  // Nobody's water moves to someone else, beyond a part of one cubic meter.
+  claim result.parts.size == liters.size
+  claim every i in 0..liters.size { -1000 < 1000 * result.parts[i] - liters[i] < 1000 }
+
+  total = (liters.sum() + 500) / 1000
+  remainders = liters.map(part => part % 1000)
+  round_ups = (remainders.sum() + 500) / 1000
+  proof enough_remainders(remainders)
+  cutoff = cutoff_for(remainders, round_ups)
+  proof above_or_tied(remainders, cutoff)
+  ties = round_ups - remainders.count(remainder => remainder > cutoff)
+
+  var parts = List<Int>(), ties_left = ties
+  for at, part in liters {
+    invariant parts.size == at
+    invariant every i in 0..at { -1000 < 1000 * parts[i] - liters[i] < 1000 }
+    invariant ties_left == max(ties - remainders[..at].count(remainder => remainder == cutoff), 0)
+    invariant 1000 * parts.sum() + remainders[..at].sum()
+      == liters[..at].sum()
+        + 1000 * (remainders[..at].count(remainder => remainder > cutoff) + ties - ties_left)
+
+    wins_tie = remainders[at] == cutoff and ties_left > 0
+    if wins_tie { ties_left -= 1 }
+    parts.push(part / 1000 + Int(remainders[at] > cutoff or wins_tie))
+  }
+
+  prove ties_left == 0
+  prove 1000 * parts.sum() + remainders.sum() == liters.sum() + 1000 * round_ups
+  Rounded { parts, total }
+}
