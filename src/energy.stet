@@ -40,9 +40,12 @@ const block_size = 256
 // A day's water, in thousandths of a millimeter. These are whole numbers so that sums are exact.
 pub type Micrometers = u16
 
-// Stands for the water use of cloud, open water or a missing pixel. It's 65 mm, and the most
-// sunlight that the weather may give evaporates 21.
-pub const unseen: Micrometers = 65_535
+// These stand for the water use of pixels that have no estimate. They're over 65 mm, and the most
+// sunlight that the weather may give evaporates about 21.
+pub const open_water: Micrometers = 65_534
+pub const unseen: Micrometers = 65_535  // cloud, or a missing pixel
+
+pub inline fn is_estimate(used: Micrometers) -> Bool { used < open_water }
 
 // For each pixel, what it used, and what its crop would use if it were well watered. `needed` is 0
 // where no crop is seen.
@@ -212,7 +215,7 @@ inline fn Balance.evaporative_fraction(self, pixel: Pixel, heating: F32) -> F32 
 }
 
 inline fn rounded(micrometers: F32) -> Micrometers {
-  u16((micrometers + 0.5).to_int_clamped(0, 65_534))
+  u16((micrometers + 0.5).to_int_clamped(0, Int(open_water) - 1))
 }
 
 // Every lane does the whole sum, and the answers for pixels that aren't land are thrown away.
@@ -230,11 +233,12 @@ pub simd fn Balance.estimate(self, band: Band) -> Estimates {
     for lane in 0..lanes {
       pixel = band.pixel(start + lane)
       is_land = pixel.is_land(@air_temperature)
+      is_seen = pixel.is_seen(@air_temperature)
       is_crop = is_land & (pixel.greenness >= crop_greenness)
       daily_energy = at_least((1.0 - pixel.reflectance) * @daily_sunlight - @daily_loss, 0.0)
       use = rounded(daily_energy * @evaporative_fraction(pixel, @heating(air, lane)))
       need = rounded(daily_energy * cover(pixel))
-      used[start + lane] = if is_land { use } else { unseen }
+      used[start + lane] = if is_land { use } else if is_seen { open_water } else { unseen }
       needed[start + lane] = if is_crop { need } else { 0 }
     }
   }

@@ -38,8 +38,8 @@ test "a warmer crop never uses more water" {
 
 test "cloud, water and gaps have no estimate, and need nothing" {
   green_cloud = Pixel { ..cloud, greenness: 0.6 }
-  expect summer_estimates([each(cloud, green_cloud, lake, gap)])
-    == Estimates { used: [unseen], needed: [0] }
+  expect summer_estimates([cloud, green_cloud, lake, gap])
+    == Estimates { used: [unseen, unseen, open_water, unseen], needed: [0, 0, 0, 0] }
 }
 
 test "a scene with the sun too low is refused" {
@@ -99,7 +99,7 @@ test "estimates match the plain version's, in any weather that's accepted" (seed
   estimates = balance.estimate(Band.of(pixels))
   for i, pixel in pixels {
     if not pixel.is_land(air) {
-      expect estimates.used[i] == unseen
+      expect estimates.used[i] == if pixel.is_seen(air) { open_water } else { unseen }
       continue
     }
 

@@ -51,8 +51,12 @@ pub inline fn Pixel.is_water(self) -> Bool {
   (@greenness < 0.0) | ((@greenness < 0.1) & (@reflectance < 0.1))
 }
 
+pub inline fn Pixel.is_seen(self, air_temperature: F32) -> Bool {
+  @is_measured() & (not @is_cloud(air_temperature))
+}
+
 pub inline fn Pixel.is_land(self, air_temperature: F32) -> Bool {
-  @is_measured() & (not @is_cloud(air_temperature)) & (not @is_water())
+  @is_seen(air_temperature) & (not @is_water())
 }
 
 // Returns 1 for each pixel that shows land, and 0 for the others.

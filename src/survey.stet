@@ -38,7 +38,7 @@ pub fn inspect(input: Scene) -> Inspection {
 }
 
 simd fn millimeters(used: [Micrometers]) -> List<F32> {
-  used.map(depth => if depth == energy.unseen { grid.no_data } else { F32(depth) / 1000.0 })
+  used.map(depth => if energy.is_estimate(depth) { F32(depth) / 1000.0 } else { grid.no_data })
 }
 
 fn estimate_band(input: Scene, balance: Balance, rows: Rows) -> List<u8> {
