@@ -1,0 +1,146 @@
+// Ranks districts by their shortfall, and compares each canal's head with its tail.
+//
+// Verdicts go by percentages as they're printed, so that the two never seem to disagree.
+import ./districts { District, Reach }
+import ./grid { Frame }
+import ./tally { Tally }
+import ./volumes { Liters, Rounded }
+
+pub type Percent = Decimal(1)
+
+// A district is short if its crops lack this much of what they need.
+const short_from: Percent = 15.0
+
+// A canal is uneven if its head's and tail's shortfalls are this many points apart.
+const uneven_from: Percent = 10.0
+
+// A district is judged only if this much of it was seen.
+const min_seen: Percent = 50.0
+
+pub table Status | label: Str        | is_ranked: Bool {
+  short          | "short"           | true
+  adequate       | "adequate"        | true
+  no_crop        | "no crop"         | false
+  hidden         | "too little seen" | false
+}
+
+// `seen` is the share of the district that's in the scene, and is neither cloudy nor missing.
+pub data Account { name: Text, canal: Text, reach: Reach, tally: Tally, seen: Percent }
+
+// The accounts are in order of rank, and the volumes' parts are in the same order.
+pub type Ledger {
+  pub readonly accounts: List<Account>,
+  pub readonly used: Rounded,
+  pub readonly short: Rounded,
+}
+  claim @used.parts.size == @accounts.size and @short.parts.size == @accounts.size
+
+fn percent(share: F64) -> Percent {
+  Percent.units((1000.0 * share).round().to_int(0, 1000) else panic("a share is from 0 to 1"))
+}
+
+pub fn shortfall_percent(tally: Tally) -> Percent? { tally.shortfall().map(percent) }
+
+fn is_inside(district: District, frame: Frame) -> Bool {
+  district.polygons.all(polygon => polygon.rings[0].all(point => {
+    frame.west <= point.x <= frame.east() and frame.south <= point.y <= frame.north()
+  }))
+}
+
+// A district that reaches beyond the scene has more pixels than were counted.
+fn seen_share(district: District, tally: Tally, frame: Frame) -> Percent {
+  if tally.pixels == 0 { return 0.0 }
+
+  counted = F64(tally.pixels)
+  whole = if is_inside(district, frame) {
+    counted
+  } else {
+    max(counted, district.area() / frame.cell_area())
+  }
+
+  percent(F64(tally.pixels - tally.unseen) / whole)
+}
+
+pub fn Account.status(self) -> Status {
+  if @seen < min_seen { return :hidden }
+  shortfall = shortfall_percent(@tally) else return :no_crop
+  if shortfall >= short_from { :short } else { :adequate }
+}
+
+// The largest share comes first, and then the largest volume. Those that aren't ranked come last.
+fn Account.rank_key(self) -> (Bool, F64, Int) {
+  if @status().is_ranked and @tally.shortfall() is some(share) {
+    (false, -share, -@tally.short)
+  } else {
+    (true, 0.0, 0)
+  }
+}
+
+// A micrometer on a square meter is a milliliter.
+fn liters(micrometers: Int, frame: Frame) -> Liters {
+  (F64(micrometers) * frame.cell_area() / 1000.0).round().to_int(0)
+    else panic("a grid that fits on the Earth holds fewer liters than an Int")
+}
+
+pub fn Ledger.of(all: [District], tallies: [Tally], frame: Frame) -> Ledger {
+  require tallies.size == all.size
+
+  var accounts = List<Account>()
+  for index, district in all {
+    tally = tallies[index]
+    seen = seen_share(district, tally, frame)
+    accounts.push(Account {
+      name: district.name,
+      canal: district.canal,
+      reach: district.reach,
+      tally,
+      seen,
+    })
+  }
+
+  accounts.sort_by(account => account.rank_key())
+  used = volumes.round_together(accounts.map(account => liters(account.tally.used, frame)))
+  short = volumes.round_together(accounts.map(account => liters(account.tally.short, frame)))
+  Ledger { accounts, used, short }
+}
+
+// The shortfalls of a canal's ranked head districts together, and of its ranked tail districts.
+pub data Canal { name: Text, head: Percent?, tail: Percent? }
+
+pub table Evenness | label: Str {
+  tail_worse       | "tail is worse off"
+  head_worse       | "head is worse off"
+  even             | "even"
+  unknown          | "can't compare"
+}
+
+pub fn Canal.gap(self) -> Percent? { (try @tail) - (try @head) }
+
+pub fn Canal.evenness(self) -> Evenness {
+  gap = @gap() else return :unknown
+  if gap >= uneven_from { :tail_worse } else if gap <= -uneven_from { :head_worse } else { :even }
+}
+
+fn pooled_shortfall(accounts: [Account], reach: Reach) -> Percent? {
+  var pool = Tally {}
+  for account in accounts {
+    if account.reach == reach and account.status().is_ranked { pool = pool.plus(account.tally) }
+  }
+
+  shortfall_percent(pool)
+}
+
+// The canal whose tail is furthest behind its head comes first.
+pub fn Ledger.canals(self) -> List<Canal> {
+  var canals = List<Canal>()
+  for name, accounts in @accounts.group_by(account => account.canal) {
+    canals.push(Canal {
+      name,
+      head: pooled_shortfall(accounts, :head),
+      tail: pooled_shortfall(accounts, :tail),
+    })
+  }
+
+  canals.sort_by(canal => if canal.gap() is some(gap) { (false, -gap.units) } else { (true, 0) })
+  canals
+}

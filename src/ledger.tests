@@ -1,0 +1,81 @@
+import ./districts { Point, Polygon }
+
+// Each pixel is a hectare.
+const frame = Frame { columns: 100, rows: 100, west: 0.0, south: 0.0, cell_size: 100.0 }
+
+// A strip that's one pixel high, and ends at the pixel 100 east of `west`.
+fn strip(name: Str, canal: Str = "Main", reach: Reach = :head, west: F64 = 0.0) -> District {
+  corners = [(west, 0.0), (west + 10_000.0, 0.0), (west + 10_000.0, 100.0), (west, 100.0)]
+  ring = corners.map(((x, y)) => Point { x, y })
+  District { name, canal, reach, polygons: [Polygon { rings: [ring] }] }
+}
+
+// Of 100 pixels, `crop` need 1 mm and lack `lack` micrometers of it.
+fn crops(crop: Int, lack: Int, unseen: Int = 0) -> Tally {
+  Tally {
+    pixels: 100,
+    unseen,
+    crop,
+    used: crop * (1000 - lack),
+    needed: crop * 1000,
+    short: crop * lack,
+  }
+}
+
+fn ledger_of(rows: [(District, Tally)]) -> Ledger {
+  Ledger.of(rows.map(row => row.0), rows.map(row => row.1), frame)
+}
+
+test "districts are ranked by the share that they lack, and then by the volume" {
+  ledger = ledger_of([
+    (strip("large"), crops(100, 149)),
+    (strip("fallow"), crops(0, 0)),
+    (strip("small"), crops(2, 400)),
+    (strip("edge"), crops(10, 150)),
+    (strip("wide edge"), crops(20, 150)),
+  ])
+  expect ledger.accounts.map(account => "{account.name}: {account.status().label}")
+    == ["small: short", "wide edge: short", "edge: short", "large: adequate", "fallow: no crop"]
+  expect (ledger.used.parts, ledger.used.total) == ([12, 170, 85, 851, 0], 1118)
+  expect (ledger.short.parts, ledger.short.total) == ([8, 30, 15, 149, 0], 202)
+}
+
+test "a district that's mostly hidden isn't ranked, but the water that was seen counts" {
+  ledger = ledger_of([
+    (strip("clouded"), crops(10, 900, unseen: 51)),
+    (strip("cut off", west: -6000.0), Tally { ..crops(10, 900), pixels: 40 }),
+    (strip("outside", west: 50_000.0), Tally {}),
+    (strip("half seen"), crops(50, 0, unseen: 50)),
+  ])
+  expect ledger.accounts.map(account => "{account.name} {account.seen} {account.status().name}")
+    == [
+      "half seen 50.0 adequate",
+      "clouded 49.0 hidden",
+      "cut off 40.0 hidden",
+      "outside 0.0 hidden",
+    ]
+  expect ledger.used.total == 520
+}
+
+test "a canal's head and tail are each pooled by need, from their ranked districts" {
+  ledger = ledger_of([
+    (strip("a", "Even", :head), crops(10, 300)),
+    (strip("b", "Even", :tail), crops(10, 399)),
+    (strip("c", "Headless", :tail), crops(10, 500)),
+    (strip("d", "Main", :head), crops(90, 0)),
+    (strip("e", "Main", :head), crops(10, 500)),
+    (strip("f", "Main", :middle), crops(100, 900)),
+    (strip("g", "Main", :tail), crops(10, 150)),
+    (strip("h", "Main", :tail), crops(10, 900, unseen: 90)),
+    (strip("i", "Odd", :head), crops(10, 100)),
+    (strip("j", "Odd", :tail), crops(10, 0)),
+  ])
+  expect ledger.canals() == [
+    Canal { name: "Main", head: 5.0, tail: 15.0 },
+    Canal { name: "Even", head: 30.0, tail: 39.9 },
+    Canal { name: "Odd", head: 10.0, tail: 0.0 },
+    Canal { name: "Headless", head: none, tail: 50.0 },
+  ]
+  expect ledger.canals().map(canal => canal.evenness())
+    == [:tail_worse, :even, :head_worse, :unknown]
+}
