@@ -2,14 +2,16 @@
 import cli
 import io
 import ./energy { Balance }
+import ./ledger { Ledger }
 import ./report
 import ./scene { Scene }
 import ./survey
+import ./tally { Tally }
 
 // Estimates the water that each field used in a day, and finds canal districts that are going
 // short.
 data Options {
-  scene: cli.File,  // the folder with the grids and weather.json
+  scene: cli.File,  // the folder with the grids, weather.json and districts.geojson
   out: cli.File,    // the folder for the results
 }
 
@@ -18,11 +20,18 @@ Options is cli.Cli { scene as "SCENE", out as "OUT" }
 // The ways that a run can fail. Each one holds the message for the user.
 type Failure = refused(Text) | write_failed(Text)
 
-fn publish(input: Scene, balance: Balance, out: Path, summary: Str) {
+// Saves the results, and then prints `preface` and the tables.
+fn publish(input: Scene, balance: Balance, out: Path, preface: Str) {
   io.make_folders(out)
-  io.save_with("{out}/water_use.flt", add => survey.estimate(input, balance, add))
+  var tallies = List<Tally>()
+  io.save_with("{out}/water_use.flt", add => { tallies = survey.estimate(input, balance, add) })
   io.save("{out}/water_use.hdr", input.frame.header_text())
-  io.with_stdout(add => add(summary))
+
+  book = Ledger.of(input.districts, tallies, input.frame)
+  io.save("{out}/districts.csv", report.district_csv(book, input.frame))
+  io.with_stdout(add => {
+    add("{preface}\n{report.district_table(book, input.frame)}\n{report.canal_table(book)}")
+  })
 }
 
 fn run(options: Options) {

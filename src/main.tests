@@ -27,23 +27,91 @@ fn write_grids(area: Frame, pixel_at: fn(Int, Int) -> Pixel) {
   }
 }
 
+// A district of ten columns, from `west` meters.
+fn feature(name: Str, canal: Str, reach: Str, west: Int) -> Text {
+  ring = "[[{west}, 0], [{west + 1000}, 0], [{west + 1000}, 1200], [{west}, 1200], [{west}, 0]]"
+  """
+    \{"properties": \{"name": "{name}", "canal": "{canal}", "reach": "{reach}"},
+     "geometry": \{"type": "Polygon", "coordinates": [{ring}]}}
+    """
+}
+
+fn collection(features: [Text]) -> Text { "\{\"features\": [{features.join(", ")}]}" }
+
+fn valley_districts() -> Text {
+  collection([
+    feature("Upper", "Main", "head", 0),
+    feature("Lower", "Main", "tail", 1000),
+    feature("Fallow", "East", "middle", 2000),
+  ])
+}
+
 fn with_valley(steps: fn()) {
   scenarios.run(main, autostart: false, files: [("scene/weather.json", summer_json)], () => {
     write_grids(frame, valley)
+    write_file("scene/districts.geojson", valley_districts())
     steps()
   })
 }
 
 fn run_scene() -> CommandResult { run_command("scene out") }
 
-test "the report counts the pixels and names the references" with scenarios {
+// A watered hectare uses 6.867 mm. A thirsty one uses 5.314 mm, and needs 6.377.
+test "the report names the references, ranks the districts and compares the canal's ends"
+    with scenarios {
   stdout = """
     Pixels: 357 land, 1 open water, 1 cloud, 1 missing or out of range
     Wet reference: 300.00 K, greenness 0.80, at column 2, row 2
     Dry reference: 325.00 K, greenness 0.12, at column 20, row 2
 
+    Rank  District  Canal  Reach   Seen %  Crop ha  Used m3  Short m3  Short %  Status
+       1  Lower     Main   tail     100.0    120.0    6,377     1,276     16.7  short
+       2  Upper     Main   head     100.0    120.0    8,241         0      0.0  adequate
+          Fallow    East   middle    98.3      0.0        0         0           no crop
+          Region                                     14,618     1,276
+
+    Canal  Head short %  Tail short %   Gap  Verdict
+    Main            0.0          16.7  16.7  tail is worse off
+    East                                     can't compare
+
     """
-  with_valley(() => { expect run_scene() == CommandResult { stdout } })
+  table_file = """
+    rank,district,canal,reach,seen_percent,crop_ha,used_m3,short_m3,short_percent,status
+    1,Lower,Main,tail,100.0,120.0,6377,1276,16.7,short
+    2,Upper,Main,head,100.0,120.0,8241,0,0.0,adequate
+    ,Fallow,East,middle,98.3,0.0,0,0,,no crop
+
+    """
+  with_valley(() => {
+    expect run_scene() == CommandResult { stdout }
+    expect read_file("out/districts.csv") == table_file
+  })
+}
+
+test "a cloud over part of a district doesn't make it short, and one over most unranks it"
+    with scenarios {
+  (clouded_rows, line) = each(
+    (4, "\n2,Upper,Main,head,66.7,80.0,5494,0,0.0,adequate\n"),
+    (7, "\n,Upper,Main,head,41.7,50.0,3434,0,,too little seen\n"),
+  )
+  with_valley(() => {
+    write_grids(frame, (column, row) => if column < 10 and row < clouded_rows {
+      cloud
+    } else {
+      valley(column, row)
+    })
+
+    expect run_scene().exit_code == 0
+    expect read_file("out/districts.csv") is some(text) and text.contains(line)
+  })
+}
+
+test "a district's name can't run in a spreadsheet, or control the terminal" with scenarios {
+  with_valley(() => {
+    write_file("scene/districts.geojson", valley_districts().replace("Upper", `=1+1\u001b[2J`))
+    expect not run_scene().stdout.contains("\u{1b}")
+    expect read_file("out/districts.csv") is some(text) and text.contains("'=1+1")
+  })
 }
 
 // Returns the map's millimeters, with NaN where it has none.
@@ -119,6 +187,7 @@ test "an input that can't be used is named" with scenarios {
     ("greenness.flt", "short", "greenness.flt: it has 5 bytes, and its header calls for 1440"),
     ("temperature.hdr", "ncols 30", "temperature.hdr: nrows is missing"),
     ("weather.json", "\{}", "weather.json: \"date\": is needed"),
+    ("districts.geojson", "\{}", "districts.geojson: \"features\": is needed"),
   )
   with_valley(() => {
     write_file("scene/{name}", contents)
@@ -131,5 +200,13 @@ test "grids that don't line up are refused" with scenarios {
     write_file("scene/reflectance.hdr", Frame { ..frame, west: 100.0 }.header_text())
     stderr = "fieldwater: reflectance.hdr: it doesn't line up with temperature.hdr\n"
     expect run_scene() == CommandResult { exit_code: 2, stderr }
+  })
+}
+
+test "districts in another projection are refused" with scenarios {
+  with_valley(() => {
+    write_file("scene/districts.geojson", collection([feature("Far", "Main", "head", 500_000)]))
+    result = run_scene()
+    expect result.exit_code == 2 and result.stderr.contains("no district is in the scene")
   })
 }

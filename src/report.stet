@@ -1,4 +1,8 @@
 // What the user reads.
+import csv
+import unicode
+import ./grid { Frame }
+import ./ledger { Account, Ledger, Percent }
 import ./references { Reference, References }
 import ./surface { Census }
 
@@ -15,4 +19,85 @@ fn reference_line(title: Str, reference: Reference) -> Text {
 
 pub fn reference_lines(chosen: References) -> Text {
   reference_line("Wet", chosen.wet) + reference_line("Dry", chosen.dry)
+}
+
+fn percent_cell(percent: Percent?) -> Text {
+  if percent is some(known) { "{known}" } else { "" }
+}
+
+// A district that isn't ranked shows no percentage, which would only be that of a corner of it.
+fn shortfall_cell(account: Account) -> Text {
+  if account.status().is_ranked {
+    percent_cell(ledger.shortfall_percent(account.tally))
+  } else {
+    ""
+  }
+}
+
+// A row for each district, in order of rank. `whole` formats a volume.
+fn district_rows(book: Ledger, frame: Frame, whole: fn(Int) -> Text) -> List<List<Text>> {
+  var rows = List<List<Text>>()
+  for index, account in book.accounts {
+    status = account.status()
+    rows.push([
+      if status.is_ranked { "{index + 1}" } else { "" },
+      account.name,
+      account.canal,
+      account.reach.name,
+      "{account.seen}",
+      (F64(account.tally.crop) * frame.cell_area() / 10_000.0).to_fixed(1),
+      whole(book.used.parts[index]),
+      whole(book.short.parts[index]),
+      shortfall_cell(account),
+      status.label,
+    ])
+  }
+
+  rows
+}
+
+pub fn district_table(book: Ledger, frame: Frame) -> Text {
+  var rows: List<List<Text>> = [
+    [
+      "Rank", "District", "Canal", "Reach", "Seen %", "Crop ha", "Used m3", "Short m3", "Short %",
+      "Status",
+    ],
+  ]
+  rows.append(district_rows(book, frame, volume => volume.with_commas()))
+  rows.push([
+    "",
+    "Region",
+    "",
+    "",
+    "",
+    "",
+    book.used.total.with_commas(),
+    book.short.total.with_commas(),
+  ])
+  unicode.format_table(rows, [:right, :left, :left, :left, :right, :right, :right, :right, :right])
+}
+
+pub fn canal_table(book: Ledger) -> Text {
+  var rows: List<List<Text>> = [["Canal", "Head short %", "Tail short %", "Gap", "Verdict"]]
+  for canal in book.canals() {
+    rows.push([
+      canal.name,
+      percent_cell(canal.head),
+      percent_cell(canal.tail),
+      percent_cell(canal.gap()),
+      canal.evenness().label,
+    ])
+  }
+
+  unicode.format_table(rows, [:left, :right, :right, :right])
+}
+
+const csv_header =
+  "rank,district,canal,reach,seen_percent,crop_ha,used_m3,short_m3,short_percent,status"
+
+// It has no row for the region, so that a column's sum is the regional total.
+pub fn district_csv(book: Ledger, frame: Frame) -> Text {
+  var writer = csv.Writer.for_people(',', line_ending: :lf)
+  for row in district_rows(book, frame, volume => "{volume}") { writer.write_row(row) }
+  "{csv_header}\n{writer.take_text()}"
 }

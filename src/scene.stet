@@ -1,8 +1,10 @@
 // A scene's folder. Its grids are read a band of rows at a time, so they needn't fit in memory.
 import io
+import ./districts { District }
 import ./grid { Frame, Header }
 import ./surface { Band }
 import ./weather { Weather }
+import ./zones { Zones }
 
 // A band has about this many pixels. It's enough that the rows which bands share hardly count.
 const band_pixels = 1 << 18
@@ -22,6 +24,8 @@ type Layer { header: Header, file: io.File }
 pub type Scene {
   pub readonly frame: Frame,
   pub readonly weather: Weather,
+  pub readonly districts: List<District>,
+  pub readonly zones: Zones,
   temperature: Layer,
   greenness: Layer,
   reflectance: Layer,
@@ -73,13 +77,20 @@ pub fn Scene.open(folder: Path) -> Scene {
   day = Weather.parse(weather_json) catch e { fail bad_input("weather.json", "{e}") }
   temperature = Layer.open(folder, "temperature")
   frame = temperature.header.frame
-  Scene {
-    frame,
-    weather: day,
-    temperature,
-    greenness: Layer.open_matching(folder, "greenness", frame),
-    reflectance: Layer.open_matching(folder, "reflectance", frame),
+  greenness = Layer.open_matching(folder, "greenness", frame)
+  reflectance = Layer.open_matching(folder, "reflectance", frame)
+
+  geojson = read_file(folder, "districts.geojson")
+  all = districts.parse(geojson) catch e { fail bad_input("districts.geojson", "{e}") }
+  zones = Zones.of(all, frame)
+  if zones.is_empty() {
+    fail bad_input(
+      "districts.geojson",
+      "no district is in the scene. Is it in the grids' projection?",
+    )
   }
+
+  Scene { frame, weather: day, districts: all, zones, temperature, greenness, reflectance }
 }
 
 // Divides the scene's rows, from north to south.

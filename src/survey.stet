@@ -6,6 +6,7 @@ import ./grid
 import ./references { Candidates, margin }
 import ./scene { Rows, Scene }
 import ./surface { Census }
+import ./tally { Tally }
 
 // The second pass holds this many bands' results, which is enough to keep the cores busy.
 const bands_per_batch = 32
@@ -41,14 +42,35 @@ simd fn millimeters(used: [Micrometers]) -> List<F32> {
   used.map(depth => if energy.is_estimate(depth) { F32(depth) / 1000.0 } else { grid.no_data })
 }
 
-fn estimate_band(input: Scene, balance: Balance, rows: Rows) -> List<u8> {
+// What the second pass makes of a band. There's a tally for each run, beside its district.
+data Part { map: List<u8>, tallies: List<(Size, Tally)> }
+
+fn estimate_band(input: Scene, balance: Balance, rows: Rows) -> Part {
   estimates = balance.estimate(input.read(rows))
-  grid.encode(millimeters(estimates.used))
+  var tallies = List<(Size, Tally)>()
+  for row in rows.start..rows.end {
+    offset = (row - rows.start) * input.frame.columns
+    for run in input.zones.rows[row] {
+      (start, end) = (offset + run.start, offset + run.end)
+      tallies.push(
+        (run.district, Tally.of(estimates.used[start..end], estimates.needed[start..end]))
+      )
+    }
+  }
+
+  Part { map: grid.encode(millimeters(estimates.used)), tallies }
 }
 
-// The second pass, which gives the bytes of the map's .flt file to `write`.
-pub fn estimate(input: Scene, balance: Balance, write: fn([u8]) fails io.Error) {
+// The second pass. It gives the bytes of the map's .flt file to `write`, and returns a tally for
+// each district.
+pub fn estimate(input: Scene, balance: Balance, write: fn([u8]) fails io.Error) -> List<Tally> {
+  var tallies = List.filled(input.districts.size, Tally {})
   for batch in input.bands().chunks(bands_per_batch) {
-    for part in cores.map(batch, rows => estimate_band(input, balance, rows)) { write(part) }
+    for part in cores.map(batch, rows => estimate_band(input, balance, rows)) {
+      write(part.map)
+      for (district, tally) in part.tallies { tallies[district] = tallies[district].plus(tally) }
+    }
   }
+
+  tallies
 }
