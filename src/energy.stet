@@ -6,7 +6,11 @@
 // what carries off all the available energy. Whatever doesn't heat the air evaporates water, and
 // that share is taken to hold all day.
 //
+// What a crop needs is what it would use at its watered temperature. That lies on the line between
+// the references, by its leaf cover, since dry soil shows between the leaves of a thin crop.
+//
 // plain.tests has the same physics in its textbook form.
+import cpu/simd
 import ./surface { Band, Pixel }
 import ./vector_math { atan, ln }
 import ./weather { Weather }
@@ -36,6 +40,9 @@ const min_dry_energy: F32 = 50.0
 
 // Pixels are worked on this many at a time, which stay in the fastest cache.
 const block_size = 256
+
+// The heating of watered crops is tabled at this many steps from the wet reference to the dry.
+const table_steps = 1024
 
 // A day's water, in thousandths of a millimeter. These are whole numbers so that sums are exact.
 pub type Micrometers = u16
@@ -71,7 +78,11 @@ pub type Balance {
   daily_sunlight: F32,  // as the micrometers that it could evaporate
   daily_loss: F32,      // likewise
   wet_temperature: F32,
+  contrast: F32,
+  wet_cover: F32,
+  dry_cover: F32,
   gradient_per_kelvin: F32 = 0.0,
+  watered_heating: [F32; table_steps + 1] = [0.0; table_steps + 1],
 }
 
 // `min`, `max` and `clamp` take several vector instructions, to pass on a NaN. These take one.
@@ -90,7 +101,7 @@ inline fn cover(pixel: Pixel) -> F32 {
 }
 
 // In meters, from that of bare soil to that of a crop a meter tall.
-inline fn roughness(pixel: Pixel) -> F32 { 0.005 + 0.115 * cover(pixel) }
+inline fn roughness(leaves: F32) -> F32 { 0.005 + 0.115 * leaves }
 
 // The net radiation, less what goes into the soil (Bastiaanssen 2000), in W/m².
 inline fn Balance.available_energy(self, pixel: Pixel) -> F32 {
@@ -136,12 +147,19 @@ type Air {
 }
 
 // The first guess at the instability is a fit to the roughness alone.
-inline fn Air.start(edit self, lane: Int, pixel: Pixel, gradient: F32, buoyancy: F32) {
+inline fn Air.start(
+  edit self,
+  lane: Int,
+  temperature: F32,
+  leaves: F32,
+  gradient: F32,
+  buoyancy: F32,
+) {
   require 0 <= lane < block_size
 
   @gradient[lane] = gradient
-  @roughness[lane] = roughness(pixel)
-  @richardson[lane] = buoyancy * gradient / pixel.temperature
+  @roughness[lane] = roughness(leaves)
+  @richardson[lane] = buoyancy * gradient / temperature
   @instability[lane] = @richardson[lane] * (-5.0 - 7.0 * ln(@roughness[lane]))
 }
 
@@ -177,7 +195,7 @@ fn Balance.dry_gradient(self, pixel: Pixel) -> F32 {
   var low: F32 = 0.0, high: F32 = 1024.0, air = Air {}
   for _ in 0..40 {
     middle = (low + high) / 2.0
-    air.start(0, pixel, middle, @buoyancy)
+    air.start(0, pixel.temperature, cover(pixel), middle, @buoyancy)
     air.settle()
     if @heating(air, 0) < available { low = middle } else { high = middle }
   }
@@ -185,11 +203,29 @@ fn Balance.dry_gradient(self, pixel: Pixel) -> F32 {
   high
 }
 
+fn Balance.table_watered_heating(self) -> [F32; table_steps + 1] {
+  var heatings = [F32(0); table_steps + 1], air = Air {}
+  for first in 0..=table_steps by block_size {
+    lanes = min(block_size, table_steps + 1 - first)
+    for lane in 0..lanes {
+      bareness = F32(first + lane) / F32(table_steps)
+      temperature = @watered_temperature(bareness)
+      leaves = @wet_cover - bareness * (@wet_cover - @dry_cover)
+      air.start(lane, temperature, leaves, @gradient(temperature), @buoyancy)
+    }
+
+    air.settle()
+    for lane in 0..lanes { heatings[first + lane] = @heating(air, lane) }
+  }
+
+  heatings
+}
+
 pub fn Balance.calibrate(day: Weather, wet: Pixel, dry: Pixel) -> Balance {
-  require dry.temperature > wet.temperature
+  require dry.temperature > wet.temperature, cover(wet) > cover(dry)
 
   wind = F32(day.wind_at_blending_height())
-  balance = Balance {
+  var balance = Balance {
     air_temperature: F32(day.air_temperature()),
     sunlight: F32(day.overpass.sunlight_w_m2),
     sky_longwave: F32(day.sky_longwave()),
@@ -198,14 +234,18 @@ pub fn Balance.calibrate(day: Weather, wet: Pixel, dry: Pixel) -> Balance {
     daily_sunlight: F32(1000.0 * day.day.sunlight_mj_m2 / latent_heat),
     daily_loss: F32(1000.0 * day.daily_longwave_loss() / latent_heat),
     wet_temperature: wet.temperature,
+    contrast: dry.temperature - wet.temperature,
+    wet_cover: cover(wet),
+    dry_cover: cover(dry),
   }
 
-  gradient_per_kelvin = balance.dry_gradient(dry) / (dry.temperature - wet.temperature)
-  Balance { ..balance, gradient_per_kelvin }
+  balance.gradient_per_kelvin = balance.dry_gradient(dry) / balance.contrast
+  balance.watered_heating = balance.table_watered_heating()
+  balance
 }
 
-inline fn Balance.gradient(self, pixel: Pixel) -> F32 {
-  @gradient_per_kelvin * at_least(pixel.temperature - @wet_temperature, 0.0)
+inline fn Balance.gradient(self, temperature: F32) -> F32 {
+  @gradient_per_kelvin * at_least(temperature - @wet_temperature, 0.0)
 }
 
 // The share of a pixel's available energy that evaporates water.
@@ -214,19 +254,35 @@ inline fn Balance.evaporative_fraction(self, pixel: Pixel, heating: F32) -> F32 
   at_least(available - heating, 0.0) / at_least(available, min_pixel_energy)
 }
 
+// `bareness` is 0 for the wet reference's leaf cover, and 1 for the dry one's.
+inline fn Balance.watered_temperature(self, bareness: F32) -> F32 {
+  @wet_temperature + bareness * @contrast
+}
+
+// The share that would evaporate water if the pixel's crop were well watered.
+inline fn Balance.watered_fraction(self, pixel: Pixel) -> F32 {
+  bareness = at_most(at_least((@wet_cover - cover(pixel)) / (@wet_cover - @dry_cover), 0.0), 1.0)
+  position = bareness * F32(table_steps)
+  step = i32(position.to_int_clamped(0, table_steps - 1))
+  (below, above) = (@watered_heating[Int(step)], @watered_heating[Int(step) + 1])
+  heating = below + (above - below) * (position - F32(step))
+  @evaporative_fraction(Pixel { ..pixel, temperature: @watered_temperature(bareness) }, heating)
+}
+
 inline fn rounded(micrometers: F32) -> Micrometers {
   u16((micrometers + 0.5).to_int_clamped(0, Int(open_water) - 1))
 }
 
 // Every lane does the whole sum, and the answers for pixels that aren't land are thrown away.
 pub simd fn Balance.estimate(self, band: Band) -> Estimates {
+  simd.enable_gathers()
   var used = List.filled(band.size(), unseen), needed = List.filled(band.size(), u16(0))
   var air = Air {}
   for start in 0..band.size() by block_size {
     lanes = min(block_size, band.size() - start)
     for lane in 0..lanes {
       pixel = band.pixel(start + lane)
-      air.start(lane, pixel, @gradient(pixel), @buoyancy)
+      air.start(lane, pixel.temperature, cover(pixel), @gradient(pixel.temperature), @buoyancy)
     }
 
     air.settle()
@@ -237,7 +293,7 @@ pub simd fn Balance.estimate(self, band: Band) -> Estimates {
       is_crop = is_land & (pixel.greenness >= crop_greenness)
       daily_energy = at_least((1.0 - pixel.reflectance) * @daily_sunlight - @daily_loss, 0.0)
       use = rounded(daily_energy * @evaporative_fraction(pixel, @heating(air, lane)))
-      need = rounded(daily_energy * cover(pixel))
+      need = rounded(daily_energy * @watered_fraction(pixel))
       used[start + lane] = if is_land { use } else if is_seen { open_water } else { unseen }
       needed[start + lane] = if is_crop { need } else { 0 }
     }

@@ -27,6 +27,14 @@ test "a watered crop has what it needs, a thirsty one doesn't, and soil needs no
   expect estimates.needed[2] == 0
 }
 
+test "a thin crop is short only if it's warmer than its bare soil explains" {
+  // Its cover is half of the way from the dry reference's to the wet one's.
+  thin = Pixel { temperature: 312.5, greenness: 0.475, reflectance: 0.24 }
+  estimates = summer_estimates([thin, Pixel { ..thin, temperature: 314.0 }])
+  expect (Int(estimates.used[0]) - Int(estimates.needed[0])).abs() <= 1
+  expect estimates.used[1] < estimates.needed[1] - 100
+}
+
 test "a warmer crop never uses more water" {
   used = summer_estimates(List.filled_by(400, i => Pixel {
     ..watered_crop,
@@ -79,7 +87,11 @@ test "estimates match the plain version's, in any weather that's accepted" (seed
   var rng = random.new(seed)
   day = draw_weather(edit rng)
   air = F32(day.air_temperature())
-  wet = draw_pixel(edit rng, air - 14.0, air + 10.0)
+  wet = Pixel {
+    ..draw_pixel(edit rng, air - 14.0, air + 10.0),
+    greenness: F32(draw(edit rng, 0.65, 1.0)),
+  }
+
   dry = Pixel {
     ..draw_pixel(edit rng, wet.temperature + 5.0, wet.temperature + 50.0),
     greenness: F32(draw(edit rng, 0.0, 0.25)),

@@ -56,7 +56,7 @@ fn with_valley(steps: fn()) {
 
 fn run_scene() -> CommandResult { run_command("scene out") }
 
-// A watered hectare uses 6.867 mm. A thirsty one uses 5.314 mm, and needs 6.377.
+// A watered hectare uses 6.868 mm. A thirsty one needs the same, and uses 5.314 mm.
 test "the report names the references, ranks the districts and compares the canal's ends"
     with scenarios {
   stdout = """
@@ -65,19 +65,19 @@ test "the report names the references, ranks the districts and compares the cana
     Dry reference: 325.00 K, greenness 0.12, at column 20, row 2
 
     Rank  District  Canal  Reach   Seen %  Crop ha  Used m3  Short m3  Short %  Status
-       1  Lower     Main   tail     100.0    120.0    6,377     1,276     16.7  short
+       1  Lower     Main   tail     100.0    120.0    6,377     1,865     22.6  short
        2  Upper     Main   head     100.0    120.0    8,241         0      0.0  adequate
           Fallow    East   middle    98.3      0.0        0         0           no crop
-          Region                                     14,618     1,276
+          Region                                     14,618     1,865
 
     Canal  Head short %  Tail short %   Gap  Verdict
-    Main            0.0          16.7  16.7  tail is worse off
+    Main            0.0          22.6  22.6  tail is worse off
     East                                     can't compare
 
     """
   table_file = """
     rank,district,canal,reach,seen_percent,crop_ha,used_m3,short_m3,short_percent,status
-    1,Lower,Main,tail,100.0,120.0,6377,1276,16.7,short
+    1,Lower,Main,tail,100.0,120.0,6377,1865,22.6,short
     2,Upper,Main,head,100.0,120.0,8241,0,0.0,adequate
     ,Fallow,East,middle,98.3,0.0,0,0,,no crop
 

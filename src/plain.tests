@@ -49,7 +49,7 @@ fn sensible_heat(day: Weather, pixel: Pixel, gradient: F64) -> F64 {
   panic("the stability correction settles")
 }
 
-pub type Model { day: Weather, wet_temperature: F64, slope: F64 }
+pub type Model { day: Weather, wet: Pixel, dry: Pixel, slope: F64 }
 
 pub fn Model.new(day: Weather, wet: Pixel, dry: Pixel) -> Model {
   target = available_energy(day, dry)
@@ -60,8 +60,7 @@ pub fn Model.new(day: Weather, wet: Pixel, dry: Pixel) -> Model {
     if sensible_heat(day, dry, middle) < target { low = middle } else { high = middle }
   }
 
-  wet_temperature = F64(wet.temperature)
-  Model { day, wet_temperature, slope: high / (F64(dry.temperature) - wet_temperature) }
+  Model { day, wet, dry, slope: high / (F64(dry.temperature) - F64(wet.temperature)) }
 }
 
 // The day's net radiation, as millimeters of water.
@@ -73,10 +72,14 @@ fn Model.daily_energy(self, pixel: Pixel) -> F64 {
 // In millimeters, for a pixel of land.
 pub fn Model.used(self, pixel: Pixel) -> F64 {
   available = available_energy(@day, pixel)
-  heat = sensible_heat(@day, pixel, @slope * (F64(pixel.temperature) - @wet_temperature))
+  heat = sensible_heat(@day, pixel, @slope * (F64(pixel.temperature) - F64(@wet.temperature)))
   max(available - heat, 0.0) / max(available, 10.0) * @daily_energy(pixel)
 }
 
 pub fn Model.needed(self, pixel: Pixel) -> F64 {
-  if pixel.greenness < 0.3 { 0.0 } else { cover(pixel) * @daily_energy(pixel) }
+  if pixel.greenness < 0.3 { return 0.0 }
+
+  leafiness = min((cover(pixel) - cover(@dry)) / (cover(@wet) - cover(@dry)), 1.0)
+  watered = leafiness * F64(@wet.temperature) + (1.0 - leafiness) * F64(@dry.temperature)
+  @used(Pixel { ..pixel, temperature: F32(watered) })
 }
