@@ -8,8 +8,9 @@ import ./volumes { Liters, Rounded }
 
 pub type Percent = Decimal(1)
 
-// A district is short if its crops lack this much of what they need.
-const short_from: Percent = 15.0
+// A district is short if its crops lack this much of what they need. Molden and Gates (1990) stop
+// calling a supply good there.
+const short_from: Percent = 10.0
 
 // A canal is uneven if its head's and tail's shortfalls are this many points apart.
 const uneven_from: Percent = 10.0

@@ -28,16 +28,16 @@ fn ledger_of(rows: [(District, Tally)]) -> Ledger {
 
 test "districts are ranked by the share that they lack, and then by the volume" {
   ledger = ledger_of([
-    (strip("large"), crops(100, 149)),
+    (strip("large"), crops(100, 99)),
     (strip("fallow"), crops(0, 0)),
     (strip("small"), crops(2, 400)),
-    (strip("edge"), crops(10, 150)),
-    (strip("wide edge"), crops(20, 150)),
+    (strip("edge"), crops(10, 100)),
+    (strip("wide edge"), crops(20, 100)),
   ])
   expect ledger.accounts.map(account => "{account.name}: {account.status().label}")
     == ["small: short", "wide edge: short", "edge: short", "large: adequate", "fallow: no crop"]
-  expect (ledger.used.parts, ledger.used.total) == ([12, 170, 85, 851, 0], 1118)
-  expect (ledger.short.parts, ledger.short.total) == ([8, 30, 15, 149, 0], 202)
+  expect (ledger.used.parts, ledger.used.total) == ([12, 180, 90, 901, 0], 1183)
+  expect (ledger.short.parts, ledger.short.total) == ([8, 20, 10, 99, 0], 137)
 }
 
 test "a district that's mostly hidden isn't ranked, but the water that was seen counts" {
