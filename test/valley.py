@@ -1,0 +1,74 @@
+#!/usr/bin/env python3
+"""Runs the built program, $PROGRAM, on the made-up valley, and checks what it writes."""
+import csv
+import json
+import os
+import re
+import subprocess
+import sys
+from array import array
+from pathlib import Path
+
+MAKE_SCENE = Path(__file__).resolve().parent.parent / "example" / "make_scene.py"
+SIZE, CELL, WEST, SOUTH = 600, 30, 400_000, 3_300_000
+
+
+def run(name, tiles):
+    """Returns the report, the districts' rows and the map."""
+    subprocess.run([sys.executable, MAKE_SCENE, name, str(tiles)], check=True)
+    report = subprocess.check_output([os.environ["PROGRAM"], name, f"{name}-out"], text=True)
+    with open(f"{name}-out/districts.csv") as file:
+        rows = list(csv.DictReader(file))
+    totals = numbers(re.search(r"Region .*", report)[0])
+    assert totals == [sum(int(row[column]) for row in rows) for column in ("used_m3", "short_m3")]
+    return report, rows, array("f", Path(f"{name}-out/water_use.flt").read_bytes())
+
+
+def numbers(line):
+    return [int(number.replace(",", "")) for number in re.findall(r"\d[\d,]*", line)]
+
+
+def mapped_volume(ring, depths):
+    """The cubic meters that the map shows inside a ring."""
+    total = 0
+    for row in range(SIZE):
+        y = SOUTH + (SIZE - row - 0.5) * CELL
+        crossings = [
+            x1 + (x2 - x1) * (y - y1) / (y2 - y1)
+            for (x1, y1), (x2, y2) in zip(ring, ring[1:])
+            if (y1 < y) != (y2 < y)
+        ]
+        for column in range(SIZE if crossings else 0):
+            depth = depths[row * SIZE + column]
+            is_inside = sum(x <= WEST + (column + 0.5) * CELL for x in crossings) % 2
+            if is_inside and depth != -9999:
+                total += round(depth * 1000)
+    return total * CELL * CELL / 1e6
+
+
+# The starved tail is found, and the cloud over S2 doesn't make it look short.
+report, rows, depths = run("one", 1)
+assert [row["district"] for row in rows if row["status"] == "short"] == ["N3", "N2"], report
+assert re.search(r"^North .* tail is worse off\nSouth .* even$", report, re.M), report
+
+# Each district's volume is what the map shows inside its boundary.
+used = {row["district"]: int(row["used_m3"]) for row in rows}
+for feature in json.loads(Path("one/districts.geojson").read_text())["features"]:
+    volume = mapped_volume(feature["geometry"]["coordinates"][0], depths)
+    assert abs(used[feature["properties"]["name"]] - volume) < 1, (feature["properties"], volume)
+
+# Nine million pixels take several batches of bands, whose edges fall differently in each tile.
+# All the tiles have to come out the same.
+TILES = 5
+large_report, rows, depths = run("many", TILES)
+census = numbers(report.splitlines()[0])
+assert numbers(large_report.splitlines()[0]) == [count * TILES**2 for count in census]
+width = SIZE * TILES
+assert len(depths) == width * width
+for row in range(width):
+    first = row % SIZE * width
+    assert depths[row * width : (row + 1) * width] == depths[first : first + SIZE] * TILES, row
+for name in used:
+    volumes = [int(row["used_m3"]) for row in rows if row["district"] == name]
+    assert len(volumes) == TILES**2 and max(volumes) - min(volumes) <= 1, name
+    assert abs(volumes[0] / used[name] - 1) < 0.01, name
