@@ -3,10 +3,10 @@ import cli
 import io
 import ./energy { Balance }
 import ./ledger { Ledger }
+import ./picture
 import ./report
 import ./scene { Scene }
 import ./survey
-import ./tally { Tally }
 
 // Estimates the water that each field used in a day, and finds canal districts that are going
 // short.
@@ -23,11 +23,12 @@ type Failure = refused(Text) | write_failed(Text)
 // Saves the results, and then prints `preface` and the tables.
 fn publish(input: Scene, balance: Balance, out: Path, preface: Str) {
   io.make_folders(out)
-  var tallies = List<Tally>()
-  io.save_with("{out}/water_use.flt", add => { tallies = survey.estimate(input, balance, add) })
+  var outcome = survey.Outcome {}
+  io.save_with("{out}/water_use.flt", add => { outcome = survey.estimate(input, balance, add) })
   io.save("{out}/water_use.hdr", input.frame.header_text())
+  io.save("{out}/water_use.png", picture.encode(outcome.shades, input.frame))
 
-  book = Ledger.of(input.districts, tallies, input.frame)
+  book = Ledger.of(input.districts, outcome.tallies, input.frame)
   io.save("{out}/districts.csv", report.district_csv(book, input.frame))
   io.with_stdout(add => {
     add("{preface}\n{report.district_table(book, input.frame)}\n{report.canal_table(book)}")

@@ -3,6 +3,7 @@ import cores
 import io
 import ./energy { Balance, Micrometers }
 import ./grid
+import ./picture
 import ./references { Candidates, margin }
 import ./scene { Rows, Scene }
 import ./surface { Census }
@@ -43,13 +44,14 @@ simd fn millimeters(used: [Micrometers]) -> List<F32> {
 }
 
 // What the second pass makes of a band. There's a tally for each run, beside its district.
-data Part { map: List<u8>, tallies: List<(Size, Tally)> }
+data Part { map: List<u8>, shades: List<u8>, tallies: List<(Size, Tally)> }
 
 fn estimate_band(input: Scene, balance: Balance, rows: Rows) -> Part {
   estimates = balance.estimate(input.read(rows))
-  var tallies = List<(Size, Tally)>()
+  var shades = List<u8>(), tallies = List<(Size, Tally)>()
   for row in rows.start..rows.end {
     offset = (row - rows.start) * input.frame.columns
+    picture.add_line(edit shades, estimates.used[offset..], row, input.zones, input.frame)
     for run in input.zones.rows[row] {
       (start, end) = (offset + run.start, offset + run.end)
       tallies.push(
@@ -58,19 +60,22 @@ fn estimate_band(input: Scene, balance: Balance, rows: Rows) -> Part {
     }
   }
 
-  Part { map: grid.encode(millimeters(estimates.used)), tallies }
+  Part { map: grid.encode(millimeters(estimates.used)), shades, tallies }
 }
 
-// The second pass. It gives the bytes of the map's .flt file to `write`, and returns a tally for
-// each district.
-pub fn estimate(input: Scene, balance: Balance, write: fn([u8]) fails io.Error) -> List<Tally> {
-  var tallies = List.filled(input.districts.size, Tally {})
+// The picture's pixels, and a tally for each district.
+pub data Outcome { shades: List<u8> = [], tallies: List<Tally> = [] }
+
+// The second pass. It gives the bytes of the map's .flt file to `write`.
+pub fn estimate(input: Scene, balance: Balance, write: fn([u8]) fails io.Error) -> Outcome {
+  var shades = List<u8>(), tallies = List.filled(input.districts.size, Tally {})
   for batch in input.bands().chunks(bands_per_batch) {
     for part in cores.map(batch, rows => estimate_band(input, balance, rows)) {
       write(part.map)
+      shades.extend(part.shades)
       for (district, tally) in part.tallies { tallies[district] = tallies[district].plus(tally) }
     }
   }
 
-  tallies
+  Outcome { shades, tallies }
 }

@@ -4,8 +4,10 @@ import csv
 import json
 import os
 import re
+import struct
 import subprocess
 import sys
+import zlib
 from array import array
 from pathlib import Path
 
@@ -26,6 +28,19 @@ def run(name, tiles):
 
 def numbers(line):
     return [int(number.replace(",", "")) for number in re.findall(r"\d[\d,]*", line)]
+
+
+def picture_size(path):
+    """Checks a PNG's checksums and its number of pixels, and returns its width and height."""
+    data, chunks, at = Path(path).read_bytes(), {}, 8
+    while at < len(data):
+        end = at + 8 + int.from_bytes(data[at : at + 4], "big")
+        assert zlib.crc32(data[at + 4 : end]) == int.from_bytes(data[end : end + 4], "big")
+        chunks[data[at + 4 : at + 8]] = data[at + 8 : end]
+        at = end + 4
+    width, height = struct.unpack(">II", chunks[b"IHDR"][:8])
+    assert len(zlib.decompress(chunks[b"IDAT"])) == (width + 1) * height
+    return width, height
 
 
 def mapped_volume(ring, depths):
@@ -72,3 +87,6 @@ for name in used:
     volumes = [int(row["used_m3"]) for row in rows if row["district"] == name]
     assert len(volumes) == TILES**2 and max(volumes) - min(volumes) <= 1, name
     assert abs(volumes[0] / used[name] - 1) < 0.01, name
+
+assert picture_size("one-out/water_use.png") == (600, 600)
+assert picture_size("many-out/water_use.png") == (1500, 1500)
