@@ -50,7 +50,7 @@ pub type Micrometers = u16
 // These stand for the water use of pixels that have no estimate. They're over 65 mm, and the most
 // sunlight that the weather may give evaporates about 21.
 pub const open_water: Micrometers = 65_534
-pub const unseen: Micrometers = 65_535  // cloud, or a missing pixel
+pub const unseen: Micrometers = 65_535  // cloud, shadow or a missing pixel
 
 pub inline fn is_estimate(used: Micrometers) -> Bool { used < open_water }
 

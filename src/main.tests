@@ -60,7 +60,7 @@ fn run_scene() -> CommandResult { run_command("scene out") }
 test "the report names the references, ranks the districts and compares the canal's ends"
     with scenarios {
   stdout = """
-    Pixels: 357 land, 1 open water, 1 cloud, 1 missing or out of range
+    Pixels: 357 land, 1 open water, 1 cloud or shadow, 1 missing or out of range
     Wet reference: 300.00 K, greenness 0.80, at column 2, row 2
     Dry reference: 325.00 K, greenness 0.12, at column 20, row 2
 

@@ -54,7 +54,7 @@ Refusal is Shown {
   }
 }
 
-// A crop that's darker than this is in a cloud's shadow, and is cool whether or not it's watered.
+// A crop that's darker than this may be in a faint shadow, and cool whether or not it's watered.
 inline fn is_lush(pixel: Pixel) -> Bool { (pixel.greenness >= 0.65) & (pixel.reflectance >= 0.12) }
 
 // Ground that's darker than this is asphalt, a burn or mud.

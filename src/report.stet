@@ -8,7 +8,7 @@ import ./surface { Census }
 
 pub fn census_line(census: Census) -> Text {
   "Pixels: {census.land.with_commas()} land, {census.water.with_commas()} open water, "
-    + "{census.cloud.with_commas()} cloud, {census.missing.with_commas()} missing or out of range\n"
+    + "{census.cloud.with_commas()} cloud or shadow, {census.missing.with_commas()} missing or out of range\n"
 }
 
 fn reference_line(title: Str, reference: Reference) -> Text {

@@ -51,8 +51,11 @@ pub inline fn Pixel.is_water(self) -> Bool {
   (@greenness < 0.0) | ((@greenness < 0.1) & (@reflectance < 0.1))
 }
 
+// No crop this leafy is this dark in sunlight. Its coolness would pass for heavy watering.
+pub inline fn Pixel.is_shadow(self) -> Bool { (@greenness >= 0.4) & (@reflectance < 0.1) }
+
 pub inline fn Pixel.is_seen(self, air_temperature: F32) -> Bool {
-  @is_measured() & (not @is_cloud(air_temperature))
+  @is_measured() & (not @is_cloud(air_temperature)) & (not @is_shadow())
 }
 
 pub inline fn Pixel.is_land(self, air_temperature: F32) -> Bool {
@@ -69,7 +72,7 @@ pub simd fn Band.land_mask(self, air_temperature: F32) -> List<u8> {
   mask
 }
 
-// How many pixels show each thing.
+// How many pixels show each thing. `cloud` includes shadow.
 pub data Census { land: Int = 0, water: Int = 0, cloud: Int = 0, missing: Int = 0 }
 
 pub fn Census.plus(self, other: Census) -> Census {
@@ -85,13 +88,13 @@ pub fn Census.plus(self, other: Census) -> Census {
 pub simd fn Band.census(self, start: Size, end: Size, air_temperature: F32) -> Census {
   require start <= end <= @temperature.size
 
-  var measured = 0, cloud = 0, land = 0
+  var measured = 0, seen = 0, land = 0
   for i in start..end {
     pixel = @pixel(i)
     measured += Int(pixel.is_measured())
-    cloud += Int(pixel.is_measured() & pixel.is_cloud(air_temperature))
+    seen += Int(pixel.is_seen(air_temperature))
     land += Int(pixel.is_land(air_temperature))
   }
 
-  Census { land, water: measured - cloud - land, cloud, missing: end - start - measured }
+  Census { land, water: seen - land, cloud: measured - seen, missing: end - start - measured }
 }

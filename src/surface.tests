@@ -15,6 +15,10 @@ test "thick, thin and high clouds are cloud, even where a crop shows through" {
   expect census_of(each(cloud, thin, high, warm)) == Census { cloud: 1 }
 }
 
+test "a crop in a cloud's shadow counts as cloud" {
+  expect census_of(Pixel { ..watered_crop, reflectance: 0.07 }) == Census { cloud: 1 }
+}
+
 test "clear and muddy water are water" {
   muddy = Pixel { temperature: 301.0, greenness: 0.07, reflectance: 0.09 }
   expect census_of(each(lake, muddy)) == Census { water: 1 }
