@@ -23,6 +23,11 @@ type Failure = refused(Text) | write_failed(Text)
 // Saves the results, and then prints `preface` and the tables.
 fn publish(input: Scene, balance: Balance, out: Path, preface: Str) {
   io.make_folders(out)
+  _lock = io.lock("{out}/")
+
+  // If this run fails partway, no file of an earlier one is left to pass for its own.
+  for name in ["districts.csv", "water_use.png", "water_use.hdr"] { io.remove("{out}/{name}") }
+
   var outcome = survey.Outcome {}
   io.save_with("{out}/water_use.flt", add => { outcome = survey.estimate(input, balance, add) })
   io.save("{out}/water_use.hdr", input.frame.header_text())

@@ -1,5 +1,7 @@
 // These tests run the real main on a simulated machine.
-import server/scenarios { CommandResult, read_file, read_file_bytes, run_command, write_file }
+import server/scenarios {
+  CommandResult, check_concurrent, read_file, read_file_bytes, run_command, write_file,
+}
 import ./grid { Frame }
 import ./plain
 import ./samples { cloud, dry_soil, gap, lake, summer_json, thirsty_crop, watered_crop }
@@ -15,15 +17,15 @@ fn valley(column: Int, row: Int) -> Pixel {
   [watered_crop, thirsty_crop, dry_soil][column / 10]
 }
 
-fn write_grids(area: Frame, pixel_at: fn(Int, Int) -> Pixel) {
+fn write_grids(area: Frame, pixel_at: fn(Int, Int) -> Pixel, folder: Str = "scene") {
   band = Band.of(
     List.filled_by(area.columns * area.rows, at => pixel_at(at % area.columns, at / area.columns))
   )
-  write_file("scene/temperature.flt", grid.encode(band.temperature))
-  write_file("scene/greenness.flt", grid.encode(band.greenness))
-  write_file("scene/reflectance.flt", grid.encode(band.reflectance))
+  write_file("{folder}/temperature.flt", grid.encode(band.temperature))
+  write_file("{folder}/greenness.flt", grid.encode(band.greenness))
+  write_file("{folder}/reflectance.flt", grid.encode(band.reflectance))
   for name in ["temperature", "greenness", "reflectance"] {
-    write_file("scene/{name}.hdr", area.header_text())
+    write_file("{folder}/{name}.hdr", area.header_text())
   }
 }
 
@@ -143,6 +145,24 @@ test "output that can't be written has its own exit code" with scenarios {
     result = run_scene()
     expect (result.exit_code, result.stdout) == (3, "")
     expect result.stderr.starts_with("fieldwater: the output is incomplete: out")
+  })
+}
+
+test "a run that can't save its map leaves no earlier results beside it" with scenarios {
+  with_valley(() => {
+    write_file("out/districts.csv", "yesterday's")
+    write_file("out/water_use.flt/in the way", "")
+    expect run_scene().exit_code == 3
+    expect read_file("out/districts.csv") is none
+  })
+}
+
+test "two runs into one folder act as if one ran after the other" with scenarios {
+  with_valley(() => {
+    write_grids(Frame { ..frame, rows: 8 }, valley, "other")
+    write_file("other/weather.json", summer_json)
+    write_file("other/districts.geojson", valley_districts())
+    check_concurrent("scene out", "other out")
   })
 }
 
