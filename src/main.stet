@@ -4,6 +4,7 @@ import io
 import ./energy { Balance }
 import ./ledger { Ledger }
 import ./picture
+import ./references
 import ./report
 import ./scene { Scene }
 import ./survey
@@ -41,6 +42,11 @@ fn publish(input: Scene, balance: Balance, out: Path, preface: Str) {
 }
 
 fn run(options: Options) {
+  // A scene that's refused changes no file.
+  claim before publish(_, _, _, _) { references.Candidates.choose returned _ }
+  claim before publish(_, _, _, _) { Balance.calibrate returned _ }
+  claim never uses files except [files.read, publish]
+
   input = Scene.open(options.scene.path())
   inspection = survey.inspect(input)
   census = report.census_line(inspection.census)

@@ -35,8 +35,12 @@ pub type Reference {
 }
   claim @pixel.is_measured() and not @pixel.is_cloud(@air_temperature) and not @pixel.is_water()
 
+  // Whatever those tests say, it doesn't have water's NDVI, or a cloud's brightness or chill.
+  claim @pixel.greenness >= 0.0 and @pixel.reflectance < 0.45
+  claim not @pixel.temperature <= @air_temperature - 15.0
+
 pub type References { pub readonly wet: Reference, pub readonly dry: Reference }
-  claim @dry.pixel.temperature - @wet.pixel.temperature >= min_contrast
+  claim @dry.pixel.temperature - @wet.pixel.temperature >= 5.0
 
 pub type Refusal = too_few_wet(Int) | too_few_dry(Int) | low_contrast(F32)
 
