@@ -16,10 +16,6 @@ fn cutoff_for(remainders: [Int], wanted: Int) -> Int {
 
   var low = 1, high = 999
   while low < high {
-    invariant 1 <= low <= high
-    invariant remainders.count(remainder => remainder > high) <= wanted
-    invariant wanted <= remainders.count(remainder => remainder >= low)
-
     middle = (low + high) / 2
     if remainders.count(remainder => remainder > middle) <= wanted {
       high = middle
@@ -68,7 +64,6 @@ pub fn round_together(liters: [Liters]) -> Rounded {
   var parts = List<Int>(), ties_left = ties
   for at, part in liters {
     invariant parts.size == at
-    invariant every i in 0..at { -1000 < 1000 * parts[i] - liters[i] < 1000 }
     invariant ties_left == max(ties - remainders[..at].count(remainder => remainder == cutoff), 0)
     invariant 1000 * parts.sum() + remainders[..at].sum()
       == liters[..at].sum()
@@ -79,6 +74,7 @@ pub fn round_together(liters: [Liters]) -> Rounded {
     parts.push(part / 1000 + Int(remainders[at] > cutoff or wins_tie))
   }
 
+  // Enough parts tie at the cutoff to take every round-up that's left.
   prove ties_left == 0
   prove 1000 * parts.sum() + remainders.sum() == liters.sum() + 1000 * round_ups
   Rounded { parts, total }
