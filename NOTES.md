@@ -4,13 +4,15 @@
 - **Which formats does the bureau use?** SPEC.md doesn't say. The program takes GridFloat grids and
   GeoJSON boundaries, in the same projection and in meters.
 - **What is a shortfall measured against?** No delivery records are supplied, so it's against what
-  the same crop would use if it were as cool as the scene's wet reference. If every field in a scene
-  is thirsty, so is that reference, and the shortfalls come out too small.
+  the same crop would use if it were as well watered as the scene's wet reference. If every field in
+  a scene is thirsty, so is that reference, and the shortfalls come out too small. A field that was
+  never sown, or has withered, needs nothing.
 - **Is the region the districts, or the whole scene?** It's taken to be the districts. Land outside
   them is on the map and can be a reference, but is in no total.
 - **Does the bureau mask clouds?** It's assumed not to, so clouds and water are recognized from the
   three grids. Those thresholds, and the ones for references and contrast, are this program's own,
-  and haven't been calibrated against field measurements.
+  and haven't been calibrated against field measurements. Shadow on bare ground looks like wet soil
+  in these grids, and counts as that. A bureau's own mask can be given as NODATA.
 
 ## Rules that must always hold
 1. A cloudy pixel or open water is never a reference.
@@ -20,3 +22,34 @@
 4. Each pixel's estimate is within 0.01 mm a day of the plain version's.
 5. No pixel's water is counted in two districts, or lost between two that share a boundary.
 6. A district is never called short because of ground that couldn't be seen.
+
+## Other rules
+- A pixel is missing if any grid has NODATA or NaN there, or its temperature is outside 150 to 400 K,
+  its greenness outside -1 to 1, or its reflectance outside 0 to 1.
+- It's cloud if its reflectance is 0.45 or more, or it's 15 K or more below the air, or its
+  reflectance is 0.3 or more and it's no warmer than the air.
+- It's shadow if its greenness is 0.4 or more and its reflectance is under 0.1.
+- Otherwise it's open water if its greenness is negative, or both that and its reflectance are under
+  0.1. Open water counts as seen, and its evaporation is in no total.
+- Land with a greenness of 0.3 or more is crop. Other land's evaporation counts as use, but it has no
+  need.
+- A reference has a reflectance of 0.12 or more, and only land within two pixels of it. The wet one
+  has a greenness of 0.65 or more, and the dry one 0.25 or less.
+- The most extreme 2% of each kind are passed over. The reference is the first pixel, in reading
+  order, in the same 1/16 K step as the next one. Its column and row count from 0 in the northwest.
+- A scene is refused with fewer than 20 candidates of either kind, less than 5 K between its
+  references, or less than 50 W/m² available at the dry one.
+- A pixel that's cooler than the wet reference evaporates all of its energy, and no more. The ground
+  is taken to be flat, and a wind under 0.5 m/s counts as 0.5.
+- A pixel belongs to the first district in the file that holds its center. A center on a boundary
+  goes to the east or south.
+- The part of a district beyond the scene counts as not seen. It's an error if no district has a
+  pixel in the scene, or two have the same name and canal.
+- Shortfalls are summed pixel by pixel, so one field's surplus doesn't offset another's lack.
+- A tie in rank goes to the larger volume, and then to the earlier district in the file.
+- A canal's head is all its ranked head districts together, and likewise its tail.
+- The cubic meters left over by rounding down go to the largest remainders, and then by rank.
+- A cell size of 0.01 or less is taken to be in degrees, and is an error.
+- The picture of a scene over 2,048 pixels across is sampled down to fit that.
+- A run that gets as far as writing first removes the earlier header, picture and CSV from OUT. Runs
+  into the same folder take turns.
