@@ -11,13 +11,13 @@ const sample = `
   `
 
 test "districts are read with their holes and parts" {
-  found =
-    parse(sample).map(each_one => (each_one.name, each_one.canal, each_one.reach, each_one.area()))
+  found = parse(sample, _ => {})
+    .map(each_one => (each_one.name, each_one.canal, each_one.reach, each_one.footprint.area))
   expect found == [("Upper", "Main", Reach.head, 9900.0), ("Lower", "Main", Reach.tail, 700.0)]
 }
 
 fn refusal(text: Str) -> Text {
-  _ = parse(text) catch e { return "{e}" }
+  _ = parse(text, _ => {}) catch e { return "{e}" }
   "accepted"
 }
 

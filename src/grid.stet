@@ -21,6 +21,9 @@ pub type Extent = Int where 1 <= it <= 1_000_000_000
 // Where a grid lies, in meters. `west` and `south` are its outer edges.
 pub data Frame { columns: Extent, rows: Extent, west: F64, south: F64, cell_size: F64 }
 
+// The rows from `start` up to `end`.
+pub data Rows { start: Size, end: Size } where start <= end
+
 pub data Header { frame: Frame, no_data: F32, is_big_endian: Bool }
 
 pub data BadHeader { reason: Text }

@@ -1,7 +1,7 @@
 // Ranks districts by their shortfall, and compares each canal's head with its tail.
 //
 // Verdicts go by percentages as they're printed, so that the two never seem to disagree.
-import ./districts { District, Reach }
+import ./districts { District, Footprint, Reach }
 import ./grid { Frame }
 import ./tally { Tally }
 import ./volumes { Liters, Rounded }
@@ -42,10 +42,11 @@ fn percent(share: F64) -> Percent {
 
 pub fn shortfall_percent(tally: Tally) -> Percent? { tally.shortfall().map(percent) }
 
-fn is_inside(district: District, frame: Frame) -> Bool {
-  district.polygons.all(polygon => polygon.rings[0].all(point => {
-    frame.west <= point.x <= frame.east() and frame.south <= point.y <= frame.north()
-  }))
+fn is_inside(footprint: Footprint, frame: Frame) -> Bool {
+  frame.west <= footprint.west
+    and footprint.east <= frame.east()
+    and frame.south <= footprint.south
+    and footprint.north <= frame.north()
 }
 
 // A district that reaches beyond the scene has more pixels than were counted.
@@ -53,10 +54,10 @@ fn seen_share(district: District, tally: Tally, frame: Frame) -> Percent {
   if tally.pixels == 0 { return 0.0 }
 
   counted = F64(tally.pixels)
-  whole = if is_inside(district, frame) {
+  whole = if is_inside(district.footprint, frame) {
     counted
   } else {
-    max(counted, district.area() / frame.cell_area())
+    max(counted, district.footprint.area / frame.cell_area())
   }
 
   percent(F64(tally.pixels - tally.unseen) / whole)

@@ -7,7 +7,7 @@ const frame = Frame { columns: 100, rows: 100, west: 0.0, south: 0.0, cell_size:
 fn strip(name: Str, canal: Str = "Main", reach: Reach = :head, west: F64 = 0.0) -> District {
   corners = [(west, 0.0), (west + 10_000.0, 0.0), (west + 10_000.0, 100.0), (west, 100.0)]
   ring = corners.map(((x, y)) => Point { x, y })
-  District { name, canal, reach, polygons: [Polygon { rings: [ring] }] }
+  District { name, canal, reach, footprint: Footprint.of([Polygon { rings: [ring] }]) }
 }
 
 // Of 100 pixels, `crop` need 1 mm and lack `lack` micrometers of it.

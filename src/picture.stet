@@ -1,8 +1,8 @@
 // A picture of the map, with the districts outlined. A large scene is sampled down to fit a screen.
 import ./energy { Micrometers }
-import ./grid { Frame }
+import ./grid { Frame, Rows }
 import ./png { Color }
-import ./zones { Zones }
+import ./zones { Run, Zones }
 
 const max_side = 2048
 
@@ -51,18 +51,42 @@ fn shade_of(used: Micrometers) -> u8 {
 // The picture shows every row and column that's a multiple of this.
 fn stride(frame: Frame) -> Size { max(frame.columns, frame.rows).ceil_div(max_side) }
 
-// Adds the picture's line for a row of the scene, if it has one.
-pub fn add_line(edit shades: List<u8>, used: [Micrometers], row: Size, zones: Zones, frame: Frame) {
+// Draws the picture's lines for some adjacent rows of the scene. `above` has the district of each
+// pixel of the last line, and is empty until the first.
+pub type Painter { frame: Frame, above: List<Int> = [], pub readonly shades: List<u8> = [] }
+
+pub fn Painter.new(frame: Frame) -> Painter { Painter { frame } }
+
+// The district of each pixel of a line, or -1 for one that has none.
+fn districts_along(runs: [Run], frame: Frame) -> List<Int> {
   step = stride(frame)
+  var districts = List.filled(frame.columns.ceil_div(step), -1)
+  for run in runs {
+    districts[run.start.ceil_div(step)..run.end.ceil_div(step)].fill(run.district)
+  }
+
+  districts
+}
+
+// Adds the picture's line for the next row, if it has one. `runs` are that row's.
+pub fn Painter.add_row(edit self, row: Size, used: [Micrometers], runs: [Run], zones: Zones) {
+  step = stride(@frame)
   if row % step != 0 { return }
 
-  var to_west = zones.district_at(0, row)
-  for column in 0..frame.columns by step {
-    here = zones.district_at(column, row)
-    is_boundary = here != to_west or (row > 0 and here != zones.district_at(column, row - step))
-    shades.push(if is_boundary { boundary_shade } else { shade_of(used[column]) })
-    to_west = here
+  if @above.is_empty() {
+    row_above = max(row - step, 0)
+    @above = districts_along(zones.runs(Rows { start: row_above, end: row_above + 1 })[0], @frame)
   }
+
+  here = districts_along(runs, @frame)
+  var to_west = here[0]
+  for i, district in here {
+    is_boundary = district != to_west or district != @above[i]
+    @shades.push(if is_boundary { boundary_shade } else { shade_of(used[i * step]) })
+    to_west = district
+  }
+
+  @above = here
 }
 
 pub fn encode(shades: [u8], frame: Frame) -> List<u8> {

@@ -1,4 +1,4 @@
-import ./districts { District, Point, Polygon }
+import ./districts { Point, Polygon }
 
 test "each depth has its color on the scale, and deeper ones have the last" {
   colors = palette()
@@ -10,9 +10,22 @@ test "each depth has its color on the scale, and deeper ones have the last" {
 test "a line shows water, cloud and where a district starts" {
   frame = Frame { columns: 5, rows: 2, west: 0.0, south: 0.0, cell_size: 1.0 }
   ring = [(3.0, 0.0), (5.0, 0.0), (5.0, 2.0), (3.0, 2.0)].map(((x, y)) => Point { x, y })
-  east = District { name: "a", canal: "a", reach: :head, polygons: [Polygon { rings: [ring] }] }
-  var shades = List<u8>()
+  var zones = Zones.new(frame, 1), painter = Painter.new(frame)
+  zones.add([Polygon { rings: [ring] }])
   used = [energy.open_water, energy.unseen, 0, 100, 100]
-  add_line(edit shades, used, 1, Zones.of([east], frame), frame)
-  expect shades == [water_shade, unseen_shade, 0, boundary_shade, 2]
+  painter.add_row(1, used, zones.runs(Rows { start: 1, end: 2 })[0], zones)
+  expect painter.shades == [water_shade, unseen_shade, 0, boundary_shade, 2]
+}
+
+test "a district's northern edge is drawn, wherever the painter starts" {
+  frame = Frame { columns: 1, rows: 3, west: 0.0, south: 0.0, cell_size: 1.0 }
+  ring = [(0.0, 0.0), (1.0, 0.0), (1.0, 2.0), (0.0, 2.0)].map(((x, y)) => Point { x, y })
+  var zones = Zones.new(frame, 2), painter = Painter.new(frame)
+  zones.add([Polygon { rings: [ring] }])
+  first = each(0..3)
+  for i, runs in zones.runs(Rows { start: first, end: 3 }) {
+    painter.add_row(first + i, [0], runs, zones)
+  }
+
+  expect painter.shades == [0, boundary_shade, u8(0)][first..]
 }

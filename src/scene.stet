@@ -1,7 +1,7 @@
 // A scene's folder. Its grids are read a band of rows at a time, so they needn't fit in memory.
 import io
 import ./districts { District }
-import ./grid { Frame, Header }
+import ./grid { Frame, Header, Rows }
 import ./surface { Band }
 import ./weather { Weather }
 import ./zones { Zones }
@@ -15,9 +15,6 @@ pub data BadInput { message: Text }
 BadInput is Shown {
   fn text(self) -> Text { @message }
 }
-
-// The rows from `start` up to `end`.
-pub data Rows { start: Size, end: Size } where start <= end
 
 type Layer { header: Header, file: io.File }
 
@@ -81,8 +78,11 @@ pub fn Scene.open(folder: Path) -> Scene {
   reflectance = Layer.open_matching(folder, "reflectance", frame)
 
   geojson = read_file(folder, "districts.geojson")
-  all = districts.parse(geojson) catch e { fail bad_input("districts.geojson", "{e}") }
-  zones = Zones.of(all, frame)
+  var zones = Zones.new(frame, band_pixels.ceil_div(frame.columns))
+  all = districts.parse(geojson, polygons => zones.add(polygons)) catch e {
+    fail bad_input("districts.geojson", "{e}")
+  }
+
   if zones.is_empty() {
     fail bad_input(
       "districts.geojson",

@@ -2,10 +2,10 @@
 import cores
 import io
 import ./energy { Balance, Micrometers }
-import ./grid
+import ./grid { Rows }
 import ./picture
 import ./references { Candidates, margin }
-import ./scene { Rows, Scene }
+import ./scene { Scene }
 import ./surface { Census }
 import ./tally { Tally }
 
@@ -48,11 +48,11 @@ data Part { map: List<u8>, shades: List<u8>, tallies: List<(Size, Tally)> }
 
 fn estimate_band(input: Scene, balance: Balance, rows: Rows) -> Part {
   estimates = balance.estimate(input.read(rows))
-  var shades = List<u8>(), tallies = List<(Size, Tally)>()
-  for row in rows.start..rows.end {
-    offset = (row - rows.start) * input.frame.columns
-    picture.add_line(edit shades, estimates.used[offset..], row, input.zones, input.frame)
-    for run in input.zones.rows[row] {
+  var painter = picture.Painter.new(input.frame), tallies = List<(Size, Tally)>()
+  for index, runs in input.zones.runs(rows) {
+    offset = index * input.frame.columns
+    painter.add_row(rows.start + index, estimates.used[offset..], runs, input.zones)
+    for run in runs {
       (start, end) = (offset + run.start, offset + run.end)
       tallies.push(
         (run.district, Tally.of(estimates.used[start..end], estimates.needed[start..end]))
@@ -60,7 +60,7 @@ fn estimate_band(input: Scene, balance: Balance, rows: Rows) -> Part {
     }
   }
 
-  Part { map: grid.encode(millimeters(estimates.used)), shades, tallies }
+  Part { map: grid.encode(millimeters(estimates.used)), shades: painter.shades, tallies }
 }
 
 // The picture's pixels, and a tally for each district.

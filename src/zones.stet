@@ -1,53 +1,147 @@
 // Which pixels belong to which district. A pixel belongs to the first district in the file that
 // holds its center. A center that's on a boundary belongs to the district east or south of it.
-import ./districts { District, Point, Polygon }
-import ./grid { Frame }
+//
+// A polygon is kept only as the stretches of rows that are inside it, at a few bytes for each.
+// Overlaps are settled when the rows are asked for, which several cores can do at once.
+import leb128
+import ./districts { Point, Polygon }
+import ./grid { Frame, Rows }
 
 // The columns from `start` up to `end` of one row, and their district's position in the file.
 pub data Run { start: Size, end: Size, district: Size } where start < end
 
-// Each row's runs are in order from west to east, and don't overlap.
-pub type Zones { pub readonly rows: List<List<Run>> }
+data Stretch { district: Int = 0, row: Int = 0, start: Int = 0, end: Int = 0 }
 
-// A boundary passes between the centers of this column and the one before it.
-data Crossing { row: Int, column: Size }
+// The stretches in some adjacent rows, in the file's order. Each is stored as its difference from
+// the one before.
+type Strip { bytes: List<u8> = [], last: Stretch = Stretch {} }
 
-// In pixels, east and south from the center of the northwest one.
-fn to_pixels(point: Point, frame: Frame) -> Point {
-  Point {
-    x: (point.x - frame.west) / frame.cell_size - 0.5,
-    y: (frame.north() - point.y) / frame.cell_size - 0.5,
+pub type Zones { frame: Frame, strip_height: Size, strips: List<Strip>, district_count: Size = 0 }
+
+fn Strip.push(edit self, stretch: Stretch) {
+  is_new_district = stretch.district != @last.district
+  leb128.put_zigzag(edit @bytes, 2 * (stretch.row - @last.row) + Int(is_new_district))
+  if is_new_district {
+    leb128.put_zigzag(edit @bytes, stretch.district - @last.district)
+  }
+
+  leb128.put_zigzag(edit @bytes, stretch.start - @last.start)
+  leb128.put_zigzag(edit @bytes, stretch.end - @last.end)
+  @last = stretch
+}
+
+inline fn read_difference(bytes: [u8], edit at: Int) -> Int {
+  leb128.from_zigzag(leb128.read(bytes, edit at) else panic("a strip holds whole stretches"))
+}
+
+inline fn Strip.each(self, visit: fn(Stretch)) {
+  var stretch = Stretch {}, at = 0
+  while at < @bytes.size {
+    first = read_difference(@bytes, edit at)
+    stretch.row += first >> 1
+    if first & 1 == 1 { stretch.district += read_difference(@bytes, edit at) }
+    stretch.start += read_difference(@bytes, edit at)
+    stretch.end += read_difference(@bytes, edit at)
+    visit(stretch)
   }
 }
 
-fn add_crossings(edit crossings: List<Crossing>, from: Point, to: Point, frame: Frame) {
+// It's quickest to ask for the runs of `strip_height` rows at a time.
+pub fn Zones.new(frame: Frame, strip_height: Size) -> Zones {
+  Zones { frame, strip_height, strips: List.filled(frame.rows.ceil_div(strip_height), Strip {}) }
+}
+
+// `x` and `y` are in pixels, east and south from the center of the northwest one. `row` is the
+// first whose centers aren't north of it.
+data Corner { x: F64, y: F64, row: Int }
+
+inline fn Corner.of(point: Point, frame: Frame) -> Corner {
+  y = (frame.north() - point.y) / frame.cell_size - 0.5
+  Corner {
+    x: (point.x - frame.west) / frame.cell_size - 0.5,
+    y,
+    row: y.ceil().to_int_clamped(0, frame.rows),
+  }
+}
+
+// A boundary passes between the centers of this column and the one before it.
+data Crossing { row: Int, column: Int }
+
+inline fn add_crossings(edit crossings: List<Crossing>, from: Corner, to: Corner, frame: Frame) {
   // Neighbors trace their shared edge in opposite directions. Putting its ends in order makes
   // both round it the same way.
   (top, bottom) = if from.y <= to.y { (from, to) } else { (to, from) }
-  for row in top.y.ceil().to_int_clamped(0, frame.rows)..bottom.y.ceil()
-      .to_int_clamped(0, frame.rows) {
+  for row in top.row..bottom.row {
     x = top.x + (bottom.x - top.x) * (F64(row) - top.y) / (bottom.y - top.y)
     crossings.push(Crossing { row, column: x.ceil().to_int_clamped(0, frame.columns) })
   }
 }
 
-// Returns the crossings in reading order. Every row has an even number, so they pair up into the
-// stretches that are inside.
-fn crossings_of(polygon: Polygon, frame: Frame) -> List<Crossing> {
+// Every row has an even number, so they pair up into the stretches that are inside. `simd` is for
+// the instruction that rounds.
+simd fn crossings_of(polygon: Polygon, frame: Frame) -> List<Crossing> {
   var crossings = List<Crossing>()
   for ring in polygon.rings {
-    for i, point in ring {
-      next = ring[(i + 1) % ring.size]
-      add_crossings(edit crossings, to_pixels(point, frame), to_pixels(next, frame), frame)
+    var from = Corner.of(ring.last() else continue, frame)
+    for point in ring {
+      to = Corner.of(point, frame)
+      add_crossings(edit crossings, from, to, frame)
+      from = to
     }
   }
 
-  crossings.sort_by(crossing => (crossing.row, crossing.column))
   crossings
 }
 
+fn Zones.add_polygon(edit self, polygon: Polygon) {
+  crossings = crossings_of(polygon, @frame)
+  var top: Int = @frame.rows, bottom = 0
+  for crossing in crossings {
+    (top, bottom) = (min(top, crossing.row), max(bottom, crossing.row + 1))
+  }
+
+  if crossings.is_empty() { return }
+
+  // This is a counting sort by row, which leaves each row's bound at the end of its columns.
+  var bounds = List.filled(bottom - top + 1, 0), columns = List.filled(crossings.size, 0)
+  for crossing in crossings { bounds[crossing.row - top + 1] += 1 }
+  for i in 1..bounds.size { bounds[i] += bounds[i - 1] }
+  for crossing in crossings {
+    edit bound = bounds[crossing.row - top]
+    columns[bound] = crossing.column
+    bound += 1
+  }
+
+  var first = 0
+  for row in top..bottom {
+    edit line = columns[first..bounds[row - top]]
+    if line.size > 2 { line.sort() }
+    for i in 0..line.size by 2 {
+      (start, end) = (min(line[i], line[i + 1]), max(line[i], line[i + 1]))
+      if start < end {
+        @strips[row / @strip_height].push(Stretch { district: @district_count, row, start, end })
+      }
+    }
+
+    first += line.size
+  }
+}
+
+// Adds the file's next district.
+pub fn Zones.add(edit self, polygons: [Polygon]) {
+  for polygon in polygons { @add_polygon(polygon) }
+  @district_count += 1
+}
+
+pub fn Zones.is_empty(self) -> Bool { @strips.all(strip => strip.bytes.is_empty()) }
+
 // Gives the district those columns from `start` up to `end` that nobody has yet.
-fn fill_gaps(edit runs: List<Run>, start: Size, end: Size, district: Size) {
+inline fn fill_gaps(edit runs: List<Run>, start: Size, end: Size, district: Size) {
+  if (runs.last()?.end else 0) <= start {
+    runs.push(Run { start, end, district })
+    return
+  }
+
   var at = runs.partition_point(run => run.end <= start), column = start
   while column < end {
     if at < runs.size and runs[at].start <= column {
@@ -62,23 +156,14 @@ fn fill_gaps(edit runs: List<Run>, start: Size, end: Size, district: Size) {
   }
 }
 
-pub fn Zones.of(all: [District], frame: Frame) -> Zones {
-  var rows = List.filled(frame.rows, List<Run>())
-  for index, district in all {
-    for polygon in district.polygons {
-      for pair in crossings_of(polygon, frame).chunks(2) {
-        fill_gaps(edit rows[pair[0].row], pair[0].column, pair[1].column, index)
-      }
-    }
+// Returns each row's runs, which are in order from west to east, and don't overlap.
+pub fn Zones.runs(self, rows: Rows) -> List<List<Run>> {
+  var runs = List.filled(rows.end - rows.start, List<Run>())
+  for strip in @strips[rows.start / @strip_height..rows.end.ceil_div(@strip_height)] {
+    strip.each(stretch => if rows.start <= stretch.row < rows.end {
+      fill_gaps(edit runs[stretch.row - rows.start], stretch.start, stretch.end, stretch.district)
+    })
   }
 
-  Zones { rows }
-}
-
-pub fn Zones.is_empty(self) -> Bool { @rows.all(runs => runs.is_empty()) }
-
-pub fn Zones.district_at(self, column: Int, row: Int) -> Int? {
-  runs = @rows[row]
-  run = try runs.get(runs.partition_point(earlier => earlier.end <= column))
-  if run.start <= column { run.district } else { none }
+  runs
 }

@@ -1,17 +1,30 @@
 const frame = Frame { columns: 8, rows: 6, west: 1000.0, south: 2000.0, cell_size: 10.0 }
 
 // Takes rings in meters from the frame's southwest corner.
-fn district(rings: [List<(Int, Int)>]) -> District {
+fn district(rings: [List<(Int, Int)>]) -> Polygon {
   points = rings.map(ring => ring.map(((x, y)) => Point { x: F64(1000 + x), y: F64(2000 + y) }))
-  District { name: "a", canal: "a", reach: :head, polygons: [Polygon { rings: points }] }
+  Polygon { rings: points }
 }
 
 fn box(west: Int, south: Int, east: Int, north: Int) -> List<(Int, Int)> {
   [(west, south), (east, south), (east, north), (west, north)]
 }
 
-fn drawn(all: [District]) -> List<Text> {
-  zones = Zones.of(all, frame)
+fn zones_of(all: [Polygon], area: Frame) -> Zones {
+  var zones = Zones.new(area, 4)
+  for polygon in all { zones.add([polygon]) }
+  zones
+}
+
+fn Zones.all_runs(self) -> List<List<Run>> { @runs(Rows { start: 0, end: @frame.rows }) }
+
+fn Zones.district_at(self, column: Int, row: Int) -> Int? {
+  runs = @runs(Rows { start: row, end: row + 1 })
+  runs[0].first_where(run => run.start <= column < run.end)?.district
+}
+
+fn drawn(all: [Polygon]) -> List<Text> {
+  zones = zones_of(all, frame)
   List.filled_by(frame.rows, row => {
     var line = ""
     for column in 0..frame.columns {
@@ -30,7 +43,7 @@ test "holes are left out, the first district wins an overlap, and the frame cuts
     district([box(900, 900, 950, 950)]),
   ]
   expect drawn(all) == ["........", ".000....", "101011..", ".000..22", "......22", "......22"]
-  expect Zones.of(all[3..], frame).is_empty()
+  expect zones_of(all[3..], frame).is_empty()
 }
 
 // These steps of 5 m fall on pixels' centers and edges, and reach beyond the frame.
@@ -57,8 +70,9 @@ test "each pixel is in one run of the first district that holds it, and in no ot
   shapes: List<Ring>,
 ) {
   rings: List<List<(Int, Int)>> = shapes.map(shape => shape.map(((x, y)) => (5 * x, 5 * y)))
-  zones = Zones.of(rings.map(ring => district([ring])), frame)
-  for row, runs in zones.rows {
+  zones = zones_of(rings.map(ring => district([ring])), frame)
+  for row, runs in zones.all_runs() {
+    expect runs.map(run => run.start).is_sorted()
     for column in 0..frame.columns {
       owners = runs.filter(run => run.start <= column < run.end).map(run => run.district)
       expected = rings.find_where(ring => holds(ring, column, row))
@@ -76,9 +90,8 @@ test "two districts that share a crooked boundary leave no pixel between them" (
   side = List.filled_by(2, i => {
     x = [-5.0, 5.0][i]
     ring = line + [Point { x, y: line[4].y }, Point { x, y: line[0].y }]
-    polygon = Polygon { rings: [if i == 0 { ring } else { ring.reversed() }] }
-    District { name: "a", canal: "a", reach: :head, polygons: [polygon] }
+    Polygon { rings: [if i == 0 { ring } else { ring.reversed() }] }
   })
 
-  for runs in Zones.of(side, odd).rows { expect runs.sum(run => run.end - run.start) == 9 }
+  for runs in zones_of(side, odd).all_runs() { expect runs.sum(run => run.end - run.start) == 9 }
 }
