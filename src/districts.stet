@@ -2,7 +2,7 @@
 import json
 
 // In meters. It's far beyond any projection, and keeps the geometry's arithmetic finite.
-const max_coordinate = 1e9
+pub const max_coordinate = 1e9
 
 pub data Point { x: F64, y: F64 }
 

@@ -116,6 +116,20 @@ test "a district's name can't run in a spreadsheet, or control the terminal" wit
   })
 }
 
+test "an unusual districts file, or one with a very long geometry, gives the same report"
+    with scenarios {
+  (usual, unusual) = each(
+    (`"name": "Lower"`, `"name": "Lower", "coordinates": [[[0, 0], [3000, 0], [0, 1200]]]`),
+    ("[1000, 0], [2000, 0]", "[1000, 0],{" ".repeat(300_000)}[2000, 0]"),
+  )
+  with_valley(() => {
+    expected = run_scene()
+    expect valley_districts().contains(usual)
+    write_file("scene/districts.geojson", valley_districts().replace(usual, unusual))
+    expect run_scene() == expected
+  })
+}
+
 // Returns the map's millimeters, with NaN where it has none.
 fn read_map() -> List<F32> {
   header = grid.Header.parse(read_file("out/water_use.hdr") else panic("there's a header"))

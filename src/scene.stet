@@ -1,13 +1,18 @@
 // A scene's folder. Its grids are read a band of rows at a time, so they needn't fit in memory.
 import io
+import json
 import ./districts { District }
 import ./grid { Frame, Header, Rows }
+import ./skimming { Skimmer }
 import ./surface { Band }
 import ./weather { Weather }
 import ./zones { Zones }
 
 // A band has about this many pixels. It's enough that the rows which bands share hardly count.
 const band_pixels = 1 << 18
+
+// districts.geojson is read at least this many bytes at a time.
+const piece_bytes = 1 << 17
 
 // An input that can't be used, and why. The message starts with the file's name.
 pub data BadInput { message: Text }
@@ -69,6 +74,49 @@ fn Layer.read(self, rows: Rows) -> List<F32> {
   @header.decode(bytes else fail bad_input(@file.name, "it shrank while it was being read"))
 }
 
+fn skim(file: io.File, edit zones: Zones) -> List<District>? {
+  var skimmer = Skimmer.new(), buffer = List.filled(piece_bytes, u8(0)), held = 0, at = 0
+  loop {
+    // Doubling keeps a long geometry from being tried more than a few times.
+    buffer.grow_to(2 * held, 0)
+    count = file.read_at(at, edit buffer[held..])
+    if count == 0 {
+      return if held == 0 { skimmer.finish() } else { none }
+    }
+
+    at += count
+    done = skimmer.add(buffer[..held + count], polygons => zones.add(polygons))
+    held += count - done
+    buffer.copy_items(done, 0, held)
+  }
+}
+
+// Returns none for any trouble. A pipe isn't opened, since it couldn't be read a second time.
+fn skim_districts(path: Path, edit zones: Zones) -> List<District>? {
+  {
+    stat = try io.stat(path)
+    if stat.kind is not :file or stat.size > json.max_size { return none }
+    file = io.open(path)
+    file.fail_if_changed(() => skim(file, edit zones))
+  } catch _ {
+    none
+  }
+}
+
+fn read_districts(folder: Path, frame: Frame) -> (List<District>, Zones) {
+  strip_height = band_pixels.ceil_div(frame.columns)
+  var zones = Zones.new(frame, strip_height)
+  if skim_districts("{folder}/districts.geojson", edit zones) is some(all) { return (all, zones) }
+
+  zones = Zones.new(frame, strip_height)
+  geojson = read_file(folder, "districts.geojson")
+  all = districts.parse(geojson, polygons => zones.add(polygons)) catch e {
+    fail bad_input("districts.geojson", "{e}")
+  }
+
+  (all, zones)
+}
+
 pub fn Scene.open(folder: Path) -> Scene {
   weather_json = read_file(folder, "weather.json")
   day = Weather.parse(weather_json) catch e { fail bad_input("weather.json", "{e}") }
@@ -77,12 +125,7 @@ pub fn Scene.open(folder: Path) -> Scene {
   greenness = Layer.open_matching(folder, "greenness", frame)
   reflectance = Layer.open_matching(folder, "reflectance", frame)
 
-  geojson = read_file(folder, "districts.geojson")
-  var zones = Zones.new(frame, band_pixels.ceil_div(frame.columns))
-  all = districts.parse(geojson, polygons => zones.add(polygons)) catch e {
-    fail bad_input("districts.geojson", "{e}")
-  }
-
+  (all, zones) = read_districts(folder, frame)
   if zones.is_empty() {
     fail bad_input(
       "districts.geojson",
