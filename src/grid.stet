@@ -38,6 +38,17 @@ pub fn Frame.north(self) -> F64 { @south + F64(@rows) * @cell_size }
 // In square meters.
 pub fn Frame.cell_area(self) -> F64 { @cell_size * @cell_size }
 
+// The fewest rows that have this many pixels.
+pub fn Frame.rows_holding(self, pixels: Size) -> Size { pixels.ceil_div(@columns) }
+
+// Divides the rows into sections of `height`, from north to south.
+pub fn Frame.sections(self, height: Size) -> List<Rows> {
+  List.filled_by(@rows.ceil_div(height), index => Rows {
+    start: index * height,
+    end: min((index + 1) * height, @rows),
+  })
+}
+
 // The size of the .flt file.
 pub fn Frame.file_size(self) -> Int { @columns * @rows * bytes_per_pixel }
 
@@ -136,6 +147,16 @@ fn Fields.is_big_endian(self) -> Bool {
 pub fn Header.parse(text: Str) -> Header {
   fields = Fields.parse(text)
   Header { frame: fields.frame(), no_data: fields.no_data(), is_big_endian: fields.is_big_endian() }
+}
+
+// Makes part of a .flt file little-endian, with NaN for the numbers that it marks as missing.
+pub simd fn Header.normalize(self, edit bytes: [u8]) {
+  for i in 0..bytes.size / bytes_per_pixel {
+    stored = bytes.load_le32(i * bytes_per_pixel)
+    bits = if @is_big_endian { stored.swap_bytes() } else { stored }
+    is_missing = F32.from_bits(bits) == @no_data
+    bytes.store_le32(i * bytes_per_pixel, if is_missing { F32.nan().bits() } else { bits })
+  }
 }
 
 // Converts part of a .flt file to numbers, with NaN for those that it marks as missing.

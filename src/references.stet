@@ -1,12 +1,16 @@
 // Picks a very wet and a very dry pixel, which set the scale for all the others.
 //
 // The wet one is among the coolest lush crops, and the dry one among the hottest bare ground. Each
-// kind of candidate is counted by its temperature, so a scene can be surveyed a band at a time.
-import ./surface { Band, Pixel }
+// kind of candidate is counted by its temperature, so a scene can be surveyed a part at a time.
+import masks
+import cpu/simd512
+import ./grid { Rows }
+import ./line { Line, group_size, word_size }
+import ./surface { Census, Pixel }
 
 // In pixels. A reference has land this far around it, since a pixel at the edge of a cloud or a
 // canal is partly that too.
-pub const margin = 2
+const margin = 2
 
 // In kelvins. With less between the references, a sensor's noise would swamp the estimates.
 pub const min_contrast: F32 = 5.0
@@ -21,8 +25,8 @@ pub const min_candidates = 20
 const steps_per_kelvin: F32 = 16.0
 const step_count = 4000
 
-// Each kind of candidate has a bin for every step, from cool to hot. Bin 0 means "no candidate".
-const first_wet_bin = 1
+// Each kind of candidate has a bin for every step, from cool to hot.
+const first_wet_bin = 0
 const first_dry_bin = first_wet_bin + step_count
 const bin_count = first_dry_bin + step_count
 
@@ -64,56 +68,6 @@ inline fn is_lush(pixel: Pixel) -> Bool { (pixel.greenness >= 0.65) & (pixel.ref
 // Ground that's darker than this is asphalt, a burn or mud.
 inline fn is_bare(pixel: Pixel) -> Bool { (pixel.greenness <= 0.25) & (pixel.reflectance >= 0.12) }
 
-// Returns 1 for each pixel that has nothing but land in the square `margin` around it. Nothing is
-// known of what lies beyond the band, so its outer rows and columns get 0.
-simd fn inland_mask(land: [u8], columns: Size) -> List<u8> {
-  var inland = List.filled(land.size, u8(0)), tall = List.filled(columns, u8(0))
-  if columns <= 2 * margin { return inland }
-
-  width = columns - 2 * margin
-  for row in margin..land.size / columns - margin {
-    tall.fill(1)
-    for near in row - margin..=row + margin {
-      keep_common(edit tall, land[near * columns..][..columns])
-    }
-
-    edit middle = inland[row * columns + margin..][..width]
-    middle.fill(1)
-    for shift in 0..=2 * margin { keep_common(edit middle, tall[shift..][..width]) }
-  }
-
-  inland
-}
-
-inline fn keep_common(edit mask: [u8], other: [u8]) {
-  require mask.size == other.size
-
-  for i in 0..mask.size { mask[i] &= other[i] }
-}
-
-// Returns each pixel's bin.
-simd fn bins_of(band: Band, inland: [u8]) -> List<u16> {
-  require inland.size == band.temperature.size
-
-  var bins = List.filled(band.size(), u16(0))
-  for i in 0..band.size() {
-    pixel = band.pixel(i)
-    steps = (pixel.temperature - surface.min_temperature) * steps_per_kelvin
-    step = u16(steps.to_int_clamped(0, step_count - 1))
-    bin = if is_lush(pixel) {
-      first_wet_bin + step
-    } else if is_bare(pixel) {
-      first_dry_bin + step
-    } else {
-      0
-    }
-
-    bins[i] = if inland[i] == 1 { bin } else { 0 }
-  }
-
-  bins
-}
-
 // How many candidates have one temperature, and the first of them in reading order.
 type Bin { count: Int = 0, first: Reference? = none }
 
@@ -121,36 +75,142 @@ pub type Candidates { bins: List<Bin> } where bins.size == bin_count
 
 pub fn Candidates.empty() -> Candidates { Candidates { bins: List.filled(bin_count, Bin {}) } }
 
-// Finds the candidates in a band whose first row is the scene's row `top`. Its first and last
-// `margin` rows only serve as surroundings, so bands have to overlap by twice that.
-pub fn Candidates.of(band: Band, columns: Size, top: Size, air_temperature: F32) -> Candidates {
-  require columns > 0
-
-  var bins = List.filled(bin_count, Bin {})
-  for at, index in bins_of(band, inland_mask(band.land_mask(air_temperature), columns)) {
-    if index == 0 { continue }
-    edit bin = bins[Int(index)]
-    bin.count += 1
-    if bin.first is none {
-      pixel = band.pixel(at)
-      if not pixel.is_land(air_temperature) { panic("only land is given a bin") }
-      bin.first = Reference {
-        pixel,
-        column: at % columns,
-        row: top + at / columns,
-        air_temperature,
-      }
-    }
-  }
-
-  Candidates { bins }
+fn Reference.precedes(self, other: Reference) -> Bool {
+  (@row, @column) < (other.row, other.column)
 }
 
-// Adds the candidates of a band that lies further south.
-pub fn Candidates.add(edit self, later: Candidates) {
-  for index, bin in later.bins {
+// Adds the candidates of another part of the scene.
+pub fn Candidates.add(edit self, other: Candidates) {
+  for index, bin in other.bins {
+    found = bin.first else continue
     @bins[index].count += bin.count
-    if @bins[index].first is none { @bins[index].first = bin.first }
+    if @bins[index].first is some(first) and first.precedes(found) { continue }
+    @bins[index].first = found
+  }
+}
+
+// Counts a pixel of lush crop or bare ground. They have to come in reading order.
+inline fn Candidates.count(edit self, pixel: Pixel, column: Int, row: Int, air_temperature: F32) {
+  steps = (pixel.temperature - surface.min_temperature) * steps_per_kelvin
+  first_bin = if is_lush(pixel) { first_wet_bin } else { first_dry_bin }
+  edit bin = @bins[first_bin + steps.to_int_clamped(0, step_count - 1)]
+  bin.count += 1
+  if bin.count == 1 {
+    if not pixel.is_land(air_temperature) { panic("only land is given a bin") }
+    bin.first = Reference { pixel, column, row, air_temperature }
+  }
+}
+
+// A bit for each pixel of a word, with the westernmost lowest.
+data Marks { land: u64 = 0, lush: u64 = 0, bare: u64 = 0 }
+
+// Sets the marks of a row, and counts its pixels. A cloud may look like water too, and counts as
+// cloud.
+simd fn mark(pixels: Line, columns: Size, air_temperature: F32, edit marks: [Marks]) -> Census {
+  simd512.enable()
+  (first, end) = (pixels.span.start / word_size, pixels.span.end / word_size)
+  marks[..first].fill(Marks {})
+  marks[end..].fill(Marks {})
+  var measured_count = 0, seen_count = 0, land_count = 0
+  for word in first..end {
+    var measured: u64 = 0, obscured: u64 = 0, water: u64 = 0, lush: u64 = 0, bare: u64 = 0
+    for part in 0..word_size / group_size {
+      shift = part * group_size
+      group = pixels.group(word * word_size + shift)
+      measured |= u64(masks.bitmask_x16(k => group.pixel(k).is_measured())) << shift
+      obscured |= u64(masks.bitmask_x16(k => group.pixel(k).is_obscured(air_temperature))) << shift
+      water |= u64(masks.bitmask_x16(k => group.pixel(k).is_water())) << shift
+      lush |= u64(masks.bitmask_x16(k => is_lush(group.pixel(k)))) << shift
+      bare |= u64(masks.bitmask_x16(k => is_bare(group.pixel(k)))) << shift
+    }
+
+    seen = measured & ~obscured
+    land = seen & ~water
+    marks[word] = Marks { land, lush, bare }
+    measured_count += measured.count_ones()
+    seen_count += seen.count_ones()
+    land_count += land.count_ones()
+  }
+
+  Census {
+    land: land_count,
+    water: seen_count - land_count,
+    cloud: measured_count - seen_count,
+    missing: columns - measured_count,
+  }
+}
+
+// The rows in the square around a candidate.
+const square_rows = 2 * margin + 1
+
+// Looks through a scene's rows for candidates, and takes a census as it goes.
+pub type Finder {
+  columns: Size,
+  rows: Size,
+  air_temperature: F32,
+  lines: List<Line>,         // the last `margin + 1` rows that were read, by their remainders
+  marks: List<List<Marks>>,  // likewise for the last `square_rows`, with a spare word at the end
+  pub readonly census: Census = Census {},
+  pub readonly candidates: Candidates = Candidates.empty(),
+}
+
+pub fn Finder.new(columns: Size, rows: Size, air_temperature: F32) -> Finder {
+  Finder {
+    columns,
+    rows,
+    air_temperature,
+    lines: List.filled_by(min(margin + 1, rows), _ => Line.new(columns)),
+    marks: List.filled(square_rows, List.filled(columns.ceil_div(word_size) + 1, Marks {})),
+  }
+}
+
+// Keeps the bits of `here` that have `margin` set bits on each side.
+inline fn eroded(west: u64, here: u64, east: u64) -> u64 {
+  var kept = here
+  for shift in 1..=margin {
+    kept &= (here <<% shift) | (west >> (word_size - shift))
+    kept &= (here >> shift) | (east <<% (word_size - shift))
+  }
+
+  kept
+}
+
+// Counts the candidates in a row, once the `margin` rows after it have been marked. `simd` is for
+// the instructions on bits.
+simd fn Finder.count_row(edit self, row: Size) {
+  pixels = @lines[row % (margin + 1)]
+  marks = @marks[row % square_rows]
+  (first, end) = (pixels.span.start / word_size, pixels.span.end / word_size)
+  var west: u64 = 0, here = land_in_all(@marks, first)
+  for word in first..end {
+    east = land_in_all(@marks, word + 1)
+    var found = eroded(west, here, east) & (marks[word].lush | marks[word].bare)
+    while found != 0 {
+      column = word * word_size + masks.first_set_bit(found)
+      @candidates.count(pixels.pixel(column), column, row, @air_temperature)
+      found = masks.clear_first_set_bit(found)
+    }
+
+    (west, here) = (here, east)
+  }
+}
+
+inline fn land_in_all(marks: [List<Marks>], word: Int) -> u64 {
+  var land = ~u64(0)
+  for row in 0..square_rows { land &= marks[row][word].land }
+  land
+}
+
+// Searches some rows, which have to be south of those that this finder has searched before. It
+// also reads the `margin` rows on each side of them.
+pub fn Finder.search<E>(edit self, rows: Rows, read_row: fn(Size, edit Line) fails E) {
+  top = max(rows.start - margin, 0)
+  for row in top..min(rows.end + margin, @rows) {
+    edit pixels = @lines[row % (margin + 1)]
+    read_row(row, edit pixels)
+    census = mark(pixels, @columns, @air_temperature, edit @marks[row % square_rows])
+    if rows.start <= row < rows.end { @census = @census.plus(census) }
+    if row >= top + 2 * margin { @count_row(row - margin) }
   }
 }
 

@@ -9,8 +9,17 @@ fn halves(west: Pixel, east: Pixel) -> List<Pixel> {
   List.filled_by(columns * rows, at => if at % columns < columns / 2 { west } else { east })
 }
 
-fn choose_from(pixels: [Pixel]) -> References {
-  Candidates.of(Band.of(pixels), columns, 0, summer_air).choose()
+fn Finder.search_in(edit self, pixels: [Pixel], start: Size, end: Size) {
+  width = @columns
+  @search(Rows { start, end }, (row, edit into) => {
+    samples.fill_line(edit into, pixels[row * width..][..width])
+  })
+}
+
+fn choose_from(pixels: [Pixel], width: Size = columns) -> References {
+  var finder = Finder.new(width, pixels.size / width, summer_air)
+  finder.search_in(pixels, 0, pixels.size / width)
+  finder.candidates.choose()
 }
 
 test "the references are the cool crop and the hot soil" {
@@ -59,17 +68,16 @@ test "twenty candidates are enough, and nineteen aren't" {
 
 test "a scene that's too narrow or short for a margin has no candidates" {
   (width, height) = each((1, 1), (4, 50), (50, 4))
-  band = Band.of(List.filled(width * height, watered_crop))
-  expect Candidates.of(band, width, 0, summer_air).choose() fails Refusal.too_few_wet(0)
+  expect choose_from(List.filled(width * height, watered_crop), width) fails Refusal.too_few_wet(0)
 }
 
 // The places of the pixels of one kind that have land all around, from cool to hot.
-fn plain_candidates(pixels: [Pixel], is_kind: fn(Pixel) -> Bool) -> List<Int> {
+fn plain_candidates(pixels: [Pixel], width: Size, is_kind: fn(Pixel) -> Bool) -> List<Int> {
   var found = List<Int>()
   for row in 2..rows - 2 {
-    for column in 2..columns - 2 {
-      at = row * columns + column
-      square = List.filled_by(25, k => pixels[at + (k / 5 - 2) * columns + k % 5 - 2])
+    for column in 2..width - 2 {
+      at = row * width + column
+      square = List.filled_by(25, k => pixels[at + (k / 5 - 2) * width + k % 5 - 2])
       is_clear = square.all(near => near.temperature > 290.0 and near.greenness > 0.0)
       if is_clear and is_kind(pixels[at]) { found.push(at) }
     }
@@ -78,31 +86,45 @@ fn plain_candidates(pixels: [Pixel], is_kind: fn(Pixel) -> Bool) -> List<Int> {
   found.sorted_by(at => pixels[at].temperature)
 }
 
-test "in overlapping bands, the choice is that of sorting the whole scene" (seed: u64, cut: u8) {
+test "in sections, the choice is that of sorting the whole scene" (seed: u64, cuts: [u8; 2]) {
   var rng = random.new(seed)
+  width = [columns, 64, 131, 200][rng.below(4)]
   var pixels = List<Pixel>()
-  for _ in 0..columns * rows {
+  for _ in 0..width * rows {
     var pixel = [watered_crop, dry_soil][rng.below(2)]
     pixel.temperature += F32(rng.below(64)) / 16.0
     pixels.push(pixel)
   }
 
-  for blot in [cloud, lake, gap] { pixels[rng.below(pixels.size)] = blot }
-
-  split = margin + Int(cut) % (rows - 2 * margin)
-  var candidates = Candidates.empty()
-  for (top, bottom) in [(0, split + margin), (split - margin, rows)] {
-    band = Band.of(pixels[top * columns..bottom * columns])
-    candidates.add(Candidates.of(band, columns, top, summer_air))
+  for _ in 0..width / columns {
+    for blot in [cloud, lake, gap] { pixels[rng.below(pixels.size)] = blot }
   }
 
+  // A wide scene has ragged margins, which may be more than a word.
+  for row in 0..if width > 128 { rows / 2 } else { 0 } {
+    pixels[row * width..][..rng.below(80)].fill(gap)
+    pixels[(row + 1) * width - rng.below(80)..(row + 1) * width].fill(gap)
+  }
+
+  // One finder takes the top and the bottom, and another the middle.
+  splits = cuts.map(cut => Int(cut) % (rows + 1)).sorted()
+  var ends = Finder.new(width, rows, summer_air), middle = Finder.new(width, rows, summer_air)
+  ends.search_in(pixels, 0, splits[0])
+  middle.search_in(pixels, splits[0], splits[1])
+  ends.search_in(pixels, splits[1], rows)
+  var candidates = Candidates.empty()
+  candidates.add(ends.candidates)
+  candidates.add(middle.candidates)
+  expect ends.census.plus(middle.census).land == pixels.count(pixel => pixel.is_land(summer_air))
+
   chosen = candidates.choose()
-  wet = plain_candidates(pixels, pixel => pixel.greenness > 0.5)
-  dry = plain_candidates(pixels, pixel => pixel.greenness < 0.5).reversed()
+  wet = plain_candidates(pixels, width, pixel => pixel.greenness > 0.5)
+  dry = plain_candidates(pixels, width, pixel => pixel.greenness < 0.5).reversed()
+  expect candidates.bins.sum(bin => bin.count) == wet.size + dry.size
   for (reference, places) in [(chosen.wet, wet), (chosen.dry, dry)] {
     expected = pixels[places[(places.size + 49) / 50]]
     expect reference.pixel == expected
     expect places.filter(at => pixels[at] == expected).min()
-      == reference.row * columns + reference.column
+      == reference.row * width + reference.column
   }
 }

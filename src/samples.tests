@@ -1,4 +1,5 @@
 // Inputs that the tests of several modules share.
+import ./line { Line }
 import ./surface { Pixel }
 import ./weather { Weather }
 
@@ -23,3 +24,14 @@ pub const dry_soil = Pixel { temperature: 325.0, greenness: 0.12, reflectance: 0
 pub const lake = Pixel { temperature: 296.0, greenness: -0.3, reflectance: 0.05 }
 pub const cloud = Pixel { temperature: 275.0, greenness: 0.05, reflectance: 0.7 }
 pub const gap = Pixel { temperature: F32.nan(), greenness: 0.8, reflectance: 0.2 }
+
+// Puts a row of pixels in a line, as a scene's reader does.
+pub fn fill_line(edit into: Line, pixels: [Pixel]) {
+  for column, pixel in pixels {
+    into.temperature.store_le32(4 * column, pixel.temperature.bits())
+    into.greenness.store_le32(4 * column, pixel.greenness.bits())
+    into.reflectance.store_le32(4 * column, pixel.reflectance.bits())
+  }
+
+  into.trim(pixels.size)
+}

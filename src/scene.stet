@@ -3,6 +3,7 @@ import io
 import json
 import ./districts { District }
 import ./grid { Frame, Header, Rows }
+import ./line { Line, Span }
 import ./skimming { Skimmer }
 import ./surface { Band }
 import ./weather { Weather }
@@ -10,6 +11,10 @@ import ./zones { Zones }
 
 // A band has about this many pixels. It's enough that the rows which bands share hardly count.
 const band_pixels = 1 << 18
+
+// A row with fewer columns isn't worth a read of its own, and is copied from a block of rows.
+const min_direct_columns = 2048
+const block_bytes = 1 << 16
 
 // districts.geojson is read at least this many bytes at a time.
 const piece_bytes = 1 << 17
@@ -104,7 +109,7 @@ fn skim_districts(path: Path, edit zones: Zones) -> List<District>? {
 }
 
 fn read_districts(folder: Path, frame: Frame) -> (List<District>, Zones) {
-  strip_height = band_pixels.ceil_div(frame.columns)
+  strip_height = frame.rows_holding(band_pixels)
   var zones = Zones.new(frame, strip_height)
   if skim_districts("{folder}/districts.geojson", edit zones) is some(all) { return (all, zones) }
 
@@ -136,13 +141,58 @@ pub fn Scene.open(folder: Path) -> Scene {
   Scene { frame, weather: day, districts: all, zones, temperature, greenness, reflectance }
 }
 
-// Divides the scene's rows, from north to south.
-pub fn Scene.bands(self) -> List<Rows> {
-  height = band_pixels.ceil_div(@frame.columns)
-  List.filled_by(@frame.rows.ceil_div(height), index => Rows {
-    start: index * height,
-    end: min((index + 1) * height, @frame.rows),
-  })
+pub fn Scene.bands(self) -> List<Rows> { @frame.sections(@frame.rows_holding(band_pixels)) }
+
+// Some bytes of a file, from `start`.
+type Block { start: Size = 0, bytes: List<u8> = [] }
+
+fn Layer.read_bytes(self, at: Size, edit into: [u8]) {
+  count = @file.read_at(at, edit into) catch e { fail BadInput { message: e.unquoted() } }
+  if count < into.size {
+    fail bad_input(@file.name, "it shrank while it was being read")
+  }
+
+  // The usual marks of a missing pixel are out of range as they stand.
+  if @header.is_big_endian or surface.could_be_measured(@header.no_data) {
+    @header.normalize(edit into)
+  }
+}
+
+// Fills the span's part of one of a line's grids.
+fn Layer.read_span(self, row: Size, span: Span, edit block: Block, edit numbers: [u8]) {
+  frame = @header.frame
+  end = min(span.end, frame.columns)
+  if span.start >= end { return }
+
+  at = (row * frame.columns + span.start) * grid.bytes_per_pixel
+  edit into = numbers[span.start * grid.bytes_per_pixel..end * grid.bytes_per_pixel]
+  if frame.columns >= min_direct_columns { return @read_bytes(at, edit into) }
+
+  if at < block.start or at + into.size > block.start + block.bytes.size {
+    block = Block { start: at, bytes: List.filled(min(block_bytes, frame.file_size() - at), u8(0)) }
+    @read_bytes(at, edit block.bytes)
+  }
+
+  into.copy_from(block.bytes[at - block.start..][..into.size])
+}
+
+// Reads a scene's rows. Each core has its own.
+pub type Reader {
+  temperature: Block = Block {},
+  greenness: Block = Block {},
+  reflectance: Block = Block {},
+}
+
+pub fn Reader.new() -> Reader { Reader {} }
+
+// Where the ends of a row have no temperature, as in a scene's margins, the other grids aren't
+// read.
+pub fn Reader.read(edit self, input: Scene, row: Size, edit line: Line) {
+  whole = Span { start: 0, end: input.frame.columns }
+  input.temperature.read_span(row, whole, edit @temperature, edit line.temperature)
+  line.trim(input.frame.columns)
+  input.greenness.read_span(row, line.span, edit @greenness, edit line.greenness)
+  input.reflectance.read_span(row, line.span, edit @reflectance, edit line.reflectance)
 }
 
 pub fn Scene.read(self, rows: Rows) -> Band {

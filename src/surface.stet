@@ -30,9 +30,15 @@ pub inline fn Band.pixel(self, at: Int) -> Pixel {
 // These tests use `&` and `|` so that vector loops can call them without branching.
 
 // A missing number is NaN, which is in no range.
+pub inline fn is_temperature(kelvins: F32) -> Bool {
+  (kelvins >= min_temperature) & (kelvins < max_temperature)
+}
+
+// Whether a number is in the range of any of the three grids.
+pub fn could_be_measured(number: F32) -> Bool { number.abs() <= 1.0 or is_temperature(number) }
+
 pub inline fn Pixel.is_measured(self) -> Bool {
-  (@temperature >= min_temperature)
-    & (@temperature < max_temperature)
+  is_temperature(@temperature)
     & (@greenness.abs() <= 1.0)
     & (@reflectance >= 0.0)
     & (@reflectance <= 1.0)
@@ -54,22 +60,16 @@ pub inline fn Pixel.is_water(self) -> Bool {
 // No crop this leafy is this dark in sunlight. Its coolness would pass for heavy watering.
 pub inline fn Pixel.is_shadow(self) -> Bool { (@greenness >= 0.4) & (@reflectance < 0.1) }
 
+pub inline fn Pixel.is_obscured(self, air_temperature: F32) -> Bool {
+  @is_cloud(air_temperature) | @is_shadow()
+}
+
 pub inline fn Pixel.is_seen(self, air_temperature: F32) -> Bool {
-  @is_measured() & (not @is_cloud(air_temperature)) & (not @is_shadow())
+  @is_measured() & (not @is_obscured(air_temperature))
 }
 
 pub inline fn Pixel.is_land(self, air_temperature: F32) -> Bool {
   @is_seen(air_temperature) & (not @is_water())
-}
-
-// Returns 1 for each pixel that shows land, and 0 for the others.
-pub simd fn Band.land_mask(self, air_temperature: F32) -> List<u8> {
-  var mask = List.filled(@size(), u8(0))
-  for i in 0..@size() {
-    mask[i] = if @pixel(i).is_land(air_temperature) { 1 } else { 0 }
-  }
-
-  mask
 }
 
 // How many pixels show each thing. `cloud` includes shadow.
@@ -82,19 +82,4 @@ pub fn Census.plus(self, other: Census) -> Census {
     cloud: @cloud + other.cloud,
     missing: @missing + other.missing,
   }
-}
-
-// Counts the pixels from `start` up to `end`. A cloud may look like water too, and counts as cloud.
-pub simd fn Band.census(self, start: Size, end: Size, air_temperature: F32) -> Census {
-  require start <= end <= @temperature.size
-
-  var measured = 0, seen = 0, land = 0
-  for i in start..end {
-    pixel = @pixel(i)
-    measured += Int(pixel.is_measured())
-    seen += Int(pixel.is_seen(air_temperature))
-    land += Int(pixel.is_land(air_temperature))
-  }
-
-  Census { land, water: seen - land, cloud: measured - seen, missing: end - start - measured }
 }

@@ -1,6 +1,15 @@
+import ./grid { Rows }
+import ./references { Finder }
 import ./samples { cloud, dry_soil, gap, lake, summer_air, thirsty_crop, watered_crop }
 
-fn census_of(pixel: Pixel) -> Census { Band.of([pixel]).census(0, 1, summer_air) }
+// Counts some rows of a scene that's one pixel wide.
+fn census_in(pixels: [Pixel], rows: Rows) -> Census {
+  var finder = Finder.new(1, pixels.size, summer_air)
+  finder.search(rows, (row, edit into) => samples.fill_line(edit into, [pixels[row]]))
+  finder.census
+}
+
+fn census_of(pixel: Pixel) -> Census { census_in([pixel], Rows { start: 0, end: 1 }) }
 
 test "crops and soil are land, even pale sand and flooded rice" {
   sand = Pixel { temperature: 322.0, greenness: 0.08, reflectance: 0.4 }
@@ -38,8 +47,9 @@ test "a pixel with any number that's missing or out of range is missing" {
   expect census_of(pixel) == Census { missing: 1 }
 }
 
-test "a band is masked and counted pixel by pixel" {
-  band = Band.of([lake, dry_soil, cloud, watered_crop, gap, lake])
-  expect band.land_mask(summer_air) == [0, 1, 0, 1, 0, 0]
-  expect band.census(1, 6, summer_air) == Census { land: 2, water: 1, cloud: 1, missing: 1 }
+test "rows are counted pixel by pixel" {
+  pixels = [lake, dry_soil, cloud, watered_crop, gap, lake]
+  expect pixels.map(pixel => census_of(pixel).land) == [0, 1, 0, 1, 0, 0]
+  expect census_in(pixels, Rows { start: 1, end: 6 })
+    == Census { land: 2, water: 1, cloud: 1, missing: 1 }
 }

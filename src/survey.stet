@@ -1,13 +1,18 @@
 // The passes over a scene. Each works on bands, on all cores, and gathers their results in order.
 import cores
 import io
+import ./crew
 import ./energy { Balance, Micrometers }
 import ./grid { Rows }
 import ./picture
-import ./references { Candidates, margin }
-import ./scene { Scene }
+import ./references { Candidates, Finder }
+import ./scene { Reader, Scene }
 import ./surface { Census }
 import ./tally { Tally }
+
+// A job of the first pass has this much at least, so that the rows which jobs share hardly count.
+const search_pixels = 1 << 21
+const min_search_rows = 16
 
 // The second pass holds this many bands' results, which is enough to keep the cores busy.
 const bands_per_batch = 32
@@ -15,28 +20,28 @@ const bands_per_batch = 32
 // What the first pass finds.
 pub data Inspection { census: Census, candidates: Candidates }
 
-fn inspect_band(input: Scene, rows: Rows) -> Inspection {
-  columns = input.frame.columns
-  air_temperature = F32(input.weather.air_temperature())
-  top = max(rows.start - margin, 0)
-  band = input.read(Rows { start: top, end: min(rows.end + margin, input.frame.rows) })
-  Inspection {
-    census: band.census((rows.start - top) * columns, (rows.end - top) * columns, air_temperature),
-    candidates: Candidates.of(band, columns, top, air_temperature),
-  }
-}
-
 pub fn inspect(input: Scene) -> Inspection {
-  cores.fold(
-    input.bands(),
-    :in_order,
-    Inspection { census: Census {}, candidates: Candidates.empty() },
-    rows => inspect_band(input, rows),
-    (edit whole, take part) => {
-      whole.census = whole.census.plus(part.census)
-      whole.candidates.add(part.candidates)
+  frame = input.frame
+  sections = frame.sections(max(frame.rows_holding(search_pixels), min_search_rows))
+  parts = crew.share(
+    sections.size,
+    () => (
+      Finder.new(frame.columns, frame.rows, F32(input.weather.air_temperature())),
+      Reader.new(),
+    ),
+    (edit state, job) => {
+      edit reader = state.1
+      state.0.search(sections[job], (row, edit pixels) => reader.read(input, row, edit pixels))
     },
   )
+
+  var whole = Inspection { census: Census {}, candidates: Candidates.empty() }
+  for (finder, _) in parts {
+    whole.census = whole.census.plus(finder.census)
+    whole.candidates.add(finder.candidates)
+  }
+
+  whole
 }
 
 simd fn millimeters(used: [Micrometers]) -> List<F32> {

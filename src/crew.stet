@@ -1,0 +1,37 @@
+// Shares out numbered jobs among the cores. Unlike in `cores.fold`, each core keeps its own state
+// from one job to the next, so its buffers are made once and stay in its cache.
+import cores
+
+locked port Jobs = Dispenser { next }
+
+type Dispenser { count: Size, given: Size = 0 }
+
+fn Dispenser.next(edit self) -> Size? {
+  if @given >= @count { return none }
+  @given += 1
+  @given - 1
+}
+
+// Each core makes a state with `start`, and then takes jobs in rising order until none is left.
+// Returns the states, of which there's at least one.
+pub fn share<S: Copy + Owned, E: Copy>(
+  count: Size,
+  start: concurrent fn() -> S,
+  work: concurrent fn(edit S, Size) fails E,
+) -> List<S> {
+  seats = List.filled(count.clamp(1, cores.count()), 0)
+  with Jobs = Dispenser { count } {
+    cores.map(seats, _ => {
+      var state = start()
+      while Jobs.next() is some(job) { work(edit state, job) }
+      state
+    })
+  }
+}
+
+test "each job is done once, by cores that work at the same time" (count: u8) {
+  done =
+    simulate(() => share(Int(count % 20), () => List<Int>(), (edit jobs, job) => jobs.push(job)))
+  expect done.all(jobs => jobs.is_sorted())
+  expect done.flatten().sorted() == List.filled_by(Int(count % 20), job => job)
+}
