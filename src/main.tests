@@ -130,6 +130,26 @@ test "an unusual districts file, or one with a very long geometry, gives the sam
   })
 }
 
+test "the references don't depend on the rows that are sampled" with scenarios {
+  // The one row in the sample is cooler or hotter than the rest, but only by a few outliers.
+  (wet_shift, dry_shift): (F32, F32) = each((-3.0, 0.0), (0.0, 3.0), (3.0, -3.0))
+  with_valley(() => {
+    write_grids(Frame { ..frame, rows: 400 }, (column, row) => {
+      var pixel = valley(column, 5)
+      if row == 200 {
+        pixel.temperature += if column < 20 { wet_shift } else { dry_shift }
+      }
+
+      pixel
+    })
+
+    expect run_scene().stdout.lines()[1..3] == [
+      "Wet reference: 300.00 K, greenness 0.80, at column 2, row 2",
+      "Dry reference: 325.00 K, greenness 0.12, at column 20, row 2",
+    ]
+  })
+}
+
 // Returns the map's millimeters, with NaN where it has none.
 fn read_map() -> List<F32> {
   header = grid.Header.parse(read_file("out/water_use.hdr") else panic("there's a header"))

@@ -2,6 +2,7 @@
 //
 // The wet one is among the coolest lush crops, and the dry one among the hottest bare ground. Each
 // kind of candidate is counted by its temperature, so a scene can be surveyed a part at a time.
+// Only the extremes matter, so a search may be limited to a guess at them, which is then checked.
 import masks
 import cpu/simd512
 import ./grid { Rows }
@@ -17,6 +18,10 @@ pub const min_contrast: F32 = 5.0
 
 // One candidate in this many, rounded up, is passed over as too extreme to trust.
 const outlier_ratio = 50
+
+// A guess at the extremes takes in one of this many of a sample's candidates. That's three times as
+// many as are needed, since a sample may be unlike the rest.
+const guess_ratio = 16
 
 // With fewer candidates than this of either kind, a few odd pixels could set the scale.
 pub const min_candidates = 20
@@ -71,7 +76,17 @@ inline fn is_bare(pixel: Pixel) -> Bool { (pixel.greenness <= 0.25) & (pixel.ref
 // How many candidates have one temperature, and the first of them in reading order.
 type Bin { count: Int = 0, first: Reference? = none }
 
-pub type Candidates { bins: List<Bin> } where bins.size == bin_count
+// The candidates that are put in bins, by their kelvins. Each limit is at the edge of a step, so
+// that a bin has all of its candidates or none.
+pub type Extremes { wet_below: F32, dry_from: F32 }
+
+pub fn Extremes.all() -> Extremes {
+  Extremes { wet_below: surface.max_temperature, dry_from: surface.min_temperature }
+}
+
+// The counts include the candidates that are in no bin.
+pub type Candidates { bins: List<Bin>, wet_count: Int = 0, dry_count: Int = 0 }
+  where bins.size == bin_count
 
 pub fn Candidates.empty() -> Candidates { Candidates { bins: List.filled(bin_count, Bin {}) } }
 
@@ -81,6 +96,8 @@ fn Reference.precedes(self, other: Reference) -> Bool {
 
 // Adds the candidates of another part of the scene.
 pub fn Candidates.add(edit self, other: Candidates) {
+  @wet_count += other.wet_count
+  @dry_count += other.dry_count
   for index, bin in other.bins {
     found = bin.first else continue
     @bins[index].count += bin.count
@@ -102,11 +119,17 @@ inline fn Candidates.count(edit self, pixel: Pixel, column: Int, row: Int, air_t
 }
 
 // A bit for each pixel of a word, with the westernmost lowest.
-data Marks { land: u64 = 0, lush: u64 = 0, bare: u64 = 0 }
+data Marks { land: u64 = 0, lush: u64 = 0, bare: u64 = 0, extreme: u64 = 0 }
 
 // Sets the marks of a row, and counts its pixels. A cloud may look like water too, and counts as
 // cloud.
-simd fn mark(pixels: Line, columns: Size, air_temperature: F32, edit marks: [Marks]) -> Census {
+simd fn mark(
+  pixels: Line,
+  columns: Size,
+  air_temperature: F32,
+  extremes: Extremes,
+  edit marks: [Marks],
+) -> Census {
   simd512.enable()
   (first, end) = (pixels.span.start / word_size, pixels.span.end / word_size)
   marks[..first].fill(Marks {})
@@ -114,6 +137,7 @@ simd fn mark(pixels: Line, columns: Size, air_temperature: F32, edit marks: [Mar
   var measured_count = 0, seen_count = 0, land_count = 0
   for word in first..end {
     var measured: u64 = 0, obscured: u64 = 0, water: u64 = 0, lush: u64 = 0, bare: u64 = 0
+    var cool: u64 = 0, hot: u64 = 0
     for part in 0..word_size / group_size {
       shift = part * group_size
       group = pixels.group(word * word_size + shift)
@@ -122,11 +146,13 @@ simd fn mark(pixels: Line, columns: Size, air_temperature: F32, edit marks: [Mar
       water |= u64(masks.bitmask_x16(k => group.pixel(k).is_water())) << shift
       lush |= u64(masks.bitmask_x16(k => is_lush(group.pixel(k)))) << shift
       bare |= u64(masks.bitmask_x16(k => is_bare(group.pixel(k)))) << shift
+      cool |= u64(masks.bitmask_x16(k => group.temperature[k] < extremes.wet_below)) << shift
+      hot |= u64(masks.bitmask_x16(k => group.temperature[k] >= extremes.dry_from)) << shift
     }
 
     seen = measured & ~obscured
     land = seen & ~water
-    marks[word] = Marks { land, lush, bare }
+    marks[word] = Marks { land, lush, bare, extreme: (lush & cool) | (bare & hot) }
     measured_count += measured.count_ones()
     seen_count += seen.count_ones()
     land_count += land.count_ones()
@@ -148,17 +174,24 @@ pub type Finder {
   columns: Size,
   rows: Size,
   air_temperature: F32,
+  extremes: Extremes,
   lines: List<Line>,         // the last `margin + 1` rows that were read, by their remainders
   marks: List<List<Marks>>,  // likewise for the last `square_rows`, with a spare word at the end
   pub readonly census: Census = Census {},
   pub readonly candidates: Candidates = Candidates.empty(),
 }
 
-pub fn Finder.new(columns: Size, rows: Size, air_temperature: F32) -> Finder {
+pub fn Finder.new(
+  columns: Size,
+  rows: Size,
+  air_temperature: F32,
+  extremes: Extremes = Extremes.all(),
+) -> Finder {
   Finder {
     columns,
     rows,
     air_temperature,
+    extremes,
     lines: List.filled_by(min(margin + 1, rows), _ => Line.new(columns)),
     marks: List.filled(square_rows, List.filled(columns.ceil_div(word_size) + 1, Marks {})),
   }
@@ -184,7 +217,10 @@ simd fn Finder.count_row(edit self, row: Size) {
   var west: u64 = 0, here = land_in_all(@marks, first)
   for word in first..end {
     east = land_in_all(@marks, word + 1)
-    var found = eroded(west, here, east) & (marks[word].lush | marks[word].bare)
+    inland = eroded(west, here, east)
+    @candidates.wet_count += (inland & marks[word].lush).count_ones()
+    @candidates.dry_count += (inland & marks[word].bare).count_ones()
+    var found = inland & marks[word].extreme
     while found != 0 {
       column = word * word_size + masks.first_set_bit(found)
       @candidates.count(pixels.pixel(column), column, row, @air_temperature)
@@ -208,35 +244,64 @@ pub fn Finder.search<E>(edit self, rows: Rows, read_row: fn(Size, edit Line) fai
   for row in top..min(rows.end + margin, @rows) {
     edit pixels = @lines[row % (margin + 1)]
     read_row(row, edit pixels)
-    census = mark(pixels, @columns, @air_temperature, edit @marks[row % square_rows])
+    census = mark(pixels, @columns, @air_temperature, @extremes, edit @marks[row % square_rows])
     if rows.start <= row < rows.end { @census = @census.plus(census) }
     if row >= top + 2 * margin { @count_row(row - margin) }
   }
 }
 
-// Returns a candidate with the temperature of the one at `rank`, where the coolest is at 0.
-fn candidate_at(bins: [Bin], rank: Int) -> Reference {
+// The step of the wet candidate at `rank`, where the coolest is at 0, if it's in a bin.
+fn Candidates.wet_step(self, rank: Int) -> Int? {
   var passed = 0
-  for bin in bins {
-    passed += bin.count
-    if passed > rank {
-      return bin.first else panic("a bin that was counted has a candidate")
-    }
+  for step in 0..step_count {
+    passed += @bins[first_wet_bin + step].count
+    if passed > rank { return step }
   }
 
-  panic("the rank is below the number of candidates")
+  none
+}
+
+// Likewise for the dry ones, where the hottest is at 0.
+fn Candidates.dry_step(self, rank: Int) -> Int? {
+  var passed = 0
+  for step in reverse 0..step_count {
+    passed += @bins[first_dry_bin + step].count
+    if passed > rank { return step }
+  }
+
+  none
+}
+
+fn kelvins_at(step: Int) -> F32 { surface.min_temperature + F32(step) / steps_per_kelvin }
+
+// From the candidates of a sample of a scene. A kind that the sample lacks isn't limited.
+pub fn Candidates.guess_extremes(self) -> Extremes {
+  Extremes {
+    wet_below: kelvins_at((@wet_step(@wet_count / guess_ratio) else step_count - 1) + 1),
+    dry_from: kelvins_at(@dry_step(@dry_count / guess_ratio) else 0),
+  }
+}
+
+fn Candidates.wet_reference(self) -> Reference? {
+  @bins[first_wet_bin + try @wet_step(@wet_count.ceil_div(outlier_ratio))].first
+}
+
+fn Candidates.dry_reference(self) -> Reference? {
+  @bins[first_dry_bin + try @dry_step(@dry_count.ceil_div(outlier_ratio))].first
+}
+
+// False if the extremes that were searched for left out a reference.
+pub fn Candidates.can_choose(self) -> Bool {
+  min(@wet_count, @dry_count) < min_candidates
+    or (@wet_reference() is not none and @dry_reference() is not none)
 }
 
 pub fn Candidates.choose(self) -> References {
-  wet_bins = @bins[first_wet_bin..first_dry_bin]
-  dry_bins = @bins[first_dry_bin..]
-  wet_count = wet_bins.sum(bin => bin.count)
-  dry_count = dry_bins.sum(bin => bin.count)
-  if wet_count < min_candidates { fail Refusal.too_few_wet(wet_count) }
-  if dry_count < min_candidates { fail Refusal.too_few_dry(dry_count) }
+  if @wet_count < min_candidates { fail Refusal.too_few_wet(@wet_count) }
+  if @dry_count < min_candidates { fail Refusal.too_few_dry(@dry_count) }
 
-  wet = candidate_at(wet_bins, wet_count.ceil_div(outlier_ratio))
-  dry = candidate_at(dry_bins, dry_count - 1 - dry_count.ceil_div(outlier_ratio))
+  wet = @wet_reference() else panic("the search took in the wet reference")
+  dry = @dry_reference() else panic("the search took in the dry reference")
   contrast = dry.pixel.temperature - wet.pixel.temperature
   if contrast >= min_contrast {
     References { wet, dry }

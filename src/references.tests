@@ -118,6 +118,20 @@ test "in sections, the choice is that of sorting the whole scene" (seed: u64, cu
   expect ends.census.plus(middle.census).land == pixels.count(pixel => pixel.is_land(summer_air))
 
   chosen = candidates.choose()
+
+  // A search of any extremes either makes the same choice, or knows that it can't choose.
+  guess = Extremes {
+    wet_below: 300.0 + F32(rng.below(6)) / 16.0,
+    dry_from: 329.0 - F32(rng.below(6)) / 16.0,
+  }
+
+  for extremes in [guess, candidates.guess_extremes()] {
+    var limited = Finder.new(width, rows, summer_air, extremes)
+    limited.search_in(pixels, 0, rows)
+    expect limited.candidates.can_choose() or extremes == guess
+    if limited.candidates.can_choose() { expect limited.candidates.choose() == chosen }
+  }
+
   wet = plain_candidates(pixels, width, pixel => pixel.greenness > 0.5)
   dry = plain_candidates(pixels, width, pixel => pixel.greenness < 0.5).reversed()
   expect candidates.bins.sum(bin => bin.count) == wet.size + dry.size

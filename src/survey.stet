@@ -5,7 +5,7 @@ import ./crew
 import ./energy { Balance, Micrometers }
 import ./grid { Rows }
 import ./picture
-import ./references { Candidates, Finder }
+import ./references { Candidates, Extremes, Finder }
 import ./scene { Reader, Scene }
 import ./surface { Census }
 import ./tally { Tally }
@@ -14,21 +14,22 @@ import ./tally { Tally }
 const search_pixels = 1 << 21
 const min_search_rows = 16
 
+// The sample for a guess at the extremes is one row in this many, up to a limit.
+const rows_per_sample = 384
+const max_samples = 64
+
 // The second pass holds this many bands' results, which is enough to keep the cores busy.
 const bands_per_batch = 32
 
 // What the first pass finds.
 pub data Inspection { census: Census, candidates: Candidates }
 
-pub fn inspect(input: Scene) -> Inspection {
+fn search(input: Scene, sections: [Rows], extremes: Extremes) -> Inspection {
   frame = input.frame
-  sections = frame.sections(max(frame.rows_holding(search_pixels), min_search_rows))
+  air_temperature = F32(input.weather.air_temperature())
   parts = crew.share(
     sections.size,
-    () => (
-      Finder.new(frame.columns, frame.rows, F32(input.weather.air_temperature())),
-      Reader.new(),
-    ),
+    () => (Finder.new(frame.columns, frame.rows, air_temperature, extremes), Reader.new()),
     (edit state, job) => {
       edit reader = state.1
       state.0.search(sections[job], (row, edit pixels) => reader.read(input, row, edit pixels))
@@ -42,6 +43,24 @@ pub fn inspect(input: Scene) -> Inspection {
   }
 
   whole
+}
+
+fn guess_extremes(input: Scene) -> Extremes {
+  count = min(input.frame.rows / rows_per_sample, max_samples)
+  if count == 0 { return Extremes.all() }
+
+  sample = List.filled_by(count, index => {
+    start = (2 * index + 1) * input.frame.rows / (2 * count)
+    Rows { start, end: start + 1 }
+  })
+
+  search(input, sample, Extremes.all()).candidates.guess_extremes()
+}
+
+pub fn inspect(input: Scene) -> Inspection {
+  sections = input.frame.sections(max(input.frame.rows_holding(search_pixels), min_search_rows))
+  found = search(input, sections, guess_extremes(input))
+  if found.candidates.can_choose() { found } else { search(input, sections, Extremes.all()) }
 }
 
 simd fn millimeters(used: [Micrometers]) -> List<F32> {
