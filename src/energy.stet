@@ -10,8 +10,9 @@
 // the references, by its leaf cover, since dry soil shows between the leaves of a thin crop.
 //
 // plain.tests has the same physics in its textbook form.
-import cpu/simd
-import ./surface { Band, Pixel }
+import cpu/simd512
+import ./fit { Fit, Ground }
+import ./surface { Pixel }
 import ./vector_math { atan, ln }
 import ./weather { Weather }
 
@@ -33,13 +34,17 @@ const full_greenness: F32 = 0.85
 
 // In W/m². A pixel's evaporation is a share of at least this much, so that the share doesn't jump
 // about as its available energy nears zero.
-const min_pixel_energy: F32 = 10.0
+pub const min_pixel_energy: F32 = 10.0
 
 // In W/m². With less at the dry reference, it isn't the sun that makes it hot.
 const min_dry_energy: F32 = 50.0
 
-// Pixels are worked on this many at a time, which stay in the fastest cache.
-const block_size = 256
+// The air is settled over this many pixels at a time.
+const block_size = 64
+
+// The heating is fitted up to this many times the dry reference's warmth. Hardly any land that's
+// hotter evaporates anything.
+const fitted_contrasts: F32 = 1.5
 
 // The heating of watered crops is tabled at this many steps from the wet reference to the dry.
 const table_steps = 1024
@@ -52,13 +57,6 @@ pub type Micrometers = u16
 pub const open_water: Micrometers = 65_534
 pub const unseen: Micrometers = 65_535  // cloud, shadow or a missing pixel
 
-pub inline fn is_estimate(used: Micrometers) -> Bool { used < open_water }
-
-// For each pixel, what it used, and what its crop would use if it were well watered. `needed` is 0
-// where no crop is seen.
-pub data Estimates { used: List<Micrometers>, needed: List<Micrometers> }
-  where needed.size == used.size
-
 pub data TooLittleSun { available: F32 }
 
 TooLittleSun is Shown {
@@ -70,7 +68,7 @@ TooLittleSun is Shown {
 
 // All that the estimate for a pixel needs to know of the scene.
 pub type Balance {
-  air_temperature: F32,
+  pub readonly air_temperature: F32,
   sunlight: F32,        // W/m²
   sky_longwave: F32,    // W/m²
   heat_transfer: F32,   // the air's heat capacity, times the wind and von Kármán's constant squared
@@ -86,25 +84,27 @@ pub type Balance {
 }
 
 // `min`, `max` and `clamp` take several vector instructions, to pass on a NaN. These take one.
-inline fn at_least(x: F32, low: F32) -> F32 {
+pub inline fn at_least(x: F32, low: F32) -> F32 {
   if x > low { x } else { low }
 }
 
-inline fn at_most(x: F32, high: F32) -> F32 {
+pub inline fn at_most(x: F32, high: F32) -> F32 {
   if x < high { x } else { high }
 }
 
 // The share of the ground that leaves cover.
-inline fn cover(pixel: Pixel) -> F32 {
-  share = (pixel.greenness - bare_greenness) * (1.0 / (full_greenness - bare_greenness))
+pub inline fn cover_at(greenness: F32) -> F32 {
+  share = (greenness - bare_greenness) * (1.0 / (full_greenness - bare_greenness))
   at_most(at_least(share, 0.0), 1.0)
 }
 
+inline fn cover(pixel: Pixel) -> F32 { cover_at(pixel.greenness) }
+
 // In meters, from that of bare soil to that of a crop a meter tall.
-inline fn roughness(leaves: F32) -> F32 { 0.005 + 0.115 * leaves }
+pub inline fn roughness(leaves: F32) -> F32 { 0.005 + 0.115 * leaves }
 
 // The net radiation, less what goes into the soil (Bastiaanssen 2000), in W/m².
-inline fn Balance.available_energy(self, pixel: Pixel) -> F32 {
+pub inline fn Balance.available_energy(self, pixel: Pixel) -> F32 {
   emissivity = 0.95 + 0.03 * cover(pixel)
   temperature_squared = pixel.temperature * pixel.temperature
   radiated = stefan_boltzmann * temperature_squared * temperature_squared
@@ -151,14 +151,14 @@ inline fn Air.start(
   edit self,
   lane: Int,
   temperature: F32,
-  leaves: F32,
+  roughness_length: F32,
   gradient: F32,
   buoyancy: F32,
 ) {
   require 0 <= lane < block_size
 
   @gradient[lane] = gradient
-  @roughness[lane] = roughness(leaves)
+  @roughness[lane] = roughness_length
   @richardson[lane] = buoyancy * gradient / temperature
   @instability[lane] = @richardson[lane] * (-5.0 - 7.0 * ln(@roughness[lane]))
 }
@@ -169,7 +169,8 @@ inline fn Air.start(
 //
 // Each profile is a long chain of roots and divisions. In a short loop of its own, the processor
 // overlaps the chains of several vectors, so don't merge these loops.
-inline fn Air.settle(edit self) {
+simd fn Air.settle(edit self) {
+  simd512.enable()
   for _ in 0..4 {
     for k in 0..block_size { @wind[k] = wind_profile(@instability[k], @roughness[k]) }
     for k in 0..block_size {
@@ -195,7 +196,7 @@ fn Balance.dry_gradient(self, pixel: Pixel) -> F32 {
   var low: F32 = 0.0, high: F32 = 1024.0, air = Air {}
   for _ in 0..40 {
     middle = (low + high) / 2.0
-    air.start(0, pixel.temperature, cover(pixel), middle, @buoyancy)
+    air.start(0, pixel.temperature, roughness(cover(pixel)), middle, @buoyancy)
     air.settle()
     if @heating(air, 0) < available { low = middle } else { high = middle }
   }
@@ -211,7 +212,7 @@ fn Balance.table_watered_heating(self) -> [F32; table_steps + 1] {
       bareness = F32(first + lane) / F32(table_steps)
       temperature = @watered_temperature(bareness)
       leaves = @wet_cover - bareness * (@wet_cover - @dry_cover)
-      air.start(lane, temperature, leaves, @gradient(temperature), @buoyancy)
+      air.start(lane, temperature, roughness(leaves), @gradient(temperature), @buoyancy)
     }
 
     air.settle()
@@ -244,8 +245,13 @@ pub fn Balance.calibrate(day: Weather, wet: Pixel, dry: Pixel) -> Balance {
   balance
 }
 
+// In kelvins above the wet reference.
+pub inline fn Balance.warmth(self, temperature: F32) -> F32 {
+  at_least(temperature - @wet_temperature, 0.0)
+}
+
 inline fn Balance.gradient(self, temperature: F32) -> F32 {
-  @gradient_per_kelvin * at_least(temperature - @wet_temperature, 0.0)
+  @gradient_per_kelvin * @warmth(temperature)
 }
 
 // The share of a pixel's available energy that evaporates water.
@@ -269,35 +275,90 @@ inline fn Balance.watered_fraction(self, pixel: Pixel) -> F32 {
   @evaporative_fraction(Pixel { ..pixel, temperature: @watered_temperature(bareness) }, heating)
 }
 
+// The day's net radiation, as the micrometers that it could evaporate.
+pub inline fn Balance.daily_energy(self, pixel: Pixel) -> F32 {
+  at_least((1.0 - pixel.reflectance) * @daily_sunlight - @daily_loss, 0.0)
+}
+
+pub inline fn is_crop(land: Pixel) -> Bool { land.greenness >= crop_greenness }
+
+// The whole micrometers that a crop would use if it were well watered.
+pub inline fn Balance.need(self, crop: Pixel) -> F32 {
+  (@daily_energy(crop) * @watered_fraction(crop) + 0.5).floor()
+}
+
 inline fn rounded(micrometers: F32) -> Micrometers {
   u16((micrometers + 0.5).to_int_clamped(0, Int(open_water) - 1))
 }
 
-// Every lane does the whole sum, and the answers for pixels that aren't land are thrown away.
-pub simd fn Balance.estimate(self, band: Band) -> Estimates {
-  simd.enable_gathers()
-  var used = List.filled(band.size(), unseen), needed = List.filled(band.size(), u16(0))
-  var air = Air {}
-  for start in 0..band.size() by block_size {
-    lanes = min(block_size, band.size() - start)
-    for lane in 0..lanes {
-      pixel = band.pixel(start + lane)
-      air.start(lane, pixel.temperature, cover(pixel), @gradient(pixel.temperature), @buoyancy)
+// The pixels of a block, laid out for vectors.
+type Block {
+  temperature: [F32; block_size] = [0.0; block_size],
+  greenness: [F32; block_size] = [0.0; block_size],
+  reflectance: [F32; block_size] = [0.0; block_size],
+}
+
+inline fn Block.pixel(self, lane: Int) -> Pixel {
+  require 0 <= lane < block_size
+
+  Pixel {
+    temperature: @temperature[lane],
+    greenness: @greenness[lane],
+    reflectance: @reflectance[lane],
+  }
+}
+
+// What each pixel of land used. This is the slow way, which `Estimator` has to agree with. The
+// lanes that are left over do the sum too, and their answers are thrown away.
+pub simd fn Balance.settled_use(self, land: [Pixel]) -> List<Micrometers> {
+  simd512.enable()
+  var used = List<Micrometers>(), air = Air {}, block = Block {}, depths = [u16(0); block_size]
+  for pixels in land.chunks(block_size) {
+    for lane, pixel in pixels {
+      block.temperature[lane] = pixel.temperature
+      block.greenness[lane] = pixel.greenness
+      block.reflectance[lane] = pixel.reflectance
+    }
+
+    for k in 0..block_size {
+      pixel = block.pixel(k)
+      air.start(
+        k,
+        pixel.temperature,
+        roughness(cover(pixel)),
+        @gradient(pixel.temperature),
+        @buoyancy,
+      )
     }
 
     air.settle()
-    for lane in 0..lanes {
-      pixel = band.pixel(start + lane)
-      is_land = pixel.is_land(@air_temperature)
-      is_seen = pixel.is_seen(@air_temperature)
-      is_crop = is_land & (pixel.greenness >= crop_greenness)
-      daily_energy = at_least((1.0 - pixel.reflectance) * @daily_sunlight - @daily_loss, 0.0)
-      use = rounded(daily_energy * @evaporative_fraction(pixel, @heating(air, lane)))
-      need = rounded(daily_energy * @watered_fraction(pixel))
-      used[start + lane] = if is_land { use } else if is_seen { open_water } else { unseen }
-      needed[start + lane] = if is_crop { need } else { 0 }
+    for k in 0..block_size {
+      pixel = block.pixel(k)
+      depths[k] = rounded(@daily_energy(pixel) * @evaporative_fraction(pixel, @heating(air, k)))
     }
+
+    used.extend(depths[..pixels.size])
   }
 
-  Estimates { used, needed }
+  used
+}
+
+fn Balance.heatings(self, grounds: [Ground]) -> List<F32> {
+  var heatings = List<F32>(), air = Air {}
+  for block in grounds.chunks(block_size) {
+    for lane, ground in block {
+      gradient = @gradient_per_kelvin * ground.warmth
+      air.start(lane, @wet_temperature + ground.warmth, ground.roughness, gradient, @buoyancy)
+    }
+
+    air.settle()
+    for lane in 0..block.size { heatings.push(@heating(air, lane)) }
+  }
+
+  heatings
+}
+
+pub fn Balance.fit_heating(self) -> Fit {
+  most = Ground { warmth: fitted_contrasts * @contrast, roughness: roughness(1.0) }
+  Fit.of(roughness(0.0), most, grounds => @heatings(grounds))
 }

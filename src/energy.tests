@@ -1,12 +1,28 @@
 import random
+import ./estimator { Estimator }
+import ./line { Line }
 import ./plain
-import ./samples { cloud, dry_soil, gap, lake, summer, thirsty_crop, watered_crop }
-import ./weather { Day, Overpass }
+import ./samples { cloud, draw_pixel, dry_soil, gap, lake, summer, thirsty_crop, watered_crop }
+import ./weather { Overpass }
 
 const tolerance_mm = 0.01
 
+data Estimates { used: List<Micrometers>, needed: List<Micrometers> }
+
+// These are the estimates that the program makes, by the fit.
+fn estimates_of(balance: Balance, pixels: [Pixel]) -> Estimates {
+  var row = Estimator.new(balance, pixels.size), into = Line.new(pixels.size)
+  var map = List.filled(estimator.map_room(pixels.size), u8(0))
+  samples.fill_line(edit into, pixels)
+  row.estimate(into, edit map)
+  Estimates {
+    used: List.filled_by(pixels.size, column => row.used_at(column)),
+    needed: List.filled_by(pixels.size, column => u16(row.tally(column, column + 1).needed)),
+  }
+}
+
 fn summer_estimates(pixels: [Pixel]) -> Estimates {
-  Balance.calibrate(summer(), watered_crop, dry_soil).estimate(Band.of(pixels))
+  estimates_of(Balance.calibrate(summer(), watered_crop, dry_soil), pixels)
 }
 
 test "the wet reference evaporates all of the day's net radiation, and the dry one nothing" {
@@ -55,60 +71,22 @@ test "a scene with the sun too low is refused" {
   expect Balance.calibrate(dusk, watered_crop, dry_soil) fails TooLittleSun { .. }
 }
 
-// One draw in three is an end of the range.
-fn draw(edit rng: random.Rng, low: F64, high: F64) -> F64 {
-  low + (high - low) * (1.5 * rng.float() - 0.25).clamp(0.0, 1.0)
-}
-
-fn draw_weather(edit rng: random.Rng) -> Weather {
-  air_c = draw(edit rng, -60.0, 60.0)
-  Weather {
-    ..summer(),
-    elevation_m: draw(edit rng, -500.0, 9000.0),
-    vapor_pressure_kpa: draw(edit rng, 0.01, 8.0),
-    overpass: Overpass {
-      air_c,
-      wind_m_s: draw(edit rng, 0.0, 1.0).powi(3) * 60.0,
-      sunlight_w_m2: draw(edit rng, 0.0, 1500.0),
-    },
-    day: Day { min_c: air_c, max_c: air_c, sunlight_mj_m2: draw(edit rng, 0.1, 50.0) },
-  }
-}
-
-fn draw_pixel(edit rng: random.Rng, coolest: F32, hottest: F32) -> Pixel {
-  Pixel {
-    temperature: F32(draw(edit rng, F64(coolest), F64(hottest))),
-    greenness: F32(draw(edit rng, 0.0, 1.0)),
-    reflectance: F32(draw(edit rng, 0.0, 0.449)),
-  }
-}
-
 test "estimates match the plain version's, in any weather that's accepted" (seed: u64) {
   var rng = random.new(seed)
-  day = draw_weather(edit rng)
+  (day, wet, dry) = samples.draw_conditions(edit rng)
   air = F32(day.air_temperature())
-  wet = Pixel {
-    ..draw_pixel(edit rng, air - 14.0, air + 10.0),
-    greenness: F32(draw(edit rng, 0.65, 1.0)),
-  }
-
-  dry = Pixel {
-    ..draw_pixel(edit rng, wet.temperature + 5.0, wet.temperature + 50.0),
-    greenness: F32(draw(edit rng, 0.0, 0.25)),
-  }
-
   balance = Balance.calibrate(day, wet, dry) catch _ {
     expect plain.available_energy(day, dry) < 50.01
     return
   }
 
   var pixels = List<Pixel>()
-  for i in 0..block_size + 37 {
+  for i in 0..293 {
     pixels.push(draw_pixel(edit rng, air - 14.0, if i % 5 > 0 { dry.temperature } else { 399.9 }))
   }
 
   model = plain.Model.new(day, wet, dry)
-  estimates = balance.estimate(Band.of(pixels))
+  estimates = estimates_of(balance, pixels)
   for i, pixel in pixels {
     if not pixel.is_land(air) {
       expect estimates.used[i] == if pixel.is_seen(air) { open_water } else { unseen }

@@ -1,12 +1,13 @@
-// A polynomial that stands in for a scene's heating, at about a tenth of the cost.
+// A polynomial that stands in for a scene's heating, at a small part of the cost.
 //
 // Heating depends only on a pixel's roughness and its warmth, which is its kelvins above the wet
-// reference. Heating per kelvin is a smooth function of the logarithm of the one and the fourth
-// root of the other, so least squares can fit it nearly to an F32's precision. How nearly is
+// reference. Heating per kelvin is a smooth function of the warmth's logarithm and the roughness's
+// fourth root, so least squares can fit it nearly to an F32's precision. How nearly is
 // measured.
 import arrays
 import math { pi }
-import ./vector_math { ln }
+import cpu/simd512
+import ./vector_math { fused_ln, ln }
 
 // For each power of the roughness, the number of powers of the warmth. They have to be in falling
 // order. More terms would only fit the rounding in the exact heating.
@@ -45,29 +46,76 @@ pub type Fit {
   error_per_watt: F32 = 0.0,
 }
 
-// Where the polynomial is evaluated. Finding that is a long chain of operations, which goes faster
-// in a loop of its own.
+// These two say where the polynomial is evaluated. A warmth has to be at most `max_warmth`.
 pub inline fn Fit.warmth_position(self, warmth: F32) -> F32 {
-  @warmth.position(ln(warmth + warmth_offset))
+  @warmth.position(fused_ln(warmth + warmth_offset))
 }
 
 pub inline fn Fit.roughness_position(self, roughness: F32) -> F32 {
   @roughness.position(roughness.sqrt().sqrt())
 }
 
-inline fn Fit.row(self, power: Int, u: F32) -> F32 {
-  require 0 <= power < 8
+// Several vectors are multiplied out side by side, since each one's steps wait for each other.
+const vectors = 4
+const lanes = 16
+pub const batch_size = vectors * lanes
 
-  var sum = @coefficients[power][term_counts[power] - 1]
-  for i in reverse 0..term_counts[power] - 1 { sum = sum.mul_add(u, @coefficients[power][i]) }
-  sum
+type Batch = [[F32; lanes]; vectors]
+
+inline fn batch_at(numbers: [F32], at: Size) -> Batch {
+  part = numbers[at..][..batch_size]
+  var batch = [[F32(0); lanes]; vectors]
+  for j in 0..vectors {
+    for k in 0..lanes { batch[j][k] = part[j * lanes + k] }
+  }
+
+  batch
 }
 
-// In W/m² for each kelvin, at the positions of a warmth up to `max_warmth` and of a roughness.
-pub inline fn Fit.heating_per_kelvin(self, u: F32, v: F32) -> F32 {
-  var sum = @row(7, u)
-  for power in reverse 0..7 { sum = sum.mul_add(v, @row(power, u)) }
-  sum
+// The terms with one power of the roughness, as a polynomial in `u` alone.
+inline fn Fit.terms(self, power: Int, u: Batch) -> Batch {
+  var sums = [[@coefficients[power][term_counts[power] - 1]; lanes]; vectors]
+  for i in reverse 0..term_counts[power] - 1 {
+    for j in 0..vectors {
+      for k in 0..lanes {
+        sums[j][k] = sums[j][k].mul_add(u[j][k], @coefficients[power][i])
+      }
+    }
+  }
+
+  sums
+}
+
+inline fn Fit.add_terms(self, edit sums: Batch, power: Int, u: Batch, v: Batch) {
+  terms = @terms(power, u)
+  for j in 0..vectors {
+    for k in 0..lanes { sums[j][k] = sums[j][k].mul_add(v[j][k], terms[j][k]) }
+  }
+}
+
+// Replaces each warmth's position with the heating, in W/m² for each kelvin.
+pub simd fn Fit.evaluate(self, edit warmths: [F32], roughnesses: [F32]) {
+  require roughnesses.size == warmths.size, warmths.size % batch_size == 0
+
+  simd512.enable()
+  for at in 0..warmths.size by batch_size {
+    u = batch_at(warmths, at)
+    v = batch_at(roughnesses, at)
+
+    // The powers are written out, so that each one's count of terms is a constant.
+    var sums = @terms(7, u)
+    @add_terms(edit sums, 6, u, v)
+    @add_terms(edit sums, 5, u, v)
+    @add_terms(edit sums, 4, u, v)
+    @add_terms(edit sums, 3, u, v)
+    @add_terms(edit sums, 2, u, v)
+    @add_terms(edit sums, 1, u, v)
+    @add_terms(edit sums, 0, u, v)
+    edit part = warmths[at..][..batch_size]
+    for j in 0..vectors {
+      for k in 0..lanes { part[j * lanes + k] = sums[j][k] }
+    }
+  }
 }
 
 // How far a fitted heating may be from the exact one, in W/m².
@@ -76,10 +124,12 @@ pub inline fn Fit.error(self, heating: F32) -> F32 {
 }
 
 simd fn Fit.heatings(self, grounds: [Ground]) -> List<F32> {
-  grounds.map(ground => {
-    (u, v) = (@warmth_position(ground.warmth), @roughness_position(ground.roughness))
-    ground.warmth * @heating_per_kelvin(u, v)
-  })
+  var us = grounds.map(ground => @warmth_position(ground.warmth))
+  var vs = grounds.map(ground => @roughness_position(ground.roughness))
+  us.grow_to(grounds.size.round_up(batch_size), 0.0)
+  vs.grow_to(us.size, 0.0)
+  @evaluate(edit us, vs)
+  List.filled_by(grounds.size, i => grounds[i].warmth * us[i])
 }
 
 fn Fit.warmth_at(self, u: F64) -> F32 { F32(@warmth.value_at(u).exp() - F64(warmth_offset)).abs() }

@@ -158,20 +158,3 @@ pub simd fn Header.normalize(self, edit bytes: [u8]) {
     bytes.store_le32(i * bytes_per_pixel, if is_missing { F32.nan().bits() } else { bits })
   }
 }
-
-// Converts part of a .flt file to numbers, with NaN for those that it marks as missing.
-pub simd fn Header.decode(self, bytes: [u8]) -> List<F32> {
-  require bytes.size % bytes_per_pixel == 0
-
-  bytes.load_le32s(bits => {
-    value = F32.from_bits(if @is_big_endian { bits.swap_bytes() } else { bits })
-    if value == @no_data { F32.nan() } else { value }
-  })
-}
-
-// Converts numbers to part of a .flt file, whose header is `Frame.header_text`.
-pub simd fn encode(values: [F32]) -> List<u8> {
-  var bytes = List.filled(values.size * bytes_per_pixel, u8(0))
-  for i, value in values { bytes.store_le32(i * bytes_per_pixel, value.bits()) }
-  bytes
-}

@@ -1,3 +1,7 @@
+import ./samples { encode }
+
+fn Header.decode(self, bytes: [u8]) -> List<F32> { samples.decode(self, copy bytes) }
+
 const sample = "NCOLS 4\r\nnrows\t3\r\n\r\nxllcorner 500000\r\nyllcorner 3.2e6\r\ncellsize 30\r\n"
 const frame = Frame { columns: 4, rows: 3, west: 500_000.0, south: 3_200_000.0, cell_size: 30.0 }
 

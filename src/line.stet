@@ -18,6 +18,7 @@ pub data Span { start: Size, end: Size } where start <= end
 // there. Zeros, which are missing too, follow the last column, so that a group can start at any
 // pixel.
 pub data Line { temperature: List<u8>, greenness: List<u8>, reflectance: List<u8>, span: Span }
+  where greenness.size == temperature.size and reflectance.size == temperature.size
 
 pub fn Line.new(columns: Size) -> Line {
   size = (columns.round_up(word_size) + group_size) * bytes_per_pixel
@@ -29,7 +30,7 @@ pub fn Line.new(columns: Size) -> Line {
   }
 }
 
-inline fn number_at(bytes: [u8], column: Int) -> F32 {
+pub inline fn number_at(bytes: [u8], column: Int) -> F32 {
   F32.from_bits(bytes.load_le32(column * bytes_per_pixel))
 }
 

@@ -5,7 +5,7 @@ import server/scenarios {
 import ./grid { Frame }
 import ./plain
 import ./samples { cloud, dry_soil, gap, lake, summer_json, thirsty_crop, watered_crop }
-import ./surface { Band, Pixel }
+import ./surface { Pixel }
 
 // Each pixel is a hectare, so a millimeter on it is 10 m³.
 const frame = Frame { columns: 30, rows: 12, west: 0.0, south: 0.0, cell_size: 100.0 }
@@ -18,12 +18,11 @@ fn valley(column: Int, row: Int) -> Pixel {
 }
 
 fn write_grids(area: Frame, pixel_at: fn(Int, Int) -> Pixel, folder: Str = "scene") {
-  band = Band.of(
+  pixels =
     List.filled_by(area.columns * area.rows, at => pixel_at(at % area.columns, at / area.columns))
-  )
-  write_file("{folder}/temperature.flt", grid.encode(band.temperature))
-  write_file("{folder}/greenness.flt", grid.encode(band.greenness))
-  write_file("{folder}/reflectance.flt", grid.encode(band.reflectance))
+  write_file("{folder}/temperature.flt", samples.encode(pixels.map(pixel => pixel.temperature)))
+  write_file("{folder}/greenness.flt", samples.encode(pixels.map(pixel => pixel.greenness)))
+  write_file("{folder}/reflectance.flt", samples.encode(pixels.map(pixel => pixel.reflectance)))
   for name in ["temperature", "greenness", "reflectance"] {
     write_file("{folder}/{name}.hdr", area.header_text())
   }
@@ -150,10 +149,46 @@ test "the references don't depend on the rows that are sampled" with scenarios {
   })
 }
 
+test "a wide scene with margins reads the same in either byte order, with any mark for its gaps"
+    with scenarios {
+  wide = Frame { ..frame, columns: 2100, rows: 6 }
+  (mark, order): (F32, Str) = each((0.5, "LSBFIRST"), (-9999.0, "MSBFIRST"))
+  with_valley(() => {
+    write_grids(wide, (column, row) => if column < 2000 + row {
+      gap
+    } else {
+      valley(column % 30, 5)
+    })
+
+    expected = (run_scene(), read_file_bytes("out/water_use.flt"))
+    expect expected.0.stdout.starts_with(
+      "Pixels: 585 land, 0 open water, 0 cloud or shadow, 12,015 missing"
+    )
+
+    // The same gaps are now in another grid.
+    write_grids(wide, (column, row) => if column < 2000 + row {
+      Pixel { ..watered_crop, greenness: mark }
+    } else {
+      valley(column % 30, 5)
+    })
+
+    write_file(
+      "scene/greenness.hdr",
+      wide.header_text().replace("-9999", "{mark}").replace("LSBFIRST", order),
+    )
+    if order == "MSBFIRST" {
+      bytes = read_file_bytes("scene/greenness.flt") else panic("there's a grid")
+      write_file("scene/greenness.flt", bytes.chunks(4).map(number => number.reversed()).flatten())
+    }
+
+    expect (run_scene(), read_file_bytes("out/water_use.flt")) == expected
+  })
+}
+
 // Returns the map's millimeters, with NaN where it has none.
 fn read_map() -> List<F32> {
   header = grid.Header.parse(read_file("out/water_use.hdr") else panic("there's a header"))
-  header.decode(read_file_bytes("out/water_use.flt") else panic("there's a map"))
+  samples.decode(header, read_file_bytes("out/water_use.flt") else panic("there's a map"))
 }
 
 test "the map has the plain version's estimate for land, and nothing elsewhere" with scenarios {

@@ -69,7 +69,13 @@ fn districts_along(runs: [Run], frame: Frame) -> List<Int> {
 }
 
 // Adds the picture's line for the next row, if it has one. `runs` are that row's.
-pub fn Painter.add_row(edit self, row: Size, used: [Micrometers], runs: [Run], zones: Zones) {
+pub fn Painter.add_row(
+  edit self,
+  row: Size,
+  runs: [Run],
+  zones: Zones,
+  used_at: fn(Int) -> Micrometers,
+) {
   step = stride(@frame)
   if row % step != 0 { return }
 
@@ -82,7 +88,7 @@ pub fn Painter.add_row(edit self, row: Size, used: [Micrometers], runs: [Run], z
   var to_west = here[0]
   for i, district in here {
     is_boundary = district != to_west or district != @above[i]
-    @shades.push(if is_boundary { boundary_shade } else { shade_of(used[i * step]) })
+    @shades.push(if is_boundary { boundary_shade } else { shade_of(used_at(i * step)) })
     to_west = district
   }
 

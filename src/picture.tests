@@ -13,7 +13,7 @@ test "a line shows water, cloud and where a district starts" {
   var zones = Zones.new(frame, 1), painter = Painter.new(frame)
   zones.add([Polygon { rings: [ring] }])
   used = [energy.open_water, energy.unseen, 0, 100, 100]
-  painter.add_row(1, used, zones.runs(Rows { start: 1, end: 2 })[0], zones)
+  painter.add_row(1, zones.runs(Rows { start: 1, end: 2 })[0], zones, column => used[column])
   expect painter.shades == [water_shade, unseen_shade, 0, boundary_shade, 2]
 }
 
@@ -24,7 +24,7 @@ test "a district's northern edge is drawn, wherever the painter starts" {
   zones.add([Polygon { rings: [ring] }])
   first = each(0..3)
   for i, runs in zones.runs(Rows { start: first, end: 3 }) {
-    painter.add_row(first + i, [0], runs, zones)
+    painter.add_row(first + i, runs, zones, _ => 0)
   }
 
   expect painter.shades == [0, boundary_shade, u8(0)][first..]

@@ -1,7 +1,9 @@
 // Inputs that the tests of several modules share.
+import random
+import ./grid { Header }
 import ./line { Line }
 import ./surface { Pixel }
-import ./weather { Weather }
+import ./weather { Day, Overpass, Weather }
 
 // A clear, hot day on an irrigated plain. The air is at 303.15 K.
 pub const summer_json = `
@@ -34,4 +36,60 @@ pub fn fill_line(edit into: Line, pixels: [Pixel]) {
   }
 
   into.trim(pixels.size)
+}
+
+// Converts numbers to a little-endian .flt file.
+pub fn encode(values: [F32]) -> List<u8> {
+  values.flat_map(value => value.bits().le_bytes().list())
+}
+
+// Converts a .flt file to numbers, with NaN for those that it marks as missing.
+pub fn decode(header: Header, take bytes: List<u8>) -> List<F32> {
+  header.normalize(edit bytes)
+  bytes.load_le32s(bits => F32.from_bits(bits))
+}
+
+// One draw in three is an end of the range.
+fn draw(edit rng: random.Rng, low: F64, high: F64) -> F64 {
+  low + (high - low) * (1.5 * rng.float() - 0.25).clamp(0.0, 1.0)
+}
+
+fn draw_weather(edit rng: random.Rng) -> Weather {
+  air_c = draw(edit rng, -60.0, 60.0)
+  Weather {
+    ..summer(),
+    elevation_m: draw(edit rng, -500.0, 9000.0),
+    vapor_pressure_kpa: draw(edit rng, 0.01, 8.0),
+    overpass: Overpass {
+      air_c,
+      wind_m_s: draw(edit rng, 0.0, 1.0).powi(3) * 60.0,
+      sunlight_w_m2: draw(edit rng, 0.0, 1500.0),
+    },
+    day: Day { min_c: air_c, max_c: air_c, sunlight_mj_m2: draw(edit rng, 0.1, 50.0) },
+  }
+}
+
+pub fn draw_pixel(edit rng: random.Rng, coolest: F32, hottest: F32) -> Pixel {
+  Pixel {
+    temperature: F32(draw(edit rng, F64(coolest), F64(hottest))),
+    greenness: F32(draw(edit rng, 0.0, 1.0)),
+    reflectance: F32(draw(edit rng, 0.0, 0.449)),
+  }
+}
+
+// Any weather that's accepted, with a wet and a dry reference.
+pub fn draw_conditions(edit rng: random.Rng) -> (Weather, Pixel, Pixel) {
+  day = draw_weather(edit rng)
+  air = F32(day.air_temperature())
+  wet = Pixel {
+    ..draw_pixel(edit rng, air - 14.0, air + 10.0),
+    greenness: F32(draw(edit rng, 0.65, 1.0)),
+  }
+
+  dry = Pixel {
+    ..draw_pixel(edit rng, wet.temperature + 5.0, wet.temperature + 50.0),
+    greenness: F32(draw(edit rng, 0.0, 0.25)),
+  }
+
+  (day, wet, dry)
 }

@@ -5,7 +5,7 @@ import ./districts { District }
 import ./grid { Frame, Header, Rows }
 import ./line { Line, Span }
 import ./skimming { Skimmer }
-import ./surface { Band }
+import ./surface
 import ./weather { Weather }
 import ./zones { Zones }
 
@@ -68,15 +68,6 @@ fn Layer.open_matching(folder: Path, name: Str, frame: Frame) -> Layer {
   }
 
   layer
-}
-
-fn Layer.read(self, rows: Rows) -> List<F32> {
-  row_bytes = @header.frame.columns * grid.bytes_per_pixel
-  bytes = @file.read_exact(rows.start * row_bytes, (rows.end - rows.start) * row_bytes) catch e {
-    fail BadInput { message: e.unquoted() }
-  }
-
-  @header.decode(bytes else fail bad_input(@file.name, "it shrank while it was being read"))
 }
 
 fn skim(file: io.File, edit zones: Zones) -> List<District>? {
@@ -193,12 +184,4 @@ pub fn Reader.read(edit self, input: Scene, row: Size, edit line: Line) {
   line.trim(input.frame.columns)
   input.greenness.read_span(row, line.span, edit @greenness, edit line.greenness)
   input.reflectance.read_span(row, line.span, edit @reflectance, edit line.reflectance)
-}
-
-pub fn Scene.read(self, rows: Rows) -> Band {
-  Band {
-    temperature: @temperature.read(rows),
-    greenness: @greenness.read(rows),
-    reflectance: @reflectance.read(rows),
-  }
 }

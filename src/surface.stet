@@ -7,26 +7,6 @@ pub const max_temperature: F32 = 400.0
 // `temperature` is in kelvins, `greenness` is NDVI and `reflectance` is albedo.
 pub data Pixel { temperature: F32, greenness: F32, reflectance: F32 }
 
-// The pixels of some whole rows, one after another.
-pub data Band { temperature: List<F32>, greenness: List<F32>, reflectance: List<F32> }
-  where greenness.size == temperature.size and reflectance.size == temperature.size
-
-pub fn Band.of(pixels: [Pixel]) -> Band {
-  Band {
-    temperature: pixels.map(pixel => pixel.temperature),
-    greenness: pixels.map(pixel => pixel.greenness),
-    reflectance: pixels.map(pixel => pixel.reflectance),
-  }
-}
-
-pub inline fn Band.size(self) -> Size { @temperature.size }
-
-pub inline fn Band.pixel(self, at: Int) -> Pixel {
-  require 0 <= at < @temperature.size
-
-  Pixel { temperature: @temperature[at], greenness: @greenness[at], reflectance: @reflectance[at] }
-}
-
 // These tests use `&` and `|` so that vector loops can call them without branching.
 
 // A missing number is NaN, which is in no range.

@@ -2,7 +2,9 @@
 import cores
 import io
 import ./crew
-import ./energy { Balance, Micrometers }
+import ./energy { Balance }
+import ./estimator { Estimator, map_room }
+import ./line { Line }
 import ./grid { Rows }
 import ./picture
 import ./references { Candidates, Extremes, Finder }
@@ -63,28 +65,26 @@ pub fn inspect(input: Scene) -> Inspection {
   if found.candidates.can_choose() { found } else { search(input, sections, Extremes.all()) }
 }
 
-simd fn millimeters(used: [Micrometers]) -> List<F32> {
-  used.map(depth => if energy.is_estimate(depth) { F32(depth) / 1000.0 } else { grid.no_data })
-}
-
 // What the second pass makes of a band. There's a tally for each run, beside its district.
 data Part { map: List<u8>, shades: List<u8>, tallies: List<(Size, Tally)> }
 
-fn estimate_band(input: Scene, balance: Balance, rows: Rows) -> Part {
-  estimates = balance.estimate(input.read(rows))
+fn estimate_band(input: Scene, fresh: Estimator, rows: Rows) -> Part {
+  columns = input.frame.columns
+  row_bytes = columns * grid.bytes_per_pixel
+  var estimator = copy fresh, reader = Reader.new(), pixels = Line.new(columns)
   var painter = picture.Painter.new(input.frame), tallies = List<(Size, Tally)>()
+  var map = List.filled((rows.end - rows.start - 1) * row_bytes + map_room(columns), u8(0))
   for index, runs in input.zones.runs(rows) {
-    offset = index * input.frame.columns
-    painter.add_row(rows.start + index, estimates.used[offset..], runs, input.zones)
+    reader.read(input, rows.start + index, edit pixels)
+    estimator.estimate(pixels, edit map[index * row_bytes..])
+    painter.add_row(rows.start + index, runs, input.zones, column => estimator.used_at(column))
     for run in runs {
-      (start, end) = (offset + run.start, offset + run.end)
-      tallies.push(
-        (run.district, Tally.of(estimates.used[start..end], estimates.needed[start..end]))
-      )
+      tallies.push((run.district, estimator.tally(run.start, run.end)))
     }
   }
 
-  Part { map: grid.encode(millimeters(estimates.used)), shades: painter.shades, tallies }
+  map.truncate((rows.end - rows.start) * row_bytes)
+  Part { map, shades: painter.shades, tallies }
 }
 
 // The picture's pixels, and a tally for each district.
@@ -93,8 +93,9 @@ pub data Outcome { shades: List<u8> = [], tallies: List<Tally> = [] }
 // The second pass. It gives the bytes of the map's .flt file to `write`.
 pub fn estimate(input: Scene, balance: Balance, write: fn([u8]) fails io.Error) -> Outcome {
   var shades = List<u8>(), tallies = List.filled(input.districts.size, Tally {})
+  fresh = Estimator.new(balance, input.frame.columns)
   for batch in input.bands().chunks(bands_per_batch) {
-    for part in cores.map(batch, rows => estimate_band(input, balance, rows)) {
+    for part in cores.map(batch, rows => estimate_band(input, fresh, rows)) {
       write(part.map)
       shades.extend(part.shades)
       for (district, tally) in part.tallies { tallies[district] = tallies[district].plus(tally) }

@@ -7,17 +7,28 @@ const root_half_bits: u32 = 0x3f35_04f3
 const fraction_bits = 23
 const exponent_bias: F32 = 127.0
 
-// For a positive, normal x. The error is below 1e-6 of the result, or of 1 if that's larger.
-pub inline fn ln(x: F32) -> F32 {
-  // Split x into 2^exponent * mantissa, with the mantissa between the roots of 1/2 and 2.
+// Splits x into 2^exponent * mantissa, with the mantissa between the roots of 1/2 and 2. Returns
+// the exponent, and the s for which the mantissa's logarithm is 2 atanh(s).
+inline fn reduced(x: F32) -> (F32, F32) {
   shifted = x.bits() +% (one_bits - root_half_bits)
   exponent = F32(i32(shifted >> fraction_bits)) - exponent_bias
   mantissa = F32.from_bits((shifted & ((1 << fraction_bits) - 1)) + root_half_bits)
+  (exponent, (mantissa - 1.0) / (mantissa + 1.0))
+}
 
-  // This is the series for 2 atanh(s).
-  s = (mantissa - 1.0) / (mantissa + 1.0)
+// For a positive, normal x. The error is below 1e-6 of the result, or of 1 if that's larger.
+pub inline fn ln(x: F32) -> F32 {
+  (exponent, s) = reduced(x)
   square = s * s
   exponent * ln_2 + s * (2.0 + square * (0.6666667 + square * (0.4 + square * 0.2857143)))
+}
+
+// The same in fewer instructions, which may round differently.
+pub inline fn fused_ln(x: F32) -> F32 {
+  (exponent, s) = reduced(x)
+  square = s * s
+  series = square.mul_add(square.mul_add(square.mul_add(0.2857143, 0.4), 0.6666667), 2.0)
+  exponent.mul_add(ln_2, s * series)
 }
 
 // For x from -1 to 1. The error is below 2e-5 (Abramowitz and Stegun 4.4.47).
@@ -32,6 +43,7 @@ test "ln is close to the library's, over every exponent" {
     x = F32.from_bits(u32(bits))
     exact = F64(x).ln()
     expect (F64(ln(x)) - exact).abs() <= 1e-6 * max(exact.abs(), 1.0)
+    expect (F64(fused_ln(x)) - exact).abs() <= 1e-6 * max(exact.abs(), 1.0)
   }
 }
 

@@ -1,0 +1,283 @@
+// Estimates a scene a row at a time, with the answers that settling the air over every pixel gives.
+//
+// A pixel's use is rounded to whole micrometers, so the fitted heating gives the same answer unless
+// it lands within the fit's error of a half. Only those few pixels have their air settled.
+//
+// Each stage is a short loop of its own, which lets the processor overlap several of its passes.
+import arrays
+import masks
+import cpu/simd
+import cpu/simd512
+import ./energy { Balance, Micrometers, at_least, at_most }
+import ./fit { Fit }
+import ./grid { bytes_per_pixel }
+import ./line { Line, Span, group_size, number_at, word_size }
+import ./tally { Tally }
+
+// The last few roundings of the two ways to a pixel's use can differ by this share of it.
+const rounding_error: F32 = 4e-7
+
+// The heating is fitted for this many pixels at a time, which stay in the fastest cache.
+const tile_size = 8 * fit.batch_size
+
+// A lane can add up its share of this many pixels' micrometers, and still be exact as an F32.
+const pixels_per_sum = 256 * group_size
+
+const unseen = F32(energy.unseen)
+const open_water = F32(energy.open_water)
+
+type Lanes = [F32; group_size]
+
+const zeros: Lanes = [0.0; group_size]
+
+const lane_numbers: Lanes =
+  arrays.map([0, 1, 2, 3, 4, 5, 6, 7, 8, 9, 10, 11, 12, 13, 14, 15], k => F32(k))
+
+// What's known of each pixel in a row's span.
+type Estimates {
+  used: List<F32>,    // whole micrometers, or `unseen` or `open_water`
+  needed: List<F32>,  // whole micrometers, or 0 where no crop is seen
+  crops: List<u8>,    // a bit for each pixel that's a crop
+  doubts: List<u8>,   // a bit for each pixel whose air has to be settled
+}
+
+// Each core has its own. It holds the estimates of the last row that it was given.
+pub type Estimator {
+  balance: Balance,
+  fit: Fit,
+  columns: Size,
+  span: Span = Span { start: 0, end: 0 },
+  row: Estimates,
+}
+
+pub fn Estimator.new(balance: Balance, columns: Size) -> Estimator {
+  padded = columns.round_up(word_size)
+  row = Estimates {
+    used: List.filled(padded + group_size, unseen),
+    needed: List.filled(padded + group_size, 0.0),
+    crops: List.filled(padded / 8, 0),
+    doubts: List.filled(padded / 8, 0),
+  }
+
+  Estimator { balance, fit: balance.fit_heating(), columns, row }
+}
+
+// For any whole number that fits a u16, this is exactly its quotient by 1000. The second factor is
+// what the F32 nearest to 0.001 is off by.
+inline fn millimeters(micrometers: F32) -> F32 {
+  micrometers.mul_add(0.001, micrometers * -4.749745e-11)
+}
+
+inline fn lanes_at(numbers: [F32], at: Int) -> Lanes {
+  part = numbers[at..][..group_size]
+  var lanes = zeros
+  for k in 0..group_size { lanes[k] = part[k] }
+  lanes
+}
+
+inline fn store_lanes(edit numbers: [F32], at: Int, lanes: Lanes) {
+  edit part = numbers[at..][..group_size]
+  for k in 0..group_size { part[k] = lanes[k] }
+}
+
+inline fn store_in_map(edit map: [u8], column: Int, lanes: Lanes) {
+  edit part = map[column * bytes_per_pixel..][..group_size * bytes_per_pixel]
+  for k in 0..group_size { part.store_le32(k * bytes_per_pixel, lanes[k].bits()) }
+}
+
+simd fn fill_with_no_data(edit map: [u8], start: Size, end: Size) {
+  for column in start..end by group_size {
+    store_in_map(edit map, column, [grid.no_data; group_size])
+  }
+}
+
+// Sets the heating per kelvin of each pixel in the span.
+simd fn fit_heatings(balance: Balance, curve: Fit, pixels: Line, edit heatings: [F32]) {
+  simd512.enable()
+  var roughnesses = [F32(0); tile_size]
+  for start in pixels.span.start..pixels.span.end by tile_size {
+    size = min(tile_size, pixels.span.end - start)
+    temperatures = pixels.temperature[start * bytes_per_pixel..][..size * bytes_per_pixel]
+    greennesses = pixels.greenness[start * bytes_per_pixel..][..size * bytes_per_pixel]
+    edit tile = heatings[start..][..size]
+    for i in 0..size {
+      warmth = at_most(balance.warmth(number_at(temperatures, i)), curve.max_warmth)
+      tile[i] = curve.warmth_position(warmth)
+      leaves = energy.cover_at(number_at(greennesses, i))
+      roughnesses[i] = curve.roughness_position(energy.roughness(leaves))
+    }
+
+    curve.evaluate(edit tile, roughnesses[..size])
+  }
+}
+
+// Replaces the heatings in `row.used` with each pixel's use, and marks where that may be wrong.
+// Every lane does the whole sum, and the answers for pixels that aren't land are thrown away.
+simd fn divide_energy(
+  balance: Balance,
+  curve: Fit,
+  pixels: Line,
+  edit row: Estimates,
+  edit map: [u8],
+) {
+  simd512.enable()
+  air = balance.air_temperature
+  edit used = row.used[..]
+  edit crops = row.crops[..]
+  edit doubts = row.doubts[..]
+  for index in pixels.span.start / group_size..pixels.span.end / group_size {
+    column = index * group_size
+    group = pixels.group(column)
+    per_kelvin = lanes_at(used, column)
+
+    // `reach` is how far the true use may be from `depths`.
+    var warmths = zeros, unrounded = zeros, depths = zeros, reach = zeros
+    for k in 0..group_size {
+      pixel = group.pixel(k)
+      warmths[k] = balance.warmth(pixel.temperature)
+      heating = per_kelvin[k] * at_most(warmths[k], curve.max_warmth)
+      available = balance.available_energy(pixel)
+      per_watt = balance.daily_energy(pixel) / at_least(available, energy.min_pixel_energy)
+      unrounded[k] = at_least((available - heating) * per_watt, 0.0)
+      depths[k] = unrounded[k].round_half_even()
+      rounded_by = unrounded[k].mul_add(rounding_error, (unrounded[k] - depths[k]).abs())
+      reach[k] = curve.error(heating).mul_add(per_watt, rounded_by)
+    }
+
+    // Beyond the fit there's more heating than it says, which leaves only a use of 0 certain.
+    beyond = masks.bitmask_x16(k => (warmths[k] > curve.max_warmth) & (unrounded[k] > 0.0))
+    close = masks.bitmask_x16(k => reach[k] < 0.5)
+    land = masks.bitmask_x16(k => group.pixel(k).is_land(air))
+    doubts.store_le16(2 * index, land & (beyond | ~close))
+    crops.store_le16(2 * index, land & masks.bitmask_x16(k => energy.is_crop(group.pixel(k))))
+
+    var codes = zeros, values = zeros
+    for k in 0..group_size {
+      (is_land, is_seen) = (group.pixel(k).is_land(air), group.pixel(k).is_seen(air))
+      codes[k] = if is_land { depths[k] } else if is_seen { open_water } else { unseen }
+      values[k] = if is_land { millimeters(depths[k]) } else { grid.no_data }
+    }
+
+    store_lanes(edit used, column, codes)
+    store_in_map(edit map, column, values)
+  }
+}
+
+// Sets the need of each pixel in the span. The groups that have a crop are listed first, since a
+// branch that skipped the others would often be mispredicted.
+simd fn find_needs(balance: Balance, pixels: Line, edit row: Estimates) {
+  simd512.enable()
+  simd.enable_gathers()
+  (first, end) = (pixels.span.start / group_size, pixels.span.end / group_size)
+  var columns = List.filled(end - first, u32(0)), count = 0
+  for index in first..end {
+    columns[count] = u32(index * group_size)
+    count += Int(row.crops.load_le16(2 * index) != 0)
+  }
+
+  used = row.used[..]
+  edit needed = row.needed[..]
+  needed[pixels.span.start..pixels.span.end].fill(0.0)
+  for column in columns[..count] {
+    group = pixels.group(column)
+    depths = lanes_at(used, column)
+    var needs = zeros
+    for k in 0..group_size {
+      need = balance.need(group.pixel(k))
+      needs[k] = if (depths[k] < open_water) & energy.is_crop(group.pixel(k)) { need } else { 0.0 }
+    }
+
+    store_lanes(edit needed, column, needs)
+  }
+}
+
+simd fn Estimator.doubtful_columns(self) -> List<Int> {
+  var columns = List<Int>()
+  for word in @span.start / word_size..@span.end / word_size {
+    var bits = @row.doubts.load_le64(8 * word)
+    while bits != 0 {
+      columns.push(word * word_size + masks.first_set_bit(bits))
+      bits = masks.clear_first_set_bit(bits)
+    }
+  }
+
+  columns
+}
+
+// The bytes that `estimate` may write for a row, which is a little more than the row.
+pub fn map_room(columns: Size) -> Size { columns.round_up(word_size) * bytes_per_pixel }
+
+// Estimates a row, and puts its part of the map's .flt file at the start of `map`.
+pub fn Estimator.estimate(edit self, pixels: Line, edit map: [u8]) {
+  require map.size >= map_room(@columns)
+
+  @span = pixels.span
+  fill_with_no_data(edit map, 0, @span.start)
+  fill_with_no_data(edit map, @span.end, @columns)
+  fit_heatings(@balance, @fit, pixels, edit @row.used)
+  divide_energy(@balance, @fit, pixels, edit @row, edit map)
+  find_needs(@balance, pixels, edit @row)
+
+  columns = @doubtful_columns()
+  for i, depth in @balance.settled_use(columns.map(column => pixels.pixel(column))) {
+    @row.used[columns[i]] = F32(depth)
+    map.store_le32(columns[i] * bytes_per_pixel, millimeters(F32(depth)).bits())
+  }
+}
+
+pub inline fn Estimator.used_at(self, column: Int) -> Micrometers {
+  if not (@span.start <= column < @span.end) { return energy.unseen }
+  u16(@row.used[column].to_int(0, Int(energy.unseen)) else panic("a use is whole micrometers"))
+}
+
+inline fn total(sums: Lanes) -> Int {
+  var wholes = [i32(0); group_size], sum: i32 = 0
+  for k in 0..group_size { wholes[k] = i32(sums[k].to_int_clamped(0, 1 << 24)) }
+  for k in 0..group_size { sum += wholes[k] }
+  Int(sum)
+}
+
+// The shortfall is summed pixel by pixel, since a flooded field does nothing for a dry one.
+simd fn tally_within(used: [F32], needed: [F32], start: Size, end: Size) -> Tally {
+  require end - start <= pixels_per_sum, needed.size == used.size
+
+  simd512.enable()
+  var used_sums = zeros, needed_sums = zeros, short_sums = zeros, unseen_count = 0, crop_count = 0
+  var left = [F32(end - start); group_size]
+  for column in start..end by group_size {
+    var depths = lanes_at(used, column), needs = lanes_at(needed, column)
+    for k in 0..group_size {
+      // A lane that's past the end counts as open water, which is in no sum.
+      depths[k] = if lane_numbers[k] < left[k] { depths[k] } else { open_water }
+      needs[k] = if lane_numbers[k] < left[k] { needs[k] } else { 0.0 }
+      left[k] -= F32(group_size)
+      used_sums[k] += if depths[k] < open_water { depths[k] } else { 0.0 }
+      needed_sums[k] += needs[k]
+      short_sums[k] += at_least(needs[k] - depths[k], 0.0)
+    }
+
+    unseen_count += masks.bitmask_x16(k => depths[k] == unseen).count_ones()
+    crop_count += masks.bitmask_x16(k => needs[k] > 0.0).count_ones()
+  }
+
+  Tally {
+    pixels: end - start,
+    unseen: unseen_count,
+    crop: crop_count,
+    used: total(used_sums),
+    needed: total(needed_sums),
+    short: total(short_sums),
+  }
+}
+
+// Sums the columns from `start` up to `end` of the row that was estimated last.
+pub fn Estimator.tally(self, start: Size, end: Size) -> Tally {
+  (first, last) = (max(start, @span.start), min(end, @span.end))
+  outside = end - start - max(last - first, 0)
+  var sum = Tally { pixels: outside, unseen: outside }
+  for from in first..last by pixels_per_sum {
+    sum = sum.plus(tally_within(@row.used, @row.needed, from, min(from + pixels_per_sum, last)))
+  }
+
+  sum
+}

@@ -1,0 +1,115 @@
+import random
+import ./samples { cloud, dry_soil, gap, lake, summer, watered_crop }
+import ./surface { Pixel }
+
+// The plain version settles the air over every pixel.
+fn plain_used(balance: Balance, pixels: [Pixel]) -> List<Micrometers> {
+  settled = balance.settled_use(pixels)
+  List.filled_by(pixels.size, i => if pixels[i].is_land(balance.air_temperature) {
+    settled[i]
+  } else if pixels[i].is_seen(balance.air_temperature) {
+    energy.open_water
+  } else {
+    energy.unseen
+  })
+}
+
+fn plain_needed(balance: Balance, pixel: Pixel) -> Micrometers {
+  if not pixel.is_land(balance.air_temperature) or pixel.greenness < 0.3 { return 0 }
+  u16(balance.need(pixel).to_int() else panic("a need is a number"))
+}
+
+fn plain_tally(used: [Micrometers], needed: [Micrometers]) -> Tally {
+  var sum = Tally { pixels: used.size }
+  for i, depth in used {
+    sum.unseen += Int(depth == energy.unseen)
+    sum.crop += Int(needed[i] > 0)
+    sum.used += if depth < energy.open_water { Int(depth) } else { 0 }
+    sum.needed += Int(needed[i])
+    sum.short += max(Int(needed[i]) - Int(depth), 0)
+  }
+
+  sum
+}
+
+// Checks the row's estimates, its map, and its tally whole and in two parts.
+fn Estimator.check(edit self, edit into: Line, pixels: [Pixel], cut: Size) {
+  var map = List.filled(map_room(pixels.size), u8(7))
+  samples.fill_line(edit into, pixels)
+  @estimate(into, edit map)
+
+  used = plain_used(@balance, pixels)
+  needed = pixels.map(pixel => plain_needed(@balance, pixel))
+  for column, depth in used {
+    expect @used_at(column) == depth
+    expect number_at(map, column)
+      == if depth < energy.open_water { F32(depth) / 1000.0 } else { -9999.0 }
+  }
+
+  expect @tally(0, pixels.size) == plain_tally(used, needed)
+  expect @tally(0, cut) == plain_tally(used[..cut], needed[..cut])
+  expect @tally(cut, pixels.size) == plain_tally(used[cut..], needed[cut..])
+}
+
+test "rows come out exactly as if the air were settled over every pixel, in any weather" (
+  seed: u64,
+) {
+  var rng = random.new(seed)
+  (day, wet, dry) = samples.draw_conditions(edit rng)
+  balance = Balance.calibrate(day, wet, dry) catch _ { return }
+  width = 1 + rng.below(700)
+  var estimator = Estimator.new(balance, width), into = Line.new(width)
+  for _ in 0..2 {
+    var pixels = List<Pixel>()
+    for i in 0..width {
+      land = samples.draw_pixel(
+        edit rng,
+        wet.temperature - 2.0,
+        if i % 5 > 0 { dry.temperature } else { 399.9 },
+      )
+      pixels.push(if rng.below(10) > 0 { land } else { [cloud, lake, gap][rng.below(3)] })
+    }
+
+    pixels[..rng.below(width) / 2].fill(gap)
+    pixels[width - rng.below(width) / 2..].fill(gap)
+    estimator.check(edit into, pixels, rng.below(width + 1))
+  }
+}
+
+fn summer_balance() -> Balance { Balance.calibrate(summer(), watered_crop, dry_soil) }
+
+test "a long row is exact too, and few of its pixels need their air settled" {
+  var rng = random.new(1)
+  width = 3 * pixels_per_sum + 5
+  var estimator = Estimator.new(summer_balance(), width)
+  var into = Line.new(width)
+  var pixels = List<Pixel>()
+  for _ in 0..width { pixels.push(samples.draw_pixel(edit rng, 300.0, 325.0)) }
+  estimator.check(edit into, pixels, 100)
+  expect 0 < estimator.doubtful_columns().size < width / 25
+}
+
+test "a row with nothing in it, after one that's full, has no estimates" {
+  var estimator = Estimator.new(summer_balance(), 70), into = Line.new(70)
+  for pixel in [watered_crop, gap] { estimator.check(edit into, List.filled(70, pixel), 3) }
+}
+
+test "millimeters are exactly what a division gives" {
+  for depth in 0..65_536 { expect millimeters(F32(depth)) == F32(depth) / 1000.0 }
+}
+
+test "only land uses water, and one field's surplus doesn't hide another's shortfall" {
+  used = [7000.0, 2000.0, 500.0, open_water, unseen].list() + zeros.list()
+  needed = [F32(5000), 6000.0, 0.0, 0.0, 0.0].list() + zeros.list()
+  expect tally_within(used, needed, 0, 5)
+    == Tally { pixels: 5, unseen: 1, crop: 2, used: 9500, needed: 11_000, short: 4000 }
+}
+
+test "a tally can be taken in parts" (pairs: List<(u16, u16)>, cut: u8) {
+  (used, needed) =
+    (pairs.map(pair => F32(pair.0)) + zeros.list(), pairs.map(pair => F32(pair.1)) + zeros.list())
+  at = min(Int(cut), pairs.size)
+  whole = tally_within(used, needed, 0, pairs.size)
+  expect tally_within(used, needed, 0, at).plus(tally_within(used, needed, at, pairs.size)) == whole
+  expect whole == plain_tally(pairs.map(pair => pair.0), pairs.map(pair => pair.1))
+}
