@@ -1,6 +1,7 @@
 // fieldwater SCENE OUT
 import cli
 import io
+import ./draft
 import ./energy { Balance }
 import ./ledger { Ledger }
 import ./picture
@@ -29,8 +30,13 @@ fn publish(input: Scene, balance: Balance, out: Path, preface: Str) {
   // If this run fails partway, no file of an earlier one is left to pass for its own.
   for name in ["districts.csv", "water_use.png", "water_use.hdr"] { io.remove("{out}/{name}") }
 
-  var outcome = survey.Outcome {}
-  io.save_with("{out}/water_use.flt", add => { outcome = survey.estimate(input, balance, add) })
+  outcome = draft.save(
+    out,
+    "water_use.flt",
+    "{out}/water_use.flt",
+    input.frame.file_size(),
+    map => survey.estimate(input, balance, map),
+  )
   io.save("{out}/water_use.hdr", input.frame.header_text())
   io.save("{out}/water_use.png", picture.encode(outcome.shades, input.frame))
 

@@ -1,4 +1,4 @@
-// A scene's folder. Its grids are read a band of rows at a time, so they needn't fit in memory.
+// A scene's folder. Its grids are read a row at a time, so they needn't fit in memory.
 import io
 import json
 import ./districts { District }
@@ -9,8 +9,8 @@ import ./surface
 import ./weather { Weather }
 import ./zones { Zones }
 
-// A band has about this many pixels. It's enough that the rows which bands share hardly count.
-const band_pixels = 1 << 18
+// A band, which is one job of the second pass, has about this many pixels.
+const band_pixels = 1 << 19
 
 // A row with fewer columns isn't worth a read of its own, and is copied from a block of rows.
 const min_direct_columns = 2048

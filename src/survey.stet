@@ -1,12 +1,11 @@
-// The passes over a scene. Each works on bands, on all cores, and gathers their results in order.
-import cores
-import io
+// The passes over a scene. Each shares out its rows among all the cores.
 import ./crew
+import ./draft { Draft }
 import ./energy { Balance }
 import ./estimator { Estimator, map_room }
 import ./line { Line }
 import ./grid { Rows }
-import ./picture
+import ./picture { Painter }
 import ./references { Candidates, Extremes, Finder }
 import ./scene { Reader, Scene }
 import ./surface { Census }
@@ -20,8 +19,11 @@ const min_search_rows = 16
 const rows_per_sample = 384
 const max_samples = 64
 
-// The second pass holds this many bands' results, which is enough to keep the cores busy.
-const bands_per_batch = 32
+// The map is written up to multiples of this, which the system can cache in large pieces.
+const write_bytes = 1 << 18
+
+// While other cores are writing, a core goes on until it holds this much of the map.
+const backlog_bytes = 2 * write_bytes
 
 // What the first pass finds.
 pub data Inspection { census: Census, candidates: Candidates }
@@ -65,42 +67,78 @@ pub fn inspect(input: Scene) -> Inspection {
   if found.candidates.can_choose() { found } else { search(input, sections, Extremes.all()) }
 }
 
-// What the second pass makes of a band. There's a tally for each run, beside its district.
-data Part { map: List<u8>, shades: List<u8>, tallies: List<(Size, Tally)> }
+// A core's part of the map that's yet to be written, which belongs at `at` in the file.
+type Backlog { bytes: List<u8>, size: Size = 0, at: Size = 0 }
 
-fn estimate_band(input: Scene, fresh: Estimator, rows: Rows) -> Part {
+// Writes the first `count` bytes, unless another core is writing and this can wait.
+fn Backlog.write(edit self, map: Draft, count: Size, insists: Bool) {
+  if count == 0 or not map.write_at(@at, @bytes[..count], insists) { return }
+  @bytes.copy_items(count, 0, @size - count)
+  @size -= count
+  @at += count
+}
+
+// What one core keeps during the second pass. `shades` has its parts of the picture, by their rows.
+type Worker {
+  reader: Reader,
+  pixels: Line,
+  estimator: Estimator,
+  backlog: Backlog,
+  tallies: List<Tally>,
+  shades: List<(Size, List<u8>)> = [],
+}
+
+fn Worker.new(input: Scene, balance: Balance) -> Worker {
   columns = input.frame.columns
-  row_bytes = columns * grid.bytes_per_pixel
-  var estimator = copy fresh, reader = Reader.new(), pixels = Line.new(columns)
-  var painter = picture.Painter.new(input.frame), tallies = List<(Size, Tally)>()
-  var map = List.filled((rows.end - rows.start - 1) * row_bytes + map_room(columns), u8(0))
+  room = min(backlog_bytes, input.frame.file_size()) + map_room(columns)
+  Worker {
+    reader: Reader.new(),
+    pixels: Line.new(columns),
+    estimator: Estimator.new(balance, columns),
+    backlog: Backlog { bytes: List.filled(room, u8(0)) },
+    tallies: List.filled(input.districts.size, Tally {}),
+  }
+}
+
+fn Worker.estimate(edit self, input: Scene, rows: Rows, map: Draft) {
+  row_bytes = input.frame.columns * grid.bytes_per_pixel
+  var painter = Painter.new(input.frame)
+  @backlog.at = rows.start * row_bytes
   for index, runs in input.zones.runs(rows) {
-    reader.read(input, rows.start + index, edit pixels)
-    estimator.estimate(pixels, edit map[index * row_bytes..])
-    painter.add_row(rows.start + index, runs, input.zones, column => estimator.used_at(column))
+    @reader.read(input, rows.start + index, edit @pixels)
+    @estimator.estimate(@pixels, edit @backlog.bytes[@backlog.size..])
+    painter.add_row(rows.start + index, runs, input.zones, column => @estimator.used_at(column))
     for run in runs {
-      tallies.push((run.district, estimator.tally(run.start, run.end)))
+      @tallies[run.district] = @tallies[run.district].plus(@estimator.tally(run.start, run.end))
     }
+
+    @backlog.size += row_bytes
+    aligned = max(@backlog.size - (@backlog.at + @backlog.size) % write_bytes, 0)
+    @backlog.write(map, aligned, insists: @backlog.size > backlog_bytes)
   }
 
-  map.truncate((rows.end - rows.start) * row_bytes)
-  Part { map, shades: painter.shades, tallies }
+  @backlog.write(map, @backlog.size, insists: true)
+  @shades.push((rows.start, painter.shades))
 }
 
 // The picture's pixels, and a tally for each district.
-pub data Outcome { shades: List<u8> = [], tallies: List<Tally> = [] }
+pub data Outcome { shades: List<u8>, tallies: List<Tally> }
 
-// The second pass. It gives the bytes of the map's .flt file to `write`.
-pub fn estimate(input: Scene, balance: Balance, write: fn([u8]) fails io.Error) -> Outcome {
-  var shades = List<u8>(), tallies = List.filled(input.districts.size, Tally {})
-  fresh = Estimator.new(balance, input.frame.columns)
-  for batch in input.bands().chunks(bands_per_batch) {
-    for part in cores.map(batch, rows => estimate_band(input, fresh, rows)) {
-      write(part.map)
-      shades.extend(part.shades)
-      for (district, tally) in part.tallies { tallies[district] = tallies[district].plus(tally) }
-    }
+// The second pass, which writes the map's .flt file.
+pub fn estimate(input: Scene, balance: Balance, map: Draft) -> Outcome {
+  bands = input.bands()
+  workers = crew.share(
+    bands.size,
+    () => Worker.new(input, balance),
+    (edit worker, job) => worker.estimate(input, bands[job], map),
+  )
+
+  var parts = List<(Size, List<u8>)>(), tallies = List.filled(input.districts.size, Tally {})
+  for worker in take workers {
+    for district, tally in worker.tallies { tallies[district] = tallies[district].plus(tally) }
+    parts.append(take worker.shades)
   }
 
-  Outcome { shades, tallies }
+  parts.sort_by(part => part.0)
+  Outcome { shades: parts.flat_map(part => part.1), tallies }
 }

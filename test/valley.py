@@ -90,3 +90,15 @@ for name in used:
 
 assert picture_size("one-out/water_use.png") == (600, 600)
 assert picture_size("many-out/water_use.png") == (1500, 1500)
+
+# A map that's a link is saved where the link leads, and an earlier one keeps its permissions.
+expected = Path("one-out/water_use.flt").read_bytes()
+os.mkdir("linked")
+os.symlink("today.flt", "linked/water_use.flt")
+os.chmod("one-out/water_use.flt", 0o640)
+for out in ("linked", "one-out"):
+    subprocess.run([os.environ["PROGRAM"], "one", out], check=True, stdout=subprocess.DEVNULL)
+assert Path("linked/water_use.flt").is_symlink() and Path("linked/today.flt").read_bytes() == expected
+assert os.stat("one-out/water_use.flt").st_mode & 0o777 == 0o640
+assert os.stat("many-out/water_use.flt").st_mode == os.stat("many-out/water_use.hdr").st_mode
+assert len(os.listdir("linked")) == 5 and len(os.listdir("one-out")) == 4
