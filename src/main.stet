@@ -3,6 +3,7 @@ import cli
 import io
 import ./draft
 import ./energy { Balance }
+import ./layout { Layout }
 import ./ledger { Ledger }
 import ./picture
 import ./references
@@ -23,7 +24,7 @@ Options is cli.Cli { scene as "SCENE", out as "OUT" }
 type Failure = refused(Text) | write_failed(Text)
 
 // Saves the results, and then prints `preface` and the tables.
-fn publish(input: Scene, balance: Balance, out: Path, preface: Str) {
+fn publish(input: Scene, plan: Layout, balance: Balance, out: Path, preface: Str) {
   io.make_folders(out)
   _lock = io.lock("{out}/")
 
@@ -35,12 +36,12 @@ fn publish(input: Scene, balance: Balance, out: Path, preface: Str) {
     "water_use.flt",
     "{out}/water_use.flt",
     input.frame.file_size(),
-    map => survey.estimate(input, balance, map),
+    map => survey.estimate(input, plan, balance, map),
   )
   io.save("{out}/water_use.hdr", input.frame.header_text())
   io.save("{out}/water_use.png", picture.encode(outcome.shades, input.frame))
 
-  book = Ledger.of(input.districts, outcome.tallies, input.frame)
+  book = Ledger.of(plan.districts, outcome.tallies, input.frame)
   io.save("{out}/districts.csv", report.district_csv(book, input.frame))
   io.with_stdout(add => {
     add("{preface}\n{report.district_table(book, input.frame)}\n{report.canal_table(book)}")
@@ -49,12 +50,12 @@ fn publish(input: Scene, balance: Balance, out: Path, preface: Str) {
 
 fn run(options: Options) {
   // A scene that's refused changes no file.
-  claim before publish(_, _, _, _) { references.Candidates.choose returned _ }
-  claim before publish(_, _, _, _) { Balance.calibrate returned _ }
+  claim before publish(_, _, _, _, _) { references.Candidates.choose returned _ }
+  claim before publish(_, _, _, _, _) { Balance.calibrate returned _ }
   claim never uses files except [files.read, publish]
 
   input = Scene.open(options.scene.path())
-  inspection = survey.inspect(input)
+  inspection = survey.inspect(input, options.scene.path())
   census = report.census_line(inspection.census)
   chosen = inspection.candidates.choose() catch e { fail Failure.refused("{e}\n{census}") }
   balance = Balance.calibrate(input.weather, chosen.wet.pixel, chosen.dry.pixel) catch e {
@@ -63,6 +64,7 @@ fn run(options: Options) {
 
   publish(
     input,
+    inspection.layout,
     balance,
     options.out.path(),
     census + report.reference_lines(chosen),

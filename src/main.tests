@@ -284,6 +284,15 @@ test "an input that can't be used is named" with scenarios {
   })
 }
 
+test "bad districts are reported, even in a scene that would be refused" with scenarios {
+  with_valley(() => {
+    write_grids(frame, (_, _) => cloud)
+    write_file("scene/districts.geojson", "\{}")
+    stderr = "fieldwater: districts.geojson: \"features\": is needed\n"
+    expect run_scene() == CommandResult { exit_code: 2, stderr }
+  })
+}
+
 test "grids that don't line up are refused" with scenarios {
   with_valley(() => {
     write_file("scene/reflectance.hdr", Frame { ..frame, west: 100.0 }.header_text())

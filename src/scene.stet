@@ -1,23 +1,13 @@
-// A scene's folder. Its grids are read a row at a time, so they needn't fit in memory.
+// A scene's weather and grids. The grids are read a row at a time, so they needn't fit in memory.
 import io
-import json
-import ./districts { District }
-import ./grid { Frame, Header, Rows }
+import ./grid { Frame, Header }
 import ./line { Line, Span }
-import ./skimming { Skimmer }
 import ./surface
 import ./weather { Weather }
-import ./zones { Zones }
-
-// A band, which is one job of the second pass, has about this many pixels.
-const band_pixels = 1 << 19
 
 // A row with fewer columns isn't worth a read of its own, and is copied from a block of rows.
 const min_direct_columns = 2048
 const block_bytes = 1 << 16
-
-// districts.geojson is read at least this many bytes at a time.
-const piece_bytes = 1 << 17
 
 // An input that can't be used, and why. The message starts with the file's name.
 pub data BadInput { message: Text }
@@ -31,16 +21,14 @@ type Layer { header: Header, file: io.File }
 pub type Scene {
   pub readonly frame: Frame,
   pub readonly weather: Weather,
-  pub readonly districts: List<District>,
-  pub readonly zones: Zones,
   temperature: Layer,
   greenness: Layer,
   reflectance: Layer,
 }
 
-fn bad_input(name: Str, reason: Str) -> BadInput { BadInput { message: "{name}: {reason}" } }
+pub fn bad_input(name: Str, reason: Str) -> BadInput { BadInput { message: "{name}: {reason}" } }
 
-fn read_file(folder: Path, name: Str) -> List<u8> {
+pub fn read_file(folder: Path, name: Str) -> List<u8> {
   io.read("{folder}/{name}") catch e { fail BadInput { message: e.unquoted() } }
 }
 
@@ -70,49 +58,6 @@ fn Layer.open_matching(folder: Path, name: Str, frame: Frame) -> Layer {
   layer
 }
 
-fn skim(file: io.File, edit zones: Zones) -> List<District>? {
-  var skimmer = Skimmer.new(), buffer = List.filled(piece_bytes, u8(0)), held = 0, at = 0
-  loop {
-    // Doubling keeps a long geometry from being tried more than a few times.
-    buffer.grow_to(2 * held, 0)
-    count = file.read_at(at, edit buffer[held..])
-    if count == 0 {
-      return if held == 0 { skimmer.finish() } else { none }
-    }
-
-    at += count
-    done = skimmer.add(buffer[..held + count], polygons => zones.add(polygons))
-    held += count - done
-    buffer.copy_items(done, 0, held)
-  }
-}
-
-// Returns none for any trouble. A pipe isn't opened, since it couldn't be read a second time.
-fn skim_districts(path: Path, edit zones: Zones) -> List<District>? {
-  {
-    stat = try io.stat(path)
-    if stat.kind is not :file or stat.size > json.max_size { return none }
-    file = io.open(path)
-    file.fail_if_changed(() => skim(file, edit zones))
-  } catch _ {
-    none
-  }
-}
-
-fn read_districts(folder: Path, frame: Frame) -> (List<District>, Zones) {
-  strip_height = frame.rows_holding(band_pixels)
-  var zones = Zones.new(frame, strip_height)
-  if skim_districts("{folder}/districts.geojson", edit zones) is some(all) { return (all, zones) }
-
-  zones = Zones.new(frame, strip_height)
-  geojson = read_file(folder, "districts.geojson")
-  all = districts.parse(geojson, polygons => zones.add(polygons)) catch e {
-    fail bad_input("districts.geojson", "{e}")
-  }
-
-  (all, zones)
-}
-
 pub fn Scene.open(folder: Path) -> Scene {
   weather_json = read_file(folder, "weather.json")
   day = Weather.parse(weather_json) catch e { fail bad_input("weather.json", "{e}") }
@@ -121,18 +66,8 @@ pub fn Scene.open(folder: Path) -> Scene {
   greenness = Layer.open_matching(folder, "greenness", frame)
   reflectance = Layer.open_matching(folder, "reflectance", frame)
 
-  (all, zones) = read_districts(folder, frame)
-  if zones.is_empty() {
-    fail bad_input(
-      "districts.geojson",
-      "no district is in the scene. Is it in the grids' projection?",
-    )
-  }
-
-  Scene { frame, weather: day, districts: all, zones, temperature, greenness, reflectance }
+  Scene { frame, weather: day, temperature, greenness, reflectance }
 }
-
-pub fn Scene.bands(self) -> List<Rows> { @frame.sections(@frame.rows_holding(band_pixels)) }
 
 // Some bytes of a file, from `start`.
 type Block { start: Size = 0, bytes: List<u8> = [] }

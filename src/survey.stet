@@ -3,13 +3,15 @@ import ./crew
 import ./draft { Draft }
 import ./energy { Balance }
 import ./estimator { Estimator, map_room }
-import ./line { Line }
 import ./grid { Rows }
+import ./layout { Layout, bands }
+import ./line { Line }
 import ./picture { Painter }
 import ./references { Candidates, Extremes, Finder }
 import ./scene { Reader, Scene }
 import ./surface { Census }
 import ./tally { Tally }
+import ./zones { Zones }
 
 // A job of the first pass has this much at least, so that the rows which jobs share hardly count.
 const search_pixels = 1 << 21
@@ -25,28 +27,34 @@ const write_bytes = 1 << 18
 // While other cores are writing, a core goes on until it holds this much of the map.
 const backlog_bytes = 2 * write_bytes
 
-// What the first pass finds.
-pub data Inspection { census: Census, candidates: Candidates }
+// What one core keeps during the first pass.
+type Searcher { finder: Finder, reader: Reader, layout: Layout? = none }
 
-fn search(input: Scene, sections: [Rows], extremes: Extremes) -> Inspection {
-  frame = input.frame
+fn Searcher.new(input: Scene, extremes: Extremes) -> Searcher {
   air_temperature = F32(input.weather.air_temperature())
-  parts = crew.share(
-    sections.size,
-    () => (Finder.new(frame.columns, frame.rows, air_temperature, extremes), Reader.new()),
-    (edit state, job) => {
-      edit reader = state.1
-      state.0.search(sections[job], (row, edit pixels) => reader.read(input, row, edit pixels))
-    },
+  finder = Finder.new(input.frame.columns, input.frame.rows, air_temperature, extremes)
+  Searcher { finder, reader: Reader.new() }
+}
+
+fn Searcher.search(edit self, input: Scene, rows: Rows) {
+  edit reader = @reader
+  @finder.search(rows, (row, edit pixels) => reader.read(input, row, edit pixels))
+}
+
+fn candidates_of(searchers: [Searcher]) -> Candidates {
+  var candidates = Candidates.empty()
+  for searcher in searchers { candidates.add(searcher.finder.candidates) }
+  candidates
+}
+
+fn search(input: Scene, sections: [Rows]) -> Candidates {
+  candidates_of(
+    crew.share(
+      sections.size,
+      () => Searcher.new(input, Extremes.all()),
+      (edit searcher, job) => searcher.search(input, sections[job]),
+    )
   )
-
-  var whole = Inspection { census: Census {}, candidates: Candidates.empty() }
-  for (finder, _) in parts {
-    whole.census = whole.census.plus(finder.census)
-    whole.candidates.add(finder.candidates)
-  }
-
-  whole
 }
 
 fn guess_extremes(input: Scene) -> Extremes {
@@ -58,13 +66,38 @@ fn guess_extremes(input: Scene) -> Extremes {
     Rows { start, end: start + 1 }
   })
 
-  search(input, sample, Extremes.all()).candidates.guess_extremes()
+  search(input, sample).guess_extremes()
 }
 
-pub fn inspect(input: Scene) -> Inspection {
+// What the first pass finds.
+pub data Inspection { census: Census, candidates: Candidates, layout: Layout }
+
+// The first job reads the districts in `folder`, while the other cores start on the grids.
+pub fn inspect(input: Scene, folder: Path) -> Inspection {
   sections = input.frame.sections(max(input.frame.rows_holding(search_pixels), min_search_rows))
-  found = search(input, sections, guess_extremes(input))
-  if found.candidates.can_choose() { found } else { search(input, sections, Extremes.all()) }
+  extremes = guess_extremes(input)
+  var searchers = crew.share(
+    1 + sections.size,
+    () => Searcher.new(input, extremes),
+    (edit searcher, job) => if job == 0 {
+      searcher.layout = Layout.read(folder, input.frame)
+    } else {
+      searcher.search(input, sections[job - 1])
+    },
+  )
+
+  var census = Census {}, found: Layout? = none
+  for edit searcher in searchers {
+    census = census.plus(searcher.finder.census)
+    if searcher.layout is not none { found = searcher.layout.take() }
+  }
+
+  candidates = candidates_of(searchers)
+  Inspection {
+    census,
+    candidates: if candidates.can_choose() { candidates } else { search(input, sections) },
+    layout: found else panic("one core did the first job"),
+  }
 }
 
 // A core's part of the map that's yet to be written, which belongs at `at` in the file.
@@ -88,7 +121,7 @@ type Worker {
   shades: List<(Size, List<u8>)> = [],
 }
 
-fn Worker.new(input: Scene, balance: Balance) -> Worker {
+fn Worker.new(input: Scene, balance: Balance, district_count: Size) -> Worker {
   columns = input.frame.columns
   room = min(backlog_bytes, input.frame.file_size()) + map_room(columns)
   Worker {
@@ -96,18 +129,18 @@ fn Worker.new(input: Scene, balance: Balance) -> Worker {
     pixels: Line.new(columns),
     estimator: Estimator.new(balance, columns),
     backlog: Backlog { bytes: List.filled(room, u8(0)) },
-    tallies: List.filled(input.districts.size, Tally {}),
+    tallies: List.filled(district_count, Tally {}),
   }
 }
 
-fn Worker.estimate(edit self, input: Scene, rows: Rows, map: Draft) {
+fn Worker.estimate(edit self, input: Scene, zones: Zones, rows: Rows, map: Draft) {
   row_bytes = input.frame.columns * grid.bytes_per_pixel
   var painter = Painter.new(input.frame)
   @backlog.at = rows.start * row_bytes
-  for index, runs in input.zones.runs(rows) {
+  for index, runs in zones.runs(rows) {
     @reader.read(input, rows.start + index, edit @pixels)
     @estimator.estimate(@pixels, edit @backlog.bytes[@backlog.size..])
-    painter.add_row(rows.start + index, runs, input.zones, column => @estimator.used_at(column))
+    painter.add_row(rows.start + index, runs, zones, column => @estimator.used_at(column))
     for run in runs {
       @tallies[run.district] = @tallies[run.district].plus(@estimator.tally(run.start, run.end))
     }
@@ -125,15 +158,15 @@ fn Worker.estimate(edit self, input: Scene, rows: Rows, map: Draft) {
 pub data Outcome { shades: List<u8>, tallies: List<Tally> }
 
 // The second pass, which writes the map's .flt file.
-pub fn estimate(input: Scene, balance: Balance, map: Draft) -> Outcome {
-  bands = input.bands()
+pub fn estimate(input: Scene, plan: Layout, balance: Balance, map: Draft) -> Outcome {
+  jobs = bands(input.frame)
   workers = crew.share(
-    bands.size,
-    () => Worker.new(input, balance),
-    (edit worker, job) => worker.estimate(input, bands[job], map),
+    jobs.size,
+    () => Worker.new(input, balance, plan.districts.size),
+    (edit worker, job) => worker.estimate(input, plan.zones, jobs[job], map),
   )
 
-  var parts = List<(Size, List<u8>)>(), tallies = List.filled(input.districts.size, Tally {})
+  var parts = List<(Size, List<u8>)>(), tallies = List.filled(plan.districts.size, Tally {})
   for worker in take workers {
     for district, tally in worker.tallies { tallies[district] = tallies[district].plus(tally) }
     parts.append(take worker.shades)
