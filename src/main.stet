@@ -39,7 +39,7 @@ fn publish(input: Scene, plan: Layout, balance: Balance, out: Path, preface: Str
     map => survey.estimate(input, plan, balance, map),
   )
   io.save("{out}/water_use.hdr", input.frame.header_text())
-  io.save("{out}/water_use.png", picture.encode(outcome.shades, input.frame))
+  io.save_with("{out}/water_use.png", add => picture.write(outcome.shades, input.frame, add))
 
   book = Ledger.of(plan.districts, outcome.tallies, input.frame)
   io.save("{out}/districts.csv", report.district_csv(book, input.frame))

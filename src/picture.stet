@@ -53,9 +53,18 @@ fn stride(frame: Frame) -> Size { max(frame.columns, frame.rows).ceil_div(max_si
 
 // Draws the picture's lines for some adjacent rows of the scene. `above` has the district of each
 // pixel of the last line, and is empty until the first.
-pub type Painter { frame: Frame, above: List<Int> = [], pub readonly shades: List<u8> = [] }
+pub type Painter { frame: Frame, above: List<Int> = [], shades: List<u8> }
 
-pub fn Painter.new(frame: Frame) -> Painter { Painter { frame } }
+pub fn Painter.new(frame: Frame, rows: Rows) -> Painter {
+  step = stride(frame)
+  var shades = List<u8>()
+  shades.reserve(
+    (rows.end.ceil_div(step) - rows.start.ceil_div(step)) * frame.columns.ceil_div(step)
+  )
+  Painter { frame, shades }
+}
+
+pub fn Painter.into_shades(take self) -> List<u8> { take @shades }
 
 // The district of each pixel of a line, or -1 for one that has none.
 fn districts_along(runs: [Run], frame: Frame) -> List<Int> {
@@ -95,6 +104,7 @@ pub fn Painter.add_row(
   @above = here
 }
 
-pub fn encode(shades: [u8], frame: Frame) -> List<u8> {
-  png.encode(shades, frame.columns.ceil_div(stride(frame)), palette())
+// Gives the PNG's bytes to `add`. The parts are painters' shades, from north to south.
+pub fn write<E>(parts: [List<u8>], frame: Frame, add: fn([u8]) fails E) {
+  png.write(parts, frame.columns.ceil_div(stride(frame)), palette(), add)
 }

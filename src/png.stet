@@ -6,75 +6,105 @@ pub type Color = (u8, u8, u8)
 const signature: [u8; 8] = [0x89, 'P', 'N', 'G', '\r', '\n', 0x1a, '\n']
 const max_stored_block = 65_535
 
-fn adler32(bytes: [u8]) -> u32 {
-  var sum: u32 = 1, sum_of_sums: u32 = 0
+const adler_modulus = 65_521
 
-  // This is the most bytes that can't overflow the sums.
-  for part in bytes.chunks(5552) {
-    for byte in part {
-      sum += u32(byte)
-      sum_of_sums += sum
+// Continues a checksum, which starts at 1. Each byte adds to the second sum once for every byte
+// from it to the end, so a run of bytes can be added up in any order.
+simd fn adler32(checksum: u32, bytes: [u8]) -> u32 {
+  var sum = Int(checksum & 0xffff), sum_of_sums = Int(checksum >> 16)
+  for start in 0..bytes.size by 2048 {
+    part = bytes[start..min(start + 2048, bytes.size)]
+    var plain: u32 = 0, weighted: u32 = 0
+    for i, byte in part {
+      plain += u32(byte)
+      weighted += u32(byte) * u32(part.size - i)
     }
 
-    sum %= 65_521
-    sum_of_sums %= 65_521
+    sum_of_sums = (sum_of_sums + sum * part.size + Int(weighted)) % adler_modulus
+    sum = (sum + Int(plain)) % adler_modulus
   }
 
-  (sum_of_sums << 16) | sum
+  u32((sum_of_sums << 16) | sum)
 }
 
-// A zlib stream of stored blocks.
-fn stored(bytes: [u8]) -> List<u8> {
-  require bytes.size > 0
+fn chunk(kind: [u8], contents: [u8]) -> List<u8> {
+  checksum = crc.crc32(crc.crc32(0, kind), contents)
+  concat([u32(contents.size).be_bytes(), kind, contents, checksum.be_bytes()])
+}
 
-  var stream: List<u8> = [0x78, 0x01]
-  for start in 0..bytes.size by max_stored_block {
-    end = min(start + max_stored_block, bytes.size)
-    stream.push(if end == bytes.size { 1 } else { 0 })
-    stream.put_le16(u16(end - start))
-    stream.put_le16(~u16(end - start))
-    stream.extend(bytes[start..end])
-  }
+// The chunk of pixels, which is a zlib stream of stored blocks. `left` is the bytes yet to be
+// stored.
+type Stream { left: Size, block: List<u8> = [], adler: u32 = 1, crc: u32 = 0 }
 
-  stream.put_be32(adler32(bytes))
+fn Stream.emit<E>(edit self, bytes: [u8], add: fn([u8]) fails E) {
+  @crc = crc.crc32(@crc, bytes)
+  add(bytes)
+}
+
+fn Stream.start<E>(size: Size, add: fn([u8]) fails E) -> Stream {
+  var stream = Stream { left: size }
+  add(u32(2 + 5 * size.ceil_div(max_stored_block) + size + 4).be_bytes())
+  stream.emit("IDAT", add)
+  stream.emit([0x78, 0x01], add)
   stream
 }
 
-fn add_chunk(edit file: List<u8>, kind: [u8], contents: [u8]) {
-  file.put_be32(u32(contents.size))
-  file.extend(kind)
-  file.extend(contents)
-  file.put_be32(crc.crc32(crc.crc32(0, kind), contents))
+fn Stream.store<E>(edit self, bytes: [u8], add: fn([u8]) fails E) {
+  require bytes.size <= @left
+
+  var rest = bytes
+  while not rest.is_empty() {
+    count = min(rest.size, max_stored_block - @block.size)
+    @block.extend(rest[..count])
+    @left -= count
+    rest = rest[count..]
+    if @left == 0 or @block.size == max_stored_block {
+      var block = replace(edit @block, [])
+      size = u16(block.size)
+      @emit(concat([[u8(Int(@left == 0))], size.le_bytes(), (~size).le_bytes()]), add)
+      @emit(block, add)
+      @adler = adler32(@adler, block)
+      block.clear()
+      @block = block
+    }
+  }
 }
 
-// Each pixel is a position in the palette.
-pub fn encode(pixels: [u8], width: Size, palette: [Color]) -> List<u8> {
-  require width > 0, pixels.size > 0, pixels.size % width == 0
+fn Stream.finish<E>(take self, add: fn([u8]) fails E) {
+  @emit(@adler.be_bytes(), add)
+  add(@crc.be_bytes())
+}
 
+// Gives the file's bytes to `add`. Each part is whole lines of positions in the palette.
+pub fn write<E>(parts: [List<u8>], width: Size, palette: [Color], add: fn([u8]) fails E) {
+  require width > 0, parts.all(part => part.size % width == 0)
+
+  height = parts.sum(part => part.size / width)
   var header = List<u8>()
   header.put_be32(u32(width))
-  header.put_be32(u32(pixels.size / width))
+  header.put_be32(u32(height))
   header.extend([8, 3, 0, 0, 0])  // 8 bits a pixel, with a palette, and not interlaced
 
   var colors = List<u8>()
   for (red, green, blue) in palette { colors.extend([red, green, blue]) }
 
-  var lines = List<u8>()
-  for line in pixels.chunks(width) {
-    lines.push(0)  // no filter
-    lines.extend(line)
+  add(signature)
+  add(chunk("IHDR", header))
+  add(chunk("PLTE", colors))
+  var stream = Stream.start((1 + width) * height, add)
+  for part in parts {
+    for line in part.chunks(width) {
+      stream.store([0], add)  // no filter
+      stream.store(line, add)
+    }
   }
 
-  var file = List<u8>()
-  file.extend(signature)
-  add_chunk(edit file, "IHDR", header)
-  add_chunk(edit file, "PLTE", colors)
-  add_chunk(edit file, "IDAT", stored(lines))
-  add_chunk(edit file, "IEND", "")
-  file
+  stream.finish(add)
+  add(chunk("IEND", ""))
 }
 
 test "the checksum matches zlib's" {
-  expect adler32("Wikipedia") == 0x11e6_0398
-  expect adler32(List.filled(100_000, u8(255))) == 0x149a_302c
+  expect adler32(1, "Wikipedia") == 0x11e6_0398
+  expect adler32(adler32(1, "Wiki"), "pedia") == 0x11e6_0398
+  expect adler32(1, List.filled(100_000, u8(255))) == 0x149a_302c
 }

@@ -135,7 +135,7 @@ fn Worker.new(input: Scene, balance: Balance, district_count: Size) -> Worker {
 
 fn Worker.estimate(edit self, input: Scene, zones: Zones, rows: Rows, map: Draft) {
   row_bytes = input.frame.columns * grid.bytes_per_pixel
-  var painter = Painter.new(input.frame)
+  var painter = Painter.new(input.frame, rows)
   @backlog.at = rows.start * row_bytes
   for index, runs in zones.runs(rows) {
     @reader.read(input, rows.start + index, edit @pixels)
@@ -151,11 +151,11 @@ fn Worker.estimate(edit self, input: Scene, zones: Zones, rows: Rows, map: Draft
   }
 
   @backlog.write(map, @backlog.size, insists: true)
-  @shades.push((rows.start, painter.shades))
+  @shades.push((rows.start, painter.into_shades()))
 }
 
-// The picture's pixels, and a tally for each district.
-pub data Outcome { shades: List<u8>, tallies: List<Tally> }
+// The picture's parts from north to south, and a tally for each district.
+pub data Outcome { shades: List<List<u8>>, tallies: List<Tally> }
 
 // The second pass, which writes the map's .flt file.
 pub fn estimate(input: Scene, plan: Layout, balance: Balance, map: Draft) -> Outcome {
@@ -173,5 +173,7 @@ pub fn estimate(input: Scene, plan: Layout, balance: Balance, map: Draft) -> Out
   }
 
   parts.sort_by(part => part.0)
-  Outcome { shades: parts.flat_map(part => part.1), tallies }
+  var shades = List<List<u8>>()
+  for part in take parts { shades.push(take part.1) }
+  Outcome { shades, tallies }
 }
