@@ -3,7 +3,9 @@ import ./estimator { Estimator }
 import ./line { Line }
 import ./plain
 import ./samples { cloud, draw_pixel, dry_soil, gap, lake, summer, thirsty_crop, watered_crop }
+import ./tally { Tally }
 import ./weather { Overpass }
+import ./zones { Run }
 
 const tolerance_mm = 0.01
 
@@ -15,9 +17,12 @@ fn estimates_of(balance: Balance, pixels: [Pixel]) -> Estimates {
   var map = List.filled(estimator.map_room(pixels.size), u8(0))
   samples.fill_line(edit into, pixels)
   row.estimate(into, edit map)
+  var tallies = List.filled(pixels.size, Tally {})
+  runs = List.filled_by(pixels.size, start => Run { start, end: start + 1, district: start })
+  row.add_tallies(into, runs, edit tallies)
   Estimates {
     used: List.filled_by(pixels.size, column => row.used_at(column)),
-    needed: List.filled_by(pixels.size, column => u16(row.tally(column, column + 1).needed)),
+    needed: tallies.map(tally => u16(tally.needed)),
   }
 }
 

@@ -13,6 +13,7 @@ import ./fit { Fit }
 import ./grid { bytes_per_pixel }
 import ./line { Line, Span, group_size, number_at, word_size }
 import ./tally { Tally }
+import ./zones { Run }
 
 // The last few roundings of the two ways to a pixel's use can differ by this share of it.
 const rounding_error: F32 = 4e-7
@@ -22,6 +23,9 @@ const tile_size = 8 * fit.batch_size
 
 // A lane can add up its share of this many pixels' micrometers, and still be exact as an F32.
 const pixels_per_sum = 256 * group_size
+
+// Few words have more doubtful pixels than this.
+const usual_doubts = 3
 
 const unseen = F32(energy.unseen)
 const open_water = F32(energy.open_water)
@@ -163,12 +167,12 @@ simd fn divide_energy(
   }
 }
 
-// Sets the need of each pixel in the span. The groups that have a crop are listed first, since a
+// Sets the need of each pixel that's wanted. The groups that have a crop are listed first, since a
 // branch that skipped the others would often be mispredicted.
-simd fn find_needs(balance: Balance, pixels: Line, edit row: Estimates) {
+simd fn find_needs(balance: Balance, pixels: Line, wanted: Span, edit row: Estimates) {
   simd512.enable()
   simd.enable_gathers()
-  (first, end) = (pixels.span.start / group_size, pixels.span.end / group_size)
+  (first, end) = (wanted.start / group_size, wanted.end.ceil_div(group_size))
   var columns = List.filled(end - first, u32(0)), count = 0
   for index in first..end {
     columns[count] = u32(index * group_size)
@@ -177,7 +181,7 @@ simd fn find_needs(balance: Balance, pixels: Line, edit row: Estimates) {
 
   used = row.used[..]
   edit needed = row.needed[..]
-  needed[pixels.span.start..pixels.span.end].fill(0.0)
+  needed[wanted.start..wanted.end].fill(0.0)
   for column in columns[..count] {
     group = pixels.group(column)
     depths = lanes_at(used, column)
@@ -192,15 +196,27 @@ simd fn find_needs(balance: Balance, pixels: Line, edit row: Estimates) {
 }
 
 simd fn Estimator.doubtful_columns(self) -> List<Int> {
-  var columns = List<Int>()
-  for word in @span.start / word_size..@span.end / word_size {
+  (first, end) = (@span.start / word_size, @span.end / word_size)
+  var total_count = 0
+  for word in first..end { total_count += @row.doubts.load_le64(8 * word).count_ones() }
+
+  // A word's first few bits are taken without a branch, and then only the real ones are kept.
+  var columns = List.filled(total_count + usual_doubts, 0), count = 0
+  for word in first..end {
     var bits = @row.doubts.load_le64(8 * word)
-    while bits != 0 {
-      columns.push(word * word_size + masks.first_set_bit(bits))
-      bits = masks.clear_first_set_bit(bits)
+    loop {
+      edit slots = columns[count..][..usual_doubts]
+      count += min(bits.count_ones(), usual_doubts)
+      for k in 0..usual_doubts {
+        slots[k] = word * word_size + masks.first_set_bit(bits)
+        bits = masks.clear_first_set_bit(bits)
+      }
+
+      if bits == 0 { break }
     }
   }
 
+  columns.truncate(count)
   columns
 }
 
@@ -216,7 +232,6 @@ pub fn Estimator.estimate(edit self, pixels: Line, edit map: [u8]) {
   fill_with_no_data(edit map, @span.end, @columns)
   fit_heatings(@balance, @fit, pixels, edit @row.used)
   divide_energy(@balance, @fit, pixels, edit @row, edit map)
-  find_needs(@balance, pixels, edit @row)
 
   columns = @doubtful_columns()
   for i, depth in @balance.settled_use(columns.map(column => pixels.pixel(column))) {
@@ -270,8 +285,7 @@ simd fn tally_within(used: [F32], needed: [F32], start: Size, end: Size) -> Tall
   }
 }
 
-// Sums the columns from `start` up to `end` of the row that was estimated last.
-pub fn Estimator.tally(self, start: Size, end: Size) -> Tally {
+fn Estimator.tally(self, start: Size, end: Size) -> Tally {
   (first, last) = (max(start, @span.start), min(end, @span.end))
   outside = end - start - max(last - first, 0)
   var sum = Tally { pixels: outside, unseen: outside }
@@ -280,4 +294,14 @@ pub fn Estimator.tally(self, start: Size, end: Size) -> Tally {
   }
 
   sum
+}
+
+// Adds each run of the row that was estimated last, which is `pixels`, to its district's tally.
+pub fn Estimator.add_tallies(edit self, pixels: Line, runs: [Run], edit tallies: [Tally]) {
+  start = max(runs.first()?.start else return, @span.start)
+  end = min(runs[runs.size - 1].end, @span.end)
+  if start < end { find_needs(@balance, pixels, Span { start, end }, edit @row) }
+  for run in runs {
+    tallies[run.district] = tallies[run.district].plus(@tally(run.start, run.end))
+  }
 }

@@ -46,9 +46,12 @@ fn Estimator.check(edit self, edit into: Line, pixels: [Pixel], cut: Size) {
       == if depth < energy.open_water { F32(depth) / 1000.0 } else { -9999.0 }
   }
 
-  expect @tally(0, pixels.size) == plain_tally(used, needed)
-  expect @tally(0, cut) == plain_tally(used[..cut], needed[..cut])
-  expect @tally(cut, pixels.size) == plain_tally(used[cut..], needed[cut..])
+  for (start, end) in [(cut, pixels.size), (0, cut), (0, pixels.size)] {
+    if start == end { continue }
+    var tallies = [Tally {}]
+    @add_tallies(into, [Run { start, end, district: 0 }], edit tallies)
+    expect tallies[0] == plain_tally(used[start..end], needed[start..end])
+  }
 }
 
 test "rows come out exactly as if the air were settled over every pixel, in any weather" (

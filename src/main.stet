@@ -3,13 +3,12 @@ import cli
 import io
 import ./draft
 import ./energy { Balance }
-import ./layout { Layout }
 import ./ledger { Ledger }
 import ./picture
 import ./references
 import ./report
 import ./scene { Scene }
-import ./survey
+import ./survey { Plan }
 
 // Estimates the water that each field used in a day, and finds canal districts that are going
 // short.
@@ -24,7 +23,7 @@ Options is cli.Cli { scene as "SCENE", out as "OUT" }
 type Failure = refused(Text) | write_failed(Text)
 
 // Saves the results, and then prints `preface` and the tables.
-fn publish(input: Scene, plan: Layout, balance: Balance, out: Path, preface: Str) {
+fn publish(input: Scene, plan: Plan, balance: Balance, out: Path, preface: Str) {
   io.make_folders(out)
   _lock = io.lock("{out}/")
 
@@ -41,7 +40,7 @@ fn publish(input: Scene, plan: Layout, balance: Balance, out: Path, preface: Str
   io.save("{out}/water_use.hdr", input.frame.header_text())
   io.save_with("{out}/water_use.png", add => picture.write(outcome.shades, input.frame, add))
 
-  book = Ledger.of(plan.districts, outcome.tallies, input.frame)
+  book = Ledger.of(plan.layout.districts, outcome.tallies, input.frame)
   io.save("{out}/districts.csv", report.district_csv(book, input.frame))
   io.with_stdout(add => {
     add("{preface}\n{report.district_table(book, input.frame)}\n{report.canal_table(book)}")
@@ -64,7 +63,7 @@ fn run(options: Options) {
 
   publish(
     input,
-    inspection.layout,
+    inspection.plan,
     balance,
     options.out.path(),
     census + report.reference_lines(chosen),

@@ -3,6 +3,7 @@
 // The wet one is among the coolest lush crops, and the dry one among the hottest bare ground. Each
 // kind of candidate is counted by its temperature, so a scene can be surveyed a part at a time.
 // Only the extremes matter, so a search may be limited to a guess at them, which is then checked.
+import hint
 import masks
 import cpu/simd512
 import ./grid { Rows }
@@ -106,16 +107,13 @@ pub fn Candidates.add(edit self, other: Candidates) {
   }
 }
 
-// Counts a pixel of lush crop or bare ground. They have to come in reading order.
-inline fn Candidates.count(edit self, pixel: Pixel, column: Int, row: Int, air_temperature: F32) {
-  steps = (pixel.temperature - surface.min_temperature) * steps_per_kelvin
-  first_bin = if is_lush(pixel) { first_wet_bin } else { first_dry_bin }
-  edit bin = @bins[first_bin + steps.to_int_clamped(0, step_count - 1)]
-  bin.count += 1
-  if bin.count == 1 {
-    if not pixel.is_land(air_temperature) { panic("only land is given a bin") }
-    bin.first = Reference { pixel, column, row, air_temperature }
-  }
+inline fn step_of(temperature: F32) -> Int {
+  ((temperature - surface.min_temperature) * steps_per_kelvin).to_int_clamped(0, step_count - 1)
+}
+
+fn Reference.of(pixel: Pixel, column: Int, row: Int, air_temperature: F32) -> Reference {
+  if not pixel.is_land(air_temperature) { panic("only land is given a bin") }
+  Reference { pixel, column, row, air_temperature }
 }
 
 // A bit for each pixel of a word, with the westernmost lowest.
@@ -177,6 +175,7 @@ pub type Finder {
   extremes: Extremes,
   lines: List<Line>,         // the last `margin + 1` rows that were read, by their remainders
   marks: List<List<Marks>>,  // likewise for the last `square_rows`, with a spare word at the end
+  tall: List<u64>,           // scratch space for the pixels that are land in all of those rows
   pub readonly census: Census = Census {},
   pub readonly candidates: Candidates = Candidates.empty(),
 }
@@ -194,6 +193,7 @@ pub fn Finder.new(
     extremes,
     lines: List.filled_by(min(margin + 1, rows), _ => Line.new(columns)),
     marks: List.filled(square_rows, List.filled(columns.ceil_div(word_size) + 1, Marks {})),
+    tall: List.filled(columns.ceil_div(word_size) + 1, 0),
   }
 }
 
@@ -214,27 +214,37 @@ simd fn Finder.count_row(edit self, row: Size) {
   pixels = @lines[row % (margin + 1)]
   marks = @marks[row % square_rows]
   (first, end) = (pixels.span.start / word_size, pixels.span.end / word_size)
-  var west: u64 = 0, here = land_in_all(@marks, first)
-  for word in first..end {
-    east = land_in_all(@marks, word + 1)
-    inland = eroded(west, here, east)
-    @candidates.wet_count += (inland & marks[word].lush).count_ones()
-    @candidates.dry_count += (inland & marks[word].bare).count_ones()
-    var found = inland & marks[word].extreme
+  edit tall = @tall[first..=end]
+  tall.fill(~u64(0))
+  for near in @marks {
+    for i, marks_near in near[first..=end] { tall[i] &= marks_near.land }
+  }
+
+  edit bins = @candidates.bins[..]
+  var west: u64 = 0, wet_count = 0, dry_count = 0
+  for i, word in marks[first..end] {
+    inland = eroded(west, tall[i], tall[i + 1])
+    west = tall[i]
+    wet_count += (inland & word.lush).count_ones()
+    dry_count += (inland & word.bare).count_ones()
+    var found = inland & word.extreme
     while found != 0 {
-      column = word * word_size + masks.first_set_bit(found)
-      @candidates.count(pixels.pixel(column), column, row, @air_temperature)
+      bit = masks.first_set_bit(found)
+      column = (first + i) * word_size + bit
+      first_bin = first_wet_bin + Int((word.bare >> bit) & 1) * (first_dry_bin - first_wet_bin)
+      edit bin = bins[first_bin + step_of(line.number_at(pixels.temperature, column))]
+      bin.count += 1
+      if bin.count == 1 {
+        hint.cold_path()
+        bin.first = Reference.of(pixels.pixel(column), column, row, @air_temperature)
+      }
+
       found = masks.clear_first_set_bit(found)
     }
-
-    (west, here) = (here, east)
   }
-}
 
-inline fn land_in_all(marks: [List<Marks>], word: Int) -> u64 {
-  var land = ~u64(0)
-  for row in 0..square_rows { land &= marks[row][word].land }
-  land
+  @candidates.wet_count += wet_count
+  @candidates.dry_count += dry_count
 }
 
 // Searches some rows, which have to be south of those that this finder has searched before. It

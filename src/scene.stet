@@ -117,6 +117,17 @@ pub fn Reader.read(edit self, input: Scene, row: Size, edit line: Line) {
   whole = Span { start: 0, end: input.frame.columns }
   input.temperature.read_span(row, whole, edit @temperature, edit line.temperature)
   line.trim(input.frame.columns)
+  @read_others(input, row, edit line)
+}
+
+// Reads a row whose span an earlier `read` has found.
+pub fn Reader.read_again(edit self, input: Scene, row: Size, span: Span, edit line: Line) {
+  line.span = span
+  input.temperature.read_span(row, span, edit @temperature, edit line.temperature)
+  @read_others(input, row, edit line)
+}
+
+fn Reader.read_others(edit self, input: Scene, row: Size, edit line: Line) {
   input.greenness.read_span(row, line.span, edit @greenness, edit line.greenness)
   input.reflectance.read_span(row, line.span, edit @reflectance, edit line.reflectance)
 }

@@ -5,13 +5,12 @@ import ./energy { Balance }
 import ./estimator { Estimator, map_room }
 import ./grid { Rows }
 import ./layout { Layout, bands }
-import ./line { Line }
+import ./line { Line, Span }
 import ./picture { Painter }
 import ./references { Candidates, Extremes, Finder }
 import ./scene { Reader, Scene }
 import ./surface { Census }
 import ./tally { Tally }
-import ./zones { Zones }
 
 // A job of the first pass has this much at least, so that the rows which jobs share hardly count.
 const search_pixels = 1 << 21
@@ -27,8 +26,13 @@ const write_bytes = 1 << 18
 // While other cores are writing, a core goes on until it holds this much of the map.
 const backlog_bytes = 2 * write_bytes
 
-// What one core keeps during the first pass.
-type Searcher { finder: Finder, reader: Reader, layout: Layout? = none }
+// What one core keeps during the first pass. `spans` has those of each job's rows, by its first.
+type Searcher {
+  finder: Finder,
+  reader: Reader,
+  spans: List<(Size, List<Span>)> = [],
+  layout: Layout? = none,
+}
 
 fn Searcher.new(input: Scene, extremes: Extremes) -> Searcher {
   air_temperature = F32(input.weather.air_temperature())
@@ -38,7 +42,13 @@ fn Searcher.new(input: Scene, extremes: Extremes) -> Searcher {
 
 fn Searcher.search(edit self, input: Scene, rows: Rows) {
   edit reader = @reader
-  @finder.search(rows, (row, edit pixels) => reader.read(input, row, edit pixels))
+  var spans = List<Span>()
+  @finder.search(rows, (row, edit pixels) => {
+    reader.read(input, row, edit pixels)
+    if rows.start <= row < rows.end { spans.push(pixels.span) }
+  })
+
+  @spans.push((rows.start, spans))
 }
 
 fn candidates_of(searchers: [Searcher]) -> Candidates {
@@ -69,8 +79,11 @@ fn guess_extremes(input: Scene) -> Extremes {
   search(input, sample).guess_extremes()
 }
 
+// What the second pass needs from the first. There's a span for each row.
+pub data Plan { layout: Layout, spans: List<Span> }
+
 // What the first pass finds.
-pub data Inspection { census: Census, candidates: Candidates, layout: Layout }
+pub data Inspection { census: Census, candidates: Candidates, plan: Plan }
 
 // The first job reads the districts in `folder`, while the other cores start on the grids.
 pub fn inspect(input: Scene, folder: Path) -> Inspection {
@@ -87,8 +100,10 @@ pub fn inspect(input: Scene, folder: Path) -> Inspection {
   )
 
   var census = Census {}, found: Layout? = none
+  var spans = List.filled(input.frame.rows, Span { start: 0, end: 0 })
   for edit searcher in searchers {
     census = census.plus(searcher.finder.census)
+    for (row, part) in searcher.spans { spans[row..][..part.size].copy_from(part) }
     if searcher.layout is not none { found = searcher.layout.take() }
   }
 
@@ -96,7 +111,7 @@ pub fn inspect(input: Scene, folder: Path) -> Inspection {
   Inspection {
     census,
     candidates: if candidates.can_choose() { candidates } else { search(input, sections) },
-    layout: found else panic("one core did the first job"),
+    plan: Plan { layout: found else panic("one core did the first job"), spans },
   }
 }
 
@@ -133,17 +148,17 @@ fn Worker.new(input: Scene, balance: Balance, district_count: Size) -> Worker {
   }
 }
 
-fn Worker.estimate(edit self, input: Scene, zones: Zones, rows: Rows, map: Draft) {
+fn Worker.estimate(edit self, input: Scene, plan: Plan, rows: Rows, map: Draft) {
+  zones = plan.layout.zones
   row_bytes = input.frame.columns * grid.bytes_per_pixel
   var painter = Painter.new(input.frame, rows)
   @backlog.at = rows.start * row_bytes
   for index, runs in zones.runs(rows) {
-    @reader.read(input, rows.start + index, edit @pixels)
+    row = rows.start + index
+    @reader.read_again(input, row, plan.spans[row], edit @pixels)
     @estimator.estimate(@pixels, edit @backlog.bytes[@backlog.size..])
-    painter.add_row(rows.start + index, runs, zones, column => @estimator.used_at(column))
-    for run in runs {
-      @tallies[run.district] = @tallies[run.district].plus(@estimator.tally(run.start, run.end))
-    }
+    painter.add_row(row, runs, zones, column => @estimator.used_at(column))
+    @estimator.add_tallies(@pixels, runs, edit @tallies)
 
     @backlog.size += row_bytes
     aligned = max(@backlog.size - (@backlog.at + @backlog.size) % write_bytes, 0)
@@ -158,15 +173,16 @@ fn Worker.estimate(edit self, input: Scene, zones: Zones, rows: Rows, map: Draft
 pub data Outcome { shades: List<List<u8>>, tallies: List<Tally> }
 
 // The second pass, which writes the map's .flt file.
-pub fn estimate(input: Scene, plan: Layout, balance: Balance, map: Draft) -> Outcome {
+pub fn estimate(input: Scene, plan: Plan, balance: Balance, map: Draft) -> Outcome {
+  district_count = plan.layout.districts.size
   jobs = bands(input.frame)
   workers = crew.share(
     jobs.size,
-    () => Worker.new(input, balance, plan.districts.size),
-    (edit worker, job) => worker.estimate(input, plan.zones, jobs[job], map),
+    () => Worker.new(input, balance, district_count),
+    (edit worker, job) => worker.estimate(input, plan, jobs[job], map),
   )
 
-  var parts = List<(Size, List<u8>)>(), tallies = List.filled(plan.districts.size, Tally {})
+  var parts = List<(Size, List<u8>)>(), tallies = List.filled(district_count, Tally {})
   for worker in take workers {
     for district, tally in worker.tallies { tallies[district] = tallies[district].plus(tally) }
     parts.append(take worker.shades)
