@@ -1,7 +1,7 @@
 // Which pixels belong to which district. A pixel belongs to the first district in the file that
 // holds its center. A center that's on a boundary belongs to the district east or south of it.
 //
-// A polygon is kept only as the stretches of rows that are inside it, at a few bytes for each.
+// A polygon is kept only as the stretches of rows that are inside it, at a byte or so for each.
 // Overlaps are settled when the rows are asked for, which several cores can do at once.
 import leb128
 import ./districts { Point, Polygon }
@@ -18,15 +18,24 @@ type Strip { bytes: List<u8> = [], last: Stretch = Stretch {} }
 
 pub type Zones { frame: Frame, strip_height: Size, strips: List<Strip>, district_count: Size = 0 }
 
+// Most stretches are just below the last, and their ends have moved by no more than this. Such a
+// one takes a single byte, and any other takes `escape` and its four differences.
+const max_shift = 7
+const shifts = 2 * max_shift + 1
+const escape: u8 = 255
+
 fn Strip.push(edit self, stretch: Stretch) {
-  is_new_district = stretch.district != @last.district
-  leb128.put_zigzag(edit @bytes, 2 * (stretch.row - @last.row) + Int(is_new_district))
-  if is_new_district {
-    leb128.put_zigzag(edit @bytes, stretch.district - @last.district)
+  (west, east) = (stretch.start - @last.start, stretch.end - @last.end)
+  is_below = stretch.district == @last.district and stretch.row == @last.row + 1
+  if is_below and max(west.abs(), east.abs()) <= max_shift {
+    @bytes.push(u8((west + max_shift) * shifts + east + max_shift))
+  } else {
+    @bytes.push(escape)
+    for difference in [stretch.district - @last.district, stretch.row - @last.row, west, east] {
+      leb128.put_zigzag(edit @bytes, difference)
+    }
   }
 
-  leb128.put_zigzag(edit @bytes, stretch.start - @last.start)
-  leb128.put_zigzag(edit @bytes, stretch.end - @last.end)
   @last = stretch
 }
 
@@ -37,11 +46,19 @@ inline fn read_difference(bytes: [u8], edit at: Int) -> Int {
 inline fn Strip.each(self, visit: fn(Stretch)) {
   var stretch = Stretch {}, at = 0
   while at < @bytes.size {
-    first = read_difference(@bytes, edit at)
-    stretch.row += first >> 1
-    if first & 1 == 1 { stretch.district += read_difference(@bytes, edit at) }
-    stretch.start += read_difference(@bytes, edit at)
-    stretch.end += read_difference(@bytes, edit at)
+    code = @bytes[at]
+    at += 1
+    if code == escape {
+      stretch.district += read_difference(@bytes, edit at)
+      stretch.row += read_difference(@bytes, edit at)
+      stretch.start += read_difference(@bytes, edit at)
+      stretch.end += read_difference(@bytes, edit at)
+    } else {
+      stretch.row += 1
+      stretch.start += Int(code) / shifts - max_shift
+      stretch.end += Int(code) % shifts - max_shift
+    }
+
     visit(stretch)
   }
 }
