@@ -1,5 +1,6 @@
 // fieldwater SCENE OUT
 import cli
+import file_changes
 import io
 import ./draft
 import ./energy { Balance }
@@ -30,17 +31,18 @@ fn publish(input: Scene, plan: Plan, balance: Balance, out: Path, preface: Str) 
   // If this run fails partway, no file of an earlier one is left to pass for its own.
   for name in ["districts.csv", "water_use.png", "water_use.hdr"] { io.remove("{out}/{name}") }
 
-  outcome = draft.save(
+  sketch = file_changes.create_unnamed(out)
+  tallies = draft.save(
     out,
     "water_use.flt",
     "{out}/water_use.flt",
     input.frame.file_size(),
-    map => survey.estimate(input, plan, balance, map),
+    map => survey.estimate(input, plan, balance, map, sketch),
   )
   io.save("{out}/water_use.hdr", input.frame.header_text())
-  io.save_with("{out}/water_use.png", add => picture.write(outcome.shades, input.frame, add))
+  io.save_with("{out}/water_use.png", add => picture.write(sketch, input.frame, add))
 
-  book = Ledger.of(plan.layout.districts, outcome.tallies, input.frame)
+  book = Ledger.of(plan.layout.districts, tallies, input.frame)
   io.save("{out}/districts.csv", report.district_csv(book, input.frame))
   io.with_stdout(add => {
     add("{preface}\n{report.district_table(book, input.frame)}\n{report.canal_table(book)}")

@@ -1,4 +1,6 @@
 // A picture of the map, with the districts outlined. A large scene is sampled down to fit a screen.
+// Until the map is saved, its pixels wait in a temporary file, the sketch, and not in memory.
+import io
 import ./energy { Micrometers }
 import ./grid { Frame, Rows }
 import ./png { Color }
@@ -51,25 +53,20 @@ fn shade_of(used: Micrometers) -> u8 {
 // The picture shows every row and column that's a multiple of this.
 fn stride(frame: Frame) -> Size { max(frame.columns, frame.rows).ceil_div(max_side) }
 
+fn width(frame: Frame) -> Size { frame.columns.ceil_div(stride(frame)) }
+
 // Draws the picture's lines for some adjacent rows of the scene. `above` has the district of each
 // pixel of the last line, and is empty until the first.
-pub type Painter { frame: Frame, above: List<Int> = [], shades: List<u8> }
+pub type Painter { frame: Frame, first_line: Size, above: List<Int> = [], shades: List<u8> = [] }
 
 pub fn Painter.new(frame: Frame, rows: Rows) -> Painter {
-  step = stride(frame)
-  var shades = List<u8>()
-  shades.reserve(
-    (rows.end.ceil_div(step) - rows.start.ceil_div(step)) * frame.columns.ceil_div(step)
-  )
-  Painter { frame, shades }
+  Painter { frame, first_line: rows.start.ceil_div(stride(frame)) }
 }
-
-pub fn Painter.into_shades(take self) -> List<u8> { take @shades }
 
 // The district of each pixel of a line, or -1 for one that has none.
 fn districts_along(runs: [Run], frame: Frame) -> List<Int> {
   step = stride(frame)
-  var districts = List.filled(frame.columns.ceil_div(step), -1)
+  var districts = List.filled(width(frame), -1)
   for run in runs {
     districts[run.start.ceil_div(step)..run.end.ceil_div(step)].fill(run.district)
   }
@@ -104,7 +101,13 @@ pub fn Painter.add_row(
   @above = here
 }
 
-// Gives the PNG's bytes to `add`. The parts are painters' shades, from north to south.
-pub fn write<E>(parts: [List<u8>], frame: Frame, add: fn([u8]) fails E) {
-  png.write(parts, frame.columns.ceil_div(stride(frame)), palette(), add)
+pub fn Painter.save(self, sketch: io.File) {
+  if not @shades.is_empty() { sketch.write_at(@first_line * width(@frame), @shades) }
+}
+
+// Gives the PNG's bytes to `add`, once painters have saved every row.
+pub fn write(sketch: io.File, frame: Frame, add: fn([u8]) fails io.Error) {
+  var encoder = png.Encoder.start(width(frame), frame.rows.ceil_div(stride(frame)), palette(), add)
+  sketch.read_with(shades => encoder.add_pixels(shades, add))
+  encoder.finish(add)
 }

@@ -75,11 +75,17 @@ fn Stream.finish<E>(take self, add: fn([u8]) fails E) {
   add(@crc.be_bytes())
 }
 
-// Gives the file's bytes to `add`. Each part is whole lines of positions in the palette.
-pub fn write<E>(parts: [List<u8>], width: Size, palette: [Color], add: fn([u8]) fails E) {
-  require width > 0, parts.all(part => part.size % width == 0)
+// Gives a file's bytes to `add` as they're ready. `column` is that of the next pixel.
+pub type Encoder { width: Size, column: Size = 0, stream: Stream }
 
-  height = parts.sum(part => part.size / width)
+pub fn Encoder.start<E>(
+  width: Size,
+  height: Size,
+  palette: [Color],
+  add: fn([u8]) fails E,
+) -> Encoder {
+  require width > 0, height > 0
+
   var header = List<u8>()
   header.put_be32(u32(width))
   header.put_be32(u32(height))
@@ -91,15 +97,24 @@ pub fn write<E>(parts: [List<u8>], width: Size, palette: [Color], add: fn([u8]) 
   add(signature)
   add(chunk("IHDR", header))
   add(chunk("PLTE", colors))
-  var stream = Stream.start((1 + width) * height, add)
-  for part in parts {
-    for line in part.chunks(width) {
-      stream.store([0], add)  // no filter
-      stream.store(line, add)
-    }
-  }
+  Encoder { width, stream: Stream.start((1 + width) * height, add) }
+}
 
-  stream.finish(add)
+// Each pixel is a position in the palette. They come in reading order, in pieces of any size.
+pub fn Encoder.add_pixels<E>(edit self, pixels: [u8], add: fn([u8]) fails E) {
+  var rest = pixels
+  while not rest.is_empty() {
+    if @column == 0 { @stream.store([0], add) }  // The line has no filter.
+    count = min(rest.size, @width - @column)
+    @stream.store(rest[..count], add)
+    @column = (@column + count) % @width
+    rest = rest[count..]
+  }
+}
+
+pub fn Encoder.finish<E>(take self, add: fn([u8]) fails E) {
+  if @stream.left > 0 { panic("every pixel was added") }
+  (take @stream).finish(add)
   add(chunk("IEND", ""))
 }
 

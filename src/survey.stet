@@ -1,4 +1,5 @@
 // The passes over a scene. Each shares out its rows among all the cores.
+import io
 import ./crew
 import ./draft { Draft }
 import ./energy { Balance }
@@ -126,14 +127,13 @@ fn Backlog.write(edit self, map: Draft, count: Size, insists: Bool) {
   @at += count
 }
 
-// What one core keeps during the second pass. `shades` has its parts of the picture, by their rows.
+// What one core keeps during the second pass.
 type Worker {
   reader: Reader,
   pixels: Line,
   estimator: Estimator,
   backlog: Backlog,
   tallies: List<Tally>,
-  shades: List<(Size, List<u8>)> = [],
 }
 
 fn Worker.new(input: Scene, balance: Balance, district_count: Size) -> Worker {
@@ -148,7 +148,7 @@ fn Worker.new(input: Scene, balance: Balance, district_count: Size) -> Worker {
   }
 }
 
-fn Worker.estimate(edit self, input: Scene, plan: Plan, rows: Rows, map: Draft) {
+fn Worker.estimate(edit self, input: Scene, plan: Plan, rows: Rows, map: Draft, sketch: io.File) {
   zones = plan.layout.zones
   row_bytes = input.frame.columns * grid.bytes_per_pixel
   var painter = Painter.new(input.frame, rows)
@@ -166,30 +166,30 @@ fn Worker.estimate(edit self, input: Scene, plan: Plan, rows: Rows, map: Draft) 
   }
 
   @backlog.write(map, @backlog.size, insists: true)
-  @shades.push((rows.start, painter.into_shades()))
+  painter.save(sketch)
 }
 
-// The picture's parts from north to south, and a tally for each district.
-pub data Outcome { shades: List<List<u8>>, tallies: List<Tally> }
-
-// The second pass, which writes the map's .flt file.
-pub fn estimate(input: Scene, plan: Plan, balance: Balance, map: Draft) -> Outcome {
+// The second pass writes the map's .flt file and the picture's sketch, and returns a tally for each
+// district.
+pub fn estimate(
+  input: Scene,
+  plan: Plan,
+  balance: Balance,
+  map: Draft,
+  sketch: io.File,
+) -> List<Tally> {
   district_count = plan.layout.districts.size
   jobs = bands(input.frame)
   workers = crew.share(
     jobs.size,
     () => Worker.new(input, balance, district_count),
-    (edit worker, job) => worker.estimate(input, plan, jobs[job], map),
+    (edit worker, job) => worker.estimate(input, plan, jobs[job], map, sketch),
   )
 
-  var parts = List<(Size, List<u8>)>(), tallies = List.filled(district_count, Tally {})
-  for worker in take workers {
+  var tallies = List.filled(district_count, Tally {})
+  for worker in workers {
     for district, tally in worker.tallies { tallies[district] = tallies[district].plus(tally) }
-    parts.append(take worker.shades)
   }
 
-  parts.sort_by(part => part.0)
-  var shades = List<List<u8>>()
-  for part in take parts { shades.push(take part.1) }
-  Outcome { shades, tallies }
+  tallies
 }
