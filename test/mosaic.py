@@ -1,0 +1,29 @@
+#!/usr/bin/env python3
+"""Runs the built program, $PROGRAM, on the made-up mosaic: mosaic.py [SIZE]
+
+The digests are of what the program wrote before it was tuned, when it settled the air over every
+pixel. If you change an answer on purpose, record them again.
+"""
+import hashlib
+import os
+import subprocess
+import sys
+from pathlib import Path
+
+MAKE_MOSAIC = Path(__file__).resolve().parent.parent / "example" / "make_mosaic.py"
+OUTPUTS = ["water_use.flt", "water_use.hdr", "water_use.png", "districts.csv"]
+DIGESTS = {
+    "3000": "dffa50910b8853553960b6e98dafac5429a585ad321c3393f19e5b6db59614f6",
+    "15600": "1d7be6efa77914a67c27d64818b934b24b9245b0614bfca6782a138f0ac015d7",
+}
+
+size = sys.argv[1] if len(sys.argv) > 1 else "3000"
+subprocess.run([sys.executable, "-B", MAKE_MOSAIC, "mosaic", size], check=True)
+for cores in ("1", "4"):
+    command = [os.environ["PROGRAM"], "mosaic", "out"]
+    digest = hashlib.sha256(subprocess.check_output(command, env={**os.environ, "STET_CORES": cores}))
+    for name in OUTPUTS:
+        with open(f"out/{name}", "rb") as file:
+            while piece := file.read(1 << 20):
+                digest.update(piece)
+    assert digest.hexdigest() == DIGESTS[size], (cores, digest.hexdigest())
