@@ -9,7 +9,7 @@
 // What a crop needs is what it would use at its watered temperature. That lies on the line between
 // the references, by its leaf cover, since dry soil shows between the leaves of a thin crop.
 //
-// plain.tests has the same physics in its textbook form.
+// plain.tests has the same physics in its textbook form, and estimator.stet applies it to rows.
 import cpu/simd512
 import ./fit { Fit, Ground }
 import ./surface { Pixel }

@@ -4,7 +4,6 @@
 // it lands within the fit's error of a half. Only those few pixels have their air settled.
 //
 // Each stage is a short loop of its own, which lets the processor overlap several of its passes.
-import arrays
 import masks
 import cpu/simd
 import cpu/simd512
@@ -34,8 +33,9 @@ type Lanes = [F32; group_size]
 
 const zeros: Lanes = [0.0; group_size]
 
-const lane_numbers: Lanes =
-  arrays.map([0, 1, 2, 3, 4, 5, 6, 7, 8, 9, 10, 11, 12, 13, 14, 15], k => F32(k))
+const lane_numbers: Lanes = [
+  0.0, 1.0, 2.0, 3.0, 4.0, 5.0, 6.0, 7.0, 8.0, 9.0, 10.0, 11.0, 12.0, 13.0, 14.0, 15.0,
+]
 
 // What's known of each pixel in a row's span.
 type Estimates {
@@ -245,6 +245,7 @@ pub inline fn Estimator.used_at(self, column: Int) -> Micrometers {
   u16(@row.used[column].to_int(0, Int(energy.unseen)) else panic("a use is whole micrometers"))
 }
 
+// The sums are whole numbers up to 2^24, so converting them loses nothing.
 inline fn total(sums: Lanes) -> Int {
   var wholes = [i32(0); group_size], sum: i32 = 0
   for k in 0..group_size { wholes[k] = i32(sums[k].to_int_clamped(0, 1 << 24)) }

@@ -2,9 +2,7 @@
 //
 // Heating depends only on a pixel's roughness and its warmth, which is its kelvins above the wet
 // reference. Heating per kelvin is a smooth function of the warmth's logarithm and the roughness's
-// fourth root, so least squares can fit it nearly to an F32's precision. How nearly is
-// measured.
-import arrays
+// fourth root, so least squares can fit it nearly to an F32's precision. How nearly is measured.
 import math { pi }
 import cpu/simd512
 import ./vector_math { fused_ln, ln }
@@ -195,7 +193,9 @@ fn Fit.solve(edit self, exact: fn([Ground]) -> List<F32>) {
     }
   }
 
-  @coefficients = arrays.map(sums, row => arrays.map(row, sum => F32(sum)))
+  for power, row in sums {
+    for i, sum in row { @coefficients[power][i] = F32(sum) }
+  }
 }
 
 // The error is taken to be in proportion to the heating, plus a little of the most that smooth

@@ -35,7 +35,7 @@ fn skim(file: io.File, edit zones: Zones) -> List<District>? {
   }
 }
 
-// Returns none for any trouble. A pipe isn't opened, since it couldn't be read a second time.
+// Returns none for any trouble. The plain parser then reads the file, and says what is wrong.
 fn skim_districts(path: Path, edit zones: Zones) -> List<District>? {
   {
     stat = try io.stat(path)

@@ -3,7 +3,6 @@
 // The wet one is among the coolest lush crops, and the dry one among the hottest bare ground. Each
 // kind of candidate is counted by its temperature, so a scene can be surveyed a part at a time.
 // Only the extremes matter, so a search may be limited to a guess at them, which is then checked.
-import hint
 import masks
 import cpu/simd512
 import ./grid { Rows }
@@ -235,7 +234,6 @@ simd fn Finder.count_row(edit self, row: Size) {
       edit bin = bins[first_bin + step_of(line.number_at(pixels.temperature, column))]
       bin.count += 1
       if bin.count == 1 {
-        hint.cold_path()
         bin.first = Reference.of(pixels.pixel(column), column, row, @air_temperature)
       }
 

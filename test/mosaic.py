@@ -21,7 +21,8 @@ size = sys.argv[1] if len(sys.argv) > 1 else "3000"
 subprocess.run([sys.executable, "-B", MAKE_MOSAIC, "mosaic", size], check=True)
 for cores in ("1", "4"):
     command = [os.environ["PROGRAM"], "mosaic", "out"]
-    digest = hashlib.sha256(subprocess.check_output(command, env={**os.environ, "STET_CORES": cores}))
+    report = subprocess.check_output(command, env={**os.environ, "STET_CORES": cores})
+    digest = hashlib.sha256(report)
     for name in OUTPUTS:
         with open(f"out/{name}", "rb") as file:
             while piece := file.read(1 << 20):

@@ -72,7 +72,7 @@ for feature in json.loads(Path("one/districts.geojson").read_text())["features"]
     volume = mapped_volume(feature["geometry"]["coordinates"][0], depths)
     assert abs(used[feature["properties"]["name"]] - volume) < 1, (feature["properties"], volume)
 
-# Nine million pixels take several batches of bands, whose edges fall differently in each tile.
+# Nine million pixels take many bands, whose edges fall differently in each tile.
 # All the tiles have to come out the same.
 TILES = 5
 large_report, rows, depths = run("many", TILES)
@@ -98,7 +98,8 @@ os.symlink("today.flt", "linked/water_use.flt")
 os.chmod("one-out/water_use.flt", 0o640)
 for out in ("linked", "one-out"):
     subprocess.run([os.environ["PROGRAM"], "one", out], check=True, stdout=subprocess.DEVNULL)
-assert Path("linked/water_use.flt").is_symlink() and Path("linked/today.flt").read_bytes() == expected
+assert Path("linked/water_use.flt").is_symlink()
+assert Path("linked/today.flt").read_bytes() == expected
 assert os.stat("one-out/water_use.flt").st_mode & 0o777 == 0o640
 assert os.stat("many-out/water_use.flt").st_mode == os.stat("many-out/water_use.hdr").st_mode
 assert len(os.listdir("linked")) == 5 and len(os.listdir("one-out")) == 4
