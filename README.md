@@ -38,8 +38,11 @@ that's less than half seen isn't ranked. A canal's end is worse off if its short
 points above the other end's. Volumes cover only the land that was seen.
 
 It exits with 1 if the scene is refused, 2 for input that can't be used, and 3 if the output is
-incomplete. A scene the size of Landsat's (7,800 × 7,800 pixels) takes under a second and 80 MB on
-four cores, once its files are cached.
+incomplete.
+
+A mosaic of four Landsat scenes (15,600 × 15,600 pixels, with 4,000 districts) takes about 0.8 s and
+18 MB on four cores with AVX-512, once its files are cached. That includes syncing the 1 GB map to a
+fast disk. `python3 example/make_mosaic.py FOLDER` makes one up.
 
 ### What's in SCENE
 | File | Holds |
@@ -84,8 +87,17 @@ image.
 **Only tested**
 - The SIMD estimates are within 0.01 mm a day of a plain version's (src/plain.tests), over the whole
   range of weather that's accepted. The day's radiation matches FAO-56's worked examples.
+- For speed, most pixels' heating comes from a polynomial that's fitted to each scene, and the full
+  sum is only done where the fit's error could change the rounded answer. The tests find exactly the
+  full sum's answers. That error is measured at sample points and not proved, so a rare pixel could
+  be 0.001 mm off them.
+- The quick reader of districts.geojson agrees with the JSON parser, which it leaves any wrong or
+  unusual file to.
+- The map is replaced whole or not at all, and is on the disk before its header is written.
 - The choice of references and its margin from clouds and water, which pixels are in which district,
   the ranking, the canals' verdicts and the file formats.
 
 **Not checked:** the estimates haven't been compared with field measurements, nor the rules for
 cloud and water with real images. All the test scenes are made up.
+
+`stet test --scripts` runs the tests. slow/mosaic.sh checks the output for the whole mosaic.
