@@ -1,14 +1,18 @@
 #!/usr/bin/env python3
 """Runs the built program, $PROGRAM, on the made-up mosaic: mosaic.py [SIZE]
 
-The digests are of what the program wrote before it was tuned, when it settled the air over every
-pixel. If you change an answer on purpose, record them again.
+audit.py says whether the output is right. The digests only say whether it has changed, to the byte,
+since before the program was tuned. If you change an answer on purpose, change plain.py to match, and
+record the digests again once the audit passes.
 """
 import hashlib
 import os
 import subprocess
 import sys
 from pathlib import Path
+
+sys.dont_write_bytecode = True
+import audit
 
 MAKE_MOSAIC = Path(__file__).resolve().parent.parent / "example" / "make_mosaic.py"
 OUTPUTS = ["water_use.flt", "water_use.hdr", "water_use.png", "districts.csv"]
@@ -19,6 +23,7 @@ DIGESTS = {
 
 size = sys.argv[1] if len(sys.argv) > 1 else "3000"
 subprocess.run([sys.executable, "-B", MAKE_MOSAIC, "mosaic", size], check=True)
+digests = []
 for cores in ("1", "4"):
     command = [os.environ["PROGRAM"], "mosaic", "out"]
     report = subprocess.check_output(command, env={**os.environ, "STET_CORES": cores})
@@ -27,4 +32,7 @@ for cores in ("1", "4"):
         with open(f"out/{name}", "rb") as file:
             while piece := file.read(1 << 20):
                 digest.update(piece)
-    assert digest.hexdigest() == DIGESTS[size], (cores, digest.hexdigest())
+    digests.append(digest.hexdigest())
+
+audit.check("mosaic", "out", report.decode())
+assert digests == [DIGESTS[size]] * 2, digests
