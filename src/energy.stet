@@ -225,6 +225,11 @@ fn Balance.table_watered_heating(self) -> [F32; table_steps + 1] {
 pub fn Balance.calibrate(day: Weather, wet: Pixel, dry: Pixel) -> Balance {
   require dry.temperature > wet.temperature, cover(wet) > cover(dry)
 
+  // The estimates tell cloud by the same air as the references did.
+  claim if succeeds {
+    identical(result.air_temperature, F32(day.air_temperature()))
+  }
+
   wind = F32(day.wind_at_blending_height())
   var balance = Balance {
     air_temperature: F32(day.air_temperature()),

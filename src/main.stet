@@ -25,6 +25,10 @@ type Failure = refused(Text) | write_failed(Text)
 
 // Saves the results, and then prints `preface` and the tables.
 fn publish(input: Scene, plan: Plan, balance: Balance, out: Path, preface: Str) {
+  claim before survey.estimate(estimated, used_plan, used_balance, _, _) {
+    identical((estimated, used_plan, used_balance), (input, plan, balance))
+  }
+
   io.make_folders(out)
   _lock = io.lock("{out}/")
 
@@ -54,6 +58,35 @@ fn run(options: Options) {
   claim before publish(_, _, _, _, _) { references.Candidates.choose returned _ }
   claim before publish(_, _, _, _, _) { Balance.calibrate returned _ }
   claim never uses files except [files.read, publish]
+
+  // What's published is the scene that was inspected, by a balance that came from its own weather
+  // and from the references that were chosen among its own candidates.
+  claim before publish(published, plan, used_balance, _, _) {
+    any survey.inspect(inspected, _) returned found {
+      any references.Candidates.choose(candidates) returned pair {
+        any Balance.calibrate(day, wet, dry) returned calibrated {
+          identical((published, plan, candidates), (inspected, found.plan, found.candidates))
+            and identical((day, wet, dry), (published.weather, pair.wet.pixel, pair.dry.pixel))
+            and identical(used_balance, calibrated)
+        }
+      }
+    }
+  }
+
+  // Whichever pixels are calibrated on, neither is cloud or water in that weather.
+  claim before Balance.calibrate(day, wet, dry) {
+    every pixel in [wet, dry] {
+      not pixel.is_cloud(F32(day.air_temperature())) and not pixel.is_water()
+    }
+  }
+
+  claim before Balance.calibrate(_, wet, dry) { dry.temperature - wet.temperature >= 5.0 }
+
+  // The references that the report names are those too.
+  claim before publish(_, _, _, _, preface) {
+    last references.Candidates.choose returned pair
+      and preface.ends_with(report.reference_lines(pair))
+  }
 
   input = Scene.open(options.scene.path())
   inspection = survey.inspect(input, options.scene.path())

@@ -40,7 +40,7 @@ pub type Reference {
   pub readonly pixel: Pixel,
   pub readonly column: Int,
   pub readonly row: Int,
-  air_temperature: F32,
+  pub readonly air_temperature: F32,
 }
   claim @pixel.is_measured() and not @pixel.is_cloud(@air_temperature) and not @pixel.is_water()
 
@@ -85,10 +85,20 @@ pub fn Extremes.all() -> Extremes {
 }
 
 // The counts include the candidates that are in no bin.
-pub type Candidates { bins: List<Bin>, wet_count: Int = 0, dry_count: Int = 0 }
-  where bins.size == bin_count
+pub type Candidates {
+  pub readonly air_temperature: F32,
+  bins: List<Bin>,
+  wet_count: Int = 0,
+  dry_count: Int = 0,
+} where bins.size == bin_count
+  // All of them were told from cloud by the same air.
+  claim every bin in @bins {
+    if bin.first is some(first) { identical(first.air_temperature, @air_temperature) }
+  }
 
-pub fn Candidates.empty() -> Candidates { Candidates { bins: List.filled(bin_count, Bin {}) } }
+pub fn Candidates.empty(air_temperature: F32) -> Candidates {
+  Candidates { air_temperature, bins: List.filled(bin_count, Bin {}) }
+}
 
 fn Reference.precedes(self, other: Reference) -> Bool {
   (@row, @column) < (other.row, other.column)
@@ -96,6 +106,9 @@ fn Reference.precedes(self, other: Reference) -> Bool {
 
 // Adds the candidates of another part of the scene.
 pub fn Candidates.add(edit self, other: Candidates) {
+  proved require identical(other.air_temperature, @air_temperature)
+  claim identical(@air_temperature, old @air_temperature)
+
   @wet_count += other.wet_count
   @dry_count += other.dry_count
   for index, bin in other.bins {
@@ -170,13 +183,12 @@ const square_rows = 2 * margin + 1
 pub type Finder {
   columns: Size,
   rows: Size,
-  air_temperature: F32,
   extremes: Extremes,
   lines: List<Line>,         // the last `margin + 1` rows that were read, by their remainders
   marks: List<List<Marks>>,  // likewise for the last `square_rows`, with a spare word at the end
   tall: List<u64>,           // scratch space for the pixels that are land in all of those rows
   pub readonly census: Census = Census {},
-  pub readonly candidates: Candidates = Candidates.empty(),
+  pub readonly candidates: Candidates,
 }
 
 pub fn Finder.new(
@@ -188,11 +200,11 @@ pub fn Finder.new(
   Finder {
     columns,
     rows,
-    air_temperature,
     extremes,
     lines: List.filled_by(min(margin + 1, rows), _ => Line.new(columns)),
     marks: List.filled(square_rows, List.filled(columns.ceil_div(word_size) + 1, Marks {})),
     tall: List.filled(columns.ceil_div(word_size) + 1, 0),
+    candidates: Candidates.empty(air_temperature),
   }
 }
 
@@ -210,6 +222,9 @@ inline fn eroded(west: u64, here: u64, east: u64) -> u64 {
 // Counts the candidates in a row, once the `margin` rows after it have been marked. `simd` is for
 // the instructions on bits.
 simd fn Finder.count_row(edit self, row: Size) {
+  claim identical(@candidates.air_temperature, old @candidates.air_temperature)
+
+  air_temperature = @candidates.air_temperature
   pixels = @lines[row % (margin + 1)]
   marks = @marks[row % square_rows]
   (first, end) = (pixels.span.start / word_size, pixels.span.end / word_size)
@@ -234,7 +249,7 @@ simd fn Finder.count_row(edit self, row: Size) {
       edit bin = bins[first_bin + step_of(line.number_at(pixels.temperature, column))]
       bin.count += 1
       if bin.count == 1 {
-        bin.first = Reference.of(pixels.pixel(column), column, row, @air_temperature)
+        bin.first = Reference.of(pixels.pixel(column), column, row, air_temperature)
       }
 
       found = masks.clear_first_set_bit(found)
@@ -248,11 +263,14 @@ simd fn Finder.count_row(edit self, row: Size) {
 // Searches some rows, which have to be south of those that this finder has searched before. It
 // also reads the `margin` rows on each side of them.
 pub fn Finder.search<E>(edit self, rows: Rows, read_row: fn(Size, edit Line) fails E) {
+  claim identical(@candidates.air_temperature, old @candidates.air_temperature)
+
+  air_temperature = @candidates.air_temperature
   top = max(rows.start - margin, 0)
   for row in top..min(rows.end + margin, @rows) {
     edit pixels = @lines[row % (margin + 1)]
     read_row(row, edit pixels)
-    census = mark(pixels, @columns, @air_temperature, @extremes, edit @marks[row % square_rows])
+    census = mark(pixels, @columns, air_temperature, @extremes, edit @marks[row % square_rows])
     if rows.start <= row < rows.end { @census = @census.plus(census) }
     if row >= top + 2 * margin { @count_row(row - margin) }
   }
@@ -305,6 +323,11 @@ pub fn Candidates.can_choose(self) -> Bool {
 }
 
 pub fn Candidates.choose(self) -> References {
+  claim if succeeds {
+    identical(result.wet.air_temperature, @air_temperature)
+      and identical(result.dry.air_temperature, @air_temperature)
+  }
+
   if @wet_count < min_candidates { fail Refusal.too_few_wet(@wet_count) }
   if @dry_count < min_candidates { fail Refusal.too_few_dry(@dry_count) }
 

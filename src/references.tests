@@ -112,7 +112,7 @@ test "in sections, the choice is that of sorting the whole scene" (seed: u64, cu
   ends.search_in(pixels, 0, splits[0])
   middle.search_in(pixels, splits[0], splits[1])
   ends.search_in(pixels, splits[1], rows)
-  var candidates = Candidates.empty()
+  var candidates = Candidates.empty(summer_air)
   candidates.add(ends.candidates)
   candidates.add(middle.candidates)
   expect ends.census.plus(middle.census).land == pixels.count(pixel => pixel.is_land(summer_air))

@@ -35,13 +35,22 @@ type Searcher {
   layout: Layout? = none,
 }
 
+// Whether these were told from cloud by the air in the scene's weather.
+pub spec fn are_of(candidates: Candidates, input: Scene) -> Bool {
+  identical(candidates.air_temperature, F32(input.weather.air_temperature()))
+}
+
 fn Searcher.new(input: Scene, extremes: Extremes) -> Searcher {
+  claim are_of(result.finder.candidates, input)
+
   air_temperature = F32(input.weather.air_temperature())
   finder = Finder.new(input.frame.columns, input.frame.rows, air_temperature, extremes)
   Searcher { finder, reader: Reader.new() }
 }
 
 fn Searcher.search(edit self, input: Scene, rows: Rows) {
+  claim identical(@finder.candidates.air_temperature, old @finder.candidates.air_temperature)
+
   edit reader = @reader
   var spans = List<Span>()
   @finder.search(rows, (row, edit pixels) => {
@@ -52,19 +61,25 @@ fn Searcher.search(edit self, input: Scene, rows: Rows) {
   @spans.push((rows.start, spans))
 }
 
-fn candidates_of(searchers: [Searcher]) -> Candidates {
-  var candidates = Candidates.empty()
+fn candidates_of(input: Scene, searchers: [Searcher]) -> Candidates {
+  proved require every searcher in searchers { are_of(searcher.finder.candidates, input) }
+  claim are_of(result, input)
+
+  var candidates = Candidates.empty(F32(input.weather.air_temperature()))
   for searcher in searchers { candidates.add(searcher.finder.candidates) }
   candidates
 }
 
 fn search(input: Scene, sections: [Rows]) -> Candidates {
+  claim if succeeds { are_of(result, input) }
+
   candidates_of(
+    input,
     crew.share(
       sections.size,
       () => Searcher.new(input, Extremes.all()),
       (edit searcher, job) => searcher.search(input, sections[job]),
-    )
+    ),
   )
 }
 
@@ -88,6 +103,8 @@ pub data Inspection { census: Census, candidates: Candidates, plan: Plan }
 
 // The first job reads the districts in `folder`, while the other cores start on the grids.
 pub fn inspect(input: Scene, folder: Path) -> Inspection {
+  claim if succeeds { are_of(result.candidates, input) }
+
   sections = input.frame.sections(max(input.frame.rows_holding(search_pixels), min_search_rows))
   extremes = guess_extremes(input)
   var searchers = crew.share(
@@ -108,7 +125,7 @@ pub fn inspect(input: Scene, folder: Path) -> Inspection {
     if searcher.layout is not none { found = searcher.layout.take() }
   }
 
-  candidates = candidates_of(searchers)
+  candidates = candidates_of(input, searchers)
   Inspection {
     census,
     candidates: if candidates.can_choose() { candidates } else { search(input, sections) },
@@ -178,6 +195,8 @@ pub fn estimate(
   map: Draft,
   sketch: io.File,
 ) -> List<Tally> {
+  claim before Estimator.new(used_balance, _) { identical(used_balance, balance) }
+
   district_count = plan.layout.districts.size
   jobs = bands(input.frame)
   workers = crew.share(
