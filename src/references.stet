@@ -6,7 +6,7 @@
 import masks
 import cpu/simd512
 import ./grid { Rows }
-import ./line { Line, group_size, word_size }
+import ./line { Group, Line, group_size, word_size }
 import ./surface { Census, Pixel }
 
 // In pixels. A reference has land this far around it, since a pixel at the edge of a cloud or a
@@ -76,11 +76,19 @@ inline fn is_bare(pixel: Pixel) -> Bool { (pixel.greenness <= 0.25) & (pixel.ref
 // How many candidates have one temperature, and the first of them in reading order.
 type Bin { count: Int = 0, first: Reference? = none }
 
+spec fn count_in(bins: [Bin]) -> Int { bins.sum(bin => bin.count) }
+
 // The candidates that are put in bins, by their kelvins. Each limit is at the edge of a step, so
 // that a bin has all of its candidates or none.
 pub type Extremes { wet_below: F32, dry_from: F32 }
 
+pub spec fn Extremes.is_all(self) -> Bool {
+  @wet_below == surface.max_temperature and @dry_from == surface.min_temperature
+}
+
 pub fn Extremes.all() -> Extremes {
+  claim result.is_all()
+
   Extremes { wet_below: surface.max_temperature, dry_from: surface.min_temperature }
 }
 
@@ -91,12 +99,25 @@ pub type Candidates {
   wet_count: Int = 0,
   dry_count: Int = 0,
 } where bins.size == bin_count
+  claim every bin in @bins {
+    if bin.first is none { bin.count == 0 } else { bin.count > 0 }
+  }
+  claim @wet_left_out() >= 0 and @dry_left_out() >= 0
+
   // All of them were told from cloud by the same air.
   claim every bin in @bins {
     if bin.first is some(first) { identical(first.air_temperature, @air_temperature) }
   }
 
+spec fn Candidates.wet_left_out(self) -> Int { @wet_count - count_in(@bins[..first_dry_bin]) }
+spec fn Candidates.dry_left_out(self) -> Int { @dry_count - count_in(@bins[first_dry_bin..]) }
+
+// Whether every candidate is in a bin.
+pub spec fn Candidates.is_complete(self) -> Bool { @wet_left_out() == 0 and @dry_left_out() == 0 }
+
 pub fn Candidates.empty(air_temperature: F32) -> Candidates {
+  claim result.is_complete()
+
   Candidates { air_temperature, bins: List.filled(bin_count, Bin {}) }
 }
 
@@ -108,10 +129,17 @@ fn Reference.precedes(self, other: Reference) -> Bool {
 pub fn Candidates.add(edit self, other: Candidates) {
   proved require identical(other.air_temperature, @air_temperature)
   claim identical(@air_temperature, old @air_temperature)
+  claim if (old self).is_complete() and other.is_complete() { @is_complete() }
 
   @wet_count += other.wet_count
   @dry_count += other.dry_count
   for index, bin in other.bins {
+    invariant count_in(@bins[..first_dry_bin])
+      == count_in((old @bins)[..first_dry_bin]) + count_in(other.bins[..min(index, first_dry_bin)])
+    invariant count_in(@bins[first_dry_bin..])
+      == count_in((old @bins)[first_dry_bin..])
+        + count_in(other.bins[first_dry_bin..max(index, first_dry_bin)])
+
     found = bin.first else continue
     @bins[index].count += bin.count
     if @bins[index].first is some(first) and first.precedes(found) { continue }
@@ -128,8 +156,41 @@ fn Reference.of(pixel: Pixel, column: Int, row: Int, air_temperature: F32) -> Re
   Reference { pixel, column, row, air_temperature }
 }
 
-// A bit for each pixel of a word, with the westernmost lowest.
-data Marks { land: u64 = 0, lush: u64 = 0, bare: u64 = 0, extreme: u64 = 0 }
+inline fn Candidates.put_in_bin(edit self, pixels: Line, column: Int, row: Int, is_dry: Bool) {
+  claim identical(@air_temperature, old @air_temperature)
+  claim @wet_left_out() == (old self).wet_left_out()
+    and @dry_left_out() == (old self).dry_left_out()
+
+  @wet_count += Int(not is_dry)
+  @dry_count += Int(is_dry)
+  first_bin = first_wet_bin + Int(is_dry) * (first_dry_bin - first_wet_bin)
+  edit bin = @bins[first_bin + step_of(line.number_at(pixels.temperature, column))]
+  bin.count += 1
+  if bin.count == 1 {
+    bin.first = Reference.of(pixels.pixel(column), column, row, @air_temperature)
+  }
+}
+
+// A bit for each pixel of a word, with the westernmost lowest. The lush and bare pixels are divided
+// into the `extreme` ones, which go in bins, and the `mild`, which are only counted.
+data Marks { land: u64 = 0, bare: u64 = 0, extreme: u64 = 0, mild: u64 = 0 }
+
+// A bit for each pixel of a group that's measured, for each that's cool enough to be extreme if
+// it's lush, and for each that's hot enough if it's bare.
+inline fn temperature_marks(group: Group, extremes: Extremes) -> (u16, u16, u16) {
+  claim if extremes.is_all() { result.0 & ~(result.1 & result.2) == 0 }
+
+  measured = masks.bitmask_x16(k => group.pixel(k).is_measured())
+  cool = masks.bitmask_x16(k => group.temperature[k] < extremes.wet_below)
+  hot = masks.bitmask_x16(k => group.temperature[k] >= extremes.dry_from)
+  prove if extremes.is_all() {
+    every k in 0..16 {
+      if (measured >> k) & 1 == 1 { (cool >> k) & 1 == 1 and (hot >> k) & 1 == 1 }
+    }
+  }
+
+  (measured, cool, hot)
+}
 
 // Sets the marks of a row, and counts its pixels. A cloud may look like water too, and counts as
 // cloud.
@@ -140,29 +201,41 @@ simd fn mark(
   extremes: Extremes,
   edit marks: [Marks],
 ) -> Census {
+  claim if extremes.is_all() {
+    every word in marks { word.mild == 0 }
+  }
+
   simd512.enable()
   (first, end) = (pixels.span.start / word_size, pixels.span.end / word_size)
   marks[..first].fill(Marks {})
   marks[end..].fill(Marks {})
   var measured_count = 0, seen_count = 0, land_count = 0
   for word in first..end {
+    invariant if extremes.is_all() {
+      every i, done in marks { word <= i < end or done.mild == 0 }
+    }
+
     var measured: u64 = 0, obscured: u64 = 0, water: u64 = 0, lush: u64 = 0, bare: u64 = 0
     var cool: u64 = 0, hot: u64 = 0
     for part in 0..word_size / group_size {
+      invariant if extremes.is_all() { measured & ~(cool & hot) == 0 }
+
       shift = part * group_size
       group = pixels.group(word * word_size + shift)
-      measured |= u64(masks.bitmask_x16(k => group.pixel(k).is_measured())) << shift
+      (is_measured, is_cool, is_hot) = temperature_marks(group, extremes)
+      measured |= u64(is_measured) << shift
+      cool |= u64(is_cool) << shift
+      hot |= u64(is_hot) << shift
       obscured |= u64(masks.bitmask_x16(k => group.pixel(k).is_obscured(air_temperature))) << shift
       water |= u64(masks.bitmask_x16(k => group.pixel(k).is_water())) << shift
       lush |= u64(masks.bitmask_x16(k => is_lush(group.pixel(k)))) << shift
       bare |= u64(masks.bitmask_x16(k => is_bare(group.pixel(k)))) << shift
-      cool |= u64(masks.bitmask_x16(k => group.temperature[k] < extremes.wet_below)) << shift
-      hot |= u64(masks.bitmask_x16(k => group.temperature[k] >= extremes.dry_from)) << shift
     }
 
     seen = measured & ~obscured
     land = seen & ~water
-    marks[word] = Marks { land, lush, bare, extreme: (lush & cool) | (bare & hot) }
+    extreme = (lush & cool) | (bare & hot)
+    marks[word] = Marks { land, bare, extreme, mild: land & (lush | bare) & ~extreme }
     measured_count += measured.count_ones()
     seen_count += seen.count_ones()
     land_count += land.count_ones()
@@ -183,13 +256,19 @@ const square_rows = 2 * margin + 1
 pub type Finder {
   columns: Size,
   rows: Size,
-  extremes: Extremes,
+  pub readonly extremes: Extremes,
   lines: List<Line>,         // the last `margin + 1` rows that were read, by their remainders
   marks: List<List<Marks>>,  // likewise for the last `square_rows`, with a spare word at the end
   tall: List<u64>,           // scratch space for the pixels that are land in all of those rows
   pub readonly census: Census = Census {},
   pub readonly candidates: Candidates,
 }
+  // A search that isn't limited leaves no candidate out.
+  claim if @extremes.is_all() {
+    @candidates.is_complete() and every row in @marks {
+      every word in row { word.mild == 0 }
+    }
+  }
 
 pub fn Finder.new(
   columns: Size,
@@ -223,8 +302,8 @@ inline fn eroded(west: u64, here: u64, east: u64) -> u64 {
 // the instructions on bits.
 simd fn Finder.count_row(edit self, row: Size) {
   claim identical(@candidates.air_temperature, old @candidates.air_temperature)
+  claim identical(@extremes, old @extremes)
 
-  air_temperature = @candidates.air_temperature
   pixels = @lines[row % (margin + 1)]
   marks = @marks[row % square_rows]
   (first, end) = (pixels.span.start / word_size, pixels.span.end / word_size)
@@ -234,24 +313,17 @@ simd fn Finder.count_row(edit self, row: Size) {
     for i, marks_near in near[first..=end] { tall[i] &= marks_near.land }
   }
 
-  edit bins = @candidates.bins[..]
   var west: u64 = 0, wet_count = 0, dry_count = 0
   for i, word in marks[first..end] {
     inland = eroded(west, tall[i], tall[i + 1])
     west = tall[i]
-    wet_count += (inland & word.lush).count_ones()
-    dry_count += (inland & word.bare).count_ones()
+    wet_count += (inland & word.mild & ~word.bare).count_ones()
+    dry_count += (inland & word.mild & word.bare).count_ones()
     var found = inland & word.extreme
     while found != 0 {
       bit = masks.first_set_bit(found)
-      column = (first + i) * word_size + bit
-      first_bin = first_wet_bin + Int((word.bare >> bit) & 1) * (first_dry_bin - first_wet_bin)
-      edit bin = bins[first_bin + step_of(line.number_at(pixels.temperature, column))]
-      bin.count += 1
-      if bin.count == 1 {
-        bin.first = Reference.of(pixels.pixel(column), column, row, air_temperature)
-      }
-
+      is_dry = (word.bare >> bit) & 1 == 1
+      @candidates.put_in_bin(pixels, (first + i) * word_size + bit, row, is_dry)
       found = masks.clear_first_set_bit(found)
     }
   }
@@ -264,6 +336,7 @@ simd fn Finder.count_row(edit self, row: Size) {
 // also reads the `margin` rows on each side of them.
 pub fn Finder.search<E>(edit self, rows: Rows, read_row: fn(Size, edit Line) fails E) {
   claim identical(@candidates.air_temperature, old @candidates.air_temperature)
+  claim identical(@extremes, old @extremes)
 
   air_temperature = @candidates.air_temperature
   top = max(rows.start - margin, 0)
@@ -278,8 +351,17 @@ pub fn Finder.search<E>(edit self, rows: Rows, read_row: fn(Size, edit Line) fai
 
 // The step of the wet candidate at `rank`, where the coolest is at 0, if it's in a bin.
 fn Candidates.wet_step(self, rank: Int) -> Int? {
+  proved require rank >= 0
+  claim if result is some(step) {
+    0 <= step < step_count and count_in(@bins[..step]) <= rank < count_in(@bins[..step + 1])
+  } else {
+    count_in(@bins[..first_dry_bin]) <= rank
+  }
+
   var passed = 0
   for step in 0..step_count {
+    invariant passed == count_in(@bins[..step]) and passed <= rank
+
     passed += @bins[first_wet_bin + step].count
     if passed > rank { return step }
   }
@@ -289,8 +371,20 @@ fn Candidates.wet_step(self, rank: Int) -> Int? {
 
 // Likewise for the dry ones, where the hottest is at 0.
 fn Candidates.dry_step(self, rank: Int) -> Int? {
+  proved require rank >= 0
+  claim if result is some(step) {
+    0 <= step < step_count
+      and count_in(@bins[first_dry_bin + step + 1..])
+        <= rank
+        < count_in(@bins[first_dry_bin + step..])
+  } else {
+    count_in(@bins[first_dry_bin..]) <= rank
+  }
+
   var passed = 0
   for step in reverse 0..step_count {
+    invariant passed == count_in(@bins[first_dry_bin + step..]) and passed <= rank
+
     passed += @bins[first_dry_bin + step].count
     if passed > rank { return step }
   }
@@ -318,11 +412,23 @@ fn Candidates.dry_reference(self) -> Reference? {
 
 // False if the extremes that were searched for left out a reference.
 pub fn Candidates.can_choose(self) -> Bool {
+  claim if @is_complete() { result }
+
   min(@wet_count, @dry_count) < min_candidates
     or (@wet_reference() is not none and @dry_reference() is not none)
 }
 
 pub fn Candidates.choose(self) -> References {
+  proved require @can_choose()
+  claim never panics
+
+  // It refuses only for too few candidates or too little contrast.
+  claim succeeds
+    == (min(@wet_count, @dry_count) >= 20
+      and @wet_reference() is some(cool)
+      and @dry_reference() is some(hot)
+      and hot.pixel.temperature - cool.pixel.temperature >= 5.0)
+
   claim if succeeds {
     identical(result.wet.air_temperature, @air_temperature)
       and identical(result.dry.air_temperature, @air_temperature)

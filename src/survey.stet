@@ -41,7 +41,7 @@ pub spec fn are_of(candidates: Candidates, input: Scene) -> Bool {
 }
 
 fn Searcher.new(input: Scene, extremes: Extremes) -> Searcher {
-  claim are_of(result.finder.candidates, input)
+  claim are_of(result.finder.candidates, input) and identical(result.finder.extremes, extremes)
 
   air_temperature = F32(input.weather.air_temperature())
   finder = Finder.new(input.frame.columns, input.frame.rows, air_temperature, extremes)
@@ -50,6 +50,7 @@ fn Searcher.new(input: Scene, extremes: Extremes) -> Searcher {
 
 fn Searcher.search(edit self, input: Scene, rows: Rows) {
   claim identical(@finder.candidates.air_temperature, old @finder.candidates.air_temperature)
+  claim identical(@finder.extremes, old @finder.extremes)
 
   edit reader = @reader
   var spans = List<Span>()
@@ -64,6 +65,9 @@ fn Searcher.search(edit self, input: Scene, rows: Rows) {
 fn candidates_of(input: Scene, searchers: [Searcher]) -> Candidates {
   proved require every searcher in searchers { are_of(searcher.finder.candidates, input) }
   claim are_of(result, input)
+  claim if every searcher in searchers { searcher.finder.extremes.is_all() } {
+    result.is_complete()
+  }
 
   var candidates = Candidates.empty(F32(input.weather.air_temperature()))
   for searcher in searchers { candidates.add(searcher.finder.candidates) }
@@ -71,7 +75,7 @@ fn candidates_of(input: Scene, searchers: [Searcher]) -> Candidates {
 }
 
 fn search(input: Scene, sections: [Rows]) -> Candidates {
-  claim if succeeds { are_of(result, input) }
+  claim if succeeds { are_of(result, input) and result.is_complete() }
 
   candidates_of(
     input,
@@ -104,6 +108,9 @@ pub data Inspection { census: Census, candidates: Candidates, plan: Plan }
 // The first job reads the districts in `folder`, while the other cores start on the grids.
 pub fn inspect(input: Scene, folder: Path) -> Inspection {
   claim if succeeds { are_of(result.candidates, input) }
+
+  // However bad the guess was, the references are among the candidates that are returned.
+  claim if succeeds { result.candidates.can_choose() }
 
   sections = input.frame.sections(max(input.frame.rows_holding(search_pixels), min_search_rows))
   extremes = guess_extremes(input)
