@@ -299,6 +299,9 @@ fn Estimator.tally(self, start: Size, end: Size) -> Tally {
 
 // Adds each run of the row that was estimated last, which is `pixels`, to its district's tally.
 pub fn Estimator.add_tallies(edit self, pixels: Line, runs: [Run], edit tallies: [Tally]) {
+  // No pixel is counted in two districts.
+  proved require zones.are_apart(runs)
+
   start = max(runs.first()?.start else return, @span.start)
   end = min(runs[runs.size - 1].end, @span.end)
   if start < end { find_needs(@balance, pixels, Span { start, end }, edit @row) }

@@ -10,6 +10,17 @@ import ./grid { Frame, Rows }
 // The columns from `start` up to `end` of one row, and their district's position in the file.
 pub data Run { start: Size, end: Size, district: Size } where start < end
 
+// Whether each run is wholly west of the later ones, so that no column is in two.
+pub spec fn are_apart(runs: [Run]) -> Bool {
+  every j in 0..runs.size {
+    every i in 0..j { runs[i].end <= runs[j].start }
+  }
+}
+
+spec fn has_column(runs: [Run], column: Int) -> Bool {
+  any run in runs { run.start <= column < run.end }
+}
+
 data Stretch { district: Int = 0, row: Int = 0, start: Int = 0, end: Int = 0 }
 
 // The stretches in some adjacent rows, in the file's order. Each is stored as its difference from
@@ -154,6 +165,16 @@ pub fn Zones.is_empty(self) -> Bool { @strips.all(strip => strip.bytes.is_empty(
 
 // Gives the district those columns from `start` up to `end` that nobody has yet.
 inline fn fill_gaps(edit runs: List<Run>, start: Size, end: Size, district: Size) {
+  proved require are_apart(runs)
+  claim are_apart(runs)
+
+  // Nobody loses a column, none of these is left out, and the district gets no others.
+  claim every run in old runs { runs.has(run) }
+  claim every column in start..end { has_column(runs, column) }
+  claim every run in runs {
+    (old runs).has(run) or (run.district == district and start <= run.start and run.end <= end)
+  }
+
   if (runs.last()?.end else 0) <= start {
     runs.push(Run { start, end, district })
     return
@@ -161,6 +182,15 @@ inline fn fill_gaps(edit runs: List<Run>, start: Size, end: Size, district: Size
 
   var at = runs.partition_point(run => run.end <= start), column = start
   while column < end {
+    invariant are_apart(runs) and 0 <= at <= runs.size and start <= column
+    invariant every i in 0..at { runs[i].end <= column }
+    invariant at == runs.size or column < runs[at].end
+    invariant every run in old runs { runs.has(run) }
+    invariant every done in start..column { has_column(runs, done) }
+    invariant every run in runs {
+      (old runs).has(run) or (run.district == district and start <= run.start and run.end <= end)
+    }
+
     if at < runs.size and runs[at].start <= column {
       column = runs[at].end
     } else {
@@ -173,8 +203,11 @@ inline fn fill_gaps(edit runs: List<Run>, start: Size, end: Size, district: Size
   }
 }
 
-// Returns each row's runs, which are in order from west to east, and don't overlap.
+// Returns each row's runs.
 pub fn Zones.runs(self, rows: Rows) -> List<List<Run>> {
+  claim result.size == rows.end - rows.start
+  claim every row in result { are_apart(row) }
+
   var runs = List.filled(rows.end - rows.start, List<Run>())
   for strip in @strips[rows.start / @strip_height..rows.end.ceil_div(@strip_height)] {
     strip.each(stretch => if rows.start <= stretch.row < rows.end {
