@@ -3,9 +3,9 @@
 //
 // A polygon is kept only as the stretches of rows that are inside it, at a byte or so for each.
 // Overlaps are settled when the rows are asked for, which several cores can do at once.
-import leb128
 import ./districts { Point, Polygon }
 import ./grid { Frame, Rows }
+import ./strip { Stretch, Strip }
 
 // The columns from `start` up to `end` of one row, and their district's position in the file.
 pub data Run { start: Size, end: Size, district: Size } where start < end
@@ -21,62 +21,39 @@ spec fn has_column(runs: [Run], column: Int) -> Bool {
   any run in runs { run.start <= column < run.end }
 }
 
-data Stretch { district: Int = 0, row: Int = 0, start: Int = 0, end: Int = 0 }
-
-// The stretches in some adjacent rows, in the file's order. Each is stored as its difference from
-// the one before.
-type Strip { bytes: List<u8> = [], last: Stretch = Stretch {} }
-
-pub type Zones { frame: Frame, strip_height: Size, strips: List<Strip>, district_count: Size = 0 }
-
-// Most stretches are just below the last, and their ends have moved by no more than this. Such a
-// one takes a single byte, and any other takes `escape` and its four differences.
-const max_shift = 7
-const shifts = 2 * max_shift + 1
-const escape: u8 = 255
-
-fn Strip.push(edit self, stretch: Stretch) {
-  (west, east) = (stretch.start - @last.start, stretch.end - @last.end)
-  is_below = stretch.district == @last.district and stretch.row == @last.row + 1
-  if is_below and max(west.abs(), east.abs()) <= max_shift {
-    @bytes.push(u8((west + max_shift) * shifts + east + max_shift))
-  } else {
-    @bytes.push(escape)
-    for difference in [stretch.district - @last.district, stretch.row - @last.row, west, east] {
-      leb128.put_zigzag(edit @bytes, difference)
-    }
+pub type Zones { frame: Frame, strip_height: Height, strips: List<Strip>, district_count: Size = 0 }
+  claim every at, strip in @strips {
+    every stretch in strip.stretches { stretch.row / @strip_height == at }
   }
 
-  @last = stretch
-}
+type Height = Size where it > 0
 
-inline fn read_difference(bytes: [u8], edit at: Int) -> Int {
-  leb128.from_zigzag(leb128.read(bytes, edit at) else panic("a strip holds whole stretches"))
-}
-
-inline fn Strip.each(self, visit: fn(Stretch)) {
-  var stretch = Stretch {}, at = 0
-  while at < @bytes.size {
-    code = @bytes[at]
-    at += 1
-    if code == escape {
-      stretch.district += read_difference(@bytes, edit at)
-      stretch.row += read_difference(@bytes, edit at)
-      stretch.start += read_difference(@bytes, edit at)
-      stretch.end += read_difference(@bytes, edit at)
-    } else {
-      stretch.row += 1
-      stretch.start += Int(code) / shifts - max_shift
-      stretch.end += Int(code) % shifts - max_shift
-    }
-
-    visit(stretch)
+// The district of the first stretch that a pixel is in.
+spec fn first_holder(stretches: [Stretch], row: Int, column: Int) -> Int? {
+  claim if result is not none {
+    any stretch in stretches { stretch.row == row }
   }
+
+  first = stretches.first() else return none
+  if first.row == row and first.start <= column < first.end { return first.district }
+  first_holder(stretches[1..], row, column)
+}
+
+spec fn Zones.holder(self, row: Int, column: Int) -> Int? {
+  first_holder((try @strips.get(row / @strip_height)).stretches, row, column)
+}
+
+spec fn owner(runs: [Run], column: Int) -> Int? {
+  runs.first_where(run => run.start <= column < run.end)?.district
 }
 
 // It's quickest to ask for the runs of `strip_height` rows at a time.
 pub fn Zones.new(frame: Frame, strip_height: Size) -> Zones {
-  Zones { frame, strip_height, strips: List.filled(frame.rows.ceil_div(strip_height), Strip {}) }
+  Zones {
+    frame,
+    strip_height,
+    strips: List.filled(frame.rows.ceil_div(strip_height), Strip.empty()),
+  }
 }
 
 // `x` and `y` are in pixels, east and south from the center of the northwest one. `row` is the
@@ -161,7 +138,7 @@ pub fn Zones.add(edit self, polygons: [Polygon]) {
   @district_count += 1
 }
 
-pub fn Zones.is_empty(self) -> Bool { @strips.all(strip => strip.bytes.is_empty()) }
+pub fn Zones.is_empty(self) -> Bool { @strips.all(strip => strip.is_empty()) }
 
 // Gives the district those columns from `start` up to `end` that nobody has yet.
 inline fn fill_gaps(edit runs: List<Run>, start: Size, end: Size, district: Size) {
@@ -173,6 +150,11 @@ inline fn fill_gaps(edit runs: List<Run>, start: Size, end: Size, district: Size
   claim every column in start..end { has_column(runs, column) }
   claim every run in runs {
     (old runs).has(run) or (run.district == district and start <= run.start and run.end <= end)
+  }
+
+  claim every column: Int {
+    owner(runs, column)
+      == (owner(old runs, column) else if start <= column < end { district } else { none })
   }
 
   if (runs.last()?.end else 0) <= start {
@@ -203,16 +185,60 @@ inline fn fill_gaps(edit runs: List<Run>, start: Size, end: Size, district: Size
   }
 }
 
+fn add_runs(strip: Strip, rows: Rows, edit runs: [List<Run>]) {
+  proved require every row in runs { are_apart(row) }
+  claim every row in runs { are_apart(row) }
+  claim every i in 0..runs.size {
+    every column: Int {
+      owner(runs[i], column)
+        == (owner(old runs[i], column) else first_holder(strip.stretches, rows.start + i, column))
+    }
+  }
+
+  require runs.size == rows.end - rows.start
+
+  for stretch in strip.unpacked() {
+    invariant every row in runs { are_apart(row) }
+    invariant every i in 0..runs.size {
+      every column: Int {
+        (owner(runs[i], column) else first_holder(_rest.remaining(), rows.start + i, column))
+          == (owner((old runs)[i], column)
+            else first_holder(strip.stretches, rows.start + i, column))
+      }
+    }
+
+    if rows.start <= stretch.row < rows.end {
+      fill_gaps(edit runs[stretch.row - rows.start], stretch.start, stretch.end, stretch.district)
+    }
+  }
+}
+
 // Returns each row's runs.
 pub fn Zones.runs(self, rows: Rows) -> List<List<Run>> {
   claim result.size == rows.end - rows.start
   claim every row in result { are_apart(row) }
 
+  // A pixel that's inside any district is in a run, of the first that it's inside.
+  claim every i in 0..result.size {
+    every column: Int { owner(result[i], column) == @holder(rows.start + i, column) }
+  }
+
   var runs = List.filled(rows.end - rows.start, List<Run>())
-  for strip in @strips[rows.start / @strip_height..rows.end.ceil_div(@strip_height)] {
-    strip.each(stretch => if rows.start <= stretch.row < rows.end {
-      fill_gaps(edit runs[stretch.row - rows.start], stretch.start, stretch.end, stretch.district)
-    })
+  for at in rows.start / @strip_height..rows.end.ceil_div(@strip_height) {
+    invariant runs.size == rows.end - rows.start
+    invariant every row in runs { are_apart(row) }
+    invariant every i in 0..runs.size {
+      every column: Int {
+        owner(runs[i], column)
+          == if (rows.start + i) / @strip_height < at {
+            @holder(rows.start + i, column)
+          } else {
+            none
+          }
+      }
+    }
+
+    add_runs(@strips[at], rows, edit runs)
   }
 
   runs

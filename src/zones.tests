@@ -95,20 +95,3 @@ test "two districts that share a crooked boundary leave no pixel between them" (
 
   for runs in zones_of(side, odd).all_runs() { expect runs.sum(run => run.end - run.start) == 9 }
 }
-
-test "a strip gives back its stretches, whether their ends move a little or a lot" (
-  moves: List<(u8, i8, i8)>,
-) {
-  var strip = Strip {}, stretch = Stretch {}, given = List<Stretch>(), found = List<Stretch>()
-  for (kind, west, east) in moves {
-    stretch.district += Int(kind % 8 == 0)
-    stretch.row += if kind % 8 == 1 { -3 } else { 1 }
-    stretch.start += if kind % 8 == 2 { 1000 * Int(west) } else { Int(west) % 10 }
-    stretch.end += Int(east) % 10
-    strip.push(stretch)
-    given.push(stretch)
-  }
-
-  strip.each(one => found.push(one))
-  expect found == given
-}
