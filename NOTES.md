@@ -42,7 +42,8 @@
 - A pixel that's cooler than the wet reference evaporates all of its energy, and no more. The ground
   is taken to be flat, and a wind under 0.5 m/s counts as 0.5.
 - A pixel belongs to the first district in the file that holds its center. A center on a boundary
-  goes to the east or south.
+  goes to the east or south. Coordinates are rounded to a micrometer, and the cell size to two
+  nanometers.
 - The part of a district beyond the scene counts as not seen. It's an error if no district has a
   pixel in the scene, or two have the same name and canal.
 - Shortfalls are summed pixel by pixel, so one field's surplus doesn't offset another's lack.

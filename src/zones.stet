@@ -3,7 +3,8 @@
 //
 // A polygon is kept only as the stretches of rows that are inside it, at a byte or so for each.
 // Overlaps are settled when the rows are asked for, which several cores can do at once.
-import ./districts { Point, Polygon }
+import ./boundary { Lattice }
+import ./districts { Polygon }
 import ./grid { Frame, Rows }
 import ./strip { Stretch, Strip }
 
@@ -21,7 +22,12 @@ spec fn has_column(runs: [Run], column: Int) -> Bool {
   any run in runs { run.start <= column < run.end }
 }
 
-pub type Zones { frame: Frame, strip_height: Height, strips: List<Strip>, district_count: Size = 0 }
+pub type Zones {
+  lattice: Lattice,
+  strip_height: Height,
+  strips: List<Strip>,
+  district_count: Size = 0,
+}
   claim every at, strip in @strips {
     every stretch in strip.stretches { stretch.row / @strip_height == at }
   }
@@ -50,57 +56,15 @@ spec fn owner(runs: [Run], column: Int) -> Int? {
 // It's quickest to ask for the runs of `strip_height` rows at a time.
 pub fn Zones.new(frame: Frame, strip_height: Size) -> Zones {
   Zones {
-    frame,
+    lattice: Lattice.of(frame),
     strip_height,
     strips: List.filled(frame.rows.ceil_div(strip_height), Strip.empty()),
   }
 }
 
-// `x` and `y` are in pixels, east and south from the center of the northwest one. `row` is the
-// first whose centers aren't north of it.
-data Corner { x: F64, y: F64, row: Int }
-
-inline fn Corner.of(point: Point, frame: Frame) -> Corner {
-  y = (frame.north() - point.y) / frame.cell_size - 0.5
-  Corner {
-    x: (point.x - frame.west) / frame.cell_size - 0.5,
-    y,
-    row: y.ceil().to_int_clamped(0, frame.rows),
-  }
-}
-
-// A boundary passes between the centers of this column and the one before it.
-data Crossing { row: Int, column: Int }
-
-inline fn add_crossings(edit crossings: List<Crossing>, from: Corner, to: Corner, frame: Frame) {
-  // Neighbors trace their shared edge in opposite directions. Putting its ends in order makes
-  // both round it the same way.
-  (top, bottom) = if from.y <= to.y { (from, to) } else { (to, from) }
-  for row in top.row..bottom.row {
-    x = top.x + (bottom.x - top.x) * (F64(row) - top.y) / (bottom.y - top.y)
-    crossings.push(Crossing { row, column: x.ceil().to_int_clamped(0, frame.columns) })
-  }
-}
-
-// Every row has an even number, so they pair up into the stretches that are inside. `simd` is for
-// the instruction that rounds.
-simd fn crossings_of(polygon: Polygon, frame: Frame) -> List<Crossing> {
-  var crossings = List<Crossing>()
-  for ring in polygon.rings {
-    var from = Corner.of(ring.last() else continue, frame)
-    for point in ring {
-      to = Corner.of(point, frame)
-      add_crossings(edit crossings, from, to, frame)
-      from = to
-    }
-  }
-
-  crossings
-}
-
 fn Zones.add_polygon(edit self, polygon: Polygon) {
-  crossings = crossings_of(polygon, @frame)
-  var top: Int = @frame.rows, bottom = 0
+  crossings = @lattice.crossings(polygon)
+  var top: Int = @lattice.rows, bottom = 0
   for crossing in crossings {
     (top, bottom) = (min(top, crossing.row), max(bottom, crossing.row + 1))
   }

@@ -1,3 +1,5 @@
+import ./districts { Point }
+
 const frame = Frame { columns: 8, rows: 6, west: 1000.0, south: 2000.0, cell_size: 10.0 }
 
 // Takes rings in meters from the frame's southwest corner.
@@ -16,7 +18,7 @@ fn zones_of(all: [Polygon], area: Frame) -> Zones {
   zones
 }
 
-fn Zones.all_runs(self) -> List<List<Run>> { @runs(Rows { start: 0, end: @frame.rows }) }
+fn Zones.all_runs(self) -> List<List<Run>> { @runs(Rows { start: 0, end: @lattice.rows }) }
 
 fn Zones.district_at(self, column: Int, row: Int) -> Int? {
   runs = @runs(Rows { start: row, end: row + 1 })
@@ -79,6 +81,33 @@ test "each pixel is in one run of the first district that holds it, and in no ot
       expect owners.size <= 1 and owners.first() == expected
       expect zones.district_at(column, row) == expected
     }
+  }
+}
+
+test "coordinates and cells may be as large as their files allow" {
+  far = districts.max_coordinate
+  (cell_size, origin) = (each(0.011, 20_050_000.0), each(-80_200_000.0, 80_200_000.0))
+  area = Frame { columns: 2, rows: 2, west: origin, south: origin, cell_size }
+  halves = [-far, far].map(x => Polygon {
+    rings: [[Point { x: -far, y: -far }, Point { x: far, y: far }, Point { x, y: -x }]],
+  })
+
+  expect zones_of(halves, area).all_runs() == [
+    [Run { start: 0, end: 1, district: 0 }, Run { start: 1, end: 2, district: 1 }],
+    [Run { start: 0, end: 2, district: 1 }],
+  ]
+}
+
+// The boundary runs through the centers on a diagonal, and only one side has a corner along it.
+test "a corner that only one neighbor has doesn't lose the pixels on their boundary" {
+  area = Frame { columns: 100, rows: 100, west: 1000.0, south: 2000.0, cell_size: 30.0 }
+  (start, corner) = (each(1, 8), each(51, 164, 1068, 2933))
+  northwest = [(start, start), (2990, 2990), (start, 2990)]
+  southeast = [(start, start), (corner, corner), (2990, 2990), (2990, start)]
+  zones = zones_of([district([northwest]), district([southeast])], area)
+  for row, runs in zones.all_runs() {
+    expect runs.last() == Run { start: 99 - row, end: 100, district: 1 }
+    expect runs.sum(run => run.end - run.start) == 100
   }
 }
 

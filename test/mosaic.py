@@ -1,9 +1,9 @@
 #!/usr/bin/env python3
 """Runs the built program, $PROGRAM, on the made-up mosaic: mosaic.py [SIZE]
 
-audit.py says whether the output is right. The digests only say whether it has changed, to the byte,
-since before the program was tuned. If you change an answer on purpose, change plain.py to match, and
-record the digests again once the audit passes.
+audit.py says whether the output is right. The digests only say whether a byte of it has changed. If
+you change an answer on purpose, change plain.py to match, and record the digests again once the
+audit passes.
 """
 import hashlib
 import os
@@ -18,7 +18,7 @@ MAKE_MOSAIC = Path(__file__).resolve().parent.parent / "example" / "make_mosaic.
 OUTPUTS = ["water_use.flt", "water_use.hdr", "water_use.png", "districts.csv"]
 DIGESTS = {
     "3000": "dffa50910b8853553960b6e98dafac5429a585ad321c3393f19e5b6db59614f6",
-    "15600": "1d7be6efa77914a67c27d64818b934b24b9245b0614bfca6782a138f0ac015d7",
+    "15600": "352067f6ac625c8011225452bdec56f923405ae1b2eeeaf6cc8ced1863a47f0d",
 }
 
 size = sys.argv[1] if len(sys.argv) > 1 else "3000"
