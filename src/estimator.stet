@@ -44,6 +44,7 @@ type Estimates {
   crops: List<u8>,    // a bit for each pixel that's a crop
   doubts: List<u8>,   // a bit for each pixel whose air has to be settled
 }
+  claim @needed.size == @used.size
 
 // Each core has its own. It holds the estimates of the last row that it was given.
 pub type Estimator {
@@ -255,7 +256,8 @@ inline fn total(sums: Lanes) -> Int {
 
 // The shortfall is summed pixel by pixel, since a flooded field does nothing for a dry one.
 simd fn tally_within(used: [F32], needed: [F32], start: Size, end: Size) -> Tally {
-  require end - start <= pixels_per_sum, needed.size == used.size
+  require end - start <= pixels_per_sum
+  proved require needed.size == used.size
 
   simd512.enable()
   var used_sums = zeros, needed_sums = zeros, short_sums = zeros, unseen_count = 0, crop_count = 0
