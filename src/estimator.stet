@@ -11,6 +11,7 @@ import ./energy { Balance, Micrometers, at_least, at_most }
 import ./fit { Fit }
 import ./grid { bytes_per_pixel }
 import ./line { Line, Span, group_size, number_at, word_size }
+import ./sums { pixels_per_sum, tally_within }
 import ./tally { Tally }
 import ./zones { Run }
 
@@ -19,9 +20,6 @@ const rounding_error: F32 = 4e-7
 
 // The heating is fitted for this many pixels at a time, which stay in the fastest cache.
 const tile_size = 8 * fit.batch_size
-
-// A lane can add up its share of this many pixels' micrometers, and still be exact as an F32.
-const pixels_per_sum = 256 * group_size
 
 // Few words have more doubtful pixels than this.
 const usual_doubts = 3
@@ -32,10 +30,6 @@ const open_water = F32(energy.open_water)
 type Lanes = [F32; group_size]
 
 const zeros: Lanes = [0.0; group_size]
-
-const lane_numbers: Lanes = [
-  0.0, 1.0, 2.0, 3.0, 4.0, 5.0, 6.0, 7.0, 8.0, 9.0, 10.0, 11.0, 12.0, 13.0, 14.0, 15.0,
-]
 
 // What's known of each pixel in a row's span.
 type Estimates {
@@ -244,48 +238,6 @@ pub fn Estimator.estimate(edit self, pixels: Line, edit map: [u8]) {
 pub inline fn Estimator.used_at(self, column: Int) -> Micrometers {
   if not (@span.start <= column < @span.end) { return energy.unseen }
   u16(@row.used[column].to_int(0, Int(energy.unseen)) else panic("a use is whole micrometers"))
-}
-
-// The sums are whole numbers up to 2^24, so converting them loses nothing.
-inline fn total(sums: Lanes) -> Int {
-  var wholes = [i32(0); group_size], sum: i32 = 0
-  for k in 0..group_size { wholes[k] = i32(sums[k].to_int_clamped(0, 1 << 24)) }
-  for k in 0..group_size { sum += wholes[k] }
-  Int(sum)
-}
-
-// The shortfall is summed pixel by pixel, since a flooded field does nothing for a dry one.
-simd fn tally_within(used: [F32], needed: [F32], start: Size, end: Size) -> Tally {
-  require end - start <= pixels_per_sum
-  proved require needed.size == used.size
-
-  simd512.enable()
-  var used_sums = zeros, needed_sums = zeros, short_sums = zeros, unseen_count = 0, crop_count = 0
-  var left = [F32(end - start); group_size]
-  for column in start..end by group_size {
-    var depths = lanes_at(used, column), needs = lanes_at(needed, column)
-    for k in 0..group_size {
-      // A lane that's past the end counts as open water, which is in no sum.
-      depths[k] = if lane_numbers[k] < left[k] { depths[k] } else { open_water }
-      needs[k] = if lane_numbers[k] < left[k] { needs[k] } else { 0.0 }
-      left[k] -= F32(group_size)
-      used_sums[k] += if depths[k] < open_water { depths[k] } else { 0.0 }
-      needed_sums[k] += needs[k]
-      short_sums[k] += at_least(needs[k] - depths[k], 0.0)
-    }
-
-    unseen_count += masks.bitmask_x16(k => depths[k] == unseen).count_ones()
-    crop_count += masks.bitmask_x16(k => needs[k] > 0.0).count_ones()
-  }
-
-  Tally {
-    pixels: end - start,
-    unseen: unseen_count,
-    crop: crop_count,
-    used: total(used_sums),
-    needed: total(needed_sums),
-    short: total(short_sums),
-  }
 }
 
 fn Estimator.tally(self, start: Size, end: Size) -> Tally {

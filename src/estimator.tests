@@ -23,8 +23,9 @@ fn plain_tally(used: [Micrometers], needed: [Micrometers]) -> Tally {
   var sum = Tally { pixels: used.size }
   for i, depth in used {
     sum.unseen += Int(depth == energy.unseen)
+    if depth >= energy.open_water { continue }
     sum.crop += Int(needed[i] > 0)
-    sum.used += if depth < energy.open_water { Int(depth) } else { 0 }
+    sum.used += Int(depth)
     sum.needed += Int(needed[i])
     sum.short += max(Int(needed[i]) - Int(depth), 0)
   }

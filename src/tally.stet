@@ -10,7 +10,23 @@ pub data Tally {
   short: Int = 0,
 }
 
+// These name a tally's fields, so that one claim can be about all of them.
+pub spec type Measure = pixels | unseen | crop | used | needed | short
+
+pub spec fn Tally.of(self, measure: Measure) -> Int {
+  match measure {
+    :pixels => @pixels
+    :unseen => @unseen
+    :crop => @crop
+    :used => @used
+    :needed => @needed
+    :short => @short
+  }
+}
+
 pub fn Tally.plus(self, other: Tally) -> Tally {
+  claim every measure: Measure { result.of(measure) == @of(measure) + other.of(measure) }
+
   Tally {
     pixels: @pixels + other.pixels,
     unseen: @unseen + other.unseen,
