@@ -12,7 +12,7 @@ import ./fit { Fit }
 import ./grid { bytes_per_pixel }
 import ./line { Line, Span, group_size, number_at, word_size }
 import ./sums { pixels_per_sum, tally_within }
-import ./tally { Tally }
+import ./tally { Measure, Tally }
 import ./zones { Run }
 
 // The last few roundings of the two ways to a pixel's use can differ by this share of it.
@@ -75,6 +75,11 @@ inline fn lanes_at(numbers: [F32], at: Int) -> Lanes {
 }
 
 inline fn store_lanes(edit numbers: [F32], at: Int, lanes: Lanes) {
+  claim 0 <= at <= numbers.size - group_size
+  claim every i, number in numbers {
+    identical(number, if at <= i < at + group_size { lanes[i - at] } else { old numbers[i] })
+  }
+
   edit part = numbers[at..][..group_size]
   for k in 0..group_size { part[k] = lanes[k] }
 }
@@ -110,6 +115,14 @@ simd fn fit_heatings(balance: Balance, curve: Fit, pixels: Line, edit heatings: 
   }
 }
 
+// Whether a pixel that wasn't seen, or is open water, has the code for that in place of an
+// estimate.
+spec fn is_coded(used: [F32], pixels: Line, air: F32, column: Int) -> Bool {
+  if not (0 <= column < pixels.temperature.size / bytes_per_pixel) { return false }
+  pixel = pixels.pixel(column)
+  pixel.is_land(air) or used.get(column) == if pixel.is_seen(air) { open_water } else { unseen }
+}
+
 // Replaces the heatings in `row.used` with each pixel's use, and marks where that may be wrong.
 // Every lane does the whole sum, and the answers for pixels that aren't land are thrown away.
 simd fn divide_energy(
@@ -119,12 +132,21 @@ simd fn divide_energy(
   edit row: Estimates,
   edit map: [u8],
 ) {
+  proved require pixels.span.start % group_size == 0 and pixels.span.end % group_size == 0
+  claim every column in pixels.span.start..pixels.span.end {
+    is_coded(row.used, pixels, balance.air_temperature, column)
+  }
+
   simd512.enable()
   air = balance.air_temperature
   edit used = row.used[..]
   edit crops = row.crops[..]
   edit doubts = row.doubts[..]
   for index in pixels.span.start / group_size..pixels.span.end / group_size {
+    invariant every done in pixels.span.start..index * group_size {
+      is_coded(used, pixels, air, done)
+    }
+
     column = index * group_size
     group = pixels.group(column)
     per_kelvin = lanes_at(used, column)
@@ -165,6 +187,8 @@ simd fn divide_energy(
 // Sets the need of each pixel that's wanted. The groups that have a crop are listed first, since a
 // branch that skipped the others would often be mispredicted.
 simd fn find_needs(balance: Balance, pixels: Line, wanted: Span, edit row: Estimates) {
+  claim identical(row.used, old row.used)
+
   simd512.enable()
   simd.enable_gathers()
   (first, end) = (wanted.start / group_size, wanted.end.ceil_div(group_size))
@@ -218,9 +242,18 @@ simd fn Estimator.doubtful_columns(self) -> List<Int> {
 // The bytes that `estimate` may write for a row, which is a little more than the row.
 pub fn map_room(columns: Size) -> Size { columns.round_up(word_size) * bytes_per_pixel }
 
+// Whether the last row that was estimated has codes wherever these pixels aren't land.
+pub spec fn Estimator.holds(self, pixels: Line) -> Bool {
+  @span == pixels.span and every column in @span.start..@span.end {
+    is_coded(@row.used, pixels, @balance.air_temperature, column)
+  }
+}
+
 // Estimates a row, and puts its part of the map's .flt file at the start of `map`.
 pub fn Estimator.estimate(edit self, pixels: Line, edit map: [u8]) {
   require map.size >= map_room(@columns)
+  require pixels.span.start % word_size == 0, pixels.span.end % word_size == 0
+  claim @holds(pixels)
 
   @span = pixels.span
   fill_with_no_data(edit map, 0, @span.start)
@@ -229,7 +262,11 @@ pub fn Estimator.estimate(edit self, pixels: Line, edit map: [u8]) {
   divide_energy(@balance, @fit, pixels, edit @row, edit map)
 
   columns = @doubtful_columns()
-  for i, depth in @balance.settled_use(columns.map(column => pixels.pixel(column))) {
+  ground = columns.map(column => pixels.pixel(column))
+  for i, depth in @balance.settled_use(ground) {
+    invariant @holds(pixels)
+
+    if not ground[i].is_land(@balance.air_temperature) { continue }
     @row.used[columns[i]] = F32(depth)
     map.store_le32(columns[i] * bytes_per_pixel, millimeters(F32(depth)).bits())
   }
@@ -240,12 +277,58 @@ pub inline fn Estimator.used_at(self, column: Int) -> Micrometers {
   u16(@row.used[column].to_int(0, Int(energy.unseen)) else panic("a use is whole micrometers"))
 }
 
+// What a pixel of the last row adds to a tally. Those outside the span are missing.
+pub spec fn Estimator.share_at(self, measure: Measure, column: Int) -> Int {
+  if @span.start <= column < @span.end {
+    sums.share_at(measure, @row.used, @row.needed, column)
+  } else {
+    sums.share(measure, energy.unseen, 0)
+  }
+}
+
+pub spec fn Estimator.sum_of(self, measure: Measure, start: Int, end: Int) -> Int {
+  range_list(start, end).sum(column => @share_at(measure, column))
+}
+
+proof fn with_margins(estimator: Estimator, measure: Measure, start: Int, end: Int) {
+  require start <= end
+
+  spec first = max(start, estimator.span.start)
+  spec last = max(min(end, estimator.span.end), first)
+  claim estimator.sum_of(measure, start, end)
+    == (end - start - (last - first)) * sums.share(measure, energy.unseen, 0)
+      + estimator.sum_of(measure, first, last)
+
+  decreases end - start
+
+  if start < end { with_margins(estimator, measure, start, end - 1) }
+}
+
 fn Estimator.tally(self, start: Size, end: Size) -> Tally {
+  proved require start <= end
+  claim every measure: Measure { result.of(measure) == @sum_of(measure, start, end) }
+
   (first, last) = (max(start, @span.start), min(end, @span.end))
   outside = end - start - max(last - first, 0)
   var sum = Tally { pixels: outside, unseen: outside }
-  for from in first..last by pixels_per_sum {
-    sum = sum.plus(tally_within(@row.used, @row.needed, from, min(from + pixels_per_sum, last)))
+  var from = first
+  while from < last {
+    invariant first <= from <= max(first, last)
+    invariant every measure: Measure {
+      sum.of(measure)
+        == outside * sums.share(measure, energy.unseen, 0) + @sum_of(measure, first, from)
+    }
+
+    to = min(from + pixels_per_sum, last)
+    sum = sum.plus(tally_within(@row.used, @row.needed, from, to))
+    from = to
+  }
+
+  prove every measure: Measure {
+    @sum_of(measure, start, end)
+      == outside * sums.share(measure, energy.unseen, 0) + @sum_of(measure, first, from)
+  } by {
+    with_margins(self, measure, start, end)
   }
 
   sum
@@ -256,10 +339,44 @@ pub fn Estimator.add_tallies(edit self, pixels: Line, runs: [Run], edit tallies:
   // No pixel is counted in two districts.
   proved require zones.are_apart(runs)
 
+  // A district gains the share of each pixel in its own runs, and nothing else.
+  claim every district, tally in tallies {
+    every measure: Measure {
+      tally.of(measure)
+        == (old tallies[district]).of(measure) + runs.sum(run => if run.district == district {
+          @sum_of(measure, run.start, run.end)
+        } else {
+          0
+        })
+    }
+  }
+
+  // Ground that wasn't seen neither needs water nor lacks it, and counts as unseen.
+  proved require @holds(pixels)
+  claim every column in @span.start..@span.end {
+    if not pixels.pixel(column).is_seen(@balance.air_temperature) {
+      @share_at(:needed, column) == 0
+        and @share_at(:short, column) == 0
+        and @share_at(:unseen, column) == 1
+    }
+  }
+
   start = max(runs.first()?.start else return, @span.start)
   end = min(runs[runs.size - 1].end, @span.end)
   if start < end { find_needs(@balance, pixels, Span { start, end }, edit @row) }
-  for run in runs {
+  for at, run in runs {
+    invariant every district, tally in tallies {
+      every measure: Measure {
+        tally.of(measure)
+          == (old tallies[district]).of(measure)
+            + runs[..at].sum(done => if done.district == district {
+              @sum_of(measure, done.start, done.end)
+            } else {
+              0
+            })
+      }
+    }
+
     tallies[run.district] = tallies[run.district].plus(@tally(run.start, run.end))
   }
 }

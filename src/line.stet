@@ -49,6 +49,9 @@ pub data Group {
 }
 
 inline fn numbers_at(bytes: [u8], column: Int) -> [F32; group_size] {
+  claim 0 <= column and (column + group_size) * bytes_per_pixel <= bytes.size
+  claim every k in 0..group_size { identical(result[k], number_at(bytes, column + k)) }
+
   part = bytes[column * bytes_per_pixel..][..group_size * bytes_per_pixel]
   var numbers = [F32(0); group_size]
   for k in 0..group_size {
