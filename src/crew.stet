@@ -7,6 +7,14 @@ locked port Jobs = Dispenser { next }
 type Dispenser { count: Size, given: Size = 0 }
 
 fn Dispenser.next(edit self) -> Size? {
+  // Each job is given once, and none is left out.
+  claim @count == old @count
+  claim if old @given < @count {
+    result == old @given and @given == old @given + 1
+  } else {
+    result is none
+  }
+
   if @given >= @count { return none }
   @given += 1
   @given - 1

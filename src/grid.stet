@@ -43,6 +43,10 @@ pub fn Frame.rows_holding(self, pixels: Size) -> Size { pixels.ceil_div(@columns
 
 // Divides the rows into sections of `height`, from north to south.
 pub fn Frame.sections(self, height: Size) -> List<Rows> {
+  // Each row is in exactly one.
+  claim result.size > 0 and result[0].start == 0 and result[result.size - 1].end == @rows
+  claim every i in 1..result.size { result[i].start == result[i - 1].end }
+
   List.filled_by(@rows.ceil_div(height), index => Rows {
     start: index * height,
     end: min((index + 1) * height, @rows),

@@ -26,7 +26,15 @@ pub table Status | label: Str        | is_ranked: Bool {
 }
 
 // `seen` is the share of the district that's in the scene, and is neither cloudy nor missing.
-pub data Account { name: Text, canal: Text, reach: Reach, tally: Tally, seen: Percent }
+pub data Account {
+  name: Text,
+  canal: Text,
+  reach: Reach,
+  tally: Tally,
+  seen: Percent,
+  used: Liters,
+  short: Liters,
+}
 
 // The accounts are in order of rank, and the volumes' parts are in the same order.
 pub type Ledger {
@@ -35,6 +43,16 @@ pub type Ledger {
   pub readonly short: Rounded,
 }
   claim @used.parts.size == @accounts.size and @short.parts.size == @accounts.size
+
+  // Each volume is that of the account beside it, to within a cubic meter.
+  claim every i, account in @accounts {
+    -1000 < 1000 * @used.parts[i] - account.used < 1000
+      and -1000 < 1000 * @short.parts[i] - account.short < 1000
+  }
+
+  // Each total is the nearest cubic meter to the sum of the accounts' liters.
+  claim -500 < 1000 * @used.total - @accounts.sum(account => account.used) <= 500
+  claim -500 < 1000 * @short.total - @accounts.sum(account => account.short) <= 500
 
 fn percent(share: F64) -> Percent {
   Percent.units((1000.0 * share).round().to_int(0, 1000) else panic("a share is from 0 to 1"))
@@ -80,29 +98,53 @@ fn Account.rank_key(self) -> (Bool, F64, Int) {
 
 // A micrometer on a square meter is a milliliter.
 fn liters(micrometers: Int, frame: Frame) -> Liters {
+  claim if 0 <= micrometers <= 1_000_000_000_000_000 and 0.01 <= frame.cell_size <= 1e8 {
+    (1000.0 * F64(result) - F64(micrometers) * frame.cell_size * frame.cell_size).abs()
+      <= 501.0 + 1e-11 * F64(result)
+  }
+
   (F64(micrometers) * frame.cell_area() / 1000.0).round().to_int(0)
     else panic("a grid that fits on the Earth holds fewer liters than an Int")
 }
 
-pub fn Ledger.of(all: [District], tallies: [Tally], frame: Frame) -> Ledger {
+// In the file's order.
+fn accounts_of(all: [District], tallies: [Tally], frame: Frame) -> List<Account> {
   require tallies.size == all.size
+  claim result.size == all.size
+  claim every i, account in result {
+    (account.name, account.canal, account.reach) == (all[i].name, all[i].canal, all[i].reach)
+      and account.tally == tallies[i]
+      and account.used == liters(tallies[i].used, frame)
+      and account.short == liters(tallies[i].short, frame)
+  }
 
   var accounts = List<Account>()
   for index, district in all {
     tally = tallies[index]
-    seen = seen_share(district, tally, frame)
     accounts.push(Account {
       name: district.name,
       canal: district.canal,
       reach: district.reach,
       tally,
-      seen,
+      seen: seen_share(district, tally, frame),
+      used: liters(tally.used, frame),
+      short: liters(tally.short, frame),
     })
   }
 
+  accounts
+}
+
+pub fn Ledger.of(all: [District], tallies: [Tally], frame: Frame) -> Ledger {
+  require tallies.size == all.size
+
+  // Ranking only reorders the districts, each with its own tally.
+  claim is_permutation(result.accounts, accounts_of(all, tallies, frame))
+
+  var accounts = accounts_of(all, tallies, frame)
   accounts.sort_by(account => account.rank_key())
-  used = volumes.round_together(accounts.map(account => liters(account.tally.used, frame)))
-  short = volumes.round_together(accounts.map(account => liters(account.tally.short, frame)))
+  used = volumes.round_together(accounts.map(account => account.used))
+  short = volumes.round_together(accounts.map(account => account.short))
   Ledger { accounts, used, short }
 }
 

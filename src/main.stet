@@ -23,10 +23,28 @@ Options is cli.Cli { scene as "SCENE", out as "OUT" }
 // The ways that a run can fail. Each one holds the message for the user.
 type Failure = refused(Text) | write_failed(Text)
 
+fn csv_path(out: Path) -> Path { "{out}/districts.csv" }
+
 // Saves the results, and then prints `preface` and the tables.
 fn publish(input: Scene, plan: Plan, balance: Balance, out: Path, preface: Str) {
   claim before survey.estimate(estimated, used_plan, used_balance, _, _) {
     identical((estimated, used_plan, used_balance), (input, plan, balance))
+  }
+
+  // The ledger is of the tallies that came with the map, and the tables are of that ledger.
+  claim before Ledger.of(all, summed, frame) {
+    identical((all, frame), (plan.layout.districts, input.frame))
+      and any survey.estimate(_, _, _, _, _) returned estimated { summed == estimated }
+  }
+
+  claim if succeeds {
+    any Ledger.of(_, _, _) returned made {
+      (any io.save(path, bytes) returned _ {
+        path == csv_path(out) and bytes == report.district_csv(made, input.frame)
+      })
+        and io.printed()
+          == "{preface}\n{report.district_table(made, input.frame)}\n{report.canal_table(made)}"
+    }
   }
 
   io.make_folders(out)
@@ -47,7 +65,7 @@ fn publish(input: Scene, plan: Plan, balance: Balance, out: Path, preface: Str) 
   io.save_with("{out}/water_use.png", add => picture.write(sketch, input.frame, add))
 
   book = Ledger.of(plan.layout.districts, tallies, input.frame)
-  io.save("{out}/districts.csv", report.district_csv(book, input.frame))
+  io.save(csv_path(out), report.district_csv(book, input.frame))
   io.with_stdout(add => {
     add("{preface}\n{report.district_table(book, input.frame)}\n{report.canal_table(book)}")
   })

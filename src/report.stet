@@ -34,8 +34,20 @@ fn shortfall_cell(account: Account) -> Text {
   }
 }
 
+spec fn is_row_of(row: [Text], account: Account, used: [u8], short: [u8]) -> Bool {
+  row.size == 10
+    and (row[1], row[2], row[9]) == (account.name, account.canal, account.status().label)
+    and row[6] == used
+    and row[7] == short
+}
+
 // A row for each district, in order of rank. `whole` formats a volume.
 fn district_rows(book: Ledger, frame: Frame, whole: fn(Int) -> Text) -> List<List<Text>> {
+  claim result.size == book.accounts.size
+  claim every i, row in result {
+    is_row_of(row, book.accounts[i], whole(book.used.parts[i]), whole(book.short.parts[i]))
+  }
+
   var rows = List<List<Text>>()
   for index, account in book.accounts {
     status = account.status()
@@ -56,7 +68,28 @@ fn district_rows(book: Ledger, frame: Frame, whole: fn(Int) -> Text) -> List<Lis
   rows
 }
 
+// A heading, a row for each district, and one for the region, whose volumes are the sums of theirs.
+spec fn is_table_of(rows: [List<Text>], book: Ledger) -> Bool {
+  rows.size == book.accounts.size + 2
+    and rows[0] is [_, "District", "Canal", _, _, _, "Used m3", "Short m3", _, "Status"]
+    and (every i, account in book.accounts {
+      is_row_of(
+        rows[i + 1],
+        account,
+        decimal_with_commas(book.used.parts[i]),
+        decimal_with_commas(book.short.parts[i]),
+      )
+    })
+    and rows[rows.size - 1] is [_, "Region", _, _, _, _, used, short]
+    and used == decimal_with_commas(book.used.parts.sum())
+    and short == decimal_with_commas(book.short.parts.sum())
+}
+
 pub fn district_table(book: Ledger, frame: Frame) -> Text {
+  claim any unicode.format_table(cells, _) returned text {
+    result == text and is_table_of(cells, book)
+  }
+
   var rows: List<List<Text>> = [
     [
       "Rank", "District", "Canal", "Reach", "Seen %", "Crop ha", "Used m3", "Short m3", "Short %",
@@ -97,7 +130,34 @@ const csv_header =
 
 // It has no row for the region, so that a column's sum is the regional total.
 pub fn district_csv(book: Ledger, frame: Frame) -> Text {
+  claim csv.Writer.write_row.calls.size == book.accounts.size
+  claim before csv.Writer.write_row(_, cells) {
+    i = csv.Writer.write_row.calls.size
+    i < book.accounts.size
+      and is_row_of(
+        cells,
+        book.accounts[i],
+        signed_decimal(book.used.parts[i]),
+        signed_decimal(book.short.parts[i]),
+      )
+  }
+
   var writer = csv.Writer.for_people(',', line_ending: :lf)
-  for row in district_rows(book, frame, volume => "{volume}") { writer.write_row(row) }
+  rows = district_rows(book, frame, volume => "{volume}")
+  prove every i, row in rows {
+    is_row_of(
+      row,
+      book.accounts[i],
+      signed_decimal(book.used.parts[i]),
+      signed_decimal(book.short.parts[i]),
+    )
+  }
+
+  for at, row in rows {
+    invariant csv.Writer.write_row.calls.size == at
+
+    writer.write_row(row)
+  }
+
   "{csv_header}\n{writer.take_text()}"
 }

@@ -11,7 +11,7 @@ import ./picture { Painter }
 import ./references { Candidates, Extremes, Finder }
 import ./scene { Reader, Scene }
 import ./surface { Census }
-import ./tally { Tally }
+import ./tally { Measure, Tally }
 
 // A job of the first pass has this much at least, so that the rows which jobs share hardly count.
 const search_pixels = 1 << 21
@@ -173,6 +173,8 @@ fn Worker.new(input: Scene, balance: Balance, district_count: Size) -> Worker {
 }
 
 fn Worker.estimate(edit self, input: Scene, plan: Plan, rows: Rows, map: Draft, sketch: io.File) {
+  claim @tallies.size == old @tallies.size
+
   zones = plan.layout.zones
   row_bytes = input.frame.columns * grid.bytes_per_pixel
   var painter = Painter.new(input.frame, rows)
@@ -191,6 +193,29 @@ fn Worker.estimate(edit self, input: Scene, plan: Plan, rows: Rows, map: Draft, 
 
   @backlog.write(map, @backlog.size, insists: true)
   painter.save(sketch)
+}
+
+fn combined(workers: [Worker], district_count: Size) -> List<Tally> {
+  proved require every worker in workers { worker.tallies.size == district_count }
+  claim result.size == district_count
+  claim every district, tally in result {
+    every measure: Measure {
+      tally.of(measure) == workers.sum(worker => worker.tallies[district].of(measure))
+    }
+  }
+
+  List.filled_by(district_count, district => {
+    var sum = Tally {}
+    for at, worker in workers {
+      invariant every measure: Measure {
+        sum.of(measure) == workers[..at].sum(done => done.tallies[district].of(measure))
+      }
+
+      sum = sum.plus(worker.tallies[district])
+    }
+
+    sum
+  })
 }
 
 // The second pass writes the map's .flt file and the picture's sketch, and returns a tally for each
@@ -212,10 +237,5 @@ pub fn estimate(
     (edit worker, job) => worker.estimate(input, plan, jobs[job], map, sketch),
   )
 
-  var tallies = List.filled(district_count, Tally {})
-  for worker in workers {
-    for district, tally in worker.tallies { tallies[district] = tallies[district].plus(tally) }
-  }
-
-  tallies
+  combined(workers, district_count)
 }
