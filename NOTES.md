@@ -1,6 +1,11 @@
 # Notes
 
 ## Open questions about the spec
+- **May a cloud over a district's best fields tip it into being short?** Today it can. Rule 6 is
+  taken to mean that unseen ground is never counted as needing or lacking water, and a district
+  that's at least half seen is judged by the part that was. So one that's 7.5% short under a clear
+  sky can be 11.3% short with a third of it hidden. To rule that out, it would have to be short even
+  if all its unseen ground were watered crop, and some that really are short would go unreported.
 - **Which formats does the bureau use?** SPEC.md doesn't say. The program takes GridFloat grids and
   GeoJSON boundaries, in the same projection and in meters.
 - **What is a shortfall measured against?** No delivery records are supplied, so it's against what

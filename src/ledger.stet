@@ -55,6 +55,8 @@ pub type Ledger {
   claim -500 < 1000 * @short.total - @accounts.sum(account => account.short) <= 500
 
 fn percent(share: F64) -> Percent {
+  claim (result >= 10.0) == (1000.0 * share >= 99.5)
+
   Percent.units((1000.0 * share).round().to_int(0, 1000) else panic("a share is from 0 to 1"))
 }
 
@@ -69,6 +71,11 @@ fn is_inside(footprint: Footprint, frame: Frame) -> Bool {
 
 // A district that reaches beyond the scene has more pixels than were counted.
 fn seen_share(district: District, tally: Tally, frame: Frame) -> Percent {
+  // A district that's mostly unseen isn't taken for one that's half seen.
+  claim if result >= 50.0 and 0 <= tally.unseen <= tally.pixels {
+    1000 * tally.unseen <= 501 * tally.pixels
+  }
+
   if tally.pixels == 0 { return 0.0 }
 
   counted = F64(tally.pixels)
@@ -82,6 +89,16 @@ fn seen_share(district: District, tally: Tally, frame: Frame) -> Percent {
 }
 
 pub fn Account.status(self) -> Status {
+  // It's short only if its crops were seen to lack a tenth of their need, to the nearest 0.1%. How
+  // much went unseen can only stop it from being judged.
+  claim if result is :short {
+    @seen >= 50.0 and @tally.needed > 0 and F64(@tally.short) >= 0.0994 * F64(@tally.needed)
+  }
+
+  claim if @seen >= 50.0 and @tally.needed > 0 and F64(@tally.short) >= 0.1 * F64(@tally.needed) {
+    result is :short
+  }
+
   if @seen < min_seen { return :hidden }
   shortfall = shortfall_percent(@tally) else return :no_crop
   if shortfall >= short_from { :short } else { :adequate }

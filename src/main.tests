@@ -107,6 +107,48 @@ test "a cloud over part of a district doesn't make it short, and one over most u
   })
 }
 
+fn csv_row(name: Str) -> List<Text> {
+  text = read_file("out/districts.csv") else panic("there's a CSV")
+  row = text.lines().first_where(line => line.contains(",{name},")) else panic("it has a row")
+  row.split(',').map(cell => copy cell)
+}
+
+// Whatever hides a pixel, its numbers would pass for those of a very thirsty crop.
+test "hidden pixels add nothing to a district's shortfall, wherever they are" (
+  places: List<(u8, u8)>,
+) with scenarios {
+  hot = Pixel { ..thirsty_crop, temperature: 322.0 }
+  covers = [0.5, 0.05, 1.5, F32.nan()].map(reflectance => Pixel { ..hot, reflectance })
+  hidden = Map.of(places, ((at, kind)) => ((Int(at) % 20, 7 + Int(at) / 20 % 5), covers[kind % 4]))
+  with_valley(() => {
+    write_grids(frame, (column, row) => hidden.get((column, row)) else valley(column, row))
+    expect run_scene().exit_code == 0
+    expect csv_row("Upper")[7..] == ["0", "0.0", "adequate"]
+
+    // Each thirsty hectare that's seen lacks 15.54 m³.
+    seen = 120 - hidden.count((place, _) => place.0 >= 10)
+    expect csv_row("Lower")[7..] == ["{(1554 * seen + 50) / 100}", "22.6", "short"]
+  })
+}
+
+// This is the first of NOTES.md's open questions.
+test "a district is judged by the part that's seen, even if its best fields are hidden"
+    with scenarios {
+  (corner, verdict) = each((watered_crop, "7.5 adequate"), (cloud, "11.3 short"))
+  with_valley(() => {
+    write_grids(frame, (column, row) => if column >= 10 or 4 <= row < 8 {
+      valley(column, row)
+    } else if row < 4 {
+      thirsty_crop
+    } else {
+      corner
+    })
+
+    expect run_scene().exit_code == 0
+    expect csv_row("Upper")[8..].join(" ") == verdict
+  })
+}
+
 test "a district's name can't run in a spreadsheet, or control the terminal" with scenarios {
   with_valley(() => {
     write_file("scene/districts.geojson", valley_districts().replace("Upper", `=1+1\u001b[2J`))
