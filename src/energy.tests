@@ -4,7 +4,7 @@ import ./line { Line }
 import ./plain
 import ./samples { cloud, draw_pixel, dry_soil, gap, lake, summer, thirsty_crop, watered_crop }
 import ./tally { Tally }
-import ./weather { Overpass }
+import ./weather { Day, Overpass }
 import ./zones { Run }
 
 const tolerance_mm = 0.01
@@ -76,18 +76,11 @@ test "a scene with the sun too low is refused" {
   expect Balance.calibrate(dusk, watered_crop, dry_soil) fails TooLittleSun { .. }
 }
 
-test "estimates match the plain version's, in any weather that's accepted" (seed: u64) {
-  var rng = random.new(seed)
-  (day, wet, dry) = samples.draw_conditions(edit rng)
+fn expect_plain_estimates(day: Weather, wet: Pixel, dry: Pixel, pixels: [Pixel]) {
   air = F32(day.air_temperature())
   balance = Balance.calibrate(day, wet, dry) catch _ {
     expect plain.available_energy(day, dry) < 50.01
     return
-  }
-
-  var pixels = List<Pixel>()
-  for i in 0..293 {
-    pixels.push(draw_pixel(edit rng, air - 14.0, if i % 5 > 0 { dry.temperature } else { 399.9 }))
   }
 
   model = plain.Model.new(day, wet, dry)
@@ -101,4 +94,52 @@ test "estimates match the plain version's, in any weather that's accepted" (seed
     expect (F64(estimates.used[i]) / 1000.0 - model.used(pixel)).abs() <= tolerance_mm
     expect (F64(estimates.needed[i]) / 1000.0 - model.needed(pixel)).abs() <= tolerance_mm
   }
+}
+
+test "estimates match the plain version's, in any weather that's accepted" (seed: u64) {
+  var rng = random.new(seed)
+  (day, wet, dry) = samples.draw_conditions(edit rng)
+  air = F32(day.air_temperature())
+  var pixels = List<Pixel>()
+  for i in 0..293 {
+    pixels.push(draw_pixel(edit rng, air - 14.0, if i % 5 > 0 { dry.temperature } else { 399.9 }))
+  }
+
+  expect_plain_estimates(day, wet, dry, pixels)
+}
+
+// Nothing here is drawn, and the references go further than drawn ones do. The pixels are a grid,
+// which goes well beyond the fit.
+test "estimates match the plain version's at the extremes of the weather and the references" {
+  (air_c, elevation_m) = each((-60.0, -500.0), (-60.0, 9000.0), (60.0, -500.0), (60.0, 9000.0))
+  (wind_m_s, sunlight_w_m2) = (each(0.0, 2.0, 60.0), each(250.0, 1500.0))
+  day = Weather {
+    ..summer(),
+    elevation_m,
+    vapor_pressure_kpa: each(0.001, 8.0),
+    overpass: Overpass { air_c, wind_m_s, sunlight_w_m2 },
+    day: Day { min_c: air_c, max_c: air_c, sunlight_mj_m2: 50.0 },
+  }
+
+  air = F32(day.air_temperature())
+  wet = Pixel { temperature: air + each(F32(-14.9), 40.0), greenness: 0.65, reflectance: 0.12 }
+  hottest = min(wet.temperature + each(F32(5), 40.0, 250.0), 399.9)
+  dry = Pixel {
+    temperature: hottest,
+    greenness: each(F32(0), 0.25),
+    reflectance: each(F32(0.12), 0.29),
+  }
+
+  var pixels = List<Pixel>()
+  for step in 0..=80 {
+    share = F32(step) / 50.0
+    temperature = min(wet.temperature + share * share * (hottest - wet.temperature), 399.9)
+    for greenness in [F32(0.1), 0.17, 0.2, 0.3, 0.5, 0.7, 1.0] {
+      for reflectance in [F32(0.1), 0.29, 0.449] {
+        pixels.push(Pixel { temperature, greenness, reflectance })
+      }
+    }
+  }
+
+  expect_plain_estimates(day, wet, dry, pixels)
 }
