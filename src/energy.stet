@@ -260,8 +260,7 @@ inline fn Balance.gradient(self, temperature: F32) -> F32 {
 }
 
 // The share of a pixel's available energy that evaporates water.
-inline fn Balance.evaporative_fraction(self, pixel: Pixel, heating: F32) -> F32 {
-  available = @available_energy(pixel)
+inline fn evaporative_fraction(available: F32, heating: F32) -> F32 {
   at_least(available - heating, 0.0) / at_least(available, min_pixel_energy)
 }
 
@@ -277,7 +276,8 @@ inline fn Balance.watered_fraction(self, pixel: Pixel) -> F32 {
   step = i32(position.to_int_clamped(0, table_steps - 1))
   (below, above) = (@watered_heating[Int(step)], @watered_heating[Int(step) + 1])
   heating = below + (above - below) * (position - F32(step))
-  @evaporative_fraction(Pixel { ..pixel, temperature: @watered_temperature(bareness) }, heating)
+  watered = Pixel { ..pixel, temperature: @watered_temperature(bareness) }
+  evaporative_fraction(@available_energy(watered), heating)
 }
 
 // The day's net radiation, as the micrometers that it could evaporate.
@@ -292,7 +292,9 @@ pub inline fn Balance.need(self, crop: Pixel) -> F32 {
   (@daily_energy(crop) * @watered_fraction(crop) + 0.5).floor()
 }
 
-inline fn rounded(micrometers: F32) -> Micrometers {
+// The last step of the full sum, from a pixel's energy and its settled heating.
+pub inline fn use_from(daily: F32, available: F32, heating: F32) -> Micrometers {
+  micrometers = daily * evaporative_fraction(available, heating)
   u16((micrometers + 0.5).to_int_clamped(0, Int(open_water) - 1))
 }
 
@@ -339,7 +341,7 @@ pub simd fn Balance.settled_use(self, land: [Pixel]) -> List<Micrometers> {
     air.settle()
     for k in 0..block_size {
       pixel = block.pixel(k)
-      depths[k] = rounded(@daily_energy(pixel) * @evaporative_fraction(pixel, @heating(air, k)))
+      depths[k] = use_from(@daily_energy(pixel), @available_energy(pixel), @heating(air, k))
     }
 
     used.extend(depths[..pixels.size])

@@ -1,7 +1,8 @@
 // Estimates a scene a row at a time, with the answers that settling the air over every pixel gives.
 //
 // A pixel's use is rounded to whole micrometers, so the fitted heating gives the same answer unless
-// it lands within the fit's error of a half. Only those few pixels have their air settled.
+// it lands within the fit's error of a half. Only those few pixels have their air settled. They
+// are also a sample of the row, and if the fit was far off for one, the whole row is settled.
 //
 // Each stage is a short loop of its own, which lets the processor overlap several of its passes.
 import masks
@@ -10,13 +11,14 @@ import cpu/simd512
 import ./energy { Balance, Micrometers, at_least, at_most }
 import ./fit { Fit }
 import ./grid { bytes_per_pixel }
+import ./guess { Guess }
 import ./line { Line, Span, group_size, number_at, word_size }
 import ./sums { pixels_per_sum, tally_within }
 import ./tally { Measure, Tally }
 import ./zones { Run }
 
-// The last few roundings of the two ways to a pixel's use can differ by this share of it.
-const rounding_error: F32 = 4e-7
+// In micrometers. Rule 4 allows 10, and the full sum has been up to 4 from the plain version.
+const max_miss: F32 = 4.0
 
 // The heating is fitted for this many pixels at a time, which stay in the fastest cache.
 const tile_size = 8 * fit.batch_size
@@ -151,23 +153,23 @@ simd fn divide_energy(
     group = pixels.group(column)
     per_kelvin = lanes_at(used, column)
 
-    // `reach` is how far the true use may be from `depths`.
     var warmths = zeros, unrounded = zeros, depths = zeros, reach = zeros
     for k in 0..group_size {
       pixel = group.pixel(k)
       warmths[k] = balance.warmth(pixel.temperature)
       heating = per_kelvin[k] * at_most(warmths[k], curve.max_warmth)
-      available = balance.available_energy(pixel)
-      per_watt = balance.daily_energy(pixel) / at_least(available, energy.min_pixel_energy)
-      unrounded[k] = at_least((available - heating) * per_watt, 0.0)
-      depths[k] = unrounded[k].round_half_even()
-      rounded_by = unrounded[k].mul_add(rounding_error, (unrounded[k] - depths[k]).abs())
-      reach[k] = curve.error(heating).mul_add(per_watt, rounded_by)
+      fitted = Guess.of(
+        balance.daily_energy(pixel),
+        balance.available_energy(pixel),
+        heating,
+        curve.error(heating),
+      )
+      (unrounded[k], depths[k], reach[k]) = (fitted.unrounded, fitted.depth, fitted.reach)
     }
 
     // Beyond the fit there's more heating than it says, which leaves only a use of 0 certain.
     beyond = masks.bitmask_x16(k => (warmths[k] > curve.max_warmth) & (unrounded[k] > 0.0))
-    close = masks.bitmask_x16(k => reach[k] < 0.5)
+    close = masks.bitmask_x16(k => guess.is_kept(reach[k]))
     land = masks.bitmask_x16(k => group.pixel(k).is_land(air))
     doubts.store_le16(2 * index, land & (beyond | ~close))
     crops.store_le16(2 * index, land & masks.bitmask_x16(k => energy.is_crop(group.pixel(k))))
@@ -249,6 +251,29 @@ pub spec fn Estimator.holds(self, pixels: Line) -> Bool {
   }
 }
 
+// Gives the land in these columns the full sum's answers. Returns false if one shows that the fit
+// is further off than it may be.
+fn Estimator.settle(edit self, pixels: Line, columns: [Int], edit map: [u8]) -> Bool {
+  proved require @holds(pixels)
+  claim @holds(pixels)
+
+  var is_fit_close = true
+  ground = columns.map(column => pixels.pixel(column))
+  for i, depth in @balance.settled_use(ground) {
+    invariant @holds(pixels)
+
+    if not ground[i].is_land(@balance.air_temperature) { continue }
+    if (@row.used[columns[i]] - F32(depth)).abs() > max_miss {
+      if @balance.warmth(ground[i].temperature) <= @fit.max_warmth { is_fit_close = false }
+    }
+
+    @row.used[columns[i]] = F32(depth)
+    map.store_le32(columns[i] * bytes_per_pixel, millimeters(F32(depth)).bits())
+  }
+
+  is_fit_close
+}
+
 // Estimates a row, and puts its part of the map's .flt file at the start of `map`.
 pub fn Estimator.estimate(edit self, pixels: Line, edit map: [u8]) {
   require map.size >= map_room(@columns)
@@ -261,14 +286,8 @@ pub fn Estimator.estimate(edit self, pixels: Line, edit map: [u8]) {
   fit_heatings(@balance, @fit, pixels, edit @row.used)
   divide_energy(@balance, @fit, pixels, edit @row, edit map)
 
-  columns = @doubtful_columns()
-  ground = columns.map(column => pixels.pixel(column))
-  for i, depth in @balance.settled_use(ground) {
-    invariant @holds(pixels)
-
-    if not ground[i].is_land(@balance.air_temperature) { continue }
-    @row.used[columns[i]] = F32(depth)
-    map.store_le32(columns[i] * bytes_per_pixel, millimeters(F32(depth)).bits())
+  if not @settle(pixels, @doubtful_columns(), edit map) {
+    _ = @settle(pixels, List.filled_by(@span.end - @span.start, i => @span.start + i), edit map)
   }
 }
 

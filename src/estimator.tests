@@ -93,6 +93,34 @@ test "a long row is exact too, and few of its pixels need their air settled" {
   expect 0 < estimator.doubtful_columns().size < width / 25
 }
 
+test "a row is still exact if its fit is much worse than was measured" {
+  // This fit is good for a scene whose dry reference is a little cooler.
+  other = Balance.calibrate(summer(), watered_crop, Pixel { ..dry_soil, temperature: 324.9 })
+  var rng = random.new(1), into = Line.new(2000), pixels = List<Pixel>()
+  var estimator = Estimator { ..Estimator.new(summer_balance(), 2000), fit: other.fit_heating() }
+  for _ in 0..2000 { pixels.push(samples.draw_pixel(edit rng, 300.0, 325.0)) }
+  estimator.check(edit into, pixels, 100)
+}
+
+test "a sound fit isn't distrusted, even where land is too hot for it" {
+  var rng = random.new(1), into = Line.new(2000), pixels = List<Pixel>()
+  var estimator = Estimator.new(
+    Balance.calibrate(summer(), watered_crop, Pixel {
+      ..dry_soil,
+      temperature: 305.0,
+      reflectance: 0.12,
+    }),
+    2000,
+  )
+  var map = List.filled(map_room(2000), u8(0))
+  for _ in 0..2000 { pixels.push(samples.draw_pixel(edit rng, 300.0, 312.0)) }
+  samples.fill_line(edit into, pixels)
+  estimator.estimate(into, edit map)
+  fit_heatings(estimator.balance, estimator.fit, into, edit estimator.row.used)
+  divide_energy(estimator.balance, estimator.fit, into, edit estimator.row, edit map)
+  expect estimator.settle(into, List.filled_by(2000, column => column), edit map)
+}
+
 test "a row with nothing in it, after one that's full, has no estimates" {
   var estimator = Estimator.new(summer_balance(), 70), into = Line.new(70)
   for pixel in [watered_crop, gap] { estimator.check(edit into, List.filled(70, pixel), 3) }
