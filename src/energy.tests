@@ -76,6 +76,19 @@ test "a scene with the sun too low is refused" {
   expect Balance.calibrate(dusk, watered_crop, dry_soil) fails TooLittleSun { .. }
 }
 
+test "the sun is too low just when the dry reference has under 50 W/m2" {
+  day = Weather {
+    ..summer(),
+    overpass: Overpass { ..summer().overpass, sunlight_w_m2: F64(each(390..450)) },
+  }
+
+  if plain.available_energy(day, dry_soil) >= 50.0 {
+    expect Balance.calibrate(day, watered_crop, dry_soil) succeeds
+  } else {
+    expect Balance.calibrate(day, watered_crop, dry_soil) fails TooLittleSun { .. }
+  }
+}
+
 fn expect_plain_estimates(day: Weather, wet: Pixel, dry: Pixel, pixels: [Pixel]) {
   air = F32(day.air_temperature())
   balance = Balance.calibrate(day, wet, dry) catch _ {

@@ -48,6 +48,10 @@ pub type Reference {
   claim @pixel.greenness >= 0.0 and @pixel.reflectance < 0.45
   claim not @pixel.temperature <= @air_temperature - 15.0
 
+  // Nor is it thin cloud, muddy water or a crop in shadow.
+  claim not (@pixel.reflectance >= 0.3 and @pixel.temperature <= @air_temperature)
+  claim @pixel.reflectance >= 0.1 or 0.1 <= @pixel.greenness < 0.4
+
 pub type References { pub readonly wet: Reference, pub readonly dry: Reference }
   claim @dry.pixel.temperature - @wet.pixel.temperature >= 5.0
 

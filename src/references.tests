@@ -37,6 +37,20 @@ test "cloud, water, shadow and gaps never stand in for a missing reference" {
   expect choose_from(halves(watered_crop, other)) fails Refusal.too_few_dry(0)
 }
 
+test "a reference may be right at the limits of greenness and reflectance, but not past them" {
+  wet = Pixel { ..watered_crop, greenness: 0.65, reflectance: 0.12 }
+  dry = Pixel { ..dry_soil, greenness: 0.25, reflectance: 0.12 }
+  chosen = choose_from(halves(wet, dry))
+  expect (chosen.wet.pixel, chosen.dry.pixel) == (wet, dry)
+  for past in [Pixel { ..wet, greenness: 0.649 }, Pixel { ..wet, reflectance: 0.119 }] {
+    expect choose_from(halves(past, dry)) fails Refusal.too_few_wet(0)
+  }
+
+  for past in [Pixel { ..dry, greenness: 0.251 }, Pixel { ..dry, reflectance: 0.119 }] {
+    expect choose_from(halves(wet, past)) fails Refusal.too_few_dry(0)
+  }
+}
+
 test "a few faulty pixels don't set the scale" {
   var pixels = halves(watered_crop, dry_soil)
   pixels[5 * columns + 5].temperature = 290.0

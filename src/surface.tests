@@ -53,3 +53,42 @@ test "rows are counted pixel by pixel" {
   expect census_in(pixels, Rows { start: 1, end: 6 })
     == Census { land: 2, water: 1, cloud: 1, missing: 1 }
 }
+
+fn kind_of(temperature: F32, greenness: F32, reflectance: F32) -> Str {
+  census = census_of(Pixel { temperature, greenness, reflectance })
+  ["land", "water", "cloud", "missing"][census.water + 2 * census.cloud + 3 * census.missing]
+}
+
+// Each pair is on the two sides of a limit in NOTES.md. The air is at 303.15 K.
+test kind_of {
+  150.0, 0.5, 0.2    => "cloud"
+  149.99, 0.5, 0.2   => "missing"
+  399.99, 0.5, 0.2   => "land"
+  400.0, 0.5, 0.2    => "missing"
+  310.0, 1.0, 0.2    => "land"
+  310.0, 1.001, 0.2  => "missing"
+  310.0, -1.0, 0.2   => "water"
+  310.0, -1.001, 0.2 => "missing"
+  310.0, 0.2, 0.0    => "land"
+  310.0, 0.2, -0.001 => "missing"
+  310.0, 0.2, 1.0    => "cloud"
+  310.0, 0.2, 1.001  => "missing"
+  310.0, 0.5, 0.45   => "cloud"
+  310.0, 0.5, 0.449  => "land"
+  288.15, 0.5, 0.2   => "cloud"
+  288.16, 0.5, 0.2   => "land"
+  300.0, 0.5, 0.3    => "cloud"
+  300.0, 0.5, 0.299  => "land"
+  303.15, 0.5, 0.4   => "cloud"
+  303.16, 0.5, 0.4   => "land"
+  310.0, 0.4, 0.05   => "cloud"
+  310.0, 0.399, 0.05 => "land"
+  310.0, 0.8, 0.099  => "cloud"
+  310.0, 0.8, 0.1    => "land"
+  310.0, -0.001, 0.2 => "water"
+  310.0, 0.0, 0.2    => "land"
+  310.0, 0.099, 0.05 => "water"
+  310.0, 0.1, 0.05   => "land"
+  310.0, 0.05, 0.099 => "water"
+  310.0, 0.05, 0.1   => "land"
+}
