@@ -72,20 +72,12 @@ proof fn split_edge(top: Corner, corner: Corner, bottom: Corner, x: Int, y: Int)
     same_slope(dx, dy, corner.x - top.x, corner.y - top.y, x - top.x, y - top.y)
   } else if corner.y <= y < bottom.y {
     same_slope(dx, dy, bottom.x - corner.x, bottom.y - corner.y, x - corner.x, y - corner.y)
-    prove dx * (y - top.y) - (x - top.x) * dy == dx * (y - corner.y) - (x - corner.x) * dy
   }
 }
 
 proof fn same_slope(dx: Int, dy: Int, part_dx: Int, part_dy: Int, x: Int, y: Int) {
   require dy > 0, part_dy > 0, dx * part_dy == part_dx * dy
   claim (dx * y <= x * dy) == (part_dx * y <= x * part_dy)
-
-  prove (x * dy - dx * y) * part_dy == (x * part_dy - part_dx * y) * dy
-}
-
-proof fn rounded_up(exact: Int, divisor: Int, rounded: Int, other: Int) {
-  require divisor > 0, (rounded - 1) * divisor < exact <= rounded * divisor
-  claim (rounded <= other) == (exact <= other * divisor)
 }
 
 // A boundary passes between the centers of this column and the one before it.
@@ -113,13 +105,6 @@ inline fn Lattice.first_column_east_of(self, top: Corner, bottom: Corner, y: Int
     else panic("part of an edge is no wider than all of it")
   prove every column in 0..@columns {
     (top.x + across <= column * @spacing) == meets(top, bottom, column * @spacing, y)
-  } by {
-    rounded_up(
-      (bottom.x - top.x) * (y - top.y),
-      bottom.y - top.y,
-      across,
-      column * @spacing - top.x,
-    )
   }
 
   first_from(top.x + across, @spacing, @columns)

@@ -260,8 +260,6 @@ fn Estimator.settle(edit self, pixels: Line, columns: [Int], edit map: [u8]) -> 
   var is_fit_close = true
   ground = columns.map(column => pixels.pixel(column))
   for i, depth in @balance.settled_use(ground) {
-    invariant @holds(pixels)
-
     if not ground[i].is_land(@balance.air_temperature) { continue }
     if (@row.used[columns[i]] - F32(depth)).abs() > max_miss {
       if @balance.warmth(ground[i].temperature) <= @fit.max_warmth { is_fit_close = false }

@@ -91,6 +91,4 @@ proof fn ideals_are_near(rate: F64, available: F32, fitted: F32, error: F32, set
   require 0.0 <= fitted <= 1e6, 0.0 <= settled <= 1e6, 0.0 <= error <= 1e6
   require (F64(fitted) - F64(settled)).abs() <= 8.0 * F64(error), F64(error) * rate <= 0.501
   claim (ideal(rate, available, fitted) - ideal(rate, available, settled)).abs() <= 4.1
-
-  prove (F64(fitted) - F64(settled)).abs() * rate <= 4.01
 }

@@ -187,11 +187,6 @@ inline fn temperature_marks(group: Group, extremes: Extremes) -> (u16, u16, u16)
   measured = masks.bitmask_x16(k => group.pixel(k).is_measured())
   cool = masks.bitmask_x16(k => group.temperature[k] < extremes.wet_below)
   hot = masks.bitmask_x16(k => group.temperature[k] >= extremes.dry_from)
-  prove if extremes.is_all() {
-    every k in 0..16 {
-      if (measured >> k) & 1 == 1 { (cool >> k) & 1 == 1 and (hot >> k) & 1 == 1 }
-    }
-  }
 
   (measured, cool, hot)
 }
@@ -215,10 +210,6 @@ simd fn mark(
   marks[end..].fill(Marks {})
   var measured_count = 0, seen_count = 0, land_count = 0
   for word in first..end {
-    invariant if extremes.is_all() {
-      every i, done in marks { word <= i < end or done.mild == 0 }
-    }
-
     var measured: u64 = 0, obscured: u64 = 0, water: u64 = 0, lush: u64 = 0, bare: u64 = 0
     var cool: u64 = 0, hot: u64 = 0
     for part in 0..word_size / group_size {

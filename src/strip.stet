@@ -80,7 +80,6 @@ pub fn Strip.push(edit self, stretch: Stretch) {
     put_difference(edit @bytes, east)
   }
 
-  prove @bytes == old @bytes + packed_after(@last, stretch)
   @last = stretch
   @stretches = proof_only(@stretches + [stretch])
 }

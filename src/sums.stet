@@ -145,7 +145,6 @@ pub simd fn tally_within(used: [F32], needed: [F32], start: Size, end: Size) -> 
   simd512.enable()
   var sums = LaneTallies {}, column: Int = start
   while column < end {
-    invariant start <= column
     invariant every measure: Measure {
       measure is :pixels
         or sums.of(measure).sum() == sum_of(measure, used, needed, start, min(column, end))

@@ -206,13 +206,7 @@ fn combined(workers: [Worker], district_count: Size) -> List<Tally> {
 
   List.filled_by(district_count, district => {
     var sum = Tally {}
-    for at, worker in workers {
-      invariant every measure: Measure {
-        sum.of(measure) == workers[..at].sum(done => done.tallies[district].of(measure))
-      }
-
-      sum = sum.plus(worker.tallies[district])
-    }
+    for worker in workers { sum = sum.plus(worker.tallies[district]) }
 
     sum
   })

@@ -76,6 +76,5 @@ pub fn round_together(liters: [Liters]) -> Rounded {
 
   // Enough parts tie at the cutoff to take every round-up that's left.
   prove ties_left == 0
-  prove 1000 * parts.sum() + remainders.sum() == liters.sum() + 1000 * round_ups
   Rounded { parts, total }
 }

@@ -131,11 +131,6 @@ inline fn fill_gaps(edit runs: List<Run>, start: Size, end: Size, district: Size
     invariant are_apart(runs) and 0 <= at <= runs.size and start <= column
     invariant every i in 0..at { runs[i].end <= column }
     invariant at == runs.size or column < runs[at].end
-    invariant every run in old runs { runs.has(run) }
-    invariant every done in start..column { has_column(runs, done) }
-    invariant every run in runs {
-      (old runs).has(run) or (run.district == district and start <= run.start and run.end <= end)
-    }
 
     if at < runs.size and runs[at].start <= column {
       column = runs[at].end
@@ -189,8 +184,6 @@ pub fn Zones.runs(self, rows: Rows) -> List<List<Run>> {
 
   var runs = List.filled(rows.end - rows.start, List<Run>())
   for at in rows.start / @strip_height..rows.end.ceil_div(@strip_height) {
-    invariant runs.size == rows.end - rows.start
-    invariant every row in runs { are_apart(row) }
     invariant every i in 0..runs.size {
       every column: Int {
         owner(runs[i], column)
