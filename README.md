@@ -73,31 +73,59 @@ image.
 | districts.csv | The ranking, without the region's row |
 
 ## What's proved, and what's tested
+The rules are numbered as in NOTES.md. A proof about an answer covers the runs that don't panic.
+
 **Proved**
-- The districts' whole cubic meters add up exactly to the regional total, for use and for shortfall.
-  The total is the nearest cubic meter to the sum of their liters, and rounding moves no district by
-  a whole one. Summing pixels into liters, and printing the result, are only tested.
-- Two references are never less than 5 K apart, and no file is changed until references have been
-  chosen and calibrated. That a good scene is accepted is only tested.
+- **References (rule 2).** What's published was calibrated on the two references that were chosen
+  for that scene and are named in the report, with its own weather. They're at least 5 K apart, and
+  no file is changed until they've been calibrated. Choosing them can't panic, however bad the
+  sampled guess at the extremes was, and refuses only for too few candidates or too little contrast.
+  Which pixels are candidates, their margin from clouds and water, and the refusal for too little
+  sun are only tested.
+- **Totals (rule 3).** Each district has one row, whose volumes are within a cubic meter of its own
+  tally, and the Region row is exactly their sum, for use and for shortfall. That's the nearest
+  cubic meter to the sum of their liters. This holds for the cells of the table that's printed and
+  of the CSV that's saved. Laying those cells out as text is only tested.
+- **Districts (rule 5).** Every pixel is put on the right side of every edge, and two neighbors
+  agree about an edge that they share, even if only one has a corner along it. Given the stretches
+  of a row that are inside each district, each of their pixels goes to the first that holds it and
+  to no other, and a district's tally gains exactly the sum of its own pixels. Pairing the edges'
+  crossings into those stretches is only tested. So is the loop that gives each row to one core,
+  with its own districts.
+- **Unseen ground (rule 6).** A pixel that's cloud, shadow or missing counts as unseen, and adds
+  nothing to a need or a shortfall. A district is short only if half of it was seen and its tally
+  lacks a tenth of its need, both to the nearest 0.1%, and one that's half seen always is if it
+  lacks a full tenth. The share is of the part that was seen, so see the first question in NOTES.md.
+  Measuring the part that's beyond the scene is only tested.
+- **One step of rule 4.** For speed, most pixels' heating comes from a polynomial that's fitted to
+  each scene, and the full sum is only done where the fit's error could change the rounded answer.
+  An answer that's kept is within 0.0055 mm of the full sum's, provided that the fit is no more than
+  8 times as far off there as at the points where it was measured. That proviso isn't proved, nor
+  that real weather keeps a pixel's energy in the ranges that the proof assumes.
 
 **Checked on every run**
-- A reference is never a pixel that meets the rules for cloud or open water in NOTES.md. Each is
-  checked as it's kept, and it's proved that none can be made without passing.
+- A reference is never a pixel that meets the rules for cloud or open water in NOTES.md (rule 1).
+  Each is checked as it's kept. It's proved that none can be made or calibrated on without passing,
+  and that the check uses the air temperature in weather.json.
+- The pixels that get the full sum, about 1 in 100, are compared with the fit's answers. If one is
+  more than 0.004 mm off, its whole row gets the full sum. That's a sample, and can miss a fault.
 
 **Only tested**
-- The SIMD estimates are within 0.01 mm a day of a plain version's (src/plain.tests), over the whole
-  range of weather that's accepted. The day's radiation matches FAO-56's worked examples.
-- For speed, most pixels' heating comes from a polynomial that's fitted to each scene, and the full
-  sum is only done where the fit's error could change the rounded answer. The tests find exactly the
-  full sum's answers. That error is measured at sample points and not proved, so a rare pixel could
-  be 0.001 mm off them.
+- The SIMD estimates of use and need are within 0.01 mm a day of a plain version's (rule 4), in
+  drawn weather and on a grid of pixels at the extremes of the weather (src/plain.tests). The tests
+  find exactly the full sum's answers, though a rare pixel could be 0.001 mm off them. The day's
+  radiation matches FAO-56's worked examples.
+- The built program's output for a mosaic agrees with a second plain version (test/audit.py), which
+  works from the scene's files. It checks the census, the references, which pixels have an estimate,
+  1 in 97 of the estimates, and every district's row. The picture and the canals' table of the
+  mosaic are only compared with earlier output.
 - The quick reader of districts.geojson agrees with the JSON parser, which it leaves any wrong or
   unusual file to.
 - The map is replaced whole or not at all, and is on the disk before its header is written.
-- The choice of references and its margin from clouds and water, which pixels are in which district,
-  the ranking, the canals' verdicts and the file formats.
+- The order of the ranking, the canals' verdicts and the file formats.
 
 **Not checked:** the estimates haven't been compared with field measurements, nor the rules for
 cloud and water with real images. All the test scenes are made up.
 
-`stet test --scripts` runs the tests. slow/mosaic.sh checks the output for the whole mosaic.
+`stet prove` checks the proofs, and `stet test --scripts` runs the tests, with a mosaic of 9 million
+pixels. slow/mosaic.sh audits the whole mosaic.
