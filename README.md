@@ -89,9 +89,9 @@ The rules are numbered as in NOTES.md. A proof about an answer covers the runs t
 - **Districts (rule 5).** Every pixel is put on the right side of every edge, and two neighbors
   agree about an edge that they share, even if only one has a corner along it. Given the stretches
   of a row that are inside each district, each of their pixels goes to the first that holds it and
-  to no other, and a district's tally gains exactly the sum of its own pixels. Pairing the edges'
-  crossings into those stretches is only tested. So is the loop that gives each row to one core,
-  with its own districts.
+  to no other, and a district's tally gains exactly the sum of its own pixels. Placing a polygon's
+  corners on the grid, and pairing its edges' crossings into those stretches, are only tested. So is
+  the loop that gives each row to one core, with its own districts.
 - **Unseen ground (rule 6).** A pixel that's cloud, shadow or missing counts as unseen, and adds
   nothing to a need or a shortfall. A district is short only if half of it was seen and its tally
   lacks a tenth of its need, both to the nearest 0.1%, and one that's half seen always is if it

@@ -131,6 +131,7 @@ fn accounts_of(all: [District], tallies: [Tally], frame: Frame) -> List<Account>
   claim every i, account in result {
     (account.name, account.canal, account.reach) == (all[i].name, all[i].canal, all[i].reach)
       and account.tally == tallies[i]
+      and account.seen == seen_share(all[i], tallies[i], frame)
       and account.used == liters(tallies[i].used, frame)
       and account.short == liters(tallies[i].short, frame)
   }
