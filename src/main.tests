@@ -350,3 +350,33 @@ test "districts in another projection are refused" with scenarios {
     expect result.exit_code == 2 and result.stderr.contains("no district is in the scene")
   })
 }
+
+// A feature with a part for each ring.
+fn feature_of(name: Str, rings: [List<(Int, Int)>]) -> Text {
+  parts = rings.map(ring => "[[{ring.map(((x, y)) => "[{x}, {y}]").join(", ")}]]").join(", ")
+  """
+    \{"properties": \{"name": "{name}", "canal": "Main", "reach": "tail"},
+     "geometry": \{"type": "MultiPolygon", "coordinates": [{parts}]}}
+    """
+}
+
+test "a district that's a meter over the scene's edge is all seen, though another lies inside it"
+    with scenarios {
+  inner = feature_of("Inner", [[(1000, 0), (1600, 0), (1600, 1200), (1000, 1200)]])
+  outer = feature_of("Outer", [[(1000, -1), (2000, -1), (2000, 1200), (1000, 1200)]])
+  with_valley(() => {
+    write_file("scene/districts.geojson", collection([inner, outer]))
+    expect run_scene().exit_code == 0
+    expect csv_row("Outer")[4..] == ["100.0", "48.0", "2551", "746", "22.6", "short"]
+  })
+}
+
+test "a district that's mostly beyond the scene isn't ranked, though its outline crosses itself"
+    with scenarios {
+  bow = feature_of("Bow", [[(1000, 1200), (2000, 1200), (1000, -1400), (2000, -1400)]])
+  with_valley(() => {
+    write_file("scene/districts.geojson", collection([bow]))
+    expect run_scene().exit_code == 0
+    expect csv_row("Bow")[9] == "too little seen"
+  })
+}
