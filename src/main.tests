@@ -1,4 +1,5 @@
 // These tests run the real main on a simulated machine.
+import random
 import server/scenarios {
   CommandResult, check_concurrent, read_file, read_file_bytes, run_command, write_file,
 }
@@ -378,5 +379,46 @@ test "a district that's mostly beyond the scene isn't ranked, though its outline
     write_file("scene/districts.geojson", collection([bow]))
     expect run_scene().exit_code == 0
     expect csv_row("Bow")[9] == "too little seen"
+  })
+}
+
+// Its corners fall on pixels' centers and edges, up to 1 km beyond each side of the scene.
+fn draw_ring(edit rng: random.Rng) -> List<(Int, Int)> {
+  List.filled_by(3 + rng.below(3), _ => (50 * rng.below(101) - 1000, 50 * rng.below(65) - 1000))
+}
+
+test "a district's seen share is of its own pixels and those beyond the scene, whatever its shape" (
+  seed: u64,
+) with scenarios {
+  var rng = random.new(seed)
+  var all = List.filled_by(3, _ => List.filled_by(1 + rng.below(2), _ => draw_ring(edit rng)))
+  all.push([[(-1, 0), (3000, 0), (3000, 1200), (-1, 1200)]])
+
+  var seen = List.filled(all.size, 0), whole = List.filled(all.size, 0)
+  for row in -10..22 {
+    for column in -10..40 {
+      is_in_scene = 0 <= column < 30 and 0 <= row < 12
+      for index, parts in all {
+        if not parts.any(ring => samples.holds(ring, 100 * column + 50, 1150 - 100 * row)) {
+          continue
+        }
+
+        whole[index] += 1
+        if is_in_scene {
+          seen[index] += Int(valley(column, row).is_seen(samples.summer_air))
+          break
+        }
+      }
+    }
+  }
+
+  with_valley(() => {
+    features = List.filled_by(all.size, index => feature_of("D{index}", all[index]))
+    write_file("scene/districts.geojson", collection(features))
+    expect run_scene().exit_code == 0
+    for index in 0..all.size {
+      printed = csv_row("D{index}")[4].to_float() else panic("a share is a number")
+      expect printed.is_near(100.0 * F64(seen[index]) / F64(max(whole[index], 1)), 0.0501)
+    }
   })
 }

@@ -93,3 +93,18 @@ pub fn draw_conditions(edit rng: random.Rng) -> (Weather, Pixel, Pixel) {
 
   (day, wet, dry)
 }
+
+// Whether a ray going west from a point crosses the ring an odd number of times. It's in whole
+// numbers, so it's exact.
+pub fn holds(ring: [(Int, Int)], x: Int, y: Int) -> Bool {
+  var is_inside = false
+  for i, a in ring {
+    b = ring[(i + 1) % ring.size]
+    (low, high) = if a.1 < b.1 { (a, b) } else { (b, a) }
+    if low.1 < y <= high.1 and (high.0 - low.0) * (y - low.1) <= (x - low.0) * (high.1 - low.1) {
+      is_inside = not is_inside
+    }
+  }
+
+  is_inside
+}

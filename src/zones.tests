@@ -1,4 +1,5 @@
 import ./districts { Point }
+import ./samples
 
 const frame = Frame { columns: 8, rows: 6, west: 1000.0, south: 2000.0, cell_size: 10.0 }
 
@@ -52,22 +53,6 @@ test "holes are left out, the first district wins an overlap, and the frame cuts
 type Step = Int where -3 <= it <= 19
 type Ring = List<(Step, Step)> where 3 <= it.size <= 8
 
-// Whether a ray going west from the pixel's center crosses the ring an odd number of times. It's
-// in whole numbers, so it's exact.
-fn holds(ring: [(Int, Int)], column: Int, row: Int) -> Bool {
-  (x, y) = (10 * column + 5, 55 - 10 * row)
-  var is_inside = false
-  for i, a in ring {
-    b = ring[(i + 1) % ring.size]
-    (low, high) = if a.1 < b.1 { (a, b) } else { (b, a) }
-    if low.1 < y <= high.1 and (high.0 - low.0) * (y - low.1) <= (x - low.0) * (high.1 - low.1) {
-      is_inside = not is_inside
-    }
-  }
-
-  is_inside
-}
-
 test "each pixel is in one run of the first district that holds it, and in no other" (
   shapes: List<Ring>,
 ) {
@@ -77,7 +62,7 @@ test "each pixel is in one run of the first district that holds it, and in no ot
     expect runs.map(run => run.start).is_sorted()
     for column in 0..frame.columns {
       owners = runs.filter(run => run.start <= column < run.end).map(run => run.district)
-      expected = rings.find_where(ring => holds(ring, column, row))
+      expected = rings.find_where(ring => samples.holds(ring, 10 * column + 5, 55 - 10 * row))
       expect owners.size <= 1 and owners.first() == expected
       expect zones.district_at(column, row) == expected
     }
