@@ -49,8 +49,9 @@
 - A pixel belongs to the first district in the file that holds its center. A center on a boundary
   goes to the east or south. Coordinates are rounded to a micrometer, and the cell size to two
   nanometers.
-- The part of a district beyond the scene counts as not seen. It's an error if no district has a
-  pixel in the scene, or two have the same name and canal.
+- A district's pixels beyond the scene count as not seen, even where an earlier district holds them
+  too. They're sampled if it's over 16,384 pixels across.
+- It's an error if no district has a pixel in the scene, or two have the same name and canal.
 - Shortfalls are summed pixel by pixel, so one field's surplus doesn't offset another's lack.
 - A tie in rank goes to the larger volume, and then to the earlier district in the file.
 - A canal's head is all its ranked head districts together, and likewise its tail.

@@ -4,11 +4,15 @@
 // With floats, neighbors that have different corners along one line would round it differently, and
 // lose the pixels whose centers are on it.
 import ./districts { Point, Polygon }
-import ./grid { Extent, Frame }
+import ./grid { Extent, Frame, Rows }
+import ./line { Span }
 
 // In nanometers. It has room for `districts.max_coordinate` and for any frame.
 pub type Position = Int where -2_000_000_000_000_000_000 <= it <= 2_000_000_000_000_000_000
 pub type Spacing = Int where 1 <= it <= 100_000_000_000_000_000
+
+// A district that's more pixels across than this has its part beyond the scene sampled.
+const max_side = 1 << 14
 
 // A point, east and south from the center of the northwest pixel.
 pub data Corner { x: Position, y: Position }
@@ -40,6 +44,57 @@ pub fn Lattice.of(frame: Frame) -> Lattice {
 
 inline fn Lattice.corner(self, point: Point) -> Corner {
   Corner { x: nanometers(point.x) - @west, y: @north - nanometers(point.y) }
+}
+
+// The northwest and southeast corners of the box around some polygons.
+fn Lattice.box_around(self, polygons: [Polygon]) -> (Corner, Corner) {
+  far = districts.max_coordinate
+  var west = far, east = -far, south = far, north = -far
+  for polygon in polygons {
+    for ring in polygon.rings {
+      for point in ring {
+        (west, east) = (min(west, point.x), max(east, point.x))
+        (south, north) = (min(south, point.y), max(north, point.y))
+      }
+    }
+  }
+
+  (@corner(Point { x: west, y: north }), @corner(Point { x: east, y: south }))
+}
+
+// These same centers, carried on over the box around some polygons. It's none unless that box is
+// partly in the scene and partly beyond it.
+pub fn Lattice.extended_over(self, polygons: [Polygon]) -> Lattice? {
+  (first, last) = @box_around(polygons)
+  (left, right) = (first.x.ceil_div(@spacing), last.x.ceil_div(@spacing))
+  (top, bottom) = (first.y.ceil_div(@spacing), last.y.ceil_div(@spacing))
+  if max(left, 0) >= min(right, @columns) or max(top, 0) >= min(bottom, @rows) { return none }
+  if left >= 0 and right <= @columns and top >= 0 and bottom <= @rows { return none }
+
+  step = max(right - left, bottom - top).ceil_div(max_side)
+  Lattice {
+    columns: (right - left).ceil_div(step),
+    rows: (bottom - top).ceil_div(step),
+    spacing: step * @spacing,
+    west: @west + left * @spacing,
+    north: @north - top * @spacing,
+  }
+}
+
+// The rows and the columns of this lattice that are in `scene`.
+pub fn Lattice.part_in(self, scene: Lattice) -> (Rows, Span) {
+  (x, y) = (scene.west - @west, @north - scene.north)
+  rows = Rows {
+    start: first_from(y, @spacing, @rows),
+    end: first_from(y + scene.rows * scene.spacing, @spacing, @rows),
+  }
+
+  columns = Span {
+    start: first_from(x, @spacing, @columns),
+    end: first_from(x + scene.columns * scene.spacing, @spacing, @columns),
+  }
+
+  (rows, columns)
 }
 
 // Whether a ray going west from a point meets an edge. A point that's on the edge counts as east

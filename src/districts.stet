@@ -12,10 +12,7 @@ pub data Polygon { rings: List<List<Point>> }
 // Where a district is along its canal.
 pub type Reach = head | middle | tail
 
-// A district's area in square meters, and the box around its outlines.
-pub data Footprint { area: F64, west: F64, east: F64, south: F64, north: F64 }
-
-pub data District { name: Text, canal: Text, reach: Reach, footprint: Footprint }
+pub data District { name: Text, canal: Text, reach: Reach }
 
 fn parse_coordinate(node: json.Node) -> F64 {
   coordinate = node.float()
@@ -39,29 +36,26 @@ fn parse_geometry(node: json.Node) -> List<Polygon> {
   }
 }
 
-fn parse_district(
-  feature: json.Node,
-  footprint_of: fn(json.Node) -> Footprint fails json.Error,
-) -> District {
+fn parse_district(feature: json.Node) -> District {
   properties = feature.at("properties")
   reach = properties.at("reach")
   District {
     name: properties.at("name").text(min: 1),
     canal: properties.at("canal").text(min: 1),
     reach: Reach.from_name(reach.text()) else fail reach.error("must be head, middle or tail"),
-    footprint: footprint_of(feature.at("geometry")),
   }
 }
 
-// `footprint_of` is given each feature's geometry in turn.
+// `read_geometry` is given each feature's geometry in turn.
 pub fn parse_features(
   geojson: [u8],
-  footprint_of: fn(json.Node) -> Footprint fails json.Error,
+  read_geometry: fn(json.Node) fails json.Error,
 ) -> List<District> {
   document = json.parse(geojson)
   var districts = List<District>(), names = Set<(Text, Text)>()
   for feature in document.at("features").items() {
-    district = parse_district(feature, footprint_of)
+    district = parse_district(feature)
+    read_geometry(feature.at("geometry"))
     if names.has((district.canal, district.name)) {
       fail feature.error("has the name and canal of an earlier district")
     }
@@ -75,38 +69,5 @@ pub fn parse_features(
 
 // The polygons aren't kept. Each district's are given to `add_shape` in turn.
 pub fn parse(geojson: [u8], add_shape: fn([Polygon])) -> List<District> {
-  parse_features(geojson, geometry => {
-    polygons = parse_geometry(geometry)
-    add_shape(polygons)
-    Footprint.of(polygons)
-  })
-}
-
-// By the shoelace formula. It measures from the first point, since products of whole coordinates
-// would lose the small digits.
-fn ring_area(ring: [Point]) -> F64 {
-  var twice = 0.0
-  for i in 2..ring.size {
-    (origin, a, b) = (ring[0], ring[i - 1], ring[i])
-    twice += (a.x - origin.x) * (b.y - origin.y) - (b.x - origin.x) * (a.y - origin.y)
-  }
-
-  twice.abs() / 2.0
-}
-
-pub fn Footprint.of(polygons: [Polygon]) -> Footprint {
-  far = F64.infinity()
-  var area = 0.0, west = far, east = -far, south = far, north = -far
-  for polygon in polygons {
-    for index, ring in polygon.rings {
-      area += if index == 0 { ring_area(ring) } else { -ring_area(ring) }
-    }
-
-    for point in polygon.rings[0] {
-      (west, east) = (min(west, point.x), max(east, point.x))
-      (south, north) = (min(south, point.y), max(north, point.y))
-    }
-  }
-
-  Footprint { area, west, east, south, north }
+  parse_features(geojson, geometry => add_shape(parse_geometry(geometry)))
 }

@@ -11,9 +11,17 @@ const sample = `
   `
 
 test "districts are read with their holes and parts" {
-  found = parse(sample, _ => {})
-    .map(each_one => (each_one.name, each_one.canal, each_one.reach, each_one.footprint.area))
-  expect found == [("Upper", "Main", Reach.head, 9900.0), ("Lower", "Main", Reach.tail, 700.0)]
+  var shapes = List<List<Polygon>>()
+  expect parse(sample, polygons => shapes.push(copy polygons)) == [
+    District { name: "Upper", canal: "Main", reach: :head },
+    District { name: "Lower", canal: "Main", reach: :tail },
+  ]
+
+  corners = shapes.map(
+    parts => parts.map(part => part.rings.map(ring => (ring.size, ring[2].x, ring[2].y)))
+  )
+  expect corners
+    == [[[(5, 100.0, 100.0), (5, 20.0, 20.0)]], [[(3, 240.0, 0.0)], [(5, 310.0, 10.0)]]]
 }
 
 fn refusal(text: Str) -> Text {

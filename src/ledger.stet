@@ -1,7 +1,7 @@
 // Ranks districts by their shortfall, and compares each canal's head with its tail.
 //
 // Verdicts go by percentages as they're printed, so that the two never seem to disagree.
-import ./districts { District, Footprint, Reach }
+import ./districts { District, Reach }
 import ./grid { Frame }
 import ./tally { Tally }
 import ./volumes { Liters, Rounded }
@@ -56,36 +56,33 @@ pub type Ledger {
 
 fn percent(share: F64) -> Percent {
   claim (result >= 10.0) == (1000.0 * share >= 99.5)
+  claim (result >= 50.0) == (1000.0 * share >= 499.5)
 
   Percent.units((1000.0 * share).round().to_int(0, 1000) else panic("a share is from 0 to 1"))
 }
 
 pub fn shortfall_percent(tally: Tally) -> Percent? { tally.shortfall().map(percent) }
 
-fn is_inside(footprint: Footprint, frame: Frame) -> Bool {
-  frame.west <= footprint.west
-    and footprint.east <= frame.east()
-    and frame.south <= footprint.south
-    and footprint.north <= frame.north()
-}
-
-// A district that reaches beyond the scene has more pixels than were counted.
-fn seen_share(district: District, tally: Tally, frame: Frame) -> Percent {
-  // A district that's mostly unseen isn't taken for one that's half seen.
-  claim if result >= 50.0 and 0 <= tally.unseen <= tally.pixels {
-    1000 * tally.unseen <= 501 * tally.pixels
+// `beyond` is the district's pixels that the scene doesn't reach, which aren't in its tally.
+fn seen_share(tally: Tally, beyond: F64) -> Percent {
+  // A district that's mostly unseen isn't taken for one that's half seen, nor the other way round.
+  spec seen = F64(tally.pixels - tally.unseen)
+  spec whole = F64(tally.pixels) + beyond
+  claim if result >= 50.0 and 0 <= tally.unseen <= tally.pixels and 0.0 <= beyond <= 1e30 {
+    seen >= 0.499 * whole
   }
+
+  claim if result < 50.0
+      and 0 <= tally.unseen <= tally.pixels
+      and tally.pixels > 0
+      and 0.0 <= beyond <= 1e30 {
+    seen < 0.5 * whole
+  }
+
+  claim if tally.pixels == 0 { result == 0.0 }
 
   if tally.pixels == 0 { return 0.0 }
-
-  counted = F64(tally.pixels)
-  whole = if is_inside(district.footprint, frame) {
-    counted
-  } else {
-    max(counted, district.footprint.area / frame.cell_area())
-  }
-
-  percent(F64(tally.pixels - tally.unseen) / whole)
+  percent(F64(tally.pixels - tally.unseen) / (F64(tally.pixels) + beyond))
 }
 
 pub fn Account.status(self) -> Status {
@@ -125,13 +122,13 @@ fn liters(micrometers: Int, frame: Frame) -> Liters {
 }
 
 // In the file's order.
-fn accounts_of(all: [District], tallies: [Tally], frame: Frame) -> List<Account> {
-  require tallies.size == all.size
+fn accounts_of(all: [District], tallies: [Tally], beyond: [F64], frame: Frame) -> List<Account> {
+  require tallies.size == all.size, beyond.size == all.size
   claim result.size == all.size
   claim every i, account in result {
     (account.name, account.canal, account.reach) == (all[i].name, all[i].canal, all[i].reach)
       and account.tally == tallies[i]
-      and account.seen == seen_share(all[i], tallies[i], frame)
+      and account.seen == seen_share(tallies[i], beyond[i])
       and account.used == liters(tallies[i].used, frame)
       and account.short == liters(tallies[i].short, frame)
   }
@@ -144,7 +141,7 @@ fn accounts_of(all: [District], tallies: [Tally], frame: Frame) -> List<Account>
       canal: district.canal,
       reach: district.reach,
       tally,
-      seen: seen_share(district, tally, frame),
+      seen: seen_share(tally, beyond[index]),
       used: liters(tally.used, frame),
       short: liters(tally.short, frame),
     })
@@ -153,13 +150,13 @@ fn accounts_of(all: [District], tallies: [Tally], frame: Frame) -> List<Account>
   accounts
 }
 
-pub fn Ledger.of(all: [District], tallies: [Tally], frame: Frame) -> Ledger {
-  require tallies.size == all.size
+pub fn Ledger.of(all: [District], tallies: [Tally], beyond: [F64], frame: Frame) -> Ledger {
+  require tallies.size == all.size, beyond.size == all.size
 
   // Ranking only reorders the districts, each with its own tally.
-  claim is_permutation(result.accounts, accounts_of(all, tallies, frame))
+  claim is_permutation(result.accounts, accounts_of(all, tallies, beyond, frame))
 
-  var accounts = accounts_of(all, tallies, frame)
+  var accounts = accounts_of(all, tallies, beyond, frame)
   accounts.sort_by(account => account.rank_key())
   used = volumes.round_together(accounts.map(account => account.used))
   short = volumes.round_together(accounts.map(account => account.short))

@@ -1,13 +1,11 @@
-import ./districts { Point, Polygon }
-
 // Each pixel is a hectare.
 const frame = Frame { columns: 100, rows: 100, west: 0.0, south: 0.0, cell_size: 100.0 }
 
-// A strip that's one pixel high, and ends at the pixel 100 east of `west`.
-fn strip(name: Str, canal: Str = "Main", reach: Reach = :head, west: F64 = 0.0) -> District {
-  corners = [(west, 0.0), (west + 10_000.0, 0.0), (west + 10_000.0, 100.0), (west, 100.0)]
-  ring = corners.map(((x, y)) => Point { x, y })
-  District { name, canal, reach, footprint: Footprint.of([Polygon { rings: [ring] }]) }
+// A district, and how many of its pixels are beyond the scene.
+data Strip { district: District, beyond: F64 }
+
+fn strip(name: Str, canal: Str = "Main", reach: Reach = :head, beyond: F64 = 0.0) -> Strip {
+  Strip { district: District { name, canal, reach }, beyond }
 }
 
 // Of 100 pixels, `crop` need 1 mm and lack `lack` micrometers of it.
@@ -22,8 +20,13 @@ fn crops(crop: Int, lack: Int, unseen: Int = 0) -> Tally {
   }
 }
 
-fn ledger_of(rows: [(District, Tally)]) -> Ledger {
-  Ledger.of(rows.map(row => row.0), rows.map(row => row.1), frame)
+fn ledger_of(rows: [(Strip, Tally)]) -> Ledger {
+  Ledger.of(
+    rows.map(row => row.0.district),
+    rows.map(row => row.1),
+    rows.map(row => row.0.beyond),
+    frame,
+  )
 }
 
 test "districts are ranked by the share that they lack, and then by the volume" {
@@ -43,8 +46,8 @@ test "districts are ranked by the share that they lack, and then by the volume" 
 test "a district that's mostly hidden isn't ranked, but the water that was seen counts" {
   ledger = ledger_of([
     (strip("clouded"), crops(10, 900, unseen: 51)),
-    (strip("cut off", west: -6000.0), Tally { ..crops(10, 900), pixels: 40 }),
-    (strip("outside", west: 50_000.0), Tally {}),
+    (strip("cut off", beyond: 60.0), Tally { ..crops(10, 900), pixels: 40 }),
+    (strip("outside"), Tally {}),
     (strip("half seen"), crops(50, 0, unseen: 50)),
   ])
   expect ledger.accounts.map(account => "{account.name} {account.seen} {account.status().name}")

@@ -32,13 +32,13 @@ fn publish(input: Scene, plan: Plan, balance: Balance, out: Path, preface: Str) 
   }
 
   // The ledger is of the tallies that came with the map, and the tables are of that ledger.
-  claim before Ledger.of(all, summed, frame) {
-    identical((all, frame), (plan.layout.districts, input.frame))
+  claim before Ledger.of(all, summed, beyond, frame) {
+    identical((all, beyond, frame), (plan.layout.districts, plan.layout.zones.beyond, input.frame))
       and any survey.estimate(_, _, _, _, _) returned estimated { summed == estimated }
   }
 
   claim if succeeds {
-    any Ledger.of(_, _, _) returned made {
+    any Ledger.of(_, _, _, _) returned made {
       (any io.save(path, bytes) returned _ {
         path == csv_path(out) and bytes == report.district_csv(made, input.frame)
       })
@@ -64,7 +64,7 @@ fn publish(input: Scene, plan: Plan, balance: Balance, out: Path, preface: Str) 
   io.save("{out}/water_use.hdr", input.frame.header_text())
   io.save_with("{out}/water_use.png", add => picture.write(sketch, input.frame, add))
 
-  book = Ledger.of(plan.layout.districts, tallies, input.frame)
+  book = Ledger.of(plan.layout.districts, tallies, plan.layout.zones.beyond, input.frame)
   io.save(csv_path(out), report.district_csv(book, input.frame))
   io.with_stdout(add => {
     add("{preface}\n{report.district_table(book, input.frame)}\n{report.canal_table(book)}")

@@ -374,7 +374,7 @@ test "a district that's a meter over the scene's edge is all seen, though anothe
 
 test "a district that's mostly beyond the scene isn't ranked, though its outline crosses itself"
     with scenarios {
-  bow = feature_of("Bow", [[(1000, 1200), (2000, 1200), (1000, -1400), (2000, -1400)]])
+  bow = feature_of("Bow", [[(1000, 1200), (2000, 1200), (1000, -3600), (2000, -3600)]])
   with_valley(() => {
     write_file("scene/districts.geojson", collection([bow]))
     expect run_scene().exit_code == 0

@@ -4,7 +4,7 @@
 // replaced by its number. That leaves a small document, which `districts` parses and checks. This
 // gives up on a file that's wrong or unusual in any way, and `districts.parse` then decides.
 import json
-import ./districts { District, Footprint, Point, Polygon }
+import ./districts { District, Point, Polygon }
 
 const blank = ascii_set(" \t\r\n")
 const digits = ascii_set("0123456789")
@@ -140,10 +140,8 @@ fn is_coordinates(quoted: [u8]) -> Bool {
   quoted.utf8() is some(text) and json.unquote(text) == "coordinates"
 }
 
-// `kind` is the type that its geometry has to have.
-data Shape { kind: Text, footprint: Footprint }
-
-pub type Skimmer { skeleton: List<u8> = [], shapes: List<Shape> = [] }
+// `kinds` has the type that each shape's geometry has to have.
+pub type Skimmer { skeleton: List<u8> = [], kinds: List<Text> = [] }
 
 pub fn Skimmer.new() -> Skimmer { Skimmer {} }
 
@@ -165,8 +163,8 @@ fn Skimmer.add_string(edit self, edit cursor: Cursor, add_shape: fn([Polygon])) 
   }
 
   // The space keeps whatever follows from becoming part of the number.
-  @skeleton.extend("\"coordinates\":{@shapes.size} ")
-  @shapes.push(Shape { kind, footprint: Footprint.of(polygons) })
+  @skeleton.extend("\"coordinates\":{@kinds.size} ")
+  @kinds.push(kind)
   add_shape(polygons)
   true
 }
@@ -187,16 +185,15 @@ pub fn Skimmer.add(edit self, text: [u8], add_shape: fn([Polygon])) -> Size {
 pub fn Skimmer.finish(self) -> List<District>? {
   var count = 0
   all = districts.parse_features(@skeleton, geometry => {
-    shape = @shapes[geometry.at("coordinates").int(0, @shapes.size - 1)]
-    if geometry.at("coordinates").int() != count or geometry.at("type").text() != shape.kind {
+    kind = @kinds[geometry.at("coordinates").int(0, @kinds.size - 1)]
+    if geometry.at("coordinates").int() != count or geometry.at("type").text() != kind {
       fail geometry.error("isn't the shape that was found")
     }
 
     count += 1
-    shape.footprint
   }) catch _ {
     return none
   }
 
-  if count == @shapes.size { all } else { none }
+  if count == @kinds.size { all } else { none }
 }

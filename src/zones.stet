@@ -22,11 +22,13 @@ spec fn has_column(runs: [Run], column: Int) -> Bool {
   any run in runs { run.start <= column < run.end }
 }
 
+// `beyond` has the number of each district's pixels that the scene doesn't reach. It may be 0 for
+// one that has none in the scene.
 pub type Zones {
   lattice: Lattice,
   strip_height: Height,
   strips: List<Strip>,
-  district_count: Size = 0,
+  pub readonly beyond: List<F64> = [],
 }
   claim every at, strip in @strips {
     every stretch in strip.stretches { stretch.row / @strip_height == at }
@@ -53,13 +55,14 @@ spec fn owner(runs: [Run], column: Int) -> Int? {
   runs.first_where(run => run.start <= column < run.end)?.district
 }
 
+fn Zones.on(lattice: Lattice, strip_height: Size) -> Zones {
+  strips = List.filled(lattice.rows.ceil_div(strip_height), Strip.empty())
+  Zones { lattice, strip_height, strips }
+}
+
 // It's quickest to ask for the runs of `strip_height` rows at a time.
 pub fn Zones.new(frame: Frame, strip_height: Size) -> Zones {
-  Zones {
-    lattice: Lattice.of(frame),
-    strip_height,
-    strips: List.filled(frame.rows.ceil_div(strip_height), Strip.empty()),
-  }
+  Zones.on(Lattice.of(frame), strip_height)
 }
 
 fn Zones.add_polygon(edit self, polygon: Polygon) {
@@ -88,7 +91,7 @@ fn Zones.add_polygon(edit self, polygon: Polygon) {
     for i in 0..line.size by 2 {
       (start, end) = (min(line[i], line[i + 1]), max(line[i], line[i + 1]))
       if start < end {
-        @strips[row / @strip_height].push(Stretch { district: @district_count, row, start, end })
+        @strips[row / @strip_height].push(Stretch { district: @beyond.size, row, start, end })
       }
     }
 
@@ -96,10 +99,30 @@ fn Zones.add_polygon(edit self, polygon: Polygon) {
   }
 }
 
+// They're counted by the same rule as those in the scene, so that the two can be compared.
+fn pixels_beyond(scene: Lattice, polygons: [Polygon]) -> F64 {
+  wider = scene.extended_over(polygons) else return 0.0
+  var alone = Zones.on(wider, wider.rows)
+  for polygon in polygons { alone.add_polygon(polygon) }
+
+  (rows, columns) = wider.part_in(scene)
+  var count = 0
+  for row, runs in alone.runs(Rows { start: 0, end: wider.rows }) {
+    for run in runs {
+      count += run.end - run.start
+      if rows.start <= row < rows.end {
+        count -= max(min(run.end, columns.end) - max(run.start, columns.start), 0)
+      }
+    }
+  }
+
+  F64(count) * F64(wider.spacing / scene.spacing).powi(2)
+}
+
 // Adds the file's next district.
 pub fn Zones.add(edit self, polygons: [Polygon]) {
   for polygon in polygons { @add_polygon(polygon) }
-  @district_count += 1
+  @beyond.push(pixels_beyond(@lattice, polygons))
 }
 
 pub fn Zones.is_empty(self) -> Bool { @strips.all(strip => strip.is_empty()) }

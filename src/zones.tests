@@ -69,6 +69,12 @@ test "each pixel is in one run of the first district that holds it, and in no ot
   }
 }
 
+test "the pixels beyond the scene are counted, or for a vast district sampled" {
+  expect zones_of([district([box(-20, -10, 100, 60)])], frame).beyond == [12.0 * 7.0 - 48.0]
+  vast = district([box(-500_000, -300_000, 500_000, 60)])
+  expect (zones_of([vast], frame).beyond[0] / (100_000.0 * 30_006.0)).is_near(1.0, 0.001)
+}
+
 test "coordinates and cells may be as large as their files allow" {
   far = districts.max_coordinate
   (cell_size, origin) = (each(0.011, 20_050_000.0), each(-80_200_000.0, 80_200_000.0))
