@@ -422,3 +422,37 @@ test "a district's seen share is of its own pixels and those beyond the scene, w
     }
   })
 }
+
+test "a thin, pale crop is counted, though it would evaporate nothing if it were watered"
+    with scenarios {
+  thin = Pixel { temperature: 322.0, greenness: 0.31, reflectance: 0.28 }
+  stubble = Pixel { temperature: 325.0, greenness: 0.24, reflectance: 0.15 }
+  with_valley(() => {
+    write_grids(frame, (column, _) => [watered_crop, thin, stubble][column / 10])
+    expect run_scene().exit_code == 0
+    expect csv_row("Lower")[5] == "120.0"
+  })
+}
+
+test "a lush crop is still a crop on a winter's day that leaves no energy to evaporate water"
+    with scenarios {
+  winter = `
+    {
+      "date": "2026-12-15", "latitude": 45, "elevation_m": 180, "vapor_pressure_kpa": 0.6,
+      "overpass": { "air_c": 5, "wind_m_s": 2, "sunlight_w_m2": 380 },
+      "day": { "min_c": -2, "max_c": 9, "sunlight_mj_m2": 7 }
+    }
+    `
+  with_valley(() => {
+    write_file("scene/weather.json", winter)
+    write_grids(frame, (column, _) => if column < 20 {
+      Pixel { ..watered_crop, temperature: 277.0 }
+    } else {
+      Pixel { ..dry_soil, temperature: 285.0, reflectance: 0.2 }
+    })
+
+    expect run_scene().exit_code == 0
+    expect csv_row("Upper")[5..] == ["120.0", "0", "0", "", "no need"]
+    expect csv_row("Fallow")[5..] == ["0.0", "0", "0", "", "no crop"]
+  })
+}
