@@ -9,7 +9,7 @@ import ./zones { Run }
 
 const tolerance_mm = 0.01
 
-data Estimates { used: List<Micrometers>, needed: List<Micrometers> }
+data Estimates { used: List<Micrometers>, needed: List<Micrometers>, crop: List<Int> }
 
 // These are the estimates that the program makes, by the fit.
 fn estimates_of(balance: Balance, pixels: [Pixel]) -> Estimates {
@@ -23,6 +23,7 @@ fn estimates_of(balance: Balance, pixels: [Pixel]) -> Estimates {
   Estimates {
     used: List.filled_by(pixels.size, column => row.used_at(column)),
     needed: tallies.map(tally => u16(tally.needed)),
+    crop: tallies.map(tally => tally.crop),
   }
 }
 
@@ -67,8 +68,11 @@ test "a warmer crop never uses more water" {
 
 test "cloud, water and gaps have no estimate, and need nothing" {
   green_cloud = Pixel { ..cloud, greenness: 0.6 }
-  expect summer_estimates([cloud, green_cloud, lake, gap])
-    == Estimates { used: [unseen, unseen, open_water, unseen], needed: [0, 0, 0, 0] }
+  expect summer_estimates([cloud, green_cloud, lake, gap]) == Estimates {
+    used: [unseen, unseen, open_water, unseen],
+    needed: [0, 0, 0, 0],
+    crop: [0, 0, 0, 0],
+  }
 }
 
 test "a scene with the sun too low is refused" {
@@ -99,6 +103,7 @@ fn expect_plain_estimates(day: Weather, wet: Pixel, dry: Pixel, pixels: [Pixel])
   model = plain.Model.new(day, wet, dry)
   estimates = estimates_of(balance, pixels)
   for i, pixel in pixels {
+    expect estimates.crop[i] == Int(pixel.is_land(air) and pixel.greenness >= 0.3)
     if not pixel.is_land(air) {
       expect estimates.used[i] == if pixel.is_seen(air) { open_water } else { unseen }
       continue

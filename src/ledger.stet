@@ -96,6 +96,8 @@ pub fn Account.status(self) -> Status {
     result is :short
   }
 
+  claim if result is :no_crop { @tally.crop == 0 }
+
   if @seen < min_seen { return :hidden }
   shortfall = shortfall_percent(@tally) else return :no_crop
   if shortfall >= short_from { :short } else { :adequate }
