@@ -37,7 +37,8 @@
 - Otherwise it's open water if its greenness is negative, or both that and its reflectance are under
   0.1. Open water counts as seen, and its evaporation is in no total.
 - Land with a greenness of 0.3 or more is crop. Other land's evaporation counts as use, but it has no
-  need.
+  need. A district whose crops would use nothing even if watered, as in winter, is "no need", and
+  isn't ranked.
 - A reference has a reflectance of 0.12 or more, and only land within two pixels of it. The wet one
   has a greenness of 0.65 or more, and the dry one 0.25 or less.
 - The most extreme 2% of each kind are passed over. The reference is the first pixel, in reading

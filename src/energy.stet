@@ -57,6 +57,9 @@ pub type Micrometers = u16
 pub const open_water: Micrometers = 65_534
 pub const unseen: Micrometers = 65_535  // cloud, shadow or a missing pixel
 
+// This stands for the need of a pixel where no crop is seen. A crop's own need may be 0.
+pub const not_crop: Micrometers = 65_535
+
 pub data TooLittleSun { available: F32 }
 
 TooLittleSun is Shown {

@@ -28,6 +28,7 @@ const usual_doubts = 3
 
 const unseen = F32(energy.unseen)
 const open_water = F32(energy.open_water)
+const not_crop = F32(energy.not_crop)
 
 type Lanes = [F32; group_size]
 
@@ -36,7 +37,7 @@ const zeros: Lanes = [0.0; group_size]
 // What's known of each pixel in a row's span.
 type Estimates {
   used: List<F32>,    // whole micrometers, or `unseen` or `open_water`
-  needed: List<F32>,  // whole micrometers, or 0 where no crop is seen
+  needed: List<F32>,  // whole micrometers, or `not_crop`
   crops: List<u8>,    // a bit for each pixel that's a crop
   doubts: List<u8>,   // a bit for each pixel whose air has to be settled
 }
@@ -55,7 +56,7 @@ pub fn Estimator.new(balance: Balance, columns: Size) -> Estimator {
   padded = columns.round_up(word_size)
   row = Estimates {
     used: List.filled(padded + group_size, unseen),
-    needed: List.filled(padded + group_size, 0.0),
+    needed: List.filled(padded + group_size, not_crop),
     crops: List.filled(padded / 8, 0),
     doubts: List.filled(padded / 8, 0),
   }
@@ -202,14 +203,18 @@ simd fn find_needs(balance: Balance, pixels: Line, wanted: Span, edit row: Estim
 
   used = row.used[..]
   edit needed = row.needed[..]
-  needed[wanted.start..wanted.end].fill(0.0)
+  needed[wanted.start..wanted.end].fill(not_crop)
   for column in columns[..count] {
     group = pixels.group(column)
     depths = lanes_at(used, column)
     var needs = zeros
     for k in 0..group_size {
       need = balance.need(group.pixel(k))
-      needs[k] = if (depths[k] < open_water) & energy.is_crop(group.pixel(k)) { need } else { 0.0 }
+      needs[k] = if (depths[k] < open_water) & energy.is_crop(group.pixel(k)) {
+        need
+      } else {
+        not_crop
+      }
     }
 
     store_lanes(edit needed, column, needs)

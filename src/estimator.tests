@@ -15,7 +15,7 @@ fn plain_used(balance: Balance, pixels: [Pixel]) -> List<Micrometers> {
 }
 
 fn plain_needed(balance: Balance, pixel: Pixel) -> Micrometers {
-  if not pixel.is_land(balance.air_temperature) or pixel.greenness < 0.3 { return 0 }
+  if not pixel.is_land(balance.air_temperature) or pixel.greenness < 0.3 { return energy.not_crop }
   u16(balance.need(pixel).to_int() else panic("a need is a number"))
 }
 
@@ -24,8 +24,9 @@ fn plain_tally(used: [Micrometers], needed: [Micrometers]) -> Tally {
   for i, depth in used {
     sum.unseen += Int(depth == energy.unseen)
     if depth >= energy.open_water { continue }
-    sum.crop += Int(needed[i] > 0)
     sum.used += Int(depth)
+    if needed[i] == energy.not_crop { continue }
+    sum.crop += 1
     sum.needed += Int(needed[i])
     sum.short += max(Int(needed[i]) - Int(depth), 0)
   }
@@ -132,7 +133,7 @@ test "millimeters are exactly what a division gives" {
 
 test "only land uses water, and one field's surplus doesn't hide another's shortfall" {
   used = [7000.0, 2000.0, 500.0, open_water, unseen].list() + zeros.list()
-  needed = [F32(5000), 6000.0, 0.0, 0.0, 0.0].list() + zeros.list()
+  needed = [F32(5000), 6000.0, not_crop, not_crop, not_crop].list() + zeros.list()
   expect tally_within(used, needed, 0, 5)
     == Tally { pixels: 5, unseen: 1, crop: 2, used: 9500, needed: 11_000, short: 4000 }
 }

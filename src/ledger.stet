@@ -21,6 +21,7 @@ const min_seen: Percent = 50.0
 pub table Status | label: Str        | is_ranked: Bool {
   short          | "short"           | true
   adequate       | "adequate"        | true
+  no_need        | "no need"         | false
   no_crop        | "no crop"         | false
   hidden         | "too little seen" | false
 }
@@ -99,7 +100,8 @@ pub fn Account.status(self) -> Status {
   claim if result is :no_crop { @tally.crop == 0 }
 
   if @seen < min_seen { return :hidden }
-  shortfall = shortfall_percent(@tally) else return :no_crop
+  shortfall = shortfall_percent(@tally)
+    else return if @tally.crop == 0 { :no_crop } else { :no_need }
   if shortfall >= short_from { :short } else { :adequate }
 }
 

@@ -1,26 +1,28 @@
 // Adds up a row's estimates in vectors. The lanes hold whole numbers, so the sums are exact.
 import cpu/simd512
-import ./energy { open_water, unseen }
+import ./energy { not_crop, open_water, unseen }
 import ./line { group_size }
 import ./tally { Measure, Tally }
 
 // The most pixels that are added up at once.
 pub const pixels_per_sum = 256 * group_size
 
-// An estimate is kept as an F32 that holds whole micrometers, or `unseen` or `open_water`.
+// An estimate is kept as an F32 that holds whole micrometers, or `unseen`, `open_water` or
+// `not_crop`.
 pub inline fn whole(estimate: F32) -> i32 { i32(estimate.to_int_clamped(0, Int(unseen))) }
 
 // What one pixel adds to a tally. Only land that was seen uses, needs or lacks water. The shortfall
 // is summed pixel by pixel, since a flooded field does nothing for a dry one.
 pub spec fn share(measure: Measure, used: Int, needed: Int) -> Int {
   is_land = used != unseen and used != open_water
+  is_crop = is_land and needed != not_crop
   match measure {
     :pixels => 1
     :unseen => Int(used == unseen)
-    :crop => Int(is_land and needed > 0)
+    :crop => Int(is_crop)
     :used => if is_land { used } else { 0 }
-    :needed => if is_land { needed } else { 0 }
-    :short => if is_land { max(needed - used, 0) } else { 0 }
+    :needed => if is_crop { needed } else { 0 }
+    :short => if is_crop { max(needed - used, 0) } else { 0 }
   }
 }
 
@@ -79,9 +81,10 @@ inline fn shares(depths: Lanes, needs: Lanes, count: i32) -> LaneTallies {
   for k in 0..group_size {
     // A lane that's past the end counts as open water, which is in no sum.
     depth = if lane_numbers[k] < count { depths[k] } else { i32(open_water) }
-    need = if depth < i32(open_water) { needs[k] } else { 0 }
+    is_crop = (depth < i32(open_water)) & (needs[k] != i32(not_crop))
+    need = if is_crop { needs[k] } else { 0 }
     lanes.unseen[k] = i32(depth == i32(unseen))
-    lanes.crop[k] = i32(need > 0)
+    lanes.crop[k] = i32(is_crop)
     lanes.used[k] = if depth < i32(open_water) { depth } else { 0 }
     lanes.needed[k] = need
     lanes.short[k] = max(need -% depth, 0)

@@ -37,7 +37,7 @@ pub fn Tally.plus(self, other: Tally) -> Tally {
   }
 }
 
-// The shortfall as a share of the need, or none if there's no crop.
+// The shortfall as a share of the need, or none if nothing is needed.
 pub fn Tally.shortfall(self) -> F64? {
   if @needed > 0 { F64(@short) / F64(@needed) } else { none }
 }
