@@ -1,5 +1,6 @@
 // These tests run the real main on a simulated machine.
 import random
+import sim
 import server/scenarios {
   CommandResult, check_concurrent, read_file, read_file_bytes, run_command, write_file,
 }
@@ -454,5 +455,35 @@ test "a lush crop is still a crop on a winter's day that leaves no energy to eva
     expect run_scene().exit_code == 0
     expect csv_row("Upper")[5..] == ["120.0", "0", "0", "", "no need"]
     expect csv_row("Fallow")[5..] == ["0.0", "0", "0", "", "no crop"]
+  })
+}
+
+// Runs the valley, and calls `change` just before one of the run's file operations. It's none if
+// the run doesn't have that many.
+fn run_interrupted(operation: Int, change: concurrent fn()) -> CommandResult? {
+  (result, changed) = sim.pause_at_file_operation(operation, 1m, () => run_scene(), _ => change())
+  if changed is none { none } else { result }
+}
+
+fn next_week(column: Int, row: Int) -> Pixel {
+  pixel = valley(column, row)
+  Pixel {
+    temperature: pixel.temperature + 8.0,
+    greenness: pixel.greenness - 0.1,
+    reflectance: pixel.reflectance - 0.03,
+  }
+}
+
+// Writes over one of the valley's grids in place, as `cp` does.
+fn overwrite(name: Str) {
+  write_file("scene/{name}", read_file_bytes("later/{name}") else panic("there's a later grid"))
+}
+
+test "a grid that's overwritten after the references were found in it is an error" with scenarios {
+  with_valley(() => {
+    write_grids(frame, next_week, "later")
+    stderr = "fieldwater: scene/temperature.flt: it changed while it was being read\n"
+    expect run_interrupted(35, () => overwrite("temperature.flt"))
+      == CommandResult { exit_code: 2, stderr }
   })
 }
