@@ -487,3 +487,28 @@ test "a grid that's overwritten after the references were found in it is an erro
       == CommandResult { exit_code: 2, stderr }
   })
 }
+
+test "whenever a grid is overwritten, a run gives the old or the new results, or none"
+    with scenarios {
+  name = each("temperature.flt", "greenness.flt", "reflectance.flt")
+  with_valley(() => {
+    write_grids(frame, next_week, "later")
+    earlier = (run_scene(), read_file_bytes("out/water_use.flt"))
+    overwrite(name)
+    later = (run_scene(), read_file_bytes("out/water_use.flt"))
+    expect earlier.0.exit_code == 0 and later.0.exit_code == 0 and earlier != later
+
+    var operation = 1
+    loop {
+      write_grids(frame, valley)
+      old_map = read_file_bytes("out/water_use.flt")
+      result = run_interrupted(operation, () => overwrite(name)) else break
+      map = read_file_bytes("out/water_use.flt")
+      stderr = "fieldwater: scene/{name}: it changed while it was being read\n"
+      expect [earlier, later, (CommandResult { exit_code: 2, stderr }, old_map)].has((result, map))
+      operation += 1
+    }
+
+    expect operation > 50
+  })
+}
