@@ -58,6 +58,8 @@
 - A canal's head is all its ranked head districts together, and likewise its tail.
 - The cubic meters left over by rounding down go to the largest remainders, and then by rank.
 - A cell size of 0.01 or less is taken to be in degrees, and is an error.
+- It's an error if a grid's size or time changes during a run. One that's replaced by a rename is
+  read as it was.
 - The picture of a scene over 2,048 pixels across is sampled down to fit that.
 - A run that gets as far as writing first removes the earlier header, picture and CSV from OUT. Runs
   into the same folder take turns.

@@ -16,7 +16,8 @@ BadInput is Shown {
   fn text(self) -> Text { @message }
 }
 
-type Layer { header: Header, file: io.File }
+// `opened` is how the file was before any of it was read.
+type Layer { header: Header, file: io.File, opened: io.Stat }
 
 pub type Scene {
   pub readonly frame: Frame,
@@ -38,15 +39,15 @@ fn Layer.open(folder: Path, name: Str) -> Layer {
   }
 
   file = io.open("{folder}/{name}.flt") catch e { fail BadInput { message: e.unquoted() } }
-  size = file.size() catch e { fail BadInput { message: e.unquoted() } }
-  if size != header.frame.file_size() {
+  opened = file.stat() catch e { fail BadInput { message: e.unquoted() } }
+  if opened.size != header.frame.file_size() {
     fail bad_input(
       "{name}.flt",
-      "it has {size} bytes, and its header calls for {header.frame.file_size()}",
+      "it has {opened.size} bytes, and its header calls for {header.frame.file_size()}",
     )
   }
 
-  Layer { header, file }
+  Layer { header, file, opened }
 }
 
 fn Layer.open_matching(folder: Path, name: Str, frame: Frame) -> Layer {
@@ -67,6 +68,20 @@ pub fn Scene.open(folder: Path) -> Scene {
   reflectance = Layer.open_matching(folder, "reflectance", frame)
 
   Scene { frame, weather: day, temperature, greenness, reflectance }
+}
+
+fn Layer.check_unchanged(self) {
+  now = @file.stat() catch e { fail BadInput { message: e.unquoted() } }
+  if (now.size, now.modified) != (@opened.size, @opened.modified) {
+    fail bad_input(@file.name, "it changed while it was being read")
+  }
+}
+
+// Each pass ends with this, since what it found may otherwise be a mix of two images.
+pub fn Scene.check_unchanged(self) {
+  @temperature.check_unchanged()
+  @greenness.check_unchanged()
+  @reflectance.check_unchanged()
 }
 
 // Some bytes of a file, from `start`.

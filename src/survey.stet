@@ -132,10 +132,12 @@ pub fn inspect(input: Scene, folder: Path) -> Inspection {
     if searcher.layout is not none { found = searcher.layout.take() }
   }
 
-  candidates = candidates_of(input, searchers)
+  guessed = candidates_of(input, searchers)
+  candidates = if guessed.can_choose() { guessed } else { search(input, sections) }
+  input.check_unchanged()
   Inspection {
     census,
-    candidates: if candidates.can_choose() { candidates } else { search(input, sections) },
+    candidates,
     plan: Plan { layout: found else panic("one core did the first job"), spans },
   }
 }
@@ -231,5 +233,6 @@ pub fn estimate(
     (edit worker, job) => worker.estimate(input, plan, jobs[job], map, sketch),
   )
 
+  input.check_unchanged()
   combined(workers, district_count)
 }
