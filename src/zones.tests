@@ -102,6 +102,16 @@ test "a corner that only one neighbor has doesn't lose the pixels on their bound
   }
 }
 
+// The boundary runs through a center in every third column, and is at 433⅓ m where the corner is.
+test "a corner that can't be written exactly on a neighbor's edge loses no pixels either" {
+  area = Frame { columns: 30, rows: 12, west: 0.0, south: 0.0, cell_size: 100.0 }
+  (from, to) = (Point { x: -250.0, y: -50.0 }, Point { x: 3950.0, y: 1350.0 })
+  north = [from, to, Point { x: from.x, y: to.y }]
+  south = [from, Point { x: 1200.0, y: 433.3333333333333 }, to, Point { x: to.x, y: from.y }]
+  zones = zones_of([Polygon { rings: [north] }, Polygon { rings: [south] }], area)
+  for runs in zones.all_runs() { expect runs.sum(run => run.end - run.start) == 30 }
+}
+
 test "two districts that share a crooked boundary leave no pixel between them" (bends: [u16; 5]) {
   // This frame's numbers aren't exact in binary, so the crossings are rounded.
   odd = Frame { columns: 9, rows: 9, west: 0.1, south: 0.7, cell_size: 0.3 }
