@@ -1,3 +1,4 @@
+import random
 import ./districts { Point }
 import ./samples
 
@@ -110,6 +111,29 @@ test "a corner that can't be written exactly on a neighbor's edge loses no pixel
   south = [from, Point { x: 1200.0, y: 433.3333333333333 }, to, Point { x: to.x, y: from.y }]
   zones = zones_of([Polygon { rings: [north] }, Polygon { rings: [south] }], area)
   for runs in zones.all_runs() { expect runs.sum(run => run.end - run.start) == 30 }
+}
+
+// The land between a line and the meridian at `x`.
+fn beside(line: [Point], x: F64) -> Polygon {
+  Polygon { rings: [line + [Point { x, y: line[line.size - 1].y }, Point { x, y: line[0].y }]] }
+}
+
+// The edge passes through a center in the middle of the scene, and through others at each step.
+test "a corner anywhere along a shared edge moves no pixel, at any slope" (seed: u64) {
+  var rng = random.new(seed)
+  area = Frame { columns: 60, rows: 60, west: 400_000.0, south: 3_300_000.0, cell_size: 30.0 }
+  for _ in 0..20 {
+    (dx, dy) = (F64(rng.below(61) - 30), F64(1 + rng.below([3, 30][rng.below(2)])))
+    from = Point { x: 400_915.0 - 3000.0 * dx, y: 3_300_915.0 - 3000.0 * dy }
+    to = Point { x: 400_915.0 + 3000.0 * dx, y: 3_300_915.0 + 3000.0 * dy }
+    share = rng.float()
+    corner = Point { x: from.x + share * (to.x - from.x), y: from.y + share * (to.y - from.y) }
+    (west, east) = (beside([from, to], -1e6), beside([from, to], 1e6))
+    expected = zones_of([west, east], area).all_runs()
+    expect expected.all(runs => runs.sum(run => run.end - run.start) == 60)
+    expect zones_of([beside([from, corner, to], -1e6), east], area).all_runs() == expected
+    expect zones_of([west, beside([from, corner, to], 1e6)], area).all_runs() == expected
+  }
 }
 
 test "two districts that share a crooked boundary leave no pixel between them" (bends: [u16; 5]) {
