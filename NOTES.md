@@ -48,8 +48,8 @@
 - A pixel that's cooler than the wet reference evaporates all of its energy, and no more. The ground
   is taken to be flat, and a wind under 0.5 m/s counts as 0.5.
 - A pixel belongs to the first district in the file that holds its center. A center on a boundary
-  goes to the east or south. Coordinates are rounded to a micrometer, and the cell size to two
-  nanometers.
+  goes to the east or south, and so does one that's up to 0.38 mm west of it. Coordinates are
+  rounded to a micrometer, and the cell size to two nanometers.
 - A district's pixels beyond the scene count as not seen, even where an earlier district holds them
   too. They're sampled if it's over 16,384 pixels across.
 - It's an error if no district has a pixel in the scene, or two have the same name and canal.

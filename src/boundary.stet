@@ -11,6 +11,12 @@ import ./line { Span }
 pub type Position = Int where -2_000_000_000_000_000_000 <= it <= 2_000_000_000_000_000_000
 pub type Spacing = Int where 1 <= it <= 100_000_000_000_000_000
 
+// In nanometers. Each center is taken to be this far east of where it is. Edges between round
+// coordinates often run right through centers, and a neighbor's corner on such an edge is rounded
+// a little off it, which would leave them in a sliver. This is wider than the sliver unless the
+// edge is flatter than 1 in 500, and is far from any simple fraction of a millimeter.
+const nudge = 381_966
+
 // A district that's more pixels across than this has its part beyond the scene sampled.
 const max_side = 1 << 14
 
@@ -37,7 +43,7 @@ pub fn Lattice.of(frame: Frame) -> Lattice {
     columns: frame.columns,
     rows: frame.rows,
     spacing: 2 * half,
-    west: nanometers(frame.west) + half,
+    west: nanometers(frame.west) + half + nudge,
     north: nanometers(frame.south) + (2 * frame.rows - 1) * half,
   }
 }

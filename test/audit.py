@@ -16,6 +16,7 @@ import plain
 TOLERANCE_MM = 0.01
 SAMPLE_STEP = 97  # One pixel in this many is estimated again, at other columns in each row.
 BAND_ROWS = 250
+NUDGE = Fraction(381_966, 10**9)  # A center is taken to be this many meters east of where it is.
 
 
 def read_row(path, columns, row):
@@ -45,11 +46,11 @@ class Scene:
     def stretches(self, features):
         """For each row, the columns inside each district. The arithmetic is exact."""
         found = [[] for _ in range(self.rows)]
-        north, half = self.south + self.rows * self.cell, Fraction(1, 2)
+        west, north, half = self.west + NUDGE, self.south + self.rows * self.cell, Fraction(1, 2)
         for index, feature in enumerate(features):
             [ring] = feature["geometry"]["coordinates"]
             ring = [
-                (Fraction(x - self.west, self.cell) - half, Fraction(north - y, self.cell) - half)
+                (Fraction(x - west, self.cell) - half, Fraction(north - y, self.cell) - half)
                 for x, y in ring
             ]
             crossings = defaultdict(list)

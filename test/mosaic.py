@@ -17,8 +17,8 @@ import audit
 MAKE_MOSAIC = Path(__file__).resolve().parent.parent / "example" / "make_mosaic.py"
 OUTPUTS = ["water_use.flt", "water_use.hdr", "water_use.png", "districts.csv"]
 DIGESTS = {
-    "3000": "dffa50910b8853553960b6e98dafac5429a585ad321c3393f19e5b6db59614f6",
-    "15600": "352067f6ac625c8011225452bdec56f923405ae1b2eeeaf6cc8ced1863a47f0d",
+    "3000": "ba0ec1b346406f9eb314d20af24a62ce0487ee64b17c6a83d04c7117f5cad8eb",
+    "15600": "aaf8dac6464283f4a0b94c73ed5376fadc7a8566dc8863855a2646ed5c96864b",
 }
 
 size = sys.argv[1] if len(sys.argv) > 1 else "3000"
