@@ -6,18 +6,29 @@
   that's at least half seen is judged by the part that was. So one that's 7.5% short under a clear
   sky can be 11.3% short with a third of it hidden. To rule that out, it would have to be short even
   if all its unseen ground were watered crop, and some that really are short would go unreported.
+- **Should one pixel's brightness set the scale?** The dry reference is picked by temperature alone,
+  and its reflectance then affects every estimate. With dark and pale soil equally hot, a district
+  can be 15.4% short or 8.5%, by which soil lies further north. Averaging the pixels at that
+  temperature would be steadier, but the reference would no longer be a place that can be visited.
+- **Should open water count toward a district being half seen?** Today it does, so one that's half
+  lake can be ranked on a single clear field. The alternative is the share of its land.
 - **Which formats does the bureau use?** SPEC.md doesn't say. The program takes GridFloat grids and
-  GeoJSON boundaries, in the same projection and in meters.
+  GeoJSON boundaries, in the same projection and in meters. A header line that it doesn't know is
+  ignored, so with `NODATA 0` in place of `NODATA_value 0`, gaps in greenness pass for bare ground.
+  Refusing such lines would also refuse harmless ones. Canals' names have to match exactly, so
+  `Main` and `main` are two canals.
 - **What is a shortfall measured against?** No delivery records are supplied, so it's against what
   the same crop would use if it were as well watered as the scene's wet reference. If every field in
   a scene is thirsty, so is that reference, and the shortfalls come out too small. A field that was
-  never sown, or has withered, needs nothing.
+  never sown, or has withered, needs nothing, so a tail that has dried up altogether is "no crop"
+  and not short.
 - **Is the region the districts, or the whole scene?** It's taken to be the districts. Land outside
   them is on the map and can be a reference, but is in no total.
 - **Does the bureau mask clouds?** It's assumed not to, so clouds and water are recognized from the
   three grids. Those thresholds, and the ones for references and contrast, are this program's own,
   and haven't been calibrated against field measurements. Shadow on bare ground looks like wet soil
-  in these grids, and counts as that. A bureau's own mask can be given as NODATA.
+  in these grids, and counts as that. On a very hot day, a watered crop that's 15 K below the air
+  counts as cloud. A bureau's own mask can be given as NODATA.
 
 ## Rules that must always hold
 1. A cloudy pixel or open water is never a reference.
@@ -50,6 +61,7 @@
 - A pixel belongs to the first district in the file that holds its center. A center on a boundary
   goes to the east or south, and so does one that's up to 0.38 mm west of it. Coordinates are
   rounded to a micrometer, and the cell size to two nanometers.
+- A gap that the polygons leave between two districts, however thin, belongs to neither.
 - A district's pixels beyond the scene count as not seen, even where an earlier district holds them
   too. They're sampled if it's over 16,384 pixels across.
 - It's an error if no district has a pixel in the scene, or two have the same name and canal.
@@ -61,5 +73,6 @@
 - It's an error if a grid's size or time changes during a run. One that's replaced by a rename is
   read as it was.
 - The picture of a scene over 2,048 pixels across is sampled down to fit that.
-- A run that gets as far as writing first removes the earlier header, picture and CSV from OUT. Runs
-  into the same folder take turns.
+- A run that gets as far as writing first removes the earlier header, picture and CSV from OUT, so only
+  the map keeps its permissions, or stays a link. Runs into the same folder take turns.
+- A link in SCENE or OUT can't lead out of that folder. The folder itself may be a link.

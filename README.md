@@ -80,23 +80,26 @@ The rules are numbered as in NOTES.md. A proof about an answer covers the runs t
   for that scene and are named in the report, with its own weather. They're at least 5 K apart, and
   no file is changed until they've been calibrated. Choosing them can't panic, however bad the
   sampled guess at the extremes was, and refuses only for too few candidates or too little contrast.
-  Which pixels are candidates, their margin from clouds and water, and the refusal for too little
-  sun are only tested.
+  Which pixels are candidates, their margin from clouds and water, which candidate is chosen, and
+  the refusal for too little sun are only tested.
 - **Totals (rule 3).** Each district has one row, whose volumes are within a cubic meter of its own
   tally, and the Region row is exactly their sum, for use and for shortfall. That's the nearest
   cubic meter to the sum of their liters. This holds for the cells of the table that's printed and
-  of the CSV that's saved. Laying those cells out as text is only tested.
+  of the CSV that's saved. Laying those cells out as text is only tested, and so is that the
+  volumes are those of the map.
 - **Districts (rule 5).** Every pixel is put on the right side of every edge, and two neighbors
-  agree about an edge that they share, even if only one has a corner along it. Given the stretches
-  of a row that are inside each district, each of their pixels goes to the first that holds it and
-  to no other, and a district's tally gains exactly the sum of its own pixels. Placing a polygon's
-  corners on the grid, and pairing its edges' crossings into those stretches, are only tested. So is
-  the loop that gives each row to one core, with its own districts.
-- **Unseen ground (rule 6).** A pixel that's cloud, shadow or missing counts as unseen, and adds
-  nothing to a need or a shortfall. A district is short only if half of it was seen and its tally
-  lacks a tenth of its need, both to the nearest 0.1%, and one that's half seen always is if it
-  lacks a full tenth. The share is of the part that was seen, so see the first question in NOTES.md.
-  Measuring the part that's beyond the scene is only tested.
+  agree about an edge that they share, even if only one has a corner exactly on it. Given the
+  stretches of a row that are inside each district, each of their pixels goes to the first that
+  holds it and to no other, and a district's tally gains exactly the sum of its own pixels. Placing
+  a polygon's corners on the grid, a corner that rounding leaves just off an edge, and pairing the
+  edges' crossings into those stretches are only tested. So is the loop that gives each row to one
+  core, with its own districts.
+- **Unseen ground (rule 6).** A pixel that's taken for cloud, shadow or missing counts as unseen,
+  and adds nothing to a need or a shortfall. A district is short only if half of it was seen and its
+  tally lacks a tenth of its need, both to the nearest 0.1%, and one that's half seen always is if
+  it lacks a full tenth. The share is of the part that was seen, so a cloud over its best fields can
+  still tip it into being short (see the first question in NOTES.md). Telling which pixels are
+  cloud, shadow or crop, and counting those beyond the scene, are only tested.
 - **One step of rule 4.** For speed, most pixels' heating comes from a polynomial that's fitted to
   each scene, and the full sum is only done where the fit's error could change the rounded answer.
   An answer that's kept is within 0.0055 mm of the full sum's, provided that the fit is no more than
@@ -122,6 +125,8 @@ The rules are numbered as in NOTES.md. A proof about an answer covers the runs t
 - The quick reader of districts.geojson agrees with the JSON parser, which it leaves any wrong or
   unusual file to.
 - The map is replaced whole or not at all, and is on the disk before its header is written.
+- A grid that's overwritten during a run never gives a mix of old and new results. The change is
+  noticed by the file's size and time.
 - The order of the ranking, the canals' verdicts and the file formats.
 
 **Not checked:** the estimates haven't been compared with field measurements, nor the rules for
