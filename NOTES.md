@@ -40,15 +40,15 @@
 6. A district is never called short because of ground that couldn't be seen.
 
 ## Other rules
-- A pixel is missing if any grid has NODATA or NaN there, or its temperature is outside 150 to 400 K,
-  its greenness outside -1 to 1, or its reflectance outside 0 to 1.
+- A pixel is missing if any grid has NODATA or NaN there, or its temperature is outside 150 to 400
+  K, its greenness outside -1 to 1, or its reflectance outside 0 to 1.
 - It's cloud if its reflectance is 0.45 or more, or it's 15 K or more below the air, or its
   reflectance is 0.3 or more and it's no warmer than the air.
 - It's shadow if its greenness is 0.4 or more and its reflectance is under 0.1.
 - Otherwise it's open water if its greenness is negative, or both that and its reflectance are under
   0.1. Open water counts as seen, and its evaporation is in no total.
-- Land with a greenness of 0.3 or more is crop. Other land's evaporation counts as use, but it has no
-  need. A district whose crops would use nothing even if watered, as in winter, is "no need", and
+- Land with a greenness of 0.3 or more is crop. Other land's evaporation counts as use, but it has
+  no need. A district whose crops would use nothing even if watered, as in winter, is "no need", and
   isn't ranked.
 - A reference has a reflectance of 0.12 or more, and only land within two pixels of it. The wet one
   has a greenness of 0.65 or more, and the dry one 0.25 or less.
@@ -61,7 +61,8 @@
 - A pixel belongs to the first district in the file that holds its center. A center on a boundary
   goes to the east or south, and so does one that's up to 0.38 mm west of it. Coordinates are
   rounded to a micrometer, and the cell size to two nanometers.
-- A gap that the polygons leave between two districts, however thin, belongs to neither.
+- A gap that the polygons leave between two districts belongs to neither. A corner that's rounded
+  to the centimeter, partway along a neighbor's edge, can leave one.
 - A district's pixels beyond the scene count as not seen, even where an earlier district holds them
   too. They're sampled if it's over 16,384 pixels across.
 - It's an error if no district has a pixel in the scene, or two have the same name and canal.
@@ -73,6 +74,6 @@
 - It's an error if a grid's size or time changes during a run. One that's replaced by a rename is
   read as it was.
 - The picture of a scene over 2,048 pixels across is sampled down to fit that.
-- A run that gets as far as writing first removes the earlier header, picture and CSV from OUT, so only
-  the map keeps its permissions, or stays a link. Runs into the same folder take turns.
+- A run that gets as far as writing first removes the earlier header, picture and CSV from OUT, so
+  only the map keeps its permissions, or stays a link. Runs into the same folder take turns.
 - A link in SCENE or OUT can't lead out of that folder. The folder itself may be a link.
