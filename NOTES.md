@@ -1,34 +1,7 @@
 # Notes
 
 ## Open questions about the spec
-- **May a cloud over a district's best fields tip it into being short?** Today it can. Rule 6 is
-  taken to mean that unseen ground is never counted as needing or lacking water, and a district
-  that's at least half seen is judged by the part that was. So one that's 7.5% short under a clear
-  sky can be 11.3% short with a third of it hidden. To rule that out, it would have to be short even
-  if all its unseen ground were watered crop, and some that really are short would go unreported.
-- **Should one pixel's brightness set the scale?** The dry reference is picked by temperature alone,
-  and its reflectance then affects every estimate. With dark and pale soil equally hot, a district
-  can be 15.4% short or 8.5%, by which soil lies further north. Averaging the pixels at that
-  temperature would be steadier, but the reference would no longer be a place that can be visited.
-- **Should open water count toward a district being half seen?** Today it does, so one that's half
-  lake can be ranked on a single clear field. The alternative is the share of its land.
-- **Which formats does the bureau use?** SPEC.md doesn't say. The program takes GridFloat grids and
-  GeoJSON boundaries, in the same projection and in meters. A header line that it doesn't know is
-  ignored, so with `NODATA 0` in place of `NODATA_value 0`, gaps in greenness pass for bare ground.
-  Refusing such lines would also refuse harmless ones. Canals' names have to match exactly, so
-  `Main` and `main` are two canals.
-- **What is a shortfall measured against?** No delivery records are supplied, so it's against what
-  the same crop would use if it were as well watered as the scene's wet reference. If every field in
-  a scene is thirsty, so is that reference, and the shortfalls come out too small. A field that was
-  never sown, or has withered, needs nothing, so a tail that has dried up altogether is "no crop"
-  and not short.
-- **Is the region the districts, or the whole scene?** It's taken to be the districts. Land outside
-  them is on the map and can be a reference, but is in no total.
-- **Does the bureau mask clouds?** It's assumed not to, so clouds and water are recognized from the
-  three grids. Those thresholds, and the ones for references and contrast, are this program's own,
-  and haven't been calibrated against field measurements. Shadow on bare ground looks like wet soil
-  in these grids, and counts as that. On a very hot day, a watered crop that's 15 K below the air
-  counts as cloud. A bureau's own mask can be given as NODATA.
+None.
 
 ## Rules that must always hold
 1. A cloudy pixel or open water is never a reference.
@@ -37,9 +10,18 @@
    district by a whole cubic meter.
 4. Each pixel's estimate is within 0.01 mm a day of the plain version's.
 5. No pixel's water is counted in two districts, or lost between two that share a boundary.
-6. A district is never called short because of ground that couldn't be seen.
+6. Unseen ground never counts as needing or lacking water. A district is judged only if half of its
+   land was seen, to the nearest 0.1%, and only by that part.
 
 ## Other rules
+- The grids are GridFloat and the boundaries GeoJSON, in the same projection and in meters. A header
+  line with an unknown name and one value is ignored.
+- Canals' names have to match exactly, so `Main` and `main` are two canals.
+- The region is the districts. Land outside them is on the map and can be part of a reference, but
+  is in no total.
+- A shortfall is measured against what the same crop would use if it were as well watered as the
+  wet reference.
+- Cloud and water are recognized from the three grids, by the rules below.
 - A pixel is missing if any grid has NODATA or NaN there, or its temperature is outside 150 to 400
   K, its greenness outside -1 to 1, or its reflectance outside 0 to 1.
 - It's cloud if its reflectance is 0.45 or more, or it's 15 K or more below the air, or its

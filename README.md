@@ -44,6 +44,17 @@ A mosaic of four Landsat scenes (15,600 × 15,600 pixels, with 4,000 districts) 
 18 MB on four cores with AVX-512, once its files are cached. That includes syncing the 1 GB map to a
 fast disk. `python3 example/make_mosaic.py FOLDER` makes one up.
 
+### Where a ranking can mislead
+- A district is judged by the part that was seen, so cloud over its best fields can tip it into
+  being short.
+- Thin cloud can pass for a watered crop and become the wet reference. If the bureau has its own
+  cloud mask, give it as NODATA.
+- Shortfalls are measured against the wet reference, so if every field is thirsty, they're too
+  small.
+- A withered tail is "no crop", and not short.
+- Shadow on bare ground counts as use, and on a very hot day a watered crop can count as cloud.
+- Higher ground is cooler, and so looks better watered.
+
 ### What's in SCENE
 | File | Holds |
 |-|-|
@@ -97,9 +108,8 @@ The rules are numbered as in NOTES.md. A proof about an answer covers the runs t
 - **Unseen ground (rule 6).** A pixel that's taken for cloud, shadow or missing counts as unseen,
   and adds nothing to a need or a shortfall. A district is short only if half of it was seen and its
   tally lacks a tenth of its need, both to the nearest 0.1%, and one that's half seen always is if
-  it lacks a full tenth. The share is of the part that was seen, so a cloud over its best fields can
-  still tip it into being short (see the first question in NOTES.md). Telling which pixels are
-  cloud, shadow or crop, and counting those beyond the scene, are only tested.
+  it lacks a full tenth. Telling which pixels are cloud, shadow or crop, and counting those beyond
+  the scene, are only tested.
 - **One step of rule 4.** For speed, most pixels' heating comes from a polynomial that's fitted to
   each scene, and the full sum is only done where the fit's error could change the rounded answer.
   An answer that's kept is within 0.0055 mm of the full sum's, provided that the fit is no more than

@@ -133,7 +133,7 @@ test "hidden pixels add nothing to a district's shortfall, wherever they are" (
   })
 }
 
-// This is the first of NOTES.md's open questions.
+// README.md warns of this.
 test "a district is judged by the part that's seen, even if its best fields are hidden"
     with scenarios {
   (corner, verdict) = each((watered_crop, "7.5 adequate"), (cloud, "11.3 short"))
