@@ -354,10 +354,10 @@ test "districts in another projection are refused" with scenarios {
 }
 
 // A feature with a part for each ring.
-fn feature_of(name: Str, rings: [List<(Int, Int)>]) -> Text {
+fn feature_of(name: Str, rings: [List<(Int, Int)>], reach: Str = "tail") -> Text {
   parts = rings.map(ring => "[[{ring.map(((x, y)) => "[{x}, {y}]").join(", ")}]]").join(", ")
   """
-    \{"properties": \{"name": "{name}", "canal": "Main", "reach": "tail"},
+    \{"properties": \{"name": "{name}", "canal": "Main", "reach": "{reach}"},
      "geometry": \{"type": "MultiPolygon", "coordinates": [{parts}]}}
     """
 }
@@ -510,5 +510,76 @@ test "whenever a grid is overwritten, a run gives the old or the new results, or
     }
 
     expect operation > 50
+  })
+}
+
+// Saves 20 by 20 pixels of 10 m. Each band is a row with a letter for each pixel, and how many
+// times it's repeated, from north to south.
+fn write_plot(bands: [(Str, Int)], legend: fn(u8) -> Pixel = plot_pixel) {
+  rows = bands.flat_map(((letters, count)) => List.filled(count, copy letters))
+  plot = Frame { ..frame, columns: 20, rows: 20, cell_size: 10.0 }
+  write_grids(plot, (column, row) => legend(rows[row][column]))
+}
+
+fn pixel_of(temperature: F32, greenness: F32, reflectance: F32) -> Pixel {
+  Pixel { temperature, greenness, reflectance }
+}
+
+table plot_pixel(letter: u8) -> Pixel {
+  'a'  => pixel_of(323.5976, 0.15637255, 0.15637255)  // dark soil
+  'b'  => pixel_of(323.5976, 0.15637255, 0.36035827)  // pale soil that's just as hot
+  'c'  => pixel_of(299.5976, 0.7200031, 0.19995068)   // a watered crop
+  'd'  => pixel_of(299.5976, 0.8600025, 0.18000078)   // a greener one that's just as cool
+  'e'  => pixel_of(311.5976, 0.6254902, 0.23998974)
+  'u'  => pixel_of(301.65, 0.7998027, 0.19000153)  // Upper's crop
+  'l'  => pixel_of(305.65, 0.7504902, 0.19995068)  // Lower's
+  else => panic("a plot has no such pixel")
+}
+
+// The twelve rows that the references come from.
+const plot_north: List<(Str, Int)> = [
+  ("aaaaaaaaaaaaaaaaaaaa", 4),
+  ("bbbbbbbbbbbbbbbbbbbb", 2),
+  ("cccccccccccccccccccc", 2),
+  ("dddddddddddddddddddd", 2),
+  ("eeeeeeeeeeeeeeeeeeee", 2),
+]
+
+const plot_fields = ("uuuuuuuuuullllllllll", 8)
+
+// A district of eight rows of a plot. Its edges are in meters.
+fn plot_feature(name: Str, reach: Str, west: Int, east: Int, south: Int = 0) -> Text {
+  ring: List<(Int, Int)> = [(west, south), (east, south), (east, south + 80), (west, south + 80)]
+  feature_of(name, [ring], reach)
+}
+
+fn write_plot_districts(south: Int = 0) {
+  write_file("scene/districts.geojson", collection([
+    plot_feature("Upper", "head", 0, 100, south),
+    plot_feature("Lower", "tail", 100, 200, south),
+  ]))
+}
+
+test "with dark and pale soil equally hot, a verdict is the same either way up" with scenarios {
+  bands = plot_north + [plot_fields]
+  (layout, south, wet_row, dry_row) = each((bands, 0, 6, 2), (bands.reversed(), 120, 10, 14))
+  stdout = """
+    Pixels: 400 land, 0 open water, 0 cloud or shadow, 0 missing or out of range
+    Wet reference: 299.60 K, greenness 0.79, mean of 64 pixels, first at column 2, row {wet_row}
+    Dry reference: 323.60 K, greenness 0.16, mean of 64 pixels, first at column 2, row {dry_row}
+
+    Rank  District  Canal  Reach  Seen %  Crop ha  Used m3  Short m3  Short %  Status
+       1  Lower     Main   tail    100.0      0.8       47         6     11.1  short
+       2  Upper     Main   head    100.0      0.8       54         2      3.7  adequate
+          Region                                       101         8
+
+    Canal  Head short %  Tail short %  Gap  Verdict
+    Main            3.7          11.1  7.4  even
+
+    """
+  with_valley(() => {
+    write_plot(layout)
+    write_plot_districts(south)
+    expect run_scene() == CommandResult { stdout }
   })
 }
