@@ -583,3 +583,58 @@ test "with dark and pale soil equally hot, a verdict is the same either way up" 
     expect run_scene() == CommandResult { stdout }
   })
 }
+
+// The crops and the soils each fall in a few steps of temperature, and differ in all else.
+fn draw_ground(edit rng: random.Rng) -> Pixel {
+  if rng.below(100) == 0 { return [lake, cloud, gap][rng.below(3)] }
+  least = [watered_crop, thirsty_crop, dry_soil][rng.below(3)]
+  Pixel {
+    temperature: least.temperature + F32(0.25 * rng.float()),
+    greenness: least.greenness + F32(0.24 * rng.float() - 0.12),
+    reflectance: least.reflectance + F32(0.16 * rng.float() - 0.08),
+  }
+}
+
+// All that's printed, but for where the references are.
+fn without_places(stdout: Str) -> List<Text> {
+  stdout.lines().map(line => copy line.cut_text("at column").0)
+}
+
+test "mirroring a scene and its districts changes no estimate, reference or verdict" (seed: u64)
+    with scenarios {
+  var rng = random.new(seed)
+  (columns, rows) = (30 + rng.below(50), 16 + rng.below(8))
+  area = Frame { ..frame, columns, rows }
+  pixels = List.filled_by(columns * rows, _ => draw_ground(edit rng))
+  with_valley(() => {
+    var reports = List<List<Text>>(), maps = List<List<u32>>()
+    for (flips_x, flips_y) in [(false, false), (true, false), (false, true), (true, true)] {
+      sources = List.filled_by(pixels.size, at => {
+        (column, row) = (at % columns, at / columns)
+        (if flips_y { rows - 1 - row } else { row }) * columns
+          + if flips_x { columns - 1 - column } else { column }
+      })
+
+      write_grids(area, (column, row) => pixels[sources[row * columns + column]])
+      features = List.filled_by(3, index => {
+        ring = [(0, 0), (1000, 0), (1000, 900), (0, 900)].map(
+          ((x, y)) => (
+            if flips_x { 100 * columns - 1000 * index - x } else { 1000 * index + x },
+            if flips_y { 100 * rows - y } else { y },
+          )
+        )
+        feature_of("D{index}", [ring], ["head", "middle", "tail"][index])
+      })
+
+      write_file("scene/districts.geojson", collection(features))
+      result = run_scene()
+      expect result.exit_code == 0
+      reports.push(without_places(result.stdout))
+      map = read_map()
+      maps.push(sources.map(at => map[at].bits()))
+    }
+
+    for report in reports { expect report == reports[0] }
+    for map in maps { expect map == maps[0] }
+  })
+}

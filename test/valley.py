@@ -4,6 +4,7 @@ import csv
 import json
 import os
 import re
+import shutil
 import struct
 import subprocess
 import sys
@@ -71,6 +72,24 @@ used = {row["district"]: int(row["used_m3"]) for row in rows}
 for feature in json.loads(Path("one/districts.geojson").read_text())["features"]:
     volume = mapped_volume(feature["geometry"]["coordinates"][0], depths)
     assert abs(used[feature["properties"]["name"]] - volume) < 1, (feature["properties"], volume)
+
+# The valley upside down has the same map, and the same report but for the references' places.
+def upside_down(path):
+    data, width = Path(path).read_bytes(), 4 * SIZE
+    return b"".join(data[at : at + width] for at in reversed(range(0, len(data), width)))
+
+
+shutil.copytree("one", "mirror")
+for grid in Path("mirror").glob("*.flt"):
+    grid.write_bytes(upside_down(grid))
+boundaries = json.loads(Path("one/districts.geojson").read_text())
+for feature in boundaries["features"]:
+    for corner in feature["geometry"]["coordinates"][0]:
+        corner[1] = 2 * SOUTH + SIZE * CELL - corner[1]
+Path("mirror/districts.geojson").write_text(json.dumps(boundaries))
+mirrored = subprocess.check_output([os.environ["PROGRAM"], "mirror", "mirror-out"], text=True)
+assert re.sub("at column.*", "", mirrored) == re.sub("at column.*", "", report), mirrored
+assert upside_down("mirror-out/water_use.flt") == depths.tobytes()
 
 # Nine million pixels take many bands, whose edges fall differently in each tile.
 # All the tiles have to come out the same.
