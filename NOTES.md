@@ -4,7 +4,7 @@
 None.
 
 ## Rules that must always hold
-1. A cloudy pixel or open water is never a reference.
+1. No cloudy pixel or open water has any part in a reference.
 2. A scene without enough contrast is refused, and nothing is written.
 3. The districts' whole cubic meters add up exactly to the regional total, and rounding moves no
    district by a whole cubic meter.
@@ -12,6 +12,8 @@ None.
 5. No pixel's water is counted in two districts, or lost between two that share a boundary.
 6. Unseen ground never counts as needing or lacking water. A district is judged only if half of its
    land was seen, to the nearest 0.1%, and only by that part.
+7. Mirroring a scene and its districts changes no pixel's estimate by more than 0.01 mm a day, and
+   neither reference's means nor count.
 
 ## Other rules
 - The grids are GridFloat and the boundaries GeoJSON, in the same projection and in meters. A header
@@ -32,12 +34,16 @@ None.
 - Land with a greenness of 0.3 or more is crop. Other land's evaporation counts as use, but it has
   no need. A district whose crops would use nothing even if watered, as in winter, is "no need", and
   isn't ranked.
-- A reference has a reflectance of 0.12 or more, and only land within two pixels of it. The wet one
-  has a greenness of 0.65 or more, and the dry one 0.25 or less.
-- The most extreme 2% of each kind are passed over. The reference is the first pixel, in reading
-  order, in the same 1/16 K step as the next one. Its column and row count from 0 in the northwest.
+- A candidate for a reference has a reflectance of 0.12 or more, and only land within two pixels of
+  it. A wet one has a greenness of 0.65 or more, and a dry one 0.25 or less.
+- The most extreme 2% of each kind are passed over, and the next one picks a step of 1/16 K. A
+  reference is all the candidates of its kind in that step, even those that were passed over.
+- A reference's temperature, greenness and reflectance are its pixels' means, rounded to 32 bits as
+  the grids' numbers are. A mean that would itself pass for cloud is still used.
+- The report names a reference's first pixel in reading order. Its column and row count from 0 in
+  the northwest.
 - A scene is refused with fewer than 20 candidates of either kind, less than 5 K between its
-  references, or less than 50 W/m² available at the dry one.
+  references' means, or less than 50 W/m² available at the dry one's.
 - A pixel that's cooler than the wet reference evaporates all of its energy, and no more. The ground
   is taken to be flat, and a wind under 0.5 m/s counts as 0.5.
 - A pixel belongs to the first district in the file that holds its center. A center on a boundary

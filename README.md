@@ -3,9 +3,10 @@
 Estimates crops' daily water use from how cool they look in a thermal image, and finds canal
 districts that are going short.
 
-It picks a very wet and a very dry reference pixel, and uses them to divide each pixel's incoming
-energy between heating the air and evaporating water, in the way of SEBAL. A crop's shortfall is how
-much less it used than it would have if it were well watered.
+It picks a very wet and a very dry reference, each the mean of some pixels of nearly one temperature,
+and uses them to divide each pixel's incoming energy between heating the air and evaporating water,
+in the way of SEBAL. A crop's shortfall is how much less it used than it would have if it were well
+watered.
 
 ## Running it
 Build it, make up a scene, and run `fieldwater SCENE OUT`:
@@ -16,21 +17,21 @@ Build it, make up a scene, and run `fieldwater SCENE OUT`:
 
 ```text
 Pixels: 333,159 land, 20,201 open water, 6,640 cloud or shadow, 0 missing or out of range
-Wet reference: 299.49 K, greenness 0.84, at column 123, row 70
-Dry reference: 324.86 K, greenness 0.12, at column 252, row 2
+Wet reference: 299.47 K, greenness 0.84, mean of 243 pixels, first at column 123, row 70
+Dry reference: 324.84 K, greenness 0.13, mean of 970 pixels, first at column 252, row 2
 
 Rank  District  Canal  Reach   Seen %  Crop ha  Used m3  Short m3  Short %  Status
-   1  N3        North  tail     100.0   2692.4  122,819    42,925     26.2  short
-   2  N2        North  middle   100.0   2752.3  147,664    18,072     11.0  short
-   3  S3        South  tail     100.0   2927.7  170,021     4,826      2.8  adequate
-   4  S2        South  middle    81.4   2152.7  131,129     2,620      2.0  adequate
-   5  N1        North  head     100.0   2764.1  165,395     2,492      1.5  adequate
-   6  S1        South  head     100.0   2711.8  164,302     2,470      1.5  adequate
-      Region                                    901,330    73,405
+   1  N3        North  tail     100.0   2692.4  121,978    44,016     26.8  short
+   2  N2        North  middle   100.0   2752.3  147,035    18,968     11.5  short
+   3  S3        South  tail     100.0   2927.7  169,574     5,453      3.1  adequate
+   4  S2        South  middle    81.4   2152.7  130,710     3,016      2.3  adequate
+   5  S1        South  head     100.0   2711.8  163,812     2,904      1.8  adequate
+   6  N1        North  head     100.0   2764.1  164,917     2,909      1.8  adequate
+      Region                                    898,026    77,266
 
 Canal  Head short %  Tail short %   Gap  Verdict
-North           1.5          26.2  24.7  tail is worse off
-South           1.5           2.8   1.3  even
+North           1.8          26.8  25.0  tail is worse off
+South           1.8           3.1   1.3  even
 ```
 
 Districts are ranked by the share of their crops' need that went unmet, and are short from 10%. One
@@ -87,12 +88,16 @@ image.
 The rules are numbered as in NOTES.md. A proof about an answer covers the runs that don't panic.
 
 **Proved**
-- **References (rule 2).** What's published was calibrated on the two references that were chosen
-  for that scene and are named in the report, with its own weather. They're at least 5 K apart, and
-  no file is changed until they've been calibrated. Choosing them can't panic, however bad the
-  sampled guess at the extremes was, and refuses only for too few candidates or too little contrast.
-  Which pixels are candidates, their margin from clouds and water, which candidate is chosen, and
-  the refusal for too little sun are only tested.
+- **References (rule 2).** What's published was calibrated on the means of the two references that
+  were chosen for that scene and are named in the report, with its own weather. The means are at
+  least 5 K apart, and no file is changed until they've been calibrated. Choosing them can't panic,
+  however bad the sampled guess at the extremes was, and refuses only for too few candidates or too
+  little contrast. Which pixels are candidates, their margin from clouds and water, which of them
+  make up a reference, the division that gives their mean, and the refusal for too little sun are
+  only tested.
+- **One step of rule 7.** The same pixels give exactly the same mean and count, in whatever order
+  they're found. That a mirrored scene has the same pixels in its references, and the same
+  estimates, is only tested.
 - **Totals (rule 3).** Each district has one row, whose volumes are within a cubic meter of its own
   tally, and the Region row is exactly their sum, for use and for shortfall. That's the nearest
   cubic meter to the sum of their liters. This holds for the cells of the table that's printed and
@@ -117,9 +122,9 @@ The rules are numbered as in NOTES.md. A proof about an answer covers the runs t
   that real weather keeps a pixel's energy in the ranges that the proof assumes.
 
 **Checked on every run**
-- A reference is never a pixel that meets the rules for cloud or open water in NOTES.md (rule 1).
-  Each is checked as it's kept. It's proved that none can be made or calibrated on without passing,
-  and that the check uses the air temperature in weather.json.
+- No pixel in a reference's mean meets the rules for cloud or open water in NOTES.md (rule 1). Each
+  is checked as it's added. It's proved that a reference's sums and count are of pixels that passed
+  and no others, and that the check uses the air temperature in weather.json.
 - The pixels that get the full sum, about 1 in 100, are compared with the fit's answers. If one is
   more than 0.004 mm off, its whole row gets the full sum. That's a sample, and can miss a fault.
 

@@ -84,18 +84,20 @@ fn run(options: Options) {
       any references.Candidates.choose(candidates) returned pair {
         any Balance.calibrate(day, wet, dry) returned calibrated {
           identical((published, plan, candidates), (inspected, found.plan, found.candidates))
-            and identical((day, wet, dry), (published.weather, pair.wet.pixel, pair.dry.pixel))
+            and identical((day, wet, dry), (published.weather, pair.wet.mean(), pair.dry.mean()))
             and identical(used_balance, calibrated)
         }
       }
     }
   }
 
-  // Whichever pixels are calibrated on, neither is cloud or water in that weather.
+  // Whichever means are calibrated on, no pixel in either is cloud or water in that weather.
   claim before Balance.calibrate(day, wet, dry) {
-    every pixel in [wet, dry] {
-      not pixel.is_cloud(F32(day.air_temperature())) and not pixel.is_water()
-    }
+    last references.Candidates.choose returned pair
+      and identical((wet, dry), (pair.wet.mean(), pair.dry.mean()))
+      and every pixel in pair.wet.members + pair.dry.members {
+        not pixel.is_cloud(F32(day.air_temperature())) and not pixel.is_water()
+      }
   }
 
   claim before Balance.calibrate(_, wet, dry) { dry.temperature - wet.temperature >= 5.0 }
@@ -110,7 +112,7 @@ fn run(options: Options) {
   inspection = survey.inspect(input, options.scene.path())
   census = report.census_line(inspection.census)
   chosen = inspection.candidates.choose() catch e { fail Failure.refused("{e}\n{census}") }
-  balance = Balance.calibrate(input.weather, chosen.wet.pixel, chosen.dry.pixel) catch e {
+  balance = Balance.calibrate(input.weather, chosen.wet.mean(), chosen.dry.mean()) catch e {
     fail Failure.refused("{e}\n{census}")
   }
 

@@ -64,8 +64,8 @@ test "the report names the references, ranks the districts and compares the cana
     with scenarios {
   stdout = """
     Pixels: 357 land, 1 open water, 1 cloud or shadow, 1 missing or out of range
-    Wet reference: 300.00 K, greenness 0.80, at column 2, row 2
-    Dry reference: 325.00 K, greenness 0.12, at column 20, row 2
+    Wet reference: 300.00 K, greenness 0.80, mean of 64 pixels, first at column 2, row 2
+    Dry reference: 325.00 K, greenness 0.12, mean of 61 pixels, first at column 20, row 2
 
     Rank  District  Canal  Reach   Seen %  Crop ha  Used m3  Short m3  Short %  Status
        1  Lower     Main   tail     100.0    120.0    6,377     1,865     22.6  short
@@ -175,7 +175,8 @@ test "an unusual districts file, or one with a very long geometry, gives the sam
 
 test "the references don't depend on the rows that are sampled" with scenarios {
   // The one row in the sample is cooler or hotter than the rest, but only by a few outliers.
-  (wet_shift, dry_shift): (F32, F32) = each((-3.0, 0.0), (0.0, 3.0), (3.0, -3.0))
+  (wet_shift, dry_shift, wet, dry): (F32, F32, Str, Str) =
+    each((-3.0, 0.0, "3,160", "3,168"), (0.0, 3.0, "3,168", "3,160"), (3.0, -3.0, "3,160", "3,160"))
   with_valley(() => {
     write_grids(Frame { ..frame, rows: 400 }, (column, row) => {
       var pixel = valley(column, 5)
@@ -187,8 +188,8 @@ test "the references don't depend on the rows that are sampled" with scenarios {
     })
 
     expect run_scene().stdout.lines()[1..3] == [
-      "Wet reference: 300.00 K, greenness 0.80, at column 2, row 2",
-      "Dry reference: 325.00 K, greenness 0.12, at column 20, row 2",
+      "Wet reference: 300.00 K, greenness 0.80, mean of {wet} pixels, first at column 2, row 2",
+      "Dry reference: 325.00 K, greenness 0.12, mean of {dry} pixels, first at column 20, row 2",
     ]
   })
 }
@@ -514,11 +515,14 @@ test "whenever a grid is overwritten, a run gives the old or the new results, or
 }
 
 // Saves 20 by 20 pixels of 10 m. Each band is a row with a letter for each pixel, and how many
-// times it's repeated, from north to south.
-fn write_plot(bands: [(Str, Int)], legend: fn(u8) -> Pixel = plot_pixel) {
+// times it's repeated, from north to south. A digit stands for one of `others`.
+fn write_plot(others: [Pixel], bands: [(Str, Int)]) {
   rows = bands.flat_map(((letters, count)) => List.filled(count, copy letters))
   plot = Frame { ..frame, columns: 20, rows: 20, cell_size: 10.0 }
-  write_grids(plot, (column, row) => legend(rows[row][column]))
+  write_grids(plot, (column, row) => {
+    letter = rows[row][column]
+    if letter.to_digit(10) is some(index) { others[index] } else { plot_pixel(letter) }
+  })
 }
 
 fn pixel_of(temperature: F32, greenness: F32, reflectance: F32) -> Pixel {
@@ -578,9 +582,102 @@ test "with dark and pale soil equally hot, a verdict is the same either way up" 
 
     """
   with_valley(() => {
-    write_plot(layout)
+    write_plot([], layout)
     write_plot_districts(south)
     expect run_scene() == CommandResult { stdout }
+  })
+}
+
+test "a reference is all the candidates in its step, even one that was passed over" with scenarios {
+  outliers = [
+    pixel_of(297.20218, 0.81, 0.19000153),
+    pixel_of(297.39792, 0.81, 0.19000153),
+    pixel_of(297.5976, 0.81, 0.19000153),
+    pixel_of(299.20218, 0.81, 0.19000153),
+    pixel_of(299.39792, 0.83000374, 0.19000153),
+    pixel_of(325.5976, 0.19995068, 0.15637255),
+    pixel_of(325.20218, 0.093688, 0.19995068),
+    pixel_of(325.24124, 0.19995068, 0.30000213),
+    Pixel { ..plot_pixel('l'), temperature: 305.5976 },
+  ]
+  stdout = """
+    Pixels: 400 land, 0 open water, 0 cloud or shadow, 0 missing or out of range
+    Wet reference: 299.40 K, greenness 0.83, mean of 1 pixel, first at column 9, row 7
+    Dry reference: 325.22 K, greenness 0.15, mean of 2 pixels, first at column 3, row 5
+
+    Rank  District  Canal  Reach  Seen %  Crop ha  Used m3  Short m3  Short %  Status
+       1  Lower     Main   tail    100.0      0.8       48         4      7.7  adequate
+       2  Upper     Main   head    100.0      0.8       54         1      2.0  adequate
+          Region                                       102         5
+
+    Canal  Head short %  Tail short %  Gap  Verdict
+    Main            2.0           7.7  5.7  even
+
+    """
+  with_valley(() => {
+    write_plot(outliers, [
+      ("aaaaaaaaaaaaaaaaaaaa", 2),
+      ("aaaaaaaaa5aaaaaaaaaa", 1),
+      ("aaaaaaaaaaaaaaaaaaaa", 1),
+      ("bbbbbbbbbbbbbbbbbbbb", 1),
+      ("bbb67bbbbbbbbbbbbbbb", 1),
+      ("cc0123cccccccccccccc", 1),
+      ("ccccccccc4cccccccccc", 1),
+      ("dddddddddddddddddddd", 2),
+      ("eeeeeeeeeeeeeeeeeeee", 2),
+      ("uuuuuuuuuu8888888888", 8),
+    ])
+    write_plot_districts()
+    expect run_scene() == CommandResult { stdout }
+  })
+}
+
+test "a mean that would pass for cloud is still used" with scenarios {
+  // One is a little cooler than the air and the other fairly bright. Their mean is both.
+  crops = [
+    pixel_of(303.13223, 0.7998027, 0.29004577),
+    pixel_of(303.16348, 0.7998027, 0.374752),
+    Pixel { ..plot_pixel('u'), temperature: 305.55 },
+    Pixel { ..plot_pixel('l'), temperature: 309.55 },
+  ]
+  stdout = """
+    Pixels: 400 land, 0 open water, 0 cloud or shadow, 0 missing or out of range
+    Wet reference: 303.14 K, greenness 0.80, mean of 64 pixels, first at column 2, row 6
+    Dry reference: 323.60 K, greenness 0.16, mean of 64 pixels, first at column 2, row 2
+
+    Rank  District  Canal  Reach  Seen %  Crop ha  Used m3  Short m3  Short %  Status
+       1  Lower     Main   tail    100.0      0.8       45         8     15.4  short
+       2  Upper     Main   head    100.0      0.8       53         3      5.5  adequate
+          Region                                        98        11
+
+    Canal  Head short %  Tail short %  Gap  Verdict
+    Main            5.5          15.4  9.9  even
+
+    """
+  with_valley(() => {
+    write_plot(crops, [
+      ("aaaaaaaaaaaaaaaaaaaa", 4),
+      ("bbbbbbbbbbbbbbbbbbbb", 2),
+      ("00000000000000000000", 3),
+      ("11111111111111111111", 1),
+      ("eeeeeeeeeeeeeeeeeeee", 2),
+      ("22222222223333333333", 8),
+    ])
+    write_plot_districts()
+    expect run_scene() == CommandResult { stdout }
+  })
+}
+
+test "the sun is judged by the dry reference's mean, whichever soil comes first" with scenarios {
+  // In either light, the dark soil has over 50 W/m2 and the pale soil under. Their mean has 65
+  // or 33.
+  (sunlight, exit_code) = each(("420", 0), ("360", 1))
+  bands = plot_north + [plot_fields]
+  with_valley(() => {
+    write_file("scene/weather.json", summer_json.replace("880", sunlight))
+    write_plot([], each(bands, bands.reversed()))
+    write_plot_districts()
+    expect run_scene().exit_code == exit_code
   })
 }
 

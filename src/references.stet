@@ -1,15 +1,17 @@
-// Picks a very wet and a very dry pixel, which set the scale for all the others.
+// Picks a very wet and a very dry reference, which set the scale for all the pixels.
 //
-// The wet one is among the coolest lush crops, and the dry one among the hottest bare ground. Each
-// kind of candidate is counted by its temperature, so a scene can be surveyed a part at a time.
+// The wet one is the mean of the lush crops in one of the coolest steps of temperature, and the dry
+// one of the bare ground in one of the hottest. Each kind of candidate is pooled by its step, so a
+// scene can be surveyed a part at a time.
 // Only the extremes matter, so a search may be limited to a guess at them, which is then checked.
 import masks
 import cpu/simd512
 import ./grid { Rows }
 import ./line { Group, Line, group_size, word_size }
+import ./pool { Place, Pool }
 import ./surface { Census, Pixel }
 
-// In pixels. A reference has land this far around it, since a pixel at the edge of a cloud or a
+// In pixels. A candidate has land this far around it, since a pixel at the edge of a cloud or a
 // canal is partly that too.
 const margin = 2
 
@@ -35,25 +37,9 @@ const first_wet_bin = 0
 const first_dry_bin = first_wet_bin + step_count
 const bin_count = first_dry_bin + step_count
 
-// A pixel that may be a reference, and where it is, counting from 0 at the northwest corner.
-pub type Reference {
-  pub readonly pixel: Pixel,
-  pub readonly column: Int,
-  pub readonly row: Int,
-  pub readonly air_temperature: F32,
-}
-  claim @pixel.is_measured() and not @pixel.is_cloud(@air_temperature) and not @pixel.is_water()
-
-  // Whatever those tests say, it doesn't have water's NDVI, or a cloud's brightness or chill.
-  claim @pixel.greenness >= 0.0 and @pixel.reflectance < 0.45
-  claim not @pixel.temperature <= @air_temperature - 15.0
-
-  // Nor is it thin cloud, muddy water or a crop in shadow.
-  claim not (@pixel.reflectance >= 0.3 and @pixel.temperature <= @air_temperature)
-  claim @pixel.reflectance >= 0.1 or 0.1 <= @pixel.greenness < 0.4
-
-pub type References { pub readonly wet: Reference, pub readonly dry: Reference }
-  claim @dry.pixel.temperature - @wet.pixel.temperature >= 5.0
+pub type References { pub readonly wet: Pool, pub readonly dry: Pool }
+  claim @wet.count > 0 and @dry.count > 0
+  claim @dry.mean().temperature - @wet.mean().temperature >= 5.0
 
 pub type Refusal = too_few_wet(Int) | too_few_dry(Int) | low_contrast(F32)
 
@@ -77,10 +63,7 @@ inline fn is_lush(pixel: Pixel) -> Bool { (pixel.greenness >= 0.65) & (pixel.ref
 // Ground that's darker than this is asphalt, a burn or mud.
 inline fn is_bare(pixel: Pixel) -> Bool { (pixel.greenness <= 0.25) & (pixel.reflectance >= 0.12) }
 
-// How many candidates have one temperature, and the first of them in reading order.
-type Bin { count: Int = 0, first: Reference? = none }
-
-spec fn count_in(bins: [Bin]) -> Int { bins.sum(bin => bin.count) }
+spec fn count_in(bins: [Pool]) -> Int { bins.sum(bin => bin.count) }
 
 // The candidates that are put in bins, by their kelvins. Each limit is at the edge of a step, so
 // that a bin has all of its candidates or none.
@@ -99,19 +82,14 @@ pub fn Extremes.all() -> Extremes {
 // The counts include the candidates that are in no bin.
 pub type Candidates {
   pub readonly air_temperature: F32,
-  bins: List<Bin>,
+  bins: List<Pool>,
   wet_count: Int = 0,
   dry_count: Int = 0,
 } where bins.size == bin_count
-  claim every bin in @bins {
-    if bin.first is none { bin.count == 0 } else { bin.count > 0 }
-  }
   claim @wet_left_out() >= 0 and @dry_left_out() >= 0
 
   // All of them were told from cloud by the same air.
-  claim every bin in @bins {
-    if bin.first is some(first) { identical(first.air_temperature, @air_temperature) }
-  }
+  claim every bin in @bins { identical(bin.air_temperature, @air_temperature) }
 
 spec fn Candidates.wet_left_out(self) -> Int { @wet_count - count_in(@bins[..first_dry_bin]) }
 spec fn Candidates.dry_left_out(self) -> Int { @dry_count - count_in(@bins[first_dry_bin..]) }
@@ -122,11 +100,7 @@ pub spec fn Candidates.is_complete(self) -> Bool { @wet_left_out() == 0 and @dry
 pub fn Candidates.empty(air_temperature: F32) -> Candidates {
   claim result.is_complete()
 
-  Candidates { air_temperature, bins: List.filled(bin_count, Bin {}) }
-}
-
-fn Reference.precedes(self, other: Reference) -> Bool {
-  (@row, @column) < (other.row, other.column)
+  Candidates { air_temperature, bins: List.filled(bin_count, Pool.empty(air_temperature)) }
 }
 
 // Adds the candidates of another part of the scene.
@@ -144,10 +118,7 @@ pub fn Candidates.add(edit self, other: Candidates) {
       == count_in((old @bins)[first_dry_bin..])
         + count_in(other.bins[first_dry_bin..max(index, first_dry_bin)])
 
-    found = bin.first else continue
-    @bins[index].count += bin.count
-    if @bins[index].first is some(first) and first.precedes(found) { continue }
-    @bins[index].first = found
+    @bins[index].add(bin)
   }
 }
 
@@ -155,24 +126,26 @@ inline fn step_of(temperature: F32) -> Int {
   ((temperature - surface.min_temperature) * steps_per_kelvin).to_int_clamped(0, step_count - 1)
 }
 
-fn Reference.of(pixel: Pixel, column: Int, row: Int, air_temperature: F32) -> Reference {
-  if not pixel.is_land(air_temperature) { panic("only land is given a bin") }
-  Reference { pixel, column, row, air_temperature }
-}
-
-inline fn Candidates.put_in_bin(edit self, pixels: Line, column: Int, row: Int, is_dry: Bool) {
+// `lanes` has a bit for each of a group's candidates of one kind, and the first is at `place`.
+// Those in the same step as that one go in its bin together, and their bits are returned.
+inline fn Candidates.put_in_bin(
+  edit self,
+  group: Group,
+  lanes: u16,
+  place: Place,
+  is_dry: Bool,
+) -> u16 {
   claim identical(@air_temperature, old @air_temperature)
   claim @wet_left_out() == (old self).wet_left_out()
     and @dry_left_out() == (old self).dry_left_out()
 
-  @wet_count += Int(not is_dry)
-  @dry_count += Int(is_dry)
+  step = step_of(group.temperature[0])
+  alike = lanes & masks.bitmask_x16(k => i32(step_of(group.temperature[k])) == i32(step))
+  @wet_count += Int(not is_dry) * alike.count_ones()
+  @dry_count += Int(is_dry) * alike.count_ones()
   first_bin = first_wet_bin + Int(is_dry) * (first_dry_bin - first_wet_bin)
-  edit bin = @bins[first_bin + step_of(line.number_at(pixels.temperature, column))]
-  bin.count += 1
-  if bin.count == 1 {
-    bin.first = Reference.of(pixels.pixel(column), column, row, @air_temperature)
-  }
+  @bins[first_bin + step].put(group, alike, place)
+  alike
 }
 
 // A bit for each pixel of a word, with the westernmost lowest. The lush and bare pixels are divided
@@ -293,12 +266,12 @@ inline fn eroded(west: u64, here: u64, east: u64) -> u64 {
   kept
 }
 
-// Counts the candidates in a row, once the `margin` rows after it have been marked. `simd` is for
-// the instructions on bits.
+// Counts the candidates in a row, once the `margin` rows after it have been marked.
 simd fn Finder.count_row(edit self, row: Size) {
   claim identical(@candidates.air_temperature, old @candidates.air_temperature)
   claim identical(@extremes, old @extremes)
 
+  simd512.enable()
   pixels = @lines[row % (margin + 1)]
   marks = @marks[row % square_rows]
   (first, end) = (pixels.span.start / word_size, pixels.span.end / word_size)
@@ -318,8 +291,10 @@ simd fn Finder.count_row(edit self, row: Size) {
     while found != 0 {
       bit = masks.first_set_bit(found)
       is_dry = (word.bare >> bit) & 1 == 1
-      @candidates.put_in_bin(pixels, (first + i) * word_size + bit, row, is_dry)
-      found = masks.clear_first_set_bit(found)
+      of_kind = u16.wrap((found & if is_dry { word.bare } else { ~word.bare }) >> bit)
+      place = Place { column: (first + i) * word_size + bit, row }
+      put = @candidates.put_in_bin(pixels.group(place.column), of_kind, place, is_dry)
+      found &= ~(u64(put) <<% bit)
     }
   }
 
@@ -397,12 +372,12 @@ pub fn Candidates.guess_extremes(self) -> Extremes {
   }
 }
 
-fn Candidates.wet_reference(self) -> Reference? {
-  @bins[first_wet_bin + try @wet_step(@wet_count.ceil_div(outlier_ratio))].first
+fn Candidates.wet_reference(self) -> Pool? {
+  @bins[first_wet_bin + try @wet_step(@wet_count.ceil_div(outlier_ratio))]
 }
 
-fn Candidates.dry_reference(self) -> Reference? {
-  @bins[first_dry_bin + try @dry_step(@dry_count.ceil_div(outlier_ratio))].first
+fn Candidates.dry_reference(self) -> Pool? {
+  @bins[first_dry_bin + try @dry_step(@dry_count.ceil_div(outlier_ratio))]
 }
 
 // False if the extremes that were searched for left out a reference.
@@ -422,7 +397,7 @@ pub fn Candidates.choose(self) -> References {
     == (min(@wet_count, @dry_count) >= 20
       and @wet_reference() is some(cool)
       and @dry_reference() is some(hot)
-      and hot.pixel.temperature - cool.pixel.temperature >= 5.0)
+      and hot.mean().temperature - cool.mean().temperature >= 5.0)
 
   claim if succeeds {
     identical(result.wet.air_temperature, @air_temperature)
@@ -434,7 +409,7 @@ pub fn Candidates.choose(self) -> References {
 
   wet = @wet_reference() else panic("the search took in the wet reference")
   dry = @dry_reference() else panic("the search took in the dry reference")
-  contrast = dry.pixel.temperature - wet.pixel.temperature
+  contrast = dry.mean().temperature - wet.mean().temperature
   if contrast >= min_contrast {
     References { wet, dry }
   } else {

@@ -24,8 +24,9 @@ fn choose_from(pixels: [Pixel], width: Size = columns) -> References {
 
 test "the references are the cool crop and the hot soil" {
   chosen = choose_from(halves(watered_crop, dry_soil))
-  expect (chosen.wet.pixel, chosen.wet.column, chosen.wet.row) == (watered_crop, 2, 2)
-  expect (chosen.dry.pixel, chosen.dry.column, chosen.dry.row) == (dry_soil, 12, 2)
+  expect (chosen.wet.mean(), chosen.wet.first) == (watered_crop, Place { column: 2, row: 2 })
+  expect (chosen.dry.mean(), chosen.dry.first) == (dry_soil, Place { column: 12, row: 2 })
+  expect (chosen.wet.count, chosen.dry.count) == (120, 120)
 }
 
 test "cloud, water, shadow and gaps never stand in for a missing reference" {
@@ -41,7 +42,7 @@ test "a reference may be right at the limits of greenness and reflectance, but n
   wet = Pixel { ..watered_crop, greenness: 0.65, reflectance: 0.12 }
   dry = Pixel { ..dry_soil, greenness: 0.25, reflectance: 0.12 }
   chosen = choose_from(halves(wet, dry))
-  expect (chosen.wet.pixel, chosen.dry.pixel) == (wet, dry)
+  expect (chosen.wet.mean(), chosen.dry.mean()) == (wet, dry)
   for past in [Pixel { ..wet, greenness: 0.649 }, Pixel { ..wet, reflectance: 0.119 }] {
     expect choose_from(halves(past, dry)) fails Refusal.too_few_wet(0)
   }
@@ -56,7 +57,7 @@ test "a few faulty pixels don't set the scale" {
   pixels[5 * columns + 5].temperature = 290.0
   pixels[5 * columns + 15].temperature = 390.0
   chosen = choose_from(pixels)
-  expect (chosen.wet.pixel, chosen.dry.pixel) == (watered_crop, dry_soil)
+  expect (chosen.wet.mean(), chosen.dry.mean()) == (watered_crop, dry_soil)
 }
 
 test "a contrast of 5 K is enough, and less is refused" {
@@ -72,10 +73,22 @@ test "a contrast of 5 K is enough, and less is refused" {
   })) fails Refusal.low_contrast(contrast) and contrast == -10.0
 }
 
+test "the contrast is that of the means, whichever pixel comes first" {
+  (first, others, is_enough): (F32, F32, Bool) = each((305.0, 305.06, true), (305.06, 305.0, false))
+  var pixels =
+    halves(Pixel { ..watered_crop, temperature: 300.03 }, Pixel { ..dry_soil, temperature: others })
+  pixels[2 * columns + 12].temperature = first
+  if is_enough {
+    expect choose_from(pixels).dry.count == 120
+  } else {
+    expect choose_from(pixels) fails Refusal.low_contrast(_)
+  }
+}
+
 test "twenty candidates are enough, and nineteen aren't" {
   var pixels = halves(dry_soil, dry_soil)
   for column in 2..22 { pixels[8 * columns + column] = watered_crop }
-  expect choose_from(pixels).wet.row == 8
+  expect choose_from(pixels).wet.first.row == 8
   pixels[8 * columns + 2] = dry_soil
   expect choose_from(pixels) fails Refusal.too_few_wet(19)
 }
@@ -100,13 +113,21 @@ fn plain_candidates(pixels: [Pixel], width: Size, is_kind: fn(Pixel) -> Bool) ->
   found.sorted_by(at => pixels[at].temperature)
 }
 
+fn References.summary(self) -> List<(Pixel, Int, Place)> {
+  [@wet, @dry].map(reference => (reference.mean(), reference.count, reference.first))
+}
+
+fn plain_mean(numbers: [F32]) -> F32 { F32(numbers.sum(number => F64(number)) / F64(numbers.size)) }
+
 test "in sections, the choice is that of sorting the whole scene" (seed: u64, cuts: [u8; 2]) {
   var rng = random.new(seed)
   width = [columns, 64, 131, 200][rng.below(4)]
   var pixels = List<Pixel>()
   for _ in 0..width * rows {
     var pixel = [watered_crop, dry_soil][rng.below(2)]
-    pixel.temperature += F32(rng.below(64)) / 16.0
+    pixel.temperature += F32(rng.below(256)) / 64.0
+    pixel.greenness += F32(0.1 * rng.float())
+    pixel.reflectance -= F32(0.05 * rng.float())
     pixels.push(pixel)
   }
 
@@ -143,16 +164,23 @@ test "in sections, the choice is that of sorting the whole scene" (seed: u64, cu
     var limited = Finder.new(width, rows, summer_air, extremes)
     limited.search_in(pixels, 0, rows)
     expect limited.candidates.can_choose() or extremes == guess
-    if limited.candidates.can_choose() { expect limited.candidates.choose() == chosen }
+    if limited.candidates.can_choose() {
+      expect limited.candidates.choose().summary() == chosen.summary()
+    }
   }
 
   wet = plain_candidates(pixels, width, pixel => pixel.greenness > 0.5)
   dry = plain_candidates(pixels, width, pixel => pixel.greenness < 0.5).reversed()
   expect candidates.bins.sum(bin => bin.count) == wet.size + dry.size
   for (reference, places) in [(chosen.wet, wet), (chosen.dry, dry)] {
-    expected = pixels[places[(places.size + 49) / 50]]
-    expect reference.pixel == expected
-    expect places.filter(at => pixels[at] == expected).min()
-      == reference.row * width + reference.column
+    step = (16.0 * pixels[places[(places.size + 49) / 50]].temperature).floor()
+    members = places.filter(at => (16.0 * pixels[at].temperature).floor() == step)
+    expect reference.count == members.size
+    expect members.min() == reference.first.row * width + reference.first.column
+    expect reference.mean() == Pixel {
+      temperature: plain_mean(members.map(at => pixels[at].temperature)),
+      greenness: plain_mean(members.map(at => pixels[at].greenness)),
+      reflectance: plain_mean(members.map(at => pixels[at].reflectance)),
+    }
   }
 }

@@ -3,7 +3,8 @@ import csv
 import unicode
 import ./grid { Frame }
 import ./ledger { Account, Ledger, Percent }
-import ./references { Reference, References }
+import ./pool { Pool }
+import ./references { References }
 import ./surface { Census }
 
 pub fn census_line(census: Census) -> Text {
@@ -11,10 +12,13 @@ pub fn census_line(census: Census) -> Text {
     + "{census.cloud.with_commas()} cloud or shadow, {census.missing.with_commas()} missing or out of range\n"
 }
 
-fn reference_line(title: Str, reference: Reference) -> Text {
-  pixel = reference.pixel
-  "{title} reference: {pixel.temperature.to_fixed(2)} K, greenness {pixel.greenness.to_fixed(2)}, "
-    + "at column {reference.column}, row {reference.row}\n"
+fn reference_line(title: Str, reference: Pool) -> Text {
+  proved require reference.count > 0
+
+  (mean, first) = (reference.mean(), reference.first)
+  "{title} reference: {mean.temperature.to_fixed(2)} K, greenness {mean.greenness.to_fixed(2)}, "
+    + "mean of {reference.count.with_noun("pixel")}, "
+    + "first at column {first.column}, row {first.row}\n"
 }
 
 pub fn reference_lines(chosen: References) -> Text {

@@ -70,8 +70,8 @@ def mask(kinds, *wanted):
 
 
 def search(scene, rows):
-    """Returns the census of some rows, and the count and first place of each step's candidates."""
-    census, counts, firsts, recent = Counter(), Counter(), {}, []
+    """Returns the census of some rows, and the sums and first place of each step's candidates."""
+    census, sums, firsts, recent = Counter(), defaultdict(lambda: [0, 0, 0, 0]), {}, []
     for row in range(max(rows.start - 2, 0), min(rows.stop + 2, scene.rows)):
         pixels, kinds = scene.row(row)
         if row in rows:
@@ -85,17 +85,22 @@ def search(scene, rows):
             inland &= land << 16 & land << 8 & land & land >> 8 & land >> 16
         pixels, kinds, _ = recent[2]
         for column in compress(range(scene.columns), inland.to_bytes(scene.columns, "big")):
-            key = kinds[column], math.floor(pixels[column][0] * 16)
-            counts[key] += 1
+            t, g, r = pixels[column]
+            key = kinds[column], math.floor(t * 16)
+            count, ts, gs, rs = sums[key]
+            sums[key] = count + 1, ts + t, gs + g, rs + r
             firsts.setdefault(key, (row - 2, column))
-    return census, counts, firsts
+    return census, dict(sums), firsts
 
 
 def check_references(scene, report, searches):
     """Returns the wet and the dry reference."""
-    census, counts, firsts = Counter(), Counter(), {}
-    for more_census, more_counts, more_firsts in searches:
-        census, counts, firsts = census + more_census, counts + more_counts, more_firsts | firsts
+    census, counts, sums, firsts = Counter(), Counter(), defaultdict(list), {}
+    for more_census, more_sums, more_firsts in searches:
+        census, firsts = census + more_census, more_firsts | firsts
+        for key, (count, *numbers) in more_sums.items():
+            counts[key] += count
+            sums[key].append(numbers)
     land = census[plain.LUSH] + census[plain.BARE] + census[plain.OTHER_LAND]
     lines = [
         f"Pixels: {land:,} land, {census[plain.WATER]:,} open water, {census[plain.CLOUD]:,} cloud"
@@ -108,11 +113,12 @@ def check_references(scene, report, searches):
         while to_pass >= counts[keys[0]]:
             to_pass -= counts[keys.pop(0)]
         row, column = firsts[keys[0]]
-        pixel = scene.row(row)[0][column]
-        chosen.append(pixel)
+        count = counts[keys[0]]
+        mean = [plain.f32(math.fsum(parts) / count) for parts in zip(*sums[keys[0]])]
+        chosen.append(mean)
         lines.append(
-            f"{title} reference: {pixel[0]:.2f} K, greenness {pixel[1]:.2f},"
-            f" at column {column}, row {row}"
+            f"{title} reference: {mean[0]:.2f} K, greenness {mean[1]:.2f},"
+            f" mean of {count:,} pixel{'s' * (count != 1)}, first at column {column}, row {row}"
         )
     assert report.splitlines()[:3] == lines, lines
     return chosen

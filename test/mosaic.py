@@ -17,8 +17,8 @@ import audit
 MAKE_MOSAIC = Path(__file__).resolve().parent.parent / "example" / "make_mosaic.py"
 OUTPUTS = ["water_use.flt", "water_use.hdr", "water_use.png", "districts.csv"]
 DIGESTS = {
-    "3000": "ba0ec1b346406f9eb314d20af24a62ce0487ee64b17c6a83d04c7117f5cad8eb",
-    "15600": "aaf8dac6464283f4a0b94c73ed5376fadc7a8566dc8863855a2646ed5c96864b",
+    "3000": "dbf2049a04e12b9db9a036c74c3e695776ea016bba30bf3cfcd2fe764a3d9ed6",
+    "15600": "41dcd79ce5fb4e3eff5954b934539d7814fda61d6eb57bbe3d22876b4a7fd1c3",
 }
 
 size = sys.argv[1] if len(sys.argv) > 1 else "3000"
