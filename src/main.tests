@@ -535,8 +535,10 @@ table plot_pixel(letter: u8) -> Pixel {
   'c'  => pixel_of(299.5976, 0.7200031, 0.19995068)   // a watered crop
   'd'  => pixel_of(299.5976, 0.8600025, 0.18000078)   // a greener one that's just as cool
   'e'  => pixel_of(311.5976, 0.6254902, 0.23998974)
-  'u'  => pixel_of(301.65, 0.7998027, 0.19000153)  // Upper's crop
-  'l'  => pixel_of(305.65, 0.7504902, 0.19995068)  // Lower's
+  'u'  => pixel_of(301.65, 0.7998027, 0.19000153)     // Upper's crop
+  'l'  => pixel_of(305.65, 0.7504902, 0.19995068)     // Lower's
+  'w'  => pixel_of(297.5976, 0.04998767, 0.04998767)  // open water
+  'x'  => pixel_of(279.5976, 0.04998767, 0.65)        // cloud
   else => panic("a plot has no such pixel")
 }
 
@@ -733,5 +735,42 @@ test "mirroring a scene and its districts changes no estimate, reference or verd
 
     for report in reports { expect report == reports[0] }
     for map in maps { expect map == maps[0] }
+  })
+}
+
+test "a lake doesn't get a clouded district ranked" with scenarios {
+  stdout = """
+    Pixels: 260 land, 110 open water, 30 cloud or shadow, 0 missing or out of range
+    Wet reference: 299.60 K, greenness 0.79, mean of 64 pixels, first at column 2, row 6
+    Dry reference: 323.60 K, greenness 0.16, mean of 64 pixels, first at column 2, row 2
+
+    Rank  District  Canal  Reach   Seen %  Crop ha  Used m3  Short m3  Short %  Status
+       1  Upper     Main   head      50.0      0.1        7         0      3.7  adequate
+          Pond      Main   middle   100.0      0.0        0         0           no crop
+          Lower     Main   tail      33.3      0.1        6         1           too little seen
+          Region                                         13         1
+
+    Canal  Head short %  Tail short %  Gap  Verdict
+    Main            3.7                     can't compare
+
+    """
+  with_valley(() => {
+    write_plot(
+      [Pixel { ..plot_pixel('l'), temperature: 305.5976 }],
+      plot_north + [
+        ("wwwwwwwwwwwwwwwwwwww", 4),
+        ("xxxxxwwwwwwwwwwwwwww", 1),
+        ("xxxxxwwwwwxxxxxxxxxx", 1),
+        ("uuuuuwwwwwxxxxxxxxxx", 1),
+        ("uuuuuwwwww0000000000", 1),
+      ],
+    )
+    write_file("scene/districts.geojson", collection([
+      plot_feature("Upper", "head", 0, 50),
+      plot_feature("Pond", "middle", 50, 100),
+      plot_feature("Lower", "tail", 100, 200),
+    ]))
+    expect run_scene() == CommandResult { stdout }
+    expect csv_row("Lower")[4..] == ["33.3", "0.1", "6", "1", "", "too little seen"]
   })
 }
