@@ -774,3 +774,44 @@ test "a lake doesn't get a clouded district ranked" with scenarios {
     expect csv_row("Lower")[4..] == ["33.3", "0.1", "6", "1", "", "too little seen"]
   })
 }
+
+test "a district is ranked just when half of its land was seen, whatever else it holds" (seed: u64)
+    with scenarios {
+  // Each district is a row south of the valley, with some of the kinds, and may reach beyond it.
+  var rng = random.new(seed), strips = List<List<Pixel>>(), overhangs = List<Int>()
+  for _ in 0..20 {
+    kinds = List.filled_by(1 + rng.below(4), _ => [thirsty_crop, lake, cloud, gap][rng.below(4)])
+    strips.push(List.filled_by(30, _ => kinds[rng.below(kinds.size)]))
+    overhangs.push(rng.below(2) * rng.below(20))
+  }
+
+  features = List.filled_by(20, index => {
+    (east, north) = (3000 + 100 * overhangs[index], 2000 - 100 * index)
+    feature_of("D{index}", [[(0, north), (east, north), (east, north - 100), (0, north - 100)]])
+  })
+
+  with_valley(() => {
+    write_grids(Frame { ..frame, rows: 32 }, (column, row) => if row < 12 {
+      valley(column, row)
+    } else {
+      strips[row - 12][column]
+    })
+
+    write_file("scene/districts.geojson", collection(features))
+    expect run_scene().exit_code == 0
+    for index, strip in strips {
+      seen = strip.count(pixel => pixel == thirsty_crop)
+      land = 30 - strip.count(pixel => pixel == lake) + overhangs[index]
+      row = csv_row("D{index}")
+      if land == 0 {
+        expect (row[0], row[4], row[9]) == ("", "100.0", "no crop")
+        continue
+      }
+
+      printed = row[4].to_float() else panic("a share is a number")
+      expect printed.is_near(100.0 * F64(seen) / F64(land), 0.0501)
+      expect (row[0] != "") == (2 * seen >= land)
+      expect row[9] == if 2 * seen >= land { "short" } else { "too little seen" }
+    }
+  })
+}
