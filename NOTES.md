@@ -30,7 +30,9 @@ None.
   reflectance is 0.3 or more and it's no warmer than the air.
 - It's shadow if its greenness is 0.4 or more and its reflectance is under 0.1.
 - Otherwise it's open water if its greenness is negative, or both that and its reflectance are under
-  0.1. Open water counts as seen, and its evaporation is in no total.
+  0.1. Its evaporation is in no total.
+- Seen % is a district's seen land, as a share of its pixels that aren't open water. One that's all
+  open water is 100.0% seen, and "no crop".
 - Land with a greenness of 0.3 or more is crop. Other land's evaporation counts as use, but it has
   no need. A district whose crops would use nothing even if watered, as in winter, is "no need", and
   isn't ranked.

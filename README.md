@@ -24,7 +24,7 @@ Rank  District  Canal  Reach   Seen %  Crop ha  Used m3  Short m3  Short %  Stat
    1  N3        North  tail     100.0   2692.4  121,978    44,016     26.8  short
    2  N2        North  middle   100.0   2752.3  147,035    18,968     11.5  short
    3  S3        South  tail     100.0   2927.7  169,574     5,453      3.1  adequate
-   4  S2        South  middle    81.4   2152.7  130,710     3,016      2.3  adequate
+   4  S2        South  middle    81.2   2152.7  130,710     3,016      2.3  adequate
    5  S1        South  head     100.0   2711.8  163,812     2,904      1.8  adequate
    6  N1        North  head     100.0   2764.1  164,917     2,909      1.8  adequate
       Region                                    898,026    77,266
@@ -34,9 +34,10 @@ North           1.8          26.8  25.0  tail is worse off
 South           1.8           3.1   1.3  even
 ```
 
-Districts are ranked by the share of their crops' need that went unmet, and are short from 10%. One
-that's less than half seen isn't ranked. A canal's end is worse off if its shortfall is at least 10
-points above the other end's. Volumes cover only the land that was seen.
+Districts are ranked by the share of their crops' need that went unmet, and are short from 10%. Seen %
+is the share of a district's land that was seen, leaving out open water, and under 50% it isn't
+ranked. A canal's end is worse off if its shortfall is at least 10 points above the other end's.
+Volumes cover only the land that was seen.
 
 It exits with 1 if the scene is refused, 2 for input that can't be used, and 3 if the output is
 incomplete.
@@ -111,10 +112,11 @@ The rules are numbered as in NOTES.md. A proof about an answer covers the runs t
   edges' crossings into those stretches are only tested. So is the loop that gives each row to one
   core, with its own districts.
 - **Unseen ground (rule 6).** A pixel that's taken for cloud, shadow or missing counts as unseen,
-  and adds nothing to a need or a shortfall. A district is short only if half of it was seen and its
-  tally lacks a tenth of its need, both to the nearest 0.1%, and one that's half seen always is if
-  it lacks a full tenth. Telling which pixels are cloud, shadow or crop, and counting those beyond
-  the scene, are only tested.
+  and adds nothing to a need or a shortfall. Open water counts as neither seen land nor unseen. A
+  district is ranked only if half of its land was seen, and is short only if its tally lacks a tenth
+  of its need, both to the nearest 0.1%. One that's half seen always is if it lacks a full tenth.
+  Telling which pixels are cloud, shadow, water or crop, that all other land counts as seen, and
+  counting the pixels beyond the scene, are only tested.
 - **One step of rule 4.** For speed, most pixels' heating comes from a polynomial that's fitted to
   each scene, and the full sum is only done where the fit's error could change the rounded answer.
   An answer that's kept is within 0.0055 mm of the full sum's, provided that the fit is no more than

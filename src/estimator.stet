@@ -383,6 +383,15 @@ pub fn Estimator.add_tallies(edit self, pixels: Line, runs: [Run], edit tallies:
     }
   }
 
+  // Only land counts as seen land, and open water isn't held against a district.
+  claim every column in @span.start..@span.end {
+    if not pixels.pixel(column).is_land(@balance.air_temperature) {
+      @share_at(:land, column) == 0
+        and @share_at(:unseen, column)
+          == Int(not pixels.pixel(column).is_seen(@balance.air_temperature))
+    }
+  }
+
   start = max(runs.first()?.start else return, @span.start)
   end = min(runs[runs.size - 1].end, @span.end)
   if start < end { find_needs(@balance, pixels, Span { start, end }, edit @row) }

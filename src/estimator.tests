@@ -24,6 +24,7 @@ fn plain_tally(used: [Micrometers], needed: [Micrometers]) -> Tally {
   for i, depth in used {
     sum.unseen += Int(depth == energy.unseen)
     if depth >= energy.open_water { continue }
+    sum.land += 1
     sum.used += Int(depth)
     if needed[i] == energy.not_crop { continue }
     sum.crop += 1
@@ -135,7 +136,7 @@ test "only land uses water, and one field's surplus doesn't hide another's short
   used = [7000.0, 2000.0, 500.0, open_water, unseen].list() + zeros.list()
   needed = [F32(5000), 6000.0, not_crop, not_crop, not_crop].list() + zeros.list()
   expect tally_within(used, needed, 0, 5)
-    == Tally { pixels: 5, unseen: 1, crop: 2, used: 9500, needed: 11_000, short: 4000 }
+    == Tally { pixels: 5, land: 3, unseen: 1, crop: 2, used: 9500, needed: 11_000, short: 4000 }
 }
 
 test "a tally can be taken in parts" (pairs: List<(u16, u16)>, cut: u8) {

@@ -15,7 +15,7 @@ const short_from: Percent = 10.0
 // A canal is uneven if its head's and tail's shortfalls are this many points apart.
 const uneven_from: Percent = 10.0
 
-// A district is judged only if this much of it was seen.
+// A district is judged only if this much of its land was seen.
 const min_seen: Percent = 50.0
 
 pub table Status | label: Str        | is_ranked: Bool {
@@ -26,7 +26,7 @@ pub table Status | label: Str        | is_ranked: Bool {
   hidden         | "too little seen" | false
 }
 
-// `seen` is the share of the district that's in the scene, and is neither cloudy nor missing.
+// `seen` is the land that was seen, as a share of the district's pixels that aren't open water.
 pub data Account {
   name: Text,
   canal: Text,
@@ -66,24 +66,18 @@ pub fn shortfall_percent(tally: Tally) -> Percent? { tally.shortfall().map(perce
 
 // `beyond` is the district's pixels that the scene doesn't reach, which aren't in its tally.
 fn seen_share(tally: Tally, beyond: F64) -> Percent {
-  // A district that's mostly unseen isn't taken for one that's half seen, nor the other way round.
-  spec seen = F64(tally.pixels - tally.unseen)
-  spec whole = F64(tally.pixels) + beyond
-  claim if result >= 50.0 and 0 <= tally.unseen <= tally.pixels and 0.0 <= beyond <= 1e30 {
-    seen >= 0.499 * whole
-  }
-
-  claim if result < 50.0
-      and 0 <= tally.unseen <= tally.pixels
-      and tally.pixels > 0
-      and 0.0 <= beyond <= 1e30 {
-    seen < 0.5 * whole
-  }
-
+  // A district whose land is mostly unseen isn't taken for one that's half seen, nor the other way
+  // round, however much open water it has.
+  spec seen = F64(tally.land)
+  spec rest = F64(tally.unseen) + beyond
+  spec is_sound = tally.land >= 0 and tally.unseen >= 0 and 0.0 <= beyond <= 1e30
+  claim if result >= 50.0 and is_sound { seen >= 0.4994 * (seen + rest) }
+  claim if result < 50.0 and is_sound and tally.pixels > 0 { seen < rest }
   claim if tally.pixels == 0 { result == 0.0 }
 
   if tally.pixels == 0 { return 0.0 }
-  percent(F64(tally.pixels - tally.unseen) / (F64(tally.pixels) + beyond))
+  not_water = F64(tally.land + tally.unseen) + beyond
+  if not_water == 0.0 { 100.0 } else { percent(F64(tally.land) / not_water) }
 }
 
 pub fn Account.status(self) -> Status {
@@ -97,6 +91,7 @@ pub fn Account.status(self) -> Status {
     result is :short
   }
 
+  claim if result.is_ranked { @seen >= 50.0 }
   claim if result is :no_crop { @tally.crop == 0 }
 
   if @seen < min_seen { return :hidden }

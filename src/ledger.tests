@@ -12,6 +12,7 @@ fn strip(name: Str, canal: Str = "Main", reach: Reach = :head, beyond: F64 = 0.0
 fn crops(crop: Int, lack: Int, unseen: Int = 0) -> Tally {
   Tally {
     pixels: 100,
+    land: 100 - unseen,
     unseen,
     crop,
     used: crop * (1000 - lack),
@@ -46,7 +47,7 @@ test "districts are ranked by the share that they lack, and then by the volume" 
 test "a district that's mostly hidden isn't ranked, but the water that was seen counts" {
   ledger = ledger_of([
     (strip("clouded"), crops(10, 900, unseen: 51)),
-    (strip("cut off", beyond: 60.0), Tally { ..crops(10, 900), pixels: 40 }),
+    (strip("cut off", beyond: 60.0), Tally { ..crops(10, 900), pixels: 40, land: 40 }),
     (strip("outside"), Tally {}),
     (strip("half seen"), crops(50, 0, unseen: 50)),
   ])
@@ -58,6 +59,20 @@ test "a district that's mostly hidden isn't ranked, but the water that was seen 
       "outside 0.0 hidden",
     ]
   expect ledger.used.total == 520
+}
+
+test "a district is ranked from half of its land, to the nearest 0.1%, and a lake is no part of it" {
+  (land, unseen, beyond, verdict) = each(
+    (4996, 5004, 0.0, "50.0 short"),
+    (4994, 5006, 0.0, "49.9 too little seen"),
+    (10, 0, 0.0, "100.0 short"),
+    (0, 0, 0.0, "100.0 no crop"),
+    (0, 1, 0.0, "0.0 too little seen"),
+    (0, 0, 1.0, "0.0 too little seen"),
+  )
+  tally = Tally { ..crops(land, 500), pixels: 1_000_000, land, unseen }
+  account = ledger_of([(strip("lakeside", beyond: beyond), tally)]).accounts[0]
+  expect "{account.seen} {account.status().label}" == verdict
 }
 
 test "a canal's head and tail are each pooled by need, from their ranked districts" {

@@ -397,6 +397,7 @@ test "a district's seen share is of its own pixels and those beyond the scene, w
   all.push([[(-1, 0), (3000, 0), (3000, 1200), (-1, 1200)]])
 
   var seen = List.filled(all.size, 0), whole = List.filled(all.size, 0)
+  var has_lake = List.filled(all.size, false)
   for row in -10..22 {
     for column in -10..40 {
       is_in_scene = 0 <= column < 30 and 0 <= row < 12
@@ -405,9 +406,14 @@ test "a district's seen share is of its own pixels and those beyond the scene, w
           continue
         }
 
+        if is_in_scene and valley(column, row) == lake {
+          has_lake[index] = true
+          break
+        }
+
         whole[index] += 1
         if is_in_scene {
-          seen[index] += Int(valley(column, row).is_seen(samples.summer_air))
+          seen[index] += Int(valley(column, row).is_land(samples.summer_air))
           break
         }
       }
@@ -420,7 +426,13 @@ test "a district's seen share is of its own pixels and those beyond the scene, w
     expect run_scene().exit_code == 0
     for index in 0..all.size {
       printed = csv_row("D{index}")[4].to_float() else panic("a share is a number")
-      expect printed.is_near(100.0 * F64(seen[index]) / F64(max(whole[index], 1)), 0.0501)
+      share = if whole[index] == 0 {
+        F64(Int(has_lake[index]))
+      } else {
+        F64(seen[index]) / F64(whole[index])
+      }
+
+      expect printed.is_near(100.0 * share, 0.0501)
     }
   })
 }

@@ -18,6 +18,7 @@ pub spec fn share(measure: Measure, used: Int, needed: Int) -> Int {
   is_crop = is_land and needed != not_crop
   match measure {
     :pixels => 1
+    :land => Int(is_land)
     :unseen => Int(used == unseen)
     :crop => Int(is_crop)
     :used => if is_land { used } else { 0 }
@@ -40,6 +41,7 @@ const zeros: Lanes = [0; group_size]
 const lane_numbers: Lanes = [0, 1, 2, 3, 4, 5, 6, 7, 8, 9, 10, 11, 12, 13, 14, 15]
 
 data LaneTallies {
+  land: Lanes = zeros,
   unseen: Lanes = zeros,
   crop: Lanes = zeros,
   used: Lanes = zeros,
@@ -50,6 +52,7 @@ data LaneTallies {
 spec fn LaneTallies.of(self, measure: Measure) -> Lanes {
   match measure {
     :pixels => zeros
+    :land => @land
     :unseen => @unseen
     :crop => @crop
     :used => @used
@@ -83,6 +86,7 @@ inline fn shares(depths: Lanes, needs: Lanes, count: i32) -> LaneTallies {
     depth = if lane_numbers[k] < count { depths[k] } else { i32(open_water) }
     is_crop = (depth < i32(open_water)) & (needs[k] != i32(not_crop))
     need = if is_crop { needs[k] } else { 0 }
+    lanes.land[k] = i32(depth < i32(open_water))
     lanes.unseen[k] = i32(depth == i32(unseen))
     lanes.crop[k] = i32(is_crop)
     lanes.used[k] = if depth < i32(open_water) { depth } else { 0 }
@@ -168,6 +172,7 @@ pub simd fn tally_within(used: [F32], needed: [F32], start: Size, end: Size) -> 
     }
 
     so_far: ProofOnly<Int> = proof_only(column - start)
+    add(edit sums.land, more.land, so_far)
     add(edit sums.unseen, more.unseen, so_far)
     add(edit sums.crop, more.crop, so_far)
     add(edit sums.used, more.used, so_far)
@@ -178,6 +183,7 @@ pub simd fn tally_within(used: [F32], needed: [F32], start: Size, end: Size) -> 
 
   Tally {
     pixels: end - start,
+    land: total(sums.land),
     unseen: total(sums.unseen),
     crop: total(sums.crop),
     used: total(sums.used),

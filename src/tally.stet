@@ -1,8 +1,10 @@
 // Sums of estimates over part of a scene. They're whole numbers, so their order doesn't matter.
 
-// The first three count pixels. The others are in micrometers, summed over pixels.
+// The first four count pixels, and those that are neither seen `land` nor `unseen` are open water.
+// The others are in micrometers, summed over pixels.
 pub data Tally {
   pixels: Int = 0,
+  land: Int = 0,
   unseen: Int = 0,
   crop: Int = 0,
   used: Int = 0,
@@ -11,11 +13,12 @@ pub data Tally {
 }
 
 // These name a tally's fields, so that one claim can be about all of them.
-pub spec type Measure = pixels | unseen | crop | used | needed | short
+pub spec type Measure = pixels | land | unseen | crop | used | needed | short
 
 pub spec fn Tally.of(self, measure: Measure) -> Int {
   match measure {
     :pixels => @pixels
+    :land => @land
     :unseen => @unseen
     :crop => @crop
     :used => @used
@@ -29,6 +32,7 @@ pub fn Tally.plus(self, other: Tally) -> Tally {
 
   Tally {
     pixels: @pixels + other.pixels,
+    land: @land + other.land,
     unseen: @unseen + other.unseen,
     crop: @crop + other.crop,
     used: @used + other.used,

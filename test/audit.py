@@ -143,8 +143,8 @@ def check_map(scene, out, model, band):
             land = [column for column in own if kinds[column] >= plain.LUSH]
             crop = [column for column in land if pixels[column][1] >= plain.CROP_GREENNESS]
             needs = [model.needed(*pixels[column][1:]) for column in crop]
-            sums[index, "pixels"] += len(own)
-            sums[index, "seen"] += sum(kinds[column] >= plain.WATER for column in own)
+            sums[index, "not water"] += sum(kinds[column] != plain.WATER for column in own)
+            sums[index, "land"] += len(land)
             sums[index, "crop"] += len(crop)
             sums[index, "used"] += sum(round(1000 * depths[column]) for column in land) / 1000
             sums[index, "needed"] += sum(needs)
@@ -155,7 +155,8 @@ def check_map(scene, out, model, band):
 def check_district(row, sums, cell):
     """The use is the map's own. The shortfall also depends on needs, which have a tolerance."""
     m3_per_mm, slack = cell * cell / 1000, TOLERANCE_MM * sums("crop")
-    assert abs(float(row["seen_percent"]) - 100 * sums("seen") / sums("pixels")) <= 0.0501, row
+    seen = sums("land") / sums("not water") if sums("not water") else 1
+    assert abs(float(row["seen_percent"]) - 100 * seen) <= 0.0501, row
     assert abs(float(row["crop_ha"]) - sums("crop") * cell * cell / 10_000) <= 0.0501, row
     assert abs(int(row["used_m3"]) - sums("used") * m3_per_mm) < 1, row
     assert abs(int(row["short_m3"]) - sums("short") * m3_per_mm) < 1 + slack * m3_per_mm, row

@@ -17,8 +17,8 @@ import audit
 MAKE_MOSAIC = Path(__file__).resolve().parent.parent / "example" / "make_mosaic.py"
 OUTPUTS = ["water_use.flt", "water_use.hdr", "water_use.png", "districts.csv"]
 DIGESTS = {
-    "3000": "dbf2049a04e12b9db9a036c74c3e695776ea016bba30bf3cfcd2fe764a3d9ed6",
-    "15600": "41dcd79ce5fb4e3eff5954b934539d7814fda61d6eb57bbe3d22876b4a7fd1c3",
+    "3000": "587587f01530d4111c4ef41ea672011849aaeeaf9b620673e43513ca5c595bf4",
+    "15600": "71e223d21e2abeff5cd58d05fb39b449a3c33d4dae3b01dd2d899da7035b9c10",
 }
 
 size = sys.argv[1] if len(sys.argv) > 1 else "3000"
