@@ -827,3 +827,46 @@ test "a district is ranked just when half of its land was seen, whatever else it
     }
   })
 }
+
+fn edit_file(path: Str, from: Str, to: Str) {
+  write_file(path, (read_file(path) else panic("there's such a file")).replace(from, to))
+}
+
+test "gaps that a header marks by NODATA don't pass for bare ground" with scenarios {
+  crop = Pixel { ..plot_pixel('l'), temperature: 305.5976 }
+  stdout = """
+    Pixels: 350 land, 0 open water, 0 cloud or shadow, 50 missing or out of range
+    Wet reference: 299.60 K, greenness 0.79, mean of 64 pixels, first at column 2, row 6
+    Dry reference: 323.60 K, greenness 0.16, mean of 64 pixels, first at column 2, row 2
+
+    Rank  District  Canal  Reach  Seen %  Crop ha  Used m3  Short m3  Short %  Status
+       1  Upper     Main   head    100.0      0.8       54         2      3.7  adequate
+          Lower     Main   tail     37.5      0.3       18         2           too little seen
+          Region                                        72         4
+
+    Canal  Head short %  Tail short %  Gap  Verdict
+    Main            3.7                     can't compare
+
+    """
+  with_valley(() => {
+    write_plot(
+      [Pixel { ..crop, greenness: 0.0 }, crop],
+      plot_north + [("uuuuuuuuuu0000000000", 5), ("uuuuuuuuuu1111111111", 3)],
+    )
+    write_plot_districts()
+    edit_file("scene/greenness.hdr", "NODATA_value -9999", "NODATA 0")
+    expect run_scene() == CommandResult { stdout }
+  })
+}
+
+test "a header with two different marks for gaps is named, and nothing is written" with scenarios {
+  name = each("temperature.hdr", "greenness.hdr", "reflectance.hdr")
+  with_valley(() => {
+    write_plot([], plot_north + [plot_fields])
+    write_plot_districts()
+    edit_file("scene/{name}", "LSBFIRST\n", "LSBFIRST\nNODATA 0\n")
+    stderr = "fieldwater: {name}: nodata and nodata_value must be the same\n"
+    expect run_scene() == CommandResult { exit_code: 2, stderr }
+    expect read_file_bytes("out/water_use.flt") is none
+  })
+}
