@@ -45,6 +45,43 @@ test "numbers are decoded in either byte order, and missing ones become NaN" {
   expect big == [1.5, 0.0]
 }
 
+// Ways to write a mark, and the number that each one means.
+const marks: List<(Str, F32)> = [
+  ("0", 0.0),
+  ("-0.0", 0.0),
+  ("0.5", 0.5),
+  ("-9999", -9999.0),
+  ("-9.999E3", -9999.0),
+  ("-3.4028235e38", -F32.max_value()),
+  ("-3.4028234663853e+38", -F32.max_value()),
+  ("nan", F32.nan()),
+  ("NaN", F32.nan()),
+]
+
+// Which of the marks' numbers a header takes for gaps.
+fn gaps_by(lines: Str) -> List<Bool> {
+  header = Header.parse("{sample}nodatum 0.5\n{lines}")
+  header.decode(encode(marks.map(mark => mark.1))).map(number => number.is_nan())
+}
+
+test "every mark that a header gives is obeyed, by either name, or else the header is refused" {
+  (name, other_name) =
+    each(("NODATA", "NODATA_value"), ("nodata_VALUE", "nodata"), ("NoData", "NoData_Value"))
+  ((text, number), (other_text, other)) = (marks[each(0..marks.size)], marks[each(0..marks.size)])
+  gaps = marks.map(mark => mark.1 == number or mark.1.is_nan())
+  expect gaps_by("{name} {text}") == gaps
+
+  both = "{name} {text}\n{other_name} {other_text}"
+  if number == other or (number.is_nan() and other.is_nan()) {
+    expect gaps_by(both) == gaps
+  } else {
+    expect gaps_by(both) fails BadHeader { .. }
+  }
+
+  expect gaps_by("{name} none") fails BadHeader { .. }
+  expect gaps_by("{name} {text}\n{other_name} none") fails BadHeader { .. }
+}
+
 test "the lowest float can mark what's missing, as ArcGIS writes it" {
   header = Header.parse("{sample}NODATA_value -3.4028234663853e+38")
   expect header.decode(encode([-F32.max_value()]))[0].is_nan()
