@@ -18,6 +18,8 @@ None.
 ## Other rules
 - The grids are GridFloat and the boundaries GeoJSON, in the same projection and in meters. A header
   line with an unknown name and one value is ignored.
+- `NODATA` in a header, in any case of letters, means the same as `NODATA_value`. It's an error to
+  give both, unless they're the same 32-bit number or both NaN.
 - Canals' names have to match exactly, so `Main` and `main` are two canals.
 - The region is the districts. Land outside them is on the map and can be part of a reference, but
   is in no total.

@@ -66,9 +66,9 @@ fast disk. `python3 example/make_mosaic.py FOLDER` makes one up.
 | districts.geojson | A Polygon or MultiPolygon feature for each district, with the properties `name`, `canal` and `reach` (head, middle or tail) |
 | weather.json | The day's weather, as below |
 
-The grids are in Esri's GridFloat format, and have to line up. They and the districts share one
-projection in meters, such as UTM. The wind is measured 2 m up, and `overpass` is the moment of the
-image.
+The grids are in Esri's GridFloat format, and have to line up. A header gives its mark for gaps as
+`NODATA_value` or `NODATA`. The grids and the districts share one projection in meters, such as UTM.
+The wind is measured 2 m up, and `overpass` is the moment of the image.
 
 ```json
 {

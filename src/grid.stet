@@ -134,10 +134,21 @@ fn Fields.frame(self) -> Frame {
   Frame { columns, rows, west, south, cell_size }
 }
 
-fn Fields.no_data(self) -> F32 {
-  text = @values.get("nodata_value") else return F32.nan()
+fn Fields.mark(self, name: Str) -> F32? {
+  text = try @values.get(name)
   if text == "nan" { return F32.nan() }
-  text.to_f32() else fail BadHeader { reason: "nodata_value must be a number" }
+  mark = text.to_f32() else fail BadHeader { reason: "{name} must be a number" }
+  mark
+}
+
+// The mark for a missing pixel goes by two names.
+fn Fields.no_data(self) -> F32 {
+  (short, long) = (@mark("nodata"), @mark("nodata_value"))
+  if (short, long) is (some(a), some(b)) and a != b and not (a.is_nan() and b.is_nan()) {
+    fail BadHeader { reason: "nodata and nodata_value must be the same" }
+  }
+
+  long else short else F32.nan()
 }
 
 fn Fields.is_big_endian(self) -> Bool {
