@@ -298,6 +298,34 @@ test "a scene without enough contrast is refused" with scenarios {
   })
 }
 
+test "a contrast that's a hair too low isn't shown as enough" with scenarios {
+  frost = `
+    {
+      "date": "2026-06-15", "latitude": 30.5, "elevation_m": 180, "vapor_pressure_kpa": 0.2,
+      "overpass": { "air_c": -14, "wind_m_s": 2.5, "sunlight_w_m2": 880 },
+      "day": { "min_c": -20, "max_c": -5, "sunlight_mj_m2": 28.5 }
+    }
+    `
+  with_valley(() => {
+    write_file("scene/weather.json", frost)
+    write_plot(
+      [pixel_of(253.2, 0.15637255, 0.28028014), pixel_of(248.20114, 0.7998027, 0.19000153)],
+      [("00000000000000000000", 10), ("11111111111111111111", 10)],
+    )
+    write_plot_districts()
+    expect_refusal("too little contrast: dry minus wet is 4.99 K, and must be at least 5\n")
+  })
+}
+
+test "sun that's a hair too weak isn't shown as enough" with scenarios {
+  with_valley(() => {
+    write_file("scene/weather.json", summer_json.replace("880", "419"))
+    expect_refusal(
+      "too little sun: the dry reference has 49 W/m2 to heat the air with, and needs 50\n"
+    )
+  })
+}
+
 test "a scene that's overcast, or was taken at night, is refused" with scenarios {
   with_valley(() => {
     write_file("scene/weather.json", summer_json.replace("880", "0"))
