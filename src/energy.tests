@@ -93,6 +93,12 @@ test "the sun is too low just when the dry reference has under 50 W/m2" {
   }
 }
 
+test "a refusal never shows more sun than there is, nor a watt less" {
+  available = F32(each(0..400)) / 8.0
+  shown = samples.number_after("{TooLittleSun { available }}", "the dry reference has ")
+  expect shown <= F64(available) < shown + 1.0
+}
+
 fn expect_plain_estimates(day: Weather, wet: Pixel, dry: Pixel, pixels: [Pixel]) {
   air = F32(day.air_temperature())
   balance = Balance.calibrate(day, wet, dry) catch _ {

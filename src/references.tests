@@ -73,6 +73,13 @@ test "a contrast of 5 K is enough, and less is refused" {
   })) fails Refusal.low_contrast(contrast) and contrast == -10.0
 }
 
+test "a refusal never shows more contrast than there is, nor a hundredth less" (steps: u16) {
+  // From 5 K down to -11 K, by the steps of an F32 temperature.
+  contrast = 5.0 - F32((Int(steps) + 1) * each(1, 8)) / 32_768.0
+  shown = samples.number_after("{Refusal.low_contrast(contrast)}", "dry minus wet is ")
+  expect shown <= F64(contrast) < shown + 0.01
+}
+
 test "the contrast is that of the means, whichever pixel comes first" {
   (first, others, is_enough): (F32, F32, Bool) = each((305.0, 305.06, true), (305.06, 305.0, false))
   var pixels =

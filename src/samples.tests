@@ -108,3 +108,9 @@ pub fn holds(ring: [(Int, Int)], x: Int, y: Int) -> Bool {
 
   is_inside
 }
+
+// The figure that a message gives after some words.
+pub fn number_after(message: Str, words: Str) -> F64 {
+  rest = message.cut_text(words).1 else panic("the message has those words")
+  rest.cut(' ').0.to_float() else panic("a number follows them")
+}
