@@ -47,7 +47,8 @@ None.
 - The report names a reference's first pixel in reading order. Its column and row count from 0 in
   the northwest.
 - A scene is refused with fewer than 20 candidates of either kind, less than 5 K between its
-  references' means, or less than 50 W/m² available at the dry one's.
+  references' means, or less than 50 W/m² available at the dry one's. The message rounds the
+  contrast or the W/m² down.
 - A pixel that's cooler than the wet reference evaporates all of its energy, and no more. The ground
   is taken to be flat, and a wind under 0.5 m/s counts as 0.5.
 - A pixel belongs to the first district in the file that holds its center. A center on a boundary

@@ -64,8 +64,9 @@ pub data TooLittleSun { available: F32 }
 
 TooLittleSun is Shown {
   fn text(self) -> Text {
-    "it has too little sun: the dry reference has {@available.to_fixed(0)} W/m2 to heat the air "
-      + "with, and needs {min_dry_energy}"
+    // It's rounded down, so that it never seems to be enough.
+    "it has too little sun: the dry reference has {@available.floor().to_fixed(0)} W/m2 to heat "
+      + "the air with, and needs {min_dry_energy}"
   }
 }
 

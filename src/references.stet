@@ -50,9 +50,12 @@ Refusal is Shown {
         "it has {count} clear pixels of lush crop, and a wet reference needs {min_candidates}"
       :too_few_dry(count) =>
         "it has {count} clear pixels of bare ground, and a dry reference needs {min_candidates}"
-      :low_contrast(contrast) =>
-        "it has too little contrast: dry minus wet is {contrast.to_fixed(2)} K, "
+      :low_contrast(contrast) => {
+        // It's rounded down, so that it never seems to be enough.
+        shown = (100.0 * F64(contrast)).floor() / 100.0
+        "it has too little contrast: dry minus wet is {shown.to_fixed(2)} K, "
           + "and must be at least {min_contrast}"
+      }
     }
   }
 }
