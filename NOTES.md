@@ -34,7 +34,7 @@ None.
 - Otherwise it's open water if its greenness is negative, or both that and its reflectance are under
   0.1. Its evaporation is in no total.
 - Seen % is a district's seen land, as a share of its pixels that aren't open water. One that's all
-  open water is 100.0% seen, and "no crop".
+  open water is 100.0% seen, and "no crop". If it also reaches beyond the scene, it's 0.0% seen.
 - Land with a greenness of 0.3 or more is crop. Other land's evaporation counts as use, but it has
   no need. A district whose crops would use nothing even if watered, as in winter, is "no need", and
   isn't ranked.

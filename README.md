@@ -3,10 +3,10 @@
 Estimates crops' daily water use from how cool they look in a thermal image, and finds canal
 districts that are going short.
 
-It picks a very wet and a very dry reference, each the mean of some pixels of nearly one temperature,
-and uses them to divide each pixel's incoming energy between heating the air and evaporating water,
-in the way of SEBAL. A crop's shortfall is how much less it used than it would have if it were well
-watered.
+It picks a very wet and a very dry reference, each the mean of some pixels of nearly one
+temperature, and uses them to divide each pixel's incoming energy between heating the air and
+evaporating water, in the way of SEBAL. A crop's shortfall is how much less it used than it would
+have if it were well watered.
 
 ## Running it
 Build it, make up a scene, and run `fieldwater SCENE OUT`:
@@ -34,8 +34,8 @@ North           1.8          26.8  25.0  tail is worse off
 South           1.8           3.1   1.3  even
 ```
 
-Districts are ranked by the share of their crops' need that went unmet, and are short from 10%. Seen %
-is the share of a district's land that was seen, leaving out open water, and under 50% it isn't
+Districts are ranked by the share of their crops' need that went unmet, and are short from 10%. Seen
+% is the share of a district's land that was seen, leaving out open water, and under 50% it isn't
 ranked. A canal's end is worse off if its shortfall is at least 10 points above the other end's.
 Volumes cover only the land that was seen.
 
@@ -144,7 +144,8 @@ The rules are numbered as in NOTES.md. A proof about an answer covers the runs t
 - The map is replaced whole or not at all, and is on the disk before its header is written.
 - A grid that's overwritten during a run never gives a mix of old and new results. The change is
   noticed by the file's size and time.
-- The order of the ranking, the canals' verdicts and the file formats.
+- The order of the ranking, the canals' verdicts, the figures in a refusal and the file formats,
+  including both names for NODATA.
 
 **Not checked:** the estimates haven't been compared with field measurements, nor the rules for
 cloud and water with real images. All the test scenes are made up.

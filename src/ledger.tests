@@ -61,7 +61,7 @@ test "a district that's mostly hidden isn't ranked, but the water that was seen 
   expect ledger.used.total == 520
 }
 
-test "a district is ranked from half of its land, to the nearest 0.1%, and a lake is no part of it" {
+test "a district is ranked from half of its land, to the nearest 0.1%, whatever its lakes" {
   (land, unseen, beyond, verdict) = each(
     (4996, 5004, 0.0, "50.0 short"),
     (4994, 5006, 0.0, "49.9 too little seen"),

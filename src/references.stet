@@ -2,8 +2,8 @@
 //
 // The wet one is the mean of the lush crops in one of the coolest steps of temperature, and the dry
 // one of the bare ground in one of the hottest. Each kind of candidate is pooled by its step, so a
-// scene can be surveyed a part at a time.
-// Only the extremes matter, so a search may be limited to a guess at them, which is then checked.
+// scene can be surveyed a part at a time. Only the extremes matter, so a search may be limited to a
+// guess at them, which is then checked.
 import masks
 import cpu/simd512
 import ./grid { Rows }
