@@ -14,6 +14,10 @@ None.
    land was seen, to the nearest 0.1%, and only by that part.
 7. Mirroring a scene and its districts changes no pixel's estimate by more than 0.01 mm a day, and
    neither reference's means nor count.
+8. A district's rows in field_use.csv add up exactly to its cubic meters, used and short, and
+   rounding moves no row by a whole cubic meter.
+9. No pixel's water is counted in two fields.
+10. The list of fields changes neither the references nor the map.
 
 ## Other rules
 - The grids are GridFloat and the boundaries GeoJSON, in the same projection and in meters. A header
@@ -35,9 +39,9 @@ None.
   0.1. Its evaporation is in no total.
 - Seen % is a district's seen land, as a share of its pixels that aren't open water. One that's all
   open water is 100.0% seen, and "no crop". If it also reaches beyond the scene, it's 0.0% seen.
-- Land with a greenness of 0.3 or more is crop. Other land's evaporation counts as use, but it has
-  no need. A district whose crops would use nothing even if watered, as in winter, is "no need", and
-  isn't ranked.
+- Land with a greenness of 0.3 or more is crop, unless the list of fields says otherwise. Other
+  land's evaporation counts as use, but it has no need. A district whose crops would use nothing
+  even if watered, as in winter, is "no need", and isn't ranked.
 - A candidate for a reference has a reflectance of 0.12 or more, and only land within two pixels of
   it. A wet one has a greenness of 0.65 or more, and a dry one 0.25 or less.
 - The most extreme 2% of each kind are passed over, and the next one picks a step of 1/16 K. A
@@ -67,6 +71,29 @@ None.
 - It's an error if a grid's size or time changes during a run. One that's replaced by a rename is
   read as it was.
 - The picture of a scene over 2,048 pixels across is sampled down to fit that.
-- A run that gets as far as writing first removes the earlier header, picture and CSV from OUT, so
-  only the map keeps its permissions, or stays a link. Runs into the same folder take turns.
+- A run that gets as far as writing first removes the earlier header, picture and both CSVs from
+  OUT, even without `--fields`, so only the map keeps its permissions, or stays a link. Runs into
+  the same folder take turns.
 - A link in SCENE or OUT can't lead out of that folder. The folder itself may be a link.
+
+### With a list of fields
+- A field's name is unique, and is nonempty text or a whole number. 17, 17.0 and "17" are one name,
+  and "017" is another. Unknown properties are ignored, and null means absent.
+- In a field with an `expected_greenness`, all seen land is crop, and a less green pixel needs what
+  it would at that greenness, with its own reflectance. Cloud, shadow and water are still told by
+  the greenness that was measured.
+- In a field with `"irrigated": false`, no land is crop, whatever greenness is expected, though that
+  still has to be from 0.3 to 1. Its use counts. Districts and canals go by these same needs.
+- A list that's unreadable or wrong, or has no pixel in the scene, is an error, even in a scene that
+  would be refused.
+- Pixels go to fields as they do to districts. A field is judged and ranked whole, as a district is,
+  with its pixels that are in no district.
+- A field's status is the first that fits of "too small", "too little seen", "not irrigated" and a
+  district's others. It's too small with under 4 pixels, counting open water and those beyond the
+  scene, but not those of the scene that an earlier field took.
+- The District that's printed holds the most of the field's pixels in the scene, and is the earlier
+  in its file on a tie. Pixels in no district don't compete.
+- A district's cubic meters are shared by rounding each row's exact volume down, and giving what's
+  left to the largest remainders, and then to the earlier row.
+- A field's row outside every district is rounded to the nearest cubic meter, and is in no total
+  but the field's own. A half goes up, there and in Used mm.
