@@ -17,7 +17,7 @@ pub type Spacing = Int where 1 <= it <= 100_000_000_000_000_000
 // edge is flatter than 1 in 500, and is far from any simple fraction of a millimeter.
 const nudge = 381_966
 
-// A district that's more pixels across than this has its part beyond the scene sampled.
+// A zone that's more pixels across than this has its part beyond the scene sampled.
 const max_side = 1 << 14
 
 // A point, east and south from the center of the northwest pixel.

@@ -18,7 +18,7 @@ fn estimates_of(balance: Balance, pixels: [Pixel]) -> Estimates {
   samples.fill_line(edit into, pixels)
   row.estimate(into, edit map)
   var tallies = List.filled(pixels.size, Tally {})
-  runs = List.filled_by(pixels.size, start => Run { start, end: start + 1, district: start })
+  runs = List.filled_by(pixels.size, start => Run { start, end: start + 1, zone: start })
   row.add_tallies(into, runs, edit tallies)
   Estimates {
     used: List.filled_by(pixels.size, column => row.used_at(column)),

@@ -365,7 +365,7 @@ pub fn Estimator.add_tallies(edit self, pixels: Line, runs: [Run], edit tallies:
   claim every district, tally in tallies {
     every measure: Measure {
       tally.of(measure)
-        == (old tallies[district]).of(measure) + runs.sum(run => if run.district == district {
+        == (old tallies[district]).of(measure) + runs.sum(run => if run.zone == district {
           @sum_of(measure, run.start, run.end)
         } else {
           0
@@ -399,15 +399,14 @@ pub fn Estimator.add_tallies(edit self, pixels: Line, runs: [Run], edit tallies:
     invariant every district, tally in tallies {
       every measure: Measure {
         tally.of(measure)
-          == (old tallies[district]).of(measure)
-            + runs[..at].sum(done => if done.district == district {
-              @sum_of(measure, done.start, done.end)
-            } else {
-              0
-            })
+          == (old tallies[district]).of(measure) + runs[..at].sum(done => if done.zone == district {
+            @sum_of(measure, done.start, done.end)
+          } else {
+            0
+          })
       }
     }
 
-    tallies[run.district] = tallies[run.district].plus(@tally(run.start, run.end))
+    tallies[run.zone] = tallies[run.zone].plus(@tally(run.start, run.end))
   }
 }

@@ -52,7 +52,7 @@ fn Estimator.check(edit self, edit into: Line, pixels: [Pixel], cut: Size) {
   for (start, end) in [(cut, pixels.size), (0, cut), (0, pixels.size)] {
     if start == end { continue }
     var tallies = [Tally {}]
-    @add_tallies(into, [Run { start, end, district: 0 }], edit tallies)
+    @add_tallies(into, [Run { start, end, zone: 0 }], edit tallies)
     expect tallies[0] == plain_tally(used[start..end], needed[start..end])
   }
 }

@@ -68,7 +68,7 @@ fn districts_along(runs: [Run], frame: Frame) -> List<Int> {
   step = stride(frame)
   var districts = List.filled(width(frame), -1)
   for run in runs {
-    districts[run.start.ceil_div(step)..run.end.ceil_div(step)].fill(run.district)
+    districts[run.start.ceil_div(step)..run.end.ceil_div(step)].fill(run.zone)
   }
 
   districts

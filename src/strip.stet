@@ -1,9 +1,9 @@
-// The stretches of districts in some adjacent rows, packed into a byte or so each. Each is stored
+// The stretches of zones in some adjacent rows, packed into a byte or so each. Each is stored
 // as its difference from the one before.
 import leb128
 
-// The columns from `start` up to `end` of one row, which are inside a district's boundary.
-pub data Stretch { district: Size = 0, row: Size = 0, start: Size = 0, end: Size = 0 }
+// The columns from `start` up to `end` of one row, which are inside a zone's boundary.
+pub data Stretch { zone: Size = 0, row: Size = 0, start: Size = 0, end: Size = 0 }
 
 // Most stretches are just below the last, and their ends have moved by no more than this. Such a
 // one takes a single byte, and any other takes `escape` and its four differences.
@@ -28,10 +28,10 @@ spec fn packed_after(last: Stretch, next: Stretch) -> [u8] {
   claim result.size >= 1
 
   (west, east) = (next.start - last.start, next.end - last.end)
-  is_below = next.district == last.district and next.row == last.row + 1
+  is_below = next.zone == last.zone and next.row == last.row + 1
   if is_below and -7 <= west <= 7 and -7 <= east <= 7 { return [u8((west + 7) * 15 + east + 7)] }
   [escape]
-    + packed_difference(next.district - last.district)
+    + packed_difference(next.zone - last.zone)
     + packed_difference(next.row - last.row)
     + packed_difference(west)
     + packed_difference(east)
@@ -69,12 +69,12 @@ pub fn Strip.push(edit self, stretch: Stretch) {
   claim @stretches == old @stretches + [stretch]
 
   (west, east) = (stretch.start - @last.start, stretch.end - @last.end)
-  is_below = stretch.district == @last.district and stretch.row == @last.row + 1
+  is_below = stretch.zone == @last.zone and stretch.row == @last.row + 1
   if is_below and max(west.abs(), east.abs()) <= max_shift {
     @bytes.push(u8((west + max_shift) * shifts + east + max_shift))
   } else {
     @bytes.push(escape)
-    put_difference(edit @bytes, stretch.district - @last.district)
+    put_difference(edit @bytes, stretch.zone - @last.zone)
     put_difference(edit @bytes, stretch.row - @last.row)
     put_difference(edit @bytes, west)
     put_difference(edit @bytes, east)
@@ -102,7 +102,7 @@ inline fn unpack(bytes: [u8], edit at: Int, edit stretch: Stretch, next: ProofOn
   code = bytes[at]
   at += 1
   if code == escape {
-    add_difference(bytes, edit at, edit stretch.district, proof_only(next.district))
+    add_difference(bytes, edit at, edit stretch.zone, proof_only(next.zone))
     add_difference(bytes, edit at, edit stretch.row, proof_only(next.row))
     add_difference(bytes, edit at, edit stretch.start, proof_only(next.start))
     add_difference(bytes, edit at, edit stretch.end, proof_only(next.end))

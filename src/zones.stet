@@ -1,5 +1,6 @@
-// Which pixels belong to which district. A pixel belongs to the first district in the file that
-// holds its center. A center that's on a boundary belongs to the district east or south of it.
+// Which pixels belong to which zone, which is a feature of a file such as districts.geojson. A
+// pixel belongs to the first zone in the file that holds its center. A center that's on a boundary
+// belongs to the zone east or south of it.
 //
 // A polygon is kept only as the stretches of rows that are inside it, at a byte or so for each.
 // Overlaps are settled when the rows are asked for, which several cores can do at once.
@@ -8,8 +9,8 @@ import ./districts { Polygon }
 import ./grid { Frame, Rows }
 import ./strip { Stretch, Strip }
 
-// The columns from `start` up to `end` of one row, and their district's position in the file.
-pub data Run { start: Size, end: Size, district: Size } where start < end
+// The columns from `start` up to `end` of one row, and their zone's position in the file.
+pub data Run { start: Size, end: Size, zone: Size } where start < end
 
 // Whether each run is wholly west of the later ones, so that no column is in two.
 pub spec fn are_apart(runs: [Run]) -> Bool {
@@ -22,7 +23,7 @@ spec fn has_column(runs: [Run], column: Int) -> Bool {
   any run in runs { run.start <= column < run.end }
 }
 
-// `beyond` has the number of each district's pixels that the scene doesn't reach. It may be 0 for
+// `beyond` has the number of each zone's pixels that the scene doesn't reach. It may be 0 for
 // one that has none in the scene.
 pub type Zones {
   lattice: Lattice,
@@ -36,14 +37,14 @@ pub type Zones {
 
 type Height = Size where it > 0
 
-// The district of the first stretch that a pixel is in.
+// The zone of the first stretch that a pixel is in.
 spec fn first_holder(stretches: [Stretch], row: Int, column: Int) -> Int? {
   claim if result is not none {
     any stretch in stretches { stretch.row == row }
   }
 
   first = stretches.first() else return none
-  if first.row == row and first.start <= column < first.end { return first.district }
+  if first.row == row and first.start <= column < first.end { return first.zone }
   first_holder(stretches[1..], row, column)
 }
 
@@ -52,7 +53,7 @@ spec fn Zones.holder(self, row: Int, column: Int) -> Int? {
 }
 
 spec fn owner(runs: [Run], column: Int) -> Int? {
-  runs.first_where(run => run.start <= column < run.end)?.district
+  runs.first_where(run => run.start <= column < run.end)?.zone
 }
 
 fn Zones.on(lattice: Lattice, strip_height: Size) -> Zones {
@@ -91,7 +92,7 @@ fn Zones.add_polygon(edit self, polygon: Polygon) {
     for i in 0..line.size by 2 {
       (start, end) = (min(line[i], line[i + 1]), max(line[i], line[i + 1]))
       if start < end {
-        @strips[row / @strip_height].push(Stretch { district: @beyond.size, row, start, end })
+        @strips[row / @strip_height].push(Stretch { zone: @beyond.size, row, start, end })
       }
     }
 
@@ -119,7 +120,7 @@ fn pixels_beyond(scene: Lattice, polygons: [Polygon]) -> F64 {
   F64(count) * F64(wider.spacing / scene.spacing).powi(2)
 }
 
-// Adds the file's next district.
+// Adds the file's next zone.
 pub fn Zones.add(edit self, polygons: [Polygon]) {
   for polygon in polygons { @add_polygon(polygon) }
   @beyond.push(pixels_beyond(@lattice, polygons))
@@ -127,25 +128,25 @@ pub fn Zones.add(edit self, polygons: [Polygon]) {
 
 pub fn Zones.is_empty(self) -> Bool { @strips.all(strip => strip.is_empty()) }
 
-// Gives the district those columns from `start` up to `end` that nobody has yet.
-inline fn fill_gaps(edit runs: List<Run>, start: Size, end: Size, district: Size) {
+// Gives the zone those columns from `start` up to `end` that nobody has yet.
+inline fn fill_gaps(edit runs: List<Run>, start: Size, end: Size, zone: Size) {
   proved require are_apart(runs)
   claim are_apart(runs)
 
-  // Nobody loses a column, none of these is left out, and the district gets no others.
+  // Nobody loses a column, none of these is left out, and the zone gets no others.
   claim every run in old runs { runs.has(run) }
   claim every column in start..end { has_column(runs, column) }
   claim every run in runs {
-    (old runs).has(run) or (run.district == district and start <= run.start and run.end <= end)
+    (old runs).has(run) or (run.zone == zone and start <= run.start and run.end <= end)
   }
 
   claim every column: Int {
     owner(runs, column)
-      == (owner(old runs, column) else if start <= column < end { district } else { none })
+      == (owner(old runs, column) else if start <= column < end { zone } else { none })
   }
 
   if (runs.last()?.end else 0) <= start {
-    runs.push(Run { start, end, district })
+    runs.push(Run { start, end, zone })
     return
   }
 
@@ -159,7 +160,7 @@ inline fn fill_gaps(edit runs: List<Run>, start: Size, end: Size, district: Size
       column = runs[at].end
     } else {
       gap_end = if at < runs.size { min(end, runs[at].start) } else { end }
-      runs.insert(at, Run { start: column, end: gap_end, district })
+      runs.insert(at, Run { start: column, end: gap_end, zone })
       column = gap_end
     }
 
@@ -190,7 +191,7 @@ fn add_runs(strip: Strip, rows: Rows, edit runs: [List<Run>]) {
     }
 
     if rows.start <= stretch.row < rows.end {
-      fill_gaps(edit runs[stretch.row - rows.start], stretch.start, stretch.end, stretch.district)
+      fill_gaps(edit runs[stretch.row - rows.start], stretch.start, stretch.end, stretch.zone)
     }
   }
 }
@@ -200,7 +201,7 @@ pub fn Zones.runs(self, rows: Rows) -> List<List<Run>> {
   claim result.size == rows.end - rows.start
   claim every row in result { are_apart(row) }
 
-  // A pixel that's inside any district is in a run, of the first that it's inside.
+  // A pixel that's inside any zone is in a run, of the first that it's inside.
   claim every i in 0..result.size {
     every column: Int { owner(result[i], column) == @holder(rows.start + i, column) }
   }

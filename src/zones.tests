@@ -24,7 +24,7 @@ fn Zones.all_runs(self) -> List<List<Run>> { @runs(Rows { start: 0, end: @lattic
 
 fn Zones.district_at(self, column: Int, row: Int) -> Int? {
   runs = @runs(Rows { start: row, end: row + 1 })
-  runs[0].first_where(run => run.start <= column < run.end)?.district
+  runs[0].first_where(run => run.start <= column < run.end)?.zone
 }
 
 fn drawn(all: [Polygon]) -> List<Text> {
@@ -62,7 +62,7 @@ test "each pixel is in one run of the first district that holds it, and in no ot
   for row, runs in zones.all_runs() {
     expect runs.map(run => run.start).is_sorted()
     for column in 0..frame.columns {
-      owners = runs.filter(run => run.start <= column < run.end).map(run => run.district)
+      owners = runs.filter(run => run.start <= column < run.end).map(run => run.zone)
       expected = rings.find_where(ring => samples.holds(ring, 10 * column + 5, 55 - 10 * row))
       expect owners.size <= 1 and owners.first() == expected
       expect zones.district_at(column, row) == expected
@@ -85,8 +85,8 @@ test "coordinates and cells may be as large as their files allow" {
   })
 
   expect zones_of(halves, area).all_runs() == [
-    [Run { start: 0, end: 1, district: 0 }, Run { start: 1, end: 2, district: 1 }],
-    [Run { start: 0, end: 2, district: 1 }],
+    [Run { start: 0, end: 1, zone: 0 }, Run { start: 1, end: 2, zone: 1 }],
+    [Run { start: 0, end: 2, zone: 1 }],
   ]
 }
 
@@ -98,7 +98,7 @@ test "a corner that only one neighbor has doesn't lose the pixels on their bound
   southeast = [(start, start), (corner, corner), (2990, 2990), (2990, start)]
   zones = zones_of([district([northwest]), district([southeast])], area)
   for row, runs in zones.all_runs() {
-    expect runs.last() == Run { start: 99 - row, end: 100, district: 1 }
+    expect runs.last() == Run { start: 99 - row, end: 100, zone: 1 }
     expect runs.sum(run => run.end - run.start) == 100
   }
 }
