@@ -3,11 +3,11 @@
 // The arithmetic is in whole numbers, so a crossing depends only on the line that its edge is on.
 // With floats, neighbors that have different corners along one line would round it differently, and
 // lose the pixels whose centers are on it.
-import ./districts { Point, Polygon }
+import ./geojson { Point, Polygon }
 import ./grid { Extent, Frame, Rows }
 import ./line { Span }
 
-// In nanometers. It has room for `districts.max_coordinate` and for any frame.
+// In nanometers. It has room for `geojson.max_coordinate` and for any frame.
 pub type Position = Int where -2_000_000_000_000_000_000 <= it <= 2_000_000_000_000_000_000
 pub type Spacing = Int where 1 <= it <= 100_000_000_000_000_000
 
@@ -54,7 +54,7 @@ inline fn Lattice.corner(self, point: Point) -> Corner {
 
 // The northwest and southeast corners of the box around some polygons.
 fn Lattice.box_around(self, polygons: [Polygon]) -> (Corner, Corner) {
-  far = districts.max_coordinate
+  far = geojson.max_coordinate
   var west = far, east = -far, south = far, north = -far
   for polygon in polygons {
     for ring in polygon.rings {

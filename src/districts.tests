@@ -1,3 +1,5 @@
+import ./geojson { Polygon }
+
 const sample = `
   {"type": "FeatureCollection", "features": [
     {"type": "Feature", "properties": {"name": "Upper", "canal": "Main", "reach": "head", "id": 7},
@@ -12,7 +14,7 @@ const sample = `
 
 test "districts are read with their holes and parts" {
   var shapes = List<List<Polygon>>()
-  expect parse(sample, polygons => shapes.push(copy polygons)) == [
+  expect geojson.parse<District>(sample, polygons => shapes.push(copy polygons)) == [
     District { name: "Upper", canal: "Main", reach: :head },
     District { name: "Lower", canal: "Main", reach: :tail },
   ]
@@ -25,7 +27,7 @@ test "districts are read with their holes and parts" {
 }
 
 fn refusal(text: Str) -> Text {
-  _ = parse(text, _ => {}) catch e { return "{e}" }
+  _ = geojson.parse<District>(text, _ => {}) catch e { return "{e}" }
   "accepted"
 }
 

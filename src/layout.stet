@@ -2,15 +2,16 @@
 import io
 import json
 import ./districts { District }
+import ./geojson { Feature }
 import ./grid { Frame, Rows }
-import ./scene { bad_input }
+import ./scene { BadInput, bad_input }
 import ./skimming { Skimmer }
 import ./zones { Zones }
 
 // A band, which is one job of the second pass, has about this many pixels.
 const band_pixels = 1 << 19
 
-// districts.geojson is read at least this many bytes at a time.
+// GeoJSON is read at least this many bytes at a time.
 const piece_bytes = 1 << 17
 
 pub data Layout { districts: List<District>, zones: Zones }
@@ -18,14 +19,14 @@ pub data Layout { districts: List<District>, zones: Zones }
 // The zones are stored by these same rows.
 pub fn bands(frame: Frame) -> List<Rows> { frame.sections(frame.rows_holding(band_pixels)) }
 
-fn skim(file: io.File, edit zones: Zones) -> List<District>? {
+fn skim<T: Feature>(file: io.File, edit zones: Zones) -> List<T>? {
   var skimmer = Skimmer.new(), buffer = List.filled(piece_bytes, u8(0)), held = 0, at = 0
   loop {
     // Doubling keeps a long geometry from being tried more than a few times.
     buffer.grow_to(2 * held, 0)
     count = file.read_at(at, edit buffer[held..])
     if count == 0 {
-      return if held == 0 { skimmer.finish() } else { none }
+      return if held == 0 { skimmer.finish<T>() } else { none }
     }
 
     at += count
@@ -36,38 +37,37 @@ fn skim(file: io.File, edit zones: Zones) -> List<District>? {
 }
 
 // Returns none for any trouble. The plain parser then reads the file, and says what is wrong.
-fn skim_districts(path: Path, edit zones: Zones) -> List<District>? {
+fn skim_file<T: Feature>(path: Path, edit zones: Zones) -> List<T>? {
   {
     stat = try io.stat(path)
     if stat.kind is not :file or stat.size > json.max_size { return none }
     file = io.open(path)
-    file.fail_if_changed(() => skim(file, edit zones))
+    file.fail_if_changed(() => skim<T>(file, edit zones))
   } catch _ {
     none
   }
 }
 
-fn read_districts(folder: Path, frame: Frame) -> (List<District>, Zones) {
-  strip_height = frame.rows_holding(band_pixels)
-  var zones = Zones.new(frame, strip_height)
-  if skim_districts("{folder}/districts.geojson", edit zones) is some(all) { return (all, zones) }
+// `name` is what a message calls the file.
+fn read_features<T: Feature>(path: Path, name: Str, take empty: Zones) -> (List<T>, Zones) {
+  var zones = copy empty
+  if skim_file<T>(path, edit zones) is some(all) { return (all, zones) }
 
-  zones = Zones.new(frame, strip_height)
-  geojson = scene.read_file(folder, "districts.geojson")
-  all = districts.parse(geojson, polygons => zones.add(polygons)) catch e {
-    fail bad_input("districts.geojson", "{e}")
+  zones = empty
+  text = io.read(path) catch e { fail BadInput { message: e.unquoted() } }
+  all = geojson.parse<T>(text, polygons => zones.add(polygons)) catch e {
+    fail bad_input(name, "{e}")
   }
 
   (all, zones)
 }
 
 pub fn Layout.read(folder: Path, frame: Frame) -> Layout {
-  (all, zones) = read_districts(folder, frame)
+  name = "districts.geojson"
+  empty = Zones.new(frame, frame.rows_holding(band_pixels))
+  (all, zones) = read_features<District>("{folder}/{name}", name, empty)
   if zones.is_empty() {
-    fail bad_input(
-      "districts.geojson",
-      "no district is in the scene. Is it in the grids' projection?",
-    )
+    fail bad_input(name, "no district is in the scene. Is it in the grids' projection?")
   }
 
   Layout { districts: all, zones }

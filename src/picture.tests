@@ -1,4 +1,4 @@
-import ./districts { Point, Polygon }
+import ./geojson { Point, Polygon }
 
 test "each depth has its color on the scale, and deeper ones have the last" {
   colors = palette()

@@ -29,7 +29,7 @@ pub type Scene {
 
 pub fn bad_input(name: Str, reason: Str) -> BadInput { BadInput { message: "{name}: {reason}" } }
 
-pub fn read_file(folder: Path, name: Str) -> List<u8> {
+fn read_file(folder: Path, name: Str) -> List<u8> {
   io.read("{folder}/{name}") catch e { fail BadInput { message: e.unquoted() } }
 }
 

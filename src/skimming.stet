@@ -1,10 +1,10 @@
-// A quick way to read districts, from GeoJSON that arrives in pieces.
+// A quick way to read features, from GeoJSON that arrives in pieces.
 //
 // Nearly all of such a file is coordinates. They're read here as they pass, and each geometry's are
-// replaced by its number. That leaves a small document, which `districts` parses and checks. This
-// gives up on a file that's wrong or unusual in any way, and `districts.parse` then decides.
+// replaced by its number. That leaves a small document, which `geojson` parses and checks. This
+// gives up on a file that's wrong or unusual in any way, and `geojson.parse` then decides.
 import json
-import ./districts { District, Point, Polygon }
+import ./geojson { Feature, Point, Polygon }
 
 const blank = ascii_set(" \t\r\n")
 const digits = ascii_set("0123456789")
@@ -75,7 +75,7 @@ inline fn Cursor.coordinate(edit self) -> F64? {
     if is_negative { -magnitude } else { magnitude }
   }
 
-  if number.abs() <= districts.max_coordinate { number } else { none }
+  if number.abs() <= geojson.max_coordinate { number } else { none }
 }
 
 inline fn Cursor.point(edit self) -> Point? {
@@ -181,10 +181,10 @@ pub fn Skimmer.add(edit self, text: [u8], add_shape: fn([Polygon])) -> Size {
   }
 }
 
-// Returns the districts, if the shapes that were found are theirs, one each and in order.
-pub fn Skimmer.finish(self) -> List<District>? {
+// Returns the features, if the shapes that were found are theirs, one each and in order.
+pub fn Skimmer.finish<T: Feature>(self) -> List<T>? {
   var count = 0
-  all = districts.parse_features(@skeleton, geometry => {
+  all = geojson.parse_features<T>(@skeleton, geometry => {
     kind = @kinds[geometry.at("coordinates").int(0, @kinds.size - 1)]
     if geometry.at("coordinates").int() != count or geometry.at("type").text() != kind {
       fail geometry.error("isn't the shape that was found")

@@ -1,10 +1,14 @@
 import sim
+import ./districts { District }
 
 data Parsed { districts: List<District>, shapes: List<List<Polygon>> }
 
 fn parsed_plainly(text: [u8]) -> Parsed? {
   var shapes = List<List<Polygon>>()
-  all = districts.parse(text, polygons => shapes.push(copy polygons)) catch _ { return none }
+  all = geojson.parse<District>(text, polygons => shapes.push(copy polygons)) catch _ {
+    return none
+  }
+
   Parsed { districts: all, shapes }
 }
 
@@ -16,7 +20,7 @@ fn skimmed(text: [u8], piece_size: Size) -> Parsed? {
   }
 
   if done < text.size { return none }
-  Parsed { districts: try skimmer.finish(), shapes }
+  Parsed { districts: try skimmer.finish<District>(), shapes }
 }
 
 fn any_digits(count: Int) -> Text { List.filled_by(count, _ => "{Sim.below(10)}").join("") }

@@ -5,7 +5,7 @@
 // A polygon is kept only as the stretches of rows that are inside it, at a byte or so for each.
 // Overlaps are settled when the rows are asked for, which several cores can do at once.
 import ./boundary { Lattice }
-import ./districts { Polygon }
+import ./geojson { Polygon }
 import ./grid { Frame, Rows }
 import ./strip { Stretch, Strip }
 

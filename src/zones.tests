@@ -1,5 +1,5 @@
 import random
-import ./districts { Point }
+import ./geojson { Point }
 import ./samples
 
 const frame = Frame { columns: 8, rows: 6, west: 1000.0, south: 2000.0, cell_size: 10.0 }
@@ -77,7 +77,7 @@ test "the pixels beyond the scene are counted, or for a vast district sampled" {
 }
 
 test "coordinates and cells may be as large as their files allow" {
-  far = districts.max_coordinate
+  far = geojson.max_coordinate
   (cell_size, origin) = (each(0.011, 20_050_000.0), each(-80_200_000.0, 80_200_000.0))
   area = Frame { columns: 2, rows: 2, west: origin, south: origin, cell_size }
   halves = [-far, far].map(x => Polygon {
