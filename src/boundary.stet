@@ -68,13 +68,14 @@ fn Lattice.box_around(self, polygons: [Polygon]) -> (Corner, Corner) {
   (@corner(Point { x: west, y: north }), @corner(Point { x: east, y: south }))
 }
 
-// These same centers, carried on over the box around some polygons. It's none unless that box is
-// partly in the scene and partly beyond it.
-pub fn Lattice.extended_over(self, polygons: [Polygon]) -> Lattice? {
+// These same centers, carried on over the box around some polygons. It's none if that box has no
+// center beyond the scene, or has none in it and `allows_distant` is false.
+pub fn Lattice.extended_over(self, polygons: [Polygon], allows_distant: Bool) -> Lattice? {
   (first, last) = @box_around(polygons)
   (left, right) = (first.x.ceil_div(@spacing), last.x.ceil_div(@spacing))
   (top, bottom) = (first.y.ceil_div(@spacing), last.y.ceil_div(@spacing))
-  if max(left, 0) >= min(right, @columns) or max(top, 0) >= min(bottom, @rows) { return none }
+  is_distant = max(left, 0) >= min(right, @columns) or max(top, 0) >= min(bottom, @rows)
+  if left >= right or top >= bottom or (is_distant and not allows_distant) { return none }
   if left >= 0 and right <= @columns and top >= 0 and bottom <= @rows { return none }
 
   step = max(right - left, bottom - top).ceil_div(max_side)

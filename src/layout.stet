@@ -1,7 +1,8 @@
-// A scene's districts, and which pixels are whose.
+// A scene's districts and fields, and which pixels are whose.
 import io
 import json
 import ./districts { District }
+import ./fields { Field }
 import ./geojson { Feature }
 import ./grid { Frame, Rows }
 import ./scene { BadInput, bad_input }
@@ -14,7 +15,8 @@ const band_pixels = 1 << 19
 // GeoJSON is read at least this many bytes at a time.
 const piece_bytes = 1 << 17
 
-pub data Layout { districts: List<District>, zones: Zones }
+// There are no fields unless a list was given, and then there's at least one.
+pub data Layout { districts: List<District>, zones: Zones, fields: List<Field>, field_zones: Zones }
 
 // The zones are stored by these same rows.
 pub fn bands(frame: Frame) -> List<Rows> { frame.sections(frame.rows_holding(band_pixels)) }
@@ -48,27 +50,37 @@ fn skim_file<T: Feature>(path: Path, edit zones: Zones) -> List<T>? {
   }
 }
 
-// `name` is what a message calls the file.
-fn read_features<T: Feature>(path: Path, name: Str, take empty: Zones) -> (List<T>, Zones) {
+// A message calls the file `name`, and each of its features a `noun`.
+fn read_features<T: Feature>(path: Path, name: Str, noun: Str, empty: Zones) -> (List<T>, Zones) {
   var zones = copy empty
-  if skim_file<T>(path, edit zones) is some(all) { return (all, zones) }
+  all = skim_file<T>(path, edit zones) else {
+    zones = empty
+    text = io.read(path) catch e { fail BadInput { message: e.unquoted() } }
+    geojson.parse<T>(text, polygons => zones.add(polygons)) catch e { fail bad_input(name, "{e}") }
+  }
 
-  zones = empty
-  text = io.read(path) catch e { fail BadInput { message: e.unquoted() } }
-  all = geojson.parse<T>(text, polygons => zones.add(polygons)) catch e {
-    fail bad_input(name, "{e}")
+  if zones.is_empty() {
+    fail bad_input(name, "no {noun} is in the scene. Is it in the grids' projection?")
   }
 
   (all, zones)
 }
 
-pub fn Layout.read(folder: Path, frame: Frame) -> Layout {
-  name = "districts.geojson"
-  empty = Zones.new(frame, frame.rows_holding(band_pixels))
-  (all, zones) = read_features<District>("{folder}/{name}", name, empty)
-  if zones.is_empty() {
-    fail bad_input(name, "no district is in the scene. Is it in the grids' projection?")
+pub fn Layout.read(folder: Path, field_list: Path?, frame: Frame) -> Layout {
+  strip_height = frame.rows_holding(band_pixels)
+  (all, zones) = read_features<District>(
+    "{folder}/districts.geojson",
+    "districts.geojson",
+    "district",
+    Zones.new(frame, strip_height),
+  )
+
+  empty = Zones.new(frame, strip_height, counts_distant: true)
+  (listed, field_zones) = if field_list is some(path) {
+    read_features<Field>(path, path.display(), "field", empty)
+  } else {
+    (List<Field>(), empty)
   }
 
-  Layout { districts: all, zones }
+  Layout { districts: all, zones, fields: listed, field_zones }
 }

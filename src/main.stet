@@ -1,4 +1,4 @@
-// fieldwater SCENE OUT
+// fieldwater SCENE OUT [--fields FILE]
 import cli
 import file_changes
 import io
@@ -14,11 +14,12 @@ import ./survey { Plan }
 // Estimates the water that each field used in a day, and finds canal districts that are going
 // short.
 data Options {
-  scene: cli.File,  // the folder with the grids, weather.json and districts.geojson
-  out: cli.File,    // the folder for the results
+  scene: cli.File,    // the folder with the grids, weather.json and districts.geojson
+  out: cli.File,      // the folder for the results
+  fields: cli.File?,  // a GeoJSON list of fields, to report on each
 }
 
-Options is cli.Cli { scene as "SCENE", out as "OUT" }
+Options is cli.Cli { scene as "SCENE", out as "OUT", fields as "--fields FILE" }
 
 // The ways that a run can fail. Each one holds the message for the user.
 type Failure = refused(Text) | write_failed(Text)
@@ -80,7 +81,7 @@ fn run(options: Options) {
   // What's published is the scene that was inspected, by a balance that came from its own weather
   // and from the references that were chosen among its own candidates.
   claim before publish(published, plan, used_balance, _, _) {
-    any survey.inspect(inspected, _) returned found {
+    any survey.inspect(inspected, _, _) returned found {
       any references.Candidates.choose(candidates) returned pair {
         any Balance.calibrate(day, wet, dry) returned calibrated {
           identical((published, plan, candidates), (inspected, found.plan, found.candidates))
@@ -109,7 +110,7 @@ fn run(options: Options) {
   }
 
   input = Scene.open(options.scene.path())
-  inspection = survey.inspect(input, options.scene.path())
+  inspection = survey.inspect(input, options.scene.path(), options.fields?.path())
   census = report.census_line(inspection.census)
   chosen = inspection.candidates.choose() catch e { fail Failure.refused("{e}\n{census}") }
   balance = Balance.calibrate(input.weather, chosen.wet.mean(), chosen.dry.mean()) catch e {

@@ -898,3 +898,54 @@ test "a header with two different marks for gaps is named, and nothing is writte
     expect read_file_bytes("out/water_use.flt") is none
   })
 }
+
+// A field's properties, as JSON, and its west, south, east and north edges.
+type Listing = (Str, Int, Int, Int, Int)
+
+fn field_feature(properties: Str, ring: [(Int, Int)]) -> Text {
+  corners = ring.map(((x, y)) => "[{x}, {y}]").join(", ")
+  """
+    \{"properties": \{{properties}}, "geometry": \{"type": "Polygon", "coordinates": [[{corners}]]}}
+    """
+}
+
+fn write_fields(all: [Listing]) {
+  features = all.map(((properties, west, south, east, north)) => {
+    field_feature(properties, [(west, south), (east, south), (east, north), (west, north)])
+  })
+
+  write_file("fields.geojson", collection(features))
+}
+
+fn run_fields() -> CommandResult { run_command("scene out --fields fields.geojson") }
+
+fn expect_bad_list(reason: Str) {
+  write_file("out/field_use.csv", "yesterday's")
+  expect run_fields()
+    == CommandResult { exit_code: 2, stderr: "fieldwater: fields.geojson: {reason}\n" }
+  expect read_file("out/field_use.csv") == "yesterday's"
+  expect read_file_bytes("out/water_use.flt") is none
+}
+
+test "a list that's unreadable, wrong or elsewhere is named, even if the scene would be refused"
+    with scenarios {
+  is_overcast = each(false, true)
+  with_valley(() => {
+    if is_overcast { write_grids(frame, (_, _) => cloud) }
+    expect_bad_list("no such file or folder")
+    write_file("fields.geojson", "\{}")
+    expect_bad_list(`"features": is needed`)
+    write_fields([
+      (`"name": 17`, 0, 0, 100, 100),
+      (`"name": 18`, 100, 0, 200, 100),
+      (`"name": "17"`, 200, 0, 300, 100),
+    ])
+    expect_bad_list(`"features[2]": has the name of an earlier field`)
+
+    elsewhere = "no field is in the scene. Is it in the grids' projection?"
+    write_fields([(`"name": "A1"`, -400_000, -3_300_000, -399_999, -3_299_999)])
+    expect_bad_list(elsewhere)
+    write_fields([])
+    expect_bad_list(elsewhere)
+  })
+}

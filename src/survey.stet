@@ -105,8 +105,9 @@ pub data Plan { layout: Layout, spans: List<Span> }
 // What the first pass finds.
 pub data Inspection { census: Census, candidates: Candidates, plan: Plan }
 
-// The first job reads the districts in `folder`, while the other cores start on the grids.
-pub fn inspect(input: Scene, folder: Path) -> Inspection {
+// The first job reads the districts in `folder` and any list of fields, while the other cores start
+// on the grids.
+pub fn inspect(input: Scene, folder: Path, field_list: Path?) -> Inspection {
   claim if succeeds { are_of(result.candidates, input) }
 
   // However bad the guess was, the references are among the candidates that are returned.
@@ -118,7 +119,7 @@ pub fn inspect(input: Scene, folder: Path) -> Inspection {
     1 + sections.size,
     () => Searcher.new(input, extremes),
     (edit searcher, job) => if job == 0 {
-      searcher.layout = Layout.read(folder, input.frame)
+      searcher.layout = Layout.read(folder, field_list, input.frame)
     } else {
       searcher.search(input, sections[job - 1])
     },

@@ -23,12 +23,13 @@ spec fn has_column(runs: [Run], column: Int) -> Bool {
   any run in runs { run.start <= column < run.end }
 }
 
-// `beyond` has the number of each zone's pixels that the scene doesn't reach. It may be 0 for
-// one that has none in the scene.
+// `beyond` has the number of each zone's pixels that the scene doesn't reach. Without
+// `counts_distant`, it may be 0 for one that has none in the scene.
 pub type Zones {
   lattice: Lattice,
   strip_height: Height,
   strips: List<Strip>,
+  counts_distant: Bool,
   pub readonly beyond: List<F64> = [],
 }
   claim every at, strip in @strips {
@@ -56,14 +57,14 @@ spec fn owner(runs: [Run], column: Int) -> Int? {
   runs.first_where(run => run.start <= column < run.end)?.zone
 }
 
-fn Zones.on(lattice: Lattice, strip_height: Size) -> Zones {
+fn Zones.on(lattice: Lattice, strip_height: Size, counts_distant: Bool = false) -> Zones {
   strips = List.filled(lattice.rows.ceil_div(strip_height), Strip.empty())
-  Zones { lattice, strip_height, strips }
+  Zones { lattice, strip_height, strips, counts_distant }
 }
 
 // It's quickest to ask for the runs of `strip_height` rows at a time.
-pub fn Zones.new(frame: Frame, strip_height: Size) -> Zones {
-  Zones.on(Lattice.of(frame), strip_height)
+pub fn Zones.new(frame: Frame, strip_height: Size, counts_distant: Bool = false) -> Zones {
+  Zones.on(Lattice.of(frame), strip_height, counts_distant)
 }
 
 fn Zones.add_polygon(edit self, polygon: Polygon) {
@@ -101,8 +102,8 @@ fn Zones.add_polygon(edit self, polygon: Polygon) {
 }
 
 // They're counted by the same rule as those in the scene, so that the two can be compared.
-fn pixels_beyond(scene: Lattice, polygons: [Polygon]) -> F64 {
-  wider = scene.extended_over(polygons) else return 0.0
+fn pixels_beyond(scene: Lattice, polygons: [Polygon], counts_distant: Bool) -> F64 {
+  wider = scene.extended_over(polygons, counts_distant) else return 0.0
   var alone = Zones.on(wider, wider.rows)
   for polygon in polygons { alone.add_polygon(polygon) }
 
@@ -123,7 +124,7 @@ fn pixels_beyond(scene: Lattice, polygons: [Polygon]) -> F64 {
 // Adds the file's next zone.
 pub fn Zones.add(edit self, polygons: [Polygon]) {
   for polygon in polygons { @add_polygon(polygon) }
-  @beyond.push(pixels_beyond(@lattice, polygons))
+  @beyond.push(pixels_beyond(@lattice, polygons, @counts_distant))
 }
 
 pub fn Zones.is_empty(self) -> Bool { @strips.all(strip => strip.is_empty()) }

@@ -76,6 +76,20 @@ test "the pixels beyond the scene are counted, or for a vast district sampled" {
   expect (zones_of([vast], frame).beyond[0] / (100_000.0 * 30_006.0)).is_near(1.0, 0.001)
 }
 
+test "a zone's pixels beyond the scene can be counted even if it has none inside" (shape: Ring) {
+  (east, north) = each((0, 0), (80, 0), (-200, 0), (0, 200), (5000, -5000))
+  ring: List<(Int, Int)> = shape.map(((x, y)) => (5 * x + east, 5 * y + north))
+  var zones = Zones.new(frame, 4, counts_distant: true), count = 0
+  zones.add([district([ring])])
+  for x in east - 15..east + 100 by 10 {
+    for y in north - 15..north + 100 by 10 {
+      count += Int(samples.holds(ring, x, y) and not (0 < x < 80 and 0 < y < 60))
+    }
+  }
+
+  expect zones.beyond == [F64(count)]
+}
+
 test "coordinates and cells may be as large as their files allow" {
   far = geojson.max_coordinate
   (cell_size, origin) = (each(0.011, 20_050_000.0), each(-80_200_000.0, 80_200_000.0))
