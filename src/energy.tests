@@ -19,6 +19,7 @@ fn estimates_of(balance: Balance, pixels: [Pixel]) -> Estimates {
   row.estimate(into, edit map)
   var tallies = List.filled(pixels.size, Tally {})
   runs = List.filled_by(pixels.size, start => Run { start, end: start + 1, zone: start })
+  row.find_needs(into, runs, [], [])
   row.add_tallies(into, runs, edit tallies)
   Estimates {
     used: List.filled_by(pixels.size, column => row.used_at(column)),

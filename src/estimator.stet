@@ -9,11 +9,13 @@ import masks
 import cpu/simd
 import cpu/simd512
 import ./energy { Balance, Micrometers, at_least, at_most }
+import ./fields { Field }
 import ./fit { Fit }
 import ./grid { bytes_per_pixel }
 import ./guess { Guess }
 import ./line { Line, Span, group_size, number_at, word_size }
 import ./sums { pixels_per_sum, tally_within }
+import ./surface { Pixel }
 import ./tally { Measure, Tally }
 import ./zones { Run }
 
@@ -187,9 +189,9 @@ simd fn divide_energy(
   }
 }
 
-// Sets the need of each pixel that's wanted. The groups that have a crop are listed first, since a
-// branch that skipped the others would often be mispredicted.
-simd fn find_needs(balance: Balance, pixels: Line, wanted: Span, edit row: Estimates) {
+// Sets the need of each pixel that's wanted, by the greenness that was seen. The groups that have a
+// crop are listed first, since a branch that skipped the others would often be mispredicted.
+simd fn find_seen_needs(balance: Balance, pixels: Line, wanted: Span, edit row: Estimates) {
   claim identical(row.used, old row.used)
 
   simd512.enable()
@@ -215,6 +217,35 @@ simd fn find_needs(balance: Balance, pixels: Line, wanted: Span, edit row: Estim
       } else {
         not_crop
       }
+    }
+
+    store_lanes(edit needed, column, needs)
+  }
+}
+
+// Makes all the land that's wanted a crop, with the need of one that's at least this green.
+simd fn find_expected_needs(
+  balance: Balance,
+  pixels: Line,
+  wanted: Span,
+  expected: F32,
+  edit row: Estimates,
+) {
+  claim identical(row.used, old row.used)
+
+  simd512.enable()
+  simd.enable_gathers()
+  used = row.used[..]
+  edit needed = row.needed[..]
+  for column in wanted.start..wanted.end by group_size {
+    group = pixels.group(column)
+    depths = lanes_at(used, column)
+    count = i32(wanted.end - column)
+    var needs = lanes_at(needed, column)
+    for k in 0..group_size {
+      pixel = group.pixel(k)
+      need = balance.need(Pixel { ..pixel, greenness: at_least(pixel.greenness, expected) })
+      needs[k] = if (i32(k) < count) & (depths[k] < open_water) { need } else { needs[k] }
     }
 
     store_lanes(edit needed, column, needs)
@@ -294,6 +325,37 @@ pub fn Estimator.estimate(edit self, pixels: Line, edit map: [u8]) {
   }
 }
 
+// The part of the last row's span that's from `start` up to `end`, if there is any.
+fn Estimator.span_within(self, start: Size, end: Size) -> Span? {
+  (first, last) = (max(start, @span.start), min(end, @span.end))
+  if first < last { Span { start: first, end: last } } else { none }
+}
+
+// Finds the needs of the districts' and the fields' pixels in the row that was estimated last,
+// which is `pixels`. The tallies rely on them.
+pub fn Estimator.find_needs(
+  edit self,
+  pixels: Line,
+  district_runs: [Run],
+  field_runs: [Run],
+  all: [Field],
+) {
+  // No estimate of use depends on the list.
+  claim identical((@row.used, @span, @balance), old (@row.used, @span, @balance))
+
+  start = min(district_runs.first()?.start else @columns, field_runs.first()?.start else @columns)
+  end = max(district_runs.last()?.end else 0, field_runs.last()?.end else 0)
+  find_seen_needs(@balance, pixels, @span_within(start, end) else return, edit @row)
+  for run in field_runs {
+    wanted = @span_within(run.start, run.end) else continue
+    match all[run.zone].planting {
+      :as_seen => {}
+      :expected(greenness) => find_expected_needs(@balance, pixels, wanted, greenness, edit @row)
+      :not_irrigated => @row.needed[wanted.start..wanted.end].fill(not_crop)
+    }
+  }
+}
+
 pub inline fn Estimator.used_at(self, column: Int) -> Micrometers {
   if not (@span.start <= column < @span.end) { return energy.unseen }
   u16(@row.used[column].to_int(0, Int(energy.unseen)) else panic("a use is whole micrometers"))
@@ -357,7 +419,7 @@ fn Estimator.tally(self, start: Size, end: Size) -> Tally {
 }
 
 // Adds each run of the row that was estimated last, which is `pixels`, to its district's tally.
-pub fn Estimator.add_tallies(edit self, pixels: Line, runs: [Run], edit tallies: [Tally]) {
+pub fn Estimator.add_tallies(self, pixels: Line, runs: [Run], edit tallies: [Tally]) {
   // No pixel is counted in two districts.
   proved require zones.are_apart(runs)
 
@@ -392,9 +454,6 @@ pub fn Estimator.add_tallies(edit self, pixels: Line, runs: [Run], edit tallies:
     }
   }
 
-  start = max(runs.first()?.start else return, @span.start)
-  end = min(runs[runs.size - 1].end, @span.end)
-  if start < end { find_needs(@balance, pixels, Span { start, end }, edit @row) }
   for at, run in runs {
     invariant every district, tally in tallies {
       every measure: Measure {

@@ -1,6 +1,6 @@
 import random
+import ./fields { Planting }
 import ./samples { cloud, dry_soil, gap, lake, summer, watered_crop }
-import ./surface { Pixel }
 
 // The plain version settles the air over every pixel.
 fn plain_used(balance: Balance, pixels: [Pixel]) -> List<Micrometers> {
@@ -52,7 +52,9 @@ fn Estimator.check(edit self, edit into: Line, pixels: [Pixel], cut: Size) {
   for (start, end) in [(cut, pixels.size), (0, cut), (0, pixels.size)] {
     if start == end { continue }
     var tallies = [Tally {}]
-    @add_tallies(into, [Run { start, end, zone: 0 }], edit tallies)
+    runs = [Run { start, end, zone: 0 }]
+    @find_needs(into, runs, [], [])
+    @add_tallies(into, runs, edit tallies)
     expect tallies[0] == plain_tally(used[start..end], needed[start..end])
   }
 }
@@ -83,6 +85,58 @@ test "rows come out exactly as if the air were settled over every pixel, in any 
 }
 
 fn summer_balance() -> Balance { Balance.calibrate(summer(), watered_crop, dry_soil) }
+
+fn planted_need(balance: Balance, pixel: Pixel, planting: Planting) -> Micrometers {
+  match planting {
+    :as_seen => plain_needed(balance, pixel)
+    :expected(greenness) if pixel.is_land(balance.air_temperature) => {
+      greener = Pixel { ..pixel, greenness: max(pixel.greenness, greenness) }
+      u16(balance.need(greener).to_int() else panic("a need is a number"))
+    }
+    :expected(_) | :not_irrigated => energy.not_crop
+  }
+}
+
+test "a field's planting sets the needs of its own pixels, and of no others" (seed: u64) {
+  var rng = random.new(seed)
+  (balance, width) = (summer_balance(), 1 + rng.below(300))
+  var estimator = Estimator.new(balance, width), into = Line.new(width)
+  var map = List.filled(map_room(width), u8(0))
+  for _ in 0..2 {
+    var pixels = List.filled_by(width, _ => {
+      land = samples.draw_pixel(edit rng, 298.0, 330.0)
+      if rng.below(10) > 0 { land } else { [cloud, lake, gap][rng.below(3)] }
+    })
+
+    pixels[..rng.below(width) / 2].fill(gap)
+    pixels[width - rng.below(width) / 2..].fill(gap)
+
+    var all = List<Field>(), runs = List<Run>(), start = rng.below(20)
+    var plantings = List.filled(width, Planting.as_seen)
+    while start < width {
+      end = min(start + 1 + rng.below(40), width)
+      expected = Planting.expected(F32(0.3 + 0.7 * rng.float()))
+      planting = [expected, :as_seen, :not_irrigated][rng.below(3)]
+      plantings[start..end].fill(planting)
+      runs.push(Run { start, end, zone: all.size })
+      all.push(Field { name: "", planting })
+      start = end + rng.below(2) * rng.below(20)
+    }
+
+    cut = rng.below(width)
+    district = Run { start: cut, end: cut + 1 + rng.below(width - cut), zone: 0 }
+    samples.fill_line(edit into, pixels)
+    estimator.estimate(into, edit map)
+    estimator.find_needs(into, [district], runs, all)
+
+    used = plain_used(balance, pixels)
+    needed = List.filled_by(width, at => planted_need(balance, pixels[at], plantings[at]))
+    for run in runs + [district] {
+      expect estimator.tally(run.start, run.end)
+        == plain_tally(used[run.start..run.end], needed[run.start..run.end])
+    }
+  }
+}
 
 test "a long row is exact too, and few of its pixels need their air settled" {
   var rng = random.new(1)

@@ -949,3 +949,21 @@ test "a list that's unreadable, wrong or elsewhere is named, even if the scene w
     expect_bad_list(elsewhere)
   })
 }
+
+test "a withered district is short if a crop was expected, and one that's drying off isn't"
+    with scenarios {
+  with_valley(() => {
+    write_fields([
+      (`"name": "Withered", "expected_greenness": 0.8`, 2000, 0, 3000, 1200),
+      (`"name": "Ripe", "irrigated": false`, 1000, 0, 2000, 1200),
+    ])
+    expect run_fields().stdout.contains("can't compare\nMain")
+    expect csv_row("Lower")[5..] == ["0.0", "6377", "0", "", "no crop"]
+    expect csv_row("Fallow")[8..] == ["100.0", "short"]
+
+    // It lacks all that a watered crop as pale as its soil would use, on 117 hectares.
+    model = plain.Model.new(samples.summer(), watered_crop, dry_soil)
+    short = csv_row("Fallow")[7].to_float() else panic("a volume is a number")
+    expect (short / 1170.0).is_near(model.needed(Pixel { ..dry_soil, greenness: 0.8 }), 0.01)
+  })
+}

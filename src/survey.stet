@@ -182,11 +182,13 @@ fn Worker.estimate(edit self, input: Scene, plan: Plan, rows: Rows, map: Draft, 
   row_bytes = input.frame.columns * grid.bytes_per_pixel
   var painter = Painter.new(input.frame, rows)
   @backlog.at = rows.start * row_bytes
+  field_runs = plan.layout.field_zones.runs(rows)
   for index, runs in zones.runs(rows) {
     row = rows.start + index
     @reader.read_again(input, row, plan.spans[row], edit @pixels)
     @estimator.estimate(@pixels, edit @backlog.bytes[@backlog.size..])
     painter.add_row(row, runs, zones, column => @estimator.used_at(column))
+    @estimator.find_needs(@pixels, runs, field_runs[index], plan.layout.fields)
     @estimator.add_tallies(@pixels, runs, edit @tallies)
 
     @backlog.size += row_bytes
