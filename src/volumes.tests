@@ -22,3 +22,22 @@ test "a part is never rounded up ahead of one with a larger remainder" (amounts:
     }
   }
 }
+
+test "a total that was rounded either way is shared by the exact remainders" {
+  exact: List<Volume> = [i128(cubic_meter) * 22 / 5, i128(cubic_meter) * 2 / 5 + 1, cubic_meter]
+  expect share(5, exact).parts == [4, 0, 1]
+  expect share(6, exact).parts == [4, 1, 1]
+}
+
+test "what's left of a total goes to the largest remainders, and then to the earlier" (
+  amounts: List<u8>,
+  rounds_up: Bool,
+) {
+  // They're in eighths of a cubic meter, so that many tie.
+  eighths = amounts.map(amount => Int(amount))
+  total = if rounds_up { eighths.sum().ceil_div(8) } else { eighths.sum() / 8 }
+  var expected = eighths.map(part => part / 8)
+  order = List.filled_by(eighths.size, at => at).sorted_by(at => -(eighths[at] % 8))
+  for at in order[..total - expected.sum()] { expected[at] += 1 }
+  expect share(total, eighths.map(part => i128(part) * (cubic_meter / 8))).parts == expected
+}
