@@ -388,7 +388,7 @@ proof fn with_margins(estimator: Estimator, measure: Measure, start: Int, end: I
   if start < end { with_margins(estimator, measure, start, end - 1) }
 }
 
-fn Estimator.tally(self, start: Size, end: Size) -> Tally {
+pub fn Estimator.tally(self, start: Size, end: Size) -> Tally {
   proved require start <= end
   claim every measure: Measure { result.of(measure) == @sum_of(measure, start, end) }
 

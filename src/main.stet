@@ -35,7 +35,7 @@ fn publish(input: Scene, plan: Plan, balance: Balance, out: Path, preface: Str) 
   // The ledger is of the tallies that came with the map, and the tables are of that ledger.
   claim before Ledger.of(all, summed, beyond, frame) {
     identical((all, beyond, frame), (plan.layout.districts, plan.layout.zones.beyond, input.frame))
-      and any survey.estimate(_, _, _, _, _) returned estimated { summed == estimated }
+      and any survey.estimate(_, _, _, _, _) returned estimated { summed == estimated.districts }
   }
 
   claim if succeeds {
@@ -65,7 +65,7 @@ fn publish(input: Scene, plan: Plan, balance: Balance, out: Path, preface: Str) 
   io.save("{out}/water_use.hdr", input.frame.header_text())
   io.save_with("{out}/water_use.png", add => picture.write(sketch, input.frame, add))
 
-  book = Ledger.of(plan.layout.districts, tallies, plan.layout.zones.beyond, input.frame)
+  book = Ledger.of(plan.layout.districts, tallies.districts, plan.layout.zones.beyond, input.frame)
   io.save(csv_path(out), report.district_csv(book, input.frame))
   io.with_stdout(add => {
     add("{preface}\n{report.district_table(book, input.frame)}\n{report.canal_table(book)}")

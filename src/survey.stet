@@ -7,6 +7,7 @@ import ./estimator { Estimator, map_room }
 import ./grid { Rows }
 import ./layout { Layout, bands }
 import ./line { Line, Span }
+import ./parts { PartTallies }
 import ./picture { Painter }
 import ./references { Candidates, Extremes, Finder }
 import ./scene { Reader, Scene }
@@ -161,6 +162,7 @@ type Worker {
   estimator: Estimator,
   backlog: Backlog,
   tallies: List<Tally>,
+  part_tallies: PartTallies = Map(),
 }
 
 fn Worker.new(input: Scene, balance: Balance, district_count: Size) -> Worker {
@@ -190,6 +192,7 @@ fn Worker.estimate(edit self, input: Scene, plan: Plan, rows: Rows, map: Draft, 
     painter.add_row(row, runs, zones, column => @estimator.used_at(column))
     @estimator.find_needs(@pixels, runs, field_runs[index], plan.layout.fields)
     @estimator.add_tallies(@pixels, runs, edit @tallies)
+    parts.add_row(edit @part_tallies, @estimator, field_runs[index], runs)
 
     @backlog.size += row_bytes
     aligned = max(@backlog.size - (@backlog.at + @backlog.size) % write_bytes, 0)
@@ -217,15 +220,27 @@ fn combined(workers: [Worker], district_count: Size) -> List<Tally> {
   })
 }
 
-// The second pass writes the map's .flt file and the picture's sketch, and returns a tally for each
-// district.
+fn combined_parts(workers: [Worker]) -> PartTallies {
+  var sums = PartTallies()
+  for worker in workers {
+    for part, more in worker.part_tallies { parts.add(edit sums, part, more) }
+  }
+
+  sums
+}
+
+// A tally for each district, and for each part of a field. The order of the parts depends on how
+// the cores shared the work.
+pub data Tallies { districts: List<Tally>, parts: PartTallies }
+
+// The second pass writes the map's .flt file and the picture's sketch.
 pub fn estimate(
   input: Scene,
   plan: Plan,
   balance: Balance,
   map: Draft,
   sketch: io.File,
-) -> List<Tally> {
+) -> Tallies {
   claim before Estimator.new(used_balance, _) { identical(used_balance, balance) }
 
   district_count = plan.layout.districts.size
@@ -237,5 +252,5 @@ pub fn estimate(
   )
 
   input.check_unchanged()
-  combined(workers, district_count)
+  Tallies { districts: combined(workers, district_count), parts: combined_parts(workers) }
 }
