@@ -18,12 +18,15 @@ const uneven_from: Percent = 10.0
 // A district is judged only if this much of its land was seen.
 const min_seen: Percent = 50.0
 
+// Only a field can have the last two.
 pub table Status | label: Str        | is_ranked: Bool {
   short          | "short"           | true
   adequate       | "adequate"        | true
   no_need        | "no need"         | false
   no_crop        | "no crop"         | false
   hidden         | "too little seen" | false
+  too_small      | "too small"       | false
+  not_irrigated  | "not irrigated"   | false
 }
 
 // `seen` is the land that was seen, as a share of the district's pixels that aren't open water.
@@ -65,7 +68,7 @@ fn percent(share: F64) -> Percent {
 pub fn shortfall_percent(tally: Tally) -> Percent? { tally.shortfall().map(percent) }
 
 // `beyond` is the district's pixels that the scene doesn't reach, which aren't in its tally.
-fn seen_share(tally: Tally, beyond: F64) -> Percent {
+pub fn seen_share(tally: Tally, beyond: F64) -> Percent {
   // A district whose land is mostly unseen isn't taken for one that's half seen, nor the other way
   // round, however much open water it has.
   spec seen = F64(tally.land)
@@ -78,6 +81,12 @@ fn seen_share(tally: Tally, beyond: F64) -> Percent {
   if tally.pixels == 0 { return 0.0 }
   not_water = F64(tally.land + tally.unseen) + beyond
   if not_water == 0.0 { 100.0 } else { percent(F64(tally.land) / not_water) }
+}
+
+pub fn status_of(tally: Tally, seen: Percent) -> Status {
+  if seen < min_seen { return :hidden }
+  shortfall = shortfall_percent(tally) else return if tally.crop == 0 { :no_crop } else { :no_need }
+  if shortfall >= short_from { :short } else { :adequate }
 }
 
 pub fn Account.status(self) -> Status {
@@ -94,16 +103,13 @@ pub fn Account.status(self) -> Status {
   claim if result.is_ranked { @seen >= 50.0 }
   claim if result is :no_crop { @tally.crop == 0 }
 
-  if @seen < min_seen { return :hidden }
-  shortfall = shortfall_percent(@tally)
-    else return if @tally.crop == 0 { :no_crop } else { :no_need }
-  if shortfall >= short_from { :short } else { :adequate }
+  status_of(@tally, @seen)
 }
 
 // The largest share comes first, and then the largest volume. Those that aren't ranked come last.
-fn Account.rank_key(self) -> (Bool, F64, Int) {
-  if @status().is_ranked and @tally.shortfall() is some(share) {
-    (false, -share, -@tally.short)
+pub fn rank_key(status: Status, tally: Tally) -> (Bool, F64, Int) {
+  if status.is_ranked and tally.shortfall() is some(share) {
+    (false, -share, -tally.short)
   } else {
     (true, 0.0, 0)
   }
@@ -156,7 +162,7 @@ pub fn Ledger.of(all: [District], tallies: [Tally], beyond: [F64], frame: Frame)
   claim is_permutation(result.accounts, accounts_of(all, tallies, beyond, frame))
 
   var accounts = accounts_of(all, tallies, beyond, frame)
-  accounts.sort_by(account => account.rank_key())
+  accounts.sort_by(account => rank_key(account.status(), account.tally))
   used = volumes.round_together(accounts.map(account => account.used))
   short = volumes.round_together(accounts.map(account => account.short))
   Ledger { accounts, used, short }
