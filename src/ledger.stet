@@ -30,7 +30,9 @@ pub table Status | label: Str        | is_ranked: Bool {
 }
 
 // `seen` is the land that was seen, as a share of the district's pixels that aren't open water.
+// `position` is the district's in its file.
 pub data Account {
+  position: Size,
   name: Text,
   canal: Text,
   reach: Reach,
@@ -132,6 +134,7 @@ fn accounts_of(all: [District], tallies: [Tally], beyond: [F64], frame: Frame) -
   claim result.size == all.size
   claim every i, account in result {
     (account.name, account.canal, account.reach) == (all[i].name, all[i].canal, all[i].reach)
+      and account.position == i
       and account.tally == tallies[i]
       and account.seen == seen_share(tallies[i], beyond[i])
       and account.used == liters(tallies[i].used, frame)
@@ -142,6 +145,7 @@ fn accounts_of(all: [District], tallies: [Tally], beyond: [F64], frame: Frame) -
   for index, district in all {
     tally = tallies[index]
     accounts.push(Account {
+      position: index,
       name: district.name,
       canal: district.canal,
       reach: district.reach,

@@ -41,6 +41,20 @@ pub fn Tally.plus(self, other: Tally) -> Tally {
   }
 }
 
+pub fn Tally.minus(self, other: Tally) -> Tally {
+  claim every measure: Measure { result.of(measure) == @of(measure) - other.of(measure) }
+
+  Tally {
+    pixels: @pixels - other.pixels,
+    land: @land - other.land,
+    unseen: @unseen - other.unseen,
+    crop: @crop - other.crop,
+    used: @used - other.used,
+    needed: @needed - other.needed,
+    short: @short - other.short,
+  }
+}
+
 // The shortfall as a share of the need, or none if nothing is needed.
 pub fn Tally.shortfall(self) -> F64? {
   if @needed > 0 { F64(@short) / F64(@needed) } else { none }
