@@ -2,13 +2,19 @@
 import cli
 import file_changes
 import io
+import ./billing
 import ./draft
 import ./energy { Balance }
+import ./field_report
+import ./grid { Frame }
+import ./layout { Layout }
 import ./ledger { Ledger }
+import ./parts { PartTallies }
 import ./picture
 import ./references
 import ./report
 import ./scene { Scene }
+import ./standings
 import ./survey { Plan }
 
 // Estimates the water that each field used in a day, and finds canal districts that are going
@@ -25,6 +31,14 @@ Options is cli.Cli { scene as "SCENE", out as "OUT", fields as "--fields FILE" }
 type Failure = refused(Text) | write_failed(Text)
 
 fn csv_path(out: Path) -> Path { "{out}/districts.csv" }
+
+fn field_csv_path(out: Path) -> Path { "{out}/field_use.csv" }
+
+fn save_fields(areas: Layout, tallies: PartTallies, book: Ledger, frame: Frame, out: Path) {
+  ranking = standings.rank(areas.fields, tallies, areas.field_zones.beyond)
+  rows = billing.rows(book, ranking, tallies, frame)
+  io.save(field_csv_path(out), field_report.use_csv(rows, book, areas.fields, ranking, frame))
+}
 
 // Saves the results, and then prints `preface` and the tables.
 fn publish(input: Scene, plan: Plan, balance: Balance, out: Path, preface: Str) {
@@ -52,7 +66,9 @@ fn publish(input: Scene, plan: Plan, balance: Balance, out: Path, preface: Str) 
   _lock = io.lock("{out}/")
 
   // If this run fails partway, no file of an earlier one is left to pass for its own.
-  for name in ["districts.csv", "water_use.png", "water_use.hdr"] { io.remove("{out}/{name}") }
+  for name in ["field_use.csv", "districts.csv", "water_use.png", "water_use.hdr"] {
+    io.remove("{out}/{name}")
+  }
 
   sketch = file_changes.create_unnamed(out)
   tallies = draft.save(
@@ -67,6 +83,10 @@ fn publish(input: Scene, plan: Plan, balance: Balance, out: Path, preface: Str) 
 
   book = Ledger.of(plan.layout.districts, tallies.districts, plan.layout.zones.beyond, input.frame)
   io.save(csv_path(out), report.district_csv(book, input.frame))
+  if not plan.layout.fields.is_empty() {
+    save_fields(plan.layout, tallies.parts, book, input.frame, out)
+  }
+
   io.with_stdout(add => {
     add("{preface}\n{report.district_table(book, input.frame)}\n{report.canal_table(book)}")
   })

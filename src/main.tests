@@ -265,8 +265,10 @@ test "output that can't be written has its own exit code" with scenarios {
 test "a run that can't save its map leaves no earlier results beside it" with scenarios {
   with_valley(() => {
     write_file("out/districts.csv", "yesterday's")
+    write_file("out/field_use.csv", "yesterday's")
     write_file("out/water_use.flt/in the way", "")
     expect run_scene().exit_code == 3
+    expect read_file("out/field_use.csv") is none
     expect read_file("out/districts.csv") is none
   })
 }
@@ -965,5 +967,95 @@ test "a withered district is short if a crop was expected, and one that's drying
     model = plain.Model.new(samples.summer(), watered_crop, dry_soil)
     short = csv_row("Fallow")[7].to_float() else panic("a volume is a number")
     expect (short / 1170.0).is_near(model.needed(Pixel { ..dry_soil, greenness: 0.8 }), 0.01)
+  })
+}
+
+// Saves a plot whose four northern rows are mostly dry soil, and whose other rows are the districts
+// Upper and Lower. A digit stands for one of `others`, after the two references.
+fn write_farm(others: [Pixel], bands: [(Str, Int)]) {
+  references = [
+    pixel_of(325.49948, 0.15637255, 0.28028014),
+    pixel_of(299.49948, 0.85000247, 0.19000153),
+  ]
+  write_plot(references + others, bands)
+  write_file("scene/districts.geojson", collection([
+    feature_of("Upper", [[(0, 0), (100, 0), (100, 160), (0, 160)]], "head"),
+    feature_of("Lower", [[(100, 0), (200, 0), (200, 160), (100, 160)]], "tail"),
+  ]))
+}
+
+fn write_scattered_fields() {
+  write_farm(
+    [
+      pixel_of(303.45215, 0.8058382, 0.19995068),
+      pixel_of(313.14786, 0.6552715, 0.19995068),
+      pixel_of(305.14786, 0.7919902, 0.19995068),
+      pixel_of(311.3506, 0.694334, 0.19995068),
+      pixel_of(307.24942, 0.75917244, 0.19995068),
+    ],
+    [
+      ("00000000000000000000", 2),
+      ("00000000000000222200", 2),
+      ("11111111113333222233", 1),
+      ("11111111113333333333", 5),
+      ("44444444555555333333", 4),
+      ("44444444666633333333", 4),
+      ("44444444443333333333", 2),
+    ],
+  )
+  write_fields([
+    (`"name": "Across"`, 80, 60, 140, 100),
+    (`"name": "Halves"`, 80, 20, 120, 60),
+    (`"name": "Well"`, 140, 150, 180, 180),
+    (`"name": "Edge"`, 180, 80, 240, 120),
+    (`"name": "Under"`, 90, 70, 130, 90),
+    (`"name": "Garden"`, 20, 30, 50, 40),
+    (`"name": "Square"`, 20, 0, 40, 20),
+    (`"name": "Far"`, 400, 160, 440, 200),
+    (`"name": "Verge"`, 0, 180, 30, 200),
+  ])
+}
+
+test "field_use.csv has each district's fields and its rest, and then what's in no district"
+    with scenarios {
+  expected = """
+    district,canal,field,area_ha,used_m3,short_m3,rank,seen_percent,used_mm,short_percent,status
+    Lower,Main,Across,0.16,8,2,1,100.0,5.0,18.2,short
+    Lower,Main,Halves,0.08,5,1,2,100.0,5.8,10.2,short
+    Lower,Main,Well,0.04,2,0,4,100.0,6.4,4.3,adequate
+    Lower,Main,Edge,0.08,4,1,,33.3,4.6,,too little seen
+    Lower,Main,,1.24,57,16,,,,,
+    Upper,Main,Across,0.08,4,1,1,100.0,5.0,18.2,short
+    Upper,Main,Halves,0.08,5,0,2,100.0,5.8,10.2,short
+    Upper,Main,Square,0.04,2,0,3,100.0,6.2,7.1,adequate
+    Upper,Main,Garden,0.03,2,0,,100.0,6.2,,too small
+    Upper,Main,,1.37,89,4,,,,,
+    ,,Well,0.08,5,0,4,100.0,6.4,4.3,adequate
+    ,,Under,0.00,0,0,,0.0,,,too small
+    ,,Far,0.00,0,0,,0.0,,,too little seen
+    ,,Verge,0.06,0,0,,100.0,0.0,,no crop
+
+    """
+  with_valley(() => {
+    write_scattered_fields()
+    expect run_fields().exit_code == 0
+    expect read_file("out/field_use.csv") == expected
+  })
+}
+
+test "a run without a list removes an earlier field_use.csv, unless it's refused" with scenarios {
+  with_valley(() => {
+    write_file("out/field_use.csv", "yesterday's")
+    write_grids(frame, (_, _) => cloud)
+    expect run_scene().exit_code == 1 and read_file("out/field_use.csv") == "yesterday's"
+    write_grids(frame, valley)
+    expect run_scene().exit_code == 0 and read_file("out/field_use.csv") is none
+  })
+}
+
+test "runs with and without a list act as if one ran after the other" with scenarios {
+  with_valley(() => {
+    write_fields([(`"name": "Ripe", "irrigated": false`, 1000, 0, 2000, 1200)])
+    check_concurrent("scene out --fields fields.geojson", "scene out")
   })
 }

@@ -2,10 +2,11 @@
 import csv
 import unicode
 import ./grid { Frame }
-import ./ledger { Account, Ledger, Percent }
+import ./ledger { Account, Ledger, Percent, Status }
 import ./pool { Pool }
 import ./references { References }
 import ./surface { Census }
+import ./tally { Tally }
 
 pub fn census_line(census: Census) -> Text {
   "Pixels: {census.land.with_commas()} land, {census.water.with_commas()} open water, "
@@ -29,13 +30,9 @@ fn percent_cell(percent: Percent?) -> Text {
   if percent is some(known) { "{known}" } else { "" }
 }
 
-// A district that isn't ranked shows no percentage, which would only be that of a corner of it.
-fn shortfall_cell(account: Account) -> Text {
-  if account.status().is_ranked {
-    percent_cell(ledger.shortfall_percent(account.tally))
-  } else {
-    ""
-  }
+// What isn't ranked shows no percentage, which would only be that of a corner of it.
+pub fn shortfall_cell(status: Status, tally: Tally) -> Text {
+  if status.is_ranked { percent_cell(ledger.shortfall_percent(tally)) } else { "" }
 }
 
 spec fn is_row_of(row: [Text], account: Account, used: [u8], short: [u8]) -> Bool {
@@ -64,7 +61,7 @@ fn district_rows(book: Ledger, frame: Frame, whole: fn(Int) -> Text) -> List<Lis
       (F64(account.tally.crop) * frame.cell_area() / 10_000.0).to_fixed(1),
       whole(book.used.parts[index]),
       whole(book.short.parts[index]),
-      shortfall_cell(account),
+      shortfall_cell(status, account.tally),
       status.label,
     ])
   }

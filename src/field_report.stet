@@ -1,0 +1,71 @@
+// What the user reads about fields.
+import csv
+import ./billing { Row }
+import ./fields { Field }
+import ./grid { Frame }
+import ./ledger { Ledger }
+import ./report
+import ./standings { Standing }
+import ./tally { Tally }
+
+type Millimeters = Decimal(1)
+
+// The mean over the land that was seen.
+fn depth_cell(tally: Tally) -> Text {
+  if tally.land == 0 { return "" }
+  "{Millimeters.units((tally.used + 50 * tally.land) / (100 * tally.land))}"
+}
+
+// What's shown of a whole field. The rest of a district has it all blank.
+data FieldCells {
+  name: Text = "",
+  rank: Text = "",
+  seen: Text = "",
+  depth: Text = "",
+  shortfall: Text = "",
+  status: Text = "",
+}
+
+fn field_cells(all: [Field], ranking: [Standing], place: Size) -> FieldCells {
+  standing = ranking[place]
+  FieldCells {
+    name: all[standing.field].name,
+    rank: if standing.status.is_ranked { "{place + 1}" } else { "" },
+    seen: "{standing.seen}",
+    depth: depth_cell(standing.tally),
+    shortfall: report.shortfall_cell(standing.status, standing.tally),
+    status: standing.status.label,
+  }
+}
+
+const csv_header = "district,canal,field,area_ha,used_m3,short_m3,"
+  + "rank,seen_percent,used_mm,short_percent,status"
+
+fn csv_cells(
+  row: Row,
+  book: Ledger,
+  all: [Field],
+  ranking: [Standing],
+  frame: Frame,
+) -> List<Text> {
+  field = if row.field is some(place) { field_cells(all, ranking, place) } else { FieldCells {} }
+  [
+    if row.district is some(district) { book.accounts[district].name } else { "" },
+    if row.district is some(district) { book.accounts[district].canal } else { "" },
+    field.name,
+    (F64(row.tally.pixels) * frame.cell_area() / 10_000.0).to_fixed(2),
+    "{row.used}",
+    "{row.short}",
+    field.rank,
+    field.seen,
+    field.depth,
+    field.shortfall,
+    field.status,
+  ]
+}
+
+pub fn use_csv(rows: [Row], book: Ledger, all: [Field], ranking: [Standing], frame: Frame) -> Text {
+  var writer = csv.Writer.for_people(',', line_ending: :lf)
+  for row in rows { writer.write_row(csv_cells(row, book, all, ranking, frame)) }
+  "{csv_header}\n{writer.take_text()}"
+}
