@@ -1,12 +1,17 @@
 // What the user reads about fields.
 import csv
+import unicode
 import ./billing { Row }
 import ./fields { Field }
 import ./grid { Frame }
+import ./layout { Layout }
 import ./ledger { Ledger }
 import ./report
 import ./standings { Standing }
 import ./tally { Tally }
+
+// The table shows only this many fields.
+const max_printed = 20
 
 type Millimeters = Decimal(1)
 
@@ -36,6 +41,39 @@ fn field_cells(all: [Field], ranking: [Standing], place: Size) -> FieldCells {
     shortfall: report.shortfall_cell(standing.status, standing.tally),
     status: standing.status.label,
   }
+}
+
+fn counts_line(ranking: [Standing]) -> Text {
+  ranked = ranking.count(standing => standing.status.is_ranked)
+  short = ranking.count(standing => standing.status is :short)
+  "Fields: {ranking.size.with_commas()} listed, {ranked.with_commas()} ranked, "
+    + "{short.with_commas()} short\n"
+}
+
+// The counts, and a table of the first fields. A field's volumes are the sums of its rows.
+pub fn summary(rows: [Row], areas: Layout, ranking: [Standing]) -> Text {
+  var lines: List<List<Text>> = [
+    ["Rank", "Field", "District", "Seen %", "Used mm", "Used m3", "Short m3", "Short %", "Status"],
+  ]
+  for place, standing in ranking.first_items(max_printed) {
+    field = field_cells(areas.fields, ranking, place)
+    own = rows.filter(row => row.field == place)
+    lines.push([
+      field.rank,
+      field.name,
+      if standing.district is some(district) { areas.districts[district].name } else { "" },
+      field.seen,
+      field.depth,
+      own.sum(row => row.used).with_commas(),
+      own.sum(row => row.short).with_commas(),
+      field.shortfall,
+      field.status,
+    ])
+  }
+
+  first_fields =
+    unicode.format_table(lines, [:right, :left, :left, :right, :right, :right, :right, :right])
+  "{counts_line(ranking)}\n{first_fields}"
 }
 
 const csv_header = "district,canal,field,area_ha,used_m3,short_m3,"

@@ -34,10 +34,21 @@ fn csv_path(out: Path) -> Path { "{out}/districts.csv" }
 
 fn field_csv_path(out: Path) -> Path { "{out}/field_use.csv" }
 
-fn save_fields(areas: Layout, tallies: PartTallies, book: Ledger, frame: Frame, out: Path) {
+// Saves field_use.csv, and returns what's to be printed after the canals.
+fn report_fields(
+  areas: Layout,
+  tallies: PartTallies,
+  book: Ledger,
+  frame: Frame,
+  out: Path,
+) -> Text {
+  claim if areas.fields.is_empty() { succeeds and result == "" and io.save never called }
+
+  if areas.fields.is_empty() { return "" }
   ranking = standings.rank(areas.fields, tallies, areas.field_zones.beyond)
   rows = billing.rows(book, ranking, tallies, frame)
   io.save(field_csv_path(out), field_report.use_csv(rows, book, areas.fields, ranking, frame))
+  "\n{field_report.summary(rows, areas, ranking)}"
 }
 
 // Saves the results, and then prints `preface` and the tables.
@@ -57,8 +68,11 @@ fn publish(input: Scene, plan: Plan, balance: Balance, out: Path, preface: Str) 
       (any io.save(path, bytes) returned _ {
         path == csv_path(out) and bytes == report.district_csv(made, input.frame)
       })
-        and io.printed()
-          == "{preface}\n{report.district_table(made, input.frame)}\n{report.canal_table(made)}"
+        and any report_fields(_, _, _, _, _) returned about_fields {
+          io.printed()
+            == "{preface}\n{report.district_table(made, input.frame)}\n{report.canal_table(made)}"
+              + about_fields
+        }
     }
   }
 
@@ -83,12 +97,10 @@ fn publish(input: Scene, plan: Plan, balance: Balance, out: Path, preface: Str) 
 
   book = Ledger.of(plan.layout.districts, tallies.districts, plan.layout.zones.beyond, input.frame)
   io.save(csv_path(out), report.district_csv(book, input.frame))
-  if not plan.layout.fields.is_empty() {
-    save_fields(plan.layout, tallies.parts, book, input.frame, out)
-  }
-
+  about_fields = report_fields(plan.layout, tallies.parts, book, input.frame, out)
   io.with_stdout(add => {
     add("{preface}\n{report.district_table(book, input.frame)}\n{report.canal_table(book)}")
+    add(about_fields)
   })
 }
 

@@ -1059,3 +1059,283 @@ test "runs with and without a list act as if one ran after the other" with scena
     check_concurrent("scene out --fields fields.geojson", "scene out")
   })
 }
+
+test "the fields are printed after the canals, and only if there is a list" with scenarios {
+  stdout = """
+    Pixels: 400 land, 0 open water, 0 cloud or shadow, 0 missing or out of range
+    Wet reference: 299.50 K, greenness 0.85, mean of 48 pixels, first at column 2, row 4
+    Dry reference: 325.50 K, greenness 0.16, mean of 32 pixels, first at column 2, row 2
+
+    Rank  District  Canal  Reach  Seen %  Crop ha  Used m3  Short m3  Short %  Status
+       1  Lower     Main   tail    100.0      1.3       71        11     14.0  short
+       2  Upper     Main   head    100.0      1.6      103         6      5.2  adequate
+          Region                                       174        17
+
+    Canal  Head short %  Tail short %  Gap  Verdict
+    Main            5.2          14.0  8.8  even
+
+    """
+  about_fields = """
+
+    Fields: 6 listed, 5 ranked, 3 short
+
+    Rank  Field  District  Seen %  Used mm  Used m3  Short m3  Short %  Status
+       1  B2     Lower      100.0      3.8       11         5     31.1  short
+       2  A2     Upper      100.0      4.6       14         6     28.0  short
+       3  B1     Lower      100.0      5.4       33         4     11.6  short
+       4  A1     Upper      100.0      7.0       42         0      0.0  adequate
+       5  A3     Upper      100.0      6.7       20         0      0.0  adequate
+          B3     Lower      100.0      1.1        3         0           no crop
+
+    """
+  with_valley(() => {
+    write_farm(
+      [
+        pixel_of(309.45215, 0.69189644, 0.19995068),
+        pixel_of(313.24942, 0.741209, 0.19995068),
+        pixel_of(301.0463, 0.8076152, 0.19995068),
+        pixel_of(315.45218, 0.6254902, 0.21999928),
+        pixel_of(323.24942, 0.18566942, 0.2595176),
+        pixel_of(301.0463, 0.8271465, 0.19995068),
+        pixel_of(305.55, 0.7710341, 0.19995068),
+      ],
+      [
+        ("00000000000000000000", 4),
+        ("11111111112222222222", 6),
+        ("33333444445555566666", 6),
+        ("77777777778888888888", 4),
+      ],
+    )
+    write_fields([
+      (`"name": "A1"`, 0, 100, 100, 160),
+      (`"name": "A2"`, 0, 40, 50, 100),
+      (`"name": "A3"`, 50, 40, 100, 100),
+      (`"name": "B1"`, 100, 100, 200, 160),
+      (`"name": "B2"`, 100, 40, 150, 100),
+      (`"name": "B3"`, 150, 40, 200, 100),
+    ])
+    expect run_fields() == CommandResult { stdout: stdout + about_fields }
+    expect run_scene() == CommandResult { stdout }
+  })
+}
+
+test "an expected greenness shows up a withered or stunted field" with scenarios {
+  stdout = """
+    Pixels: 356 land, 4 open water, 40 cloud or shadow, 0 missing or out of range
+    Wet reference: 299.50 K, greenness 0.85, mean of 56 pixels, first at column 2, row 4
+    Dry reference: 325.50 K, greenness 0.16, mean of 28 pixels, first at column 2, row 2
+
+    Rank  District  Canal  Reach  Seen %  Crop ha  Used m3  Short m3  Short %  Status
+       1  Lower     Main   tail     74.4      0.8       12        33     80.6  short
+       2  Upper     Main   head    100.0      1.6       94         5      5.0  adequate
+          Region                                       106        38
+
+    Canal  Head short %  Tail short %   Gap  Verdict
+    Main            5.0          80.6  75.6  tail is worse off
+
+    Fields: 6 listed, 4 ranked, 2 short
+
+    Rank  Field     District  Seen %  Used mm  Used m3  Short m3  Short %  Status
+       1  Withered  Lower       86.8      1.1        7        29     80.6  short
+       2  Stunted   Upper      100.0      4.8       19         5     19.5  short
+       3  Lush      Upper      100.0      7.0       56         0      0.0  adequate
+       4  Young     Upper      100.0      4.8       19         0      0.0  adequate
+          Clouded   Lower       25.0      1.1        1         4           too little seen
+          Bare      Lower      100.0      1.1        4         0           no crop
+
+    """
+  with_valley(() => {
+    write_farm(
+      [
+        pixel_of(323.3506, 0.19080922, 0.2595176),
+        pixel_of(297.49948, -0.29999495, 0.04998767),
+        pixel_of(279.49948, 0.04998767, 0.65),
+        pixel_of(311.65, 0.37475199, 0.21999928),
+      ],
+      [
+        ("00000000000000000000", 4),
+        ("11111111112222222233", 2),
+        ("11111111112222222222", 4),
+        ("11111111114444422222", 2),
+        ("55555555554444422222", 6),
+        ("55555555552222222222", 2),
+      ],
+    )
+    write_fields([
+      (`"expected_greenness": 0.6, "name": "Lush"`, 0, 80, 100, 160),
+      (`"expected_greenness": 0.7, "name": "Stunted"`, 0, 0, 50, 80),
+      (`"name": "Young"`, 50, 0, 100, 80),
+      (`"expected_greenness": 0.7, "name": "Withered"`, 100, 80, 200, 160),
+      (`"expected_greenness": 0.7, "name": "Clouded"`, 100, 0, 150, 80),
+      (`"name": "Bare"`, 150, 0, 200, 80),
+    ])
+    expect run_fields() == CommandResult { stdout }
+  })
+}
+
+test "a field that isn't irrigated uses water, and needs none" with scenarios {
+  stdout = """
+    Pixels: 375 land, 0 open water, 25 cloud or shadow, 0 missing or out of range
+    Wet reference: 299.50 K, greenness 0.85, mean of 54 pixels, first at column 2, row 4
+    Dry reference: 325.50 K, greenness 0.16, mean of 32 pixels, first at column 2, row 2
+
+    Rank  District  Canal  Reach  Seen %  Crop ha  Used m3  Short m3  Short %  Status
+       1  Lower     Main   tail    100.0      0.6       70         1      3.0  adequate
+       2  Upper     Main   head     84.4      1.2       91         1      1.1  adequate
+          Region                                       161         2
+
+    Canal  Head short %  Tail short %  Gap  Verdict
+    Main            1.1           3.0  1.9  even
+
+    Fields: 4 listed, 2 ranked, 0 short
+
+    Rank  Field  District  Seen %  Used mm  Used m3  Short m3  Short %  Status
+       1  103    Lower      100.0      6.4       39         1      3.0  adequate
+       2  101    Upper      100.0      7.0       56         0      0.0  adequate
+          102    Lower      100.0      3.1       31         0           not irrigated
+          104    Upper       37.5      6.5        9         0           too little seen
+
+    """
+  with_valley(() => {
+    write_farm(
+      [
+        pixel_of(317.65, 0.6254902, 0.21999928),
+        pixel_of(279.49948, 0.04998767, 0.65),
+        pixel_of(303.14786, 0.80138385, 0.19995068),
+        pixel_of(303.24942, 0.7919902, 0.19995068),
+      ],
+      [
+        ("00000000000000000000", 4),
+        ("11111111112222222222", 8),
+        ("33333444442222222222", 2),
+        ("33333444445555555555", 3),
+        ("44444444445555555555", 3),
+      ],
+    )
+    write_fields([
+      (
+        `"irrigated": true, "expected_greenness": null, "owner": "co-op", "name": 101`,
+        0,
+        80,
+        100,
+        160,
+      ),
+      (`"irrigated": false, "expected_greenness": 0.8, "name": 102`, 100, 60, 200, 160),
+      (`"irrigated": null, "name": "103"`, 100, 0, 200, 60),
+      (`"irrigated": false, "name": 104`, 0, 0, 50, 80),
+    ])
+    expect run_fields() == CommandResult { stdout }
+  })
+}
+
+test "a field is judged whole, across districts and beyond them" with scenarios {
+  stdout = """
+    Pixels: 400 land, 0 open water, 0 cloud or shadow, 0 missing or out of range
+    Wet reference: 299.50 K, greenness 0.85, mean of 48 pixels, first at column 2, row 4
+    Dry reference: 325.50 K, greenness 0.16, mean of 24 pixels, first at column 2, row 2
+
+    Rank  District  Canal  Reach  Seen %  Crop ha  Used m3  Short m3  Short %  Status
+       1  Lower     Main   tail    100.0      1.6       76        20     20.4  short
+       2  Upper     Main   head    100.0      1.6      102         5      5.0  adequate
+          Region                                       178        25
+
+    Canal  Head short %  Tail short %   Gap  Verdict
+    Main            5.0          20.4  15.4  tail is worse off
+
+    Fields: 9 listed, 4 ranked, 2 short
+
+    Rank  Field   District  Seen %  Used mm  Used m3  Short m3  Short %  Status
+       1  Across  Lower      100.0      5.0       12         3     18.2  short
+       2  Halves  Upper      100.0      5.8       10         1     10.2  short
+       3  Square  Upper      100.0      6.2        2         0      7.1  adequate
+       4  Well    Lower      100.0      6.4        7         0      4.3  adequate
+          Edge    Lower       33.3      4.6        4         1           too little seen
+          Under                0.0                 0         0           too small
+          Garden  Upper      100.0      6.2        2         0           too small
+          Far                  0.0                 0         0           too little seen
+          Verge              100.0      0.0        0         0           no crop
+
+    """
+  with_valley(() => {
+    write_scattered_fields()
+    expect run_fields() == CommandResult { stdout }
+  })
+}
+
+test "only the first 20 fields are printed, and ties go by volume and then by the list"
+    with scenarios {
+  stdout = """
+    Pixels: 400 land, 0 open water, 0 cloud or shadow, 0 missing or out of range
+    Wet reference: 299.50 K, greenness 0.85, mean of 64 pixels, first at column 2, row 4
+    Dry reference: 325.50 K, greenness 0.16, mean of 36 pixels, first at column 2, row 2
+
+    Rank  District  Canal  Reach  Seen %  Crop ha  Used m3  Short m3  Short %  Status
+       1  Lower     Main   tail    100.0      1.6       91        12     11.6  short
+       2  Upper     Main   head    100.0      1.6       90        11     11.1  short
+          Region                                       181        23
+
+    Canal  Head short %  Tail short %  Gap  Verdict
+    Main           11.1          11.6  0.5  even
+
+    Fields: 24 listed, 24 ranked, 16 short
+
+    Rank  Field  District  Seen %  Used mm  Used m3  Short m3  Short %  Status
+       1  P21    Lower      100.0      4.0        4         2     31.8  short
+       2  P18    Lower      100.0      4.0        4         2     31.8  short
+       3  P15    Upper      100.0      4.0        4         2     31.8  short
+       4  P12    Upper      100.0      4.0        4         2     31.8  short
+       5  P9     Lower      100.0      4.0        4         2     31.8  short
+       6  P6     Lower      100.0      4.0        4         2     31.8  short
+       7  P3     Upper      100.0      4.0        4         2     31.8  short
+       8  P24    Upper      100.0      4.0        2         1     31.8  short
+       9  P23    Upper      100.0      5.4        5         1     14.2  short
+      10  P20    Upper      100.0      5.4        5         1     14.2  short
+      11  P17    Lower      100.0      5.4        5         1     14.2  short
+      12  P14    Lower      100.0      5.4        5         1     14.2  short
+      13  P11    Upper      100.0      5.4        5         1     14.2  short
+      14  P8     Upper      100.0      5.4        5         1     14.2  short
+      15  P5     Lower      100.0      5.4        5         1     14.2  short
+      16  P2     Lower      100.0      5.4        5         1     14.2  short
+      17  P22    Lower      100.0      6.5        7         0      3.4  adequate
+      18  P19    Upper      100.0      6.5        7         0      3.4  adequate
+      19  P16    Upper      100.0      6.5        7         0      3.4  adequate
+      20  P13    Lower      100.0      6.5        7         0      3.4  adequate
+
+    """
+  with_valley(() => {
+    write_farm(
+      [
+        pixel_of(315.45218, 0.6552715, 0.19995068),
+        pixel_of(309.45215, 0.725584, 0.19995068),
+        pixel_of(303.14786, 0.80147266, 0.19995068),
+      ],
+      [
+        ("00000000000000000000", 4),
+        ("11111111111111111111", 4),
+        ("22200333334444422222", 2),
+        ("33333444442222233333", 2),
+        ("44444222223333344444", 2),
+        ("22222333334444422222", 2),
+        ("33333444442222233333", 2),
+        ("44444222223333344444", 2),
+      ],
+    )
+    names = List.filled_by(24, at => "\"name\": \"P{24 - at}\"")
+    write_fields(List.filled_by(24, at => {
+      (west, south) = (50 * (at % 4), 100 - 20 * (at / 4))
+      (names[at][..], west, south, west + if at == 0 { 30 } else { 50 }, south + 20)
+    }))
+
+    expect run_fields() == CommandResult { stdout }
+  })
+}
+
+test "a field's name can't run in a spreadsheet, split a row or control the terminal"
+    with scenarios {
+  with_valley(() => {
+    write_fields([(`"name": "=1,1\u001b[2J"`, 1000, 0, 2000, 1200)])
+    result = run_fields()
+    expect result.exit_code == 0 and not result.stdout.contains("\u{1b}")
+    expect read_file("out/field_use.csv") is some(text) and text.contains(`,"'=1,1`)
+  })
+}
