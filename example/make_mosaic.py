@@ -2,7 +2,8 @@
 """Makes up a mosaic of four Landsat scenes to time fieldwater on: make_mosaic.py FOLDER [SIZE]
 
 About half of it is fields, and the rest bare ground, with lakes, clouds and slanted margins of
-NODATA. At the full SIZE of 15,600 pixels it takes 3 GB, and has about 4,000 districts.
+NODATA. At the full SIZE of 15,600 pixels it takes 3 GB, and has about 4,000 districts,
+and a list of 300,000 fields in fields.geojson.
 """
 import json
 import math
@@ -11,7 +12,7 @@ import sys
 from array import array
 from pathlib import Path
 
-from make_scene import CELL, SOUTH, WEATHER, WEST
+from make_scene import CELL, SOUTH, WEATHER, WEST, write_features
 
 NAMES = ["temperature", "greenness", "reflectance"]
 NOISE = [0.4, 0.015, 0.004]
@@ -99,6 +100,28 @@ def district(across, down, margin):
     }
 
 
+def listed_fields(size):
+    """Yields about half of the fields, in no order. They're surveyed roughly, so some overlap."""
+    rng, count = random.Random(2), size // FIELD - 2
+    for number in rng.sample(range(count**2), 300_000 * count**2 // 778**2):
+        left, bottom = (1 + number % count) * FIELD, (1 + number // count) * FIELD
+        side = FIELD if rng.random() < 0.99 else 2
+        ring = [
+            [
+                round(WEST + (left + u * side + rng.uniform(-1, 1)) * CELL, 2),
+                round(SOUTH + (bottom + v * side + rng.uniform(-1, 1)) * CELL, 2),
+            ]
+            for u, v in [(0, 0), (1, 0), (1, 1), (0, 1)]
+        ]
+        expected = {"expected_greenness": rng.randrange(30, 70) / 100}
+        planting = rng.choice([{}, expected, expected, {"irrigated": False}])
+        yield {
+            "type": "Feature",
+            "properties": {"name": number, **planting},
+            "geometry": {"type": "Polygon", "coordinates": [ring + ring[:1]]},
+        }
+
+
 def main(folder, size="15600"):
     folder, size = Path(folder), int(size)
     folder.mkdir(parents=True, exist_ok=True)
@@ -106,8 +129,8 @@ def main(folder, size="15600"):
     count = max(size * 7 // 8 // DISTRICT, 1)
     margin = (size - count * DISTRICT) / 2
     features = [district(across, down, margin) for down in range(count) for across in range(count)]
-    collection = {"type": "FeatureCollection", "features": features}
-    (folder / "districts.geojson").write_text(json.dumps(collection))
+    write_features(folder / "districts.geojson", features)
+    write_features(folder / "fields.geojson", list(listed_fields(size)))
     (folder / "weather.json").write_text(json.dumps(WEATHER, indent=2))
 
 

@@ -3,7 +3,8 @@
 
 Two canals run east across a desert. The North canal's water runs out toward its tail, and the
 South canal's doesn't. There's a reservoir, and a cloud with its shadow. TILES repeats the valley
-that many times in each direction, and 13 gives the size of a Landsat scene.
+that many times in each direction, and 13 gives the size of a Landsat scene. Its fields are listed
+in fields.geojson.
 """
 import json
 import math
@@ -108,6 +109,32 @@ def district(canal, reach, tile, tiles):
     }
 
 
+def listed_fields(canal, tile, tiles):
+    """Yields a feature for each field that's wholly in a canal's districts."""
+    west, north = WEST + tile % tiles * SIZE * CELL, SOUTH + (tile // tiles + 1) * SIZE * CELL
+    for left in range(REACH_COLUMNS["head"][0], REACH_COLUMNS["tail"][1], FIELD_WIDTH):
+        for top in range(0, SIZE, FIELD_HEIGHT):
+            right, bottom = left + FIELD_WIDTH, top + FIELD_HEIGHT
+            corners = [(left, top), (left, bottom), (right, bottom), (right, top), (left, top)]
+            if any(abs(row - canal_row(canal, column)) >= HALF_WIDTH for column, row in corners):
+                continue
+            across, down = left // FIELD_WIDTH, top // FIELD_HEIGHT
+            name = f"{canal[0]}-{across}-{down}" + (f"-{tile + 1}" if tiles > 1 else "")
+            cover, _ = field(canal, across, down)
+            # A healthy crop is a little greener than the least that's expected of it.
+            crop = {"expected_greenness": round(0.08 + 0.72 * cover, 2)}
+            ring = [[west + column * CELL, north - row * CELL] for column, row in corners]
+            yield {
+                "type": "Feature",
+                "properties": {"name": name, **(crop if cover else {"irrigated": False})},
+                "geometry": {"type": "Polygon", "coordinates": [ring]},
+            }
+
+
+def write_features(path, features):
+    path.write_text(json.dumps({"type": "FeatureCollection", "features": features}))
+
+
 def main(folder, tiles="1"):
     folder, tiles = Path(folder), int(tiles)
     folder.mkdir(parents=True, exist_ok=True)
@@ -118,8 +145,14 @@ def main(folder, tiles="1"):
         for canal in CANAL_ROWS
         for reach in REACH_COLUMNS
     ]
-    collection = {"type": "FeatureCollection", "features": features}
-    (folder / "districts.geojson").write_text(json.dumps(collection))
+    write_features(folder / "districts.geojson", features)
+    listed = [
+        feature
+        for tile in range(tiles * tiles)
+        for canal in CANAL_ROWS
+        for feature in listed_fields(canal, tile, tiles)
+    ]
+    write_features(folder / "fields.geojson", listed)
     (folder / "weather.json").write_text(json.dumps(WEATHER, indent=2))
 
 

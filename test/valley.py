@@ -10,6 +10,7 @@ import subprocess
 import sys
 import zlib
 from array import array
+from collections import Counter
 from pathlib import Path
 
 MAKE_SCENE = Path(__file__).resolve().parent.parent / "example" / "make_scene.py"
@@ -91,6 +92,42 @@ mirrored = subprocess.check_output([os.environ["PROGRAM"], "mirror", "mirror-out
 assert re.sub("at column.*", "", mirrored) == re.sub("at column.*", "", report), mirrored
 assert upside_down("mirror-out/water_use.flt") == depths.tobytes()
 
+
+def run_fields(name, field_list):
+    """Returns the report, and the districts' and the fields' rows, which have to add up."""
+    command = [os.environ["PROGRAM"], name, "listed-out", "--fields", field_list]
+    report = subprocess.check_output(command, text=True)
+    districts, fields = (
+        list(csv.DictReader(Path(f"listed-out/{file}.csv").read_text().splitlines()))
+        for file in ("districts", "field_use")
+    )
+    for column in "used_m3", "short_m3":
+        sums = Counter()
+        for row in fields:
+            sums[row["district"], row["canal"]] += int(row[column])
+        assert all(sums[row["district"], row["canal"]] == int(row[column]) for row in districts)
+    return report, districts, fields
+
+
+# The valley's list changes no district's status, since its crops are as green as was expected.
+listed_report, districts, fields = run_fields("one", "one/fields.geojson")
+assert [(row["district"], row["status"]) for row in districts] == [
+    (row["district"], row["status"]) for row in rows
+], listed_report
+assert {row["district"] for row in fields if row["rank"] and int(row["rank"]) <= 20} == {"N3"}
+
+# If the North tail withers to bare soil, it's only with the list that it's still ranked first.
+shutil.copytree("one", "withered")
+for name, soil in ("temperature", 324), ("greenness", 0.13), ("reflectance", 0.28):
+    grid = array("f", Path(f"one/{name}.flt").read_bytes())
+    for row in range(300):
+        grid[row * SIZE + 420 : (row + 1) * SIZE] = array("f", [soil]) * (SIZE - 420)
+    Path(f"withered/{name}.flt").write_bytes(grid.tobytes())
+unlisted = subprocess.check_output([os.environ["PROGRAM"], "withered", "withered-out"], text=True)
+assert re.search(r"N3 .* no crop$", unlisted, re.M), unlisted
+listed_report, districts, _ = run_fields("withered", "one/fields.geojson")
+assert (districts[0]["district"], districts[0]["status"]) == ("N3", "short"), listed_report
+
 # Nine million pixels take many bands, whose edges fall differently in each tile.
 # All the tiles have to come out the same.
 TILES = 5
@@ -106,6 +143,19 @@ for name in used:
     volumes = [int(row["used_m3"]) for row in rows if row["district"] == name]
     assert len(volumes) == TILES**2 and max(volumes) - min(volumes) <= 1, name
     assert abs(volumes[0] / used[name] - 1) < 0.01, name
+
+# They're also cut into 300,000 fields, which take up the whole of every district.
+features = []
+for number in range(300_000):
+    x, y = WEST + number % 600 * 5 * CELL, SOUTH + number // 600 * 6 * CELL
+    ring = [[x, y], [x + 5 * CELL, y], [x + 5 * CELL, y + 6 * CELL], [x, y + 6 * CELL]]
+    geometry = {"type": "Polygon", "coordinates": [ring]}
+    features.append({"properties": {"name": number}, "geometry": geometry})
+Path("small.geojson").write_text(json.dumps({"features": features}))
+listed_report, districts, fields = run_fields("many", "small.geojson")
+assert listed_report.startswith(large_report + "\nFields: 300,000 listed, ") and districts == rows
+assert {(row["area_ha"], row["used_m3"]) for row in fields if not row["field"]} == {("0.00", "0")}
+assert sum(round(100 * float(row["area_ha"])) for row in fields) == 9 * width * width
 
 assert picture_size("one-out/water_use.png") == (600, 600)
 assert picture_size("many-out/water_use.png") == (1500, 1500)
