@@ -193,6 +193,7 @@ def check_tables(scene, out, report, features, sums):
 
 
 def check(folder, out, report):
+    """Returns the plain version's model of the scene."""
     scene = Scene(folder)
     assert Path(f"{out}/water_use.flt").stat().st_size == 4 * scene.columns * scene.rows
     geojson = (scene.folder / "districts.geojson").read_text()
@@ -205,3 +206,4 @@ def check(folder, out, report):
         jobs = [[(row, stretches[row]) for row in band] for band in bands]
         sums = sum(pool.imap(partial(check_map, scene, out, model), jobs), Counter())
     check_tables(scene, out, report, features, sums)
+    return model

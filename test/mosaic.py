@@ -5,6 +5,7 @@ audit.py says whether the output is right. The digests only say whether a byte o
 you change an answer on purpose, change plain.py to match, and record the digests again once the
 audit passes.
 """
+import filecmp
 import hashlib
 import os
 import subprocess
@@ -13,6 +14,7 @@ from pathlib import Path
 
 sys.dont_write_bytecode = True
 import audit
+import audit_fields
 
 MAKE_MOSAIC = Path(__file__).resolve().parent.parent / "example" / "make_mosaic.py"
 OUTPUTS = ["water_use.flt", "water_use.hdr", "water_use.png", "districts.csv"]
@@ -34,5 +36,18 @@ for cores in ("1", "4"):
                 digest.update(piece)
     digests.append(digest.hexdigest())
 
-audit.check("mosaic", "out", report.decode())
+model = audit.check("mosaic", "out", report.decode())
 assert digests == [DIGESTS[size]] * 2, digests
+
+# The list changes neither the references nor the map, and its results don't depend on the cores.
+results = []
+for cores in ("1", "4"):
+    command = [os.environ["PROGRAM"], "mosaic", "listed", "--fields", "mosaic/fields.geojson"]
+    listed_report = subprocess.check_output(command, env={**os.environ, "STET_CORES": cores})
+    results.append((listed_report, Path("listed/field_use.csv").read_bytes()))
+    assert listed_report.splitlines()[:3] == report.splitlines()[:3]
+    for name in OUTPUTS[:3]:
+        assert filecmp.cmp(f"out/{name}", f"listed/{name}", shallow=False), name
+
+audit_fields.check("mosaic", "listed", listed_report.decode(), model)
+assert results[0] == results[1]
