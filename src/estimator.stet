@@ -343,6 +343,26 @@ pub fn Estimator.find_needs(
   // No estimate of use depends on the list.
   claim identical((@row.used, @span, @balance), old (@row.used, @span, @balance))
 
+  // Ground that wasn't seen neither needs water nor lacks it, whatever was expected, and counts as
+  // unseen.
+  proved require @holds(pixels)
+  claim every column in @span.start..@span.end {
+    if not pixels.pixel(column).is_seen(@balance.air_temperature) {
+      @share_at(:needed, column) == 0
+        and @share_at(:short, column) == 0
+        and @share_at(:unseen, column) == 1
+    }
+  }
+
+  // Only land counts as seen land, and open water isn't held against a district.
+  claim every column in @span.start..@span.end {
+    if not pixels.pixel(column).is_land(@balance.air_temperature) {
+      @share_at(:land, column) == 0
+        and @share_at(:unseen, column)
+          == Int(not pixels.pixel(column).is_seen(@balance.air_temperature))
+    }
+  }
+
   start = min(district_runs.first()?.start else @columns, field_runs.first()?.start else @columns)
   end = max(district_runs.last()?.end else 0, field_runs.last()?.end else 0)
   find_seen_needs(@balance, pixels, @span_within(start, end) else return, edit @row)
@@ -435,24 +455,8 @@ pub fn Estimator.add_tallies(self, pixels: Line, runs: [Run], edit tallies: [Tal
     }
   }
 
-  // Ground that wasn't seen neither needs water nor lacks it, and counts as unseen.
+  // The row has its codes, so `find_needs`'s claims about unseen ground are true of these shares.
   proved require @holds(pixels)
-  claim every column in @span.start..@span.end {
-    if not pixels.pixel(column).is_seen(@balance.air_temperature) {
-      @share_at(:needed, column) == 0
-        and @share_at(:short, column) == 0
-        and @share_at(:unseen, column) == 1
-    }
-  }
-
-  // Only land counts as seen land, and open water isn't held against a district.
-  claim every column in @span.start..@span.end {
-    if not pixels.pixel(column).is_land(@balance.air_temperature) {
-      @share_at(:land, column) == 0
-        and @share_at(:unseen, column)
-          == Int(not pixels.pixel(column).is_seen(@balance.air_temperature))
-    }
-  }
 
   for at, run in runs {
     invariant every district, tally in tallies {

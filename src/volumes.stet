@@ -49,6 +49,15 @@ proof fn above_or_tied(remainders: [Int], cutoff: Int) {
   if remainders.size > 0 { above_or_tied(remainders[..remainders.size - 1], cutoff) }
 }
 
+proof fn split_sum(exact: [Volume], wholes: [Int], remainders: [Int]) {
+  require wholes.size == exact.size, remainders.size == exact.size
+  require every i, part in exact { part == cubic_meter * wholes[i] + remainders[i] }
+  claim exact.sum() == cubic_meter * wholes.sum() + remainders.sum()
+
+  spec last = exact.size - 1
+  if last >= 0 { split_sum(exact[..last], wholes[..last], remainders[..last]) }
+}
+
 // Rounds every part down, and then rounds up those with the largest remainders until the total is
 // met. Of parts with equal remainders, the earlier is rounded up first.
 pub fn share(total: Int, exact: [Volume]) -> Rounded {
@@ -61,8 +70,18 @@ pub fn share(total: Int, exact: [Volume]) -> Rounded {
     -cubic_meter < cubic_meter * result.parts[i] - exact[i] < cubic_meter
   }
 
+  // No part is rounded up ahead of one with a larger remainder, or of an earlier one that ties.
+  claim every i, up in exact {
+    every j, down in exact {
+      if cubic_meter * result.parts[i] > up and cubic_meter * result.parts[j] < down {
+        up % cubic_meter > down % cubic_meter or (up % cubic_meter == down % cubic_meter and i < j)
+      }
+    }
+  }
+
   wholes = exact.map(part => Int(part / cubic_meter))
   remainders = exact.map(part => Int(part % cubic_meter))
+  proof split_sum(exact, wholes, remainders)
   round_ups = total - wholes.sum()
   proof enough_remainders(remainders)
   cutoff = cutoff_for(remainders, round_ups)
@@ -73,6 +92,17 @@ pub fn share(total: Int, exact: [Volume]) -> Rounded {
   for at, whole in wholes {
     invariant parts.size == at
     invariant ties_left == max(ties - remainders[..at].count(remainder => remainder == cutoff), 0)
+    invariant every j in 0..at {
+      parts[j] == wholes[j] + Int(remainders[j] > cutoff)
+        or (parts[j] == wholes[j] + 1 and remainders[j] == cutoff)
+    }
+
+    invariant every j in 0..at {
+      if remainders[j] == cutoff and parts[j] == wholes[j] {
+        ties_left == 0 and every i in j..at { remainders[i] > cutoff or parts[i] == wholes[i] }
+      }
+    }
+
     invariant parts.sum()
       == wholes[..at].sum()
         + remainders[..at].count(remainder => remainder > cutoff)

@@ -53,7 +53,7 @@ spec fn Zones.holder(self, row: Int, column: Int) -> Int? {
   first_holder((try @strips.get(row / @strip_height)).stretches, row, column)
 }
 
-spec fn owner(runs: [Run], column: Int) -> Int? {
+pub spec fn owner(runs: [Run], column: Int) -> Int? {
   runs.first_where(run => run.start <= column < run.end)?.zone
 }
 
