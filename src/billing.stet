@@ -16,7 +16,7 @@ pub data Row { district: Size?, field: Size?, tally: Tally, used: Int, short: In
 const square_meter = 1_000_000_000_000
 
 // In square micrometers. The whole meters are converted apart, so that they stay exact.
-fn cell_area(frame: Frame) -> i128 {
+pub fn cell_area(frame: Frame) -> i128 {
   whole = frame.cell_area().floor()
   fraction = ((frame.cell_area() - whole) * F64(square_meter)).round()
   i128(whole.to_int(0) else panic("a cell fits on the Earth")) * square_meter
@@ -27,8 +27,35 @@ fn volume(micrometers: Int, area: i128) -> Volume { i128(micrometers) * area }
 
 fn nearest(exact: Volume) -> Int { Int((exact + cubic_meter / 2) / cubic_meter) }
 
+// Whether rounding has moved neither of a row's volumes by a whole cubic meter.
+spec fn is_close(row: Row, area: i128) -> Bool {
+  -cubic_meter < cubic_meter * row.used - row.tally.used * area < cubic_meter
+    and -cubic_meter < cubic_meter * row.short - row.tally.short * area < cubic_meter
+}
+
+spec fn used_in(all: [Row], district: Int) -> Int {
+  all.sum(row => if row.district == district { row.used } else { 0 })
+}
+
+spec fn short_in(all: [Row], district: Int) -> Int {
+  all.sum(row => if row.district == district { row.short } else { 0 })
+}
+
+// Whether each district's rows add up exactly to its cubic meters, and each row is close to its
+// own.
+pub spec fn are_fair(all: [Row], book: Ledger, area: i128) -> Bool {
+  (every district in 0..book.accounts.size {
+    used_in(all, district) == book.used.parts[district]
+      and short_in(all, district) == book.short.parts[district]
+  }) and every row in all { is_close(row, area) }
+}
+
 // A row for each of a district's portions.
 fn district_rows(book: Ledger, district: Size, portions: [Portion], area: i128) -> List<Row> {
+  claim every row in result { row.district == district and is_close(row, area) }
+  claim result.sum(row => row.used) == book.used.parts[district]
+  claim result.sum(row => row.short) == book.short.parts[district]
+
   used = volumes.share(
     book.used.parts[district],
     portions.map(portion => volume(portion.tally.used, area)),
@@ -47,6 +74,8 @@ fn district_rows(book: Ledger, district: Size, portions: [Portion], area: i128) 
 }
 
 fn outside_row(portion: Portion, area: i128) -> Row {
+  claim result.district is none and is_close(result, area)
+
   Row {
     district: none,
     field: portion.field,
@@ -85,9 +114,17 @@ fn with_rest(take portions: List<Portion>, district: Tally) -> List<Portion> {
 
 // The rows of each district in turn, and then those that are in none.
 pub fn rows(book: Ledger, ranking: [Standing], tallies: PartTallies, frame: Frame) -> List<Row> {
+  claim are_fair(result, book, cell_area(frame))
+
   area = cell_area(frame)
   var portions = portions_of(ranking, tallies), all = List<Row>()
   for district, account in book.accounts {
+    invariant every row in all { is_close(row, area) }
+    invariant every other in 0..book.accounts.size {
+      used_in(all, other) == (if other < district { book.used.parts[other] } else { 0 })
+        and short_in(all, other) == (if other < district { book.short.parts[other] } else { 0 })
+    }
+
     own = with_rest(portions.swap_remove(account.position) else [], account.tally)
     all.append(district_rows(book, district, own, area))
   }

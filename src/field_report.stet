@@ -79,6 +79,19 @@ pub fn summary(rows: [Row], areas: Layout, ranking: [Standing]) -> Text {
 const csv_header = "district,canal,field,area_ha,used_m3,short_m3,"
   + "rank,seen_percent,used_mm,short_percent,status"
 
+spec fn are_cells_of(cells: [Text], row: Row, book: Ledger) -> Bool {
+  cells is [name, canal, _, _, used, short, ..]
+    and used == signed_decimal(row.used)
+    and short == signed_decimal(row.short)
+    and if row.district is some(district) {
+      book.accounts.get(district) is some(account)
+        and name == account.name
+        and canal == account.canal
+    } else {
+      name == "" and canal == ""
+    }
+}
+
 fn csv_cells(
   row: Row,
   book: Ledger,
@@ -86,6 +99,8 @@ fn csv_cells(
   ranking: [Standing],
   frame: Frame,
 ) -> List<Text> {
+  claim are_cells_of(result, row, book)
+
   field = if row.field is some(place) { field_cells(all, ranking, place) } else { FieldCells {} }
   [
     if row.district is some(district) { book.accounts[district].name } else { "" },
@@ -103,7 +118,18 @@ fn csv_cells(
 }
 
 pub fn use_csv(rows: [Row], book: Ledger, all: [Field], ranking: [Standing], frame: Frame) -> Text {
+  claim csv.Writer.write_row.calls.size == rows.size
+  claim before csv.Writer.write_row(_, cells) {
+    i = csv.Writer.write_row.calls.size
+    i < rows.size and are_cells_of(cells, rows[i], book)
+  }
+
   var writer = csv.Writer.for_people(',', line_ending: :lf)
-  for row in rows { writer.write_row(csv_cells(row, book, all, ranking, frame)) }
+  for at, row in rows {
+    invariant csv.Writer.write_row.calls.size == at
+
+    writer.write_row(csv_cells(row, book, all, ranking, frame))
+  }
+
   "{csv_header}\n{writer.take_text()}"
 }

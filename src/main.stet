@@ -44,6 +44,15 @@ fn report_fields(
 ) -> Text {
   claim if areas.fields.is_empty() { succeeds and result == "" and io.save never called }
 
+  // The rows that are saved add up to this ledger.
+  claim if succeeds and not areas.fields.is_empty() {
+    any field_report.use_csv(saved, used_book, _, _, _) returned text {
+      identical(used_book, book)
+        and billing.are_fair(saved, book, billing.cell_area(frame))
+        and any io.save(path, bytes) returned _ { path == field_csv_path(out) and bytes == text }
+    }
+  }
+
   if areas.fields.is_empty() { return "" }
   ranking = standings.rank(areas.fields, tallies, areas.field_zones.beyond)
   rows = billing.rows(book, ranking, tallies, frame)
@@ -68,21 +77,26 @@ fn publish(input: Scene, plan: Plan, balance: Balance, out: Path, preface: Str) 
       (any io.save(path, bytes) returned _ {
         path == csv_path(out) and bytes == report.district_csv(made, input.frame)
       })
-        and any report_fields(_, _, _, _, _) returned about_fields {
-          io.printed()
-            == "{preface}\n{report.district_table(made, input.frame)}\n{report.canal_table(made)}"
-              + about_fields
+        and any report_fields(areas, _, billed, frame, folder) returned about_fields {
+          identical((areas, billed, frame, folder), (plan.layout, made, input.frame, out))
+            and io.printed()
+              == "{preface}\n{report.district_table(made, input.frame)}\n{report.canal_table(made)}"
+                + about_fields
         }
     }
+  }
+
+  // An earlier run's bills are gone before any of this run's results are saved.
+  claim before survey.estimate(_, _, _, _, _) {
+    any io.remove(path, _) returned _ { path == field_csv_path(out) }
   }
 
   io.make_folders(out)
   _lock = io.lock("{out}/")
 
   // If this run fails partway, no file of an earlier one is left to pass for its own.
-  for name in ["field_use.csv", "districts.csv", "water_use.png", "water_use.hdr"] {
-    io.remove("{out}/{name}")
-  }
+  io.remove(field_csv_path(out))
+  for name in ["districts.csv", "water_use.png", "water_use.hdr"] { io.remove("{out}/{name}") }
 
   sketch = file_changes.create_unnamed(out)
   tallies = draft.save(

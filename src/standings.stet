@@ -13,6 +13,15 @@ pub data Standing { field: Size, district: Size?, tally: Tally, seen: Percent, s
 
 // `beyond` is the field's pixels that the scene doesn't reach, which aren't in its tally.
 fn status_of(field: Field, tally: Tally, beyond: F64) -> Status {
+  claim (result is :too_small) == (F64(tally.pixels) + beyond < 4.0)
+  claim if result.is_ranked {
+    field.planting is not :not_irrigated and ledger.seen_share(tally, beyond) >= 50.0
+  }
+
+  claim if result is :short {
+    tally.needed > 0 and F64(tally.short) >= 0.0994 * F64(tally.needed)
+  }
+
   if F64(tally.pixels) + beyond < min_pixels { return :too_small }
   status = ledger.status_of(tally, ledger.seen_share(tally, beyond))
   if status is not :hidden and field.planting is :not_irrigated { :not_irrigated } else { status }
@@ -44,6 +53,12 @@ fn main_districts(tallies: PartTallies, field_count: Size) -> List<Size?> {
 // Those that aren't ranked come last, in the list's order.
 pub fn rank(all: [Field], tallies: PartTallies, beyond: [F64]) -> List<Standing> {
   require beyond.size == all.size
+  claim result.size == all.size
+  claim every standing in result {
+    standing.field < all.size
+      and standing.seen == ledger.seen_share(standing.tally, beyond[standing.field])
+      and standing.status == status_of(all[standing.field], standing.tally, beyond[standing.field])
+  }
 
   wholes = whole_tallies(tallies, all.size)
   districts = main_districts(tallies, all.size)
