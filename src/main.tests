@@ -1339,3 +1339,65 @@ test "a field's name can't run in a spreadsheet, split a row or control the term
     expect read_file("out/field_use.csv") is some(text) and text.contains(`,"'=1,1`)
   })
 }
+
+fn saved_map() -> List<List<u8>?> {
+  ["flt", "hdr", "png"].map(kind => read_file_bytes("out/water_use.{kind}"))
+}
+
+test "fields of any shape get their own pixels, add up to the districts and leave the map alone" (
+  seed: u64,
+) with scenarios {
+  // Some are tiny, and the last takes what's left of the valley's northern half.
+  var rng = random.new(seed)
+  var rings = List.filled_by(6, _ => {
+    (ring, shrink) = (draw_ring(edit rng), [1, 10][rng.below(2)])
+    ring.map(((x, y)) => (ring[0].0 + x / shrink, ring[0].1 + y / shrink))
+  })
+
+  rings.push([(0, 600), (3000, 600), (3000, 1200), (0, 1200)])
+  plantings = ["", `, "expected_greenness": 0.9`, `, "irrigated": false`]
+  features = List.filled_by(rings.size, index => {
+    field_feature("\"name\": {index}{plantings[rng.below(3)]}", rings[index])
+  })
+
+  var hectares = Map<(Text, Text), Int>(), sizes = List.filled(rings.size, 0)
+  for row in -32..32 {
+    for column in -20..80 {
+      is_in_scene = 0 <= column < 30 and 0 <= row < 12
+      for index, ring in rings {
+        if not samples.holds(ring, 100 * column + 50, 1150 - 100 * row) { continue }
+        sizes[index] += 1
+        if is_in_scene {
+          hectares.increment((["Upper", "Lower", ""][column / 10], "{index}"))
+          break
+        }
+      }
+    }
+  }
+
+  with_valley(() => {
+    write_file("scene/districts.geojson", collection([
+      feature("Upper", "Main", "head", 0),
+      feature("Lower", "Main", "tail", 1000),
+    ]))
+    write_file("fields.geojson", collection(features))
+    unlisted = run_scene().stdout
+    map = saved_map()
+    expect run_fields().stdout.lines()[..3] == unlisted.lines()[..3] and saved_map() == map
+
+    text = read_file("out/field_use.csv") else panic("there's a CSV")
+    rows = text.lines()[1..].map(line => line.split(',').map(cell => copy cell))
+    for row in rows {
+      index = row[2].to_int() else continue
+      expect row[3] == "{hectares.get((row[0], row[2])) else 0}.00"
+      expect (row[10] == "too small") == (sizes[index] < 4)
+    }
+
+    expect hectares.all((place, _) => rows.count(row => (row[0], row[2]) == place) == 1)
+    for name in ["Upper", "Lower"] {
+      own = rows.filter(row => row[0] == name)
+      sums = [4, 5].map(at => "{own.sum(row => row[at].to_int() else panic("it's a volume"))}")
+      expect sums == csv_row(name)[6..8]
+    }
+  })
+}
