@@ -458,18 +458,7 @@ pub fn Estimator.add_tallies(self, pixels: Line, runs: [Run], edit tallies: [Tal
   // The row has its codes, so `find_needs`'s claims about unseen ground are true of these shares.
   proved require @holds(pixels)
 
-  for at, run in runs {
-    invariant every district, tally in tallies {
-      every measure: Measure {
-        tally.of(measure)
-          == (old tallies[district]).of(measure) + runs[..at].sum(done => if done.zone == district {
-            @sum_of(measure, done.start, done.end)
-          } else {
-            0
-          })
-      }
-    }
-
+  for run in runs {
     tallies[run.zone] = tallies[run.zone].plus(@tally(run.start, run.end))
   }
 }

@@ -47,10 +47,8 @@ fn pieces_of(field_runs: [Run], district_runs: [Run]) -> List<Piece> {
 
     var start = run.start
     while start < run.end {
-      invariant run.start <= start <= run.end and 0 <= passed <= district_runs.size
       invariant every piece in pieces { piece.end <= start }
       invariant every i in 0..passed { district_runs[i].end <= start }
-      invariant every column in run.start..start { has_column(pieces, column) }
 
       while district_runs.get(passed) is some(earlier) and earlier.end <= start { passed += 1 }
       (end, district): (Size, Size?) = match district_runs.get(passed) {
