@@ -78,7 +78,7 @@ None.
 
 ### With a list of fields
 - A field's name is unique, and is nonempty text or a whole number. 17, 17.0 and "17" are one name,
-  and "017" is another. Unknown properties are ignored, and null means absent.
+  and "017" is another. It may be negative. Unknown properties are ignored, and null means absent.
 - In a field with an `expected_greenness`, all seen land is crop, and a less green pixel needs what
   it would at that greenness, with its own reflectance. Cloud, shadow and water are still told by
   the greenness that was measured.

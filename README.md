@@ -1,7 +1,7 @@
 # fieldwater
 
 Estimates crops' daily water use from how cool they look in a thermal image, and finds canal
-districts that are going short.
+districts that are going short. Given a list of fields, it reports on each of those too.
 
 It picks a very wet and a very dry reference, each the mean of some pixels of nearly one
 temperature, and uses them to divide each pixel's incoming energy between heating the air and
@@ -46,6 +46,65 @@ A mosaic of four Landsat scenes (15,600 × 15,600 pixels, with 4,000 districts) 
 18 MB on four cores with AVX-512, once its files are cached. That includes syncing the 1 GB map to a
 fast disk. `python3 example/make_mosaic.py FOLDER` makes one up.
 
+### Reporting on fields
+`--fields FILE` adds a report on each field in a list. The example valley comes with one:
+
+    tmp/fieldwater tmp/valley tmp/results --fields tmp/valley/fields.geojson
+
+The counts and the first 20 fields are printed after the canals:
+
+```text
+Fields: 1,110 listed, 932 ranked, 255 short
+
+Rank  Field    District  Seen %  Used mm  Used m3  Short m3  Short %  Status
+   1  N-36-16  N3         100.0      2.5      413       464     52.9  short
+   2  N-37-18  N3         100.0      3.0      487       434     47.1  short
+   3  N-37-13  N3         100.0      3.2      515       442     46.1  short
+...
+```
+
+The list is GeoJSON, like the districts and in the same projection. Other properties than these are
+ignored, and null means absent.
+
+| Property | Holds |
+|-|-|
+| `name` | Nonempty text or a whole number. It's required and unique, and 17 is the same as "17" |
+| `expected_greenness` | From 0.3 to 1, the least that a healthy crop would show that day. All the field's seen land is then crop, and a less green pixel needs what it would at this greenness |
+| `irrigated` | `false` if it's fallow, rainfed or drying off. Its land isn't crop and needs nothing, but its use counts |
+
+```json
+{
+  "type": "Feature",
+  "properties": { "name": "N-6-6", "expected_greenness": 0.59 },
+  "geometry": { "type": "Polygon", "coordinates": [[
+    [402700, 3315840], [402700, 3315480], [403150, 3315480], [403150, 3315840], [402700, 3315840]
+  ]] }
+}
+```
+
+These needs carry into the districts' and the canals' results, so a withered tail is ranked as
+short. The references and the map stay as they are.
+
+A field is judged whole and ranked as a district is, unless it's "too small" (under 4 pixels), "too
+little seen" or "not irrigated". Used mm is the mean over its seen land, and District is the one
+that holds most of its pixels. Its volumes are the sums of its rows in field_use.csv:
+
+```text
+district,canal,field,area_ha,used_m3,short_m3,rank,seen_percent,used_mm,short_percent,status
+N3,North,N-36-16,16.20,413,464,1,100.0,2.5,52.9,short
+N3,North,N-37-18,16.20,487,434,2,100.0,3.0,47.1,short
+...
+N3,North,,210.60,7793,2285,,,,,
+...
+```
+
+Each district has a row for every field with a pixel there, and then one for whatever is in no
+field. These add up exactly to its cubic meters. The area and the volumes are the row's own, and the
+last five columns are the whole field's. Last come the rows with no district, for what's outside
+them all and for fields that have no pixel in the scene. They're in no district's or regional total.
+
+The large mosaic with its list of 300,000 fields takes about 2 s and 260 MB.
+
 ### Where a ranking can mislead
 - A district is judged by the part that was seen, so cloud over its best fields can tip it into
   being short.
@@ -53,7 +112,10 @@ fast disk. `python3 example/make_mosaic.py FOLDER` makes one up.
   cloud mask, give it as NODATA.
 - Shortfalls are measured against the wet reference, so if every field is thirsty, they're too
   small.
-- A withered tail is "no crop", and not short.
+- A withered tail is "no crop", and not short, unless its fields have an expected greenness.
+- Too high an expected greenness makes a healthy field look short, and its district with it.
+- Small fields blur into their neighbors. A pixel on an edge mixes both sides but goes wholly to
+  one, and a thermal image is often coarser than its grid.
 - Shadow on bare ground counts as use, and on a very hot day a watered crop can count as cloud.
 - Higher ground is cooler, and so looks better watered.
 
@@ -84,6 +146,7 @@ The wind is measured 2 m up, and `overpass` is the moment of the image.
 | water_use.flt and .hdr | The day's use in millimeters, with -9999 for cloud, shadow, open water and gaps |
 | water_use.png | A picture of it: tan at 0 mm, orange at 2, yellow at 4, green at 6, teal at 8 and navy from 10. Water is light blue, what wasn't seen is white, and boundaries are black |
 | districts.csv | The ranking, without the region's row |
+| field_use.csv | With `--fields`, each district's water by field. A run without it removes an earlier one |
 
 ## What's proved, and what's tested
 The rules are numbered as in NOTES.md. A proof about an answer covers the runs that don't panic.
@@ -122,6 +185,21 @@ The rules are numbered as in NOTES.md. A proof about an answer covers the runs t
   An answer that's kept is within 0.0055 mm of the full sum's, provided that the fit is no more than
   8 times as far off there as at the points where it was measured. That proviso isn't proved, nor
   that real weather keeps a pixel's energy in the ranges that the proof assumes.
+- **Bills (rule 8).** In the cells of the field_use.csv that's saved, a district's rows add up
+  exactly to its cubic meters in districts.csv, used and short, and each row is less than a cubic
+  meter from its own tally. This rests on a check that's listed below. Of the volumes that it's
+  given, the sharing rounds none up ahead of one with a larger remainder, or of an earlier one that
+  ties. Which field and tally each row has, the rows' order, the area of a pixel, laying the cells
+  out as text and the printed table are only tested.
+- **Fields (rule 9).** Pixels go to fields by the districts' code, with the same proofs and the same
+  gaps in them. In each row, every pixel of a field is then added once, to that field's part in the
+  pixel's own district or in none, and to no other. Adding up the cores' parts, and a field's, is
+  only tested.
+- **A field's status.** A field is "too small" exactly if its tally and its count beyond the scene
+  come to under 4 pixels. It's "short" or "adequate" only if it's irrigated and half seen, and short
+  only if its tally lacks a tenth of its need, both to the nearest 0.1%. Whatever the list expects,
+  unseen ground needs nothing. The other statuses, the ranks and the needs that the list sets are
+  only tested.
 
 **Checked on every run**
 - No pixel in a reference's mean meets the rules for cloud or open water in NOTES.md (rule 1). Each
@@ -129,6 +207,8 @@ The rules are numbered as in NOTES.md. A proof about an answer covers the runs t
   and no others, and that the check uses the air temperature in weather.json.
 - The pixels that get the full sum, about 1 in 100, are compared with the fit's answers. If one is
   more than 0.004 mm off, its whole row gets the full sum. That's a sample, and can miss a fault.
+- Before a district's cubic meters are shared, its rows' exact volumes have to add up to within a
+  cubic meter of them (rule 8).
 
 **Only tested**
 - The SIMD estimates of use and need are within 0.01 mm a day of a plain version's (rule 4), in
@@ -139,8 +219,11 @@ The rules are numbered as in NOTES.md. A proof about an answer covers the runs t
   works from the scene's files. It checks the census, the references, which pixels have an estimate,
   1 in 97 of the estimates, and every district's row. The picture and the canals' table of the
   mosaic are only compared with earlier output.
-- The quick reader of districts.geojson agrees with the JSON parser, which it leaves any wrong or
-  unusual file to.
+- With the mosaic's list, every row of field_use.csv and districts.csv and the printed fields agree
+  with that plain version too (test/audit_fields.py). The list changes neither the references nor a
+  byte of the map or its picture (rule 10), there or with drawn fields.
+- The quick reader of GeoJSON agrees with the JSON parser, which it leaves any wrong or unusual file
+  to.
 - The map is replaced whole or not at all, and is on the disk before its header is written.
 - A grid that's overwritten during a run never gives a mix of old and new results. The change is
   noticed by the file's size and time.
