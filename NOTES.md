@@ -1,7 +1,9 @@
 # Notes
 
 ## Open questions about the spec
-None.
+- Should a watered area's pixels right beside a cloud or a canal count? The ticket asks for the mean
+  of all its pixels, and rule 1 forbids cloud and water, so only what isn't clear land is left out.
+  The program's own choice keeps two pixels away, but that could leave nothing of a small plot.
 
 ## Rules that must always hold
 1. No cloudy pixel or open water has any part in a reference.
@@ -18,6 +20,8 @@ None.
    rounding moves no row by a whole cubic meter.
 9. No pixel's water is counted in two fields.
 10. The list of fields changes neither the references nor the map.
+11. Nothing outside the watered area has any part in a given wet reference.
+12. `--watered` never changes the dry reference.
 
 ## Other rules
 - The grids are GridFloat and the boundaries GeoJSON, in the same projection and in meters. A header
@@ -50,9 +54,9 @@ None.
   the grids' numbers are. A mean that would itself pass for cloud is still used.
 - The report names a reference's first pixel in reading order. Its column and row count from 0 in
   the northwest.
-- A scene is refused with fewer than 20 candidates of either kind, less than 5 K between its
-  references' means, or less than 50 W/m² available at the dry one's. The message rounds the
-  contrast or the W/m² down.
+- A scene is refused with fewer than 20 candidates for a reference that the program has to choose,
+  less than 5 K between its references' means, or less than 50 W/m² available at the dry one's. The
+  message rounds the contrast or the W/m² down.
 - A pixel that's cooler than the wet reference evaporates all of its energy, and no more. The ground
   is taken to be flat, and a wind under 0.5 m/s counts as 0.5.
 - A pixel belongs to the first district in the file that holds its center. A center on a boundary
@@ -97,3 +101,13 @@ None.
   left to the largest remainders, and then to the earlier row.
 - A field's row outside every district is rounded to the nearest cubic meter, and is in no total
   but the field's own. A half goes up, there and in Used mm.
+
+### With a watered area
+- The wet reference is all the area's land, and candidates play no part in it. Land counts however
+  dark or bare it is, and however near to cloud, water or the scene's edge. Cloud, shadow, open
+  water and missing pixels are left out of its means, its count and its first pixel.
+- The scene is refused if that leaves under 4 pixels, even none, or else if their mean greenness is
+  under 0.65. The message rounds the greenness down. These come before the other refusals.
+- Bare ground in the area is still a candidate for the dry reference.
+- The area's features need no properties. A file that's unreadable or wrong, or has no pixel in the
+  scene, is an error, even in a scene that would be refused.
