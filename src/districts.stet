@@ -18,6 +18,6 @@ pub District is Feature {
     }
   }
 
-  fn identity(self) -> (Text, Text) { (@canal, @name) }
+  fn identity(self) -> (Text, Text)? { (@canal, @name) }
   fn clash() -> error.Sentence { "has the name and canal of an earlier district" }
 }

@@ -35,6 +35,6 @@ pub Field is Feature {
     Field { name: parse_name(properties.at("name")), planting: parse_planting(properties) }
   }
 
-  fn identity(self) -> Text { @name }
+  fn identity(self) -> Text? { @name }
   fn clash() -> error.Sentence { "has the name of an earlier field" }
 }

@@ -38,8 +38,9 @@ pub trait Feature: Owned {
 
   from_properties(properties: json.Node) -> Self fails json.Error
 
-  // No two in a file may have the same identity. `clash` is the reason to give if they do.
-  identity(self) -> Self.Identity
+  // No two in a file may have the same identity, if they have one. `clash` is the reason to give if
+  // they do.
+  identity(self) -> Self.Identity?
   clash() -> error.Sentence
 }
 
@@ -53,7 +54,10 @@ pub fn parse_features<T: Feature>(
   for node in document.at("features").items() {
     feature = T.from_properties(node.at("properties"))
     read_geometry(node.at("geometry"))
-    if not identities.add(feature.identity()) { fail node.error(T.clash()) }
+    if feature.identity() is some(identity) and not identities.add(identity) {
+      fail node.error(T.clash())
+    }
+
     all.push(feature)
   }
 
