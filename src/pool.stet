@@ -55,7 +55,7 @@ inline fn Pool.comes_after(self, place: Place) -> Bool {
   @count == 0 or (place.row, place.column) < (@first.row, @first.column)
 }
 
-// Puts in the pixels of a group that have a bit in `lanes`. The first is in lane 0, at `place`.
+// Puts in the pixels of a group that have a bit in `lanes`. The first of them is at `place`.
 pub inline fn Pool.put(edit self, group: Group, lanes: u16, place: Place) {
   claim identical(@air_temperature, old @air_temperature)
   claim @count == old @count + lanes.count_ones()

@@ -124,8 +124,6 @@ fn References.summary(self) -> List<(Pixel, Int, Place)> {
   [@wet, @dry].map(reference => (reference.mean(), reference.count, reference.first))
 }
 
-fn plain_mean(numbers: [F32]) -> F32 { F32(numbers.sum(number => F64(number)) / F64(numbers.size)) }
-
 test "in sections, the choice is that of sorting the whole scene" (seed: u64, cuts: [u8; 2]) {
   var rng = random.new(seed)
   width = [columns, 64, 131, 200][rng.below(4)]
@@ -184,10 +182,6 @@ test "in sections, the choice is that of sorting the whole scene" (seed: u64, cu
     members = places.filter(at => (16.0 * pixels[at].temperature).floor() == step)
     expect reference.count == members.size
     expect members.min() == reference.first.row * width + reference.first.column
-    expect reference.mean() == Pixel {
-      temperature: plain_mean(members.map(at => pixels[at].temperature)),
-      greenness: plain_mean(members.map(at => pixels[at].greenness)),
-      reflectance: plain_mean(members.map(at => pixels[at].reflectance)),
-    }
+    expect reference.mean() == samples.mean_of(members.map(at => pixels[at]))
   }
 }

@@ -38,6 +38,16 @@ pub fn fill_line(edit into: Line, pixels: [Pixel]) {
   into.trim(pixels.size)
 }
 
+fn plain_mean(numbers: [F32]) -> F32 { F32(numbers.sum(number => F64(number)) / F64(numbers.size)) }
+
+pub fn mean_of(pixels: [Pixel]) -> Pixel {
+  Pixel {
+    temperature: plain_mean(pixels.map(pixel => pixel.temperature)),
+    greenness: plain_mean(pixels.map(pixel => pixel.greenness)),
+    reflectance: plain_mean(pixels.map(pixel => pixel.reflectance)),
+  }
+}
+
 // Converts numbers to a little-endian .flt file.
 pub fn encode(values: [F32]) -> List<u8> {
   values.flat_map(value => value.bits().le_bytes().list())
