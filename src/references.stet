@@ -4,6 +4,8 @@
 // one of the bare ground in one of the hottest. Each kind of candidate is pooled by its step, so a
 // scene can be surveyed a part at a time. Only the extremes matter, so a search may be limited to a
 // guess at them, which is then checked.
+//
+// The user may give the wet one instead, as the land of a watered area.
 import masks
 import cpu/simd512
 import ./grid { Rows }
@@ -28,6 +30,12 @@ const guess_ratio = 16
 // With fewer candidates than this of either kind, a few odd pixels could set the scale.
 pub const min_candidates = 20
 
+// The user vouches for a given reference, so it needs only this many pixels.
+const min_given = 4
+
+// The least that a wet candidate has, and that a given reference has on average.
+const lush_greenness: F32 = 0.65
+
 // Temperatures are counted in steps of 1/16 K, from `surface.min_temperature` to the maximum.
 const steps_per_kelvin: F32 = 16.0
 const step_count = 4000
@@ -37,17 +45,40 @@ const first_wet_bin = 0
 const first_dry_bin = first_wet_bin + step_count
 const bin_count = first_dry_bin + step_count
 
-pub type References { pub readonly wet: Pool, pub readonly dry: Pool }
+pub type References {
+  pub readonly wet: Pool,
+  pub readonly dry: Pool,
+  pub readonly is_wet_given: Bool,
+}
   claim @wet.count > 0 and @dry.count > 0
   claim @dry.mean().temperature - @wet.mean().temperature >= 5.0
 
-pub type Refusal = too_few_wet(Int) | too_few_dry(Int) | low_contrast(F32)
+pub type Refusal =
+  | too_few_wet(Int)
+  | too_few_given(Int)
+  | given_not_lush(F32)
+  | too_few_dry(Int)
+  | low_contrast(F32)
+
+// A grid's 0.58 is a hair less than that, and still has 58 hundredths.
+fn whole_hundredths(greenness: F32) -> F64 {
+  nearest = (100.0 * F64(greenness)).round()
+  if F32(nearest / 100.0) > greenness { nearest - 1.0 } else { nearest }
+}
 
 Refusal is Shown {
   fn text(self) -> Text {
     match self {
       :too_few_wet(count) =>
         "it has {count} clear pixels of lush crop, and a wet reference needs {min_candidates}"
+      :too_few_given(count) => "it has {count.with_noun("clear pixel")} in the watered area, "
+        + "and a given wet reference needs {min_given}"
+      :given_not_lush(greenness) => {
+        // It's rounded down, so that it never seems to be enough.
+        shown = whole_hundredths(greenness) / 100.0
+        "it has a mean greenness of {shown.to_fixed(2)} in the watered area, "
+          + "and a given wet reference needs {lush_greenness}"
+      }
       :too_few_dry(count) =>
         "it has {count} clear pixels of bare ground, and a dry reference needs {min_candidates}"
       :low_contrast(contrast) => {
@@ -61,7 +92,9 @@ Refusal is Shown {
 }
 
 // A crop that's darker than this may be in a faint shadow, and cool whether or not it's watered.
-inline fn is_lush(pixel: Pixel) -> Bool { (pixel.greenness >= 0.65) & (pixel.reflectance >= 0.12) }
+inline fn is_lush(pixel: Pixel) -> Bool {
+  (pixel.greenness >= lush_greenness) & (pixel.reflectance >= 0.12)
+}
 
 // Ground that's darker than this is asphalt, a burn or mud.
 inline fn is_bare(pixel: Pixel) -> Bool { (pixel.greenness <= 0.25) & (pixel.reflectance >= 0.12) }
@@ -383,22 +416,44 @@ fn Candidates.dry_reference(self) -> Pool? {
   @bins[first_dry_bin + try @dry_step(@dry_count.ceil_div(outlier_ratio))]
 }
 
-// False if the extremes that were searched for left out a reference.
-pub fn Candidates.can_choose(self) -> Bool {
+// False if the extremes that were searched for left out a reference that has to be chosen.
+pub fn Candidates.can_choose(self, is_wet_given: Bool = false) -> Bool {
   claim if @is_complete() { result }
+
+  if is_wet_given {
+    return @dry_count < min_candidates or @dry_reference() is not none
+  }
 
   min(@wet_count, @dry_count) < min_candidates
     or (@wet_reference() is not none and @dry_reference() is not none)
 }
 
-pub fn Candidates.choose(self) -> References {
-  proved require @can_choose()
+fn check_given(wet: Pool) {
+  if wet.count < min_given { fail Refusal.too_few_given(wet.count) }
+  greenness = wet.mean().greenness
+  if not (greenness >= lush_greenness) { fail Refusal.given_not_lush(greenness) }
+}
+
+// Whether there's enough to make a wet reference of.
+spec fn Candidates.has_wet(self, given: Pool?) -> Bool {
+  if given is some(area) {
+    area.count >= 4 and area.mean().greenness >= 0.65
+  } else {
+    @wet_count >= 20
+  }
+}
+
+// `given` is the land of a watered area, if the user named one.
+pub fn Candidates.choose(self, given: Pool? = none) -> References {
+  proved require @can_choose(given is not none)
+  proved require if given is some(area) { identical(area.air_temperature, @air_temperature) }
   claim never panics
 
-  // It refuses only for too few candidates or too little contrast.
+  // It refuses only for too few candidates, a given reference that won't do or too little contrast.
   claim succeeds
-    == (min(@wet_count, @dry_count) >= 20
-      and @wet_reference() is some(cool)
+    == (@has_wet(given)
+      and @dry_count >= 20
+      and (given else @wet_reference()) is some(cool)
       and @dry_reference() is some(hot)
       and hot.mean().temperature - cool.mean().temperature >= 5.0)
 
@@ -407,14 +462,27 @@ pub fn Candidates.choose(self) -> References {
       and identical(result.dry.air_temperature, @air_temperature)
   }
 
-  if @wet_count < min_candidates { fail Refusal.too_few_wet(@wet_count) }
+  // A given reference is never replaced, and has no say in the dry one.
+  claim if succeeds {
+    result.is_wet_given == (given is not none)
+      and (if given is some(area) { identical(result.wet, area) })
+      and @dry_reference() is some(hot)
+      and identical(result.dry, hot)
+  }
+
+  if given is some(area) {
+    check_given(area)
+  } else if @wet_count < min_candidates {
+    fail Refusal.too_few_wet(@wet_count)
+  }
+
   if @dry_count < min_candidates { fail Refusal.too_few_dry(@dry_count) }
 
-  wet = @wet_reference() else panic("the search took in the wet reference")
+  wet = given else @wet_reference() else panic("the search took in the wet reference")
   dry = @dry_reference() else panic("the search took in the dry reference")
   contrast = dry.mean().temperature - wet.mean().temperature
   if contrast >= min_contrast {
-    References { wet, dry }
+    References { wet, dry, is_wet_given: given is not none }
   } else {
     fail Refusal.low_contrast(contrast)
   }

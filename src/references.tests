@@ -16,10 +16,10 @@ fn Finder.search_in(edit self, pixels: [Pixel], start: Size, end: Size) {
   })
 }
 
-fn choose_from(pixels: [Pixel], width: Size = columns) -> References {
+fn choose_from(pixels: [Pixel], width: Size = columns, given: Pool? = none) -> References {
   var finder = Finder.new(width, pixels.size / width, summer_air)
   finder.search_in(pixels, 0, pixels.size / width)
-  finder.candidates.choose()
+  finder.candidates.choose(given)
 }
 
 test "the references are the cool crop and the hot soil" {
@@ -103,6 +103,55 @@ test "twenty candidates are enough, and nineteen aren't" {
 test "a scene that's too narrow or short for a margin has no candidates" {
   (width, height) = each((1, 1), (4, 50), (50, 4))
   expect choose_from(List.filled(width * height, watered_crop), width) fails Refusal.too_few_wet(0)
+}
+
+// A pool of up to 16 pixels.
+fn pool_of(pixels: [Pixel]) -> Pool {
+  var row = Line.new(group_size), pooled = Pool.empty(summer_air)
+  samples.fill_line(edit row, pixels)
+  pooled.put(row.group(0), u16((1 << pixels.size) - 1), Place { column: 0, row: 0 })
+  pooled
+}
+
+test "a given reference is used whether or not the scene has lush crop, and leaves the dry one" {
+  given = pool_of(List.filled(4, thirsty_crop))
+  thin_crop = Pixel { ..watered_crop, greenness: 0.5 }
+  chosen = choose_from(halves(each(watered_crop, thin_crop), dry_soil), given: given)
+  expect chosen.is_wet_given and (chosen.wet.mean(), chosen.wet.count) == (thirsty_crop, 4)
+  expect chosen.summary()[1] == choose_from(halves(watered_crop, dry_soil)).summary()[1]
+}
+
+test "a given reference needs 4 pixels, and then a mean greenness of 0.65" {
+  pixels = halves(watered_crop, dry_soil)
+  for count in 0..4 {
+    few = pool_of(List.filled(count, each(watered_crop, dry_soil)))
+    expect choose_from(pixels, given: few) fails Refusal.too_few_given(found) and found == count
+  }
+
+  enough = Pixel { ..watered_crop, greenness: 0.65 }
+  expect choose_from(pixels, given: pool_of(List.filled(7, enough))).wet.mean() == enough
+  pale = pool_of(List.filled(4, Pixel { ..watered_crop, greenness: 0.6499999 }))
+  expect choose_from(pixels, given: pale) fails Refusal.given_not_lush(_)
+}
+
+test "a given reference doesn't excuse too little bare ground or contrast" {
+  given = pool_of(List.filled(4, Pixel { ..watered_crop, temperature: 320.25 }))
+  expect choose_from(halves(watered_crop, lake), given: given) fails Refusal.too_few_dry(0)
+  expect choose_from(halves(watered_crop, dry_soil), given: given) fails Refusal.low_contrast(
+    contrast
+  ) and contrast == 4.75
+}
+
+fn shown_greenness(greenness: F32) -> F64 {
+  samples.number_after("{Refusal.given_not_lush(greenness)}", "greenness of ")
+}
+
+test "a refusal rounds the greenness down, but not from a whole hundredth" {
+  for hundredths in 1..=65 {
+    greenness = F32(F64(hundredths) / 100.0)
+    expect shown_greenness(greenness) == F64(hundredths) / 100.0
+    expect shown_greenness(F32.from_bits(greenness.bits() - 1)) == F64(hundredths - 1) / 100.0
+  }
 }
 
 // The places of the pixels of one kind that have land all around, from cool to hot.

@@ -23,7 +23,8 @@ fn reference_line(title: Str, reference: Pool) -> Text {
 }
 
 pub fn reference_lines(chosen: References) -> Text {
-  reference_line("Wet", chosen.wet) + reference_line("Dry", chosen.dry)
+  wet_title = if chosen.is_wet_given { "Given wet" } else { "Wet" }
+  reference_line(wet_title, chosen.wet) + reference_line("Dry", chosen.dry)
 }
 
 fn percent_cell(percent: Percent?) -> Text {
