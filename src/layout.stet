@@ -1,4 +1,4 @@
-// A scene's districts and fields, and which pixels are whose.
+// A scene's districts, fields and watered area, and which pixels are whose.
 import io
 import json
 import ./districts { District }
@@ -7,6 +7,7 @@ import ./geojson { Feature }
 import ./grid { Frame, Rows }
 import ./scene { BadInput, bad_input }
 import ./skimming { Skimmer }
+import ./watered { Plot }
 import ./zones { Zones }
 
 // A band, which is one job of the second pass, has about this many pixels.
@@ -83,4 +84,10 @@ pub fn Layout.read(folder: Path, field_list: Path?, frame: Frame) -> Layout {
   }
 
   Layout { districts: all, zones, fields: listed, field_zones }
+}
+
+// The area is all the zones together.
+pub fn read_watered(path: Path, frame: Frame) -> Zones {
+  empty = Zones.new(frame, frame.rows_holding(band_pixels))
+  read_features<Plot>(path, path.display(), "watered plot", empty).1
 }

@@ -1,4 +1,4 @@
-// fieldwater SCENE OUT [--fields FILE]
+// fieldwater SCENE OUT [--fields FILE] [--watered FILE]
 import cli
 import file_changes
 import io
@@ -20,12 +20,15 @@ import ./survey { Plan }
 // Estimates the water that each field used in a day, and finds canal districts that are going
 // short.
 data Options {
-  scene: cli.File,    // the folder with the grids, weather.json and districts.geojson
-  out: cli.File,      // the folder for the results
-  fields: cli.File?,  // a GeoJSON list of fields, to report on each
+  scene: cli.File,     // the folder with the grids, weather.json and districts.geojson
+  out: cli.File,       // the folder for the results
+  fields: cli.File?,   // a GeoJSON list of fields, to report on each
+  watered: cli.File?,  // GeoJSON of land that was well watered, to be the wet reference
 }
 
-Options is cli.Cli { scene as "SCENE", out as "OUT", fields as "--fields FILE" }
+Options is cli.Cli {
+  scene as "SCENE", out as "OUT", fields as "--fields FILE", watered as "--watered FILE"
+}
 
 // The ways that a run can fail. Each one holds the message for the user.
 type Failure = refused(Text) | write_failed(Text)
@@ -127,8 +130,8 @@ fn run(options: Options) {
   // What's published is the scene that was inspected, by a balance that came from its own weather
   // and from the references that were chosen among its own candidates.
   claim before publish(published, plan, used_balance, _, _) {
-    any survey.inspect(inspected, _, _) returned found {
-      any references.Candidates.choose(candidates) returned pair {
+    any survey.inspect(inspected, _, _, _) returned found {
+      any references.Candidates.choose(candidates, _) returned pair {
         any Balance.calibrate(day, wet, dry) returned calibrated {
           identical((published, plan, candidates), (inspected, found.plan, found.candidates))
             and identical((day, wet, dry), (published.weather, pair.wet.mean(), pair.dry.mean()))
@@ -156,9 +159,13 @@ fn run(options: Options) {
   }
 
   input = Scene.open(options.scene.path())
-  inspection = survey.inspect(input, options.scene.path(), options.fields?.path())
+  inspection =
+    survey.inspect(input, options.scene.path(), options.fields?.path(), options.watered?.path())
   census = report.census_line(inspection.census)
-  chosen = inspection.candidates.choose() catch e { fail Failure.refused("{e}\n{census}") }
+  chosen = inspection.candidates.choose(inspection.given) catch e {
+    fail Failure.refused("{e}\n{census}")
+  }
+
   balance = Balance.calibrate(input.weather, chosen.wet.mean(), chosen.dry.mean()) catch e {
     fail Failure.refused("{e}\n{census}")
   }

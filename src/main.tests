@@ -970,6 +970,13 @@ test "a withered district is short if a crop was expected, and one that's drying
   })
 }
 
+fn write_farm_districts() {
+  write_file("scene/districts.geojson", collection([
+    feature_of("Upper", [[(0, 0), (100, 0), (100, 160), (0, 160)]], "head"),
+    feature_of("Lower", [[(100, 0), (200, 0), (200, 160), (100, 160)]], "tail"),
+  ]))
+}
+
 // Saves a plot whose four northern rows are mostly dry soil, and whose other rows are the districts
 // Upper and Lower. A digit stands for one of `others`, after the two references.
 fn write_farm(others: [Pixel], bands: [(Str, Int)]) {
@@ -978,10 +985,7 @@ fn write_farm(others: [Pixel], bands: [(Str, Int)]) {
     pixel_of(299.49948, 0.85000247, 0.19000153),
   ]
   write_plot(references + others, bands)
-  write_file("scene/districts.geojson", collection([
-    feature_of("Upper", [[(0, 0), (100, 0), (100, 160), (0, 160)]], "head"),
-    feature_of("Lower", [[(100, 0), (200, 0), (200, 160), (100, 160)]], "tail"),
-  ]))
+  write_farm_districts()
 }
 
 fn write_scattered_fields() {
@@ -1399,5 +1403,224 @@ test "fields of any shape get their own pixels, add up to the districts and leav
       sums = [4, 5].map(at => "{own.sum(row => row[at].to_int() else panic("it's a volume"))}")
       expect sums == csv_row(name)[6..8]
     }
+  })
+}
+
+// Saves a farm with four rows of dry soil, and then `bands`, whose digits stand for `crops`.
+fn write_trial(crops: [Pixel], bands: [(Str, Int)]) {
+  soil = pixel_of(325.49948, 0.15637255, 0.28028014)
+  soil_row = "{crops.size}".repeat(20)
+  write_plot(crops + [soil], [(soil_row[..], 4)] + bands)
+  write_farm_districts()
+}
+
+// Each plot is its west, south, east and north edges.
+fn write_watered(plots: [(Int, Int, Int, Int)]) {
+  features = plots.map(((west, south, east, north)) => {
+    field_feature(`"name": "Plot"`, [(west, south), (east, south), (east, north), (west, north)])
+  })
+
+  write_file("watered.geojson", collection(features))
+}
+
+fn run_watered() -> CommandResult { run_command("scene out --watered watered.geojson") }
+
+test "a given reference overrules an oddly cool patch" with scenarios {
+  crops = [
+    pixel_of(301.37448, 0.8154277, 0.175),
+    pixel_of(307.37448, 0.8115215, 0.18599889),
+    pixel_of(293.24942, 0.815, 0.2071538),
+  ]
+  chosen = """
+    Pixels: 400 land, 0 open water, 0 cloud or shadow, 0 missing or out of range
+    Wet reference: 293.25 K, greenness 0.81, mean of 16 pixels, first at column 2, row 14
+    Dry reference: 325.50 K, greenness 0.16, mean of 32 pixels, first at column 2, row 2
+
+    Rank  District  Canal  Reach  Seen %  Crop ha  Used m3  Short m3  Short %  Status
+       1  Lower     Main   tail    100.0      1.6       86        26     23.1  short
+       2  Upper     Main   head    100.0      1.6      103        11     10.0  short
+          Region                                       189        37
+
+    Canal  Head short %  Tail short %   Gap  Verdict
+    Main           10.0          23.1  13.1  tail is worse off
+
+    """
+  given = """
+    Pixels: 400 land, 0 open water, 0 cloud or shadow, 0 missing or out of range
+    Given wet reference: 301.37 K, greenness 0.82, mean of 20 pixels, first at column 3, row 6
+    Dry reference: 325.50 K, greenness 0.16, mean of 32 pixels, first at column 2, row 2
+
+    Rank  District  Canal  Reach  Seen %  Crop ha  Used m3  Short m3  Short %  Status
+       1  Lower     Main   tail    100.0      1.6       99        13     11.8  short
+       2  Upper     Main   head    100.0      1.6      114         0      0.0  adequate
+          Region                                       213        13
+
+    Canal  Head short %  Tail short %   Gap  Verdict
+    Main            0.0          11.8  11.8  tail is worse off
+
+    """
+  with_valley(() => {
+    write_trial(crops, [
+      ("00000000001111111111", 10),
+      ("00222200001111111111", 4),
+      ("00000000001111111111", 2),
+    ])
+    write_watered([(30, 100, 80, 140)])
+    expect run_scene() == CommandResult { stdout: chosen }
+    expect run_watered() == CommandResult { stdout: given }
+  })
+}
+
+test "a watered area counts an overlap once, and its warmest pixel, but nothing beyond the scene"
+    with scenarios {
+  crops = [
+    pixel_of(299.49948, 0.86799997, 0.18700075),
+    pixel_of(303.24942, 0.73299974, 0.20092724),
+    pixel_of(309.37448, 0.78027147, 0.19799756),
+    pixel_of(315.49939, 0.3530035, 0.26147074),
+  ]
+  stdout = """
+    Pixels: 400 land, 0 open water, 0 cloud or shadow, 0 missing or out of range
+    Given wet reference: 301.81 K, greenness 0.79, mean of 28 pixels, first at column 0, row 8
+    Dry reference: 325.50 K, greenness 0.16, mean of 32 pixels, first at column 2, row 2
+
+    Rank  District  Canal  Reach  Seen %  Crop ha  Used m3  Short m3  Short %  Status
+       1  Lower     Main   tail    100.0      1.6       92        18     16.6  short
+       2  Upper     Main   head    100.0      1.6      110         0      0.0  adequate
+          Region                                       202        18
+
+    Canal  Head short %  Tail short %   Gap  Verdict
+    Main            0.0          16.6  16.6  tail is worse off
+
+    """
+  with_valley(() => {
+    write_trial(crops, [
+      ("00011100002222222222", 6),
+      ("00011300002222222222", 1),
+      ("00011100002222222222", 9),
+    ])
+    write_watered([(-30, 80, 40, 120), (20, 60, 60, 100)])
+    expect run_watered() == CommandResult { stdout }
+  })
+}
+
+// Only four of its pixels are lush.
+fn write_young_crops() {
+  crops = [
+    pixel_of(309.49948, 0.6254902, 0.21999928),
+    pixel_of(315.49939, 0.6254902, 0.21600008),
+    pixel_of(299.62598, 0.8600025, 0.18799923),
+  ]
+  write_trial(crops, [
+    ("00000000001111111111", 4),
+    ("00002200001111111111", 2),
+    ("00000000001111111111", 10),
+  ])
+}
+
+test "four watered pixels will do, in a scene with no other lush crop" with scenarios {
+  stdout = """
+    Pixels: 400 land, 0 open water, 0 cloud or shadow, 0 missing or out of range
+    Given wet reference: 299.63 K, greenness 0.86, mean of 4 pixels, first at column 4, row 8
+    Dry reference: 325.50 K, greenness 0.16, mean of 32 pixels, first at column 2, row 2
+
+    Rank  District  Canal  Reach  Seen %  Crop ha  Used m3  Short m3  Short %  Status
+       1  Lower     Main   tail    100.0      1.6       61        27     30.8  short
+       2  Upper     Main   head    100.0      1.6       83         5      5.1  adequate
+          Region                                       144        32
+
+    Canal  Head short %  Tail short %   Gap  Verdict
+    Main            5.1          30.8  25.7  tail is worse off
+
+    """
+  with_valley(() => {
+    write_young_crops()
+    write_watered([(40, 100, 60, 120)])
+    expect_refusal("4 clear pixels of lush crop")
+    expect run_watered() == CommandResult { stdout }
+  })
+}
+
+test "the fields go by a given reference, which their expected greenness doesn't change"
+    with scenarios {
+  crops = [
+    pixel_of(301.24942, 0.73339647, 0.20813036),
+    pixel_of(309.37448, 0.80600166, 0.21203661),
+    pixel_of(297.49948, 0.8600025, 0.19897412),
+  ]
+  stdout = """
+    Pixels: 400 land, 0 open water, 0 cloud or shadow, 0 missing or out of range
+    Given wet reference: 301.25 K, greenness 0.73, mean of 24 pixels, first at column 2, row 6
+    Dry reference: 325.50 K, greenness 0.16, mean of 32 pixels, first at column 2, row 2
+
+    Rank  District  Canal  Reach  Seen %  Crop ha  Used m3  Short m3  Short %  Status
+       1  Lower     Main   tail    100.0      1.6       88        20     18.2  short
+       2  Upper     Main   head    100.0      1.6      109         0      0.0  adequate
+          Region                                       197        20
+
+    Canal  Head short %  Tail short %   Gap  Verdict
+    Main            0.0          18.2  18.2  tail is worse off
+
+    Fields: 2 listed, 2 ranked, 1 short
+
+    Rank  Field    District  Seen %  Used mm  Used m3  Short m3  Short %  Status
+       1  Cotton   Lower      100.0      5.5       20         5     18.2  short
+       2  Alfalfa  Upper      100.0      6.8       16         0      0.0  adequate
+
+    """
+  with_valley(() => {
+    write_trial(crops, [("00000000001111111111", 8), ("22222222221111111111", 8)])
+    write_fields([
+      (`"name": "Alfalfa", "expected_greenness": 0.9`, 20, 100, 80, 140),
+      (`"name": "Cotton"`, 120, 80, 180, 140),
+    ])
+    write_watered([(20, 100, 80, 140)])
+    expect run_command("scene out --fields fields.geojson --watered watered.geojson")
+      == CommandResult { stdout }
+  })
+}
+
+fn expect_watered_refusal(reason: Str) {
+  result = run_watered()
+  expect (result.exit_code, result.stdout) == (1, "")
+  expect result.stderr.lines()[0] == "fieldwater: the scene is refused, as it has {reason}"
+  expect read_file_bytes("out/water_use.flt") is none
+}
+
+test "a watered area that's too small or too pale is refused" with scenarios {
+  with_valley(() => {
+    write_young_crops()
+    write_watered([(40, 110, 70, 120)])
+    expect_watered_refusal("3 clear pixels in the watered area, and a given wet reference needs 4")
+    write_watered([(20, 40, 80, 80)])
+    expect_watered_refusal(
+      "a mean greenness of 0.62 in the watered area, and a given wet reference needs 0.65"
+    )
+  })
+}
+
+fn expect_bad_area(reason: Str) {
+  expect run_watered()
+    == CommandResult { exit_code: 2, stderr: "fieldwater: watered.geojson: {reason}\n" }
+  expect read_file_bytes("out/water_use.flt") is none
+}
+
+test "an area that's unreadable, wrong or elsewhere is named, even if the scene would be refused"
+    with scenarios {
+  with_valley(() => {
+    write_young_crops()
+    if each(false, true) {
+      write_grids(Frame { ..frame, cell_size: 10.0 }, (_, _) => cloud)
+    }
+
+    expect_bad_area("no such file or folder")
+    write_file("watered.geojson", `{"features": [{"geometry": {"type": "Point"}}]}`)
+    expect_bad_area(`"features[0].geometry.type": must be Polygon or MultiPolygon`)
+
+    elsewhere = "no watered plot is in the scene. Is it in the grids' projection?"
+    write_watered([(400, 80, 460, 120)])
+    expect_bad_area(elsewhere)
+    write_watered([])
+    expect_bad_area(elsewhere)
   })
 }

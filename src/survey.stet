@@ -9,10 +9,13 @@ import ./layout { Layout, bands }
 import ./line { Line, Span }
 import ./parts { PartTallies }
 import ./picture { Painter }
+import ./pool { Pool }
 import ./references { Candidates, Extremes, Finder }
 import ./scene { Reader, Scene }
 import ./surface { Census }
 import ./tally { Measure, Tally }
+import ./watered
+import ./zones { Zones }
 
 // A job of the first pass has this much at least, so that the rows which jobs share hardly count.
 const search_pixels = 1 << 21
@@ -100,19 +103,56 @@ fn guess_extremes(input: Scene) -> Extremes {
   search(input, sample).guess_extremes()
 }
 
+// What one core keeps while it pools a watered area.
+type Gatherer { reader: Reader, pixels: Line, pooled: Pool }
+
+fn Gatherer.gather(edit self, input: Scene, area: Zones, rows: Rows) {
+  for index, runs in area.runs(rows) {
+    if runs.is_empty() { continue }
+    row = rows.start + index
+    @reader.read(input, row, edit @pixels)
+    watered.add_row(edit @pooled, @pixels, row, runs)
+  }
+}
+
+// Pools the land in a watered area. It reads only the rows that the area has pixels in.
+fn pool_watered(input: Scene, area: Zones) -> Pool {
+  air_temperature = F32(input.weather.air_temperature())
+  jobs = bands(input.frame)
+  gatherers = crew.share(
+    jobs.size,
+    () => Gatherer {
+      reader: Reader.new(),
+      pixels: Line.new(input.frame.columns),
+      pooled: Pool.empty(air_temperature),
+    },
+    (edit gatherer, job) => gatherer.gather(input, area, jobs[job]),
+  )
+
+  var pooled = Pool.empty(air_temperature)
+  for gatherer in gatherers { pooled.add(gatherer.pooled) }
+  pooled
+}
+
 // What the second pass needs from the first. There's a span for each row.
 pub data Plan { layout: Layout, spans: List<Span> }
 
-// What the first pass finds.
-pub data Inspection { census: Census, candidates: Candidates, plan: Plan }
+// What the first pass finds. `given` is the land of the watered area, if there is one.
+pub data Inspection { census: Census, candidates: Candidates, given: Pool?, plan: Plan }
 
 // The first job reads the districts in `folder` and any list of fields, while the other cores start
 // on the grids.
-pub fn inspect(input: Scene, folder: Path, field_list: Path?) -> Inspection {
+pub fn inspect(input: Scene, folder: Path, field_list: Path?, watered_area: Path?) -> Inspection {
   claim if succeeds { are_of(result.candidates, input) }
 
   // However bad the guess was, the references are among the candidates that are returned.
-  claim if succeeds { result.candidates.can_choose() }
+  claim if succeeds { result.candidates.can_choose(result.given is not none) }
+
+  given: Pool? = if watered_area is some(path) {
+    pool_watered(input, layout.read_watered(path, input.frame))
+  } else {
+    none
+  }
 
   sections = input.frame.sections(max(input.frame.rows_holding(search_pixels), min_search_rows))
   extremes = guess_extremes(input)
@@ -135,11 +175,12 @@ pub fn inspect(input: Scene, folder: Path, field_list: Path?) -> Inspection {
   }
 
   guessed = candidates_of(input, searchers)
-  candidates = if guessed.can_choose() { guessed } else { search(input, sections) }
+  candidates = if guessed.can_choose(given is not none) { guessed } else { search(input, sections) }
   input.check_unchanged()
   Inspection {
     census,
     candidates,
+    given,
     plan: Plan { layout: found else panic("one core did the first job"), spans },
   }
 }
