@@ -1624,3 +1624,101 @@ test "an area that's unreadable, wrong or elsewhere is named, even if the scene 
     expect_bad_area(elsewhere)
   })
 }
+
+test "cloud, shadow, water and gaps in a watered area are left out, and the land beside them isn't"
+    with scenarios {
+  thin_cloud = Pixel { temperature: 297.0, greenness: 0.7, reflectance: 0.33 }
+  shadow = Pixel { ..watered_crop, temperature: 295.0, reflectance: 0.07 }
+  other = each(cloud, thin_cloud, shadow, lake, gap)
+  with_valley(() => {
+    write_grids(frame, (column, row) => if column < 3 and row < 3 {
+      other
+    } else {
+      valley(column, row)
+    })
+
+    write_watered([(0, 900, 400, 1200)])
+    expect_watered_refusal("3 clear pixels in the watered area, and a given wet reference needs 4")
+    write_watered([(0, 900, 300, 1200)])
+    expect_watered_refusal("0 clear pixels in the watered area, and a given wet reference needs 4")
+    write_watered([(0, 1000, 500, 1200)])
+    expect run_watered().stdout.lines()[1]
+      == "Given wet reference: 300.00 K, greenness 0.80, mean of 4 pixels, first at column 3, row 0"
+  })
+}
+
+test "with a given reference and no lush candidates, the dry one doesn't depend on the sample"
+    with scenarios {
+  with_valley(() => {
+    // The one row in the sample is hotter than the rest, and the crops are all at the scene's edge.
+    write_grids(Frame { ..frame, rows: 400 }, (column, row) => if column < 2 {
+      watered_crop
+    } else {
+      Pixel { ..dry_soil, temperature: if row == 200 { 328.0 } else { 325.0 } }
+    })
+
+    write_watered([(0, 0, 200, 200)])
+    expect run_watered().stdout.lines()[1..3] == [
+      "Given wet reference: 300.00 K, greenness 0.80, mean of 4 pixels, first at column 0, row 398",
+      "Dry reference: 325.00 K, greenness 0.12, mean of 10,270 pixels, first at column 2, row 2",
+    ]
+  })
+}
+
+// Crops of many kinds, with some cloud, water and gaps.
+fn draw_crop(edit rng: random.Rng) -> Pixel {
+  if rng.below(60) == 0 { return [lake, cloud, gap][rng.below(3)] }
+  pixel_of(
+    F32(295.0 + 15.0 * rng.float()),
+    F32(0.6 + 0.4 * rng.float()),
+    F32(0.1 + 0.19 * rng.float()),
+  )
+}
+
+test "an area of any shape gives the mean of its own land, and leaves the dry reference alone" (
+  seed: u64,
+) with scenarios {
+  // The area may take in some of the valley's soil too.
+  var rng = random.new(seed)
+  rings = List.filled_by(1 + rng.below(3), _ => draw_ring(edit rng))
+  pixels = List.filled_by(360, at => if at % 30 < 20 {
+    draw_crop(edit rng)
+  } else {
+    valley(at % 30, at / 30)
+  })
+
+  inside = List.filled_by(360, at => at).filter(at => {
+    rings.any(ring => samples.holds(ring, 100 * (at % 30) + 50, 1150 - 100 * (at / 30)))
+  })
+
+  land = inside.filter(at => pixels[at].temperature > 290.0 and pixels[at].greenness > 0.0)
+  mean = samples.mean_of(land.map(at => pixels[at]))
+  with_valley(() => {
+    write_grids(frame, (column, row) => pixels[30 * row + column])
+    write_file("watered.geojson", collection(rings.map(ring => field_feature("", ring))))
+    result = run_watered()
+    if inside.is_empty() {
+      expect result.exit_code == 2
+    } else if land.size < 4 or mean.greenness < 0.65 {
+      expect result.exit_code == 1 and result.stderr.contains("in the watered area")
+    } else {
+      expect result.stdout.lines()[1]
+        == "Given wet reference: {mean.temperature.to_fixed(2)} K, "
+          + "greenness {mean.greenness.to_fixed(2)}, mean of {land.size} pixels, "
+          + "first at column {land[0] % 30}, row {land[0] / 30}"
+      model = plain.Model.new(samples.summer(), mean, dry_soil)
+      for at, depth in read_map() {
+        expect depth.is_nan() or F64(depth).is_near(model.used(pixels[at]), 0.01)
+      }
+
+      // The scene's own dry reference is the same, once it has enough crop to choose from.
+      write_grids(frame, (column, row) => if column < 10 {
+        watered_crop
+      } else {
+        pixels[30 * row + column]
+      })
+
+      expect run_scene().stdout.lines()[2] == result.stdout.lines()[2]
+    }
+  })
+}
