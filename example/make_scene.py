@@ -4,7 +4,7 @@
 Two canals run east across a desert. The North canal's water runs out toward its tail, and the
 South canal's doesn't. There's a reservoir, and a cloud with its shadow. TILES repeats the valley
 that many times in each direction, and 13 gives the size of a Landsat scene. Its fields are listed
-in fields.geojson.
+in fields.geojson, and watered.geojson has one that got all the water it wanted.
 """
 import json
 import math
@@ -20,6 +20,7 @@ FIELD_WIDTH, FIELD_HEIGHT = 15, 12
 CANAL_ROWS = {"North": 160, "South": 430}
 REACH_COLUMNS = {"head": (90, 255), "middle": (255, 420), "tail": (420, 585)}
 HALF_WIDTH = 108  # how far a district reaches from its canal
+WATERED_FIELD = "S-9-39"  # a closed canopy near the South canal's head, in the first tile
 
 WEATHER = {
     "date": "2026-06-15",
@@ -153,6 +154,9 @@ def main(folder, tiles="1"):
         for feature in listed_fields(canal, tile, tiles)
     ]
     write_features(folder / "fields.geojson", listed)
+    name = WATERED_FIELD + ("-1" if tiles > 1 else "")
+    watered = [feature for feature in listed if feature["properties"]["name"] == name]
+    write_features(folder / "watered.geojson", watered)
     (folder / "weather.json").write_text(json.dumps(WEATHER, indent=2))
 
 

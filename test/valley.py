@@ -128,6 +128,18 @@ assert re.search(r"N3 .* no crop$", unlisted, re.M), unlisted
 listed_report, districts, _ = run_fields("withered", "one/fields.geojson")
 assert (districts[0]["district"], districts[0]["status"]) == ("N3", "short"), listed_report
 
+# An oddly cool patch turns every district short, unless the watered plot is named.
+shutil.copytree("one", "patched")
+for name, patch in ("temperature", 291), ("greenness", 0.85), ("reflectance", 0.19):
+    grid = array("f", Path(f"one/{name}.flt").read_bytes())
+    for row in range(530, 600):
+        grid[row * SIZE + 5 : row * SIZE + 75] = array("f", [patch]) * 70
+    Path(f"patched/{name}.flt").write_bytes(grid.tobytes())
+for option, expected in ([], sorted(used)), (["--watered", "one/watered.geojson"], ["N2", "N3"]):
+    command = [os.environ["PROGRAM"], "patched", "patched-out", *option]
+    patched = subprocess.check_output(command, text=True)
+    assert sorted(re.findall(r"([NS]\d) .* short$", patched, re.M)) == expected, patched
+
 # Nine million pixels take many bands, whose edges fall differently in each tile.
 # All the tiles have to come out the same.
 TILES = 5
