@@ -93,7 +93,27 @@ def search(scene, rows):
     return census, dict(sums), firsts
 
 
-def check_references(scene, report, searches):
+def watered_land(scene, path):
+    """Yields the row, the column and the numbers of each pixel of land in a watered area."""
+    features = json.loads(Path(path).read_text(), parse_float=Fraction)["features"]
+    for row, stretches in enumerate(scene.stretches(features)):
+        pixels, kinds = scene.row(row)
+        for column in sorted({at for _, start, end in stretches for at in range(start, end)}):
+            if kinds[column] >= plain.LUSH:
+                yield row, column, pixels[column]
+
+
+def given_reference(scene, path):
+    """Returns its mean, its count and its first place."""
+    first, grids = None, [array("f") for _ in range(3)]
+    for row, column, pixel in watered_land(scene, path):
+        first = first or (row, column)
+        for grid, number in zip(grids, pixel):
+            grid.append(number)
+    return [plain.f32(math.fsum(grid) / len(grid)) for grid in grids], len(grids[0]), first
+
+
+def check_references(scene, report, searches, watered):
     """Returns the wet and the dry reference."""
     census, counts, sums, firsts = Counter(), Counter(), defaultdict(list), {}
     for more_census, more_sums, more_firsts in searches:
@@ -115,6 +135,8 @@ def check_references(scene, report, searches):
         row, column = firsts[keys[0]]
         count = counts[keys[0]]
         mean = [plain.f32(math.fsum(parts) / count) for parts in zip(*sums[keys[0]])]
+        if watered and kind == plain.LUSH:
+            title, (mean, count, (row, column)) = "Given wet", given_reference(scene, watered)
         chosen.append(mean)
         lines.append(
             f"{title} reference: {mean[0]:.2f} K, greenness {mean[1]:.2f},"
@@ -192,7 +214,7 @@ def check_tables(scene, out, report, features, sums):
     assert [re.split(" {2,}", line.strip()) for line in lines] == expected
 
 
-def check(folder, out, report):
+def check(folder, out, report, watered=None):
     """Returns the plain version's model of the scene."""
     scene = Scene(folder)
     assert Path(f"{out}/water_use.flt").stat().st_size == 4 * scene.columns * scene.rows
@@ -202,7 +224,7 @@ def check(folder, out, report):
     with multiprocessing.get_context("fork").Pool() as pool:
         searches = pool.imap(partial(search, scene), bands)
         stretches = scene.stretches(features)
-        model = plain.Model(scene.weather, *check_references(scene, report, searches))
+        model = plain.Model(scene.weather, *check_references(scene, report, searches, watered))
         jobs = [[(row, stretches[row]) for row in band] for band in bands]
         sums = sum(pool.imap(partial(check_map, scene, out, model), jobs), Counter())
     check_tables(scene, out, report, features, sums)
