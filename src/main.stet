@@ -11,6 +11,7 @@ import ./layout { Layout }
 import ./ledger { Ledger }
 import ./parts { PartTallies }
 import ./picture
+import ./pool
 import ./references
 import ./report
 import ./scene { Scene }
@@ -131,9 +132,10 @@ fn run(options: Options) {
   // and from the references that were chosen among its own candidates.
   claim before publish(published, plan, used_balance, _, _) {
     any survey.inspect(inspected, _, _, _) returned found {
-      any references.Candidates.choose(candidates, _) returned pair {
+      any references.Candidates.choose(candidates, given) returned pair {
         any Balance.calibrate(day, wet, dry) returned calibrated {
           identical((published, plan, candidates), (inspected, found.plan, found.candidates))
+            and identical(given, found.given)
             and identical((day, wet, dry), (published.weather, pair.wet.mean(), pair.dry.mean()))
             and identical(used_balance, calibrated)
         }
@@ -152,6 +154,17 @@ fn run(options: Options) {
 
   claim before Balance.calibrate(_, wet, dry) { dry.temperature - wet.temperature >= 5.0 }
 
+  // If a watered area was named, the wet reference is its land, and never the program's own choice.
+  claim before Balance.calibrate(_, wet, _) {
+    last references.Candidates.choose returned pair
+      and pair.is_wet_given == (options.watered is not none)
+      and if pair.is_wet_given {
+        any survey.pool_watered(_, _) returned area {
+          identical(pair.wet, area) and area.count >= 4 and wet.greenness >= 0.65
+        }
+      }
+  }
+
   // The references that the report names are those too.
   claim before publish(_, _, _, _, preface) {
     last references.Candidates.choose returned pair
@@ -166,6 +179,9 @@ fn run(options: Options) {
     fail Failure.refused("{e}\n{census}")
   }
 
+  spec air = F32(input.weather.air_temperature())
+  prove identical(chosen.wet.air_temperature, air) and identical(chosen.dry.air_temperature, air)
+  prove every pixel in chosen.wet.members + chosen.dry.members { pool.is_clear(pixel, air) }
   balance = Balance.calibrate(input.weather, chosen.wet.mean(), chosen.dry.mean()) catch e {
     fail Failure.refused("{e}\n{census}")
   }

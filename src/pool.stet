@@ -55,10 +55,18 @@ inline fn Pool.comes_after(self, place: Place) -> Bool {
   @count == 0 or (place.row, place.column) < (@first.row, @first.column)
 }
 
+// The pixels in a group's first `count` lanes that have a bit in `lanes`.
+pub spec fn picked(group: Group, lanes: u16, count: Int) -> [Pixel] {
+  if not (0 < count <= group_size) { return [] }
+  picked(group, lanes, count - 1)
+    + if lanes & (1 << (count - 1)) != 0 { [group.pixel(count - 1)] } else { [] }
+}
+
 // Puts in the pixels of a group that have a bit in `lanes`. The first of them is at `place`.
 pub inline fn Pool.put(edit self, group: Group, lanes: u16, place: Place) {
   claim identical(@air_temperature, old @air_temperature)
   claim @count == old @count + lanes.count_ones()
+  claim identical(@members, old @members + picked(group, lanes, group_size))
 
   air_temperature = @air_temperature
   land = masks.bitmask_x16(k => group.pixel(k).is_land(air_temperature))
@@ -68,6 +76,7 @@ pub inline fn Pool.put(edit self, group: Group, lanes: u16, place: Place) {
   var temperature: u32 = 0, greenness: u32 = 0, reflectance: u32 = 0
   spec var added: [Pixel] = []
   for k in 0..group_size {
+    invariant identical(added, picked(group, lanes, k))
     invariant every pixel in added { is_clear(pixel, air_temperature) }
     invariant added.size == (u32(lanes) & ((1 << k) - 1)).count_ones()
     invariant temperature == added.sum(pixel => units(pixel.temperature, units_per_kelvin))

@@ -107,6 +107,8 @@ fn guess_extremes(input: Scene) -> Extremes {
 type Gatherer { reader: Reader, pixels: Line, pooled: Pool }
 
 fn Gatherer.gather(edit self, input: Scene, area: Zones, rows: Rows) {
+  claim identical(@pooled.air_temperature, old @pooled.air_temperature)
+
   for index, runs in area.runs(rows) {
     if runs.is_empty() { continue }
     row = rows.start + index
@@ -116,7 +118,11 @@ fn Gatherer.gather(edit self, input: Scene, area: Zones, rows: Rows) {
 }
 
 // Pools the land in a watered area. It reads only the rows that the area has pixels in.
-fn pool_watered(input: Scene, area: Zones) -> Pool {
+pub fn pool_watered(input: Scene, area: Zones) -> Pool {
+  claim if succeeds {
+    identical(result.air_temperature, F32(input.weather.air_temperature()))
+  }
+
   air_temperature = F32(input.weather.air_temperature())
   jobs = bands(input.frame)
   gatherers = crew.share(
@@ -144,6 +150,13 @@ pub data Inspection { census: Census, candidates: Candidates, given: Pool?, plan
 // on the grids.
 pub fn inspect(input: Scene, folder: Path, field_list: Path?, watered_area: Path?) -> Inspection {
   claim if succeeds { are_of(result.candidates, input) }
+
+  claim if succeeds {
+    (result.given is none) == (watered_area is none)
+      and if result.given is some(area) {
+        identical(area.air_temperature, result.candidates.air_temperature)
+      }
+  }
 
   // However bad the guess was, the references are among the candidates that are returned.
   claim if succeeds { result.candidates.can_choose(result.given is not none) }

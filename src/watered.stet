@@ -4,9 +4,10 @@ import error
 import json
 import masks
 import ./geojson { Feature }
-import ./line { Line, group_size }
+import ./line { Group, Line, group_size }
 import ./pool { Place, Pool }
-import ./zones { Run }
+import ./surface { Pixel }
+import ./zones { Run, are_apart }
 
 // One piece of the area. Its properties are ignored, so it can't clash with another.
 pub data Plot {}
@@ -17,28 +18,112 @@ pub Plot is Feature {
   fn clash() -> error.Sentence { panic("a plot has no identity") }
 }
 
-// Pools the land in the columns from `start` up to `end` of a row.
-simd fn add_land(edit pooled: Pool, pixels: Line, row: Size, start: Size, end: Size) {
-  air_temperature = pooled.air_temperature
-  for column in start..end by group_size {
-    group = pixels.group(column)
-    inside = u16((1 << min(end - column, group_size)) - 1)
-    lanes = inside & masks.bitmask_x16(k => group.pixel(k).is_land(air_temperature))
-    if lanes != 0 {
-      pooled.put(group, lanes, Place { column: column + masks.first_set_bit(lanes), row })
+// The pixels of land in the columns from `start` up to `end`, from west to east.
+spec fn land_in(pixels: Line, start: Int, end: Int, air_temperature: F32) -> [Pixel] {
+  if not (0 <= start < end <= pixels.temperature.size / 4) { return [] }
+  last = pixels.pixel(end - 1)
+  land_in(pixels, start, end - 1, air_temperature)
+    + if last.is_land(air_temperature) { [last] } else { [] }
+}
+
+// Whether `group` is the pixels from `column` on, and `lanes` the land among the first `count`.
+spec fn is_land_at(
+  group: Group,
+  lanes: u16,
+  pixels: Line,
+  column: Int,
+  count: Int,
+  air: F32,
+) -> Bool {
+  0 <= column
+    and 4 * (column + group_size) <= pixels.temperature.size
+    and every k in 0..group_size {
+      identical(group.pixel(k), pixels.pixel(column + k))
+        and (lanes & (1 << k) != 0) == (k < count and group.pixel(k).is_land(air))
     }
+}
+
+proof fn next_group(
+  group: Group,
+  lanes: u16,
+  pixels: Line,
+  start: Int,
+  column: Int,
+  count: Int,
+  air: F32,
+  done: Int,
+) {
+  require 0 <= start <= column, 0 <= count <= group_size, 0 <= done <= group_size
+  require is_land_at(group, lanes, pixels, column, count, air)
+  claim identical(
+    land_in(pixels, start, column + min(done, count), air),
+    land_in(pixels, start, column, air) + pool.picked(group, lanes, done),
+  )
+
+  if done > 0 {
+    next_group(group, lanes, pixels, start, column, count, air, done - 1)
   }
 }
 
-// Pools the land in one row's runs of the area. The pixels outside the line's span are missing.
-pub fn add_row(edit pooled: Pool, pixels: Line, row: Size, runs: [Run]) {
-  for run in runs {
-    add_land(
-      edit pooled,
-      pixels,
-      row,
-      max(run.start, pixels.span.start),
-      min(run.end, pixels.span.end),
+// Pools the land in the columns from `start` up to `end` of a row.
+simd fn add_land(edit pooled: Pool, pixels: Line, row: Size, start: Size, end: Size) {
+  claim identical(pooled.air_temperature, old pooled.air_temperature)
+  claim identical(
+    pooled.members,
+    old pooled.members + land_in(pixels, start, end, pooled.air_temperature),
+  )
+
+  air_temperature = pooled.air_temperature
+  var column = start
+  while column < end {
+    invariant start <= column <= max(start, end)
+      and identical(pooled.air_temperature, air_temperature)
+    invariant identical(
+      pooled.members,
+      old pooled.members + land_in(pixels, start, column, air_temperature),
     )
+
+    (group, count) = (pixels.group(column), min(end - column, group_size))
+    lanes = masks.bitmask_x16(k => (k < count) & group.pixel(k).is_land(air_temperature))
+    proof next_group(group, lanes, pixels, start, column, count, air_temperature, group_size)
+    if lanes != 0 {
+      pooled.put(group, lanes, Place { column: column + masks.first_set_bit(lanes), row })
+    }
+
+    column += count
+  }
+}
+
+// The pixels outside a line's span are missing, whatever bytes are there.
+spec fn land_in_runs(pixels: Line, runs: [Run], air_temperature: F32) -> [Pixel] {
+  last = runs.last() else return []
+  land_in_runs(pixels, runs[..runs.size - 1], air_temperature) + land_in(
+    pixels,
+    max(last.start, pixels.span.start),
+    min(last.end, pixels.span.end),
+    air_temperature,
+  )
+}
+
+// Pools the land in one row's runs of the area.
+pub fn add_row(edit pooled: Pool, pixels: Line, row: Size, runs: [Run]) {
+  proved require are_apart(runs)
+  claim identical(pooled.air_temperature, old pooled.air_temperature)
+
+  // It gains each pixel of land in the runs, once, and nothing else.
+  claim identical(
+    pooled.members,
+    old pooled.members + land_in_runs(pixels, runs, pooled.air_temperature),
+  )
+
+  span = pixels.span
+  for at, run in runs {
+    invariant identical(pooled.air_temperature, old pooled.air_temperature)
+    invariant identical(
+      pooled.members,
+      old pooled.members + land_in_runs(pixels, runs[..at], pooled.air_temperature),
+    )
+
+    add_land(edit pooled, pixels, row, max(run.start, span.start), min(run.end, span.end))
   }
 }

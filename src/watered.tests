@@ -1,6 +1,5 @@
 import random
 import ./samples { cloud, dry_soil, gap, lake, summer_air, thirsty_crop, watered_crop }
-import ./surface { Pixel }
 
 test "plots may have any properties or none, and the same ones as each other" {
   properties = each("", `"properties": null,`, `"properties": 7,`, `"properties": {"name": "A"},`)
