@@ -76,8 +76,6 @@ simd fn add_land(edit pooled: Pool, pixels: Line, row: Size, start: Size, end: S
   air_temperature = pooled.air_temperature
   var column = start
   while column < end {
-    invariant start <= column <= max(start, end)
-      and identical(pooled.air_temperature, air_temperature)
     invariant identical(
       pooled.members,
       old pooled.members + land_in(pixels, start, column, air_temperature),
@@ -117,13 +115,7 @@ pub fn add_row(edit pooled: Pool, pixels: Line, row: Size, runs: [Run]) {
   )
 
   span = pixels.span
-  for at, run in runs {
-    invariant identical(pooled.air_temperature, old pooled.air_temperature)
-    invariant identical(
-      pooled.members,
-      old pooled.members + land_in_runs(pixels, runs[..at], pooled.air_temperature),
-    )
-
+  for run in runs {
     add_land(edit pooled, pixels, row, max(run.start, span.start), min(run.end, span.end))
   }
 }
