@@ -6,7 +6,7 @@ districts that are going short. Given a list of fields, it reports on each of th
 It picks a very wet and a very dry reference, each the mean of some pixels of nearly one
 temperature, and uses them to divide each pixel's incoming energy between heating the air and
 evaporating water, in the way of SEBAL. A crop's shortfall is how much less it used than it would
-have if it were well watered.
+have if it were well watered. If you know of land that was, you can make that the wet reference.
 
 ## Running it
 Build it, make up a scene, and run `fieldwater SCENE OUT`:
@@ -105,13 +105,38 @@ them all and for fields that have no pixel in the scene. They're in no district'
 
 The large mosaic with its list of 300,000 fields takes about 2 s and 260 MB.
 
+### Naming land that was well watered
+The program takes the scene's coolest crops to be well watered, so one oddly cool patch can make
+every district look short. `--watered FILE` overrules that choice. The example valley comes with
+such a plot:
+
+    tmp/fieldwater tmp/valley tmp/results --watered tmp/valley/watered.geojson
+
+The report's second line then says that the reference was given:
+
+```text
+Given wet reference: 299.08 K, greenness 0.85, mean of 180 pixels, first at column 135, row 468
+```
+
+**Naming a thirsty plot makes every shortfall too small,** and the program can't tell that it was.
+
+The file is GeoJSON, like the districts and in the same projection, but its properties are ignored.
+Its features make one area, which needn't be in a district. An overlap counts once, and what's
+beyond the scene is ignored.
+
+The wet reference is the mean of all the area's land. Cloud, shadow, open water and gaps are left
+out, but the pixels beside them aren't, so draw the plot clear of canals and roads. The scene is
+refused if that leaves under 4 pixels, or their mean greenness is under 0.65. It needs no other lush
+crop, but still needs bare ground that's 5 K hotter. The dry reference stays as it is, and the map
+and all the tables follow from the two, with or without `--fields`.
+
 ### Where a ranking can mislead
 - A district is judged by the part that was seen, so cloud over its best fields can tip it into
   being short.
 - Thin cloud can pass for a watered crop and become the wet reference. If the bureau has its own
   cloud mask, give it as NODATA.
-- Shortfalls are measured against the wet reference, so if every field is thirsty, they're too
-  small.
+- Shortfalls are measured against the wet reference, so if every field is thirsty, or the plot that
+  `--watered` names is, they're too small.
 - A withered tail is "no crop", and not short, unless its fields have an expected greenness.
 - Too high an expected greenness makes a healthy field look short, and its district with it.
 - Small fields blur into their neighbors. A pixel on an edge mixes both sides but goes wholly to
@@ -153,12 +178,19 @@ The rules are numbered as in NOTES.md. A proof about an answer covers the runs t
 
 **Proved**
 - **References (rule 2).** What's published was calibrated on the means of the two references that
-  were chosen for that scene and are named in the report, with its own weather. The means are at
-  least 5 K apart, and no file is changed until they've been calibrated. Choosing them can't panic,
-  however bad the sampled guess at the extremes was, and refuses only for too few candidates or too
-  little contrast. Which pixels are candidates, their margin from clouds and water, which of them
-  make up a reference, the division that gives their mean, and the refusal for too little sun are
-  only tested.
+  were chosen or given for that scene and are named in the report, with its own weather. The means
+  are at least 5 K apart, and no file is changed until they've been calibrated. Choosing them can't
+  panic, however bad the sampled guess at the extremes was, and refuses only for too few candidates,
+  a given reference that's too small or pale, or too little contrast. Which pixels are candidates,
+  their margin from clouds and water, which of them make up a reference, the division that gives
+  their mean, and the refusal for too little sun are only tested.
+- **A given reference (rules 11 and 12).** With `--watered`, the wet reference is what was gathered
+  from the area and never the program's own choice, and has at least 4 pixels and a mean greenness
+  of at least 0.65. Given a row and the area's stretches in it, it gains each pixel of land in those
+  once, and nothing else. Pixels go to the area by the districts' code, with the same proofs and the
+  same gaps in them. Reading the area's file and the rows, sharing the rows among the cores and the
+  first pixel's place are only tested. The same candidates give the same dry reference, whatever is
+  given. That the search finds the same dry one with and without the option is only tested.
 - **One step of rule 7.** The same pixels give exactly the same mean and count, in whatever order
   they're found. That a mirrored scene has the same pixels in its references, and the same
   estimates, is only tested.
@@ -222,6 +254,8 @@ The rules are numbered as in NOTES.md. A proof about an answer covers the runs t
 - With the mosaic's list, every row of field_use.csv and districts.csv and the printed fields agree
   with that plain version too (test/audit_fields.py). The list changes neither the references nor a
   byte of the map or its picture (rule 10), there or with drawn fields.
+- With a watered area of scattered fields, lakes and clouds, the mosaic's references, map and
+  districts agree with that plain version as well (test/watered.py).
 - The quick reader of GeoJSON agrees with the JSON parser, which it leaves any wrong or unusual file
   to.
 - The map is replaced whole or not at all, and is on the disk before its header is written.
@@ -234,4 +268,4 @@ The rules are numbered as in NOTES.md. A proof about an answer covers the runs t
 cloud and water with real images. All the test scenes are made up.
 
 `stet prove` checks the proofs, and `stet test --scripts` runs the tests, with a mosaic of 9 million
-pixels. slow/mosaic.sh audits the whole mosaic.
+pixels. slow/mosaic.sh audits the whole mosaic, and slow/watered.sh does so with a watered area.
