@@ -174,79 +174,81 @@ The wind is measured 2 m up, and `overpass` is the moment of the image.
 | field_use.csv | With `--fields`, each district's water by field. A run without it removes an earlier one |
 
 ## What's proved, and what's tested
-The rules are numbered as in NOTES.md. A proof about an answer covers the runs that don't panic.
+The rules are numbered as in NOTES.md. A proof about an answer covers the runs that don't crash. A
+*tally* is the pixels and the water that were added up for a district or a field, before rounding.
 
 **Proved**
-- **References (rule 2).** What's published was calibrated on the means of the two references that
-  were chosen or given for that scene and are named in the report, with its own weather. The means
-  are at least 5 K apart, and no file is changed until they've been calibrated. Choosing them can't
-  panic, however bad the sampled guess at the extremes was, and refuses only for too few candidates,
-  a given reference that's too small or pale, or too little contrast. Which pixels are candidates,
-  their margin from clouds and water, which of them make up a reference, the division that gives
-  their mean, and the refusal for too little sun are only tested.
-- **A given reference (rules 11 and 12).** With `--watered`, the wet reference is what was gathered
-  from the area and never the program's own choice, and has at least 4 pixels and a mean greenness
-  of at least 0.65. Given a row and the area's stretches in it, it gains each pixel of land in those
-  once, and nothing else. Pixels go to the area by the districts' code, with the same proofs and the
-  same gaps in them. Reading the area's file and the rows, sharing the rows among the cores and the
-  first pixel's place are only tested. The same candidates give the same dry reference, whatever is
-  given. That the search finds the same dry one with and without the option is only tested.
-- **One step of rule 7.** The same pixels give exactly the same mean and count, in whatever order
-  they're found. That a mirrored scene has the same pixels in its references, and the same
-  estimates, is only tested.
-- **Totals (rule 3).** Each district has one row, whose volumes are within a cubic meter of its own
-  tally, and the Region row is exactly their sum, for use and for shortfall. That's the nearest
-  cubic meter to the sum of their liters. This holds for the cells of the table that's printed and
-  of the CSV that's saved. Laying those cells out as text is only tested, and so is that the
-  volumes are those of the map.
-- **Districts (rule 5).** Every pixel is put on the right side of every edge, and two neighbors
-  agree about an edge that they share, even if only one has a corner exactly on it. Given the
-  stretches of a row that are inside each district, each of their pixels goes to the first that
-  holds it and to no other, and a district's tally gains exactly the sum of its own pixels. Placing
-  a polygon's corners on the grid, a corner that rounding leaves just off an edge, and pairing the
-  edges' crossings into those stretches are only tested. So is the loop that gives each row to one
-  core, with its own districts.
+- **References (rule 2).** The results are calibrated on the scene's own weather and the means of
+  its two references, which are at least 5 K apart. No file is changed before that. Once the
+  candidates are found, choosing among them can't crash, and refuses only for too few candidates, a
+  given reference that's too small or pale, or too little contrast. Finding the candidates, their
+  margin from cloud and water, which of them make up a reference, the division that gives their
+  mean, and the refusal for too little sun are only tested.
+- **A given reference (rules 11 and 12).** With `--watered`, the program never falls back on its own
+  choice. The wet reference has at least 4 pixels and a mean greenness of at least 0.65. In each
+  row that's read, it takes every pixel of the area's land once, and nothing else. The same
+  candidates give the same dry reference, whatever is given. That the search finds the same dry
+  reference with and without the option is only tested.
+- **Mirroring (one step of rule 7).** The same pixels give exactly the same mean and count, in
+  whatever order they're found. That a mirrored scene has the same pixels in its references, and
+  the same estimates, is only tested.
+- **Totals (rule 3).** Each district has one row, printed and in districts.csv, and its use and
+  shortfall there are within a cubic meter of its tally. The Region row is exactly their sum, and is
+  the nearest cubic meter to the sum of the districts' liters. That the tallies match the map is
+  only tested.
+- **Boundaries (rules 5, 9 and 11).** For any one edge, every pixel is put on the right side of it.
+  Two neighbors agree about an edge that they share, even if only one has a corner exactly on it.
+  Once it's known which shapes hold a pixel, it goes to the first and to no other. Placing corners
+  on the grid, and going from a shape's edges and holes to the pixels inside it, are only tested.
+  A corner that's a little off a neighbor's edge can leave pixels in neither.
+- **Counting once (rules 5 and 9).** In each row, a district's tally gains exactly its own pixels.
+  Each pixel of a field is added once, to that field's part in the pixel's own district or in none.
+  Adding up a field's parts is only tested.
 - **Unseen ground (rule 6).** A pixel that's taken for cloud, shadow or missing counts as unseen,
-  and adds nothing to a need or a shortfall. Open water counts as neither seen land nor unseen. A
-  district is ranked only if half of its land was seen, and is short only if its tally lacks a tenth
-  of its need, both to the nearest 0.1%. One that's half seen always is if it lacks a full tenth.
-  Telling which pixels are cloud, shadow, water or crop, that all other land counts as seen, and
-  counting the pixels beyond the scene, are only tested.
-- **One step of rule 4.** For speed, most pixels' heating comes from a polynomial that's fitted to
-  each scene, and the full sum is only done where the fit's error could change the rounded answer.
-  An answer that's kept is within 0.0055 mm of the full sum's, provided that the fit is no more than
-  8 times as far off there as at the points where it was measured. That proviso isn't proved, nor
-  that real weather keeps a pixel's energy in the ranges that the proof assumes.
-- **Bills (rule 8).** In the cells of the field_use.csv that's saved, a district's rows add up
-  exactly to its cubic meters in districts.csv, used and short, and each row is less than a cubic
-  meter from its own tally. This rests on a check that's listed below. Of the volumes that it's
-  given, the sharing rounds none up ahead of one with a larger remainder, or of an earlier one that
-  ties. Which field and tally each row has, the rows' order, the area of a pixel, laying the cells
-  out as text and the printed table are only tested.
-- **Fields (rule 9).** Pixels go to fields by the districts' code, with the same proofs and the same
-  gaps in them. In each row, every pixel of a field is then added once, to that field's part in the
-  pixel's own district or in none, and to no other. Adding up the cores' parts, and a field's, is
-  only tested.
-- **A field's status.** A field is "too small" exactly if its tally and its count beyond the scene
-  come to under 4 pixels. It's "short" or "adequate" only if it's irrigated and half seen, and short
-  only if its tally lacks a tenth of its need, both to the nearest 0.1%. Whatever the list expects,
-  unseen ground needs nothing. The other statuses, the ranks and the needs that the list sets are
-  only tested.
+  and adds nothing to a need or a shortfall, whatever the list of fields expects. Open water counts
+  as neither seen land nor unseen. That all other land counts as seen is only tested.
+- **A district's status (rule 6).** It's "short" or "adequate" only if half of its land was seen,
+  and "short" only if its tally lacks a tenth of its need, both to the nearest 0.1%. One that's half
+  seen and lacks a full tenth is always "short".
+- **A field's status.** It's "too small" exactly if it has under 4 pixels, counting those beyond the
+  scene. It's "short" or "adequate" only if it's irrigated and half seen, and "short" only if its
+  tally lacks a tenth of its need, both to the nearest 0.1%. That a field which lacks a tenth is
+  always "short" is only tested, as are the other statuses and the needs that the list sets.
+- **Fields' volumes (rule 8).** A district's rows in field_use.csv add up exactly to its cubic
+  meters in districts.csv, used and short, and each row is less than a cubic meter from its tally.
+  This rests on a check that's listed below. The cubic meters left over by rounding down go to the
+  largest remainders, and then to the earlier row. Which field and tally each row has, the rows'
+  order and the area of a pixel are only tested.
+- **The fast estimate (one step of rule 4).** For speed, most pixels' heating comes from a curve
+  that's fitted to each scene. An answer that passes the program's test of the fit's error is within
+  0.0055 mm of the full calculation's, provided that the fit is no more than 8 times as far off
+  there as where it was measured. That proviso isn't proved, nor that real weather stays in the
+  ranges that the proof assumes, nor that a pixel which fails the test gets the full calculation.
+
+**Where these proofs stop.** These steps come before or after them, and are only tested:
+- Reading the files, and sharing the scene's rows among the cores.
+- Telling which pixels are cloud, shadow, water or crop, and counting those beyond the scene.
+- Working out a pixel's use and need, apart from the one step above.
+- Writing the results out. The proofs reach the districts' names, volumes and statuses in their
+  table and CSV, and the volumes in field_use.csv. They don't reach the other columns, such as Rank,
+  Seen %, Short % and a field's status, nor the references' lines, the canals' and fields' printed
+  tables, or the layout of the text.
 
 **Checked on every run**
 - No pixel in a reference's mean meets the rules for cloud or open water in NOTES.md (rule 1). Each
   is checked as it's added. It's proved that a reference's sums and count are of pixels that passed
   and no others, and that the check uses the air temperature in weather.json.
-- The pixels that get the full sum, about 1 in 100, are compared with the fit's answers. If one is
-  more than 0.004 mm off, its whole row gets the full sum. That's a sample, and can miss a fault.
+- The pixels that get the full calculation, about 1 in 100, are compared with the fit's answers,
+  unless they're too hot for the fit. If one is more than 0.004 mm off, its whole row gets the full
+  calculation. That's a sample, and can miss a fault.
 - Before a district's cubic meters are shared, its rows' exact volumes have to add up to within a
   cubic meter of them (rule 8).
 
 **Only tested**
 - The SIMD estimates of use and need are within 0.01 mm a day of a plain version's (rule 4), in
   drawn weather and on a grid of pixels at the extremes of the weather (src/plain.tests). The tests
-  find exactly the full sum's answers, though a rare pixel could be 0.001 mm off them. The day's
-  radiation matches FAO-56's worked examples.
+  find exactly the full calculation's answers, though a rare pixel could be 0.001 mm off them. The
+  day's radiation matches FAO-56's worked examples.
 - The built program's output for a mosaic agrees with a second plain version (test/audit.py), which
   works from the scene's files. It checks the census, the references, which pixels have an estimate,
   1 in 97 of the estimates, and every district's row. The picture and the canals' table of the
