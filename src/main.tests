@@ -1722,3 +1722,116 @@ test "an area of any shape gives the mean of its own land, and leaves the dry re
     }
   })
 }
+
+// Saves a plot with five rows each of dry soil and watered crop, and then `bands`, in which the
+// digits stand for these kinds of ground.
+fn write_basin(bands: [(Str, Int)]) {
+  kinds = [
+    pixel_of(325.21817, 0.15637255, 0.28028014),  // 0: dry soil
+    pixel_of(299.49167, 0.84033394, 0.19000153),  // 1: a watered crop
+    pixel_of(301.60254, 0.84033394, 0.19000153),  // 2: one that's nearly so
+    pixel_of(313.17093, 0.7504902, 0.19995068),   // 3: a thirsty one
+    pixel_of(323.49905, 0.19995068, 0.27051452),  // 4: a withered one
+  ]
+  write_plot(kinds, [("00000000000000000000", 5), ("11111111111111111111", 5)] + bands)
+}
+
+// Its edges are in meters.
+fn box(west: Int, south: Int, east: Int, north: Int) -> List<(Int, Int)> {
+  [(west, south), (east, south), (east, north), (west, north)]
+}
+
+fn north_feature(name: Str, reach: Str, rings: [List<(Int, Int)>]) -> Text {
+  feature_of(name, rings, reach).replace("Main", "North")
+}
+
+fn write_head_and_tail() {
+  write_file("scene/districts.geojson", collection([
+    north_feature("Head", "head", [box(0, 0, 100, 100)]),
+    north_feature("Tail", "tail", [box(100, 0, 200, 100)]),
+  ]))
+}
+
+test "a few trees don't make a dead district or field adequate, or its canal even" with scenarios {
+  stdout = """
+    Pixels: 400 land, 0 open water, 0 cloud or shadow, 0 missing or out of range
+    Wet reference: 299.55 K, greenness 0.84, mean of 80 pixels, first at column 2, row 5
+    Dry reference: 325.14 K, greenness 0.16, mean of 48 pixels, first at column 2, row 2
+
+    Rank  District  Canal  Reach  Seen %  Crop ha  Used m3  Short m3  Short %  Status
+       1  Head      North  head    100.0      1.0       68         2      2.5  adequate
+          Tail      North  tail    100.0      0.0        9         0           too little crop
+          Region                                        77         2
+
+    Canal  Head short %  Tail short %  Gap  Verdict
+    North           2.5                     can't compare
+
+    Fields: 3 listed, 2 ranked, 0 short
+
+    Rank  Field        District  Seen %  Used mm  Used m3  Short m3  Short %  Status
+       1  Wheat        Head       100.0      6.8       17         1      2.5  adequate
+       2  Three trees  Tail       100.0      1.4        4         0      2.5  adequate
+          One tree     Tail       100.0      0.9        2         0           too little crop
+
+    """
+  with_valley(() => {
+    write_plot(
+      [
+        pixel_of(325.13968, 0.15637255, 0.28028014),
+        pixel_of(299.54785, 0.84033394, 0.19000153),
+        pixel_of(301.2178, 0.84033394, 0.19000153),
+        pixel_of(323.60254, 0.19995068, 0.27051452),
+      ],
+      [
+        ("00000000000000000000", 5),
+        ("11111111111111111111", 5),
+        ("22222222223333333333", 2),
+        ("22222222223222333233", 1),
+        ("22222222223333333333", 7),
+      ],
+    )
+    write_head_and_tail()
+    write_fields([
+      (`"name": "Wheat"`, 0, 50, 50, 100),
+      (`"name": "Three trees"`, 100, 50, 150, 100),
+      (`"name": "One tree"`, 150, 50, 200, 100),
+    ])
+    expect run_fields() == CommandResult { stdout }
+    expect read_file("out/districts.csv") is some(text)
+      and text.ends_with("\n,Tail,North,tail,100.0,0.0,9,0,,too little crop\n")
+    expect read_file("out/field_use.csv") is some(rows)
+      and rows.contains("\nTail,North,One tree,0.25,2,0,,100.0,0.9,,too little crop\n")
+  })
+}
+
+test "a twentieth of crop is enough to be adequate, and less can still be short" with scenarios {
+  stdout = """
+    Pixels: 400 land, 0 open water, 0 cloud or shadow, 0 missing or out of range
+    Wet reference: 299.49 K, greenness 0.84, mean of 80 pixels, first at column 2, row 5
+    Dry reference: 325.22 K, greenness 0.16, mean of 48 pixels, first at column 2, row 2
+
+    Rank  District  Canal  Reach  Seen %  Crop ha  Used m3  Short m3  Short %  Status
+       1  Parched   South  tail    100.0      0.0        4         0     29.3  short
+       2  Head      North  head    100.0      0.4       27         1      3.2  adequate
+       3  Tail      North  tail    100.0      0.1       10         0      3.2  adequate
+          Region                                        41         1
+
+    Canal  Head short %  Tail short %  Gap  Verdict
+    North           3.2           3.2  0.0  even
+    South                        29.3       can't compare
+
+    """
+  with_valley(() => {
+    write_basin([
+      ("22224444444444444444", 2),
+      ("22222222244444443444", 1),
+      ("22224444444444444444", 7),
+    ])
+    write_file("scene/districts.geojson", collection([
+      north_feature("Head", "head", [box(0, 0, 40, 100)]),
+      north_feature("Tail", "tail", [box(40, 0, 140, 100)]),
+      feature_of("Parched", [box(140, 0, 200, 100)]).replace("Main", "South"),
+    ]))
+    expect run_scene() == CommandResult { stdout }
+  })
+}
