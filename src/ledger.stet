@@ -102,6 +102,9 @@ pub fn Account.status(self) -> Status {
     result is :short
   }
 
+  // Nobody is told that all is well on the word of a sliver of crop.
+  claim if result is :adequate { 20 * @tally.crop >= @tally.land }
+
   claim if result.is_ranked { @seen >= 50.0 }
   claim if result is :no_crop { @tally.crop == 0 }
 

@@ -22,6 +22,8 @@ fn status_of(field: Field, tally: Tally, beyond: F64) -> Status {
     tally.needed > 0 and F64(tally.short) >= 0.0994 * F64(tally.needed)
   }
 
+  claim if result is :adequate { 20 * tally.crop >= tally.land }
+
   if F64(tally.pixels) + beyond < min_pixels { return :too_small }
   status = ledger.status_of(tally, ledger.seen_share(tally, beyond))
   if status is not :hidden and field.planting is :not_irrigated { :not_irrigated } else { status }
