@@ -22,6 +22,7 @@
 10. The list of fields changes neither the references nor the map.
 11. Nothing outside the watered area has any part in a given wet reference.
 12. `--watered` never changes the dry reference.
+13. Nothing is called "adequate" on a sliver of crop, which is under a twentieth of its seen land.
 
 ## Other rules
 - The grids are GridFloat and the boundaries GeoJSON, in the same projection and in meters. A header

@@ -39,6 +39,10 @@ Districts are ranked by the share of their crops' need that went unmet, and are 
 ranked. A canal's end is worse off if its shortfall is at least 10 points above the other end's.
 Volumes cover only the land that was seen.
 
+A district that would be adequate is "too little crop" if under a twentieth of its seen land is
+crop. It isn't ranked, has no Short % and has no part in its canal's head or tail, but its cubic
+meters count in every total. One that's short stays so, however little crop it has.
+
 It exits with 1 if the scene is refused, 2 for input that can't be used, and 3 if the output is
 incomplete.
 
@@ -137,7 +141,8 @@ and all the tables follow from the two, with or without `--fields`.
   cloud mask, give it as NODATA.
 - Shortfalls are measured against the wet reference, so if every field is thirsty, or the plot that
   `--watered` names is, they're too small.
-- A withered tail is "no crop", and not short, unless its fields have an expected greenness.
+- A withered tail is "no crop" or "too little crop", and not short, unless what's left of its crop
+  is short or its fields have an expected greenness.
 - Too high an expected greenness makes a healthy field look short, and its district with it.
 - Small fields blur into their neighbors. A pixel on an edge mixes both sides but goes wholly to
   one, and a thermal image is often coarser than its grid.
@@ -214,6 +219,8 @@ The rules are numbered as in NOTES.md. A proof about an answer covers the runs t
   scene. It's "short" or "adequate" only if it's irrigated and half seen, and "short" only if its
   tally lacks a tenth of its need, both to the nearest 0.1%. That a field which lacks a tenth is
   always "short" is only tested, as are the other statuses and the needs that the list sets.
+- **A sliver of crop (rule 13).** A district or a field is "adequate" only if a twentieth of its
+  tally's seen land is crop, and "too little crop" only if less is.
 - **Fields' volumes (rule 8).** A district's rows in field_use.csv add up exactly to its cubic
   meters in districts.csv, used and short, and each row is less than a cubic meter from its tally.
   This rests on a check that's listed below. The cubic meters left over by rounding down go to the

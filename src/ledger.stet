@@ -18,10 +18,15 @@ const uneven_from: Percent = 10.0
 // A district is judged only if this much of its land was seen.
 const min_seen: Percent = 50.0
 
+// It's called adequate only if one pixel in this many of its seen land is crop. A few trees say
+// nothing of how the rest was watered.
+const land_per_crop = 20
+
 // Only a field can have the last two.
 pub table Status | label: Str        | is_ranked: Bool {
   short          | "short"           | true
   adequate       | "adequate"        | true
+  little_crop    | "too little crop" | false
   no_need        | "no need"         | false
   no_crop        | "no crop"         | false
   hidden         | "too little seen" | false
@@ -88,7 +93,8 @@ pub fn seen_share(tally: Tally, beyond: F64) -> Percent {
 pub fn status_of(tally: Tally, seen: Percent) -> Status {
   if seen < min_seen { return :hidden }
   shortfall = shortfall_percent(tally) else return if tally.crop == 0 { :no_crop } else { :no_need }
-  if shortfall >= short_from { :short } else { :adequate }
+  if shortfall >= short_from { return :short }
+  if land_per_crop * tally.crop < tally.land { :little_crop } else { :adequate }
 }
 
 pub fn Account.status(self) -> Status {
@@ -104,6 +110,7 @@ pub fn Account.status(self) -> Status {
 
   // Nobody is told that all is well on the word of a sliver of crop.
   claim if result is :adequate { 20 * @tally.crop >= @tally.land }
+  claim if result is :little_crop { 20 * @tally.crop < @tally.land }
 
   claim if result.is_ranked { @seen >= 50.0 }
   claim if result is :no_crop { @tally.crop == 0 }

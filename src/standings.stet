@@ -23,6 +23,7 @@ fn status_of(field: Field, tally: Tally, beyond: F64) -> Status {
   }
 
   claim if result is :adequate { 20 * tally.crop >= tally.land }
+  claim if result is :little_crop { 20 * tally.crop < tally.land }
 
   if F64(tally.pixels) + beyond < min_pixels { return :too_small }
   status = ledger.status_of(tally, ledger.seen_share(tally, beyond))

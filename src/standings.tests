@@ -31,6 +31,10 @@ test "a field's status is the first that fits" {
     (crops(1, 500), 3.0, :hidden, :hidden),
     (crops(2, 500), 2.0, :short, :not_irrigated),
     (Tally { ..crops(1, 99), pixels: 4 }, 0.0, :adequate, :not_irrigated),
+    (Tally { ..crops(1, 99), pixels: 99, land: 20, unseen: 20 }, 0.0, :adequate, :not_irrigated),
+    (Tally { ..crops(1, 99), pixels: 21, land: 21 }, 0.0, :little_crop, :not_irrigated),
+    (Tally { ..crops(1, 100), pixels: 21, land: 21 }, 0.0, :short, :not_irrigated),
+    (Tally { pixels: 21, land: 21, crop: 1 }, 0.0, :no_need, :not_irrigated),
     (Tally { pixels: 4 }, 0.0, :no_crop, :not_irrigated),
     (Tally { pixels: 4, land: 4, crop: 4 }, 0.0, :no_need, :not_irrigated),
   )

@@ -174,6 +174,18 @@ def check_map(scene, out, model, band):
     return sums
 
 
+def check_verdict(row, sums):
+    """Checks a district or a field whose crops were seen, and need water."""
+    slack = TOLERANCE_MM * sums("crop")
+    if sums("crop") < Fraction(sums("land"), 20) and row["status"] != "short":
+        assert sums("short") - slack < 0.0995 * sums("needed"), row
+        assert (row["rank"], row["short_percent"], row["status"]) == ("", "", "too little crop"), row
+        return
+    percent = float(row["short_percent"])
+    assert abs(percent * sums("needed") / 100 - sums("short")) <= slack + sums("needed") / 2000, row
+    assert row["status"] == ("short" if percent >= 10 else "adequate"), row
+
+
 def check_district(row, sums, cell):
     """The use is the map's own. The shortfall also depends on needs, which have a tolerance."""
     m3_per_mm, slack = cell * cell / 1000, TOLERANCE_MM * sums("crop")
@@ -186,9 +198,7 @@ def check_district(row, sums, cell):
         status = "too little seen" if float(row["seen_percent"]) < 50 else "no crop"
         assert (row["rank"], row["short_percent"], row["status"]) == ("", "", status), row
         return
-    percent = float(row["short_percent"])
-    assert abs(percent * sums("needed") / 100 - sums("short")) <= slack + sums("needed") / 2000, row
-    assert row["status"] == ("short" if percent >= 10 else "adequate"), row
+    check_verdict(row, sums)
 
 
 def check_tables(scene, out, report, features, sums):

@@ -67,9 +67,7 @@ def check_field(row, sums, properties):
     if unranked:
         assert (row["rank"], row["short_percent"], row["status"]) == ("", "", unranked), row
         return
-    percent = float(row["short_percent"])
-    assert abs(percent * sums["needed"] / 100 - sums["short"]) <= slack + sums["needed"] / 2000, row
-    assert row["status"] == ("short" if percent >= 10 else "adequate"), row
+    audit.check_verdict(row, sums.__getitem__)
 
 
 def check_volumes(rows, sums, district, cell):
