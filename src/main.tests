@@ -1723,8 +1723,7 @@ test "an area of any shape gives the mean of its own land, and leaves the dry re
   })
 }
 
-// Saves a plot with five rows each of dry soil and watered crop, and then `bands`, in which the
-// digits stand for these kinds of ground.
+// Saves a plot with five rows of dry soil, and then `bands`, whose digits stand for these kinds.
 fn write_basin(bands: [(Str, Int)]) {
   kinds = [
     pixel_of(325.21817, 0.15637255, 0.28028014),  // 0: dry soil
@@ -1732,8 +1731,10 @@ fn write_basin(bands: [(Str, Int)]) {
     pixel_of(301.60254, 0.84033394, 0.19000153),  // 2: one that's nearly so
     pixel_of(313.17093, 0.7504902, 0.19995068),   // 3: a thirsty one
     pixel_of(323.49905, 0.19995068, 0.27051452),  // 4: a withered one
+    pixel_of(279.20218, 0.093688, 0.6254902),     // 5: cloud
+    pixel_of(295.20218, -0.2511134, 0.04998767),  // 6: open water
   ]
-  write_plot(kinds, [("00000000000000000000", 5), ("11111111111111111111", 5)] + bands)
+  write_plot(kinds, [("00000000000000000000", 5)] + bands)
 }
 
 // Its edges are in meters.
@@ -1823,6 +1824,7 @@ test "a twentieth of crop is enough to be adequate, and less can still be short"
     """
   with_valley(() => {
     write_basin([
+      ("11111111111111111111", 5),
       ("22224444444444444444", 2),
       ("22222222244444443444", 1),
       ("22224444444444444444", 7),
@@ -1833,5 +1835,51 @@ test "a twentieth of crop is enough to be adequate, and less can still be short"
       feature_of("Parched", [box(140, 0, 200, 100)]).replace("Main", "South"),
     ]))
     expect run_scene() == CommandResult { stdout }
+  })
+}
+
+test "a cloud's fringe isn't taken for the whole watered area" with scenarios {
+  with_valley(() => {
+    write_basin([
+      ("11111111111111111111", 1),
+      ("55555111111111111111", 2),
+      ("51111111111111111111", 1),
+      ("11111111111111111111", 1),
+      ("22222222223333333333", 10),
+    ])
+    write_head_and_tail()
+    write_watered([(0, 100, 50, 140)])
+    expect_watered_refusal(
+      "9 clear pixels in the watered area, of 20 that aren't open water, "
+        + "and a given wet reference needs half"
+    )
+  })
+}
+
+test "half of a watered area is enough, leaving out its water and what's beyond the scene"
+    with scenarios {
+  stdout = """
+    Pixels: 388 land, 4 open water, 8 cloud or shadow, 0 missing or out of range
+    Given wet reference: 299.49 K, greenness 0.84, mean of 8 pixels, first at column 3, row 6
+    Dry reference: 325.22 K, greenness 0.16, mean of 45 pixels, first at column 2, row 2
+
+    Rank  District  Canal  Reach  Seen %  Crop ha  Used m3  Short m3  Short %  Status
+       1  Tail      North  tail    100.0      1.0       46        19     29.3  short
+       2  Head      North  head    100.0      1.0       67         2      3.2  adequate
+          Region                                       113        21
+
+    Canal  Head short %  Tail short %   Gap  Verdict
+    North           3.2          29.3  26.1  tail is worse off
+
+    """
+  with_valley(() => {
+    write_basin([
+      ("11111111111111111111", 1),
+      ("65511111111111111111", 4),
+      ("22222222223333333333", 10),
+    ])
+    write_head_and_tail()
+    write_watered([(-60, 100, 50, 140)])
+    expect run_watered() == CommandResult { stdout }
   })
 }
