@@ -1883,3 +1883,53 @@ test "half of a watered area is enough, leaving out its water and what's beyond 
     expect run_watered() == CommandResult { stdout }
   })
 }
+
+test "a given reference rests on half of its area's ground, whatever hides the rest" (seed: u64)
+    with scenarios {
+  // The area is south of the valley, and its plots may overlap or reach beyond the scene. Its rows
+  // are long enough for a margin with no temperatures to be passed over.
+  var rng = random.new(seed)
+  shadow = Pixel { ..watered_crop, reflectance: 0.07 }
+  cold_water = Pixel { ..lake, temperature: 280.0 }
+  others = [lake, cloud, shadow, cold_water, gap, Pixel { ..lake, temperature: F32.nan() }]
+  (crop, tenths) = ([watered_crop, dry_soil][rng.below(2)], rng.below(10))
+  margins = List.filled_by(4, _ => rng.below(2) * rng.below(100))
+  pixels = List.filled_by(4 * 150, at => if at % 150 < margins[at / 150] {
+    gap
+  } else if rng.below(10) <= tenths {
+    crop
+  } else {
+    others[rng.below(others.size)]
+  })
+
+  rings = List.filled_by(1 + rng.below(3), _ => {
+    (west, north) = (100 * rng.below(150), 100 + 100 * rng.below(4))
+    box(west, north - 100 - 100 * rng.below(5), west + 100 + 100 * rng.below(60), north)
+  })
+
+  inside = List.filled_by(pixels.size, at => at).filter(at => {
+    rings.any(ring => samples.holds(ring, 100 * (at % 150) + 50, 350 - 100 * (at / 150)))
+  })
+
+  (land, ground) = (inside.count(at => pixels[at] == crop), inside.count(at => pixels[at] != lake))
+  with_valley(() => {
+    write_grids(Frame { ..frame, columns: 150, rows: 16 }, (column, row) => if row < 12 {
+      valley(column % 30, row)
+    } else {
+      pixels[150 * (row - 12) + column]
+    })
+
+    write_file("watered.geojson", collection(rings.map(ring => field_feature("", ring))))
+    found = "{land.with_noun("clear pixel")} in the watered area"
+    needs = "and a given wet reference needs"
+    if land < 4 {
+      expect_watered_refusal("{found}, {needs} 4")
+    } else if 2 * land < ground {
+      expect_watered_refusal("{found}, of {ground} that aren't open water, {needs} half")
+    } else if crop == dry_soil {
+      expect_watered_refusal("a mean greenness of 0.12 in the watered area, {needs} 0.65")
+    } else {
+      expect run_watered().stdout.lines()[1].contains("mean of {land} pixels")
+    }
+  })
+}
