@@ -1,9 +1,7 @@
 # Notes
 
 ## Open questions about the spec
-- Should a watered area's pixels right beside a cloud or a canal count? The ticket asks for the mean
-  of all its pixels, and rule 1 forbids cloud and water, so only what isn't clear land is left out.
-  The program's own choice keeps two pixels away, but that could leave nothing of a small plot.
+None.
 
 ## Rules that must always hold
 1. No cloudy pixel or open water has any part in a reference.
@@ -23,6 +21,8 @@
 11. Nothing outside the watered area has any part in a given wet reference.
 12. `--watered` never changes the dry reference.
 13. Nothing is called "adequate" on a sliver of crop, which is under a twentieth of its seen land.
+14. A given reference rests on at least half of its area's ground in the scene, which is its pixels
+    that aren't open water.
 
 ## Other rules
 - The grids are GridFloat and the boundaries GeoJSON, in the same projection and in meters. A header
@@ -107,8 +107,10 @@
 - The wet reference is all the area's land, and candidates play no part in it. Land counts however
   dark or bare it is, and however near to cloud, water or the scene's edge. Cloud, shadow, open
   water and missing pixels are left out of its means, its count and its first pixel.
-- The scene is refused if that leaves under 4 pixels, even none, or else if their mean greenness is
-  under 0.65. The message rounds the greenness down. These come before the other refusals.
+- The scene is refused if that leaves under 4 pixels, even none, or else under half of the area's
+  ground, or else if their mean greenness is under 0.65. These come before the other refusals. The
+  messages give the counts, and round the greenness down.
+- Cloud, shadow and missing pixels count as ground, even if there's water under them.
 - Bare ground in the area is still a candidate for the dry reference.
 - The area's features need no properties. A file that's unreadable or wrong, or has no pixel in the
   scene, is an error, even in a scene that would be refused.

@@ -130,9 +130,10 @@ beyond the scene is ignored.
 
 The wet reference is the mean of all the area's land. Cloud, shadow, open water and gaps are left
 out, but the pixels beside them aren't, so draw the plot clear of canals and roads. The scene is
-refused if that leaves under 4 pixels, or their mean greenness is under 0.65. It needs no other lush
-crop, but still needs bare ground that's 5 K hotter. The dry reference stays as it is, and the map
-and all the tables follow from the two, with or without `--fields`.
+refused if that leaves under 4 pixels, or under half of the area's pixels that aren't open water, or
+if their mean greenness is under 0.65. It needs no other lush crop, but still needs bare ground
+that's 5 K hotter. The dry reference stays as it is, and the map and all the tables follow from the
+two, with or without `--fields`.
 
 ### Where a ranking can mislead
 - A district is judged by the part that was seen, so cloud over its best fields can tip it into
@@ -186,14 +187,15 @@ The rules are numbered as in NOTES.md. A proof about an answer covers the runs t
 - **References (rule 2).** The results are calibrated on the scene's own weather and the means of
   its two references, which are at least 5 K apart. No file is changed before that. Once the
   candidates are found, choosing among them can't crash, and refuses only for too few candidates, a
-  given reference that's too small or pale, or too little contrast. Finding the candidates, their
-  margin from cloud and water, which of them make up a reference, the division that gives their
-  mean, and the refusal for too little sun are only tested.
-- **A given reference (rules 11 and 12).** With `--watered`, the program never falls back on its own
-  choice. The wet reference has at least 4 pixels and a mean greenness of at least 0.65. In each
-  row that's read, it takes every pixel of the area's land once, and nothing else. The same
-  candidates give the same dry reference, whatever is given. That the search finds the same dry
-  reference with and without the option is only tested.
+  given reference that's too small, hidden or pale, or too little contrast. Finding the candidates,
+  their margin from cloud and water, which of them make up a reference, the division that gives
+  their mean, and the refusal for too little sun are only tested.
+- **A given reference (rules 11, 12 and 14).** With `--watered`, the program never falls back on its
+  own choice. The wet reference has at least 4 pixels, at least half of the ground that was counted
+  in the area, and a mean greenness of at least 0.65. In each row that's read, it takes every pixel
+  of the area's land once, and nothing else, and counts as ground just those that aren't open water.
+  The same candidates give the same dry reference, whatever is given. Adding up the rows, and that
+  the search finds the same dry reference with and without the option, are only tested.
 - **Mirroring (one step of rule 7).** The same pixels give exactly the same mean and count, in
   whatever order they're found. That a mirrored scene has the same pixels in its references, and
   the same estimates, is only tested.

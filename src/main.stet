@@ -155,12 +155,16 @@ fn run(options: Options) {
   claim before Balance.calibrate(_, wet, dry) { dry.temperature - wet.temperature >= 5.0 }
 
   // If a watered area was named, the wet reference is its land, and never the program's own choice.
+  // That land is at least half of the area's ground.
   claim before Balance.calibrate(_, wet, _) {
     last references.Candidates.choose returned pair
       and pair.is_wet_given == (options.watered is not none)
       and if pair.is_wet_given {
         any survey.pool_watered(_, _) returned area {
-          identical(pair.wet, area) and area.count >= 4 and wet.greenness >= 0.65
+          identical(pair.wet, area.land)
+            and pair.wet.count >= 4
+            and 2 * pair.wet.count >= area.ground
+            and wet.greenness >= 0.65
         }
       }
   }

@@ -1641,7 +1641,7 @@ test "cloud, shadow, water and gaps in a watered area are left out, and the land
     expect_watered_refusal("3 clear pixels in the watered area, and a given wet reference needs 4")
     write_watered([(0, 900, 300, 1200)])
     expect_watered_refusal("0 clear pixels in the watered area, and a given wet reference needs 4")
-    write_watered([(0, 1000, 500, 1200)])
+    write_watered([(100, 1000, 500, 1200)])
     expect run_watered().stdout.lines()[1]
       == "Given wet reference: 300.00 K, greenness 0.80, mean of 4 pixels, first at column 3, row 0"
   })

@@ -12,6 +12,7 @@ import ./grid { Rows }
 import ./line { Group, Line, group_size, word_size }
 import ./pool { Place, Pool }
 import ./surface { Census, Pixel }
+import ./watered { Area }
 
 // In pixels. A candidate has land this far around it, since a pixel at the edge of a cloud or a
 // canal is partly that too.
@@ -56,6 +57,7 @@ pub type References {
 pub type Refusal =
   | too_few_wet(Int)
   | too_few_given(Int)
+  | given_mostly_unseen(land: Int, ground: Int)
   | given_not_lush(F32)
   | too_few_dry(Int)
   | low_contrast(F32)
@@ -73,6 +75,8 @@ Refusal is Shown {
         "it has {count} clear pixels of lush crop, and a wet reference needs {min_candidates}"
       :too_few_given(count) => "it has {count.with_noun("clear pixel")} in the watered area, "
         + "and a given wet reference needs {min_given}"
+      :given_mostly_unseen(land, ground) => "it has {land} clear pixels in the watered area, "
+        + "of {ground} that aren't open water, and a given wet reference needs half"
       :given_not_lush(greenness) => {
         // It's rounded down, so that it never seems to be enough.
         shown = whole_hundredths(greenness) / 100.0
@@ -428,32 +432,38 @@ pub fn Candidates.can_choose(self, is_wet_given: Bool = false) -> Bool {
     or (@wet_reference() is not none and @dry_reference() is not none)
 }
 
-fn check_given(wet: Pool) {
+fn check_given(area: Area) {
+  wet = area.land
   if wet.count < min_given { fail Refusal.too_few_given(wet.count) }
+
+  // What's left of an area that's mostly hidden is likely to be a cloud's cool fringe.
+  if 2 * i128(wet.count) < area.ground { fail Refusal.given_mostly_unseen(wet.count, area.ground) }
   greenness = wet.mean().greenness
   if not (greenness >= lush_greenness) { fail Refusal.given_not_lush(greenness) }
 }
 
 // Whether there's enough to make a wet reference of.
-spec fn Candidates.has_wet(self, given: Pool?) -> Bool {
+spec fn Candidates.has_wet(self, given: Area?) -> Bool {
   if given is some(area) {
-    area.count >= 4 and area.mean().greenness >= 0.65
+    area.land.count >= 4
+      and 2 * area.land.count >= area.ground
+      and area.land.mean().greenness >= 0.65
   } else {
     @wet_count >= 20
   }
 }
 
-// `given` is the land of a watered area, if the user named one.
-pub fn Candidates.choose(self, given: Pool? = none) -> References {
+// `given` is the watered area, if the user named one.
+pub fn Candidates.choose(self, given: Area? = none) -> References {
   proved require @can_choose(given is not none)
-  proved require if given is some(area) { identical(area.air_temperature, @air_temperature) }
+  proved require if given is some(area) { identical(area.land.air_temperature, @air_temperature) }
   claim never panics
 
   // It refuses only for too few candidates, a given reference that won't do or too little contrast.
   claim succeeds
     == (@has_wet(given)
       and @dry_count >= 20
-      and (given else @wet_reference()) is some(cool)
+      and (given?.land else @wet_reference()) is some(cool)
       and @dry_reference() is some(hot)
       and hot.mean().temperature - cool.mean().temperature >= 5.0)
 
@@ -465,7 +475,7 @@ pub fn Candidates.choose(self, given: Pool? = none) -> References {
   // A given reference is never replaced, and has no say in the dry one.
   claim if succeeds {
     result.is_wet_given == (given is not none)
-      and (if given is some(area) { identical(result.wet, area) })
+      and (if given is some(area) { identical(result.wet, area.land) })
       and @dry_reference() is some(hot)
       and identical(result.dry, hot)
   }
@@ -478,7 +488,7 @@ pub fn Candidates.choose(self, given: Pool? = none) -> References {
 
   if @dry_count < min_candidates { fail Refusal.too_few_dry(@dry_count) }
 
-  wet = given else @wet_reference() else panic("the search took in the wet reference")
+  wet = given?.land else @wet_reference() else panic("the search took in the wet reference")
   dry = @dry_reference() else panic("the search took in the dry reference")
   contrast = dry.mean().temperature - wet.mean().temperature
   if contrast >= min_contrast {

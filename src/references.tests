@@ -16,7 +16,7 @@ fn Finder.search_in(edit self, pixels: [Pixel], start: Size, end: Size) {
   })
 }
 
-fn choose_from(pixels: [Pixel], width: Size = columns, given: Pool? = none) -> References {
+fn choose_from(pixels: [Pixel], width: Size = columns, given: Area? = none) -> References {
   var finder = Finder.new(width, pixels.size / width, summer_air)
   finder.search_in(pixels, 0, pixels.size / width)
   finder.candidates.choose(given)
@@ -105,16 +105,16 @@ test "a scene that's too narrow or short for a margin has no candidates" {
   expect choose_from(List.filled(width * height, watered_crop), width) fails Refusal.too_few_wet(0)
 }
 
-// A pool of up to 16 pixels.
-fn pool_of(pixels: [Pixel]) -> Pool {
+// An area of up to 16 pixels, which are all land.
+fn area_of(pixels: [Pixel]) -> Area {
   var row = Line.new(group_size), pooled = Pool.empty(summer_air)
   samples.fill_line(edit row, pixels)
   pooled.put(row.group(0), u16((1 << pixels.size) - 1), Place { column: 0, row: 0 })
-  pooled
+  Area { land: pooled, ground: pixels.size }
 }
 
 test "a given reference is used whether or not the scene has lush crop, and leaves the dry one" {
-  given = pool_of(List.filled(4, thirsty_crop))
+  given = area_of(List.filled(4, thirsty_crop))
   thin_crop = Pixel { ..watered_crop, greenness: 0.5 }
   chosen = choose_from(halves(each(watered_crop, thin_crop), dry_soil), given: given)
   expect chosen.is_wet_given and (chosen.wet.mean(), chosen.wet.count) == (thirsty_crop, 4)
@@ -124,18 +124,18 @@ test "a given reference is used whether or not the scene has lush crop, and leav
 test "a given reference needs 4 pixels, and then a mean greenness of 0.65" {
   pixels = halves(watered_crop, dry_soil)
   for count in 0..4 {
-    few = pool_of(List.filled(count, each(watered_crop, dry_soil)))
+    few = area_of(List.filled(count, each(watered_crop, dry_soil)))
     expect choose_from(pixels, given: few) fails Refusal.too_few_given(found) and found == count
   }
 
   enough = Pixel { ..watered_crop, greenness: 0.65 }
-  expect choose_from(pixels, given: pool_of(List.filled(7, enough))).wet.mean() == enough
-  pale = pool_of(List.filled(4, Pixel { ..watered_crop, greenness: 0.6499999 }))
+  expect choose_from(pixels, given: area_of(List.filled(7, enough))).wet.mean() == enough
+  pale = area_of(List.filled(4, Pixel { ..watered_crop, greenness: 0.6499999 }))
   expect choose_from(pixels, given: pale) fails Refusal.given_not_lush(_)
 }
 
 test "a given reference doesn't excuse too little bare ground or contrast" {
-  given = pool_of(List.filled(4, Pixel { ..watered_crop, temperature: 320.25 }))
+  given = area_of(List.filled(4, Pixel { ..watered_crop, temperature: 320.25 }))
   expect choose_from(halves(watered_crop, lake), given: given) fails Refusal.too_few_dry(0)
   expect choose_from(halves(watered_crop, dry_soil), given: given) fails Refusal.low_contrast(
     contrast

@@ -14,7 +14,7 @@ import ./references { Candidates, Extremes, Finder }
 import ./scene { Reader, Scene }
 import ./surface { Census }
 import ./tally { Measure, Tally }
-import ./watered
+import ./watered { Area }
 import ./zones { Zones }
 
 // A job of the first pass has this much at least, so that the rows which jobs share hardly count.
@@ -104,23 +104,23 @@ fn guess_extremes(input: Scene) -> Extremes {
 }
 
 // What one core keeps while it pools a watered area.
-type Gatherer { reader: Reader, pixels: Line, pooled: Pool }
+type Gatherer { reader: Reader, pixels: Line, found: Area }
 
 fn Gatherer.gather(edit self, input: Scene, area: Zones, rows: Rows) {
-  claim identical(@pooled.air_temperature, old @pooled.air_temperature)
+  claim identical(@found.land.air_temperature, old @found.land.air_temperature)
 
   for index, runs in area.runs(rows) {
     if runs.is_empty() { continue }
     row = rows.start + index
     @reader.read(input, row, edit @pixels)
-    watered.add_row(edit @pooled, @pixels, row, runs)
+    @found.add_row(@pixels, row, runs)
   }
 }
 
 // Pools the land in a watered area. It reads only the rows that the area has pixels in.
-pub fn pool_watered(input: Scene, area: Zones) -> Pool {
+pub fn pool_watered(input: Scene, area: Zones) -> Area {
   claim if succeeds {
-    identical(result.air_temperature, F32(input.weather.air_temperature()))
+    identical(result.land.air_temperature, F32(input.weather.air_temperature()))
   }
 
   air_temperature = F32(input.weather.air_temperature())
@@ -130,21 +130,21 @@ pub fn pool_watered(input: Scene, area: Zones) -> Pool {
     () => Gatherer {
       reader: Reader.new(),
       pixels: Line.new(input.frame.columns),
-      pooled: Pool.empty(air_temperature),
+      found: Area { land: Pool.empty(air_temperature) },
     },
     (edit gatherer, job) => gatherer.gather(input, area, jobs[job]),
   )
 
-  var pooled = Pool.empty(air_temperature)
-  for gatherer in gatherers { pooled.add(gatherer.pooled) }
-  pooled
+  var land = Pool.empty(air_temperature)
+  for gatherer in gatherers { land.add(gatherer.found.land) }
+  Area { land, ground: gatherers.sum(gatherer => gatherer.found.ground) }
 }
 
 // What the second pass needs from the first. There's a span for each row.
 pub data Plan { layout: Layout, spans: List<Span> }
 
-// What the first pass finds. `given` is the land of the watered area, if there is one.
-pub data Inspection { census: Census, candidates: Candidates, given: Pool?, plan: Plan }
+// What the first pass finds. `given` is the watered area, if there is one.
+pub data Inspection { census: Census, candidates: Candidates, given: Area?, plan: Plan }
 
 // The first job reads the districts in `folder` and any list of fields, while the other cores start
 // on the grids.
@@ -154,14 +154,14 @@ pub fn inspect(input: Scene, folder: Path, field_list: Path?, watered_area: Path
   claim if succeeds {
     (result.given is none) == (watered_area is none)
       and if result.given is some(area) {
-        identical(area.air_temperature, result.candidates.air_temperature)
+        identical(area.land.air_temperature, result.candidates.air_temperature)
       }
   }
 
   // However bad the guess was, the references are among the candidates that are returned.
   claim if succeeds { result.candidates.can_choose(result.given is not none) }
 
-  given: Pool? = if watered_area is some(path) {
+  given: Area? = if watered_area is some(path) {
     pool_watered(input, layout.read_watered(path, input.frame))
   } else {
     none

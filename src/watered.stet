@@ -1,5 +1,5 @@
 // The land that's known to have been well watered, as the file that's given by `--watered`
-// describes it. All of its land is pooled, to be the wet reference.
+// describes it. All of its land is pooled, to be the wet reference, and its ground is counted.
 import error
 import json
 import masks
@@ -17,6 +17,9 @@ pub Plot is Feature {
   fn identity(self) -> Int? { none }
   fn clash() -> error.Sentence { panic("a plot has no identity") }
 }
+
+// What the scene shows of the area. `ground` counts its pixels that aren't open water, seen or not.
+pub data Area { land: Pool, ground: Int = 0 }
 
 // The pixels of land in the columns from `start` up to `end`, from west to east.
 spec fn land_in(pixels: Line, start: Int, end: Int, air_temperature: F32) -> [Pixel] {
@@ -103,19 +106,69 @@ spec fn land_in_runs(pixels: Line, runs: [Run], air_temperature: F32) -> [Pixel]
   )
 }
 
-// Pools the land in one row's runs of the area.
-pub fn add_row(edit pooled: Pool, pixels: Line, row: Size, runs: [Run]) {
+// A cloud that looks like water isn't.
+inline fn is_open_water(pixel: Pixel, air_temperature: F32) -> Bool {
+  claim result == (pixel.is_seen(air_temperature) and not pixel.is_land(air_temperature))
+
+  pixel.is_seen(air_temperature) & pixel.is_water()
+}
+
+spec fn water_in(pixels: Line, start: Int, end: Int, air_temperature: F32) -> Int {
+  if not (0 <= start < end <= pixels.temperature.size / 4) { return 0 }
+  water_in(pixels, start, end - 1, air_temperature)
+    + Int(is_open_water(pixels.pixel(end - 1), air_temperature))
+}
+
+// Counts the open water in the columns from `start` up to `end` of a row.
+simd fn count_water(pixels: Line, start: Size, end: Size, air_temperature: F32) -> Int {
+  claim result == water_in(pixels, start, end, air_temperature)
+
+  var total = 0, column = start
+  while column < end {
+    invariant total == water_in(pixels, start, column, air_temperature)
+
+    (group, count) = (pixels.group(column), min(end - column, group_size))
+    var found: i32 = 0
+    for k in 0..group_size {
+      invariant total + found == water_in(pixels, start, column + min(k, count), air_temperature)
+
+      prove water_in(pixels, start, column + k + 1, air_temperature)
+        == water_in(pixels, start, column + k, air_temperature)
+          + Int(is_open_water(group.pixel(k), air_temperature))
+      found += i32((i32(k) < i32(count)) & is_open_water(group.pixel(k), air_temperature))
+    }
+
+    total += found
+    column += count
+  }
+
+  total
+}
+
+// The missing pixels outside a line's span are ground too.
+spec fn ground_in(pixels: Line, run: Run, air_temperature: F32) -> Int {
+  (start, end) = (max(run.start, pixels.span.start), min(run.end, pixels.span.end))
+  run.end - run.start - water_in(pixels, start, end, air_temperature)
+}
+
+// Adds one row's runs of the area.
+pub fn Area.add_row(edit self, pixels: Line, row: Size, runs: [Run]) {
   proved require are_apart(runs)
-  claim identical(pooled.air_temperature, old pooled.air_temperature)
+  claim identical(@land.air_temperature, old @land.air_temperature)
 
   // It gains each pixel of land in the runs, once, and nothing else.
   claim identical(
-    pooled.members,
-    old pooled.members + land_in_runs(pixels, runs, pooled.air_temperature),
+    @land.members,
+    old @land.members + land_in_runs(pixels, runs, @land.air_temperature),
   )
+
+  // Likewise for each pixel of ground.
+  claim @ground == old @ground + runs.sum(run => ground_in(pixels, run, @land.air_temperature))
 
   span = pixels.span
   for run in runs {
-    add_land(edit pooled, pixels, row, max(run.start, span.start), min(run.end, span.end))
+    (start, end) = (max(run.start, span.start), min(run.end, span.end))
+    add_land(edit @land, pixels, row, start, end)
+    @ground += run.end - run.start - count_water(pixels, start, end, @land.air_temperature)
   }
 }

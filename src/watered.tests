@@ -35,8 +35,9 @@ test "a row's pool is all the land in its runs, and nothing else" (seed: u64) {
     }
   }
 
-  var pooled = Pool.empty(summer_air)
-  add_row(edit pooled, pixels, 7, runs)
+  var area = Area { land: Pool.empty(summer_air) }
+  area.add_row(pixels, 7, runs)
+  pooled = area.land
   expect pooled.count == members.size
   if members.first() is some(column) {
     expect pooled.first == Place { column, row: 7 }
