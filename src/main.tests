@@ -1933,3 +1933,70 @@ test "a given reference rests on half of its area's ground, whatever hides the r
     }
   })
 }
+
+test "a district that earlier ones took most of is overlapped, though half is not too much"
+    with scenarios {
+  stdout = """
+    Pixels: 400 land, 0 open water, 0 cloud or shadow, 0 missing or out of range
+    Wet reference: 299.49 K, greenness 0.84, mean of 80 pixels, first at column 2, row 5
+    Dry reference: 325.22 K, greenness 0.16, mean of 48 pixels, first at column 2, row 2
+
+    Rank  District  Canal  Reach  Seen %  Crop ha  Used m3  Short m3  Short %  Status
+       1  Free      North  tail    100.0      0.4       18         7     29.3  short
+       2  Half      North  tail    100.0      0.1        7         3     29.3  short
+       3  Old       North  head    100.0      1.3       81         8      8.9  adequate
+          Under     North  head      0.0      0.0        0         0           overlapped
+          Most      North  tail    100.0      0.1        5         2           overlapped
+          Region                                       111        20
+
+    Canal  Head short %  Tail short %   Gap  Verdict
+    North           8.9          29.3  20.4  tail is worse off
+
+    """
+  with_valley(() => {
+    write_basin([("11111111111111111111", 5), ("22222222223333333333", 10)])
+    write_file("scene/districts.geojson", collection([
+      north_feature("Old", "head", [box(0, 0, 130, 100)]),
+      north_feature("Under", "head", [box(0, 0, 80, 100)]),
+      north_feature("Most", "tail", [box(100, 50, 150, 100)]),
+      north_feature("Half", "tail", [box(100, 0, 160, 50)]),
+      north_feature("Free", "tail", [box(160, 0, 200, 100)]),
+    ]))
+    expect run_scene() == CommandResult { stdout }
+    expect csv_row("Most").join(",") == ",Most,North,tail,100.0,0.1,5,2,,overlapped"
+  })
+}
+
+test "a district isn't overlapped by its own parts or the scene's edge, but is under a cloud"
+    with scenarios {
+  stdout = """
+    Pixels: 380 land, 0 open water, 20 cloud or shadow, 0 missing or out of range
+    Wet reference: 299.49 K, greenness 0.84, mean of 80 pixels, first at column 2, row 5
+    Dry reference: 325.22 K, greenness 0.16, mean of 48 pixels, first at column 2, row 2
+
+    Rank  District  Canal  Reach   Seen %  Crop ha  Used m3  Short m3  Short %  Status
+       1  Edge      North  tail      75.0      0.6       27        12     29.3  short
+       2  Thrice    North  head     100.0      1.0       68         2      3.2  adequate
+          Clouded   North  middle     0.0      0.0        0         0           overlapped
+          Far       North  tail       0.0      0.0        0         0           too little seen
+          Region                                         95        14
+
+    Canal  Head short %  Tail short %   Gap  Verdict
+    North           3.2          29.3  26.1  tail is worse off
+
+    """
+  with_valley(() => {
+    write_basin([
+      ("11111111111111111111", 5),
+      ("22222222223333333333", 5),
+      ("22222222225555333333", 5),
+    ])
+    write_file("scene/districts.geojson", collection([
+      north_feature("Thrice", "head", List.filled(3, box(0, 0, 100, 100))),
+      north_feature("Clouded", "middle", [box(40, 0, 140, 50)]),
+      north_feature("Edge", "tail", [box(140, 0, 220, 100)]),
+      north_feature("Far", "tail", [box(300, 0, 400, 100)]),
+    ]))
+    expect run_scene() == CommandResult { stdout }
+  })
+}
