@@ -2000,3 +2000,42 @@ test "a district isn't overlapped by its own parts or the scene's edge, but is u
     expect run_scene() == CommandResult { stdout }
   })
 }
+
+test "districts of any shape are overlapped and unranked just when they lost most of their pixels" (
+  seed: u64,
+) with scenarios {
+  // A district's parts may overlap each other, and the last district takes whatever is left.
+  var rng = random.new(seed)
+  var all = List.filled_by(5, _ => List.filled_by(1 + rng.below(3), _ => draw_ring(edit rng)))
+  all.push([box(0, 0, 3000, 1200)])
+
+  var kept = List.filled(all.size, 0), lost = List.filled(all.size, 0)
+  for at in 0..360 {
+    var is_taken = false
+    for index, parts in all {
+      if parts.any(ring => samples.holds(ring, 100 * (at % 30) + 50, 1150 - 100 * (at / 30))) {
+        if is_taken { lost[index] += 1 } else { kept[index] += 1 }
+        is_taken = true
+      }
+    }
+  }
+
+  with_valley(() => {
+    features = List.filled_by(all.size, index => feature_of("D{index}", all[index]))
+    write_file("scene/districts.geojson", collection(features))
+    result = run_scene()
+    expect result.exit_code == 0
+    rows = List.filled_by(all.size, index => csv_row("D{index}"))
+    for index, row in rows {
+      expect (row[9] == "overlapped") == (lost[index] > kept[index])
+      if lost[index] > kept[index] { expect (row[0], row[8]) == ("", "") }
+    }
+
+    // They're all tails, so the canal has a figure only if one of them is ranked.
+    expect (result.stdout.lines().last()?.words().count() == 3) == rows.all(row => row[0] == "")
+
+    // All of the valley's water is still in the totals.
+    totals = [6, 7].map(at => rows.sum(row => row[at].to_int() else panic("it's a volume")))
+    expect totals == [14_618, 1865]
+  })
+}
