@@ -93,20 +93,21 @@ def search(scene, rows):
     return census, dict(sums), firsts
 
 
-def watered_land(scene, path):
-    """Yields the row, the column and the numbers of each pixel of land in a watered area."""
+def watered_pixels(scene, path):
+    """Yields the row, the column, the numbers and the kind of each pixel in a watered area."""
     features = json.loads(Path(path).read_text(), parse_float=Fraction)["features"]
     for row, stretches in enumerate(scene.stretches(features)):
         pixels, kinds = scene.row(row)
         for column in sorted({at for _, start, end in stretches for at in range(start, end)}):
-            if kinds[column] >= plain.LUSH:
-                yield row, column, pixels[column]
+            yield row, column, pixels[column], kinds[column]
 
 
 def given_reference(scene, path):
     """Returns its mean, its count and its first place."""
     first, grids = None, [array("f") for _ in range(3)]
-    for row, column, pixel in watered_land(scene, path):
+    for row, column, pixel, kind in watered_pixels(scene, path):
+        if kind < plain.LUSH:
+            continue
         first = first or (row, column)
         for grid, number in zip(grids, pixel):
             grid.append(number)
