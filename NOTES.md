@@ -23,6 +23,7 @@ None.
 13. Nothing is called "adequate" on a sliver of crop, which is under a twentieth of its seen land.
 14. A given reference rests on at least half of its area's ground in the scene, which is its pixels
     that aren't open water.
+15. No district is ranked once earlier ones took most of it.
 
 ## Other rules
 - The grids are GridFloat and the boundaries GeoJSON, in the same projection and in meters. A header
@@ -67,6 +68,8 @@ None.
   to the centimeter, partway along a neighbor's edge, can leave one.
 - A district's pixels beyond the scene count as not seen, even where an earlier district holds them
   too. They're sampled if it's over 16,384 pixels across.
+- Whether a district is "overlapped" goes by the scene's pixels alone. Each counts once, whatever it
+  shows and however many of the district's own polygons hold it.
 - It's an error if no district has a pixel in the scene, or two have the same name and canal.
 - Shortfalls are summed pixel by pixel, so one field's surplus doesn't offset another's lack.
 - A tie in rank goes to the larger volume, and then to the earlier district in the file.
@@ -94,8 +97,8 @@ None.
 - Pixels go to fields as they do to districts. A field is judged and ranked whole, as a district is,
   with its pixels that are in no district.
 - A field's status is the first that fits of "too small", "too little seen", "not irrigated" and a
-  district's others. It's too small with under 4 pixels, counting open water and those beyond the
-  scene, but not those of the scene that an earlier field took.
+  district's others, but never "overlapped". It's too small with under 4 pixels, counting open water
+  and those beyond the scene, but not those of the scene that an earlier field took.
 - The District that's printed holds the most of the field's pixels in the scene, and is the earlier
   in its file on a tie. Pixels in no district don't compete.
 - A district's cubic meters are shared by rounding each row's exact volume down, and giving what's

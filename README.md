@@ -39,9 +39,12 @@ Districts are ranked by the share of their crops' need that went unmet, and are 
 ranked. A canal's end is worse off if its shortfall is at least 10 points above the other end's.
 Volumes cover only the land that was seen.
 
-A district that would be adequate is "too little crop" if under a twentieth of its seen land is
-crop. It isn't ranked, has no Short % and has no part in its canal's head or tail, but its cubic
-meters count in every total. One that's short stays so, however little crop it has.
+Two more statuses leave a district with no rank, no Short % and no part in its canal's head or tail.
+Its cubic meters still count in every total.
+- It's "overlapped" if earlier districts in the file took over half of the scene's pixels that its
+  boundary holds. This comes before every other status.
+- One that would be adequate is "too little crop" if under a twentieth of its seen land is crop. One
+  that's short stays so, however little crop it has.
 
 It exits with 1 if the scene is refused, 2 for input that can't be used, and 3 if the output is
 incomplete.
@@ -90,8 +93,9 @@ These needs carry into the districts' and the canals' results, so a withered tai
 short. The references and the map stay as they are.
 
 A field is judged whole and ranked as a district is, unless it's "too small" (under 4 pixels), "too
-little seen" or "not irrigated". Used mm is the mean over its seen land, and District is the one
-that holds most of its pixels. Its volumes are the sums of its rows in field_use.csv:
+little seen" or "not irrigated". It can have "too little crop", but is never "overlapped". Used mm
+is the mean over its seen land, and District is the one that holds most of its pixels. Its volumes
+are the sums of its rows in field_use.csv:
 
 ```text
 district,canal,field,area_ha,used_m3,short_m3,rank,seen_percent,used_mm,short_percent,status
@@ -216,7 +220,10 @@ The rules are numbered as in NOTES.md. A proof about an answer covers the runs t
   as neither seen land nor unseen. That all other land counts as seen is only tested.
 - **A district's status (rule 6).** It's "short" or "adequate" only if half of its land was seen,
   and "short" only if its tally lacks a tenth of its need, both to the nearest 0.1%. One that's half
-  seen and lacks a full tenth is always "short".
+  seen and lacks a full tenth is always "short", unless it's "overlapped".
+- **Overlaps (rule 15).** A district is "overlapped", and unranked, exactly if its tally has under
+  half of the pixels that were counted in its boundary, and a field never is. Counting those pixels
+  is only tested.
 - **A field's status.** It's "too small" exactly if it has under 4 pixels, counting those beyond the
   scene. It's "short" or "adequate" only if it's irrigated and half seen, and "short" only if its
   tally lacks a tenth of its need, both to the nearest 0.1%. That a field which lacks a tenth is

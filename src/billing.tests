@@ -22,7 +22,8 @@ fn billed(
   }
 
   all = List.filled(rests.size, District { name: "", canal: "", reach: :head })
-  book = Ledger.of(all, wholes, List.filled(rests.size, 0.0), frame)
+  book =
+    Ledger.of(all, wholes, wholes.map(whole => whole.pixels), List.filled(rests.size, 0.0), frame)
   listed = List.filled(field_count, Field { name: "", planting: :as_seen })
   ranking = standings.rank(listed, tallies, List.filled(field_count, 0.0))
   (book, rows(book, ranking, tallies, frame))

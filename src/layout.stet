@@ -16,8 +16,15 @@ const band_pixels = 1 << 19
 // GeoJSON is read at least this many bytes at a time.
 const piece_bytes = 1 << 17
 
-// There are no fields unless a list was given, and then there's at least one.
-pub data Layout { districts: List<District>, zones: Zones, fields: List<Field>, field_zones: Zones }
+// `held` has the number of the scene's pixels in each district's boundary. There are no fields
+// unless a list was given, and then there's at least one.
+pub data Layout {
+  districts: List<District>,
+  zones: Zones,
+  held: List<Int>,
+  fields: List<Field>,
+  field_zones: Zones,
+}
 
 // The zones are stored by these same rows.
 pub fn bands(frame: Frame) -> List<Rows> { frame.sections(frame.rows_holding(band_pixels)) }
@@ -83,7 +90,7 @@ pub fn Layout.read(folder: Path, field_list: Path?, frame: Frame) -> Layout {
     (List<Field>(), empty)
   }
 
-  Layout { districts: all, zones, fields: listed, field_zones }
+  Layout { districts: all, zones, held: zones.held(), fields: listed, field_zones }
 }
 
 // The area is all the zones together.

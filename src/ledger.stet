@@ -22,7 +22,7 @@ const min_seen: Percent = 50.0
 // nothing of how the rest was watered.
 const land_per_crop = 20
 
-// Only a field can have the last two.
+// Only a district can be overlapped, and only a field can have the last two.
 pub table Status | label: Str        | is_ranked: Bool {
   short          | "short"           | true
   adequate       | "adequate"        | true
@@ -30,18 +30,21 @@ pub table Status | label: Str        | is_ranked: Bool {
   no_need        | "no need"         | false
   no_crop        | "no crop"         | false
   hidden         | "too little seen" | false
+  overlapped     | "overlapped"      | false
   too_small      | "too small"       | false
   not_irrigated  | "not irrigated"   | false
 }
 
 // `seen` is the land that was seen, as a share of the district's pixels that aren't open water.
-// `position` is the district's in its file.
+// `position` is the district's in its file. `held` is the scene's pixels in its boundary, of which
+// the tally has those that no earlier district took.
 pub data Account {
   position: Size,
   name: Text,
   canal: Text,
   reach: Reach,
   tally: Tally,
+  held: Int,
   seen: Percent,
   used: Liters,
   short: Liters,
@@ -98,6 +101,11 @@ pub fn status_of(tally: Tally, seen: Percent) -> Status {
 }
 
 pub fn Account.status(self) -> Status {
+  // It's never ranked on what's left once earlier districts have taken most of it.
+  spec taken = @held - @tally.pixels
+  claim (result is :overlapped) == (2 * taken > @held)
+  claim if result.is_ranked { taken <= @tally.pixels }
+
   // It's short only if its crops were seen to lack a tenth of their need, to the nearest 0.1%. How
   // much went unseen can only stop it from being judged.
   claim if result is :short {
@@ -105,7 +113,7 @@ pub fn Account.status(self) -> Status {
   }
 
   claim if @seen >= 50.0 and @tally.needed > 0 and F64(@tally.short) >= 0.1 * F64(@tally.needed) {
-    result is :short
+    result is :short | :overlapped
   }
 
   // Nobody is told that all is well on the word of a sliver of crop.
@@ -115,7 +123,7 @@ pub fn Account.status(self) -> Status {
   claim if result.is_ranked { @seen >= 50.0 }
   claim if result is :no_crop { @tally.crop == 0 }
 
-  status_of(@tally, @seen)
+  if 2 * @tally.pixels < @held { :overlapped } else { status_of(@tally, @seen) }
 }
 
 // The largest share comes first, and then the largest volume. Those that aren't ranked come last.
@@ -139,13 +147,20 @@ fn liters(micrometers: Int, frame: Frame) -> Liters {
 }
 
 // In the file's order.
-fn accounts_of(all: [District], tallies: [Tally], beyond: [F64], frame: Frame) -> List<Account> {
-  require tallies.size == all.size, beyond.size == all.size
+fn accounts_of(
+  all: [District],
+  tallies: [Tally],
+  held: [Int],
+  beyond: [F64],
+  frame: Frame,
+) -> List<Account> {
+  require tallies.size == all.size, held.size == all.size, beyond.size == all.size
   claim result.size == all.size
   claim every i, account in result {
     (account.name, account.canal, account.reach) == (all[i].name, all[i].canal, all[i].reach)
       and account.position == i
       and account.tally == tallies[i]
+      and account.held == held[i]
       and account.seen == seen_share(tallies[i], beyond[i])
       and account.used == liters(tallies[i].used, frame)
       and account.short == liters(tallies[i].short, frame)
@@ -160,6 +175,7 @@ fn accounts_of(all: [District], tallies: [Tally], beyond: [F64], frame: Frame) -
       canal: district.canal,
       reach: district.reach,
       tally,
+      held: held[index],
       seen: seen_share(tally, beyond[index]),
       used: liters(tally.used, frame),
       short: liters(tally.short, frame),
@@ -169,13 +185,19 @@ fn accounts_of(all: [District], tallies: [Tally], beyond: [F64], frame: Frame) -
   accounts
 }
 
-pub fn Ledger.of(all: [District], tallies: [Tally], beyond: [F64], frame: Frame) -> Ledger {
-  require tallies.size == all.size, beyond.size == all.size
+pub fn Ledger.of(
+  all: [District],
+  tallies: [Tally],
+  held: [Int],
+  beyond: [F64],
+  frame: Frame,
+) -> Ledger {
+  require tallies.size == all.size, held.size == all.size, beyond.size == all.size
 
   // Ranking only reorders the districts, each with its own tally.
-  claim is_permutation(result.accounts, accounts_of(all, tallies, beyond, frame))
+  claim is_permutation(result.accounts, accounts_of(all, tallies, held, beyond, frame))
 
-  var accounts = accounts_of(all, tallies, beyond, frame)
+  var accounts = accounts_of(all, tallies, held, beyond, frame)
   accounts.sort_by(account => rank_key(account.status(), account.tally))
   used = volumes.round_together(accounts.map(account => account.used))
   short = volumes.round_together(accounts.map(account => account.short))

@@ -25,6 +25,7 @@ fn ledger_of(rows: [(Strip, Tally)]) -> Ledger {
   Ledger.of(
     rows.map(row => row.0.district),
     rows.map(row => row.1),
+    rows.map(row => row.1.pixels),
     rows.map(row => row.0.beyond),
     frame,
   )

@@ -71,13 +71,14 @@ fn publish(input: Scene, plan: Plan, balance: Balance, out: Path, preface: Str) 
   }
 
   // The ledger is of the tallies that came with the map, and the tables are of that ledger.
-  claim before Ledger.of(all, summed, beyond, frame) {
+  claim before Ledger.of(all, summed, held, beyond, frame) {
     identical((all, beyond, frame), (plan.layout.districts, plan.layout.zones.beyond, input.frame))
+      and held == plan.layout.held
       and any survey.estimate(_, _, _, _, _) returned estimated { summed == estimated.districts }
   }
 
   claim if succeeds {
-    any Ledger.of(_, _, _, _) returned made {
+    any Ledger.of(_, _, _, _, _) returned made {
       (any io.save(path, bytes) returned _ {
         path == csv_path(out) and bytes == report.district_csv(made, input.frame)
       })
@@ -113,7 +114,10 @@ fn publish(input: Scene, plan: Plan, balance: Balance, out: Path, preface: Str) 
   io.save("{out}/water_use.hdr", input.frame.header_text())
   io.save_with("{out}/water_use.png", add => picture.write(sketch, input.frame, add))
 
-  book = Ledger.of(plan.layout.districts, tallies.districts, plan.layout.zones.beyond, input.frame)
+  book = Ledger.of(
+    plan.layout.districts, tallies.districts, plan.layout.held, plan.layout.zones.beyond,
+    input.frame,
+  )
   io.save(csv_path(out), report.district_csv(book, input.frame))
   about_fields = report_fields(plan.layout, tallies.parts, book, input.frame, out)
   io.with_stdout(add => {

@@ -400,7 +400,7 @@ test "a district that's a meter over the scene's edge is all seen, though anothe
   with_valley(() => {
     write_file("scene/districts.geojson", collection([inner, outer]))
     expect run_scene().exit_code == 0
-    expect csv_row("Outer")[4..] == ["100.0", "48.0", "2551", "746", "22.6", "short"]
+    expect csv_row("Outer")[4..] == ["100.0", "48.0", "2551", "746", "", "overlapped"]
   })
 }
 

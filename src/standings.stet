@@ -14,6 +14,7 @@ pub data Standing { field: Size, district: Size?, tally: Tally, seen: Percent, s
 // `beyond` is the field's pixels that the scene doesn't reach, which aren't in its tally.
 fn status_of(field: Field, tally: Tally, beyond: F64) -> Status {
   claim (result is :too_small) == (F64(tally.pixels) + beyond < 4.0)
+  claim result is not :overlapped
   claim if result.is_ranked {
     field.planting is not :not_irrigated and ledger.seen_share(tally, beyond) >= 50.0
   }

@@ -129,6 +129,28 @@ pub fn Zones.add(edit self, polygons: [Polygon]) {
 
 pub fn Zones.is_empty(self) -> Bool { @strips.all(strip => strip.is_empty()) }
 
+// How many of the scene's pixels each zone's boundary holds, even if an earlier zone has them.
+pub fn Zones.held(self) -> List<Int> {
+  var counts = List.filled(@beyond.size, 0)
+  for strip in @strips {
+    var stretches = strip.unpacked().list()
+    stretches.sort_by(stretch => (stretch.zone, stretch.row, stretch.start))
+
+    // A zone's polygons may overlap, so each counts only from where the row's earlier ones ended.
+    var zone_row = (0, 0), counted_to = 0
+    for stretch in stretches {
+      if (stretch.zone, stretch.row) != zone_row {
+        (zone_row, counted_to) = ((stretch.zone, stretch.row), 0)
+      }
+
+      counts[stretch.zone] += max(stretch.end - max(stretch.start, counted_to), 0)
+      counted_to = max(counted_to, stretch.end)
+    }
+  }
+
+  counts
+}
+
 // Gives the zone those columns from `start` up to `end` that nobody has yet.
 inline fn fill_gaps(edit runs: List<Run>, start: Size, end: Size, zone: Size) {
   proved require are_apart(runs)

@@ -166,6 +166,7 @@ def check_map(scene, out, model, band):
             land = [column for column in own if kinds[column] >= plain.LUSH]
             crop = [column for column in land if pixels[column][1] >= plain.CROP_GREENNESS]
             needs = [model.needed(*pixels[column][1:]) for column in crop]
+            sums[index, "pixels"] += len(own)
             sums[index, "not water"] += sum(kinds[column] != plain.WATER for column in own)
             sums[index, "land"] += len(land)
             sums[index, "crop"] += len(crop)
@@ -187,7 +188,7 @@ def check_verdict(row, sums):
     assert row["status"] == ("short" if percent >= 10 else "adequate"), row
 
 
-def check_district(row, sums, cell):
+def check_district(row, sums, held, cell):
     """The use is the map's own. The shortfall also depends on needs, which have a tolerance."""
     m3_per_mm, slack = cell * cell / 1000, TOLERANCE_MM * sums("crop")
     seen = sums("land") / sums("not water") if sums("not water") else 1
@@ -195,9 +196,14 @@ def check_district(row, sums, cell):
     assert abs(float(row["crop_ha"]) - sums("crop") * cell * cell / 10_000) <= 0.0501, row
     assert abs(int(row["used_m3"]) - sums("used") * m3_per_mm) < 1, row
     assert abs(int(row["short_m3"]) - sums("short") * m3_per_mm) < 1 + slack * m3_per_mm, row
-    if float(row["seen_percent"]) < 50 or sums("crop") == 0:
-        status = "too little seen" if float(row["seen_percent"]) < 50 else "no crop"
-        assert (row["rank"], row["short_percent"], row["status"]) == ("", "", status), row
+    unranked = (
+        "overlapped" if held - sums("pixels") > held / 2
+        else "too little seen" if float(row["seen_percent"]) < 50
+        else "no crop" if sums("crop") == 0
+        else None
+    )
+    if unranked:
+        assert (row["rank"], row["short_percent"], row["status"]) == ("", "", unranked), row
         return
     check_verdict(row, sums)
 
@@ -209,9 +215,13 @@ def check_tables(scene, out, report, features, sums):
         tuple(feature["properties"][key] for key in ("name", "canal", "reach")): index
         for index, feature in enumerate(features)
     }
+    held = Counter()
+    for stretches in scene.stretches(features):
+        for index, start, end in stretches:
+            held[index] += end - start
     for row in rows:
         index = places.pop((row["district"], row["canal"], row["reach"]))
-        check_district(row, lambda name: sums[index, name], scene.cell)
+        check_district(row, lambda name: sums[index, name], held[index], scene.cell)
     assert not places, places
 
     percents = [float(row["short_percent"]) for row in rows if row["rank"]]
