@@ -556,6 +556,23 @@ test "whenever a grid is overwritten, a run gives the old or the new results, or
   })
 }
 
+// Changes a grid but not its size or time, as a write through a memory map can.
+fn edit_unnoticed(name: Str, bytes: [u8]) {
+  scenarios.main_host().edit_disk(disk => { disk.files["scene/{name}"] = copy bytes })
+}
+
+test "a grid that's edited after the references were found is an error, though its time is the same"
+    with scenarios {
+  with_valley(() => {
+    write_grids(frame, next_week, "later")
+    later = read_file_bytes("later/temperature.flt") else panic("there's a later grid")
+    stderr = "fieldwater: scene/temperature.flt: it changed while it was being read\n"
+    expect run_interrupted(35, () => edit_unnoticed("temperature.flt", later))
+      == CommandResult { exit_code: 2, stderr }
+    expect read_file_bytes("out/water_use.flt") is none
+  })
+}
+
 // Saves 20 by 20 pixels of 10 m. Each band is a row with a letter for each pixel, and how many
 // times it's repeated, from north to south. A digit stands for one of `others`.
 fn write_plot(others: [Pixel], bands: [(Str, Int)]) {
