@@ -24,6 +24,7 @@ None.
 14. A given reference rests on at least half of its area's ground in the scene, which is its pixels
     that aren't open water.
 15. No district is ranked once earlier ones took most of it.
+16. The references and the map come from the same numbers.
 
 ## Other rules
 - The grids are GridFloat and the boundaries GeoJSON, in the same projection and in meters. A header
@@ -76,8 +77,9 @@ None.
 - A canal's head is all its ranked head districts together, and likewise its tail.
 - The cubic meters left over by rounding down go to the largest remainders, and then by rank.
 - A cell size of 0.01 or less is taken to be in degrees, and is an error.
-- It's an error if a grid's size or time changes during a run. One that's replaced by a rename is
-  read as it was.
+- It's an error if a grid's size or time changes during a run, or if any number differs between two
+  readings of a row. A grid that's replaced by a rename is read as it was. A scene that's refused
+  isn't read again to look for a change.
 - The picture of a scene over 2,048 pixels across is sampled down to fit that.
 - A run that gets as far as writing first removes the earlier header, picture and both CSVs from
   OUT, even without `--fields`, so only the map keeps its permissions, or stays a link. Runs into

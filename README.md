@@ -175,6 +175,10 @@ The wind is measured 2 m up, and `overpass` is the moment of the image.
 }
 ```
 
+Don't edit a grid during a run. If a number that the results rest on differs between two readings,
+the run exits with 2 and names the grid. But a grid that stays half rewritten can't be told from a
+whole one.
+
 ### What's in OUT
 | File | Holds |
 |-|-|
@@ -259,6 +263,8 @@ The rules are numbered as in NOTES.md. A proof about an answer covers the runs t
   calculation. That's a sample, and can miss a fault.
 - Before a district's cubic meters are shared, its rows' exact volumes have to add up to within a
   cubic meter of them (rule 8).
+- Each reading of a row has the same 64-bit checksum in each grid as the row's first reading (rule
+  16). Every row is read at least twice, once for the references and once for the map.
 
 **Only tested**
 - The SIMD estimates of use and need are within 0.01 mm a day of a plain version's (rule 4), in
@@ -277,8 +283,8 @@ The rules are numbered as in NOTES.md. A proof about an answer covers the runs t
 - The quick reader of GeoJSON agrees with the JSON parser, which it leaves any wrong or unusual file
   to.
 - The map is replaced whole or not at all, and is on the disk before its header is written.
-- A grid that's overwritten during a run never gives a mix of old and new results. The change is
-  noticed by the file's size and time.
+- A grid that's edited during a run gives the old image's results, the new one's or exit 2, even if
+  its size and time stay the same, within the limit that's given under "What's in SCENE".
 - The order of the ranking, the canals' verdicts, the figures in a refusal and the file formats,
   including both names for NODATA.
 

@@ -16,7 +16,7 @@ import ./references
 import ./report
 import ./scene { Scene }
 import ./standings
-import ./survey { Plan }
+import ./survey
 
 // Estimates the water that each field used in a day, and finds canal districts that are going
 // short.
@@ -65,15 +65,15 @@ fn report_fields(
 }
 
 // Saves the results, and then prints `preface` and the tables.
-fn publish(input: Scene, plan: Plan, balance: Balance, out: Path, preface: Str) {
-  claim before survey.estimate(estimated, used_plan, used_balance, _, _) {
-    identical((estimated, used_plan, used_balance), (input, plan, balance))
+fn publish(input: Scene, areas: Layout, balance: Balance, out: Path, preface: Str) {
+  claim before survey.estimate(estimated, used_areas, used_balance, _, _) {
+    identical((estimated, used_areas, used_balance), (input, areas, balance))
   }
 
   // The ledger is of the tallies that came with the map, and the tables are of that ledger.
   claim before Ledger.of(all, summed, held, beyond, frame) {
-    identical((all, beyond, frame), (plan.layout.districts, plan.layout.zones.beyond, input.frame))
-      and held == plan.layout.held
+    identical((all, beyond, frame), (areas.districts, areas.zones.beyond, input.frame))
+      and held == areas.held
       and any survey.estimate(_, _, _, _, _) returned estimated { summed == estimated.districts }
   }
 
@@ -82,8 +82,8 @@ fn publish(input: Scene, plan: Plan, balance: Balance, out: Path, preface: Str) 
       (any io.save(path, bytes) returned _ {
         path == csv_path(out) and bytes == report.district_csv(made, input.frame)
       })
-        and any report_fields(areas, _, billed, frame, folder) returned about_fields {
-          identical((areas, billed, frame, folder), (plan.layout, made, input.frame, out))
+        and any report_fields(used_areas, _, billed, frame, folder) returned about_fields {
+          identical((used_areas, billed, frame, folder), (areas, made, input.frame, out))
             and io.printed()
               == "{preface}\n{report.district_table(made, input.frame)}\n{report.canal_table(made)}"
                 + about_fields
@@ -109,17 +109,14 @@ fn publish(input: Scene, plan: Plan, balance: Balance, out: Path, preface: Str) 
     "water_use.flt",
     "{out}/water_use.flt",
     input.frame.file_size(),
-    map => survey.estimate(input, plan, balance, map, sketch),
+    map => survey.estimate(input, areas, balance, map, sketch),
   )
   io.save("{out}/water_use.hdr", input.frame.header_text())
   io.save_with("{out}/water_use.png", add => picture.write(sketch, input.frame, add))
 
-  book = Ledger.of(
-    plan.layout.districts, tallies.districts, plan.layout.held, plan.layout.zones.beyond,
-    input.frame,
-  )
+  book = Ledger.of(areas.districts, tallies.districts, areas.held, areas.zones.beyond, input.frame)
   io.save(csv_path(out), report.district_csv(book, input.frame))
-  about_fields = report_fields(plan.layout, tallies.parts, book, input.frame, out)
+  about_fields = report_fields(areas, tallies.parts, book, input.frame, out)
   io.with_stdout(add => {
     add("{preface}\n{report.district_table(book, input.frame)}\n{report.canal_table(book)}")
     add(about_fields)
@@ -134,11 +131,11 @@ fn run(options: Options) {
 
   // What's published is the scene that was inspected, by a balance that came from its own weather
   // and from the references that were chosen among its own candidates.
-  claim before publish(published, plan, used_balance, _, _) {
+  claim before publish(published, areas, used_balance, _, _) {
     any survey.inspect(inspected, _, _, _) returned found {
       any references.Candidates.choose(candidates, given) returned pair {
         any Balance.calibrate(day, wet, dry) returned calibrated {
-          identical((published, plan, candidates), (inspected, found.plan, found.candidates))
+          identical((published, areas, candidates), (inspected, found.layout, found.candidates))
             and identical(given, found.given)
             and identical((day, wet, dry), (published.weather, pair.wet.mean(), pair.dry.mean()))
             and identical(used_balance, calibrated)
@@ -196,7 +193,7 @@ fn run(options: Options) {
 
   publish(
     input,
-    inspection.plan,
+    inspection.layout,
     balance,
     options.out.path(),
     census + report.reference_lines(chosen),

@@ -2,6 +2,7 @@
 import io
 import ./grid { Frame, Header }
 import ./line { Line, Span }
+import ./readings { Readings }
 import ./surface
 import ./weather { Weather }
 
@@ -66,15 +67,16 @@ pub fn Scene.open(folder: Path) -> Scene {
   frame = temperature.header.frame
   greenness = Layer.open_matching(folder, "greenness", frame)
   reflectance = Layer.open_matching(folder, "reflectance", frame)
+  Readings.start(frame.rows)
 
   Scene { frame, weather: day, temperature, greenness, reflectance }
 }
 
+fn Layer.changed(self) -> BadInput { bad_input(@file.name, "it changed while it was being read") }
+
 fn Layer.check_unchanged(self) {
   now = @file.stat() catch e { fail BadInput { message: e.unquoted() } }
-  if (now.size, now.modified) != (@opened.size, @opened.modified) {
-    fail bad_input(@file.name, "it changed while it was being read")
-  }
+  if (now.size, now.modified) != (@opened.size, @opened.modified) { fail @changed() }
 }
 
 // Each pass ends with this, since what it found may otherwise be a mix of two images.
@@ -99,16 +101,25 @@ fn Layer.read_bytes(self, at: Size, edit into: [u8]) {
   }
 }
 
-// Fills the span's part of one of a line's grids.
-fn Layer.read_span(self, row: Size, span: Span, edit block: Block, edit numbers: [u8]) {
+// Fills the span's part of one of a line's grids, and returns its checksum.
+fn Layer.read_span(self, row: Size, span: Span, edit block: Block, edit numbers: [u8]) -> u64 {
   frame = @header.frame
   end = min(span.end, frame.columns)
-  if span.start >= end { return }
+  if span.start >= end { return readings.checksum([]) }
 
   at = (row * frame.columns + span.start) * grid.bytes_per_pixel
   edit into = numbers[span.start * grid.bytes_per_pixel..end * grid.bytes_per_pixel]
-  if frame.columns >= min_direct_columns { return @read_bytes(at, edit into) }
+  if frame.columns >= min_direct_columns {
+    @read_bytes(at, edit into)
+  } else {
+    @read_through(edit block, at, edit into)
+  }
 
+  readings.checksum(into)
+}
+
+fn Layer.read_through(self, edit block: Block, at: Size, edit into: [u8]) {
+  frame = @header.frame
   if at < block.start or at + into.size > block.start + block.bytes.size {
     block = Block { start: at, bytes: List.filled(min(block_bytes, frame.file_size() - at), u8(0)) }
     @read_bytes(at, edit block.bytes)
@@ -126,23 +137,22 @@ pub type Reader {
 
 pub fn Reader.new() -> Reader { Reader {} }
 
+// It fails unless the numbers are those of every other reading of the row, so all of a run's
+// results rest on the same ones.
+//
 // Where the ends of a row have no temperature, as in a scene's margins, the other grids aren't
-// read.
+// read. The temperatures there are read each time, since an edit may have filled them in.
 pub fn Reader.read(edit self, input: Scene, row: Size, edit line: Line) {
   whole = Span { start: 0, end: input.frame.columns }
-  input.temperature.read_span(row, whole, edit @temperature, edit line.temperature)
+  temperature = input.temperature.read_span(row, whole, edit @temperature, edit line.temperature)
   line.trim(input.frame.columns)
-  @read_others(input, row, edit line)
-}
+  greenness = input.greenness.read_span(row, line.span, edit @greenness, edit line.greenness)
+  reflectance =
+    input.reflectance.read_span(row, line.span, edit @reflectance, edit line.reflectance)
 
-// Reads a row whose span an earlier `read` has found.
-pub fn Reader.read_again(edit self, input: Scene, row: Size, span: Span, edit line: Line) {
-  line.span = span
-  input.temperature.read_span(row, span, edit @temperature, edit line.temperature)
-  @read_others(input, row, edit line)
-}
-
-fn Reader.read_others(edit self, input: Scene, row: Size, edit line: Line) {
-  input.greenness.read_span(row, line.span, edit @greenness, edit line.greenness)
-  input.reflectance.read_span(row, line.span, edit @reflectance, edit line.reflectance)
+  // The temperatures come first, since a change in them can move the others' span.
+  first = Readings.first(row, [temperature, greenness, reflectance])
+  if temperature != first[0] { fail input.temperature.changed() }
+  if greenness != first[1] { fail input.greenness.changed() }
+  if reflectance != first[2] { fail input.reflectance.changed() }
 }

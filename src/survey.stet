@@ -6,7 +6,7 @@ import ./energy { Balance }
 import ./estimator { Estimator, map_room }
 import ./grid { Rows }
 import ./layout { Layout, bands }
-import ./line { Line, Span }
+import ./line { Line }
 import ./parts { PartTallies }
 import ./picture { Painter }
 import ./pool { Pool }
@@ -31,13 +31,8 @@ const write_bytes = 1 << 18
 // While other cores are writing, a core goes on until it holds this much of the map.
 const backlog_bytes = 2 * write_bytes
 
-// What one core keeps during the first pass. `spans` has those of each job's rows, by its first.
-type Searcher {
-  finder: Finder,
-  reader: Reader,
-  spans: List<(Size, List<Span>)> = [],
-  layout: Layout? = none,
-}
+// What one core keeps during the first pass.
+type Searcher { finder: Finder, reader: Reader, layout: Layout? = none }
 
 // Whether these were told from cloud by the air in the scene's weather.
 pub spec fn are_of(candidates: Candidates, input: Scene) -> Bool {
@@ -57,13 +52,7 @@ fn Searcher.search(edit self, input: Scene, rows: Rows) {
   claim identical(@finder.extremes, old @finder.extremes)
 
   edit reader = @reader
-  var spans = List<Span>()
-  @finder.search(rows, (row, edit pixels) => {
-    reader.read(input, row, edit pixels)
-    if rows.start <= row < rows.end { spans.push(pixels.span) }
-  })
-
-  @spans.push((rows.start, spans))
+  @finder.search(rows, (row, edit pixels) => reader.read(input, row, edit pixels))
 }
 
 fn candidates_of(input: Scene, searchers: [Searcher]) -> Candidates {
@@ -140,11 +129,8 @@ pub fn pool_watered(input: Scene, area: Zones) -> Area {
   Area { land, ground: gatherers.sum(gatherer => gatherer.found.ground) }
 }
 
-// What the second pass needs from the first. There's a span for each row.
-pub data Plan { layout: Layout, spans: List<Span> }
-
 // What the first pass finds. `given` is the watered area, if there is one.
-pub data Inspection { census: Census, candidates: Candidates, given: Area?, plan: Plan }
+pub data Inspection { census: Census, candidates: Candidates, given: Area?, layout: Layout }
 
 // The first job reads the districts in `folder` and any list of fields, while the other cores start
 // on the grids.
@@ -180,22 +166,15 @@ pub fn inspect(input: Scene, folder: Path, field_list: Path?, watered_area: Path
   )
 
   var census = Census {}, found: Layout? = none
-  var spans = List.filled(input.frame.rows, Span { start: 0, end: 0 })
   for edit searcher in searchers {
     census = census.plus(searcher.finder.census)
-    for (row, part) in searcher.spans { spans[row..][..part.size].copy_from(part) }
     if searcher.layout is not none { found = searcher.layout.take() }
   }
 
   guessed = candidates_of(input, searchers)
   candidates = if guessed.can_choose(given is not none) { guessed } else { search(input, sections) }
   input.check_unchanged()
-  Inspection {
-    census,
-    candidates,
-    given,
-    plan: Plan { layout: found else panic("one core did the first job"), spans },
-  }
+  Inspection { census, candidates, given, layout: found else panic("one core did the first job") }
 }
 
 // A core's part of the map that's yet to be written, which belongs at `at` in the file.
@@ -231,20 +210,27 @@ fn Worker.new(input: Scene, balance: Balance, district_count: Size) -> Worker {
   }
 }
 
-fn Worker.estimate(edit self, input: Scene, plan: Plan, rows: Rows, map: Draft, sketch: io.File) {
+fn Worker.estimate(
+  edit self,
+  input: Scene,
+  areas: Layout,
+  rows: Rows,
+  map: Draft,
+  sketch: io.File,
+) {
   claim @tallies.size == old @tallies.size
 
-  zones = plan.layout.zones
+  zones = areas.zones
   row_bytes = input.frame.columns * grid.bytes_per_pixel
   var painter = Painter.new(input.frame, rows)
   @backlog.at = rows.start * row_bytes
-  field_runs = plan.layout.field_zones.runs(rows)
+  field_runs = areas.field_zones.runs(rows)
   for index, runs in zones.runs(rows) {
     row = rows.start + index
-    @reader.read_again(input, row, plan.spans[row], edit @pixels)
+    @reader.read(input, row, edit @pixels)
     @estimator.estimate(@pixels, edit @backlog.bytes[@backlog.size..])
     painter.add_row(row, runs, zones, column => @estimator.used_at(column))
-    @estimator.find_needs(@pixels, runs, field_runs[index], plan.layout.fields)
+    @estimator.find_needs(@pixels, runs, field_runs[index], areas.fields)
     @estimator.add_tallies(@pixels, runs, edit @tallies)
     parts.add_row(edit @part_tallies, @estimator, field_runs[index], runs)
 
@@ -290,19 +276,19 @@ pub data Tallies { districts: List<Tally>, parts: PartTallies }
 // The second pass writes the map's .flt file and the picture's sketch.
 pub fn estimate(
   input: Scene,
-  plan: Plan,
+  areas: Layout,
   balance: Balance,
   map: Draft,
   sketch: io.File,
 ) -> Tallies {
   claim before Estimator.new(used_balance, _) { identical(used_balance, balance) }
 
-  district_count = plan.layout.districts.size
+  district_count = areas.districts.size
   jobs = bands(input.frame)
   workers = crew.share(
     jobs.size,
     () => Worker.new(input, balance, district_count),
-    (edit worker, job) => worker.estimate(input, plan, jobs[job], map, sketch),
+    (edit worker, job) => worker.estimate(input, areas, jobs[job], map, sketch),
   )
 
   input.check_unchanged()
