@@ -169,6 +169,43 @@ assert listed_report.startswith(large_report + "\nFields: 300,000 listed, ") and
 assert {(row["area_ha"], row["used_m3"]) for row in fields if not row["field"]} == {("0.00", "0")}
 assert sum(round(100 * float(row["area_ha"])) for row in fields) == 9 * width * width
 
+# A region's list is no slower with a drone's fine cells. Only its first field is in the scene.
+shutil.copytree("one", "fine")
+for header in Path("fine").glob("*.hdr"):
+    header.write_text(header.read_text().replace(f"cellsize {CELL}", "cellsize 0.1"))
+
+
+def square(west, south, side):
+    return [[west, south], [west + side, south], [west + side, south + side], [west, south + side]]
+
+
+def write_shapes(path, shapes, **properties):
+    features = [
+        {
+            "properties": {"name": str(number), **properties},
+            "geometry": {"type": "MultiPolygon", "coordinates": [[ring] for ring in rings]},
+        }
+        for number, rings in enumerate(shapes)
+    ]
+    Path(path).write_text(json.dumps({"features": features}))
+
+
+def seconds_for(name, field_list):
+    """The processor time of a run, which other work on the machine hardly changes."""
+    before = os.times()
+    command = [os.environ["PROGRAM"], name, f"{name}-listed", "--fields", field_list]
+    subprocess.run(command, check=True, stdout=subprocess.DEVNULL)
+    return os.times().children_user - before.children_user
+
+
+write_shapes("fine/districts.geojson", [[square(WEST, SOUTH, 60)]], canal="Main", reach="head")
+corners = ((WEST + number % 548 * 400, SOUTH + number // 548 * 400) for number in range(300_000))
+write_shapes("region.geojson", ([square(x, y, 400)] for x, y in corners))
+coarse, fine = (seconds_for(name, "region.geojson") for name in ("one", "fine"))
+assert fine < 3 * coarse + 1, (coarse, fine)
+distant = Path("fine-listed/field_use.csv").read_text().splitlines()[3:]
+assert distant == [f",,{number},0.00,0,0,,0.0,,,too little seen" for number in range(1, 300_000)]
+
 assert picture_size("one-out/water_use.png") == (600, 600)
 assert picture_size("many-out/water_use.png") == (1500, 1500)
 
