@@ -1,8 +1,11 @@
 #!/usr/bin/env python3
 """Runs the built program, $PROGRAM, on the made-up valley, and checks what it writes."""
+import cmath
 import csv
 import json
+import math
 import os
+import random
 import re
 import shutil
 import struct
@@ -205,6 +208,30 @@ coarse, fine = (seconds_for(name, "region.geojson") for name in ("one", "fine"))
 assert fine < 3 * coarse + 1, (coarse, fine)
 distant = Path("fine-listed/field_use.csv").read_text().splitlines()[3:]
 assert distant == [f",,{number},0.00,0,0,,0.0,,,too little seen" for number in range(1, 300_000)]
+
+
+def draw_outline(rng, x, y):
+    """Up to 12 corners, around a point and within 500 m of it. It may be long and thin."""
+    count, turn = rng.randrange(3, 13), cmath.rect(1, rng.uniform(0, math.tau))
+    length, width = rng.uniform(100, 500), rng.choice([1, 30, 100])
+    points = (cmath.rect(1, math.tau * corner / count) for corner in range(count))
+    points = (turn * complex(length * point.real, width * point.imag) for point in points)
+    return [[round(x + point.real, 2), round(y + point.imag, 2)] for point in points]
+
+
+# Nor is it for fields of any shape, wherever they are outside the scene: anywhere in the region,
+# level with the scene, or in two parts with the scene between them.
+rng = random.Random(1)
+for draw_centers in (
+    lambda far: [(rng.choice([-far, far]), rng.uniform(-99_000, 99_000))],
+    lambda far: [(rng.choice([-far, far]), 30)],
+    lambda far: [(-far, -far), (far, far)],
+):
+    places = (draw_centers(rng.uniform(600, 99_000)) for _ in range(50_000))
+    shapes = [[draw_outline(rng, WEST + x, SOUTH + y) for x, y in centers] for centers in places]
+    write_shapes("drawn.geojson", [[square(WEST, SOUTH, 60)]] + shapes)
+    coarse, fine = (seconds_for(name, "drawn.geojson") for name in ("one", "fine"))
+    assert fine < 3 * coarse + 1, (coarse, fine)
 
 assert picture_size("one-out/water_use.png") == (600, 600)
 assert picture_size("many-out/water_use.png") == (1500, 1500)
