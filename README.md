@@ -111,7 +111,8 @@ field. These add up exactly to its cubic meters. The area and the volumes are th
 last five columns are the whole field's. Last come the rows with no district, for what's outside
 them all and for fields that have no pixel in the scene. They're in no district's or regional total.
 
-The large mosaic with its list of 300,000 fields takes about 2 s and 260 MB.
+The large mosaic with its list of 300,000 fields takes about 2 s and 260 MB. Fields that are
+outside the scene cost little, however fine its cells, so a region's whole list will do.
 
 ### Naming land that was well watered
 The program takes the scene's coolest crops to be well watered, so one oddly cool patch can make

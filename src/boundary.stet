@@ -52,30 +52,48 @@ inline fn Lattice.corner(self, point: Point) -> Corner {
   Corner { x: nanometers(point.x) - @west, y: @north - nanometers(point.y) }
 }
 
-// The northwest and southeast corners of the box around some polygons.
-fn Lattice.box_around(self, polygons: [Polygon]) -> (Corner, Corner) {
+// The columns from `left` up to `right`, and the rows from `top` up to `bottom`. They may be beyond
+// a lattice's own.
+data Bounds { left: Int, right: Int, top: Int, bottom: Int }
+
+// The centers in the box around a polygon.
+fn Lattice.bounds_of(self, polygon: Polygon) -> Bounds {
   far = geojson.max_coordinate
   var west = far, east = -far, south = far, north = -far
-  for polygon in polygons {
-    for ring in polygon.rings {
-      for point in ring {
-        (west, east) = (min(west, point.x), max(east, point.x))
-        (south, north) = (min(south, point.y), max(north, point.y))
-      }
+  for ring in polygon.rings {
+    for point in ring {
+      (west, east) = (min(west, point.x), max(east, point.x))
+      (south, north) = (min(south, point.y), max(north, point.y))
     }
   }
 
-  (@corner(Point { x: west, y: north }), @corner(Point { x: east, y: south }))
+  (first, last) = (@corner(Point { x: west, y: north }), @corner(Point { x: east, y: south }))
+  Bounds {
+    left: first.x.ceil_div(@spacing),
+    right: last.x.ceil_div(@spacing),
+    top: first.y.ceil_div(@spacing),
+    bottom: last.y.ceil_div(@spacing),
+  }
+}
+
+// Whether any of its centers is in the box around a polygon.
+pub fn Lattice.reaches(self, polygon: Polygon) -> Bool {
+  Bounds { left, right, top, bottom } = @bounds_of(polygon)
+  max(left, 0) < min(right, @columns) and max(top, 0) < min(bottom, @rows)
 }
 
 // These same centers, carried on over the box around some polygons. It's none if that box has no
-// center beyond the scene, or has none in it and `allows_distant` is false.
-pub fn Lattice.extended_over(self, polygons: [Polygon], allows_distant: Bool) -> Lattice? {
-  (first, last) = @box_around(polygons)
-  (left, right) = (first.x.ceil_div(@spacing), last.x.ceil_div(@spacing))
-  (top, bottom) = (first.y.ceil_div(@spacing), last.y.ceil_div(@spacing))
-  is_distant = max(left, 0) >= min(right, @columns) or max(top, 0) >= min(bottom, @rows)
-  if left >= right or top >= bottom or (is_distant and not allows_distant) { return none }
+// center beyond the scene.
+pub fn Lattice.extended_over(self, polygons: [Polygon]) -> Lattice? {
+  var left = Int.max_value(), right = Int.min_value()
+  var top = Int.max_value(), bottom = Int.min_value()
+  for polygon in polygons {
+    bounds = @bounds_of(polygon)
+    (left, right) = (min(left, bounds.left), max(right, bounds.right))
+    (top, bottom) = (min(top, bounds.top), max(bottom, bounds.bottom))
+  }
+
+  if left >= right or top >= bottom { return none }
   if left >= 0 and right <= @columns and top >= 0 and bottom <= @rows { return none }
 
   step = max(right - left, bottom - top).ceil_div(max_side)
@@ -86,6 +104,11 @@ pub fn Lattice.extended_over(self, polygons: [Polygon], allows_distant: Bool) ->
     west: @west + left * @spacing,
     north: @north - top * @spacing,
   }
+}
+
+// Just these rows of it.
+pub fn Lattice.band(self, rows: Rows) -> Lattice {
+  Lattice { ..self, rows: rows.end - rows.start, north: @north - rows.start * @spacing }
 }
 
 // The rows and the columns of this lattice that are in `scene`.

@@ -2113,3 +2113,52 @@ test "districts of any shape are overlapped and unranked just when they lost mos
     expect totals == [14_618, 1865]
   })
 }
+
+fn fine_feature(properties: Str, west: F64, south: F64, east: F64, north: F64) -> Text {
+  corners = "[{west}, {south}], [{east}, {south}], [{east}, {north}], [{west}, {north}]"
+  field_feature(properties, []).replace("[[]]", "[[{corners}]]")
+}
+
+test "with fine cells, a distant field is still too small just if it has under 4 pixels"
+    with scenarios {
+  stdout = """
+    Pixels: 400 land, 0 open water, 0 cloud or shadow, 0 missing or out of range
+    Wet reference: 299.49 K, greenness 0.84, mean of 80 pixels, first at column 2, row 5
+    Dry reference: 325.22 K, greenness 0.16, mean of 48 pixels, first at column 2, row 2
+
+    Rank  District  Canal  Reach  Seen %  Crop ha  Used m3  Short m3  Short %  Status
+       1  Tail      North  tail    100.0      0.0        0         0     29.3  short
+       2  Head      North  head    100.0      0.0        0         0      3.2  adequate
+          Region                                         0         0
+
+    Canal  Head short %  Tail short %   Gap  Verdict
+    North           3.2          29.3  26.1  tail is worse off
+
+    Fields: 4 listed, 1 ranked, 1 short
+
+    Rank  Field  District  Seen %  Used mm  Used m3  Short m3  Short %  Status
+       1  Bed    Tail       100.0      4.6        0         0     29.3  short
+          Far                 0.0                 0         0           too little seen
+          Far 3               0.0                 0         0           too small
+          Far 4               0.0                 0         0           too little seen
+
+    """
+  with_valley(() => {
+    write_basin([("11111111111111111111", 5), ("22222222223333333333", 10)])
+    for name in ["temperature", "greenness", "reflectance"] {
+      edit_file("scene/{name}.hdr", "cellsize 10", "cellsize 0.125")
+    }
+
+    write_file("scene/districts.geojson", collection([
+      fine_feature(`"name": "Head", "canal": "North", "reach": "head"`, 0.0, 0.0, 1.25, 1.25),
+      fine_feature(`"name": "Tail", "canal": "North", "reach": "tail"`, 1.25, 0.0, 2.5, 1.25),
+    ]))
+    write_file("fields.geojson", collection([
+      fine_feature(`"name": "Bed"`, 1.25, 0.0, 2.5, 1.25),
+      fine_feature(`"name": "Far"`, 1000.0, -5.0, 1007.5, 2.5),
+      fine_feature(`"name": "Far 3"`, 1000.0, -10.125, 1000.375, -10.0),
+      fine_feature(`"name": "Far 4"`, 1000.0, -22.75, 1000.25, -22.5),
+    ]))
+    expect run_fields() == CommandResult { stdout }
+  })
+}

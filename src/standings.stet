@@ -5,7 +5,7 @@ import ./parts { PartTallies }
 import ./tally { Tally }
 
 // A field with fewer pixels is nearly all edge, and shows its neighbors' heat as much as its own.
-const min_pixels = 4.0
+pub const min_pixels = 4.0
 
 // `field` and `district` are positions in their files. The district is the one that holds most of
 // the field's pixels.

@@ -23,13 +23,13 @@ spec fn has_column(runs: [Run], column: Int) -> Bool {
   any run in runs { run.start <= column < run.end }
 }
 
-// `beyond` has the number of each zone's pixels that the scene doesn't reach. Without
-// `counts_distant`, it may be 0 for one that has none in the scene.
+// `beyond` has the number of each zone's pixels that the scene doesn't reach. For one that has none
+// in the scene, that count stops at `distant_limit`.
 pub type Zones {
   lattice: Lattice,
   strip_height: Height,
   strips: List<Strip>,
-  counts_distant: Bool,
+  distant_limit: F64,
   pub readonly beyond: List<F64> = [],
 }
   claim every at, strip in @strips {
@@ -57,24 +57,26 @@ pub spec fn owner(runs: [Run], column: Int) -> Int? {
   runs.first_where(run => run.start <= column < run.end)?.zone
 }
 
-fn Zones.on(lattice: Lattice, strip_height: Size, counts_distant: Bool = false) -> Zones {
+fn Zones.on(lattice: Lattice, strip_height: Size, distant_limit: F64 = 0.0) -> Zones {
   strips = List.filled(lattice.rows.ceil_div(strip_height), Strip.empty())
-  Zones { lattice, strip_height, strips, counts_distant }
+  Zones { lattice, strip_height, strips, distant_limit }
 }
 
 // It's quickest to ask for the runs of `strip_height` rows at a time.
-pub fn Zones.new(frame: Frame, strip_height: Size, counts_distant: Bool = false) -> Zones {
-  Zones.on(Lattice.of(frame), strip_height, counts_distant)
+pub fn Zones.new(frame: Frame, strip_height: Size, distant_limit: F64 = 0.0) -> Zones {
+  Zones.on(Lattice.of(frame), strip_height, distant_limit)
 }
 
-fn Zones.add_polygon(edit self, polygon: Polygon) {
+// Returns whether it holds any pixel.
+fn Zones.add_polygon(edit self, polygon: Polygon) -> Bool {
+  if not @lattice.reaches(polygon) { return false }
   crossings = @lattice.crossings(polygon)
   var top: Int = @lattice.rows, bottom = 0
   for crossing in crossings {
     (top, bottom) = (min(top, crossing.row), max(bottom, crossing.row + 1))
   }
 
-  if crossings.is_empty() { return }
+  if crossings.is_empty() { return false }
 
   // This is a counting sort by row, which leaves each row's bound at the end of its columns.
   var bounds = List.filled(bottom - top + 1, 0), columns = List.filled(crossings.size, 0)
@@ -86,7 +88,7 @@ fn Zones.add_polygon(edit self, polygon: Polygon) {
     bound += 1
   }
 
-  var first = 0
+  var first = 0, holds_pixel = false
   for row in top..bottom {
     edit line = columns[first..bounds[row - top]]
     if line.size > 2 { line.sort() }
@@ -94,18 +96,21 @@ fn Zones.add_polygon(edit self, polygon: Polygon) {
       (start, end) = (min(line[i], line[i + 1]), max(line[i], line[i + 1]))
       if start < end {
         @strips[row / @strip_height].push(Stretch { zone: @beyond.size, row, start, end })
+        holds_pixel = true
       }
     }
 
     first += line.size
   }
+
+  holds_pixel
 }
 
-// They're counted by the same rule as those in the scene, so that the two can be compared.
-fn pixels_beyond(scene: Lattice, polygons: [Polygon], counts_distant: Bool) -> F64 {
-  wider = scene.extended_over(polygons, counts_distant) else return 0.0
+// Those that `wider` reaches. They're counted by the same rule as those in the scene, so that the
+// two can be compared.
+fn pixels_beyond(scene: Lattice, wider: Lattice, polygons: [Polygon]) -> F64 {
   var alone = Zones.on(wider, wider.rows)
-  for polygon in polygons { alone.add_polygon(polygon) }
+  for polygon in polygons { _ = alone.add_polygon(polygon) }
 
   (rows, columns) = wider.part_in(scene)
   var count = 0
@@ -121,10 +126,31 @@ fn pixels_beyond(scene: Lattice, polygons: [Polygon], counts_distant: Bool) -> F
   F64(count) * F64(wider.spacing / scene.spacing).powi(2)
 }
 
+// Counts the pixels of a zone that has none in the scene, up to a limit. It may have millions, so
+// this starts with its first rows, and takes twice as many each time.
+fn distant_pixels(scene: Lattice, wider: Lattice, polygons: [Polygon], limit: F64) -> F64 {
+  var count = 0.0, start = 0
+  while count < limit and start < wider.rows {
+    end = min(2 * start + 2, wider.rows)
+    count += pixels_beyond(scene, wider.band(Rows { start, end }), polygons)
+    start = end
+  }
+
+  min(count, limit)
+}
+
 // Adds the file's next zone.
 pub fn Zones.add(edit self, polygons: [Polygon]) {
-  for polygon in polygons { @add_polygon(polygon) }
-  @beyond.push(pixels_beyond(@lattice, polygons, @counts_distant))
+  var is_in_scene = false
+  for polygon in polygons {
+    if @add_polygon(polygon) { is_in_scene = true }
+  }
+
+  @beyond.push(match @lattice.extended_over(polygons) {
+    none => 0.0
+    some(wider) if is_in_scene => pixels_beyond(@lattice, wider, polygons)
+    some(wider) => distant_pixels(@lattice, wider, polygons, @distant_limit)
+  })
 }
 
 pub fn Zones.is_empty(self) -> Bool { @strips.all(strip => strip.is_empty()) }

@@ -79,7 +79,8 @@ test "the pixels beyond the scene are counted, or for a vast district sampled" {
 test "a zone's pixels beyond the scene can be counted even if it has none inside" (shape: Ring) {
   (east, north) = each((0, 0), (80, 0), (-200, 0), (0, 200), (5000, -5000))
   ring: List<(Int, Int)> = shape.map(((x, y)) => (5 * x + east, 5 * y + north))
-  var zones = Zones.new(frame, 4, counts_distant: true), count = 0
+  limit = each(4.0, F64.infinity())
+  var zones = Zones.new(frame, 4, distant_limit: limit), count = 0
   zones.add([district([ring])])
   for x in east - 15..east + 100 by 10 {
     for y in north - 15..north + 100 by 10 {
@@ -87,7 +88,15 @@ test "a zone's pixels beyond the scene can be counted even if it has none inside
     }
   }
 
-  expect zones.beyond == [F64(count)]
+  expect zones.beyond == [if zones.is_empty() { min(F64(count), limit) } else { F64(count) }]
+}
+
+test "a distant zone's few pixels are all found, however many rows are between them" (gap: u16) {
+  (parts, south) = (each(1..=5), -10 * Int(gap % 4000))
+  dots = List.filled_by(parts, at => district([box(200, south * at - 10, 210, south * at)]))
+  var zones = Zones.new(frame, 4, distant_limit: 4.0)
+  zones.add(dots)
+  expect zones.beyond == [if south == 0 { 1.0 } else { F64(min(parts, 4)) }]
 }
 
 test "coordinates and cells may be as large as their files allow" {
