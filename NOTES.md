@@ -28,7 +28,7 @@ None.
 
 ## Other rules
 - The grids are GridFloat and the boundaries GeoJSON, in the same projection and in meters. A header
-  line with an unknown name and one value is ignored.
+  line with an unknown name and one value is ignored, but it's an error to give any name twice.
 - `NODATA` in a header, in any case of letters, means the same as `NODATA_value`. It's an error to
   give both, unless they're the same 32-bit number or both NaN.
 - Canals' names have to match exactly, so `Main` and `main` are two canals.
@@ -88,7 +88,8 @@ None.
 
 ### With a list of fields
 - A field's name is unique, and is nonempty text or a whole number. 17, 17.0 and "17" are one name,
-  and "017" is another. It may be negative. Unknown properties are ignored, and null means absent.
+  and "017" is another. It may be negative. A number that isn't bare digits has to fit a signed
+  64-bit integer, so `1e20` is an error. Unknown properties are ignored, and null means absent.
 - In a field with an `expected_greenness`, all seen land is crop, and a less green pixel needs what
   it would at that greenness, with its own reflectance. Cloud, shadow and water are still told by
   the greenness that was measured.

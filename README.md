@@ -47,9 +47,10 @@ Its cubic meters still count in every total.
   that's short stays so, however little crop it has.
 
 It exits with 1 if the scene is refused, 2 for input that can't be used, and 3 if the output is
-incomplete.
+incomplete. If an option is repeated, the last one wins, so put several watered plots in one file.
+OUT can't end in `/.`: `results/.` exits with 3, where `results` works.
 
-A mosaic of four Landsat scenes (15,600 × 15,600 pixels, with 4,000 districts) takes about 0.8 s and
+A mosaic of four Landsat scenes (15,600 × 15,600 pixels, with 4,000 districts) takes about 0.9 s and
 18 MB on four cores with AVX-512, once its files are cached. That includes syncing the 1 GB map to a
 fast disk. `python3 example/make_mosaic.py FOLDER` makes one up.
 
@@ -75,7 +76,7 @@ ignored, and null means absent.
 
 | Property | Holds |
 |-|-|
-| `name` | Nonempty text or a whole number. It's required and unique, and 17 is the same as "17" |
+| `name` | Nonempty text or a whole number. It's required and unique, and 17 is the same as "17". A number that doesn't fit a signed 64-bit integer has to be bare digits |
 | `expected_greenness` | From 0.3 to 1, the least that a healthy crop would show that day. All the field's seen land is then crop, and a less green pixel needs what it would at this greenness |
 | `irrigated` | `false` if it's fallow, rainfed or drying off. Its land isn't crop and needs nothing, but its use counts |
 
@@ -128,6 +129,8 @@ Given wet reference: 299.08 K, greenness 0.85, mean of 180 pixels, first at colu
 ```
 
 **Naming a thirsty plot makes every shortfall too small,** and the program can't tell that it was.
+The plot should also have a closed canopy, and no cloud touching it. A thin canopy is warm even when
+it's watered, which hides shortfalls too, and a cloud's cool fringe makes them too large.
 
 The file is GeoJSON, like the districts and in the same projection, but its properties are ignored.
 Its features make one area, which needn't be in a district. An overlap counts once, and what's
@@ -153,7 +156,11 @@ two, with or without `--fields`.
 - Small fields blur into their neighbors. A pixel on an edge mixes both sides but goes wholly to
   one, and a thermal image is often coarser than its grid.
 - Shadow on bare ground counts as use, and on a very hot day a watered crop can count as cloud.
+- Burnt ground can pass for open water. A dead field there is "no crop" and 100% seen, even with an
+  expected greenness.
 - Higher ground is cooler, and so looks better watered.
+- Near the least contrast of 5 K, noise alone can make districts short.
+- Units are taken on trust. Grids in feet, for one, give wrong volumes with no warning.
 
 ### What's in SCENE
 | File | Holds |
@@ -175,6 +182,13 @@ The wind is measured 2 m up, and `overpass` is the moment of the image.
   "day": { "min_c": 22, "max_c": 37, "sunlight_mj_m2": 28.5 }
 }
 ```
+
+These are refused with exit 2, though other programs may write them:
+- A header that gives any name twice, even an unknown one such as `comment`.
+- A mark for gaps that's infinite or too large for a 32-bit float, such as `-inf` or
+  `-1.7976931348623157e+308`.
+- A GeoJSON file, here or for an option, that's 1 GiB or more, is a lone Feature with no list of
+  `features`, or has a feature whose `geometry` is null.
 
 Don't edit a grid during a run. If a number that the results rest on differs between two readings,
 the run exits with 2 and names the grid. But a grid that stays half rewritten can't be told from a

@@ -2162,3 +2162,14 @@ test "with fine cells, a distant field is still too small just if it has under 4
     expect run_fields() == CommandResult { stdout }
   })
 }
+
+test "the last of a repeated option wins" with scenarios {
+  with_valley(() => {
+    write_fields([(`"name": "Ripe"`, 1000, 0, 2000, 1200)])
+    write_watered([(0, 0, 500, 500)])
+    last = "--fields fields.geojson --watered watered.geojson"
+    expected = run_command("scene out {last}")
+    expect expected.exit_code == 0
+    expect run_command("scene out --fields missing --watered missing {last}") == expected
+  })
+}
