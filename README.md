@@ -279,7 +279,7 @@ The rules are numbered as in NOTES.md. A proof about an answer covers the runs t
 - Before a district's cubic meters are shared, its rows' exact volumes have to add up to within a
   cubic meter of them (rule 8).
 - Each reading of a row has the same 64-bit checksum in each grid as the row's first reading (rule
-  16). Every row is read at least twice, once for the references and once for the map.
+  16). A run that gives results has read every row for the references, and again for the map.
 
 **Only tested**
 - The SIMD estimates of use and need are within 0.01 mm a day of a plain version's (rule 4), in

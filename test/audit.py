@@ -181,7 +181,7 @@ def check_verdict(row, sums):
     slack = TOLERANCE_MM * sums("crop")
     if sums("crop") < Fraction(sums("land"), 20) and row["status"] != "short":
         assert sums("short") - slack < 0.0995 * sums("needed"), row
-        assert (row["rank"], row["short_percent"], row["status"]) == ("", "", "too little crop"), row
+        assert row["status"] == "too little crop" and row["rank"] == row["short_percent"] == "", row
         return
     percent = float(row["short_percent"])
     assert abs(percent * sums("needed") / 100 - sums("short")) <= slack + sums("needed") / 2000, row
