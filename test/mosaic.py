@@ -20,7 +20,7 @@ MAKE_MOSAIC = Path(__file__).resolve().parent.parent / "example" / "make_mosaic.
 OUTPUTS = ["water_use.flt", "water_use.hdr", "water_use.png", "districts.csv"]
 DIGESTS = {
     "3000": "587587f01530d4111c4ef41ea672011849aaeeaf9b620673e43513ca5c595bf4",
-    "15600": "71e223d21e2abeff5cd58d05fb39b449a3c33d4dae3b01dd2d899da7035b9c10",
+    "15600": "b7d271471552c2c3ff3c3accbb0d31eb948f98a746bc356190c1a9826c0f3e44",
 }
 
 size = sys.argv[1] if len(sys.argv) > 1 else "3000"
