@@ -583,9 +583,8 @@ fn outcome(result: CommandResult) -> (CommandResult, List<u8>?) {
   (result, read_file_bytes("out/water_use.flt"))
 }
 
-test "whatever is edited during a run, it gives one image's results or names the grid" (
-  seed: u64,
-) with scenarios {
+test "whatever is edited during a run, it gives one image's results or names the grid" (seed: u64)
+    with scenarios {
   // The scene takes several reads, has a row that's sampled, and has a margin that's passed over.
   var rng = random.new(seed)
   tall = Frame { ..frame, columns: 94, rows: 400 }
