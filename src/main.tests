@@ -9,6 +9,9 @@ import ./plain
 import ./samples { cloud, dry_soil, gap, lake, summer_json, thirsty_crop, watered_crop }
 import ./surface { Pixel }
 
+// The tests in commands/ run main through this, since it's private.
+pub fn on_simulated_machine(steps: fn()) { scenarios.run(main, autostart: false, steps) }
+
 // Each pixel is a hectare, so a millimeter on it is 10 m³.
 const frame = Frame { columns: 30, rows: 12, west: 0.0, south: 0.0, cell_size: 100.0 }
 
@@ -58,38 +61,6 @@ fn with_valley(steps: fn()) {
 }
 
 fn run_scene() -> CommandResult { run_command("scene out") }
-
-// A watered hectare uses 6.868 mm. A thirsty one needs the same, and uses 5.314 mm.
-test "the report names the references, ranks the districts and compares the canal's ends"
-    with scenarios {
-  stdout = """
-    Pixels: 357 land, 1 open water, 1 cloud or shadow, 1 missing or out of range
-    Wet reference: 300.00 K, greenness 0.80, mean of 64 pixels, first at column 2, row 2
-    Dry reference: 325.00 K, greenness 0.12, mean of 61 pixels, first at column 20, row 2
-
-    Rank  District  Canal  Reach   Seen %  Crop ha  Used m3  Short m3  Short %  Status
-       1  Lower     Main   tail     100.0    120.0    6,377     1,865     22.6  short
-       2  Upper     Main   head     100.0    120.0    8,241         0      0.0  adequate
-          Fallow    East   middle    98.3      0.0        0         0           no crop
-          Region                                     14,618     1,865
-
-    Canal  Head short %  Tail short %   Gap  Verdict
-    Main            0.0          22.6  22.6  tail is worse off
-    East                                     can't compare
-
-    """
-  table_file = """
-    rank,district,canal,reach,seen_percent,crop_ha,used_m3,short_m3,short_percent,status
-    1,Lower,Main,tail,100.0,120.0,6377,1865,22.6,short
-    2,Upper,Main,head,100.0,120.0,8241,0,0.0,adequate
-    ,Fallow,East,middle,98.3,0.0,0,0,,no crop
-
-    """
-  with_valley(() => {
-    expect run_scene() == CommandResult { stdout }
-    expect read_file("out/districts.csv") == table_file
-  })
-}
 
 test "a cloud over part of a district doesn't make it short, and one over most unranks it"
     with scenarios {
@@ -148,14 +119,6 @@ test "a district is judged by the part that's seen, even if its best fields are 
 
     expect run_scene().exit_code == 0
     expect csv_row("Upper")[8..].join(" ") == verdict
-  })
-}
-
-test "a district's name can't run in a spreadsheet, or control the terminal" with scenarios {
-  with_valley(() => {
-    write_file("scene/districts.geojson", valley_districts().replace("Upper", `=1+1\u001b[2J`))
-    expect not run_scene().stdout.contains("\u{1b}")
-    expect read_file("out/districts.csv") is some(text) and text.contains("'=1+1")
   })
 }
 
@@ -234,52 +197,6 @@ test "a wide scene with margins reads the same in either byte order, with any ma
 fn read_map() -> List<F32> {
   header = grid.Header.parse(read_file("out/water_use.hdr") else panic("there's a header"))
   samples.decode(header, read_file_bytes("out/water_use.flt") else panic("there's a map"))
-}
-
-test "the map has the plain version's estimate for land, and nothing elsewhere" with scenarios {
-  with_valley(() => {
-    expect run_scene().exit_code == 0
-    expect read_file("out/water_use.hdr") == frame.header_text()
-    map = read_map()
-    expect map.size == 360
-    model = plain.Model.new(samples.summer(), watered_crop, dry_soil)
-    for at, depth in map {
-      if [29, 59, 89].has(at) {
-        expect depth.is_nan()
-      } else {
-        expect F64(depth).is_near(model.used(valley(at % 30, at / 30)), 0.01)
-      }
-    }
-  })
-}
-
-test "output that can't be written has its own exit code" with scenarios {
-  with_valley(() => {
-    write_file("out", "a file is in the way")
-    result = run_scene()
-    expect (result.exit_code, result.stdout) == (3, "")
-    expect result.stderr.starts_with("fieldwater: the output is incomplete: out")
-  })
-}
-
-test "a run that can't save its map leaves no earlier results beside it" with scenarios {
-  with_valley(() => {
-    write_file("out/districts.csv", "yesterday's")
-    write_file("out/field_use.csv", "yesterday's")
-    write_file("out/water_use.flt/in the way", "")
-    expect run_scene().exit_code == 3
-    expect read_file("out/field_use.csv") is none
-    expect read_file("out/districts.csv") is none
-  })
-}
-
-test "two runs into one folder act as if one ran after the other" with scenarios {
-  with_valley(() => {
-    write_grids(Frame { ..frame, rows: 8 }, valley, "other")
-    write_file("other/weather.json", summer_json)
-    write_file("other/districts.geojson", valley_districts())
-    check_concurrent("scene out", "other out")
-  })
 }
 
 fn expect_refusal(reason: Str) {
@@ -1120,23 +1037,6 @@ test "field_use.csv has each district's fields and its rest, and then what's in 
   })
 }
 
-test "a run without a list removes an earlier field_use.csv, unless it's refused" with scenarios {
-  with_valley(() => {
-    write_file("out/field_use.csv", "yesterday's")
-    write_grids(frame, (_, _) => cloud)
-    expect run_scene().exit_code == 1 and read_file("out/field_use.csv") == "yesterday's"
-    write_grids(frame, valley)
-    expect run_scene().exit_code == 0 and read_file("out/field_use.csv") is none
-  })
-}
-
-test "runs with and without a list act as if one ran after the other" with scenarios {
-  with_valley(() => {
-    write_fields([(`"name": "Ripe", "irrigated": false`, 1000, 0, 2000, 1200)])
-    check_concurrent("scene out --fields fields.geojson", "scene out")
-  })
-}
-
 test "the fields are printed after the canals, and only if there is a list" with scenarios {
   stdout = """
     Pixels: 400 land, 0 open water, 0 cloud or shadow, 0 missing or out of range
@@ -1404,16 +1304,6 @@ test "only the first 20 fields are printed, and ties go by volume and then by th
     }))
 
     expect run_fields() == CommandResult { stdout }
-  })
-}
-
-test "a field's name can't run in a spreadsheet, split a row or control the terminal"
-    with scenarios {
-  with_valley(() => {
-    write_fields([(`"name": "=1,1\u001b[2J"`, 1000, 0, 2000, 1200)])
-    result = run_fields()
-    expect result.exit_code == 0 and not result.stdout.contains("\u{1b}")
-    expect read_file("out/field_use.csv") is some(text) and text.contains(`,"'=1,1`)
   })
 }
 
