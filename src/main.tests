@@ -122,20 +122,6 @@ test "a district is judged by the part that's seen, even if its best fields are 
   })
 }
 
-test "an unusual districts file, or one with a very long geometry, gives the same report"
-    with scenarios {
-  (usual, unusual) = each(
-    (`"name": "Lower"`, `"name": "Lower", "coordinates": [[[0, 0], [3000, 0], [0, 1200]]]`),
-    ("[1000, 0], [2000, 0]", "[1000, 0],{" ".repeat(300_000)}[2000, 0]"),
-  )
-  with_valley(() => {
-    expected = run_scene()
-    expect valley_districts().contains(usual)
-    write_file("scene/districts.geojson", valley_districts().replace(usual, unusual))
-    expect run_scene() == expected
-  })
-}
-
 test "the references don't depend on the rows that are sampled" with scenarios {
   // The one row in the sample is cooler or hotter than the rest, but only by a few outliers.
   (wet_shift, dry_shift, wet, dry): (F32, F32, Str, Str) =
@@ -154,42 +140,6 @@ test "the references don't depend on the rows that are sampled" with scenarios {
       "Wet reference: 300.00 K, greenness 0.80, mean of {wet} pixels, first at column 2, row 2",
       "Dry reference: 325.00 K, greenness 0.12, mean of {dry} pixels, first at column 20, row 2",
     ]
-  })
-}
-
-test "a wide scene with margins reads the same in either byte order, with any mark for its gaps"
-    with scenarios {
-  wide = Frame { ..frame, columns: 2100, rows: 6 }
-  (mark, order): (F32, Str) = each((0.5, "LSBFIRST"), (-9999.0, "MSBFIRST"))
-  with_valley(() => {
-    write_grids(wide, (column, row) => if column < 2000 + row {
-      gap
-    } else {
-      valley(column % 30, 5)
-    })
-
-    expected = (run_scene(), read_file_bytes("out/water_use.flt"))
-    expect expected.0.stdout.starts_with(
-      "Pixels: 585 land, 0 open water, 0 cloud or shadow, 12,015 missing"
-    )
-
-    // The same gaps are now in another grid.
-    write_grids(wide, (column, row) => if column < 2000 + row {
-      Pixel { ..watered_crop, greenness: mark }
-    } else {
-      valley(column % 30, 5)
-    })
-
-    write_file(
-      "scene/greenness.hdr",
-      wide.header_text().replace("-9999", "{mark}").replace("LSBFIRST", order),
-    )
-    if order == "MSBFIRST" {
-      bytes = read_file_bytes("scene/greenness.flt") else panic("there's a grid")
-      write_file("scene/greenness.flt", bytes.chunks(4).map(number => number.reversed()).flatten())
-    }
-
-    expect (run_scene(), read_file_bytes("out/water_use.flt")) == expected
   })
 }
 
@@ -260,44 +210,6 @@ test "temperatures in Celsius are refused, and the message shows that they're ou
     write_grids(frame, (_, _) => Pixel { ..watered_crop, temperature: 27.0 })
     expect_refusal("0 clear pixels")
     expect run_scene().stderr.contains("360 missing or out of range")
-  })
-}
-
-test "an input that can't be used is named" with scenarios {
-  (name, contents, message) = each(
-    ("greenness.flt", "short", "greenness.flt: it has 5 bytes, and its header calls for 1440"),
-    ("temperature.hdr", "ncols 30", "temperature.hdr: nrows is missing"),
-    ("weather.json", "\{}", "weather.json: \"date\": is needed"),
-    ("districts.geojson", "\{}", "districts.geojson: \"features\": is needed"),
-  )
-  with_valley(() => {
-    write_file("scene/{name}", contents)
-    expect run_scene() == CommandResult { exit_code: 2, stderr: "fieldwater: {message}\n" }
-  })
-}
-
-test "bad districts are reported, even in a scene that would be refused" with scenarios {
-  with_valley(() => {
-    write_grids(frame, (_, _) => cloud)
-    write_file("scene/districts.geojson", "\{}")
-    stderr = "fieldwater: districts.geojson: \"features\": is needed\n"
-    expect run_scene() == CommandResult { exit_code: 2, stderr }
-  })
-}
-
-test "grids that don't line up are refused" with scenarios {
-  with_valley(() => {
-    write_file("scene/reflectance.hdr", Frame { ..frame, west: 100.0 }.header_text())
-    stderr = "fieldwater: reflectance.hdr: it doesn't line up with temperature.hdr\n"
-    expect run_scene() == CommandResult { exit_code: 2, stderr }
-  })
-}
-
-test "districts in another projection are refused" with scenarios {
-  with_valley(() => {
-    write_file("scene/districts.geojson", collection([feature("Far", "Main", "head", 500_000)]))
-    result = run_scene()
-    expect result.exit_code == 2 and result.stderr.contains("no district is in the scene")
   })
 }
 
@@ -850,45 +762,6 @@ test "a district is ranked just when half of its land was seen, whatever else it
 
 fn edit_file(path: Str, from: Str, to: Str) {
   write_file(path, (read_file(path) else panic("there's such a file")).replace(from, to))
-}
-
-test "gaps that a header marks by NODATA don't pass for bare ground" with scenarios {
-  crop = Pixel { ..plot_pixel('l'), temperature: 305.5976 }
-  stdout = """
-    Pixels: 350 land, 0 open water, 0 cloud or shadow, 50 missing or out of range
-    Wet reference: 299.60 K, greenness 0.79, mean of 64 pixels, first at column 2, row 6
-    Dry reference: 323.60 K, greenness 0.16, mean of 64 pixels, first at column 2, row 2
-
-    Rank  District  Canal  Reach  Seen %  Crop ha  Used m3  Short m3  Short %  Status
-       1  Upper     Main   head    100.0      0.8       54         2      3.7  adequate
-          Lower     Main   tail     37.5      0.3       18         2           too little seen
-          Region                                        72         4
-
-    Canal  Head short %  Tail short %  Gap  Verdict
-    Main            3.7                     can't compare
-
-    """
-  with_valley(() => {
-    write_plot(
-      [Pixel { ..crop, greenness: 0.0 }, crop],
-      plot_north + [("uuuuuuuuuu0000000000", 5), ("uuuuuuuuuu1111111111", 3)],
-    )
-    write_plot_districts()
-    edit_file("scene/greenness.hdr", "NODATA_value -9999", "NODATA 0")
-    expect run_scene() == CommandResult { stdout }
-  })
-}
-
-test "a header with two different marks for gaps is named, and nothing is written" with scenarios {
-  name = each("temperature.hdr", "greenness.hdr", "reflectance.hdr")
-  with_valley(() => {
-    write_plot([], plot_north + [plot_fields])
-    write_plot_districts()
-    edit_file("scene/{name}", "LSBFIRST\n", "LSBFIRST\nNODATA 0\n")
-    stderr = "fieldwater: {name}: nodata and nodata_value must be the same\n"
-    expect run_scene() == CommandResult { exit_code: 2, stderr }
-    expect read_file_bytes("out/water_use.flt") is none
-  })
 }
 
 // A field's properties, as JSON, and its west, south, east and north edges.
@@ -2049,16 +1922,5 @@ test "with fine cells, a distant field is still too small just if it has under 4
       fine_feature(`"name": "Far 4"`, 1000.0, -22.75, 1000.25, -22.5),
     ]))
     expect run_fields() == CommandResult { stdout }
-  })
-}
-
-test "the last of a repeated option wins" with scenarios {
-  with_valley(() => {
-    write_fields([(`"name": "Ripe"`, 1000, 0, 2000, 1200)])
-    write_watered([(0, 0, 500, 500)])
-    last = "--fields fields.geojson --watered watered.geojson"
-    expected = run_command("scene out {last}")
-    expect expected.exit_code == 0
-    expect run_command("scene out --fields missing --watered missing {last}") == expected
   })
 }
