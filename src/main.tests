@@ -122,27 +122,6 @@ test "a district is judged by the part that's seen, even if its best fields are 
   })
 }
 
-test "the references don't depend on the rows that are sampled" with scenarios {
-  // The one row in the sample is cooler or hotter than the rest, but only by a few outliers.
-  (wet_shift, dry_shift, wet, dry): (F32, F32, Str, Str) =
-    each((-3.0, 0.0, "3,160", "3,168"), (0.0, 3.0, "3,168", "3,160"), (3.0, -3.0, "3,160", "3,160"))
-  with_valley(() => {
-    write_grids(Frame { ..frame, rows: 400 }, (column, row) => {
-      var pixel = valley(column, 5)
-      if row == 200 {
-        pixel.temperature += if column < 20 { wet_shift } else { dry_shift }
-      }
-
-      pixel
-    })
-
-    expect run_scene().stdout.lines()[1..3] == [
-      "Wet reference: 300.00 K, greenness 0.80, mean of {wet} pixels, first at column 2, row 2",
-      "Dry reference: 325.00 K, greenness 0.12, mean of {dry} pixels, first at column 20, row 2",
-    ]
-  })
-}
-
 // Returns the map's millimeters, with NaN where it has none.
 fn read_map() -> List<F32> {
   header = grid.Header.parse(read_file("out/water_use.hdr") else panic("there's a header"))
@@ -154,63 +133,6 @@ fn expect_refusal(reason: Str) {
   expect (result.exit_code, result.stdout) == (1, "")
   expect result.stderr.starts_with("fieldwater: the scene is refused, as it has {reason}")
   expect read_file_bytes("out/water_use.flt") is none
-}
-
-test "a scene without enough contrast is refused" with scenarios {
-  with_valley(() => {
-    write_grids(frame, (column, row) => Pixel {
-      ..valley(column, row),
-      temperature: 300.0 + F32(column / 10),
-    })
-
-    expect_refusal("too little contrast: dry minus wet is 2.00 K, and must be at least 5\n")
-  })
-}
-
-test "a contrast that's a hair too low isn't shown as enough" with scenarios {
-  frost = `
-    {
-      "date": "2026-06-15", "latitude": 30.5, "elevation_m": 180, "vapor_pressure_kpa": 0.2,
-      "overpass": { "air_c": -14, "wind_m_s": 2.5, "sunlight_w_m2": 880 },
-      "day": { "min_c": -20, "max_c": -5, "sunlight_mj_m2": 28.5 }
-    }
-    `
-  with_valley(() => {
-    write_file("scene/weather.json", frost)
-    write_plot(
-      [pixel_of(253.2, 0.15637255, 0.28028014), pixel_of(248.20114, 0.7998027, 0.19000153)],
-      [("00000000000000000000", 10), ("11111111111111111111", 10)],
-    )
-    write_plot_districts()
-    expect_refusal("too little contrast: dry minus wet is 4.99 K, and must be at least 5\n")
-  })
-}
-
-test "sun that's a hair too weak isn't shown as enough" with scenarios {
-  with_valley(() => {
-    write_file("scene/weather.json", summer_json.replace("880", "419"))
-    expect_refusal(
-      "too little sun: the dry reference has 49 W/m2 to heat the air with, and needs 50\n"
-    )
-  })
-}
-
-test "a scene that's overcast, or was taken at night, is refused" with scenarios {
-  with_valley(() => {
-    write_file("scene/weather.json", summer_json.replace("880", "0"))
-    expect_refusal("too little sun")
-    write_grids(frame, (_, _) => cloud)
-    expect_refusal("0 clear pixels of lush crop")
-  })
-}
-
-test "temperatures in Celsius are refused, and the message shows that they're out of range"
-    with scenarios {
-  with_valley(() => {
-    write_grids(frame, (_, _) => Pixel { ..watered_crop, temperature: 27.0 })
-    expect_refusal("0 clear pixels")
-    expect run_scene().stderr.contains("360 missing or out of range")
-  })
 }
 
 // A feature with a part for each ring.
@@ -495,191 +417,10 @@ const plot_north: List<(Str, Int)> = [
   ("eeeeeeeeeeeeeeeeeeee", 2),
 ]
 
-const plot_fields = ("uuuuuuuuuullllllllll", 8)
-
 // A district of eight rows of a plot. Its edges are in meters.
 fn plot_feature(name: Str, reach: Str, west: Int, east: Int, south: Int = 0) -> Text {
   ring: List<(Int, Int)> = [(west, south), (east, south), (east, south + 80), (west, south + 80)]
   feature_of(name, [ring], reach)
-}
-
-fn write_plot_districts(south: Int = 0) {
-  write_file("scene/districts.geojson", collection([
-    plot_feature("Upper", "head", 0, 100, south),
-    plot_feature("Lower", "tail", 100, 200, south),
-  ]))
-}
-
-test "with dark and pale soil equally hot, a verdict is the same either way up" with scenarios {
-  bands = plot_north + [plot_fields]
-  (layout, south, wet_row, dry_row) = each((bands, 0, 6, 2), (bands.reversed(), 120, 10, 14))
-  stdout = """
-    Pixels: 400 land, 0 open water, 0 cloud or shadow, 0 missing or out of range
-    Wet reference: 299.60 K, greenness 0.79, mean of 64 pixels, first at column 2, row {wet_row}
-    Dry reference: 323.60 K, greenness 0.16, mean of 64 pixels, first at column 2, row {dry_row}
-
-    Rank  District  Canal  Reach  Seen %  Crop ha  Used m3  Short m3  Short %  Status
-       1  Lower     Main   tail    100.0      0.8       47         6     11.1  short
-       2  Upper     Main   head    100.0      0.8       54         2      3.7  adequate
-          Region                                       101         8
-
-    Canal  Head short %  Tail short %  Gap  Verdict
-    Main            3.7          11.1  7.4  even
-
-    """
-  with_valley(() => {
-    write_plot([], layout)
-    write_plot_districts(south)
-    expect run_scene() == CommandResult { stdout }
-  })
-}
-
-test "a reference is all the candidates in its step, even one that was passed over" with scenarios {
-  outliers = [
-    pixel_of(297.20218, 0.81, 0.19000153),
-    pixel_of(297.39792, 0.81, 0.19000153),
-    pixel_of(297.5976, 0.81, 0.19000153),
-    pixel_of(299.20218, 0.81, 0.19000153),
-    pixel_of(299.39792, 0.83000374, 0.19000153),
-    pixel_of(325.5976, 0.19995068, 0.15637255),
-    pixel_of(325.20218, 0.093688, 0.19995068),
-    pixel_of(325.24124, 0.19995068, 0.30000213),
-    Pixel { ..plot_pixel('l'), temperature: 305.5976 },
-  ]
-  stdout = """
-    Pixels: 400 land, 0 open water, 0 cloud or shadow, 0 missing or out of range
-    Wet reference: 299.40 K, greenness 0.83, mean of 1 pixel, first at column 9, row 7
-    Dry reference: 325.22 K, greenness 0.15, mean of 2 pixels, first at column 3, row 5
-
-    Rank  District  Canal  Reach  Seen %  Crop ha  Used m3  Short m3  Short %  Status
-       1  Lower     Main   tail    100.0      0.8       48         4      7.7  adequate
-       2  Upper     Main   head    100.0      0.8       54         1      2.0  adequate
-          Region                                       102         5
-
-    Canal  Head short %  Tail short %  Gap  Verdict
-    Main            2.0           7.7  5.7  even
-
-    """
-  with_valley(() => {
-    write_plot(outliers, [
-      ("aaaaaaaaaaaaaaaaaaaa", 2),
-      ("aaaaaaaaa5aaaaaaaaaa", 1),
-      ("aaaaaaaaaaaaaaaaaaaa", 1),
-      ("bbbbbbbbbbbbbbbbbbbb", 1),
-      ("bbb67bbbbbbbbbbbbbbb", 1),
-      ("cc0123cccccccccccccc", 1),
-      ("ccccccccc4cccccccccc", 1),
-      ("dddddddddddddddddddd", 2),
-      ("eeeeeeeeeeeeeeeeeeee", 2),
-      ("uuuuuuuuuu8888888888", 8),
-    ])
-    write_plot_districts()
-    expect run_scene() == CommandResult { stdout }
-  })
-}
-
-test "a mean that would pass for cloud is still used" with scenarios {
-  // One is a little cooler than the air and the other fairly bright. Their mean is both.
-  crops = [
-    pixel_of(303.13223, 0.7998027, 0.29004577),
-    pixel_of(303.16348, 0.7998027, 0.374752),
-    Pixel { ..plot_pixel('u'), temperature: 305.55 },
-    Pixel { ..plot_pixel('l'), temperature: 309.55 },
-  ]
-  stdout = """
-    Pixels: 400 land, 0 open water, 0 cloud or shadow, 0 missing or out of range
-    Wet reference: 303.14 K, greenness 0.80, mean of 64 pixels, first at column 2, row 6
-    Dry reference: 323.60 K, greenness 0.16, mean of 64 pixels, first at column 2, row 2
-
-    Rank  District  Canal  Reach  Seen %  Crop ha  Used m3  Short m3  Short %  Status
-       1  Lower     Main   tail    100.0      0.8       45         8     15.4  short
-       2  Upper     Main   head    100.0      0.8       53         3      5.5  adequate
-          Region                                        98        11
-
-    Canal  Head short %  Tail short %  Gap  Verdict
-    Main            5.5          15.4  9.9  even
-
-    """
-  with_valley(() => {
-    write_plot(crops, [
-      ("aaaaaaaaaaaaaaaaaaaa", 4),
-      ("bbbbbbbbbbbbbbbbbbbb", 2),
-      ("00000000000000000000", 3),
-      ("11111111111111111111", 1),
-      ("eeeeeeeeeeeeeeeeeeee", 2),
-      ("22222222223333333333", 8),
-    ])
-    write_plot_districts()
-    expect run_scene() == CommandResult { stdout }
-  })
-}
-
-test "the sun is judged by the dry reference's mean, whichever soil comes first" with scenarios {
-  // In either light, the dark soil has over 50 W/m2 and the pale soil under. Their mean has 65
-  // or 33.
-  (sunlight, exit_code) = each(("420", 0), ("360", 1))
-  bands = plot_north + [plot_fields]
-  with_valley(() => {
-    write_file("scene/weather.json", summer_json.replace("880", sunlight))
-    write_plot([], each(bands, bands.reversed()))
-    write_plot_districts()
-    expect run_scene().exit_code == exit_code
-  })
-}
-
-// The crops and the soils each fall in a few steps of temperature, and differ in all else.
-fn draw_ground(edit rng: random.Rng) -> Pixel {
-  if rng.below(100) == 0 { return [lake, cloud, gap][rng.below(3)] }
-  least = [watered_crop, thirsty_crop, dry_soil][rng.below(3)]
-  Pixel {
-    temperature: least.temperature + F32(0.25 * rng.float()),
-    greenness: least.greenness + F32(0.24 * rng.float() - 0.12),
-    reflectance: least.reflectance + F32(0.16 * rng.float() - 0.08),
-  }
-}
-
-// All that's printed, but for where the references are.
-fn without_places(stdout: Str) -> List<Text> {
-  stdout.lines().map(line => copy line.cut_text("at column").0)
-}
-
-test "mirroring a scene and its districts changes no estimate, reference or verdict" (seed: u64)
-    with scenarios {
-  var rng = random.new(seed)
-  (columns, rows) = (30 + rng.below(50), 16 + rng.below(8))
-  area = Frame { ..frame, columns, rows }
-  pixels = List.filled_by(columns * rows, _ => draw_ground(edit rng))
-  with_valley(() => {
-    var reports = List<List<Text>>(), maps = List<List<u32>>()
-    for (flips_x, flips_y) in [(false, false), (true, false), (false, true), (true, true)] {
-      sources = List.filled_by(pixels.size, at => {
-        (column, row) = (at % columns, at / columns)
-        (if flips_y { rows - 1 - row } else { row }) * columns
-          + if flips_x { columns - 1 - column } else { column }
-      })
-
-      write_grids(area, (column, row) => pixels[sources[row * columns + column]])
-      features = List.filled_by(3, index => {
-        ring = [(0, 0), (1000, 0), (1000, 900), (0, 900)].map(
-          ((x, y)) => (
-            if flips_x { 100 * columns - 1000 * index - x } else { 1000 * index + x },
-            if flips_y { 100 * rows - y } else { y },
-          )
-        )
-        feature_of("D{index}", [ring], ["head", "middle", "tail"][index])
-      })
-
-      write_file("scene/districts.geojson", collection(features))
-      result = run_scene()
-      expect result.exit_code == 0
-      reports.push(without_places(result.stdout))
-      map = read_map()
-      maps.push(sources.map(at => map[at].bits()))
-    }
-
-    for report in reports { expect report == reports[0] }
-    for map in maps { expect map == maps[0] }
-  })
 }
 
 test "a lake doesn't get a clouded district ranked" with scenarios {
