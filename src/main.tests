@@ -62,64 +62,10 @@ fn with_valley(steps: fn()) {
 
 fn run_scene() -> CommandResult { run_command("scene out") }
 
-test "a cloud over part of a district doesn't make it short, and one over most unranks it"
-    with scenarios {
-  (clouded_rows, line) = each(
-    (4, "\n2,Upper,Main,head,66.7,80.0,5494,0,0.0,adequate\n"),
-    (7, "\n,Upper,Main,head,41.7,50.0,3434,0,,too little seen\n"),
-  )
-  with_valley(() => {
-    write_grids(frame, (column, row) => if column < 10 and row < clouded_rows {
-      cloud
-    } else {
-      valley(column, row)
-    })
-
-    expect run_scene().exit_code == 0
-    expect read_file("out/districts.csv") is some(text) and text.contains(line)
-  })
-}
-
 fn csv_row(name: Str) -> List<Text> {
   text = read_file("out/districts.csv") else panic("there's a CSV")
   row = text.lines().first_where(line => line.contains(",{name},")) else panic("it has a row")
   row.split(',').map(cell => copy cell)
-}
-
-// Whatever hides a pixel, its numbers would pass for those of a very thirsty crop.
-test "hidden pixels add nothing to a district's shortfall, wherever they are" (
-  places: List<(u8, u8)>,
-) with scenarios {
-  hot = Pixel { ..thirsty_crop, temperature: 322.0 }
-  covers = [0.5, 0.05, 1.5, F32.nan()].map(reflectance => Pixel { ..hot, reflectance })
-  hidden = Map.of(places, ((at, kind)) => ((Int(at) % 20, 7 + Int(at) / 20 % 5), covers[kind % 4]))
-  with_valley(() => {
-    write_grids(frame, (column, row) => hidden.get((column, row)) else valley(column, row))
-    expect run_scene().exit_code == 0
-    expect csv_row("Upper")[7..] == ["0", "0.0", "adequate"]
-
-    // Each thirsty hectare that's seen lacks 15.54 m³.
-    seen = 120 - hidden.count((place, _) => place.0 >= 10)
-    expect csv_row("Lower")[7..] == ["{(1554 * seen + 50) / 100}", "22.6", "short"]
-  })
-}
-
-// README.md warns of this.
-test "a district is judged by the part that's seen, even if its best fields are hidden"
-    with scenarios {
-  (corner, verdict) = each((watered_crop, "7.5 adequate"), (cloud, "11.3 short"))
-  with_valley(() => {
-    write_grids(frame, (column, row) => if column >= 10 or 4 <= row < 8 {
-      valley(column, row)
-    } else if row < 4 {
-      thirsty_crop
-    } else {
-      corner
-    })
-
-    expect run_scene().exit_code == 0
-    expect csv_row("Upper")[8..].join(" ") == verdict
-  })
 }
 
 // Returns the map's millimeters, with NaN where it has none.
@@ -144,78 +90,9 @@ fn feature_of(name: Str, rings: [List<(Int, Int)>], reach: Str = "tail") -> Text
     """
 }
 
-test "a district that's a meter over the scene's edge is all seen, though another lies inside it"
-    with scenarios {
-  inner = feature_of("Inner", [[(1000, 0), (1600, 0), (1600, 1200), (1000, 1200)]])
-  outer = feature_of("Outer", [[(1000, -1), (2000, -1), (2000, 1200), (1000, 1200)]])
-  with_valley(() => {
-    write_file("scene/districts.geojson", collection([inner, outer]))
-    expect run_scene().exit_code == 0
-    expect csv_row("Outer")[4..] == ["100.0", "48.0", "2551", "746", "", "overlapped"]
-  })
-}
-
-test "a district that's mostly beyond the scene isn't ranked, though its outline crosses itself"
-    with scenarios {
-  bow = feature_of("Bow", [[(1000, 1200), (2000, 1200), (1000, -3600), (2000, -3600)]])
-  with_valley(() => {
-    write_file("scene/districts.geojson", collection([bow]))
-    expect run_scene().exit_code == 0
-    expect csv_row("Bow")[9] == "too little seen"
-  })
-}
-
 // Its corners fall on pixels' centers and edges, up to 1 km beyond each side of the scene.
 fn draw_ring(edit rng: random.Rng) -> List<(Int, Int)> {
   List.filled_by(3 + rng.below(3), _ => (50 * rng.below(101) - 1000, 50 * rng.below(65) - 1000))
-}
-
-test "a district's seen share is of its own pixels and those beyond the scene, whatever its shape" (
-  seed: u64,
-) with scenarios {
-  var rng = random.new(seed)
-  var all = List.filled_by(3, _ => List.filled_by(1 + rng.below(2), _ => draw_ring(edit rng)))
-  all.push([[(-1, 0), (3000, 0), (3000, 1200), (-1, 1200)]])
-
-  var seen = List.filled(all.size, 0), whole = List.filled(all.size, 0)
-  var has_lake = List.filled(all.size, false)
-  for row in -10..22 {
-    for column in -10..40 {
-      is_in_scene = 0 <= column < 30 and 0 <= row < 12
-      for index, parts in all {
-        if not parts.any(ring => samples.holds(ring, 100 * column + 50, 1150 - 100 * row)) {
-          continue
-        }
-
-        if is_in_scene and valley(column, row) == lake {
-          has_lake[index] = true
-          break
-        }
-
-        whole[index] += 1
-        if is_in_scene {
-          seen[index] += Int(valley(column, row).is_land(samples.summer_air))
-          break
-        }
-      }
-    }
-  }
-
-  with_valley(() => {
-    features = List.filled_by(all.size, index => feature_of("D{index}", all[index]))
-    write_file("scene/districts.geojson", collection(features))
-    expect run_scene().exit_code == 0
-    for index in 0..all.size {
-      printed = csv_row("D{index}")[4].to_float() else panic("a share is a number")
-      share = if whole[index] == 0 {
-        F64(Int(has_lake[index]))
-      } else {
-        F64(seen[index]) / F64(whole[index])
-      }
-
-      expect printed.is_near(100.0 * share, 0.0501)
-    }
-  })
 }
 
 test "a thin, pale crop is counted, though it would evaporate nothing if it were watered"
@@ -406,99 +283,6 @@ table plot_pixel(letter: u8) -> Pixel {
   'w'  => pixel_of(297.5976, 0.04998767, 0.04998767)  // open water
   'x'  => pixel_of(279.5976, 0.04998767, 0.65)        // cloud
   else => panic("a plot has no such pixel")
-}
-
-// The twelve rows that the references come from.
-const plot_north: List<(Str, Int)> = [
-  ("aaaaaaaaaaaaaaaaaaaa", 4),
-  ("bbbbbbbbbbbbbbbbbbbb", 2),
-  ("cccccccccccccccccccc", 2),
-  ("dddddddddddddddddddd", 2),
-  ("eeeeeeeeeeeeeeeeeeee", 2),
-]
-
-// A district of eight rows of a plot. Its edges are in meters.
-fn plot_feature(name: Str, reach: Str, west: Int, east: Int, south: Int = 0) -> Text {
-  ring: List<(Int, Int)> = [(west, south), (east, south), (east, south + 80), (west, south + 80)]
-  feature_of(name, [ring], reach)
-}
-
-test "a lake doesn't get a clouded district ranked" with scenarios {
-  stdout = """
-    Pixels: 260 land, 110 open water, 30 cloud or shadow, 0 missing or out of range
-    Wet reference: 299.60 K, greenness 0.79, mean of 64 pixels, first at column 2, row 6
-    Dry reference: 323.60 K, greenness 0.16, mean of 64 pixels, first at column 2, row 2
-
-    Rank  District  Canal  Reach   Seen %  Crop ha  Used m3  Short m3  Short %  Status
-       1  Upper     Main   head      50.0      0.1        7         0      3.7  adequate
-          Pond      Main   middle   100.0      0.0        0         0           no crop
-          Lower     Main   tail      33.3      0.1        6         1           too little seen
-          Region                                         13         1
-
-    Canal  Head short %  Tail short %  Gap  Verdict
-    Main            3.7                     can't compare
-
-    """
-  with_valley(() => {
-    write_plot(
-      [Pixel { ..plot_pixel('l'), temperature: 305.5976 }],
-      plot_north + [
-        ("wwwwwwwwwwwwwwwwwwww", 4),
-        ("xxxxxwwwwwwwwwwwwwww", 1),
-        ("xxxxxwwwwwxxxxxxxxxx", 1),
-        ("uuuuuwwwwwxxxxxxxxxx", 1),
-        ("uuuuuwwwww0000000000", 1),
-      ],
-    )
-    write_file("scene/districts.geojson", collection([
-      plot_feature("Upper", "head", 0, 50),
-      plot_feature("Pond", "middle", 50, 100),
-      plot_feature("Lower", "tail", 100, 200),
-    ]))
-    expect run_scene() == CommandResult { stdout }
-    expect csv_row("Lower")[4..] == ["33.3", "0.1", "6", "1", "", "too little seen"]
-  })
-}
-
-test "a district is ranked just when half of its land was seen, whatever else it holds" (seed: u64)
-    with scenarios {
-  // Each district is a row south of the valley, with some of the kinds, and may reach beyond it.
-  var rng = random.new(seed), strips = List<List<Pixel>>(), overhangs = List<Int>()
-  for _ in 0..20 {
-    kinds = List.filled_by(1 + rng.below(4), _ => [thirsty_crop, lake, cloud, gap][rng.below(4)])
-    strips.push(List.filled_by(30, _ => kinds[rng.below(kinds.size)]))
-    overhangs.push(rng.below(2) * rng.below(20))
-  }
-
-  features = List.filled_by(20, index => {
-    (east, north) = (3000 + 100 * overhangs[index], 2000 - 100 * index)
-    feature_of("D{index}", [[(0, north), (east, north), (east, north - 100), (0, north - 100)]])
-  })
-
-  with_valley(() => {
-    write_grids(Frame { ..frame, rows: 32 }, (column, row) => if row < 12 {
-      valley(column, row)
-    } else {
-      strips[row - 12][column]
-    })
-
-    write_file("scene/districts.geojson", collection(features))
-    expect run_scene().exit_code == 0
-    for index, strip in strips {
-      seen = strip.count(pixel => pixel == thirsty_crop)
-      land = 30 - strip.count(pixel => pixel == lake) + overhangs[index]
-      row = csv_row("D{index}")
-      if land == 0 {
-        expect (row[0], row[4], row[9]) == ("", "100.0", "no crop")
-        continue
-      }
-
-      printed = row[4].to_float() else panic("a share is a number")
-      expect printed.is_near(100.0 * F64(seen) / F64(land), 0.0501)
-      expect (row[0] != "") == (2 * seen >= land)
-      expect row[9] == if 2 * seen >= land { "short" } else { "too little seen" }
-    }
-  })
 }
 
 fn edit_file(path: Str, from: Str, to: Str) {

@@ -46,7 +46,7 @@ pub fn write_scene(scene: TestScene, folder: Str = "scene") {
   }
 }
 
-// Takes the steps on a new machine that has this scene's files.
+// Takes the steps on a simulated machine that has this scene's files.
 pub fn with_scene(scene: TestScene, steps: fn()) {
   main.on_simulated_machine(() => {
     write_scene(scene)
