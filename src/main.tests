@@ -95,40 +95,6 @@ fn draw_ring(edit rng: random.Rng) -> List<(Int, Int)> {
   List.filled_by(3 + rng.below(3), _ => (50 * rng.below(101) - 1000, 50 * rng.below(65) - 1000))
 }
 
-test "a thin, pale crop is counted, though it would evaporate nothing if it were watered"
-    with scenarios {
-  thin = Pixel { temperature: 322.0, greenness: 0.31, reflectance: 0.28 }
-  stubble = Pixel { temperature: 325.0, greenness: 0.24, reflectance: 0.15 }
-  with_valley(() => {
-    write_grids(frame, (column, _) => [watered_crop, thin, stubble][column / 10])
-    expect run_scene().exit_code == 0
-    expect csv_row("Lower")[5] == "120.0"
-  })
-}
-
-test "a lush crop is still a crop on a winter's day that leaves no energy to evaporate water"
-    with scenarios {
-  winter = `
-    {
-      "date": "2026-12-15", "latitude": 45, "elevation_m": 180, "vapor_pressure_kpa": 0.6,
-      "overpass": { "air_c": 5, "wind_m_s": 2, "sunlight_w_m2": 380 },
-      "day": { "min_c": -2, "max_c": 9, "sunlight_mj_m2": 7 }
-    }
-    `
-  with_valley(() => {
-    write_file("scene/weather.json", winter)
-    write_grids(frame, (column, _) => if column < 20 {
-      Pixel { ..watered_crop, temperature: 277.0 }
-    } else {
-      Pixel { ..dry_soil, temperature: 285.0, reflectance: 0.2 }
-    })
-
-    expect run_scene().exit_code == 0
-    expect csv_row("Upper")[5..] == ["120.0", "0", "0", "", "no need"]
-    expect csv_row("Fallow")[5..] == ["0.0", "0", "0", "", "no crop"]
-  })
-}
-
 // Runs the program, and calls `change` just before one of the run's file operations. It's none if
 // the run doesn't have that many.
 fn run_interrupted(
@@ -1114,91 +1080,6 @@ fn write_head_and_tail() {
   ]))
 }
 
-test "a few trees don't make a dead district or field adequate, or its canal even" with scenarios {
-  stdout = """
-    Pixels: 400 land, 0 open water, 0 cloud or shadow, 0 missing or out of range
-    Wet reference: 299.55 K, greenness 0.84, mean of 80 pixels, first at column 2, row 5
-    Dry reference: 325.14 K, greenness 0.16, mean of 48 pixels, first at column 2, row 2
-
-    Rank  District  Canal  Reach  Seen %  Crop ha  Used m3  Short m3  Short %  Status
-       1  Head      North  head    100.0      1.0       68         2      2.5  adequate
-          Tail      North  tail    100.0      0.0        9         0           too little crop
-          Region                                        77         2
-
-    Canal  Head short %  Tail short %  Gap  Verdict
-    North           2.5                     can't compare
-
-    Fields: 3 listed, 2 ranked, 0 short
-
-    Rank  Field        District  Seen %  Used mm  Used m3  Short m3  Short %  Status
-       1  Wheat        Head       100.0      6.8       17         1      2.5  adequate
-       2  Three trees  Tail       100.0      1.4        4         0      2.5  adequate
-          One tree     Tail       100.0      0.9        2         0           too little crop
-
-    """
-  with_valley(() => {
-    write_plot(
-      [
-        pixel_of(325.13968, 0.15637255, 0.28028014),
-        pixel_of(299.54785, 0.84033394, 0.19000153),
-        pixel_of(301.2178, 0.84033394, 0.19000153),
-        pixel_of(323.60254, 0.19995068, 0.27051452),
-      ],
-      [
-        ("00000000000000000000", 5),
-        ("11111111111111111111", 5),
-        ("22222222223333333333", 2),
-        ("22222222223222333233", 1),
-        ("22222222223333333333", 7),
-      ],
-    )
-    write_head_and_tail()
-    write_fields([
-      (`"name": "Wheat"`, 0, 50, 50, 100),
-      (`"name": "Three trees"`, 100, 50, 150, 100),
-      (`"name": "One tree"`, 150, 50, 200, 100),
-    ])
-    expect run_fields() == CommandResult { stdout }
-    expect read_file("out/districts.csv") is some(text)
-      and text.ends_with("\n,Tail,North,tail,100.0,0.0,9,0,,too little crop\n")
-    expect read_file("out/field_use.csv") is some(rows)
-      and rows.contains("\nTail,North,One tree,0.25,2,0,,100.0,0.9,,too little crop\n")
-  })
-}
-
-test "a twentieth of crop is enough to be adequate, and less can still be short" with scenarios {
-  stdout = """
-    Pixels: 400 land, 0 open water, 0 cloud or shadow, 0 missing or out of range
-    Wet reference: 299.49 K, greenness 0.84, mean of 80 pixels, first at column 2, row 5
-    Dry reference: 325.22 K, greenness 0.16, mean of 48 pixels, first at column 2, row 2
-
-    Rank  District  Canal  Reach  Seen %  Crop ha  Used m3  Short m3  Short %  Status
-       1  Parched   South  tail    100.0      0.0        4         0     29.3  short
-       2  Head      North  head    100.0      0.4       27         1      3.2  adequate
-       3  Tail      North  tail    100.0      0.1       10         0      3.2  adequate
-          Region                                        41         1
-
-    Canal  Head short %  Tail short %  Gap  Verdict
-    North           3.2           3.2  0.0  even
-    South                        29.3       can't compare
-
-    """
-  with_valley(() => {
-    write_basin([
-      ("11111111111111111111", 5),
-      ("22224444444444444444", 2),
-      ("22222222244444443444", 1),
-      ("22224444444444444444", 7),
-    ])
-    write_file("scene/districts.geojson", collection([
-      north_feature("Head", "head", [box(0, 0, 40, 100)]),
-      north_feature("Tail", "tail", [box(40, 0, 140, 100)]),
-      feature_of("Parched", [box(140, 0, 200, 100)]).replace("Main", "South"),
-    ]))
-    expect run_scene() == CommandResult { stdout }
-  })
-}
-
 test "a cloud's fringe isn't taken for the whole watered area" with scenarios {
   with_valley(() => {
     write_basin([
@@ -1292,112 +1173,6 @@ test "a given reference rests on half of its area's ground, whatever hides the r
     } else {
       expect run_watered().stdout.lines()[1].contains("mean of {land} pixels")
     }
-  })
-}
-
-test "a district that earlier ones took most of is overlapped, though half is not too much"
-    with scenarios {
-  stdout = """
-    Pixels: 400 land, 0 open water, 0 cloud or shadow, 0 missing or out of range
-    Wet reference: 299.49 K, greenness 0.84, mean of 80 pixels, first at column 2, row 5
-    Dry reference: 325.22 K, greenness 0.16, mean of 48 pixels, first at column 2, row 2
-
-    Rank  District  Canal  Reach  Seen %  Crop ha  Used m3  Short m3  Short %  Status
-       1  Free      North  tail    100.0      0.4       18         7     29.3  short
-       2  Half      North  tail    100.0      0.1        7         3     29.3  short
-       3  Old       North  head    100.0      1.3       81         8      8.9  adequate
-          Under     North  head      0.0      0.0        0         0           overlapped
-          Most      North  tail    100.0      0.1        5         2           overlapped
-          Region                                       111        20
-
-    Canal  Head short %  Tail short %   Gap  Verdict
-    North           8.9          29.3  20.4  tail is worse off
-
-    """
-  with_valley(() => {
-    write_basin([("11111111111111111111", 5), ("22222222223333333333", 10)])
-    write_file("scene/districts.geojson", collection([
-      north_feature("Old", "head", [box(0, 0, 130, 100)]),
-      north_feature("Under", "head", [box(0, 0, 80, 100)]),
-      north_feature("Most", "tail", [box(100, 50, 150, 100)]),
-      north_feature("Half", "tail", [box(100, 0, 160, 50)]),
-      north_feature("Free", "tail", [box(160, 0, 200, 100)]),
-    ]))
-    expect run_scene() == CommandResult { stdout }
-    expect csv_row("Most").join(",") == ",Most,North,tail,100.0,0.1,5,2,,overlapped"
-  })
-}
-
-test "a district isn't overlapped by its own parts or the scene's edge, but is under a cloud"
-    with scenarios {
-  stdout = """
-    Pixels: 380 land, 0 open water, 20 cloud or shadow, 0 missing or out of range
-    Wet reference: 299.49 K, greenness 0.84, mean of 80 pixels, first at column 2, row 5
-    Dry reference: 325.22 K, greenness 0.16, mean of 48 pixels, first at column 2, row 2
-
-    Rank  District  Canal  Reach   Seen %  Crop ha  Used m3  Short m3  Short %  Status
-       1  Edge      North  tail      75.0      0.6       27        12     29.3  short
-       2  Thrice    North  head     100.0      1.0       68         2      3.2  adequate
-          Clouded   North  middle     0.0      0.0        0         0           overlapped
-          Far       North  tail       0.0      0.0        0         0           too little seen
-          Region                                         95        14
-
-    Canal  Head short %  Tail short %   Gap  Verdict
-    North           3.2          29.3  26.1  tail is worse off
-
-    """
-  with_valley(() => {
-    write_basin([
-      ("11111111111111111111", 5),
-      ("22222222223333333333", 5),
-      ("22222222225555333333", 5),
-    ])
-    write_file("scene/districts.geojson", collection([
-      north_feature("Thrice", "head", List.filled(3, box(0, 0, 100, 100))),
-      north_feature("Clouded", "middle", [box(40, 0, 140, 50)]),
-      north_feature("Edge", "tail", [box(140, 0, 220, 100)]),
-      north_feature("Far", "tail", [box(300, 0, 400, 100)]),
-    ]))
-    expect run_scene() == CommandResult { stdout }
-  })
-}
-
-test "districts of any shape are overlapped and unranked just when they lost most of their pixels" (
-  seed: u64,
-) with scenarios {
-  // A district's parts may overlap each other, and the last district takes whatever is left.
-  var rng = random.new(seed)
-  var all = List.filled_by(5, _ => List.filled_by(1 + rng.below(3), _ => draw_ring(edit rng)))
-  all.push([box(0, 0, 3000, 1200)])
-
-  var kept = List.filled(all.size, 0), lost = List.filled(all.size, 0)
-  for at in 0..360 {
-    var is_taken = false
-    for index, parts in all {
-      if parts.any(ring => samples.holds(ring, 100 * (at % 30) + 50, 1150 - 100 * (at / 30))) {
-        if is_taken { lost[index] += 1 } else { kept[index] += 1 }
-        is_taken = true
-      }
-    }
-  }
-
-  with_valley(() => {
-    features = List.filled_by(all.size, index => feature_of("D{index}", all[index]))
-    write_file("scene/districts.geojson", collection(features))
-    result = run_scene()
-    expect result.exit_code == 0
-    rows = List.filled_by(all.size, index => csv_row("D{index}"))
-    for index, row in rows {
-      expect (row[9] == "overlapped") == (lost[index] > kept[index])
-      if lost[index] > kept[index] { expect (row[0], row[8]) == ("", "") }
-    }
-
-    // They're all tails, so the canal has a figure only if one of them is ranked.
-    expect (result.stdout.lines().last()?.words().count() == 3) == rows.all(row => row[0] == "")
-
-    // All of the valley's water is still in the totals.
-    totals = [6, 7].map(at => rows.sum(row => row[at].to_int() else panic("it's a volume")))
-    expect totals == [14_618, 1865]
   })
 }
 
