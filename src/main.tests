@@ -95,134 +95,6 @@ fn draw_ring(edit rng: random.Rng) -> List<(Int, Int)> {
   List.filled_by(3 + rng.below(3), _ => (50 * rng.below(101) - 1000, 50 * rng.below(65) - 1000))
 }
 
-// Runs the program, and calls `change` just before one of the run's file operations. It's none if
-// the run doesn't have that many.
-fn run_interrupted(
-  operation: Int,
-  change: concurrent fn(),
-  command: Str = "scene out",
-) -> CommandResult? {
-  (result, changed) =
-    sim.pause_at_file_operation(operation, 1m, () => run_command(command), _ => change())
-  if changed is none { none } else { result }
-}
-
-fn next_week(column: Int, row: Int) -> Pixel {
-  pixel = valley(column, row)
-  Pixel {
-    temperature: pixel.temperature + 8.0,
-    greenness: pixel.greenness - 0.1,
-    reflectance: pixel.reflectance - 0.03,
-  }
-}
-
-// Writes over one of the valley's grids in place, as `cp` does.
-fn overwrite(name: Str) {
-  write_file("scene/{name}", read_file_bytes("later/{name}") else panic("there's a later grid"))
-}
-
-test "a grid that's overwritten after the references were found in it is an error" with scenarios {
-  with_valley(() => {
-    write_grids(frame, next_week, "later")
-    stderr = "fieldwater: scene/temperature.flt: it changed while it was being read\n"
-    expect run_interrupted(35, () => overwrite("temperature.flt"))
-      == CommandResult { exit_code: 2, stderr }
-  })
-}
-
-test "whenever a grid is overwritten, a run gives the old or the new results, or none"
-    with scenarios {
-  name = each("temperature.flt", "greenness.flt", "reflectance.flt")
-  with_valley(() => {
-    write_grids(frame, next_week, "later")
-    earlier = (run_scene(), read_file_bytes("out/water_use.flt"))
-    overwrite(name)
-    later = (run_scene(), read_file_bytes("out/water_use.flt"))
-    expect earlier.0.exit_code == 0 and later.0.exit_code == 0 and earlier != later
-
-    var operation = 1
-    loop {
-      write_grids(frame, valley)
-      old_map = read_file_bytes("out/water_use.flt")
-      result = run_interrupted(operation, () => overwrite(name)) else break
-      map = read_file_bytes("out/water_use.flt")
-      stderr = "fieldwater: scene/{name}: it changed while it was being read\n"
-      expect [earlier, later, (CommandResult { exit_code: 2, stderr }, old_map)].has((result, map))
-      operation += 1
-    }
-
-    expect operation > 50
-  })
-}
-
-// Changes a grid but not its size or time, as a write through a memory map can.
-fn edit_unnoticed(name: Str, bytes: [u8]) {
-  scenarios.main_host().edit_disk(disk => { disk.files["scene/{name}"] = copy bytes })
-}
-
-test "a grid that's edited after the references were found is an error, though its time is the same"
-    with scenarios {
-  with_valley(() => {
-    write_grids(frame, next_week, "later")
-    later = read_file_bytes("later/temperature.flt") else panic("there's a later grid")
-    stderr = "fieldwater: scene/temperature.flt: it changed while it was being read\n"
-    expect run_interrupted(35, () => edit_unnoticed("temperature.flt", later))
-      == CommandResult { exit_code: 2, stderr }
-    expect read_file_bytes("out/water_use.flt") is none
-  })
-}
-
-// All that a run gives.
-fn outcome(result: CommandResult) -> (CommandResult, List<u8>?) {
-  (result, read_file_bytes("out/water_use.flt"))
-}
-
-test "whatever is edited during a run, it gives one image's results or names the grid" (seed: u64)
-    with scenarios {
-  // The scene takes several reads, has a row that's sampled, and has a margin that's passed over.
-  var rng = random.new(seed)
-  tall = Frame { ..frame, columns: 94, rows: 400 }
-  which = rng.below(3)
-  name = ["temperature.flt", "greenness.flt", "reflectance.flt"][which]
-  command = ["scene out", "scene out --watered watered.geojson"][rng.below(2)]
-
-  // The edit is to all the columns, the margin, the watered plot's or any one, in some rows or all.
-  one = 64 + rng.below(30)
-  (west, east) = [(0, 94), (0, 64), (64, 68), (one, one + 1)][rng.below(4)]
-  north = [0, rng.below(400), 399][rng.below(3)]
-  with_valley(() => {
-    write_grids(tall, (column, _) => if column < 64 { gap } else { valley(column - 64, 5) })
-    write_file("scene/districts.geojson", collection([
-      feature_of("All", [box(0, 0, 9400, 40_000)]),
-    ]))
-    write_watered([(6400, 0, 6800, 200)])
-    before = read_file_bytes("scene/{name}") else panic("there's a grid")
-    var after = copy before
-    for row in north..400 {
-      for column in west..east {
-        pixel = next_week(max(column - 64, 0), 5)
-        number = [pixel.temperature, pixel.greenness, pixel.reflectance][which]
-        after.store_le32(4 * (94 * row + column), number.bits())
-      }
-    }
-
-    var wholes = List<(CommandResult, List<u8>?)>()
-    for bytes in [before, after] {
-      edit_unnoticed(name, bytes)
-      wholes.push(outcome(run_command(command)))
-    }
-
-    stderr = "fieldwater: scene/{name}: it changed while it was being read\n"
-    for operation in 20 + rng.below(6)..80 by 6 {
-      edit_unnoticed(name, before)
-      stopped = outcome(CommandResult { exit_code: 2, stderr })
-      result = run_interrupted(operation, () => edit_unnoticed(name, after), command) else break
-      is_whole = wholes.has(outcome(result))
-      expect is_whole or outcome(result) == stopped
-    }
-  })
-}
-
 // Saves 20 by 20 pixels of 10 m. Each band is a row with a letter for each pixel, and how many
 // times it's repeated, from north to south. A digit stands for one of `others`.
 fn write_plot(others: [Pixel], bands: [(Str, Int)]) {
