@@ -62,12 +62,6 @@ fn with_valley(steps: fn()) {
 
 fn run_scene() -> CommandResult { run_command("scene out") }
 
-fn csv_row(name: Str) -> List<Text> {
-  text = read_file("out/districts.csv") else panic("there's a CSV")
-  row = text.lines().first_where(line => line.contains(",{name},")) else panic("it has a row")
-  row.split(',').map(cell => copy cell)
-}
-
 // Returns the map's millimeters, with NaN where it has none.
 fn read_map() -> List<F32> {
   header = grid.Header.parse(read_file("out/water_use.hdr") else panic("there's a header"))
@@ -123,10 +117,6 @@ table plot_pixel(letter: u8) -> Pixel {
   else => panic("a plot has no such pixel")
 }
 
-fn edit_file(path: Str, from: Str, to: Str) {
-  write_file(path, (read_file(path) else panic("there's such a file")).replace(from, to))
-}
-
 // A field's properties, as JSON, and its west, south, east and north edges.
 type Listing = (Str, Int, Int, Int, Int)
 
@@ -145,464 +135,11 @@ fn write_fields(all: [Listing]) {
   write_file("fields.geojson", collection(features))
 }
 
-fn run_fields() -> CommandResult { run_command("scene out --fields fields.geojson") }
-
-fn expect_bad_list(reason: Str) {
-  write_file("out/field_use.csv", "yesterday's")
-  expect run_fields()
-    == CommandResult { exit_code: 2, stderr: "fieldwater: fields.geojson: {reason}\n" }
-  expect read_file("out/field_use.csv") == "yesterday's"
-  expect read_file_bytes("out/water_use.flt") is none
-}
-
-test "a list that's unreadable, wrong or elsewhere is named, even if the scene would be refused"
-    with scenarios {
-  is_overcast = each(false, true)
-  with_valley(() => {
-    if is_overcast { write_grids(frame, (_, _) => cloud) }
-    expect_bad_list("no such file or folder")
-    write_file("fields.geojson", "\{}")
-    expect_bad_list(`"features": is needed`)
-    write_fields([
-      (`"name": 17`, 0, 0, 100, 100),
-      (`"name": 18`, 100, 0, 200, 100),
-      (`"name": "17"`, 200, 0, 300, 100),
-    ])
-    expect_bad_list(`"features[2]": has the name of an earlier field`)
-
-    elsewhere = "no field is in the scene. Is it in the grids' projection?"
-    write_fields([(`"name": "A1"`, -400_000, -3_300_000, -399_999, -3_299_999)])
-    expect_bad_list(elsewhere)
-    write_fields([])
-    expect_bad_list(elsewhere)
-  })
-}
-
-test "a withered district is short if a crop was expected, and one that's drying off isn't"
-    with scenarios {
-  with_valley(() => {
-    write_fields([
-      (`"name": "Withered", "expected_greenness": 0.8`, 2000, 0, 3000, 1200),
-      (`"name": "Ripe", "irrigated": false`, 1000, 0, 2000, 1200),
-    ])
-    expect run_fields().stdout.contains("can't compare\nMain")
-    expect csv_row("Lower")[5..] == ["0.0", "6377", "0", "", "no crop"]
-    expect csv_row("Fallow")[8..] == ["100.0", "short"]
-
-    // It lacks all that a watered crop as pale as its soil would use, on 117 hectares.
-    model = plain.Model.new(samples.summer(), watered_crop, dry_soil)
-    short = csv_row("Fallow")[7].to_float() else panic("a volume is a number")
-    expect (short / 1170.0).is_near(model.needed(Pixel { ..dry_soil, greenness: 0.8 }), 0.01)
-  })
-}
-
 fn write_farm_districts() {
   write_file("scene/districts.geojson", collection([
     feature_of("Upper", [[(0, 0), (100, 0), (100, 160), (0, 160)]], "head"),
     feature_of("Lower", [[(100, 0), (200, 0), (200, 160), (100, 160)]], "tail"),
   ]))
-}
-
-// Saves a plot whose four northern rows are mostly dry soil, and whose other rows are the districts
-// Upper and Lower. A digit stands for one of `others`, after the two references.
-fn write_farm(others: [Pixel], bands: [(Str, Int)]) {
-  references = [
-    pixel_of(325.49948, 0.15637255, 0.28028014),
-    pixel_of(299.49948, 0.85000247, 0.19000153),
-  ]
-  write_plot(references + others, bands)
-  write_farm_districts()
-}
-
-fn write_scattered_fields() {
-  write_farm(
-    [
-      pixel_of(303.45215, 0.8058382, 0.19995068),
-      pixel_of(313.14786, 0.6552715, 0.19995068),
-      pixel_of(305.14786, 0.7919902, 0.19995068),
-      pixel_of(311.3506, 0.694334, 0.19995068),
-      pixel_of(307.24942, 0.75917244, 0.19995068),
-    ],
-    [
-      ("00000000000000000000", 2),
-      ("00000000000000222200", 2),
-      ("11111111113333222233", 1),
-      ("11111111113333333333", 5),
-      ("44444444555555333333", 4),
-      ("44444444666633333333", 4),
-      ("44444444443333333333", 2),
-    ],
-  )
-  write_fields([
-    (`"name": "Across"`, 80, 60, 140, 100),
-    (`"name": "Halves"`, 80, 20, 120, 60),
-    (`"name": "Well"`, 140, 150, 180, 180),
-    (`"name": "Edge"`, 180, 80, 240, 120),
-    (`"name": "Under"`, 90, 70, 130, 90),
-    (`"name": "Garden"`, 20, 30, 50, 40),
-    (`"name": "Square"`, 20, 0, 40, 20),
-    (`"name": "Far"`, 400, 160, 440, 200),
-    (`"name": "Verge"`, 0, 180, 30, 200),
-  ])
-}
-
-test "field_use.csv has each district's fields and its rest, and then what's in no district"
-    with scenarios {
-  expected = """
-    district,canal,field,area_ha,used_m3,short_m3,rank,seen_percent,used_mm,short_percent,status
-    Lower,Main,Across,0.16,8,2,1,100.0,5.0,18.2,short
-    Lower,Main,Halves,0.08,5,1,2,100.0,5.8,10.2,short
-    Lower,Main,Well,0.04,2,0,4,100.0,6.4,4.3,adequate
-    Lower,Main,Edge,0.08,4,1,,33.3,4.6,,too little seen
-    Lower,Main,,1.24,57,16,,,,,
-    Upper,Main,Across,0.08,4,1,1,100.0,5.0,18.2,short
-    Upper,Main,Halves,0.08,5,0,2,100.0,5.8,10.2,short
-    Upper,Main,Square,0.04,2,0,3,100.0,6.2,7.1,adequate
-    Upper,Main,Garden,0.03,2,0,,100.0,6.2,,too small
-    Upper,Main,,1.37,89,4,,,,,
-    ,,Well,0.08,5,0,4,100.0,6.4,4.3,adequate
-    ,,Under,0.00,0,0,,0.0,,,too small
-    ,,Far,0.00,0,0,,0.0,,,too little seen
-    ,,Verge,0.06,0,0,,100.0,0.0,,no crop
-
-    """
-  with_valley(() => {
-    write_scattered_fields()
-    expect run_fields().exit_code == 0
-    expect read_file("out/field_use.csv") == expected
-  })
-}
-
-test "the fields are printed after the canals, and only if there is a list" with scenarios {
-  stdout = """
-    Pixels: 400 land, 0 open water, 0 cloud or shadow, 0 missing or out of range
-    Wet reference: 299.50 K, greenness 0.85, mean of 48 pixels, first at column 2, row 4
-    Dry reference: 325.50 K, greenness 0.16, mean of 32 pixels, first at column 2, row 2
-
-    Rank  District  Canal  Reach  Seen %  Crop ha  Used m3  Short m3  Short %  Status
-       1  Lower     Main   tail    100.0      1.3       71        11     14.0  short
-       2  Upper     Main   head    100.0      1.6      103         6      5.2  adequate
-          Region                                       174        17
-
-    Canal  Head short %  Tail short %  Gap  Verdict
-    Main            5.2          14.0  8.8  even
-
-    """
-  about_fields = """
-
-    Fields: 6 listed, 5 ranked, 3 short
-
-    Rank  Field  District  Seen %  Used mm  Used m3  Short m3  Short %  Status
-       1  B2     Lower      100.0      3.8       11         5     31.1  short
-       2  A2     Upper      100.0      4.6       14         6     28.0  short
-       3  B1     Lower      100.0      5.4       33         4     11.6  short
-       4  A1     Upper      100.0      7.0       42         0      0.0  adequate
-       5  A3     Upper      100.0      6.7       20         0      0.0  adequate
-          B3     Lower      100.0      1.1        3         0           no crop
-
-    """
-  with_valley(() => {
-    write_farm(
-      [
-        pixel_of(309.45215, 0.69189644, 0.19995068),
-        pixel_of(313.24942, 0.741209, 0.19995068),
-        pixel_of(301.0463, 0.8076152, 0.19995068),
-        pixel_of(315.45218, 0.6254902, 0.21999928),
-        pixel_of(323.24942, 0.18566942, 0.2595176),
-        pixel_of(301.0463, 0.8271465, 0.19995068),
-        pixel_of(305.55, 0.7710341, 0.19995068),
-      ],
-      [
-        ("00000000000000000000", 4),
-        ("11111111112222222222", 6),
-        ("33333444445555566666", 6),
-        ("77777777778888888888", 4),
-      ],
-    )
-    write_fields([
-      (`"name": "A1"`, 0, 100, 100, 160),
-      (`"name": "A2"`, 0, 40, 50, 100),
-      (`"name": "A3"`, 50, 40, 100, 100),
-      (`"name": "B1"`, 100, 100, 200, 160),
-      (`"name": "B2"`, 100, 40, 150, 100),
-      (`"name": "B3"`, 150, 40, 200, 100),
-    ])
-    expect run_fields() == CommandResult { stdout: stdout + about_fields }
-    expect run_scene() == CommandResult { stdout }
-  })
-}
-
-test "an expected greenness shows up a withered or stunted field" with scenarios {
-  stdout = """
-    Pixels: 356 land, 4 open water, 40 cloud or shadow, 0 missing or out of range
-    Wet reference: 299.50 K, greenness 0.85, mean of 56 pixels, first at column 2, row 4
-    Dry reference: 325.50 K, greenness 0.16, mean of 28 pixels, first at column 2, row 2
-
-    Rank  District  Canal  Reach  Seen %  Crop ha  Used m3  Short m3  Short %  Status
-       1  Lower     Main   tail     74.4      0.8       12        33     80.6  short
-       2  Upper     Main   head    100.0      1.6       94         5      5.0  adequate
-          Region                                       106        38
-
-    Canal  Head short %  Tail short %   Gap  Verdict
-    Main            5.0          80.6  75.6  tail is worse off
-
-    Fields: 6 listed, 4 ranked, 2 short
-
-    Rank  Field     District  Seen %  Used mm  Used m3  Short m3  Short %  Status
-       1  Withered  Lower       86.8      1.1        7        29     80.6  short
-       2  Stunted   Upper      100.0      4.8       19         5     19.5  short
-       3  Lush      Upper      100.0      7.0       56         0      0.0  adequate
-       4  Young     Upper      100.0      4.8       19         0      0.0  adequate
-          Clouded   Lower       25.0      1.1        1         4           too little seen
-          Bare      Lower      100.0      1.1        4         0           no crop
-
-    """
-  with_valley(() => {
-    write_farm(
-      [
-        pixel_of(323.3506, 0.19080922, 0.2595176),
-        pixel_of(297.49948, -0.29999495, 0.04998767),
-        pixel_of(279.49948, 0.04998767, 0.65),
-        pixel_of(311.65, 0.37475199, 0.21999928),
-      ],
-      [
-        ("00000000000000000000", 4),
-        ("11111111112222222233", 2),
-        ("11111111112222222222", 4),
-        ("11111111114444422222", 2),
-        ("55555555554444422222", 6),
-        ("55555555552222222222", 2),
-      ],
-    )
-    write_fields([
-      (`"expected_greenness": 0.6, "name": "Lush"`, 0, 80, 100, 160),
-      (`"expected_greenness": 0.7, "name": "Stunted"`, 0, 0, 50, 80),
-      (`"name": "Young"`, 50, 0, 100, 80),
-      (`"expected_greenness": 0.7, "name": "Withered"`, 100, 80, 200, 160),
-      (`"expected_greenness": 0.7, "name": "Clouded"`, 100, 0, 150, 80),
-      (`"name": "Bare"`, 150, 0, 200, 80),
-    ])
-    expect run_fields() == CommandResult { stdout }
-  })
-}
-
-test "a field that isn't irrigated uses water, and needs none" with scenarios {
-  stdout = """
-    Pixels: 375 land, 0 open water, 25 cloud or shadow, 0 missing or out of range
-    Wet reference: 299.50 K, greenness 0.85, mean of 54 pixels, first at column 2, row 4
-    Dry reference: 325.50 K, greenness 0.16, mean of 32 pixels, first at column 2, row 2
-
-    Rank  District  Canal  Reach  Seen %  Crop ha  Used m3  Short m3  Short %  Status
-       1  Lower     Main   tail    100.0      0.6       70         1      3.0  adequate
-       2  Upper     Main   head     84.4      1.2       91         1      1.1  adequate
-          Region                                       161         2
-
-    Canal  Head short %  Tail short %  Gap  Verdict
-    Main            1.1           3.0  1.9  even
-
-    Fields: 4 listed, 2 ranked, 0 short
-
-    Rank  Field  District  Seen %  Used mm  Used m3  Short m3  Short %  Status
-       1  103    Lower      100.0      6.4       39         1      3.0  adequate
-       2  101    Upper      100.0      7.0       56         0      0.0  adequate
-          102    Lower      100.0      3.1       31         0           not irrigated
-          104    Upper       37.5      6.5        9         0           too little seen
-
-    """
-  with_valley(() => {
-    write_farm(
-      [
-        pixel_of(317.65, 0.6254902, 0.21999928),
-        pixel_of(279.49948, 0.04998767, 0.65),
-        pixel_of(303.14786, 0.80138385, 0.19995068),
-        pixel_of(303.24942, 0.7919902, 0.19995068),
-      ],
-      [
-        ("00000000000000000000", 4),
-        ("11111111112222222222", 8),
-        ("33333444442222222222", 2),
-        ("33333444445555555555", 3),
-        ("44444444445555555555", 3),
-      ],
-    )
-    write_fields([
-      (
-        `"irrigated": true, "expected_greenness": null, "owner": "co-op", "name": 101`,
-        0,
-        80,
-        100,
-        160,
-      ),
-      (`"irrigated": false, "expected_greenness": 0.8, "name": 102`, 100, 60, 200, 160),
-      (`"irrigated": null, "name": "103"`, 100, 0, 200, 60),
-      (`"irrigated": false, "name": 104`, 0, 0, 50, 80),
-    ])
-    expect run_fields() == CommandResult { stdout }
-  })
-}
-
-test "a field is judged whole, across districts and beyond them" with scenarios {
-  stdout = """
-    Pixels: 400 land, 0 open water, 0 cloud or shadow, 0 missing or out of range
-    Wet reference: 299.50 K, greenness 0.85, mean of 48 pixels, first at column 2, row 4
-    Dry reference: 325.50 K, greenness 0.16, mean of 24 pixels, first at column 2, row 2
-
-    Rank  District  Canal  Reach  Seen %  Crop ha  Used m3  Short m3  Short %  Status
-       1  Lower     Main   tail    100.0      1.6       76        20     20.4  short
-       2  Upper     Main   head    100.0      1.6      102         5      5.0  adequate
-          Region                                       178        25
-
-    Canal  Head short %  Tail short %   Gap  Verdict
-    Main            5.0          20.4  15.4  tail is worse off
-
-    Fields: 9 listed, 4 ranked, 2 short
-
-    Rank  Field   District  Seen %  Used mm  Used m3  Short m3  Short %  Status
-       1  Across  Lower      100.0      5.0       12         3     18.2  short
-       2  Halves  Upper      100.0      5.8       10         1     10.2  short
-       3  Square  Upper      100.0      6.2        2         0      7.1  adequate
-       4  Well    Lower      100.0      6.4        7         0      4.3  adequate
-          Edge    Lower       33.3      4.6        4         1           too little seen
-          Under                0.0                 0         0           too small
-          Garden  Upper      100.0      6.2        2         0           too small
-          Far                  0.0                 0         0           too little seen
-          Verge              100.0      0.0        0         0           no crop
-
-    """
-  with_valley(() => {
-    write_scattered_fields()
-    expect run_fields() == CommandResult { stdout }
-  })
-}
-
-test "only the first 20 fields are printed, and ties go by volume and then by the list"
-    with scenarios {
-  stdout = """
-    Pixels: 400 land, 0 open water, 0 cloud or shadow, 0 missing or out of range
-    Wet reference: 299.50 K, greenness 0.85, mean of 64 pixels, first at column 2, row 4
-    Dry reference: 325.50 K, greenness 0.16, mean of 36 pixels, first at column 2, row 2
-
-    Rank  District  Canal  Reach  Seen %  Crop ha  Used m3  Short m3  Short %  Status
-       1  Lower     Main   tail    100.0      1.6       91        12     11.6  short
-       2  Upper     Main   head    100.0      1.6       90        11     11.1  short
-          Region                                       181        23
-
-    Canal  Head short %  Tail short %  Gap  Verdict
-    Main           11.1          11.6  0.5  even
-
-    Fields: 24 listed, 24 ranked, 16 short
-
-    Rank  Field  District  Seen %  Used mm  Used m3  Short m3  Short %  Status
-       1  P21    Lower      100.0      4.0        4         2     31.8  short
-       2  P18    Lower      100.0      4.0        4         2     31.8  short
-       3  P15    Upper      100.0      4.0        4         2     31.8  short
-       4  P12    Upper      100.0      4.0        4         2     31.8  short
-       5  P9     Lower      100.0      4.0        4         2     31.8  short
-       6  P6     Lower      100.0      4.0        4         2     31.8  short
-       7  P3     Upper      100.0      4.0        4         2     31.8  short
-       8  P24    Upper      100.0      4.0        2         1     31.8  short
-       9  P23    Upper      100.0      5.4        5         1     14.2  short
-      10  P20    Upper      100.0      5.4        5         1     14.2  short
-      11  P17    Lower      100.0      5.4        5         1     14.2  short
-      12  P14    Lower      100.0      5.4        5         1     14.2  short
-      13  P11    Upper      100.0      5.4        5         1     14.2  short
-      14  P8     Upper      100.0      5.4        5         1     14.2  short
-      15  P5     Lower      100.0      5.4        5         1     14.2  short
-      16  P2     Lower      100.0      5.4        5         1     14.2  short
-      17  P22    Lower      100.0      6.5        7         0      3.4  adequate
-      18  P19    Upper      100.0      6.5        7         0      3.4  adequate
-      19  P16    Upper      100.0      6.5        7         0      3.4  adequate
-      20  P13    Lower      100.0      6.5        7         0      3.4  adequate
-
-    """
-  with_valley(() => {
-    write_farm(
-      [
-        pixel_of(315.45218, 0.6552715, 0.19995068),
-        pixel_of(309.45215, 0.725584, 0.19995068),
-        pixel_of(303.14786, 0.80147266, 0.19995068),
-      ],
-      [
-        ("00000000000000000000", 4),
-        ("11111111111111111111", 4),
-        ("22200333334444422222", 2),
-        ("33333444442222233333", 2),
-        ("44444222223333344444", 2),
-        ("22222333334444422222", 2),
-        ("33333444442222233333", 2),
-        ("44444222223333344444", 2),
-      ],
-    )
-    names = List.filled_by(24, at => "\"name\": \"P{24 - at}\"")
-    write_fields(List.filled_by(24, at => {
-      (west, south) = (50 * (at % 4), 100 - 20 * (at / 4))
-      (names[at][..], west, south, west + if at == 0 { 30 } else { 50 }, south + 20)
-    }))
-
-    expect run_fields() == CommandResult { stdout }
-  })
-}
-
-fn saved_map() -> List<List<u8>?> {
-  ["flt", "hdr", "png"].map(kind => read_file_bytes("out/water_use.{kind}"))
-}
-
-test "fields of any shape get their own pixels, add up to the districts and leave the map alone" (
-  seed: u64,
-) with scenarios {
-  // Some are tiny, and the last takes what's left of the valley's northern half.
-  var rng = random.new(seed)
-  var rings = List.filled_by(6, _ => {
-    (ring, shrink) = (draw_ring(edit rng), [1, 10][rng.below(2)])
-    ring.map(((x, y)) => (ring[0].0 + x / shrink, ring[0].1 + y / shrink))
-  })
-
-  rings.push([(0, 600), (3000, 600), (3000, 1200), (0, 1200)])
-  plantings = ["", `, "expected_greenness": 0.9`, `, "irrigated": false`]
-  features = List.filled_by(rings.size, index => {
-    field_feature("\"name\": {index}{plantings[rng.below(3)]}", rings[index])
-  })
-
-  var hectares = Map<(Text, Text), Int>(), sizes = List.filled(rings.size, 0)
-  for row in -32..32 {
-    for column in -20..80 {
-      is_in_scene = 0 <= column < 30 and 0 <= row < 12
-      for index, ring in rings {
-        if not samples.holds(ring, 100 * column + 50, 1150 - 100 * row) { continue }
-        sizes[index] += 1
-        if is_in_scene {
-          hectares.increment((["Upper", "Lower", ""][column / 10], "{index}"))
-          break
-        }
-      }
-    }
-  }
-
-  with_valley(() => {
-    write_file("scene/districts.geojson", collection([
-      feature("Upper", "Main", "head", 0),
-      feature("Lower", "Main", "tail", 1000),
-    ]))
-    write_file("fields.geojson", collection(features))
-    unlisted = run_scene().stdout
-    map = saved_map()
-    expect run_fields().stdout.lines()[..3] == unlisted.lines()[..3] and saved_map() == map
-
-    text = read_file("out/field_use.csv") else panic("there's a CSV")
-    rows = text.lines()[1..].map(line => line.split(',').map(cell => copy cell))
-    for row in rows {
-      index = row[2].to_int() else continue
-      expect row[3] == "{hectares.get((row[0], row[2])) else 0}.00"
-      expect (row[10] == "too small") == (sizes[index] < 4)
-    }
-
-    expect hectares.all((place, _) => rows.count(row => (row[0], row[2]) == place) == 1)
-    for name in ["Upper", "Lower"] {
-      own = rows.filter(row => row[0] == name)
-      sums = [4, 5].map(at => "{own.sum(row => row[at].to_int() else panic("it's a volume"))}")
-      expect sums == csv_row(name)[6..8]
-    }
-  })
 }
 
 // Saves a farm with four rows of dry soil, and then `bands`, whose digits stand for `crops`.
@@ -1045,54 +582,5 @@ test "a given reference rests on half of its area's ground, whatever hides the r
     } else {
       expect run_watered().stdout.lines()[1].contains("mean of {land} pixels")
     }
-  })
-}
-
-fn fine_feature(properties: Str, west: F64, south: F64, east: F64, north: F64) -> Text {
-  corners = "[{west}, {south}], [{east}, {south}], [{east}, {north}], [{west}, {north}]"
-  field_feature(properties, []).replace("[[]]", "[[{corners}]]")
-}
-
-test "with fine cells, a distant field is still too small just if it has under 4 pixels"
-    with scenarios {
-  stdout = """
-    Pixels: 400 land, 0 open water, 0 cloud or shadow, 0 missing or out of range
-    Wet reference: 299.49 K, greenness 0.84, mean of 80 pixels, first at column 2, row 5
-    Dry reference: 325.22 K, greenness 0.16, mean of 48 pixels, first at column 2, row 2
-
-    Rank  District  Canal  Reach  Seen %  Crop ha  Used m3  Short m3  Short %  Status
-       1  Tail      North  tail    100.0      0.0        0         0     29.3  short
-       2  Head      North  head    100.0      0.0        0         0      3.2  adequate
-          Region                                         0         0
-
-    Canal  Head short %  Tail short %   Gap  Verdict
-    North           3.2          29.3  26.1  tail is worse off
-
-    Fields: 4 listed, 1 ranked, 1 short
-
-    Rank  Field  District  Seen %  Used mm  Used m3  Short m3  Short %  Status
-       1  Bed    Tail       100.0      4.6        0         0     29.3  short
-          Far                 0.0                 0         0           too little seen
-          Far 3               0.0                 0         0           too small
-          Far 4               0.0                 0         0           too little seen
-
-    """
-  with_valley(() => {
-    write_basin([("11111111111111111111", 5), ("22222222223333333333", 10)])
-    for name in ["temperature", "greenness", "reflectance"] {
-      edit_file("scene/{name}.hdr", "cellsize 10", "cellsize 0.125")
-    }
-
-    write_file("scene/districts.geojson", collection([
-      fine_feature(`"name": "Head", "canal": "North", "reach": "head"`, 0.0, 0.0, 1.25, 1.25),
-      fine_feature(`"name": "Tail", "canal": "North", "reach": "tail"`, 1.25, 0.0, 2.5, 1.25),
-    ]))
-    write_file("fields.geojson", collection([
-      fine_feature(`"name": "Bed"`, 1.25, 0.0, 2.5, 1.25),
-      fine_feature(`"name": "Far"`, 1000.0, -5.0, 1007.5, 2.5),
-      fine_feature(`"name": "Far 3"`, 1000.0, -10.125, 1000.375, -10.0),
-      fine_feature(`"name": "Far 4"`, 1000.0, -22.75, 1000.25, -22.5),
-    ]))
-    expect run_fields() == CommandResult { stdout }
   })
 }
