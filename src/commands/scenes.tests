@@ -42,7 +42,8 @@ pub fn write_scene(scene: TestScene, folder: Str = "scene") {
   write_file("{folder}/districts.geojson", collection(scene.districts))
   if not scene.fields.is_empty() { write_file("fields.geojson", collection(scene.fields)) }
   if not scene.watered.is_empty() {
-    write_file("watered.geojson", collection(scene.watered.map(ring => feature("", [ring]))))
+    plots = scene.watered.map(ring => feature(`"name": "Plot"`, [ring]))
+    write_file("watered.geojson", collection(plots))
   }
 }
 
