@@ -5,8 +5,98 @@ import server/scenarios { CommandResult, read_file }
 import ../samples { dry_soil, watered_crop }
 import ../surface { Pixel }
 import ./runs { district_row, expect_district_line, run_scene, whole, with_fields }
-import ./scenes { Legend, TestScene, basin, head_and_tail, painted, plot, valley, with_scene }
+import ./scenes {
+  Legend, TestScene, basin, head_and_tail, painted, plot, thirsty_tail, valley, with_scene,
+}
 import ./shapes { box, district, draw_ring, feature }
+
+test "a canal's ends are pooled, either may be worse off, and its name has to match exactly"
+    with scenarios {
+  legend: Legend = [
+    ('.', 325.20255, 0.15991162, 0.28028014),
+    ('a', 299.40527, 0.84033394, 0.19000153),
+    ('b', 301.28854, 0.84033394, 0.19000153),
+    ('c', 305.44434, 0.7998027, 0.19995068),
+    ('d', 313.45996, 0.7504902, 0.19995068),
+  ]
+  grids = plot(legend, [
+    ("....................", 5),
+    ("aaaaaaaaaaaaaaaaaaaa", 5),
+    ("ddddddccccbbbbbbbbbb", 5),
+    ("bbbbbbbbbbdddddddddd", 5),
+  ])
+  districts: List<Text> = [
+    district("A", "Main", "head", [box(0, 50, 60, 100)]),
+    district("B", "Main", "head", [box(60, 50, 100, 100)]),
+    district("C", "Main", "tail", [box(100, 50, 200, 100)]),
+    district("A", "main", "head", [box(0, 0, 80, 50)]),
+    district("D", "main", "tail", [box(100, 0, 200, 50)]),
+  ]
+  stdout = """
+    Pixels: 400 land, 0 open water, 0 cloud or shadow, 0 missing or out of range
+    Wet reference: 299.41 K, greenness 0.84, mean of 80 pixels, first at column 2, row 5
+    Dry reference: 325.20 K, greenness 0.16, mean of 48 pixels, first at column 2, row 2
+
+    Rank  District  Canal  Reach  Seen %  Crop ha  Used m3  Short m3  Short %  Status
+       1  D         main   tail    100.0      0.5       23        10     30.4  short
+       2  A         Main   head    100.0      0.3       13         6     30.4  short
+       3  B         Main   head    100.0      0.2       12         1      9.1  adequate
+       4  C         Main   tail    100.0      0.5       34         1      2.8  adequate
+       5  A         main   head    100.0      0.4       27         1      2.8  adequate
+          Region                                       109        19
+
+    Canal  Head short %  Tail short %    Gap  Verdict
+    main            2.8          30.4   27.6  tail is worse off
+    Main           21.7           2.8  -18.9  head is worse off
+
+    """
+  with_scene(TestScene { grids, districts }, () => {
+    expect run_scene() == CommandResult { stdout }
+  })
+}
+
+test "a hole is left to a later district, and a center on a boundary goes east or south"
+    with scenarios {
+  legend: Legend = [
+    ('.', 325.49121, 0.15991162, 0.28028014),
+    ('a', 299.55853, 0.84033394, 0.19000153),
+    ('b', 301.38965, 0.84033394, 0.19000153),
+    ('c', 305.38229, 0.7998027, 0.19995068),
+    ('d', 313.30417, 0.7504902, 0.19995068),
+    ('#', 297.20218, 0.7998027, 0.04998767),  // a crop in shadow
+  ]
+  grids = plot(legend, [
+    ("....................", 5),
+    ("aaaaaaaaaaaaaaaaaaaa", 5),
+    ("bbbbbbbbbbbbcccccccc", 2),
+    ("bbddddddddbbcccccccc", 6),
+    ("bbbbbbbbbbbbcccc####", 2),
+  ])
+  hole = box(15, 15, 105, 85)
+  districts: List<Text> = [
+    district("Ring", "North", "head", [box(0, 0, 125, 100)], holes: [hole]),
+    district("Inner", "North", "middle", [hole]),
+    district("East", "North", "tail", [box(125, 0, 200, 100)]),
+  ]
+  stdout = """
+    Pixels: 392 land, 0 open water, 8 cloud or shadow, 0 missing or out of range
+    Wet reference: 299.56 K, greenness 0.84, mean of 80 pixels, first at column 2, row 5
+    Dry reference: 325.49 K, greenness 0.16, mean of 48 pixels, first at column 2, row 2
+
+    Rank  District  Canal  Reach   Seen %  Crop ha  Used m3  Short m3  Short %  Status
+       1  Inner     North  middle   100.0      0.6       32         9     22.3  short
+       2  East      North  tail      90.0      0.7       44         4      8.5  adequate
+       3  Ring      North  head     100.0      0.6       39         1      2.7  adequate
+          Region                                        115        14
+
+    Canal  Head short %  Tail short %  Gap  Verdict
+    North           2.7           8.5  5.8  even
+
+    """
+  with_scene(TestScene { grids, districts }, () => {
+    expect run_scene() == CommandResult { stdout }
+  })
+}
 
 test "a thin, pale crop is counted, though it would evaporate nothing if it were watered"
     with scenarios {
@@ -39,6 +129,35 @@ test "a lush crop is still a crop on a winter's day that leaves no energy to eva
     expect run_scene().exit_code == 0
     expect_district_line(",Upper,Main,head,100.0,120.0,0,0,,no need")
     expect_district_line(",Fallow,East,middle,100.0,0.0,0,0,,no crop")
+  })
+}
+
+test "in winter no district is ranked, and its canal's ends can't be compared" with scenarios {
+  legend: Legend = [
+    ('.', 285.31198, 0.15991162, 0.19995068),
+    ('a', 277.55853, 0.84033394, 0.19995068),
+  ]
+  grids = plot(legend, [
+    ("....................", 5),
+    ("aaaaaaaaaaaaaaaaaaaa", 5),
+    ("aaaaaaaaaa..........", 10),
+  ])
+  stdout = """
+    Pixels: 400 land, 0 open water, 0 cloud or shadow, 0 missing or out of range
+    Wet reference: 277.56 K, greenness 0.84, mean of 144 pixels, first at column 2, row 5
+    Dry reference: 285.31 K, greenness 0.16, mean of 112 pixels, first at column 2, row 2
+
+    Rank  District  Canal  Reach  Seen %  Crop ha  Used m3  Short m3  Short %  Status
+          Head      North  head    100.0      1.0        0         0           no need
+          Tail      North  tail    100.0      0.0        0         0           no crop
+          Region                                         0         0
+
+    Canal  Head short %  Tail short %  Gap  Verdict
+    North                                   can't compare
+
+    """
+  with_scene(TestScene { grids, districts: head_and_tail, weather: winter }, () => {
+    expect run_scene() == CommandResult { stdout }
   })
 }
 
@@ -127,11 +246,7 @@ test "a twentieth of crop is enough to be adequate, and less can still be short"
 
 test "a district that earlier ones took most of is overlapped, though half is not too much"
     with scenarios {
-  grids = plot(basin, [
-    ("....................", 5),
-    ("aaaaaaaaaaaaaaaaaaaa", 5),
-    ("bbbbbbbbbbcccccccccc", 10),
-  ])
+  grids = plot(basin, thirsty_tail)
   districts: List<Text> = [
     district("Old", "North", "head", [box(0, 0, 130, 100)]),
     district("Under", "North", "head", [box(0, 0, 80, 100)]),

@@ -10,7 +10,8 @@ import ./runs {
   with_fields,
 }
 import ./scenes {
-  Legend, TestScene, basin, overcast_valley, plot, upper_and_lower, valley, with_scene,
+  Legend, TestScene, basin, overcast_valley, plot, thirsty_tail, upper_and_lower, valley,
+  with_scene,
 }
 import ./shapes { box, collection, district, draw_ring, feature }
 
@@ -377,11 +378,7 @@ test "field_use.csv has each district's fields and its rest, and then what's in 
 
 test "with fine cells, a distant field is still too small just if it has under 4 pixels"
     with scenarios {
-  var grids = plot(basin, [
-    ("....................", 5),
-    ("aaaaaaaaaaaaaaaaaaaa", 5),
-    ("bbbbbbbbbbcccccccccc", 10),
-  ])
+  var grids = plot(basin, thirsty_tail)
   cell = 0.125
   grids.frame.cell_size = cell
   districts: List<Text> = [

@@ -5,8 +5,8 @@ import ../samples { gap, watered_crop }
 import ../surface { Pixel }
 import ./runs { expect_bad_input, map_bytes, run_scene, with_fields, with_watered }
 import ./scenes {
-  Grids, TestScene, edit_file, hillside, hilltop, overcast_valley, painted, plot, upper_and_lower,
-  valley, valley_pixel, with_scene, write_scene,
+  Grids, Legend, TestScene, basin, edit_file, head_and_tail, hillside, hilltop, overcast_valley,
+  painted, plot, thirsty_tail, upper_and_lower, valley, valley_pixel, with_scene, write_scene,
 }
 import ./shapes { box, district, feature }
 
@@ -59,10 +59,46 @@ test "grids that don't line up are refused" with scenarios {
   })
 }
 
+test "a grid that's only half a cell off doesn't line up either" with scenarios {
+  with_scene(TestScene { grids: plot(basin, thirsty_tail), districts: head_and_tail }, () => {
+    edit_file("scene/reflectance.hdr", "xllcorner 0", "xllcorner 5")
+    expect_bad_input("reflectance.hdr: it doesn't line up with temperature.hdr")
+  })
+}
+
 fn make_big_endian(grid_name: Str) {
   bytes = read_file_bytes("scene/{grid_name}.flt") else panic("there's a grid")
   write_file("scene/{grid_name}.flt", bytes.chunks(4).map(number => number.reversed()).flatten())
   edit_file("scene/{grid_name}.hdr", "LSBFIRST", "MSBFIRST")
+}
+
+test "grids may differ in their byte order, and a header may give its first cell's center"
+    with scenarios {
+  legend: Legend = [
+    ('.', 325.42136, 0.16040517, 0.28028014),
+    ('a', 299.32761, 0.84083945, 0.19000153),
+    ('b', 301.42871, 0.84083945, 0.19000153),
+    ('c', 313.5791, 0.7509957, 0.19995068),
+  ]
+  stdout = """
+    Pixels: 400 land, 0 open water, 0 cloud or shadow, 0 missing or out of range
+    Wet reference: 299.33 K, greenness 0.84, mean of 80 pixels, first at column 2, row 5
+    Dry reference: 325.42 K, greenness 0.16, mean of 48 pixels, first at column 2, row 2
+
+    Rank  District  Canal  Reach  Seen %  Crop ha  Used m3  Short m3  Short %  Status
+       1  Tail      North  tail    100.0      1.0       45        20     30.4  short
+       2  Head      North  head    100.0      1.0       68         2      3.1  adequate
+          Region                                       113        22
+
+    Canal  Head short %  Tail short %   Gap  Verdict
+    North           3.1          30.4  27.3  tail is worse off
+
+    """
+  with_scene(TestScene { grids: plot(legend, thirsty_tail), districts: head_and_tail }, () => {
+    make_big_endian("greenness")
+    edit_file("scene/reflectance.hdr", "xllcorner 0\nyllcorner 0", "XLLCENTER 5\nYLLCENTER 5")
+    expect run_scene() == CommandResult { stdout }
+  })
 }
 
 fn with_wide_margin(margin: Pixel) -> Grids {
@@ -129,5 +165,48 @@ test "the last of a repeated option wins" with scenarios {
     expected = run_scene(last)
     expect expected.exit_code == 0
     expect run_scene("--fields missing --watered missing {last}") == expected
+  })
+}
+
+test "repeated options may be mixed, and the earlier files aren't read" with scenarios {
+  legend: Legend = [
+    ('.', 325.13968, 0.15991162, 0.28028014),
+    ('a', 299.60254, 0.84033394, 0.19000153),
+    ('b', 301.54785, 0.84033394, 0.19000153),
+    ('c', 313.37405, 0.7504902, 0.19995068),
+  ]
+  scene = TestScene {
+    grids: plot(legend, thirsty_tail),
+    districts: head_and_tail,
+    fields: [
+      feature(`"name": "Wheat"`, [box(0, 50, 100, 100)]),
+      feature(`"name": "Cotton"`, [box(100, 40, 200, 100)]),
+    ],
+    watered: [box(20, 40, 70, 80)],
+  }
+
+  stdout = """
+    Pixels: 400 land, 0 open water, 0 cloud or shadow, 0 missing or out of range
+    Given wet reference: 301.55 K, greenness 0.84, mean of 20 pixels, first at column 2, row 12
+    Dry reference: 325.14 K, greenness 0.16, mean of 48 pixels, first at column 2, row 2
+
+    Rank  District  Canal  Reach  Seen %  Crop ha  Used m3  Short m3  Short %  Status
+       1  Tail      North  tail    100.0      1.0       47        17     26.8  short
+       2  Head      North  head    100.0      1.0       70         0      0.0  adequate
+          Region                                       117        17
+
+    Canal  Head short %  Tail short %   Gap  Verdict
+    North           0.0          26.8  26.8  tail is worse off
+
+    Fields: 2 listed, 2 ranked, 1 short
+
+    Rank  Field   District  Seen %  Used mm  Used m3  Short m3  Short %  Status
+       1  Cotton  Tail       100.0      4.7       28        10     26.8  short
+       2  Wheat   Head       100.0      7.0       35         0      0.0  adequate
+
+    """
+  with_scene(scene, () => {
+    earlier = "--fields missing.geojson --watered missing.geojson"
+    expect run_scene("{earlier} {with_watered} {with_fields}") == CommandResult { stdout }
   })
 }

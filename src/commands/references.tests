@@ -5,8 +5,8 @@ import ../samples { cloud, dry_soil, gap, lake, summer_json, thirsty_crop, water
 import ../surface { Pixel }
 import ./runs { expect_refusal, read_map, run_scene }
 import ./scenes {
-  Legend, TestScene, hillside, hilltop, overcast_valley, painted, plot, upper_and_lower, valley,
-  valley_pixel, with_scene, write_scene,
+  Legend, TestScene, head_and_tail, hillside, hilltop, overcast_valley, painted, plot, thirsty_tail,
+  upper_and_lower, valley, valley_pixel, with_scene, write_scene,
 }
 import ./shapes { box, district }
 
@@ -191,6 +191,25 @@ test "mirroring a scene and its districts changes no estimate, reference or verd
   for map in maps { expect map == maps[0] }
 }
 
+const parched: Legend = [
+  ('.', 325.5976, 0.15991162, 0.28028014),
+  ('a', 299.54266, 0.84033394, 0.19000153),
+  ('b', 301.31979, 0.84033394, 0.19000153),
+  ('c', 313.38229, 0.7504902, 0.19995068),
+]
+
+test "bare ground within two pixels of the scene's edge doesn't make up the twenty" with scenarios {
+  grids = plot(parched, [
+    ("....................", 3),
+    (".....aaaaaaaaaaaaaaa", 1),
+    ("aaaaaaaaaaaaaaaaaaaa", 6),
+    ("bbbbbbbbbbcccccccccc", 10),
+  ])
+  with_scene(TestScene { grids, districts: head_and_tail }, () => {
+    expect_refusal("19 clear pixels of bare ground, and a dry reference needs 20")
+  })
+}
+
 test "a scene without enough contrast is refused" with scenarios {
   grids = painted((column, row) => Pixel {
     ..valley_pixel(column, row),
@@ -227,6 +246,13 @@ fn too_little_sun(available: Int) -> Text {
 test "sun that's a hair too weak isn't shown as enough" with scenarios {
   with_scene(TestScene { ..valley, weather: in_sunlight(419) }, () => {
     expect_refusal(too_little_sun(49))
+  })
+}
+
+test "a dim day is refused, however much contrast it has" with scenarios {
+  grids = plot(parched, thirsty_tail)
+  with_scene(TestScene { grids, districts: head_and_tail, weather: in_sunlight(300) }, () => {
+    expect_refusal(too_little_sun(0))
   })
 }
 

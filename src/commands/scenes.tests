@@ -94,7 +94,7 @@ pub const overcast_valley = TestScene { ..valley, grids: painted((_, _) => cloud
 //
 //     a, b, c    crops, from the coolest to the warmest
 //     . 1 2      bare ground
-//     ~ # ?      open water, cloud and gaps
+//     ~ # ?      open water, cloud or shadow, and gaps
 //
 // Most plots are cases from tickets. A case's files have to be text, so its numbers were nudged
 // until their bytes were valid UTF-8. That's the only reason for 323.5976 K in place of 323.6.
@@ -109,7 +109,7 @@ pub fn plot(legend: Legend, bands: [(Str, Int)]) -> Grids {
 
   marks = bands.flat_map(((row, count)) => copy row.repeat(count).bytes)
   expect marks.size == 400
-  expect kinds.all((mark, pixel) => mark.is_letter() == (pixel.greenness >= 0.3))
+  expect kinds.all((mark, pixel) => mark == '#' or mark.is_letter() == (pixel.greenness >= 0.3))
   Grids {
     frame: Frame { columns: 20, rows: 20, west: 0.0, south: 0.0, cell_size: 10.0 },
     pixels: marks.map(mark => kinds.get(mark) else panic("the legend has each mark")),
@@ -128,6 +128,13 @@ pub fn upper_and_lower(south: Int, north: Int) -> List<Text> {
 pub const head_and_tail: List<Text> = [
   district("Head", "North", "head", [box(0, 0, 100, 100)]),
   district("Tail", "North", "tail", [box(100, 0, 200, 100)]),
+]
+
+// A plot for those districts, with soil and a watered crop north of them.
+pub const thirsty_tail: List<(Str, Int)> = [
+  ("....................", 5),
+  ("aaaaaaaaaaaaaaaaaaaa", 5),
+  ("bbbbbbbbbbcccccccccc", 10),
 ]
 
 // Two legends that several subjects share.
