@@ -34,9 +34,6 @@ pub const min_candidates = 20
 // The user vouches for a given reference, so it needs only this many pixels.
 const min_given = 4
 
-// The least that a wet candidate has, and that a given reference has on average.
-const lush_greenness: F32 = 0.65
-
 // Temperatures are counted in steps of 1/16 K, from `surface.min_temperature` to the maximum.
 const steps_per_kelvin: F32 = 16.0
 const step_count = 4000
@@ -81,7 +78,7 @@ Refusal is Shown {
         // It's rounded down, so that it never seems to be enough.
         shown = whole_hundredths(greenness) / 100.0
         "it has a mean greenness of {shown.to_fixed(2)} in the watered area, "
-          + "and a given wet reference needs {lush_greenness}"
+          + "and a given wet reference needs {surface.lush_greenness}"
       }
       :too_few_dry(count) =>
         "it has {count} clear pixels of bare ground, and a dry reference needs {min_candidates}"
@@ -94,14 +91,6 @@ Refusal is Shown {
     }
   }
 }
-
-// A crop that's darker than this may be in a faint shadow, and cool whether or not it's watered.
-inline fn is_lush(pixel: Pixel) -> Bool {
-  (pixel.greenness >= lush_greenness) & (pixel.reflectance >= 0.12)
-}
-
-// Ground that's darker than this is asphalt, a burn or mud.
-inline fn is_bare(pixel: Pixel) -> Bool { (pixel.greenness <= 0.25) & (pixel.reflectance >= 0.12) }
 
 spec fn count_in(bins: [Pool]) -> Int { bins.sum(bin => bin.count) }
 
@@ -236,8 +225,8 @@ simd fn mark(
       hot |= u64(is_hot) << shift
       obscured |= u64(masks.bitmask_x16(k => group.pixel(k).is_obscured(air_temperature))) << shift
       water |= u64(masks.bitmask_x16(k => group.pixel(k).is_water())) << shift
-      lush |= u64(masks.bitmask_x16(k => is_lush(group.pixel(k)))) << shift
-      bare |= u64(masks.bitmask_x16(k => is_bare(group.pixel(k)))) << shift
+      lush |= u64(masks.bitmask_x16(k => group.pixel(k).is_lush())) << shift
+      bare |= u64(masks.bitmask_x16(k => group.pixel(k).is_bare())) << shift
     }
 
     seen = measured & ~obscured
@@ -439,7 +428,7 @@ fn check_given(area: Area) {
   // What's left of an area that's mostly hidden is likely to be a cloud's cool fringe.
   if 2 * i128(wet.count) < area.ground { fail Refusal.given_mostly_unseen(wet.count, area.ground) }
   greenness = wet.mean().greenness
-  if not (greenness >= lush_greenness) { fail Refusal.given_not_lush(greenness) }
+  if not (greenness >= surface.lush_greenness) { fail Refusal.given_not_lush(greenness) }
 }
 
 // Whether there's enough to make a wet reference of.

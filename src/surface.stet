@@ -4,6 +4,14 @@
 pub const min_temperature: F32 = 150.0
 pub const max_temperature: F32 = 400.0
 
+// A crop is lush from this greenness, and ground is bare up to the second.
+pub const lush_greenness: F32 = 0.65
+const bare_greenness: F32 = 0.25
+
+// Darker land is neither. Such a crop may be in a faint shadow, and cool whether or not it's
+// watered, and such ground is asphalt, a burn or mud.
+const min_reflectance: F32 = 0.12
+
 // `temperature` is in kelvins, `greenness` is NDVI and `reflectance` is albedo.
 pub data Pixel { temperature: F32, greenness: F32, reflectance: F32 }
 
@@ -50,6 +58,22 @@ pub inline fn Pixel.is_seen(self, air_temperature: F32) -> Bool {
 
 pub inline fn Pixel.is_land(self, air_temperature: F32) -> Bool {
   @is_seen(air_temperature) & (not @is_water())
+}
+
+// A cloud that looks like water isn't.
+pub inline fn Pixel.is_open_water(self, air_temperature: F32) -> Bool {
+  claim result == (@is_seen(air_temperature) and not @is_land(air_temperature))
+
+  @is_seen(air_temperature) & @is_water()
+}
+
+// The wet reference is chosen from land that's lush, and the dry one from land that's bare.
+pub inline fn Pixel.is_lush(self) -> Bool {
+  (@greenness >= lush_greenness) & (@reflectance >= min_reflectance)
+}
+
+pub inline fn Pixel.is_bare(self) -> Bool {
+  (@greenness <= bare_greenness) & (@reflectance >= min_reflectance)
 }
 
 // How many pixels show each thing. `cloud` includes shadow.

@@ -106,17 +106,10 @@ spec fn land_in_runs(pixels: Line, runs: [Run], air_temperature: F32) -> [Pixel]
   )
 }
 
-// A cloud that looks like water isn't.
-inline fn is_open_water(pixel: Pixel, air_temperature: F32) -> Bool {
-  claim result == (pixel.is_seen(air_temperature) and not pixel.is_land(air_temperature))
-
-  pixel.is_seen(air_temperature) & pixel.is_water()
-}
-
 spec fn water_in(pixels: Line, start: Int, end: Int, air_temperature: F32) -> Int {
   if not (0 <= start < end <= pixels.temperature.size / 4) { return 0 }
   water_in(pixels, start, end - 1, air_temperature)
-    + Int(is_open_water(pixels.pixel(end - 1), air_temperature))
+    + Int(pixels.pixel(end - 1).is_open_water(air_temperature))
 }
 
 // Counts the open water in the columns from `start` up to `end` of a row.
@@ -134,8 +127,8 @@ simd fn count_water(pixels: Line, start: Size, end: Size, air_temperature: F32) 
 
       prove water_in(pixels, start, column + k + 1, air_temperature)
         == water_in(pixels, start, column + k, air_temperature)
-          + Int(is_open_water(group.pixel(k), air_temperature))
-      found += i32((i32(k) < i32(count)) & is_open_water(group.pixel(k), air_temperature))
+          + Int(group.pixel(k).is_open_water(air_temperature))
+      found += i32((i32(k) < i32(count)) & group.pixel(k).is_open_water(air_temperature))
     }
 
     total += found
