@@ -31,9 +31,6 @@ const guess_ratio = 16
 // With fewer candidates than this of either kind, a few odd pixels could set the scale.
 pub const min_candidates = 20
 
-// The user vouches for a given reference, so it needs only this many pixels.
-const min_given = 4
-
 // Temperatures are counted in steps of 1/16 K, from `surface.min_temperature` to the maximum.
 const steps_per_kelvin: F32 = 16.0
 const step_count = 4000
@@ -51,35 +48,13 @@ pub type References {
   claim @wet.count > 0 and @dry.count > 0
   claim @dry.mean().temperature - @wet.mean().temperature >= 5.0
 
-pub type Refusal =
-  | too_few_wet(Int)
-  | too_few_given(Int)
-  | given_mostly_unseen(land: Int, ground: Int)
-  | given_not_lush(F32)
-  | too_few_dry(Int)
-  | low_contrast(F32)
-
-// A grid's 0.58 is a hair less than that, and still has 58 hundredths.
-fn whole_hundredths(greenness: F32) -> F64 {
-  nearest = (100.0 * F64(greenness)).round()
-  if F32(nearest / 100.0) > greenness { nearest - 1.0 } else { nearest }
-}
+pub type Refusal = too_few_wet(Int) | too_few_dry(Int) | low_contrast(F32)
 
 Refusal is Shown {
   fn text(self) -> Text {
     match self {
       :too_few_wet(count) =>
         "it has {count} clear pixels of lush crop, and a wet reference needs {min_candidates}"
-      :too_few_given(count) => "it has {count.with_noun("clear pixel")} in the watered area, "
-        + "and a given wet reference needs {min_given}"
-      :given_mostly_unseen(land, ground) => "it has {land} clear pixels in the watered area, "
-        + "of {ground} that aren't open water, and a given wet reference needs half"
-      :given_not_lush(greenness) => {
-        // It's rounded down, so that it never seems to be enough.
-        shown = whole_hundredths(greenness) / 100.0
-        "it has a mean greenness of {shown.to_fixed(2)} in the watered area, "
-          + "and a given wet reference needs {surface.lush_greenness}"
-      }
       :too_few_dry(count) =>
         "it has {count} clear pixels of bare ground, and a dry reference needs {min_candidates}"
       :low_contrast(contrast) => {
@@ -421,25 +396,9 @@ pub fn Candidates.can_choose(self, is_wet_given: Bool = false) -> Bool {
     or (@wet_reference() is not none and @dry_reference() is not none)
 }
 
-fn check_given(area: Area) {
-  wet = area.land
-  if wet.count < min_given { fail Refusal.too_few_given(wet.count) }
-
-  // What's left of an area that's mostly hidden is likely to be a cloud's cool fringe.
-  if 2 * i128(wet.count) < area.ground { fail Refusal.given_mostly_unseen(wet.count, area.ground) }
-  greenness = wet.mean().greenness
-  if not (greenness >= surface.lush_greenness) { fail Refusal.given_not_lush(greenness) }
-}
-
 // Whether there's enough to make a wet reference of.
 spec fn Candidates.has_wet(self, given: Area?) -> Bool {
-  if given is some(area) {
-    area.land.count >= 4
-      and 2 * area.land.count >= area.ground
-      and area.land.mean().greenness >= 0.65
-  } else {
-    @wet_count >= 20
-  }
+  if given is some(area) { area.is_fit() } else { @wet_count >= 20 }
 }
 
 // `given` is the watered area, if the user named one.
@@ -470,7 +429,7 @@ pub fn Candidates.choose(self, given: Area? = none) -> References {
   }
 
   if given is some(area) {
-    check_given(area)
+    area.check()
   } else if @wet_count < min_candidates {
     fail Refusal.too_few_wet(@wet_count)
   }

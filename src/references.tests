@@ -1,5 +1,6 @@
 import random
 import ./samples { cloud, dry_soil, gap, lake, summer_air, thirsty_crop, watered_crop }
+import ./watered { Unfit, area_of }
 
 const columns = 24
 const rows = 16
@@ -105,14 +106,6 @@ test "a scene that's too narrow or short for a margin has no candidates" {
   expect choose_from(List.filled(width * height, watered_crop), width) fails Refusal.too_few_wet(0)
 }
 
-// An area of up to 16 pixels, which are all land.
-fn area_of(pixels: [Pixel]) -> Area {
-  var row = Line.new(group_size), pooled = Pool.empty(summer_air)
-  samples.fill_line(edit row, pixels)
-  pooled.put(row.group(0), u16((1 << pixels.size) - 1), Place { column: 0, row: 0 })
-  Area { land: pooled, ground: pixels.size }
-}
-
 test "a given reference is used whether or not the scene has lush crop, and leaves the dry one" {
   given = area_of(List.filled(4, thirsty_crop))
   thin_crop = Pixel { ..watered_crop, greenness: 0.5 }
@@ -125,13 +118,13 @@ test "a given reference needs 4 pixels, and then a mean greenness of 0.65" {
   pixels = halves(watered_crop, dry_soil)
   for count in 0..4 {
     few = area_of(List.filled(count, each(watered_crop, dry_soil)))
-    expect choose_from(pixels, given: few) fails Refusal.too_few_given(found) and found == count
+    expect choose_from(pixels, given: few) fails Unfit.too_small(found) and found == count
   }
 
   enough = Pixel { ..watered_crop, greenness: 0.65 }
   expect choose_from(pixels, given: area_of(List.filled(7, enough))).wet.mean() == enough
   pale = area_of(List.filled(4, Pixel { ..watered_crop, greenness: 0.6499999 }))
-  expect choose_from(pixels, given: pale) fails Refusal.given_not_lush(_)
+  expect choose_from(pixels, given: pale) fails Unfit.not_lush(_)
 }
 
 test "a given reference doesn't excuse too little bare ground or contrast" {
@@ -140,18 +133,6 @@ test "a given reference doesn't excuse too little bare ground or contrast" {
   expect choose_from(halves(watered_crop, dry_soil), given: given) fails Refusal.low_contrast(
     contrast
   ) and contrast == 4.75
-}
-
-fn shown_greenness(greenness: F32) -> F64 {
-  samples.number_after("{Refusal.given_not_lush(greenness)}", "greenness of ")
-}
-
-test "a refusal rounds the greenness down, but not from a whole hundredth" {
-  for hundredths in 1..=65 {
-    greenness = F32(F64(hundredths) / 100.0)
-    expect shown_greenness(greenness) == F64(hundredths) / 100.0
-    expect shown_greenness(F32.from_bits(greenness.bits() - 1)) == F64(hundredths - 1) / 100.0
-  }
 }
 
 // The places of the pixels of one kind that have land all around, from cool to hot.

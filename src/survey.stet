@@ -9,7 +9,6 @@ import ./layout { Layout, bands }
 import ./line { Line }
 import ./parts { PartTallies }
 import ./picture { Painter }
-import ./pool { Pool }
 import ./references { Candidates, Extremes, Finder }
 import ./scene { Reader, Scene }
 import ./surface { Census }
@@ -119,14 +118,14 @@ pub fn pool_watered(input: Scene, area: Zones) -> Area {
     () => Gatherer {
       reader: Reader.new(),
       pixels: Line.new(input.frame.columns),
-      found: Area { land: Pool.empty(air_temperature) },
+      found: Area.empty(air_temperature),
     },
     (edit gatherer, job) => gatherer.gather(input, area, jobs[job]),
   )
 
-  var land = Pool.empty(air_temperature)
-  for gatherer in gatherers { land.add(gatherer.found.land) }
-  Area { land, ground: gatherers.sum(gatherer => gatherer.found.ground) }
+  var whole = Area.empty(air_temperature)
+  for gatherer in gatherers { whole.add(gatherer.found) }
+  whole
 }
 
 // What the first pass finds. `given` is the watered area, if there is one.

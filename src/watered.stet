@@ -1,5 +1,6 @@
 // The land that's known to have been well watered, as the file that's given by `--watered`
-// describes it. All of its land is pooled, to be the wet reference, and its ground is counted.
+// describes it. All of its land is pooled, to be the wet reference, unless there's too little of
+// it, too much of it is hidden or it isn't lush.
 import error
 import json
 import masks
@@ -8,6 +9,9 @@ import ./line { Group, Line, group_size }
 import ./pool { Place, Pool }
 import ./surface { Pixel }
 import ./zones { Run, are_apart }
+
+// The user vouches for the area, so it needs only this many pixels of land.
+const min_land = 4
 
 // One piece of the area. Its properties are ignored, so it can't clash with another.
 pub data Plot {}
@@ -19,7 +23,62 @@ pub Plot is Feature {
 }
 
 // What the scene shows of the area. `ground` counts its pixels that aren't open water, seen or not.
-pub data Area { land: Pool, ground: Int = 0 }
+pub type Area { pub readonly land: Pool, pub readonly ground: Int = 0 }
+
+pub fn Area.empty(air_temperature: F32) -> Area { Area { land: Pool.empty(air_temperature) } }
+
+// Adds what another part of the scene shows of the area.
+pub fn Area.add(edit self, other: Area) {
+  proved require identical(other.land.air_temperature, @land.air_temperature)
+  claim identical(@land.air_temperature, old @land.air_temperature)
+  claim identical(@land.members, old @land.members + other.land.members)
+  claim @ground == old @ground + other.ground
+
+  @land.add(other.land)
+  @ground += other.ground
+}
+
+// Why an area can't be the wet reference.
+pub type Unfit = too_small(Int) | mostly_unseen(land: Int, ground: Int) | not_lush(F32)
+
+// A grid's 0.58 is a hair less than that, and still has 58 hundredths.
+fn whole_hundredths(greenness: F32) -> F64 {
+  nearest = (100.0 * F64(greenness)).round()
+  if F32(nearest / 100.0) > greenness { nearest - 1.0 } else { nearest }
+}
+
+Unfit is Shown {
+  fn text(self) -> Text {
+    match self {
+      :too_small(count) => "it has {count.with_noun("clear pixel")} in the watered area, "
+        + "and a given wet reference needs {min_land}"
+      :mostly_unseen(land, ground) => "it has {land} clear pixels in the watered area, "
+        + "of {ground} that aren't open water, and a given wet reference needs half"
+      :not_lush(greenness) => {
+        // It's rounded down, so that it never seems to be enough.
+        shown = whole_hundredths(greenness) / 100.0
+        "it has a mean greenness of {shown.to_fixed(2)} in the watered area, "
+          + "and a given wet reference needs {surface.lush_greenness}"
+      }
+    }
+  }
+}
+
+pub spec fn Area.is_fit(self) -> Bool {
+  @land.count >= 4 and 2 * @land.count >= @ground and @land.mean().greenness >= 0.65
+}
+
+// Fails unless the area's land will do for the wet reference.
+pub fn Area.check(self) {
+  claim succeeds == @is_fit()
+
+  if @land.count < min_land { fail Unfit.too_small(@land.count) }
+
+  // What's left of an area that's mostly hidden is likely to be a cloud's cool fringe.
+  if 2 * i128(@land.count) < @ground { fail Unfit.mostly_unseen(@land.count, @ground) }
+  greenness = @land.mean().greenness
+  if not (greenness >= surface.lush_greenness) { fail Unfit.not_lush(greenness) }
+}
 
 // The pixels of land in the columns from `start` up to `end`, from west to east.
 spec fn land_in(pixels: Line, start: Int, end: Int, air_temperature: F32) -> [Pixel] {

@@ -1,6 +1,14 @@
 import random
 import ./samples { cloud, dry_soil, gap, lake, summer_air, thirsty_crop, watered_crop }
 
+// An area of up to 16 pixels, which are all land.
+pub fn area_of(pixels: [Pixel]) -> Area {
+  var row = Line.new(group_size), pooled = Pool.empty(summer_air)
+  samples.fill_line(edit row, pixels)
+  pooled.put(row.group(0), u16((1 << pixels.size) - 1), Place { column: 0, row: 0 })
+  Area { land: pooled, ground: pixels.size }
+}
+
 test "plots may have any properties or none, and the same ones as each other" {
   properties = each("", `"properties": null,`, `"properties": 7,`, `"properties": {"name": "A"},`)
   geometry = `{"type": "Polygon", "coordinates": [[[0, 0], [1, 0], [0, 1]]]}`
@@ -35,12 +43,24 @@ test "a row's pool is all the land in its runs, and nothing else" (seed: u64) {
     }
   }
 
-  var area = Area { land: Pool.empty(summer_air) }
+  var area = Area.empty(summer_air)
   area.add_row(pixels, 7, runs)
   pooled = area.land
   expect pooled.count == members.size
   if members.first() is some(column) {
     expect pooled.first == Place { column, row: 7 }
     expect pooled.mean() == samples.mean_of(members.map(at => row[at]))
+  }
+}
+
+fn shown_greenness(greenness: F32) -> F64 {
+  samples.number_after("{Unfit.not_lush(greenness)}", "greenness of ")
+}
+
+test "a refusal rounds the greenness down, but not from a whole hundredth" {
+  for hundredths in 1..=65 {
+    greenness = F32(F64(hundredths) / 100.0)
+    expect shown_greenness(greenness) == F64(hundredths) / 100.0
+    expect shown_greenness(F32.from_bits(greenness.bits() - 1)) == F64(hundredths - 1) / 100.0
   }
 }
