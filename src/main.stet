@@ -125,7 +125,7 @@ fn publish(input: Scene, areas: Layout, balance: Balance, out: Path, preface: St
 
 fn run(options: Options) {
   // A scene that's refused changes no file.
-  claim before publish(_, _, _, _, _) { references.Candidates.choose returned _ }
+  claim before publish(_, _, _, _, _) { references.choose returned _ }
   claim before publish(_, _, _, _, _) { Balance.calibrate returned _ }
   claim never uses files except [files.read, publish]
 
@@ -133,7 +133,7 @@ fn run(options: Options) {
   // and from the references that were chosen among its own candidates.
   claim before publish(published, areas, used_balance, _, _) {
     any survey.inspect(inspected, _, _, _) returned found {
-      any references.Candidates.choose(candidates, given) returned pair {
+      any references.choose(candidates, given) returned pair {
         any Balance.calibrate(day, wet, dry) returned calibrated {
           identical((published, areas, candidates), (inspected, found.layout, found.candidates))
             and identical(given, found.given)
@@ -146,7 +146,7 @@ fn run(options: Options) {
 
   // Whichever means are calibrated on, no pixel in either is cloud or water in that weather.
   claim before Balance.calibrate(day, wet, dry) {
-    last references.Candidates.choose returned pair
+    last references.choose returned pair
       and identical((wet, dry), (pair.wet.mean(), pair.dry.mean()))
       and every pixel in pair.wet.members + pair.dry.members {
         not pixel.is_cloud(F32(day.air_temperature())) and not pixel.is_water()
@@ -158,9 +158,9 @@ fn run(options: Options) {
   // If a watered area was named, the wet reference is its land, and never the program's own choice.
   // That land is at least half of the area's ground.
   claim before Balance.calibrate(_, wet, _) {
-    last references.Candidates.choose returned pair
-      and pair.is_wet_given == (options.watered is not none)
-      and if pair.is_wet_given {
+    last references.choose returned pair
+      and (pair.given is none) == (options.watered is none)
+      and if pair.given is not none {
         any survey.pool_watered(_, _) returned area {
           identical(pair.wet, area.land)
             and pair.wet.count >= 4
@@ -172,15 +172,14 @@ fn run(options: Options) {
 
   // The references that the report names are those too.
   claim before publish(_, _, _, _, preface) {
-    last references.Candidates.choose returned pair
-      and preface.ends_with(report.reference_lines(pair))
+    last references.choose returned pair and preface.ends_with(report.reference_lines(pair))
   }
 
   input = Scene.open(options.scene.path())
   inspection =
     survey.inspect(input, options.scene.path(), options.fields?.path(), options.watered?.path())
   census = report.census_line(inspection.census)
-  chosen = inspection.candidates.choose(inspection.given) catch e {
+  chosen = references.choose(inspection.candidates, inspection.given) catch e {
     fail Failure.refused("{e}\n{census}")
   }
 

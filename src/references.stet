@@ -40,13 +40,11 @@ const first_wet_bin = 0
 const first_dry_bin = first_wet_bin + step_count
 const bin_count = first_dry_bin + step_count
 
-pub type References {
-  pub readonly wet: Pool,
-  pub readonly dry: Pool,
-  pub readonly is_wet_given: Bool,
-}
+// `given` is the watered area, if the user named one.
+pub type References { pub readonly wet: Pool, pub readonly dry: Pool, pub readonly given: Area? }
   claim @wet.count > 0 and @dry.count > 0
   claim @dry.mean().temperature - @wet.mean().temperature >= 5.0
+  claim if @given is some(area) { identical(@wet, area.land) and area.is_fit() }
 
 pub type Refusal = too_few_wet(Int) | too_few_dry(Int) | low_contrast(F32)
 
@@ -242,12 +240,7 @@ pub type Finder {
     }
   }
 
-pub fn Finder.new(
-  columns: Size,
-  rows: Size,
-  air_temperature: F32,
-  extremes: Extremes = Extremes.all(),
-) -> Finder {
+pub fn Finder.new(columns: Size, rows: Size, air_temperature: F32, extremes: Extremes) -> Finder {
   Finder {
     columns,
     rows,
@@ -384,63 +377,63 @@ fn Candidates.dry_reference(self) -> Pool? {
   @bins[first_dry_bin + try @dry_step(@dry_count.ceil_div(outlier_ratio))]
 }
 
+// The watered area's land, or else the scene's own choice.
+fn wet_of(found: Candidates, given: Area?) -> Pool? { given?.land else found.wet_reference() }
+
 // False if the extremes that were searched for left out a reference that has to be chosen.
-pub fn Candidates.can_choose(self, is_wet_given: Bool = false) -> Bool {
-  claim if @is_complete() { result }
+pub fn can_choose(found: Candidates, given: Area?) -> Bool {
+  claim if found.is_complete() { result }
 
-  if is_wet_given {
-    return @dry_count < min_candidates or @dry_reference() is not none
-  }
-
-  min(@wet_count, @dry_count) < min_candidates
-    or (@wet_reference() is not none and @dry_reference() is not none)
-}
-
-// Whether there's enough to make a wet reference of.
-spec fn Candidates.has_wet(self, given: Area?) -> Bool {
-  if given is some(area) { area.is_fit() } else { @wet_count >= 20 }
+  lacks_wet = given is none and found.wet_count < min_candidates
+  lacks_wet
+    or found.dry_count < min_candidates
+    or (wet_of(found, given) is not none and found.dry_reference() is not none)
 }
 
 // `given` is the watered area, if the user named one.
-pub fn Candidates.choose(self, given: Area? = none) -> References {
-  proved require @can_choose(given is not none)
-  proved require if given is some(area) { identical(area.land.air_temperature, @air_temperature) }
+pub fn choose(found: Candidates, given: Area?) -> References {
+  proved require can_choose(found, given)
+  proved require if given is some(area) {
+    identical(area.land.air_temperature, found.air_temperature)
+  }
+
   claim never panics
 
   // It refuses only for too few candidates, a given reference that won't do or too little contrast.
+  spec has_wet = if given is some(area) { area.is_fit() } else { found.wet_count >= 20 }
   claim succeeds
-    == (@has_wet(given)
-      and @dry_count >= 20
-      and (given?.land else @wet_reference()) is some(cool)
-      and @dry_reference() is some(hot)
+    == (has_wet
+      and found.dry_count >= 20
+      and (given?.land else found.wet_reference()) is some(cool)
+      and found.dry_reference() is some(hot)
       and hot.mean().temperature - cool.mean().temperature >= 5.0)
 
   claim if succeeds {
-    identical(result.wet.air_temperature, @air_temperature)
-      and identical(result.dry.air_temperature, @air_temperature)
+    identical(result.wet.air_temperature, found.air_temperature)
+      and identical(result.dry.air_temperature, found.air_temperature)
   }
 
   // A given reference is never replaced, and has no say in the dry one.
   claim if succeeds {
-    result.is_wet_given == (given is not none)
+    identical(result.given, given)
       and (if given is some(area) { identical(result.wet, area.land) })
-      and @dry_reference() is some(hot)
+      and found.dry_reference() is some(hot)
       and identical(result.dry, hot)
   }
 
   if given is some(area) {
     area.check()
-  } else if @wet_count < min_candidates {
-    fail Refusal.too_few_wet(@wet_count)
+  } else if found.wet_count < min_candidates {
+    fail Refusal.too_few_wet(found.wet_count)
   }
 
-  if @dry_count < min_candidates { fail Refusal.too_few_dry(@dry_count) }
+  if found.dry_count < min_candidates { fail Refusal.too_few_dry(found.dry_count) }
 
-  wet = given?.land else @wet_reference() else panic("the search took in the wet reference")
-  dry = @dry_reference() else panic("the search took in the dry reference")
+  wet = wet_of(found, given) else panic("the search took in the wet reference")
+  dry = found.dry_reference() else panic("the search took in the dry reference")
   contrast = dry.mean().temperature - wet.mean().temperature
   if contrast >= min_contrast {
-    References { wet, dry, is_wet_given: given is not none }
+    References { wet, dry, given }
   } else {
     fail Refusal.low_contrast(contrast)
   }

@@ -18,9 +18,9 @@ fn Finder.search_in(edit self, pixels: [Pixel], start: Size, end: Size) {
 }
 
 fn choose_from(pixels: [Pixel], width: Size = columns, given: Area? = none) -> References {
-  var finder = Finder.new(width, pixels.size / width, summer_air)
+  var finder = Finder.new(width, pixels.size / width, summer_air, Extremes.all())
   finder.search_in(pixels, 0, pixels.size / width)
-  finder.candidates.choose(given)
+  choose(finder.candidates, given)
 }
 
 test "the references are the cool crop and the hot soil" {
@@ -110,7 +110,7 @@ test "a given reference is used whether or not the scene has lush crop, and leav
   given = area_of(List.filled(4, thirsty_crop))
   thin_crop = Pixel { ..watered_crop, greenness: 0.5 }
   chosen = choose_from(halves(each(watered_crop, thin_crop), dry_soil), given: given)
-  expect chosen.is_wet_given and (chosen.wet.mean(), chosen.wet.count) == (thirsty_crop, 4)
+  expect chosen.given is not none and (chosen.wet.mean(), chosen.wet.count) == (thirsty_crop, 4)
   expect chosen.summary()[1] == choose_from(halves(watered_crop, dry_soil)).summary()[1]
 }
 
@@ -178,7 +178,7 @@ test "in sections, the choice is that of sorting the whole scene" (seed: u64, cu
 
   // One finder takes the top and the bottom, and another the middle.
   splits = cuts.map(cut => Int(cut) % (rows + 1)).sorted()
-  var ends = Finder.new(width, rows, summer_air), middle = Finder.new(width, rows, summer_air)
+  var ends = Finder.new(width, rows, summer_air, Extremes.all()), middle = copy ends
   ends.search_in(pixels, 0, splits[0])
   middle.search_in(pixels, splits[0], splits[1])
   ends.search_in(pixels, splits[1], rows)
@@ -187,7 +187,7 @@ test "in sections, the choice is that of sorting the whole scene" (seed: u64, cu
   candidates.add(middle.candidates)
   expect ends.census.plus(middle.census).land == pixels.count(pixel => pixel.is_land(summer_air))
 
-  chosen = candidates.choose()
+  chosen = choose(candidates, none)
 
   // A search of any extremes either makes the same choice, or knows that it can't choose.
   guess = Extremes {
@@ -198,9 +198,9 @@ test "in sections, the choice is that of sorting the whole scene" (seed: u64, cu
   for extremes in [guess, candidates.guess_extremes()] {
     var limited = Finder.new(width, rows, summer_air, extremes)
     limited.search_in(pixels, 0, rows)
-    expect limited.candidates.can_choose() or extremes == guess
-    if limited.candidates.can_choose() {
-      expect limited.candidates.choose().summary() == chosen.summary()
+    expect can_choose(limited.candidates, none) or extremes == guess
+    if can_choose(limited.candidates, none) {
+      expect choose(limited.candidates, none).summary() == chosen.summary()
     }
   }
 

@@ -23,7 +23,7 @@ fn reference_line(title: Str, reference: Pool) -> Text {
 }
 
 pub fn reference_lines(chosen: References) -> Text {
-  wet_title = if chosen.is_wet_given { "Given wet" } else { "Wet" }
+  wet_title = if chosen.given is none { "Wet" } else { "Given wet" }
   reference_line(wet_title, chosen.wet) + reference_line("Dry", chosen.dry)
 }
 

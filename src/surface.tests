@@ -1,10 +1,10 @@
 import ./grid { Rows }
-import ./references { Finder }
+import ./references { Extremes, Finder }
 import ./samples { cloud, dry_soil, gap, lake, summer_air, thirsty_crop, watered_crop }
 
 // Counts some rows of a scene that's one pixel wide.
 fn census_in(pixels: [Pixel], rows: Rows) -> Census {
-  var finder = Finder.new(1, pixels.size, summer_air)
+  var finder = Finder.new(1, pixels.size, summer_air, Extremes.all())
   finder.search(rows, (row, edit into) => samples.fill_line(edit into, [pixels[row]]))
   finder.census
 }

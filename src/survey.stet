@@ -144,7 +144,7 @@ pub fn inspect(input: Scene, folder: Path, field_list: Path?, watered_area: Path
   }
 
   // However bad the guess was, the references are among the candidates that are returned.
-  claim if succeeds { result.candidates.can_choose(result.given is not none) }
+  claim if succeeds { references.can_choose(result.candidates, result.given) }
 
   given: Area? = if watered_area is some(path) {
     pool_watered(input, layout.read_watered(path, input.frame))
@@ -171,7 +171,7 @@ pub fn inspect(input: Scene, folder: Path, field_list: Path?, watered_area: Path
   }
 
   guessed = candidates_of(input, searchers)
-  candidates = if guessed.can_choose(given is not none) { guessed } else { search(input, sections) }
+  candidates = if references.can_choose(guessed, given) { guessed } else { search(input, sections) }
   input.check_unchanged()
   Inspection { census, candidates, given, layout: found else panic("one core did the first job") }
 }
