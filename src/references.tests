@@ -1,5 +1,10 @@
 import random
+import ./candidates { Extremes, count_in_bins, extremes_of }
+import ./finder { Finder }
+import ./grid { Rows }
+import ./pool { Place }
 import ./samples { cloud, dry_soil, gap, lake, summer_air, thirsty_crop, watered_crop }
+import ./surface { Pixel }
 import ./watered { Unfit, area_of }
 
 const columns = 24
@@ -10,8 +15,7 @@ fn halves(west: Pixel, east: Pixel) -> List<Pixel> {
   List.filled_by(columns * rows, at => if at % columns < columns / 2 { west } else { east })
 }
 
-fn Finder.search_in(edit self, pixels: [Pixel], start: Size, end: Size) {
-  width = @columns
+fn Finder.search_in(edit self, pixels: [Pixel], width: Size, start: Size, end: Size) {
   @search(Rows { start, end }, (row, edit into) => {
     samples.fill_line(edit into, pixels[row * width..][..width])
   })
@@ -19,7 +23,7 @@ fn Finder.search_in(edit self, pixels: [Pixel], start: Size, end: Size) {
 
 fn choose_from(pixels: [Pixel], width: Size = columns, given: Area? = none) -> References {
   var finder = Finder.new(width, pixels.size / width, summer_air, Extremes.all())
-  finder.search_in(pixels, 0, pixels.size / width)
+  finder.search_in(pixels, width, 0, pixels.size / width)
   choose(finder.candidates, given)
 }
 
@@ -179,9 +183,9 @@ test "in sections, the choice is that of sorting the whole scene" (seed: u64, cu
   // One finder takes the top and the bottom, and another the middle.
   splits = cuts.map(cut => Int(cut) % (rows + 1)).sorted()
   var ends = Finder.new(width, rows, summer_air, Extremes.all()), middle = copy ends
-  ends.search_in(pixels, 0, splits[0])
-  middle.search_in(pixels, splits[0], splits[1])
-  ends.search_in(pixels, splits[1], rows)
+  ends.search_in(pixels, width, 0, splits[0])
+  middle.search_in(pixels, width, splits[0], splits[1])
+  ends.search_in(pixels, width, splits[1], rows)
   var candidates = Candidates.empty(summer_air)
   candidates.add(ends.candidates)
   candidates.add(middle.candidates)
@@ -190,14 +194,10 @@ test "in sections, the choice is that of sorting the whole scene" (seed: u64, cu
   chosen = choose(candidates, none)
 
   // A search of any extremes either makes the same choice, or knows that it can't choose.
-  guess = Extremes {
-    wet_below: 300.0 + F32(rng.below(6)) / 16.0,
-    dry_from: 329.0 - F32(rng.below(6)) / 16.0,
-  }
-
+  guess = extremes_of(300.0 + F32(rng.below(6)) / 16.0, 329.0 - F32(rng.below(6)) / 16.0)
   for extremes in [guess, candidates.guess_extremes()] {
     var limited = Finder.new(width, rows, summer_air, extremes)
-    limited.search_in(pixels, 0, rows)
+    limited.search_in(pixels, width, 0, rows)
     expect can_choose(limited.candidates, none) or extremes == guess
     if can_choose(limited.candidates, none) {
       expect choose(limited.candidates, none).summary() == chosen.summary()
@@ -206,7 +206,7 @@ test "in sections, the choice is that of sorting the whole scene" (seed: u64, cu
 
   wet = plain_candidates(pixels, width, pixel => pixel.greenness > 0.5)
   dry = plain_candidates(pixels, width, pixel => pixel.greenness < 0.5).reversed()
-  expect candidates.bins.sum(bin => bin.count) == wet.size + dry.size
+  expect count_in_bins(candidates) == wet.size + dry.size
   for (reference, places) in [(chosen.wet, wet), (chosen.dry, dry)] {
     step = (16.0 * pixels[places[(places.size + 49) / 50]].temperature).floor()
     members = places.filter(at => (16.0 * pixels[at].temperature).floor() == step)

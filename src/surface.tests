@@ -1,5 +1,6 @@
+import ./candidates { Extremes }
+import ./finder { Finder }
 import ./grid { Rows }
-import ./references { Extremes, Finder }
 import ./samples { cloud, dry_soil, gap, lake, summer_air, thirsty_crop, watered_crop }
 
 // Counts some rows of a scene that's one pixel wide.

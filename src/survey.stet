@@ -1,15 +1,17 @@
 // The passes over a scene. Each shares out its rows among all the cores.
 import io
+import ./candidates { Candidates, Extremes }
 import ./crew
 import ./draft { Draft }
 import ./energy { Balance }
 import ./estimator { Estimator, map_room }
+import ./finder { Finder }
 import ./grid { Rows }
 import ./layout { Layout, bands }
 import ./line { Line }
 import ./parts { PartTallies }
 import ./picture { Painter }
-import ./references { Candidates, Extremes, Finder }
+import ./references
 import ./scene { Reader, Scene }
 import ./surface { Census }
 import ./tally { Measure, Tally }
