@@ -114,7 +114,8 @@ pub inline fn Candidates.put_in_bin(
 pub inline fn Candidates.count_mild(edit self, wet: Int, dry: Int) {
   proved require wet >= 0 and dry >= 0
   claim identical(@air_temperature, old @air_temperature)
-  claim if (old self).is_complete() and wet == 0 and dry == 0 { @is_complete() }
+  claim @wet_left_out() == (old self).wet_left_out() + wet
+  claim @dry_left_out() == (old self).dry_left_out() + dry
 
   @wet_count += wet
   @dry_count += dry

@@ -141,12 +141,18 @@ simd fn Finder.count_row(edit self, row: Size) {
 
   var west: u64 = 0, wet_count = 0, dry_count = 0
   for i, word in marks[first..end] {
+    invariant if @extremes.is_all() {
+      @candidates.is_complete() and wet_count == 0 and dry_count == 0
+    }
+
     inland = eroded(west, tall[i], tall[i + 1])
     west = tall[i]
     wet_count += (inland & word.mild & ~word.bare).count_ones()
     dry_count += (inland & word.mild & word.bare).count_ones()
     var found = inland & word.extreme
     while found != 0 {
+      invariant if @extremes.is_all() { @candidates.is_complete() }
+
       bit = masks.first_set_bit(found)
       is_dry = (word.bare >> bit) & 1 == 1
       of_kind = u16.wrap((found & if is_dry { word.bare } else { ~word.bare }) >> bit)
