@@ -3,6 +3,9 @@ import error
 import json
 import ./geojson { Feature }
 
+// A field with fewer pixels is nearly all edge, and shows its neighbors' heat as much as its own.
+pub const min_pixels = 4.0
+
 // Which of a field's land is crop. `expected` holds the least greenness of a healthy one.
 pub type Planting = as_seen | expected(F32) | not_irrigated
 

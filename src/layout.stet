@@ -7,7 +7,6 @@ import ./geojson { Feature }
 import ./grid { Frame, Rows }
 import ./scene { BadInput, bad_input }
 import ./skimming { Skimmer }
-import ./standings
 import ./watered { Plot }
 import ./zones { Zones }
 
@@ -85,7 +84,7 @@ pub fn Layout.read(folder: Path, field_list: Path?, frame: Frame) -> Layout {
   )
 
   // All that's asked of a field outside the scene is whether it's too small.
-  empty = Zones.new(frame, strip_height, distant_limit: standings.min_pixels)
+  empty = Zones.new(frame, strip_height, distant_limit: fields.min_pixels)
   (listed, field_zones) = if field_list is some(path) {
     read_features<Field>(path, path.display(), "field", empty)
   } else {

@@ -39,7 +39,7 @@ test "districts are ranked by the share that they lack, and then by the volume" 
     (strip("edge"), crops(10, 100)),
     (strip("wide edge"), crops(20, 100)),
   ])
-  expect ledger.accounts.map(account => "{account.name}: {account.status().label}")
+  expect ledger.accounts.map(account => "{account.name}: {account.status.label}")
     == ["small: short", "wide edge: short", "edge: short", "large: adequate", "fallow: no crop"]
   expect (ledger.used.parts, ledger.used.total) == ([12, 180, 90, 901, 0], 1183)
   expect (ledger.short.parts, ledger.short.total) == ([8, 20, 10, 99, 0], 137)
@@ -52,13 +52,12 @@ test "a district that's mostly hidden isn't ranked, but the water that was seen 
     (strip("outside"), Tally {}),
     (strip("half seen"), crops(50, 0, unseen: 50)),
   ])
-  expect ledger.accounts.map(account => "{account.name} {account.seen} {account.status().name}")
-    == [
-      "half seen 50.0 adequate",
-      "clouded 49.0 hidden",
-      "cut off 40.0 hidden",
-      "outside 0.0 hidden",
-    ]
+  expect ledger.accounts.map(account => "{account.name} {account.seen} {account.status.name}") == [
+    "half seen 50.0 adequate",
+    "clouded 49.0 hidden",
+    "cut off 40.0 hidden",
+    "outside 0.0 hidden",
+  ]
   expect ledger.used.total == 520
 }
 
@@ -73,7 +72,7 @@ test "a district is ranked from half of its land, to the nearest 0.1%, whatever 
   )
   tally = Tally { ..crops(land, 500), pixels: 1_000_000, land, unseen }
   account = ledger_of([(strip("lakeside", beyond: beyond), tally)]).accounts[0]
-  expect "{account.seen} {account.status().label}" == verdict
+  expect "{account.seen} {account.status.label}" == verdict
 }
 
 test "a canal's head and tail are each pooled by need, from their ranked districts" {

@@ -2,9 +2,10 @@
 import csv
 import unicode
 import ./grid { Frame }
-import ./ledger { Account, Ledger, Percent, Status }
+import ./ledger { Account, Ledger }
 import ./pool { Pool }
 import ./references { References }
+import ./statuses { Percent, Status }
 import ./surface { Census }
 import ./tally { Tally }
 
@@ -33,12 +34,12 @@ fn percent_cell(percent: Percent?) -> Text {
 
 // What isn't ranked shows no percentage, which would only be that of a corner of it.
 pub fn shortfall_cell(status: Status, tally: Tally) -> Text {
-  if status.is_ranked { percent_cell(ledger.shortfall_percent(tally)) } else { "" }
+  if status.is_ranked { percent_cell(statuses.shortfall_percent(tally)) } else { "" }
 }
 
 spec fn is_row_of(row: [Text], account: Account, used: [u8], short: [u8]) -> Bool {
   row.size == 10
-    and (row[1], row[2], row[9]) == (account.name, account.canal, account.status().label)
+    and (row[1], row[2], row[9]) == (account.name, account.canal, account.status.label)
     and row[6] == used
     and row[7] == short
 }
@@ -52,9 +53,8 @@ fn district_rows(book: Ledger, frame: Frame, whole: fn(Int) -> Text) -> List<Lis
 
   var rows = List<List<Text>>()
   for index, account in book.accounts {
-    status = account.status()
     rows.push([
-      if status.is_ranked { "{index + 1}" } else { "" },
+      if account.status.is_ranked { "{index + 1}" } else { "" },
       account.name,
       account.canal,
       account.reach.name,
@@ -62,8 +62,8 @@ fn district_rows(book: Ledger, frame: Frame, whole: fn(Int) -> Text) -> List<Lis
       (F64(account.tally.crop) * frame.cell_area() / 10_000.0).to_fixed(1),
       whole(book.used.parts[index]),
       whole(book.short.parts[index]),
-      shortfall_cell(status, account.tally),
-      status.label,
+      shortfall_cell(account.status, account.tally),
+      account.status.label,
     ])
   }
 

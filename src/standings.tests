@@ -39,7 +39,7 @@ test "a field's status is the first that fits" {
     (Tally { pixels: 4, land: 4, crop: 4 }, 0.0, :no_need, :not_irrigated),
   )
   for (planting, status) in [(Planting.as_seen, irrigated), (Planting.not_irrigated, idle)] {
-    expect status_of(Field { name: "", planting }, tally, beyond) == status
+    expect statuses.of_field(Field { name: "", planting }, tally, beyond) == status
   }
 }
 
