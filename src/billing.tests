@@ -1,6 +1,7 @@
 import random
-import ./districts { District }
-import ./fields { Field }
+import ./districts { District, PlacedDistrict }
+import ./fields { Field, PlacedField }
+import ./ledger { TalliedDistrict }
 import ./parts { Part }
 
 // Four pixels of crop, with these sums in micrometers.
@@ -21,11 +22,15 @@ fn billed(
     if part.district is some(district) { wholes[district] = wholes[district].plus(tally) }
   }
 
-  all = List.filled(rests.size, District { name: "", canal: "", reach: :head })
-  book =
-    Ledger.of(all, wholes, wholes.map(whole => whole.pixels), List.filled(rests.size, 0.0), frame)
-  listed = List.filled(field_count, Field { name: "", planting: :as_seen })
-  ranking = standings.rank(listed, tallies, List.filled(field_count, 0.0))
+  district = District { name: "", canal: "", reach: :head }
+  all = wholes.map(tally => TalliedDistrict {
+    placed: PlacedDistrict { district, held: tally.pixels, beyond: :all(0.0) },
+    tally,
+  })
+
+  book = Ledger.of(all, frame)
+  field = PlacedField { field: Field { name: "", planting: :as_seen }, beyond: :all(0.0) }
+  ranking = standings.rank(List.filled(field_count, field), tallies)
   (book, rows(book, ranking, tallies, frame))
 }
 

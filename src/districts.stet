@@ -2,11 +2,16 @@
 import error
 import json
 import ./geojson { Feature }
+import ./zones { Beyond }
 
 // Where a district is along its canal.
 pub type Reach = head | middle | tail
 
 pub data District { name: Text, canal: Text, reach: Reach }
+
+// A district, and how it lies on the scene. `held` is the scene's pixels in its boundary, even
+// those that an earlier district has.
+pub data PlacedDistrict { district: District, held: Int, beyond: Beyond }
 
 pub District is Feature {
   fn from_properties(properties: json.Node) -> District {

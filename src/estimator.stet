@@ -9,7 +9,7 @@ import masks
 import cpu/simd
 import cpu/simd512
 import ./energy { Balance, Micrometers, at_least, at_most }
-import ./fields { Field }
+import ./fields { PlacedField }
 import ./fit { Fit }
 import ./grid { bytes_per_pixel }
 import ./guess { Guess }
@@ -338,7 +338,7 @@ pub fn Estimator.find_needs(
   pixels: Line,
   district_runs: [Run],
   field_runs: [Run],
-  all: [Field],
+  all: [PlacedField],
 ) {
   // No estimate of use depends on the list.
   claim identical((@row.used, @span, @balance), old (@row.used, @span, @balance))
@@ -368,7 +368,7 @@ pub fn Estimator.find_needs(
   find_seen_needs(@balance, pixels, @span_within(start, end) else return, edit @row)
   for run in field_runs {
     wanted = @span_within(run.start, run.end) else continue
-    match all[run.zone].planting {
+    match all[run.zone].field.planting {
       :as_seen => {}
       :expected(greenness) => find_expected_needs(@balance, pixels, wanted, greenness, edit @row)
       :not_irrigated => @row.needed[wanted.start..wanted.end].fill(not_crop)

@@ -1,5 +1,5 @@
 import random
-import ./fields { Planting }
+import ./fields { Field, Planting }
 import ./samples { cloud, dry_soil, gap, lake, summer, watered_crop }
 
 // The plain version settles the air over every pixel.
@@ -111,7 +111,7 @@ test "a field's planting sets the needs of its own pixels, and of no others" (se
     pixels[..rng.below(width) / 2].fill(gap)
     pixels[width - rng.below(width) / 2..].fill(gap)
 
-    var all = List<Field>(), runs = List<Run>(), start = rng.below(20)
+    var all = List<PlacedField>(), runs = List<Run>(), start = rng.below(20)
     var plantings = List.filled(width, Planting.as_seen)
     while start < width {
       end = min(start + 1 + rng.below(40), width)
@@ -119,7 +119,7 @@ test "a field's planting sets the needs of its own pixels, and of no others" (se
       planting = [expected, :as_seen, :not_irrigated][rng.below(3)]
       plantings[start..end].fill(planting)
       runs.push(Run { start, end, zone: all.size })
-      all.push(Field { name: "", planting })
+      all.push(PlacedField { field: Field { name: "", planting }, beyond: :all(0.0) })
       start = end + rng.below(2) * rng.below(20)
     }
 

@@ -2,7 +2,7 @@
 import csv
 import unicode
 import ./billing { Row }
-import ./fields { Field }
+import ./fields { PlacedField }
 import ./grid { Frame }
 import ./layout { Layout }
 import ./ledger { Ledger }
@@ -31,10 +31,10 @@ data FieldCells {
   status: Text = "",
 }
 
-fn field_cells(all: [Field], ranking: [Standing], place: Size) -> FieldCells {
+fn field_cells(all: [PlacedField], ranking: [Standing], place: Size) -> FieldCells {
   standing = ranking[place]
   FieldCells {
-    name: all[standing.field].name,
+    name: all[standing.field].field.name,
     rank: if standing.status.is_ranked { "{place + 1}" } else { "" },
     seen: "{standing.seen}",
     depth: depth_cell(standing.tally),
@@ -61,7 +61,7 @@ pub fn summary(rows: [Row], areas: Layout, ranking: [Standing]) -> Text {
     lines.push([
       field.rank,
       field.name,
-      if standing.district is some(district) { areas.districts[district].name } else { "" },
+      if standing.district is some(at) { areas.districts[at].district.name } else { "" },
       field.seen,
       field.depth,
       own.sum(row => row.used).with_commas(),
@@ -95,7 +95,7 @@ spec fn are_cells_of(cells: [Text], row: Row, book: Ledger) -> Bool {
 fn csv_cells(
   row: Row,
   book: Ledger,
-  all: [Field],
+  all: [PlacedField],
   ranking: [Standing],
   frame: Frame,
 ) -> List<Text> {
@@ -117,7 +117,13 @@ fn csv_cells(
   ]
 }
 
-pub fn use_csv(rows: [Row], book: Ledger, all: [Field], ranking: [Standing], frame: Frame) -> Text {
+pub fn use_csv(
+  rows: [Row],
+  book: Ledger,
+  all: [PlacedField],
+  ranking: [Standing],
+  frame: Frame,
+) -> Text {
   claim csv.Writer.write_row.calls.size == rows.size
   claim before csv.Writer.write_row(_, cells) {
     i = csv.Writer.write_row.calls.size

@@ -2,6 +2,7 @@
 import error
 import json
 import ./geojson { Feature }
+import ./zones { Beyond }
 
 // A field with fewer pixels is nearly all edge, and shows its neighbors' heat as much as its own.
 pub const min_pixels = 4.0
@@ -10,6 +11,10 @@ pub const min_pixels = 4.0
 pub type Planting = as_seen | expected(F32) | not_irrigated
 
 pub data Field { name: Text, planting: Planting }
+
+// A field, and its pixels beyond the scene. At least `min_pixels` of them were counted, if it has
+// that many.
+pub data PlacedField { field: Field, beyond: Beyond }
 
 fn parse_name(node: json.Node) -> Text {
   if node.value() is :number(written) {

@@ -1,5 +1,5 @@
 // Ranks districts by their shortfall, and compares each canal's head with its tail.
-import ./districts { District, Reach }
+import ./districts { PlacedDistrict, Reach }
 import ./grid { Frame }
 import ./statuses { Percent, Status, rank_key, seen_share, shortfall_percent }
 import ./tally { Tally }
@@ -7,6 +7,9 @@ import ./volumes { Liters, Rounded }
 
 // A canal is uneven if its head's and tail's shortfalls are this many points apart.
 const uneven_from: Percent = 10.0
+
+// All that's known of a district once the map has been made.
+pub data TalliedDistrict { placed: PlacedDistrict, tally: Tally }
 
 // `seen` is the land that was seen, as a share of the district's pixels that aren't open water.
 // `position` is the district's in its file.
@@ -51,59 +54,45 @@ fn liters(micrometers: Int, frame: Frame) -> Liters {
     else panic("a grid that fits on the Earth holds fewer liters than an Int")
 }
 
-// In the file's order.
-fn accounts_of(
-  all: [District],
-  tallies: [Tally],
-  held: [Int],
-  beyond: [F64],
-  frame: Frame,
-) -> List<Account> {
-  require tallies.size == all.size, held.size == all.size, beyond.size == all.size
-  claim result.size == all.size
-  claim every i, account in result {
-    (account.name, account.canal, account.reach) == (all[i].name, all[i].canal, all[i].reach)
-      and account.position == i
-      and account.tally == tallies[i]
-      and account.seen == seen_share(tallies[i], beyond[i])
-      and account.status == statuses.of_district(tallies[i], held[i], account.seen)
-      and account.used == liters(tallies[i].used, frame)
-      and account.short == liters(tallies[i].short, frame)
-  }
+fn account_of(tallied: TalliedDistrict, position: Size, frame: Frame) -> Account {
+  spec known = tallied.placed
+  claim (result.name, result.canal, result.reach)
+      == (known.district.name, known.district.canal, known.district.reach)
+    and result.position == position
+    and result.tally == tallied.tally
+    and result.seen == seen_share(tallied.tally, known.beyond.counted())
+    and result.status == statuses.of_district(tallied.tally, known.held, result.seen)
+    and result.used == liters(tallied.tally.used, frame)
+    and result.short == liters(tallied.tally.short, frame)
 
-  var accounts = List<Account>()
-  for index, district in all {
-    tally = tallies[index]
-    seen = seen_share(tally, beyond[index])
-    accounts.push(Account {
-      position: index,
-      name: district.name,
-      canal: district.canal,
-      reach: district.reach,
-      tally,
-      seen,
-      status: statuses.of_district(tally, held[index], seen),
-      used: liters(tally.used, frame),
-      short: liters(tally.short, frame),
-    })
+  (placed, tally) = (tallied.placed, tallied.tally)
+  seen = seen_share(tally, placed.beyond.counted())
+  Account {
+    position,
+    name: placed.district.name,
+    canal: placed.district.canal,
+    reach: placed.district.reach,
+    tally,
+    seen,
+    status: statuses.of_district(tally, placed.held, seen),
+    used: liters(tally.used, frame),
+    short: liters(tally.short, frame),
   }
-
-  accounts
 }
 
-pub fn Ledger.of(
-  all: [District],
-  tallies: [Tally],
-  held: [Int],
-  beyond: [F64],
-  frame: Frame,
-) -> Ledger {
-  require tallies.size == all.size, held.size == all.size, beyond.size == all.size
+// In the file's order.
+fn accounts_of(all: [TalliedDistrict], frame: Frame) -> List<Account> {
+  claim result.size == all.size
+  claim every i, account in result { account == account_of(all[i], i, frame) }
 
+  List.filled_by(all.size, position => account_of(all[position], position, frame))
+}
+
+pub fn Ledger.of(all: [TalliedDistrict], frame: Frame) -> Ledger {
   // Ranking only reorders the districts, each with its own tally.
-  claim is_permutation(result.accounts, accounts_of(all, tallies, held, beyond, frame))
+  claim is_permutation(result.accounts, accounts_of(all, frame))
 
-  var accounts = accounts_of(all, tallies, held, beyond, frame)
+  var accounts = accounts_of(all, frame)
   accounts.sort_by(account => rank_key(account.status, account.tally))
   used = volumes.round_together(accounts.map(account => account.used))
   short = volumes.round_together(accounts.map(account => account.short))

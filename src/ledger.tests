@@ -1,11 +1,19 @@
+import ./districts { District }
+
 // Each pixel is a hectare.
 const frame = Frame { columns: 100, rows: 100, west: 0.0, south: 0.0, cell_size: 100.0 }
 
-// A district, and how many of its pixels are beyond the scene.
-data Strip { district: District, beyond: F64 }
-
-fn strip(name: Str, canal: Str = "Main", reach: Reach = :head, beyond: F64 = 0.0) -> Strip {
-  Strip { district: District { name, canal, reach }, beyond }
+// No earlier district has taken any of its pixels.
+fn tallied(
+  name: Str,
+  tally: Tally,
+  canal: Str = "Main",
+  reach: Reach = :head,
+  beyond: F64 = 0.0,
+) -> TalliedDistrict {
+  district = District { name, canal, reach }
+  placed = PlacedDistrict { district, held: tally.pixels, beyond: :all(beyond) }
+  TalliedDistrict { placed, tally }
 }
 
 // Of 100 pixels, `crop` need 1 mm and lack `lack` micrometers of it.
@@ -21,23 +29,15 @@ fn crops(crop: Int, lack: Int, unseen: Int = 0) -> Tally {
   }
 }
 
-fn ledger_of(rows: [(Strip, Tally)]) -> Ledger {
-  Ledger.of(
-    rows.map(row => row.0.district),
-    rows.map(row => row.1),
-    rows.map(row => row.1.pixels),
-    rows.map(row => row.0.beyond),
-    frame,
-  )
-}
+fn ledger_of(all: [TalliedDistrict]) -> Ledger { Ledger.of(all, frame) }
 
 test "districts are ranked by the share that they lack, and then by the volume" {
   ledger = ledger_of([
-    (strip("large"), crops(100, 99)),
-    (strip("fallow"), crops(0, 0)),
-    (strip("small"), crops(2, 400)),
-    (strip("edge"), crops(10, 100)),
-    (strip("wide edge"), crops(20, 100)),
+    tallied("large", crops(100, 99)),
+    tallied("fallow", crops(0, 0)),
+    tallied("small", crops(2, 400)),
+    tallied("edge", crops(10, 100)),
+    tallied("wide edge", crops(20, 100)),
   ])
   expect ledger.accounts.map(account => "{account.name}: {account.status.label}")
     == ["small: short", "wide edge: short", "edge: short", "large: adequate", "fallow: no crop"]
@@ -47,10 +47,10 @@ test "districts are ranked by the share that they lack, and then by the volume" 
 
 test "a district that's mostly hidden isn't ranked, but the water that was seen counts" {
   ledger = ledger_of([
-    (strip("clouded"), crops(10, 900, unseen: 51)),
-    (strip("cut off", beyond: 60.0), Tally { ..crops(10, 900), pixels: 40, land: 40 }),
-    (strip("outside"), Tally {}),
-    (strip("half seen"), crops(50, 0, unseen: 50)),
+    tallied("clouded", crops(10, 900, unseen: 51)),
+    tallied("cut off", Tally { ..crops(10, 900), pixels: 40, land: 40 }, beyond: 60.0),
+    tallied("outside", Tally {}),
+    tallied("half seen", crops(50, 0, unseen: 50)),
   ])
   expect ledger.accounts.map(account => "{account.name} {account.seen} {account.status.name}") == [
     "half seen 50.0 adequate",
@@ -71,22 +71,22 @@ test "a district is ranked from half of its land, to the nearest 0.1%, whatever 
     (0, 0, 1.0, "0.0 too little seen"),
   )
   tally = Tally { ..crops(land, 500), pixels: 1_000_000, land, unseen }
-  account = ledger_of([(strip("lakeside", beyond: beyond), tally)]).accounts[0]
+  account = ledger_of([tallied("lakeside", tally, beyond: beyond)]).accounts[0]
   expect "{account.seen} {account.status.label}" == verdict
 }
 
 test "a canal's head and tail are each pooled by need, from their ranked districts" {
   ledger = ledger_of([
-    (strip("a", "Even", :head), crops(10, 300)),
-    (strip("b", "Even", :tail), crops(10, 399)),
-    (strip("c", "Headless", :tail), crops(10, 500)),
-    (strip("d", "Main", :head), crops(90, 0)),
-    (strip("e", "Main", :head), crops(10, 500)),
-    (strip("f", "Main", :middle), crops(100, 900)),
-    (strip("g", "Main", :tail), crops(10, 150)),
-    (strip("h", "Main", :tail), crops(10, 900, unseen: 90)),
-    (strip("i", "Odd", :head), crops(10, 100)),
-    (strip("j", "Odd", :tail), crops(10, 0)),
+    tallied("a", crops(10, 300), "Even", :head),
+    tallied("b", crops(10, 399), "Even", :tail),
+    tallied("c", crops(10, 500), "Headless", :tail),
+    tallied("d", crops(90, 0), "Main", :head),
+    tallied("e", crops(10, 500), "Main", :head),
+    tallied("f", crops(100, 900), "Main", :middle),
+    tallied("g", crops(10, 150), "Main", :tail),
+    tallied("h", crops(10, 900, unseen: 90), "Main", :tail),
+    tallied("i", crops(10, 100), "Odd", :head),
+    tallied("j", crops(10, 0), "Odd", :tail),
   ])
   expect ledger.canals() == [
     Canal { name: "Main", head: 5.0, tail: 15.0 },

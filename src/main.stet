@@ -58,7 +58,7 @@ fn report_fields(
   }
 
   if areas.fields.is_empty() { return "" }
-  ranking = standings.rank(areas.fields, tallies, areas.field_zones.beyond)
+  ranking = standings.rank(areas.fields, tallies)
   rows = billing.rows(book, ranking, tallies, frame)
   io.save(field_csv_path(out), field_report.use_csv(rows, book, areas.fields, ranking, frame))
   "\n{field_report.summary(rows, areas, ranking)}"
@@ -71,14 +71,14 @@ fn publish(input: Scene, areas: Layout, balance: Balance, out: Path, preface: St
   }
 
   // The ledger is of the tallies that came with the map, and the tables are of that ledger.
-  claim before Ledger.of(all, summed, held, beyond, frame) {
-    identical((all, beyond, frame), (areas.districts, areas.zones.beyond, input.frame))
-      and held == areas.held
-      and any survey.estimate(_, _, _, _, _) returned estimated { summed == estimated.districts }
+  claim before Ledger.of(tallied, frame) {
+    identical(frame, input.frame) and any survey.estimate(_, _, _, _, _) returned estimated {
+      identical(tallied, estimated.districts)
+    }
   }
 
   claim if succeeds {
-    any Ledger.of(_, _, _, _, _) returned made {
+    any Ledger.of(_, _) returned made {
       (any io.save(path, bytes) returned _ {
         path == csv_path(out) and bytes == report.district_csv(made, input.frame)
       })
@@ -114,7 +114,7 @@ fn publish(input: Scene, areas: Layout, balance: Balance, out: Path, preface: St
   io.save("{out}/water_use.hdr", input.frame.header_text())
   io.save_with("{out}/water_use.png", add => picture.write(sketch, input.frame, add))
 
-  book = Ledger.of(areas.districts, tallies.districts, areas.held, areas.zones.beyond, input.frame)
+  book = Ledger.of(tallies.districts, input.frame)
   io.save(csv_path(out), report.district_csv(book, input.frame))
   about_fields = report_fields(areas, tallies.parts, book, input.frame, out)
   io.with_stdout(add => {

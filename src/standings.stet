@@ -1,5 +1,5 @@
 // Judges each field whole, and ranks the fields as the ledger does districts.
-import ./fields { Field }
+import ./fields { PlacedField }
 import ./parts { PartTallies }
 import ./statuses { Percent, Status }
 import ./tally { Tally }
@@ -32,24 +32,21 @@ fn main_districts(tallies: PartTallies, field_count: Size) -> List<Size?> {
 }
 
 // Those that aren't ranked come last, in the list's order.
-pub fn rank(all: [Field], tallies: PartTallies, beyond: [F64]) -> List<Standing> {
-  require beyond.size == all.size
+pub fn rank(all: [PlacedField], tallies: PartTallies) -> List<Standing> {
   claim result.size == all.size
   claim every standing in result {
     standing.field < all.size
-      and standing.seen == statuses.seen_share(standing.tally, beyond[standing.field])
-      and standing.status
-        == statuses.of_field(all[standing.field], standing.tally, beyond[standing.field])
+      and standing.seen == statuses.seen_share(standing.tally, all[standing.field].beyond.counted())
+      and standing.status == statuses.of_field(all[standing.field], standing.tally, standing.seen)
   }
 
   wholes = whole_tallies(tallies, all.size)
   districts = main_districts(tallies, all.size)
-  var standings = List.filled_by(all.size, field => Standing {
-    field,
-    district: districts[field],
-    tally: wholes[field],
-    seen: statuses.seen_share(wholes[field], beyond[field]),
-    status: statuses.of_field(all[field], wholes[field], beyond[field]),
+  var standings = List.filled_by(all.size, field => {
+    (placed, tally) = (all[field], wholes[field])
+    seen = statuses.seen_share(tally, placed.beyond.counted())
+    status = statuses.of_field(placed, tally, seen)
+    Standing { field, district: districts[field], tally, seen, status }
   })
 
   standings.sort_by(standing => statuses.rank_key(standing.status, standing.tally))

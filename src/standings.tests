@@ -1,4 +1,4 @@
-import ./fields { Planting }
+import ./fields { Field, Planting }
 import ./parts { Part }
 
 // Each pixel is a crop that needs 1 mm, and lacks `lack` micrometers of it.
@@ -13,12 +13,15 @@ fn crops(count: Int, lack: Int) -> Tally {
   }
 }
 
+fn placed(planting: Planting, beyond: F64) -> PlacedField {
+  PlacedField { field: Field { name: "", planting }, beyond: :all(beyond) }
+}
+
 // Each part is its field, its district and its tally.
 fn ranked(field_count: Size, all: [(Size, Size?, Tally)]) -> List<Standing> {
   rank(
-    List.filled(field_count, Field { name: "", planting: :as_seen }),
+    List.filled(field_count, placed(:as_seen, 0.0)),
     Map.of(all, ((field, district, tally)) => (Part { field, district }, tally)),
-    List.filled(field_count, 0.0),
   )
 }
 
@@ -39,7 +42,8 @@ test "a field's status is the first that fits" {
     (Tally { pixels: 4, land: 4, crop: 4 }, 0.0, :no_need, :not_irrigated),
   )
   for (planting, status) in [(Planting.as_seen, irrigated), (Planting.not_irrigated, idle)] {
-    expect statuses.of_field(Field { name: "", planting }, tally, beyond) == status
+    expect statuses.of_field(placed(planting, beyond), tally, statuses.seen_share(tally, beyond))
+      == status
   }
 }
 

@@ -1,7 +1,7 @@
 // What's said of a district or a field, and the order in which they're ranked.
 //
 // Verdicts go by percentages as they're printed, so that the two never seem to disagree.
-import ./fields { Field }
+import ./fields { PlacedField }
 import ./tally { Tally }
 
 pub type Percent = Decimal(1)
@@ -61,13 +61,10 @@ pub fn of_district(tally: Tally, held: Int, seen: Percent) -> Status {
   of_crops(tally)
 }
 
-// `beyond` is the field's pixels that the scene doesn't reach, which aren't in its tally.
-pub fn of_field(field: Field, tally: Tally, beyond: F64) -> Status {
-  claim (result is :too_small) == (F64(tally.pixels) + beyond < 4.0)
+pub fn of_field(placed: PlacedField, tally: Tally, seen: Percent) -> Status {
+  claim (result is :too_small) == (F64(tally.pixels) + placed.beyond.counted() < 4.0)
   claim result is not :overlapped
-  claim if result.is_ranked {
-    field.planting is not :not_irrigated and seen_share(tally, beyond) >= 50.0
-  }
+  claim if result.is_ranked { placed.field.planting is not :not_irrigated and seen >= 50.0 }
 
   claim if result is :short {
     tally.needed > 0 and F64(tally.short) >= 0.0994 * F64(tally.needed)
@@ -76,9 +73,9 @@ pub fn of_field(field: Field, tally: Tally, beyond: F64) -> Status {
   claim if result is :adequate { 20 * tally.crop >= tally.land }
   claim if result is :little_crop { 20 * tally.crop < tally.land }
 
-  if F64(tally.pixels) + beyond < fields.min_pixels { return :too_small }
-  if seen_share(tally, beyond) < min_seen { return :hidden }
-  if field.planting is :not_irrigated { return :not_irrigated }
+  if F64(tally.pixels) + placed.beyond.counted() < fields.min_pixels { return :too_small }
+  if seen < min_seen { return :hidden }
+  if placed.field.planting is :not_irrigated { return :not_irrigated }
   of_crops(tally)
 }
 

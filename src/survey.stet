@@ -2,12 +2,14 @@
 import io
 import ./candidates { Candidates, Extremes }
 import ./crew
+import ./districts { PlacedDistrict }
 import ./draft { Draft }
 import ./energy { Balance }
 import ./estimator { Estimator, map_room }
 import ./finder { Finder }
 import ./grid { Rows }
 import ./layout { Layout, bands }
+import ./ledger { TalliedDistrict }
 import ./line { Line }
 import ./parts { PartTallies }
 import ./picture { Painter }
@@ -221,7 +223,7 @@ fn Worker.estimate(
 ) {
   claim @tallies.size == old @tallies.size
 
-  zones = areas.zones
+  zones = areas.district_zones
   row_bytes = input.frame.columns * grid.bytes_per_pixel
   var painter = Painter.new(input.frame, rows)
   @backlog.at = rows.start * row_bytes
@@ -244,20 +246,20 @@ fn Worker.estimate(
   painter.save(sketch)
 }
 
-fn combined(workers: [Worker], district_count: Size) -> List<Tally> {
-  proved require every worker in workers { worker.tallies.size == district_count }
-  claim result.size == district_count
-  claim every district, tally in result {
-    every measure: Measure {
-      tally.of(measure) == workers.sum(worker => worker.tallies[district].of(measure))
+fn combined(workers: [Worker], all: [PlacedDistrict]) -> List<TalliedDistrict> {
+  proved require every worker in workers { worker.tallies.size == all.size }
+  claim result.size == all.size
+  claim every district, tallied in result {
+    identical(tallied.placed, all[district]) and every measure: Measure {
+      tallied.tally.of(measure) == workers.sum(worker => worker.tallies[district].of(measure))
     }
   }
 
-  List.filled_by(district_count, district => {
+  List.filled_by(all.size, district => {
     var sum = Tally {}
     for worker in workers { sum = sum.plus(worker.tallies[district]) }
 
-    sum
+    TalliedDistrict { placed: all[district], tally: sum }
   })
 }
 
@@ -272,7 +274,7 @@ fn combined_parts(workers: [Worker]) -> PartTallies {
 
 // A tally for each district, and for each part of a field. The order of the parts depends on how
 // the cores shared the work.
-pub data Tallies { districts: List<Tally>, parts: PartTallies }
+pub data Tallies { districts: List<TalliedDistrict>, parts: PartTallies }
 
 // The second pass writes the map's .flt file and the picture's sketch.
 pub fn estimate(
@@ -283,15 +285,17 @@ pub fn estimate(
   sketch: io.File,
 ) -> Tallies {
   claim before Estimator.new(used_balance, _) { identical(used_balance, balance) }
+  claim if succeeds {
+    identical(result.districts.map(tallied => tallied.placed), areas.districts)
+  }
 
-  district_count = areas.districts.size
   jobs = bands(input.frame)
   workers = crew.share(
     jobs.size,
-    () => Worker.new(input, balance, district_count),
+    () => Worker.new(input, balance, areas.districts.size),
     (edit worker, job) => worker.estimate(input, areas, jobs[job], map, sketch),
   )
 
   input.check_unchanged()
-  Tallies { districts: combined(workers, district_count), parts: combined_parts(workers) }
+  Tallies { districts: combined(workers, areas.districts), parts: combined_parts(workers) }
 }

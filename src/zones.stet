@@ -23,15 +23,17 @@ spec fn has_column(runs: [Run], column: Int) -> Bool {
   any run in runs { run.start <= column < run.end }
 }
 
-// `beyond` has the number of each zone's pixels that the scene doesn't reach. For one that has none
-// in the scene, that count stops at `distant_limit`.
-pub type Zones {
-  lattice: Lattice,
-  strip_height: Height,
-  strips: List<Strip>,
-  distant_limit: F64,
-  pub readonly beyond: List<F64> = [],
+// How many of a zone's pixels the scene doesn't reach. A zone that's wholly outside it may have
+// millions, so that count may have been cut short.
+pub type Beyond = all(F64) | at_least(F64)
+
+pub fn Beyond.counted(self) -> F64 {
+  match self {
+    :all(count) | :at_least(count) => count
+  }
 }
+
+pub type Zones { lattice: Lattice, strip_height: Height, strips: List<Strip>, count: Size = 0 }
   claim every at, strip in @strips {
     every stretch in strip.stretches { stretch.row / @strip_height == at }
   }
@@ -57,14 +59,14 @@ pub spec fn owner(runs: [Run], column: Int) -> Int? {
   runs.first_where(run => run.start <= column < run.end)?.zone
 }
 
-fn Zones.on(lattice: Lattice, strip_height: Size, distant_limit: F64 = 0.0) -> Zones {
+fn Zones.on(lattice: Lattice, strip_height: Size) -> Zones {
   strips = List.filled(lattice.rows.ceil_div(strip_height), Strip.empty())
-  Zones { lattice, strip_height, strips, distant_limit }
+  Zones { lattice, strip_height, strips }
 }
 
 // It's quickest to ask for the runs of `strip_height` rows at a time.
-pub fn Zones.new(frame: Frame, strip_height: Size, distant_limit: F64 = 0.0) -> Zones {
-  Zones.on(Lattice.of(frame), strip_height, distant_limit)
+pub fn Zones.new(frame: Frame, strip_height: Size) -> Zones {
+  Zones.on(Lattice.of(frame), strip_height)
 }
 
 // Returns whether it holds any pixel.
@@ -95,7 +97,7 @@ fn Zones.add_polygon(edit self, polygon: Polygon) -> Bool {
     for i in 0..line.size by 2 {
       (start, end) = (min(line[i], line[i + 1]), max(line[i], line[i + 1]))
       if start < end {
-        @strips[row / @strip_height].push(Stretch { zone: @beyond.size, row, start, end })
+        @strips[row / @strip_height].push(Stretch { zone: @count, row, start, end })
         holds_pixel = true
       }
     }
@@ -128,7 +130,7 @@ fn pixels_beyond(scene: Lattice, wider: Lattice, polygons: [Polygon]) -> F64 {
 
 // Counts the pixels of a zone that has none in the scene, up to a limit. It may have millions, so
 // this starts with its first rows, and takes twice as many each time.
-fn distant_pixels(scene: Lattice, wider: Lattice, polygons: [Polygon], limit: F64) -> F64 {
+fn distant_pixels(scene: Lattice, wider: Lattice, polygons: [Polygon], limit: F64) -> Beyond {
   var count = 0.0, start = 0
   while count < limit and start < wider.rows {
     end = min(2 * start + 2, wider.rows)
@@ -136,28 +138,30 @@ fn distant_pixels(scene: Lattice, wider: Lattice, polygons: [Polygon], limit: F6
     start = end
   }
 
-  min(count, limit)
+  if count < limit { :all(count) } else { :at_least(limit) }
 }
 
-// Adds the file's next zone.
-pub fn Zones.add(edit self, polygons: [Polygon]) {
+// Adds the file's next zone. If it has no pixel in the scene, those beyond are counted only up to
+// `distant_limit`.
+pub fn Zones.add(edit self, polygons: [Polygon], distant_limit: F64) -> Beyond {
   var is_in_scene = false
   for polygon in polygons {
     if @add_polygon(polygon) { is_in_scene = true }
   }
 
-  @beyond.push(match @lattice.extended_over(polygons) {
-    none => 0.0
-    some(wider) if is_in_scene => pixels_beyond(@lattice, wider, polygons)
-    some(wider) => distant_pixels(@lattice, wider, polygons, @distant_limit)
-  })
+  @count += 1
+  match @lattice.extended_over(polygons) {
+    none => :all(0.0)
+    some(wider) if is_in_scene => :all(pixels_beyond(@lattice, wider, polygons))
+    some(wider) => distant_pixels(@lattice, wider, polygons, distant_limit)
+  }
 }
 
 pub fn Zones.is_empty(self) -> Bool { @strips.all(strip => strip.is_empty()) }
 
 // How many of the scene's pixels each zone's boundary holds, even if an earlier zone has them.
 pub fn Zones.held(self) -> List<Int> {
-  var counts = List.filled(@beyond.size, 0)
+  var counts = List.filled(@count, 0)
   for strip in @strips {
     var stretches = strip.unpacked().list()
     stretches.sort_by(stretch => (stretch.zone, stretch.row, stretch.start))

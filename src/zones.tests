@@ -16,8 +16,13 @@ fn box(west: Int, south: Int, east: Int, north: Int) -> List<(Int, Int)> {
 
 fn zones_of(all: [Polygon], area: Frame) -> Zones {
   var zones = Zones.new(area, 4)
-  for polygon in all { zones.add([polygon]) }
+  for polygon in all { _ = zones.add([polygon], distant_limit: 0.0) }
   zones
+}
+
+fn beyond_of(polygons: [Polygon], distant_limit: F64) -> Beyond {
+  var zones = Zones.new(frame, 4)
+  zones.add(polygons, distant_limit)
 }
 
 fn Zones.all_runs(self) -> List<List<Run>> { @runs(Rows { start: 0, end: @lattice.rows }) }
@@ -71,32 +76,33 @@ test "each pixel is in one run of the first district that holds it, and in no ot
 }
 
 test "the pixels beyond the scene are counted, or for a vast district sampled" {
-  expect zones_of([district([box(-20, -10, 100, 60)])], frame).beyond == [12.0 * 7.0 - 48.0]
+  expect beyond_of([district([box(-20, -10, 100, 60)])], 0.0) == :all(12.0 * 7.0 - 48.0)
   vast = district([box(-500_000, -300_000, 500_000, 60)])
-  expect (zones_of([vast], frame).beyond[0] / (100_000.0 * 30_006.0)).is_near(1.0, 0.001)
+  expect beyond_of([vast], 0.0) is :all(count)
+    and (count / (100_000.0 * 30_006.0)).is_near(1.0, 0.001)
 }
 
 test "a zone's pixels beyond the scene can be counted even if it has none inside" (shape: Ring) {
   (east, north) = each((0, 0), (80, 0), (-200, 0), (0, 200), (5000, -5000))
   ring: List<(Int, Int)> = shape.map(((x, y)) => (5 * x + east, 5 * y + north))
   limit = each(4.0, F64.infinity())
-  var zones = Zones.new(frame, 4, distant_limit: limit), count = 0
-  zones.add([district([ring])])
+  var zones = Zones.new(frame, 4), count = 0
+  beyond = zones.add([district([ring])], limit)
   for x in east - 15..east + 100 by 10 {
     for y in north - 15..north + 100 by 10 {
       count += Int(samples.holds(ring, x, y) and not (0 < x < 80 and 0 < y < 60))
     }
   }
 
-  expect zones.beyond == [if zones.is_empty() { min(F64(count), limit) } else { F64(count) }]
+  expect beyond
+    == if zones.is_empty() and F64(count) >= limit { :at_least(limit) } else { :all(F64(count)) }
 }
 
 test "a distant zone's few pixels are all found, however many rows are between them" (gap: u16) {
   (parts, south) = (each(1..=5), -10 * Int(gap % 4000))
   dots = List.filled_by(parts, at => district([box(200, south * at - 10, 210, south * at)]))
-  var zones = Zones.new(frame, 4, distant_limit: 4.0)
-  zones.add(dots)
-  expect zones.beyond == [if south == 0 { 1.0 } else { F64(min(parts, 4)) }]
+  count = if south == 0 { 1 } else { parts }
+  expect beyond_of(dots, 4.0) == if count < 4 { :all(F64(count)) } else { :at_least(4.0) }
 }
 
 test "coordinates and cells may be as large as their files allow" {
