@@ -5,7 +5,7 @@ import ./ledger { TalliedDistrict }
 import ./parts { Part }
 
 // Four pixels of crop, with these sums in micrometers.
-fn crops(used: Int, short: Int) -> Tally {
+fn with_water(used: Int, short: Int) -> Tally {
   Tally { pixels: 4, land: 4, crop: 4, used, needed: used + short, short }
 }
 
@@ -41,32 +41,34 @@ fn one_district(all: [Tally]) -> PartTallies {
 // With cells of 10 m, a cubic meter is 10,000 micrometers.
 test "rows follow the districts' ranks and then the fields', and those in no district come last" {
   tallies = Map.of_pairs([
-    (Part { field: 1, district: none }, crops(25_000, 4999)),
-    (Part { field: 1, district: 1 }, crops(10_000, 0)),
-    (Part { field: 2, district: 1 }, crops(20_000, 20_000)),
-    (Part { field: 2, district: 0 }, crops(30_000, 0)),
+    (Part { field: 1, district: none }, with_water(25_000, 4999)),
+    (Part { field: 1, district: 1 }, with_water(10_000, 0)),
+    (Part { field: 2, district: 1 }, with_water(20_000, 20_000)),
+    (Part { field: 2, district: 0 }, with_water(30_000, 0)),
   ])
-  (_, all) = billed(10.0, [crops(40_000, 0), Tally {}, Tally {}], 3, tallies)
+  (_, all) = billed(10.0, [with_water(40_000, 0), Tally {}, Tally {}], 3, tallies)
   expect all == [
-    Row { district: 0, field: 0, tally: crops(20_000, 20_000), used: 2, short: 2 },
-    Row { district: 0, field: 1, tally: crops(10_000, 0), used: 1, short: 0 },
+    Row { district: 0, field: 0, tally: with_water(20_000, 20_000), used: 2, short: 2 },
+    Row { district: 0, field: 1, tally: with_water(10_000, 0), used: 1, short: 0 },
     Row { district: 0, field: none, tally: Tally {}, used: 0, short: 0 },
-    Row { district: 1, field: 0, tally: crops(30_000, 0), used: 3, short: 0 },
-    Row { district: 1, field: none, tally: crops(40_000, 0), used: 4, short: 0 },
+    Row { district: 1, field: 0, tally: with_water(30_000, 0), used: 3, short: 0 },
+    Row { district: 1, field: none, tally: with_water(40_000, 0), used: 4, short: 0 },
     Row { district: 2, field: none, tally: Tally {}, used: 0, short: 0 },
-    Row { district: none, field: 1, tally: crops(25_000, 4999), used: 3, short: 0 },
+    Row { district: none, field: 1, tally: with_water(25_000, 4999), used: 3, short: 0 },
     Row { district: none, field: 2, tally: Tally {}, used: 0, short: 0 },
   ]
 }
 
 test "remainders tie only if they're exactly equal, whatever the whole cubic meters" {
   (first, second, expected) = each((14_500, 24_500, [2, 2, 0]), (14_500, 24_501, [1, 3, 0]))
-  (_, all) = billed(10.0, [Tally {}], 2, one_district([crops(first, 0), crops(second, 0)]))
+  (_, all) =
+    billed(10.0, [Tally {}], 2, one_district([with_water(first, 0), with_water(second, 0)]))
   expect all.map(row => row.used) == expected
 }
 
 test "thousands of fields that each use a part of a liter are billed for all of it" {
-  (_, all) = billed(10.0, [Tally {}], 5000, one_district(List.filled(5000, crops(each(4, 6), 0))))
+  (_, all) =
+    billed(10.0, [Tally {}], 5000, one_district(List.filled(5000, with_water(each(4, 6), 0))))
   count = all[0].tally.used / 2
   expect all.map(row => row.used) == List.filled(count, 1) + List.filled(5001 - count, 0)
 }
@@ -77,10 +79,10 @@ test "a district's rows add up to it, and each is within a cubic meter, with cel
   var rng = random.new(seed), tallies = PartTallies()
   cell_size = [0.0101, 0.3, 30.0, 231.656358263958, 0.02 + 99.0 * rng.float(), 1e6][rng.below(6)]
   most = [3, 1000, 10_000_000][rng.below(3)]
-  rests = List.filled_by(4, _ => crops(rng.below(most), rng.below(most)))
+  rests = List.filled_by(4, _ => with_water(rng.below(most), rng.below(most)))
   for _ in 0..rng.below(60) {
     part = Part { field: rng.below(20), district: Size.of(rng.below(5) - 1) }
-    tallies[part] = crops(rng.below(most), rng.below(most))
+    tallies[part] = with_water(rng.below(most), rng.below(most))
   }
 
   (book, all) = billed(cell_size, rests, 20, tallies)

@@ -10,41 +10,41 @@ import tasks
 
 const progress_made = tasks.Notify.new()
 
-locked port Progress = Status { start, try_turn, end_write, finish, next_step }
+locked port Progress = Writes { start, try_turn, end_write, finish, next_step }
 
-default Progress = Status {}
+default Progress = Writes {}
 
 // A sync is started whenever `sync_bytes` more have been written.
-type Status {
+type Writes {
   sync_bytes: Size = 8 << 20,
   writers: Int = 0,
   unsynced: Int = 0,
   is_finished: Bool = false,
 }
 
-fn Status.start(edit self) { self = Status { sync_bytes: @sync_bytes } }
+fn Writes.start(edit self) { self = Writes { sync_bytes: @sync_bytes } }
 
 // The system lets one core at a time write to a file, and the others would spin.
-fn Status.try_turn(edit self, insists: Bool) -> Bool {
+fn Writes.try_turn(edit self, insists: Bool) -> Bool {
   if @writers > 0 and not insists { return false }
   @writers += 1
   true
 }
 
-fn Status.end_write(edit self, size: Int) {
+fn Writes.end_write(edit self, size: Int) {
   @writers -= 1
   @unsynced += size
   if @unsynced - size < @sync_bytes <= @unsynced { progress_made.wake_all() }
 }
 
-fn Status.finish(edit self) {
+fn Writes.finish(edit self) {
   @is_finished = true
   progress_made.wake_all()
 }
 
 type Step = wait | sync | stop
 
-fn Status.next_step(edit self) -> Step {
+fn Writes.next_step(edit self) -> Step {
   if @is_finished { return :stop }
   if @unsynced < @sync_bytes { return :wait }
   @unsynced = 0

@@ -8,7 +8,7 @@ fn disk_with_old_map() -> FakeDisk {
   disk
 }
 
-with Fs, Disk, FileInfo, FileControl = disk_with_old_map(), Progress = Status { sync_bytes: 4 }
+with Fs, Disk, FileInfo, FileControl = disk_with_old_map(), Progress = Writes { sync_bytes: 4 }
 
 // Each pair of letters is a job.
 fn save_in_pieces(contents: Str) {

@@ -51,17 +51,17 @@ fn counts_line(ranking: [Standing]) -> Text {
 }
 
 // The counts, and a table of the first fields. A field's volumes are the sums of its rows.
-pub fn summary(rows: [Row], areas: Layout, ranking: [Standing]) -> Text {
+pub fn summary(rows: [Row], layout: Layout, ranking: [Standing]) -> Text {
   var lines: List<List<Text>> = [
     ["Rank", "Field", "District", "Seen %", "Used mm", "Used m3", "Short m3", "Short %", "Status"],
   ]
   for place, standing in ranking.first_items(max_printed) {
-    field = field_cells(areas.fields, ranking, place)
+    field = field_cells(layout.fields, ranking, place)
     own = rows.filter(row => row.field == place)
     lines.push([
       field.rank,
       field.name,
-      if standing.district is some(at) { areas.districts[at].district.name } else { "" },
+      if standing.district is some(at) { layout.districts[at].district.name } else { "" },
       field.seen,
       field.depth,
       own.sum(row => row.used).with_commas(),

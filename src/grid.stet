@@ -81,43 +81,43 @@ pub fn Frame.header_text(self) -> Text {
 }
 
 // A header's values, by their names in lower case.
-type Fields { values: Map<Text, Text> }
+type HeaderValues { by_name: Map<Text, Text> }
 
-fn Fields.parse(text: Str) -> Fields {
-  var values = Map<Text, Text>()
+fn HeaderValues.parse(text: Str) -> HeaderValues {
+  var by_name = Map<Text, Text>()
   for index, line in text.lines() {
     if line.is_blank() { continue }
     [name, value] = line.lower_ascii().words().map(word => copy word)
       else fail BadHeader { reason: "line {index + 1} isn't a name and a value" }
 
-    if values.has(name) { fail BadHeader { reason: "{name} is given twice" } }
-    values[name] = value
+    if by_name.has(name) { fail BadHeader { reason: "{name} is given twice" } }
+    by_name[name] = value
   }
 
-  Fields { values }
+  HeaderValues { by_name }
 }
 
-fn Fields.text(self, name: Str) -> Str {
-  @values.get(name) else fail BadHeader { reason: "{name} is missing" }
+fn HeaderValues.text(self, name: Str) -> Str {
+  @by_name.get(name) else fail BadHeader { reason: "{name} is missing" }
 }
 
-fn Fields.extent(self, name: Str) -> Extent {
+fn HeaderValues.extent(self, name: Str) -> Extent {
   if @text(name).to_int() is some(count) and Extent.of(count) is some(extent) { return extent }
   fail BadHeader { reason: "{name} must be a whole number from 1 to a billion" }
 }
 
-fn Fields.number(self, name: Str) -> F64 {
+fn HeaderValues.number(self, name: Str) -> F64 {
   if @text(name).to_float() is some(number) and number.is_finite() { return number }
   fail BadHeader { reason: "{name} must be a number" }
 }
 
 // The lower edge on the axis "x" or "y". A header gives either that or the first cell's center.
-fn Fields.lower_edge(self, axis: Str, cell_size: F64) -> F64 {
+fn HeaderValues.lower_edge(self, axis: Str, cell_size: F64) -> F64 {
   center = "{axis}llcenter"
-  if @values.has(center) { @number(center) - cell_size / 2.0 } else { @number("{axis}llcorner") }
+  if @by_name.has(center) { @number(center) - cell_size / 2.0 } else { @number("{axis}llcorner") }
 }
 
-fn Fields.frame(self) -> Frame {
+fn HeaderValues.frame(self) -> Frame {
   columns = @extent("ncols")
   rows = @extent("nrows")
   cell_size = @number("cellsize")
@@ -134,15 +134,15 @@ fn Fields.frame(self) -> Frame {
   Frame { columns, rows, west, south, cell_size }
 }
 
-fn Fields.mark(self, name: Str) -> F32? {
-  text = try @values.get(name)
+fn HeaderValues.mark(self, name: Str) -> F32? {
+  text = try @by_name.get(name)
   if text == "nan" { return F32.nan() }
   mark = text.to_f32() else fail BadHeader { reason: "{name} must be a number" }
   mark
 }
 
 // The mark for a missing pixel goes by two names.
-fn Fields.no_data(self) -> F32 {
+fn HeaderValues.no_data(self) -> F32 {
   (short, long) = (@mark("nodata"), @mark("nodata_value"))
   if (short, long) is (some(a), some(b)) and a != b and not (a.is_nan() and b.is_nan()) {
     fail BadHeader { reason: "nodata and nodata_value must be the same" }
@@ -151,8 +151,8 @@ fn Fields.no_data(self) -> F32 {
   long else short else F32.nan()
 }
 
-fn Fields.is_big_endian(self) -> Bool {
-  match @values.get("byteorder") else "lsbfirst" {
+fn HeaderValues.is_big_endian(self) -> Bool {
+  match @by_name.get("byteorder") else "lsbfirst" {
     "lsbfirst" => false
     "msbfirst" => true
     else => fail BadHeader { reason: "byteorder must be LSBFIRST or MSBFIRST" }
@@ -160,8 +160,8 @@ fn Fields.is_big_endian(self) -> Bool {
 }
 
 pub fn Header.parse(text: Str) -> Header {
-  fields = Fields.parse(text)
-  Header { frame: fields.frame(), no_data: fields.no_data(), is_big_endian: fields.is_big_endian() }
+  values = HeaderValues.parse(text)
+  Header { frame: values.frame(), no_data: values.no_data(), is_big_endian: values.is_big_endian() }
 }
 
 // Makes part of a .flt file little-endian, with NaN for the numbers that it marks as missing.

@@ -35,19 +35,19 @@ data Shapes { zones: Zones, distant_limit: F64, beyond: List<Beyond> = [] }
 fn Shapes.add(edit self, polygons: [Polygon]) { @beyond.push(@zones.add(polygons, @distant_limit)) }
 
 fn skim<T: Feature>(file: io.File, edit shapes: Shapes) -> List<T>? {
-  var skimmer = Skimmer.new(), buffer = List.filled(piece_bytes, u8(0)), held = 0, at = 0
+  var skimmer = Skimmer.new(), buffer = List.filled(piece_bytes, u8(0)), unparsed = 0, at = 0
   loop {
     // Doubling keeps a long geometry from being tried more than a few times.
-    buffer.grow_to(2 * held, 0)
-    count = file.read_at(at, edit buffer[held..])
+    buffer.grow_to(2 * unparsed, 0)
+    count = file.read_at(at, edit buffer[unparsed..])
     if count == 0 {
-      return if held == 0 { skimmer.finish<T>() } else { none }
+      return if unparsed == 0 { skimmer.finish<T>() } else { none }
     }
 
     at += count
-    done = skimmer.add(buffer[..held + count], polygons => shapes.add(polygons))
-    held += count - done
-    buffer.copy_items(done, 0, held)
+    done = skimmer.add(buffer[..unparsed + count], polygons => shapes.add(polygons))
+    unparsed += count - done
+    buffer.copy_items(done, 0, unparsed)
   }
 }
 

@@ -17,7 +17,7 @@ fn tallied(
 }
 
 // Of 100 pixels, `crop` need 1 mm and lack `lack` micrometers of it.
-fn crops(crop: Int, lack: Int, unseen: Int = 0) -> Tally {
+fn hundred_pixels(crop: Int, lack: Int, unseen: Int = 0) -> Tally {
   Tally {
     pixels: 100,
     land: 100 - unseen,
@@ -33,11 +33,11 @@ fn ledger_of(all: [TalliedDistrict]) -> Ledger { Ledger.of(all, frame) }
 
 test "districts are ranked by the share that they lack, and then by the volume" {
   ledger = ledger_of([
-    tallied("large", crops(100, 99)),
-    tallied("fallow", crops(0, 0)),
-    tallied("small", crops(2, 400)),
-    tallied("edge", crops(10, 100)),
-    tallied("wide edge", crops(20, 100)),
+    tallied("large", hundred_pixels(100, 99)),
+    tallied("fallow", hundred_pixels(0, 0)),
+    tallied("small", hundred_pixels(2, 400)),
+    tallied("edge", hundred_pixels(10, 100)),
+    tallied("wide edge", hundred_pixels(20, 100)),
   ])
   expect ledger.accounts.map(account => "{account.name}: {account.status.label}")
     == ["small: short", "wide edge: short", "edge: short", "large: adequate", "fallow: no crop"]
@@ -47,10 +47,10 @@ test "districts are ranked by the share that they lack, and then by the volume" 
 
 test "a district that's mostly hidden isn't ranked, but the water that was seen counts" {
   ledger = ledger_of([
-    tallied("clouded", crops(10, 900, unseen: 51)),
-    tallied("cut off", Tally { ..crops(10, 900), pixels: 40, land: 40 }, beyond: 60.0),
+    tallied("clouded", hundred_pixels(10, 900, unseen: 51)),
+    tallied("cut off", Tally { ..hundred_pixels(10, 900), pixels: 40, land: 40 }, beyond: 60.0),
     tallied("outside", Tally {}),
-    tallied("half seen", crops(50, 0, unseen: 50)),
+    tallied("half seen", hundred_pixels(50, 0, unseen: 50)),
   ])
   expect ledger.accounts.map(account => "{account.name} {account.seen} {account.status.name}") == [
     "half seen 50.0 adequate",
@@ -70,23 +70,23 @@ test "a district is ranked from half of its land, to the nearest 0.1%, whatever 
     (0, 1, 0.0, "0.0 too little seen"),
     (0, 0, 1.0, "0.0 too little seen"),
   )
-  tally = Tally { ..crops(land, 500), pixels: 1_000_000, land, unseen }
+  tally = Tally { ..hundred_pixels(land, 500), pixels: 1_000_000, land, unseen }
   account = ledger_of([tallied("lakeside", tally, beyond: beyond)]).accounts[0]
   expect "{account.seen} {account.status.label}" == verdict
 }
 
 test "a canal's head and tail are each pooled by need, from their ranked districts" {
   ledger = ledger_of([
-    tallied("a", crops(10, 300), "Even", :head),
-    tallied("b", crops(10, 399), "Even", :tail),
-    tallied("c", crops(10, 500), "Headless", :tail),
-    tallied("d", crops(90, 0), "Main", :head),
-    tallied("e", crops(10, 500), "Main", :head),
-    tallied("f", crops(100, 900), "Main", :middle),
-    tallied("g", crops(10, 150), "Main", :tail),
-    tallied("h", crops(10, 900, unseen: 90), "Main", :tail),
-    tallied("i", crops(10, 100), "Odd", :head),
-    tallied("j", crops(10, 0), "Odd", :tail),
+    tallied("a", hundred_pixels(10, 300), "Even", :head),
+    tallied("b", hundred_pixels(10, 399), "Even", :tail),
+    tallied("c", hundred_pixels(10, 500), "Headless", :tail),
+    tallied("d", hundred_pixels(90, 0), "Main", :head),
+    tallied("e", hundred_pixels(10, 500), "Main", :head),
+    tallied("f", hundred_pixels(100, 900), "Main", :middle),
+    tallied("g", hundred_pixels(10, 150), "Main", :tail),
+    tallied("h", hundred_pixels(10, 900, unseen: 90), "Main", :tail),
+    tallied("i", hundred_pixels(10, 100), "Odd", :head),
+    tallied("j", hundred_pixels(10, 0), "Odd", :tail),
   ])
   expect ledger.canals() == [
     Canal { name: "Main", head: 5.0, tail: 15.0 },

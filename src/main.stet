@@ -40,16 +40,16 @@ fn field_csv_path(out: Path) -> Path { "{out}/field_use.csv" }
 
 // Saves field_use.csv, and returns what's to be printed after the canals.
 fn report_fields(
-  areas: Layout,
+  layout: Layout,
   tallies: PartTallies,
   book: Ledger,
   frame: Frame,
   out: Path,
 ) -> Text {
-  claim if areas.fields.is_empty() { succeeds and result == "" and io.save never called }
+  claim if layout.fields.is_empty() { succeeds and result == "" and io.save never called }
 
   // The rows that are saved add up to this ledger.
-  claim if succeeds and not areas.fields.is_empty() {
+  claim if succeeds and not layout.fields.is_empty() {
     any field_report.use_csv(saved, used_book, _, _, _) returned text {
       identical(used_book, book)
         and billing.are_fair(saved, book, billing.cell_area(frame))
@@ -57,17 +57,17 @@ fn report_fields(
     }
   }
 
-  if areas.fields.is_empty() { return "" }
-  ranking = standings.rank(areas.fields, tallies)
+  if layout.fields.is_empty() { return "" }
+  ranking = standings.rank(layout.fields, tallies)
   rows = billing.rows(book, ranking, tallies, frame)
-  io.save(field_csv_path(out), field_report.use_csv(rows, book, areas.fields, ranking, frame))
-  "\n{field_report.summary(rows, areas, ranking)}"
+  io.save(field_csv_path(out), field_report.use_csv(rows, book, layout.fields, ranking, frame))
+  "\n{field_report.summary(rows, layout, ranking)}"
 }
 
 // Saves the results, and then prints `preface` and the tables.
-fn publish(input: Scene, areas: Layout, balance: Balance, out: Path, preface: Str) {
-  claim before survey.estimate(estimated, used_areas, used_balance, _, _) {
-    identical((estimated, used_areas, used_balance), (input, areas, balance))
+fn publish(input: Scene, layout: Layout, balance: Balance, out: Path, preface: Str) {
+  claim before survey.estimate(estimated, used_layout, used_balance, _, _) {
+    identical((estimated, used_layout, used_balance), (input, layout, balance))
   }
 
   // The ledger is of the tallies that came with the map, and the tables are of that ledger.
@@ -82,8 +82,8 @@ fn publish(input: Scene, areas: Layout, balance: Balance, out: Path, preface: St
       (any io.save(path, bytes) returned _ {
         path == csv_path(out) and bytes == report.district_csv(made, input.frame)
       })
-        and any report_fields(used_areas, _, billed, frame, folder) returned about_fields {
-          identical((used_areas, billed, frame, folder), (areas, made, input.frame, out))
+        and any report_fields(used_layout, _, billed, frame, folder) returned about_fields {
+          identical((used_layout, billed, frame, folder), (layout, made, input.frame, out))
             and io.printed()
               == "{preface}\n{report.district_table(made, input.frame)}\n{report.canal_table(made)}"
                 + about_fields
@@ -109,14 +109,14 @@ fn publish(input: Scene, areas: Layout, balance: Balance, out: Path, preface: St
     "water_use.flt",
     "{out}/water_use.flt",
     input.frame.file_size(),
-    map => survey.estimate(input, areas, balance, map, sketch),
+    map => survey.estimate(input, layout, balance, map, sketch),
   )
   io.save("{out}/water_use.hdr", input.frame.header_text())
   io.save_with("{out}/water_use.png", add => picture.write(sketch, input.frame, add))
 
   book = Ledger.of(tallies.districts, input.frame)
   io.save(csv_path(out), report.district_csv(book, input.frame))
-  about_fields = report_fields(areas, tallies.parts, book, input.frame, out)
+  about_fields = report_fields(layout, tallies.parts, book, input.frame, out)
   io.with_stdout(add => {
     add("{preface}\n{report.district_table(book, input.frame)}\n{report.canal_table(book)}")
     add(about_fields)
@@ -131,11 +131,11 @@ fn run(options: Options) {
 
   // What's published is the scene that was inspected, by a balance that came from its own weather
   // and from the references that were chosen among its own candidates.
-  claim before publish(published, areas, used_balance, _, _) {
+  claim before publish(published, layout, used_balance, _, _) {
     any survey.inspect(inspected, _, _, _) returned found {
       any references.choose(candidates, given) returned pair {
         any Balance.calibrate(day, wet, dry) returned calibrated {
-          identical((published, areas, candidates), (inspected, found.layout, found.candidates))
+          identical((published, layout, candidates), (inspected, found.layout, found.candidates))
             and identical(given, found.given)
             and identical((day, wet, dry), (published.weather, pair.wet.mean(), pair.dry.mean()))
             and identical(used_balance, calibrated)

@@ -216,24 +216,24 @@ fn Worker.new(input: Scene, balance: Balance, district_count: Size) -> Worker {
 fn Worker.estimate(
   edit self,
   input: Scene,
-  areas: Layout,
+  layout: Layout,
   rows: Rows,
   map: Draft,
   sketch: io.File,
 ) {
   claim @tallies.size == old @tallies.size
 
-  zones = areas.district_zones
+  zones = layout.district_zones
   row_bytes = input.frame.columns * grid.bytes_per_pixel
   var painter = Painter.new(input.frame, rows)
   @backlog.at = rows.start * row_bytes
-  field_runs = areas.field_zones.runs(rows)
+  field_runs = layout.field_zones.runs(rows)
   for index, runs in zones.runs(rows) {
     row = rows.start + index
     @reader.read(input, row, edit @pixels)
     @estimator.estimate(@pixels, edit @backlog.bytes[@backlog.size..])
     painter.add_row(row, runs, zones, column => @estimator.used_at(column))
-    @estimator.find_needs(@pixels, runs, field_runs[index], areas.fields)
+    @estimator.find_needs(@pixels, runs, field_runs[index], layout.fields)
     @estimator.add_tallies(@pixels, runs, edit @tallies)
     parts.add_row(edit @part_tallies, @estimator, field_runs[index], runs)
 
@@ -279,23 +279,23 @@ pub data Tallies { districts: List<TalliedDistrict>, parts: PartTallies }
 // The second pass writes the map's .flt file and the picture's sketch.
 pub fn estimate(
   input: Scene,
-  areas: Layout,
+  layout: Layout,
   balance: Balance,
   map: Draft,
   sketch: io.File,
 ) -> Tallies {
   claim before Estimator.new(used_balance, _) { identical(used_balance, balance) }
   claim if succeeds {
-    identical(result.districts.map(tallied => tallied.placed), areas.districts)
+    identical(result.districts.map(tallied => tallied.placed), layout.districts)
   }
 
   jobs = bands(input.frame)
   workers = crew.share(
     jobs.size,
-    () => Worker.new(input, balance, areas.districts.size),
-    (edit worker, job) => worker.estimate(input, areas, jobs[job], map, sketch),
+    () => Worker.new(input, balance, layout.districts.size),
+    (edit worker, job) => worker.estimate(input, layout, jobs[job], map, sketch),
   )
 
   input.check_unchanged()
-  Tallies { districts: combined(workers, areas.districts), parts: combined_parts(workers) }
+  Tallies { districts: combined(workers, layout.districts), parts: combined_parts(workers) }
 }

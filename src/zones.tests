@@ -5,7 +5,7 @@ import ./samples
 const frame = Frame { columns: 8, rows: 6, west: 1000.0, south: 2000.0, cell_size: 10.0 }
 
 // Takes rings in meters from the frame's southwest corner.
-fn district(rings: [List<(Int, Int)>]) -> Polygon {
+fn polygon_of(rings: [List<(Int, Int)>]) -> Polygon {
   points = rings.map(ring => ring.map(((x, y)) => Point { x: F64(1000 + x), y: F64(2000 + y) }))
   Polygon { rings: points }
 }
@@ -27,7 +27,7 @@ fn beyond_of(polygons: [Polygon], distant_limit: F64) -> Beyond {
 
 fn Zones.all_runs(self) -> List<List<Run>> { @runs(Rows { start: 0, end: @lattice.rows }) }
 
-fn Zones.district_at(self, column: Int, row: Int) -> Int? {
+fn Zones.zone_at(self, column: Int, row: Int) -> Int? {
   runs = @runs(Rows { start: row, end: row + 1 })
   runs[0].first_where(run => run.start <= column < run.end)?.zone
 }
@@ -37,19 +37,19 @@ fn drawn(all: [Polygon]) -> List<Text> {
   List.filled_by(frame.rows, row => {
     var line = ""
     for column in 0..frame.columns {
-      line.add(if zones.district_at(column, row) is some(index) { "{index}" } else { "." })
+      line.add(if zones.zone_at(column, row) is some(index) { "{index}" } else { "." })
     }
 
     line
   })
 }
 
-test "holes are left out, the first district wins an overlap, and the frame cuts off the rest" {
+test "holes are left out, the first zone wins an overlap, and the frame cuts off the rest" {
   all = [
-    district([box(10, 20, 40, 50), box(20, 30, 30, 40)]),
-    district([box(-500, 30, 60, 40)]),
-    district([box(65, -500, 900, 25)]),
-    district([box(900, 900, 950, 950)]),
+    polygon_of([box(10, 20, 40, 50), box(20, 30, 30, 40)]),
+    polygon_of([box(-500, 30, 60, 40)]),
+    polygon_of([box(65, -500, 900, 25)]),
+    polygon_of([box(900, 900, 950, 950)]),
   ]
   expect drawn(all) == ["........", ".000....", "101011..", ".000..22", "......22", "......22"]
   expect zones_of(all[3..], frame).is_empty()
@@ -59,25 +59,25 @@ test "holes are left out, the first district wins an overlap, and the frame cuts
 type Step = Int where -3 <= it <= 19
 type Ring = List<(Step, Step)> where 3 <= it.size <= 8
 
-test "each pixel is in one run of the first district that holds it, and in no other" (
+test "each pixel is in one run of the first zone that holds it, and in no other" (
   shapes: List<Ring>,
 ) {
   rings: List<List<(Int, Int)>> = shapes.map(shape => shape.map(((x, y)) => (5 * x, 5 * y)))
-  zones = zones_of(rings.map(ring => district([ring])), frame)
+  zones = zones_of(rings.map(ring => polygon_of([ring])), frame)
   for row, runs in zones.all_runs() {
     expect runs.map(run => run.start).is_sorted()
     for column in 0..frame.columns {
       owners = runs.filter(run => run.start <= column < run.end).map(run => run.zone)
       expected = rings.find_where(ring => samples.holds(ring, 10 * column + 5, 55 - 10 * row))
       expect owners.size <= 1 and owners.first() == expected
-      expect zones.district_at(column, row) == expected
+      expect zones.zone_at(column, row) == expected
     }
   }
 }
 
-test "the pixels beyond the scene are counted, or for a vast district sampled" {
-  expect beyond_of([district([box(-20, -10, 100, 60)])], 0.0) == :all(12.0 * 7.0 - 48.0)
-  vast = district([box(-500_000, -300_000, 500_000, 60)])
+test "the pixels beyond the scene are counted, or for a vast zone sampled" {
+  expect beyond_of([polygon_of([box(-20, -10, 100, 60)])], 0.0) == :all(12.0 * 7.0 - 48.0)
+  vast = polygon_of([box(-500_000, -300_000, 500_000, 60)])
   expect beyond_of([vast], 0.0) is :all(count)
     and (count / (100_000.0 * 30_006.0)).is_near(1.0, 0.001)
 }
@@ -87,7 +87,7 @@ test "a zone's pixels beyond the scene can be counted even if it has none inside
   ring: List<(Int, Int)> = shape.map(((x, y)) => (5 * x + east, 5 * y + north))
   limit = each(4.0, F64.infinity())
   var zones = Zones.new(frame, 4), count = 0
-  beyond = zones.add([district([ring])], limit)
+  beyond = zones.add([polygon_of([ring])], limit)
   for x in east - 15..east + 100 by 10 {
     for y in north - 15..north + 100 by 10 {
       count += Int(samples.holds(ring, x, y) and not (0 < x < 80 and 0 < y < 60))
@@ -100,7 +100,7 @@ test "a zone's pixels beyond the scene can be counted even if it has none inside
 
 test "a distant zone's few pixels are all found, however many rows are between them" (gap: u16) {
   (parts, south) = (each(1..=5), -10 * Int(gap % 4000))
-  dots = List.filled_by(parts, at => district([box(200, south * at - 10, 210, south * at)]))
+  dots = List.filled_by(parts, at => polygon_of([box(200, south * at - 10, 210, south * at)]))
   count = if south == 0 { 1 } else { parts }
   expect beyond_of(dots, 4.0) == if count < 4 { :all(F64(count)) } else { :at_least(4.0) }
 }
@@ -125,7 +125,7 @@ test "a corner that only one neighbor has doesn't lose the pixels on their bound
   (start, corner) = (each(1, 8), each(51, 164, 1068, 2933))
   northwest = [(start, start), (2990, 2990), (start, 2990)]
   southeast = [(start, start), (corner, corner), (2990, 2990), (2990, start)]
-  zones = zones_of([district([northwest]), district([southeast])], area)
+  zones = zones_of([polygon_of([northwest]), polygon_of([southeast])], area)
   for row, runs in zones.all_runs() {
     expect runs.last() == Run { start: 99 - row, end: 100, zone: 1 }
     expect runs.sum(run => run.end - run.start) == 100
@@ -165,7 +165,7 @@ test "a corner anywhere along a shared edge moves no pixel, at any slope" (seed:
   }
 }
 
-test "two districts that share a crooked boundary leave no pixel between them" (bends: [u16; 5]) {
+test "two zones that share a crooked boundary leave no pixel between them" (bends: [u16; 5]) {
   // This frame's numbers aren't exact in binary, so the crossings are rounded.
   odd = Frame { columns: 9, rows: 9, west: 0.1, south: 0.7, cell_size: 0.3 }
   line =
