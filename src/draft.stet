@@ -98,11 +98,12 @@ fn Draft.fill<T: Owned, E>(self, size: Size, fill: fn(Draft) -> T fails E | io.E
   result
 }
 
-// `fill` has to write all `size` bytes of the file `name` in `folder`, which is also at `path`.
-// Save one file at a time.
+// `fill` has to write all `size` bytes of the file at `path`, which is in `folder`. Save one file
+// at a time.
+//
+// It takes a path, since one that was made here from a name couldn't lead through a link.
 pub fn save<T: Owned, E>(
   folder: Path,
-  name: Str,
   path: Path,
   size: Size,
   fill: fn(Draft) -> T fails E | io.Error,
@@ -115,6 +116,7 @@ pub fn save<T: Owned, E>(
     return result
   }
 
+  name = path.name()?.text() else panic("a file's path ends in a name")
   opened = io.Folder.open_to_edit(folder)
   file_changes.with_uncommitted_file_in(opened, name, SaveOptions { mode: 0o666 }, pending => {
     result = Draft { file: pending.file, name: opened.name_of(name) }.fill(size, fill)

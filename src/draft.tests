@@ -12,7 +12,7 @@ with Fs, Disk, FileInfo, FileControl = disk_with_old_map(), Progress = Writes { 
 
 // Each pair of letters is a job.
 fn save_in_pieces(contents: Str) {
-  _ = save("out", "map", "out/map", contents.size, map => {
+  _ = save("out", "out/map", contents.size, map => {
     crew.share(
       contents.size / 2,
       () => 0,

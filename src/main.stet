@@ -1,21 +1,14 @@
 // fieldwater SCENE OUT [--fields FILE] [--watered FILE]
 import cli
-import file_changes
 import io
-import ./billing
-import ./draft
 import ./energy { Balance }
-import ./field_report
-import ./grid { Frame }
 import ./layout { Layout }
 import ./ledger { Ledger }
-import ./parts { PartTallies }
-import ./picture
+import ./output
 import ./pool
 import ./references
 import ./report
 import ./scene { Scene }
-import ./standings
 import ./survey
 
 // Estimates the water that each field used in a day, and finds canal districts that are going
@@ -34,37 +27,8 @@ Options is cli.Cli {
 // The ways that a run can fail. Each one holds the message for the user.
 type Failure = refused(Text) | write_failed(Text)
 
-fn csv_path(out: Path) -> Path { "{out}/districts.csv" }
-
-fn field_csv_path(out: Path) -> Path { "{out}/field_use.csv" }
-
-// Saves field_use.csv, and returns what's to be printed after the canals.
-fn report_fields(
-  layout: Layout,
-  tallies: PartTallies,
-  book: Ledger,
-  frame: Frame,
-  out: Path,
-) -> Text {
-  claim if layout.fields.is_empty() { succeeds and result == "" and io.save never called }
-
-  // The rows that are saved add up to this ledger.
-  claim if succeeds and not layout.fields.is_empty() {
-    any field_report.use_csv(saved, used_book, _, _, _) returned text {
-      identical(used_book, book)
-        and billing.are_fair(saved, book, billing.cell_area(frame))
-        and any io.save(path, bytes) returned _ { path == field_csv_path(out) and bytes == text }
-    }
-  }
-
-  if layout.fields.is_empty() { return "" }
-  ranking = standings.rank(layout.fields, tallies)
-  rows = billing.rows(book, ranking, tallies, frame)
-  io.save(field_csv_path(out), field_report.use_csv(rows, book, layout.fields, ranking, frame))
-  "\n{field_report.summary(rows, layout, ranking)}"
-}
-
-// Saves the results, and then prints `preface` and the tables.
+// Replaces what's in `out` with this run's results, and then prints `preface` and the tables. Runs
+// into the same folder take turns.
 fn publish(input: Scene, layout: Layout, balance: Balance, out: Path, preface: Str) {
   claim before survey.estimate(estimated, used_layout, used_balance, _, _) {
     identical((estimated, used_layout, used_balance), (input, layout, balance))
@@ -80,9 +44,9 @@ fn publish(input: Scene, layout: Layout, balance: Balance, out: Path, preface: S
   claim if succeeds {
     any Ledger.of(_, _) returned made {
       (any io.save(path, bytes) returned _ {
-        path == csv_path(out) and bytes == report.district_csv(made, input.frame)
+        path == output.districts_path(out) and bytes == report.district_csv(made, input.frame)
       })
-        and any report_fields(used_layout, _, billed, frame, folder) returned about_fields {
+        and any output.save_fields(used_layout, _, billed, frame, folder) returned about_fields {
           identical((used_layout, billed, frame, folder), (layout, made, input.frame, out))
             and io.printed()
               == "{preface}\n{report.district_table(made, input.frame)}\n{report.canal_table(made)}"
@@ -93,34 +57,17 @@ fn publish(input: Scene, layout: Layout, balance: Balance, out: Path, preface: S
 
   // An earlier run's bills are gone before any of this run's results are saved.
   claim before survey.estimate(_, _, _, _, _) {
-    any io.remove(path, _) returned _ { path == field_csv_path(out) }
+    any io.remove(path, _) returned _ { path == output.field_use_path(out) }
   }
 
   io.make_folders(out)
   _lock = io.lock("{out}/")
-
-  // If this run fails partway, no file of an earlier one is left to pass for its own.
-  io.remove(field_csv_path(out))
-  for name in ["districts.csv", "water_use.png", "water_use.hdr"] { io.remove("{out}/{name}") }
-
-  sketch = file_changes.create_unnamed(out)
-  tallies = draft.save(
-    out,
-    "water_use.flt",
-    "{out}/water_use.flt",
-    input.frame.file_size(),
-    map => survey.estimate(input, layout, balance, map, sketch),
-  )
-  io.save("{out}/water_use.hdr", input.frame.header_text())
-  io.save_with("{out}/water_use.png", add => picture.write(sketch, input.frame, add))
-
+  output.clear(out)
+  tallies = output.save_map(input, layout, balance, out)
   book = Ledger.of(tallies.districts, input.frame)
-  io.save(csv_path(out), report.district_csv(book, input.frame))
-  about_fields = report_fields(layout, tallies.parts, book, input.frame, out)
-  io.with_stdout(add => {
-    add("{preface}\n{report.district_table(book, input.frame)}\n{report.canal_table(book)}")
-    add(about_fields)
-  })
+  output.save_districts(book, input.frame, out)
+  about_fields = output.save_fields(layout, tallies.parts, book, input.frame, out)
+  output.print(preface, book, input.frame, about_fields)
 }
 
 fn run(options: Options) {
