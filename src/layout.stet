@@ -10,7 +10,7 @@ import ./skimming { Skimmer }
 import ./watered { Plot }
 import ./zones { Beyond, Zones }
 
-// A band, which is one job of the second pass, has about this many pixels.
+// A band, which is one job of making the map, has about this many pixels.
 const band_pixels = 1 << 19
 
 // GeoJSON is read at least this many bytes at a time.

@@ -10,6 +10,7 @@ import ./references
 import ./report
 import ./scene { Scene }
 import ./survey
+import ./watered { Area }
 
 // Estimates the water that each field used in a day, and finds canal districts that are going
 // short.
@@ -79,11 +80,11 @@ fn run(options: Options) {
   // What's published is the scene that was inspected, by a balance that came from its own weather
   // and from the references that were chosen among its own candidates.
   claim before publish(published, layout, used_balance, _, _) {
-    any survey.inspect(inspected, _, _, _) returned found {
-      any references.choose(candidates, given) returned pair {
+    any survey.inspect(inspected, searched_for, _, _) returned found {
+      any references.choose(candidates, area) returned pair {
         any Balance.calibrate(day, wet, dry) returned calibrated {
           identical((published, layout, candidates), (inspected, found.layout, found.candidates))
-            and identical(given, found.given)
+            and identical(area, searched_for)
             and identical((day, wet, dry), (published.weather, pair.wet.mean(), pair.dry.mean()))
             and identical(used_balance, calibrated)
         }
@@ -123,10 +124,15 @@ fn run(options: Options) {
   }
 
   input = Scene.open(options.scene.path())
-  inspection =
-    survey.inspect(input, options.scene.path(), options.fields?.path(), options.watered?.path())
+  given: Area? = if options.watered is some(file) {
+    survey.pool_watered(input, file.path())
+  } else {
+    none
+  }
+
+  inspection = survey.inspect(input, given, options.scene.path(), options.fields?.path())
   census = report.census_line(inspection.census)
-  chosen = references.choose(inspection.candidates, inspection.given) catch e {
+  chosen = references.choose(inspection.candidates, given) catch e {
     fail Failure.refused("{e}\n{census}")
   }
 

@@ -79,7 +79,13 @@ fn Layer.check_unchanged(self) {
   if (now.size, now.modified) != (@opened.size, @opened.modified) { fail @changed() }
 }
 
-// Each pass ends with this, since what it found may otherwise be a mix of two images.
+// Fails if a grid's size or time has changed since it was opened. It's called once the candidates
+// are found, and again once the map is made.
+//
+// This and the checksums in `Reader.read` each notice what the other can't. An edit through a
+// memory map may change neither the size nor the time. But checksums only differ when a row is read
+// again, which is too late for a scene that's refused, and for the earlier results that a run
+// clears away.
 pub fn Scene.check_unchanged(self) {
   @temperature.check_unchanged()
   @greenness.check_unchanged()

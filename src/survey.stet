@@ -1,4 +1,8 @@
-// The passes over a scene. Each shares out its rows among all the cores.
+// The passes over a scene, each of which shares out its rows among all the cores. In order:
+// - `pool_watered` reads the rows of the watered area, if there is one.
+// - `inspect` searches for the references' candidates. It guesses their extremes from a sample of
+//   the rows, searches every row within that guess, and searches again if the guess was wrong.
+// - `estimate` reads every row again, for the map and the tallies.
 import io
 import ./candidates { Candidates, Extremes }
 import ./crew
@@ -20,7 +24,7 @@ import ./tally { Measure, Tally }
 import ./watered { Area }
 import ./zones { Zones }
 
-// A job of the first pass has this much at least, so that the rows which jobs share hardly count.
+// A job of a search has this much at least, so that the rows which jobs share hardly count.
 const search_pixels = 1 << 21
 const min_search_rows = 16
 
@@ -34,8 +38,46 @@ const write_bytes = 1 << 18
 // While other cores are writing, a core goes on until it holds this much of the map.
 const backlog_bytes = 2 * write_bytes
 
-// What one core keeps during the first pass.
-type Searcher { finder: Finder, reader: Reader, layout: Layout? = none }
+// What one core keeps while it pools a watered area.
+type Gatherer { reader: Reader, pixels: Line, found: Area }
+
+fn Gatherer.gather(edit self, input: Scene, area: Zones, rows: Rows) {
+  claim identical(@found.land.air_temperature, old @found.land.air_temperature)
+
+  for index, runs in area.runs(rows) {
+    if runs.is_empty() { continue }
+    row = rows.start + index
+    @reader.read(input, row, edit @pixels)
+    @found.add_row(@pixels, row, runs)
+  }
+}
+
+// Pools the land in the area that a file outlines. It reads only the rows that the area is in.
+pub fn pool_watered(input: Scene, path: Path) -> Area {
+  claim if succeeds {
+    identical(result.land.air_temperature, F32(input.weather.air_temperature()))
+  }
+
+  air_temperature = F32(input.weather.air_temperature())
+  area = layout.read_watered(path, input.frame)
+  jobs = bands(input.frame)
+  gatherers = crew.share(
+    jobs.size,
+    () => Gatherer {
+      reader: Reader.new(),
+      pixels: Line.new(input.frame.columns),
+      found: Area.empty(air_temperature),
+    },
+    (edit gatherer, job) => gatherer.gather(input, area, jobs[job]),
+  )
+
+  var whole = Area.empty(air_temperature)
+  for gatherer in gatherers { whole.add(gatherer.found) }
+  whole
+}
+
+// What one core keeps during a search.
+type Searcher { finder: Finder, reader: Reader }
 
 // Whether these were told from cloud by the air in the scene's weather.
 pub spec fn are_of(candidates: Candidates, input: Scene) -> Bool {
@@ -70,6 +112,7 @@ fn candidates_of(input: Scene, searchers: [Searcher]) -> Candidates {
   candidates
 }
 
+// Searches some rows, with no limit to the extremes.
 fn search(input: Scene, sections: [Rows]) -> Candidates {
   claim if succeeds { are_of(result, input) and result.is_complete() }
 
@@ -95,89 +138,42 @@ fn guess_extremes(input: Scene) -> Extremes {
   search(input, sample).guess_extremes()
 }
 
-// What one core keeps while it pools a watered area.
-type Gatherer { reader: Reader, pixels: Line, found: Area }
+pub data Inspection { census: Census, candidates: Candidates, layout: Layout }
 
-fn Gatherer.gather(edit self, input: Scene, area: Zones, rows: Rows) {
-  claim identical(@found.land.air_temperature, old @found.land.air_temperature)
-
-  for index, runs in area.runs(rows) {
-    if runs.is_empty() { continue }
-    row = rows.start + index
-    @reader.read(input, row, edit @pixels)
-    @found.add_row(@pixels, row, runs)
-  }
-}
-
-// Pools the land in a watered area. It reads only the rows that the area has pixels in.
-pub fn pool_watered(input: Scene, area: Zones) -> Area {
-  claim if succeeds {
-    identical(result.land.air_temperature, F32(input.weather.air_temperature()))
-  }
-
-  air_temperature = F32(input.weather.air_temperature())
-  jobs = bands(input.frame)
-  gatherers = crew.share(
-    jobs.size,
-    () => Gatherer {
-      reader: Reader.new(),
-      pixels: Line.new(input.frame.columns),
-      found: Area.empty(air_temperature),
-    },
-    (edit gatherer, job) => gatherer.gather(input, area, jobs[job]),
-  )
-
-  var whole = Area.empty(air_temperature)
-  for gatherer in gatherers { whole.add(gatherer.found) }
-  whole
-}
-
-// What the first pass finds. `given` is the watered area, if there is one.
-pub data Inspection { census: Census, candidates: Candidates, given: Area?, layout: Layout }
-
-// The first job reads the districts in `folder` and any list of fields, while the other cores start
-// on the grids.
-pub fn inspect(input: Scene, folder: Path, field_list: Path?, watered_area: Path?) -> Inspection {
+// Searches the whole scene within a guess at the extremes. One core reads the layout meanwhile,
+// since that can take as long as the search.
+fn search_by_guess(input: Scene, sections: [Rows], folder: Path, field_list: Path?) -> Inspection {
   claim if succeeds { are_of(result.candidates, input) }
 
-  claim if succeeds {
-    (result.given is none) == (watered_area is none)
-      and if result.given is some(area) {
-        identical(area.land.air_temperature, result.candidates.air_temperature)
-      }
-  }
-
-  // However bad the guess was, the references are among the candidates that are returned.
-  claim if succeeds { references.can_choose(result.candidates, result.given) }
-
-  given: Area? = if watered_area is some(path) {
-    pool_watered(input, layout.read_watered(path, input.frame))
-  } else {
-    none
-  }
-
-  sections = input.frame.sections(max(input.frame.rows_holding(search_pixels), min_search_rows))
   extremes = guess_extremes(input)
-  var searchers = crew.share(
-    1 + sections.size,
+  (layout, searchers) = crew.share_with_errand(
+    () => Layout.read(folder, field_list, input.frame),
+    sections.size,
     () => Searcher.new(input, extremes),
-    (edit searcher, job) => if job == 0 {
-      searcher.layout = Layout.read(folder, field_list, input.frame)
-    } else {
-      searcher.search(input, sections[job - 1])
-    },
+    (edit searcher, job) => searcher.search(input, sections[job]),
   )
 
-  var census = Census {}, found: Layout? = none
-  for edit searcher in searchers {
-    census = census.plus(searcher.finder.census)
-    if searcher.layout is not none { found = searcher.layout.take() }
+  var census = Census {}
+  for searcher in searchers { census = census.plus(searcher.finder.census) }
+  Inspection { census, candidates: candidates_of(input, searchers), layout }
+}
+
+// Finds the candidates, and reads the districts in `folder` and any list of fields. With a `given`
+// wet reference, only the dry candidates matter.
+pub fn inspect(input: Scene, given: Area?, folder: Path, field_list: Path?) -> Inspection {
+  claim if succeeds { are_of(result.candidates, input) }
+
+  // However bad the guess was, the references are among the candidates that are returned.
+  claim if succeeds { references.can_choose(result.candidates, given) }
+
+  sections = input.frame.sections(max(input.frame.rows_holding(search_pixels), min_search_rows))
+  var found = search_by_guess(input, sections, folder, field_list)
+  if not references.can_choose(found.candidates, given) {
+    found.candidates = search(input, sections)
   }
 
-  guessed = candidates_of(input, searchers)
-  candidates = if references.can_choose(guessed, given) { guessed } else { search(input, sections) }
   input.check_unchanged()
-  Inspection { census, candidates, given, layout: found else panic("one core did the first job") }
+  found
 }
 
 // A core's part of the map that's yet to be written, which belongs at `at` in the file.
@@ -191,7 +187,7 @@ fn Backlog.write(edit self, map: Draft, count: Size, insists: Bool) {
   @at += count
 }
 
-// What one core keeps during the second pass.
+// What one core keeps while it estimates.
 type Worker {
   reader: Reader,
   pixels: Line,
@@ -276,7 +272,7 @@ fn combined_parts(workers: [Worker]) -> PartTallies {
 // the cores shared the work.
 pub data Tallies { districts: List<TalliedDistrict>, parts: PartTallies }
 
-// The second pass writes the map's .flt file and the picture's sketch.
+// Writes the map's .flt file and the picture's sketch.
 pub fn estimate(
   input: Scene,
   layout: Layout,
