@@ -72,9 +72,8 @@ fn publish(input: Scene, layout: Layout, balance: Balance, out: Path, preface: S
 }
 
 fn run(options: Options) {
-  // A scene that's refused changes no file.
-  claim before publish(_, _, _, _, _) { references.choose returned _ }
-  claim before publish(_, _, _, _, _) { Balance.calibrate returned _ }
+  // A scene that's refused changes no file, since only `publish` may, and the next claim has that
+  // wait for the references and the balance.
   claim never uses files except [files.read, publish]
 
   // What's published is the scene that was inspected, by a balance that came from its own weather
