@@ -55,9 +55,10 @@ pub fn summary(rows: [Row], layout: Layout, ranking: [Standing]) -> Text {
   var lines: List<List<Text>> = [
     ["Rank", "Field", "District", "Seen %", "Used mm", "Used m3", "Short m3", "Short %", "Status"],
   ]
+  printed_rows = rows.filter(row => row.field is some(place) and place < max_printed)
   for place, standing in ranking.first_items(max_printed) {
     field = field_cells(layout.fields, ranking, place)
-    own = rows.filter(row => row.field == place)
+    own = printed_rows.filter(row => row.field == place)
     lines.push([
       field.rank,
       field.name,
