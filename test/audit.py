@@ -114,37 +114,50 @@ def given_reference(scene, path):
     return [plain.f32(math.fsum(grid) / len(grid)) for grid in grids], len(grids[0]), first
 
 
-def check_references(scene, report, searches, watered):
-    """Returns the wet and the dry reference."""
+def combined(searches):
+    """Returns the census, and each step's count, lists of sums and first place."""
     census, counts, sums, firsts = Counter(), Counter(), defaultdict(list), {}
     for more_census, more_sums, more_firsts in searches:
         census, firsts = census + more_census, more_firsts | firsts
         for key, (count, *numbers) in more_sums.items():
             counts[key] += count
             sums[key].append(numbers)
+    return census, counts, sums, firsts
+
+
+def chosen_reference(kind, counts, sums, firsts):
+    """Returns its mean, its count and its first place."""
+    keys = sorted((key for key in counts if key[0] == kind), reverse=kind == plain.BARE)
+    to_pass = math.ceil(sum(counts[key] for key in keys) / 50)
+    while to_pass >= counts[keys[0]]:
+        to_pass -= counts[keys.pop(0)]
+    count = counts[keys[0]]
+    mean = [plain.f32(math.fsum(parts) / count) for parts in zip(*sums[keys[0]])]
+    return mean, count, firsts[keys[0]]
+
+
+def reference_line(title, mean, count, first):
+    row, column = first
+    return (
+        f"{title} reference: {mean[0]:.2f} K, greenness {mean[1]:.2f},"
+        f" mean of {count:,} pixel{'s' * (count != 1)}, first at column {column}, row {row}"
+    )
+
+
+def check_references(scene, report, searches, watered):
+    """Returns the means of the wet and the dry reference."""
+    census, *steps = combined(searches)
+    wet = given_reference(scene, watered) if watered else chosen_reference(plain.LUSH, *steps)
+    dry = chosen_reference(plain.BARE, *steps)
     land = census[plain.LUSH] + census[plain.BARE] + census[plain.OTHER_LAND]
     lines = [
         f"Pixels: {land:,} land, {census[plain.WATER]:,} open water, {census[plain.CLOUD]:,} cloud"
-        f" or shadow, {census[plain.MISSING]:,} missing or out of range"
+        f" or shadow, {census[plain.MISSING]:,} missing or out of range",
+        reference_line("Given wet" if watered else "Wet", *wet),
+        reference_line("Dry", *dry),
     ]
-    chosen = []
-    for title, kind in ("Wet", plain.LUSH), ("Dry", plain.BARE):
-        keys = sorted((key for key in counts if key[0] == kind), reverse=kind == plain.BARE)
-        to_pass = math.ceil(sum(counts[key] for key in keys) / 50)
-        while to_pass >= counts[keys[0]]:
-            to_pass -= counts[keys.pop(0)]
-        row, column = firsts[keys[0]]
-        count = counts[keys[0]]
-        mean = [plain.f32(math.fsum(parts) / count) for parts in zip(*sums[keys[0]])]
-        if watered and kind == plain.LUSH:
-            title, (mean, count, (row, column)) = "Given wet", given_reference(scene, watered)
-        chosen.append(mean)
-        lines.append(
-            f"{title} reference: {mean[0]:.2f} K, greenness {mean[1]:.2f},"
-            f" mean of {count:,} pixel{'s' * (count != 1)}, first at column {column}, row {row}"
-        )
     assert report.splitlines()[:3] == lines, lines
-    return chosen
+    return wet[0], dry[0]
 
 
 def check_map(scene, out, model, band):
