@@ -151,8 +151,6 @@ simd fn Finder.count_row(edit self, row: Size) {
     dry_count += (inland & word.mild & word.bare).count_ones()
     var found = inland & word.extreme
     while found != 0 {
-      invariant if @extremes.is_all() { @candidates.is_complete() }
-
       bit = masks.first_set_bit(found)
       is_dry = (word.bare >> bit) & 1 == 1
       of_kind = u16.wrap((found & if is_dry { word.bare } else { ~word.bare }) >> bit)

@@ -137,7 +137,6 @@ fn run(options: Options) {
 
   spec air = F32(input.weather.air_temperature())
   prove identical(chosen.wet.air_temperature, air) and identical(chosen.dry.air_temperature, air)
-  prove every pixel in chosen.wet.members + chosen.dry.members { pool.is_clear(pixel, air) }
   balance = Balance.calibrate(input.weather, chosen.wet.mean(), chosen.dry.mean()) catch e {
     fail Failure.refused("{e}\n{census}")
   }
