@@ -5,7 +5,6 @@ import ./energy { Balance }
 import ./layout { Layout }
 import ./ledger { Ledger }
 import ./output
-import ./pool
 import ./references
 import ./report
 import ./scene { Scene }

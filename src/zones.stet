@@ -24,7 +24,7 @@ spec fn has_column(runs: [Run], column: Int) -> Bool {
 }
 
 // How many of a zone's pixels the scene doesn't reach. A zone that's wholly outside it may have
-// millions, so that count may have been cut short.
+// millions, so that count may have been cut short. A vast zone's is estimated from a sample.
 pub type Beyond = all(F64) | at_least(F64)
 
 pub fn Beyond.counted(self) -> F64 {
