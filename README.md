@@ -223,7 +223,7 @@ If an option is repeated, the last one wins, so put several watered plots in one
 in `/.`: `results/.` exits with 3, where `results` works.
 
 A mosaic of four Landsat scenes (15,600 × 15,600 pixels, with 4,000 districts) takes about 0.9 s and
-18 MB on four cores with AVX-512, once its files are cached. That includes syncing the 1 GB map to a
+19 MB on four cores with AVX-512, once its files are cached. That includes syncing the 1 GB map to a
 fast disk. With its list of 300,000 fields, it takes about 2 s and 260 MB. Fields that are outside
 the scene cost little, however fine its cells, so a region's whole list will do. To make up such a
 mosaic, run `python3 example/make_mosaic.py tmp/mosaic`.
